@@ -1,0 +1,13 @@
+# Notes
+
+## Open questions
+- **What does the byte budget count?** SPEC.md doesn't say. Here it's all of the saved synopsis, which is queried in the same packed form. The memory that's used while building isn't counted.
+- **Which terms are "most useful"?** Here, those that would add the most squared error to rectangles whose edges are equally likely to fall anywhere, with extra weight for rectangles that cover all dates or all lead times. A log of real questions might favor others.
+- **Does an event keep each count, or only its date's total?** Here, the count at each lead time.
+
+## Rules that must always hold
+1. The true total of any rectangle lies within the bounds that I'm given.
+2. The lower bound is never negative, and the estimate lies within the bounds.
+3. The whole table's total is exact.
+4. A date that I marked as an event keeps its exact counts, or my budget is refused as too small.
+5. A synopsis never takes more bytes than my budget.
