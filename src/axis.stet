@@ -26,3 +26,69 @@ pub fn Axis.height(self, node: Int) -> Height {
 
   @levels - (node >> 1).bit_width()
 }
+
+// The positions from `start` up to `end`, which isn't included.
+pub data Span { start: Int, end: Int }
+
+pub fn Span.new(start: Int, end: Int) -> Span { Span { start, end } }
+
+pub fn Span.is_within(self, size: Int) -> Bool { 0 <= @start <= @end <= size }
+
+// The two edges of a span, on the padded axis.
+pub type Edges { start: Length, end: Length, levels: Height }
+
+// The table's far edge moves to the end of the padding. That adds only zeros, and it then cuts no
+// block in two.
+pub fn Axis.edges(self, span: Span) -> Edges {
+  require 0 <= span.start < span.end <= @size
+
+  Edges {
+    start: span.start,
+    end: if span.end == @size { @padded() } else { span.end },
+    levels: @levels,
+  }
+}
+
+// The share of a node's term that falls in a span, times the axis's padded size.
+pub type Weight = Int where -max_cells <= it <= max_cells
+
+// 0 for the first half of a block, and 1 for the second.
+pub type Side = Int where 0 <= it <= 1
+
+// The weight of node 0.
+pub fn Edges.sum_weight(self) -> Weight { @end - @start }
+
+// Visits the blocks that an edge cuts, from node 1 down. Any other block is wholly inside the span
+// or wholly outside, so its halves cancel. `step` gets a node's weight, which may come in two
+// parts. It moves `place` on to the child on the given side, or returns false if there's nothing
+// there.
+pub inline fn Edges.walk<Place: Plain + Copy>(
+  self,
+  top: Place,
+  step: fn(edit Place, Weight, Side) -> Bool,
+) {
+  // The edges share a path down to the smallest block that holds the whole span.
+  fork = (@start ^ (@end - 1)).bit_width()
+  var shared = top
+  for height in reverse fork + 1..@levels + 1 {
+    weight = @weight_before(@end, height) - @weight_before(@start, height)
+    if not step(edit shared, weight, side_of(@start, height)) { return }
+  }
+
+  for (edge, sign) in [(@start, -1), (@end, 1)] {
+    var place = copy shared
+    for height in reverse 1..fork + 1 {
+      weight = @weight_before(edge, height)
+      if weight == 0 or not step(edit place, sign * weight, side_of(edge, height)) { break }
+    }
+  }
+}
+
+// The weight of the positions before `edge`, in the block of this height that it falls in. It rises
+// through the block's first half, and falls back to zero through its second.
+inline fn Edges.weight_before(self, edge: Length, height: Height) -> Length {
+  offset = edge & ((1 << height) - 1)
+  min(offset, (1 << height) - offset) << (@levels - height)
+}
+
+inline fn side_of(edge: Length, height: Height) -> Side { (edge >> (height - 1)) & 1 }

@@ -5,6 +5,11 @@ import ./axis { Axis }
 
 pub data Shape { dates: Axis, leads: Axis }
 
+pub data Term { date_node: u32, lead_node: u32, value: Int }
+
+// Estimates are fractions, which are kept exact as whole numbers with this many binary places.
+pub fn Shape.fraction_bits(self) -> Int { @dates.levels + @leads.levels }
+
 // Where a term is in the transform, which has a row for each date node.
 pub fn Shape.position(self, date_node: Int, lead_node: Int) -> Int {
   date_node * @leads.padded() + lead_node

@@ -1,8 +1,8 @@
 // Slow and obvious versions, written from the definitions, and small tables to try them on.
 
 import random
-import ./axis { Axis }
-import ./haar { Shape }
+import ./axis { Axis, Span }
+import ./haar { Shape, Term }
 
 pub type Extent = Int where 0 <= it <= 11
 pub type Pattern = empty | flat | sparse | noisy | checkered | extreme
@@ -52,6 +52,70 @@ pub fn term(shape: Shape, counts: [u32], date_node: Int, lead_node: Int) -> Int 
   for at, count in counts {
     date_sign = sign(shape.dates.padded(), date_node, at / shape.leads.size)
     sum += date_sign * sign(shape.leads.padded(), lead_node, at % shape.leads.size) * count
+  }
+
+  sum
+}
+
+// Every span that isn't empty.
+pub fn spans(size: Int) -> List<Span> {
+  var all = List<Span>()
+  for start in 0..size {
+    for end in start + 1..=size { all.push(Span(start, end)) }
+  }
+
+  all
+}
+
+// Some of a sample's terms, picked at random so that they form a tree.
+pub fn Sample.some_terms(self) -> List<Term> {
+  shape = @shape()
+  counts = @counts()
+  var rng = random.new(@seed), nodes = Set<(Int, Int)>()
+  for date_node in 0..shape.dates.padded() {
+    for lead_node in 0..shape.leads.padded() {
+      is_kept = match date_node {
+        0 => lead_node == 0 or (nodes.has((0, lead_node / 2)) and rng.chance(0.85))
+        1 => nodes.has((0, lead_node))
+        else => nodes.has((date_node / 2, lead_node)) and rng.chance(0.7)
+      }
+
+      if is_kept { nodes.add((date_node, lead_node)) }
+    }
+  }
+
+  nodes.map(((date_node, lead_node)) => Term {
+    date_node: u32(date_node),
+    lead_node: u32(lead_node),
+    value: term(shape, counts, date_node, lead_node),
+  })
+}
+
+// Rebuilds the table from some terms, with each cell multiplied by the padded table's size.
+// Whatever lands in the padding goes to the last date or lead time.
+pub fn rebuild(shape: Shape, terms: [Term]) -> List<Int> {
+  (height, width) = (shape.dates.padded(), shape.leads.padded())
+  var cells = List.filled(shape.dates.size * shape.leads.size, 0)
+  if cells.is_empty() { return cells }
+  for kept in terms {
+    (top, dates) = block(height, kept.date_node)
+    (left, leads) = block(width, kept.lead_node)
+    share = kept.value * height * width / (dates * leads)
+    for date in top..top + dates {
+      for lead in left..left + leads {
+        at = min(date, shape.dates.size - 1) * shape.leads.size + min(lead, shape.leads.size - 1)
+        cells[at] += share * sign(height, kept.date_node, date) * sign(width, kept.lead_node, lead)
+      }
+    }
+  }
+
+  cells
+}
+
+pub fn total(cells: [Int], width: Int, dates: Span, leads: Span) -> Int {
+  var sum = 0
+  for date in dates.start..dates.end {
+    for lead in leads.start..leads.end { sum += cells[date * width + lead] }
   }
 
   sum

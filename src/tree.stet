@@ -1,0 +1,183 @@
+// The terms that were kept, packed into a tree that's searched without unpacking it.
+//
+// The terms of date node 0 are the *spine*, a binary tree of lead nodes. From each of those hangs a
+// binary tree of date nodes, which always has its node 1. A term is only kept along with its
+// parent, so it needs no address, but only two bits that say which of its children are there. Terms
+// are stored breadth first, so a child is found by counting the bits that are set before its own.
+
+import cursor/low_bits
+import ./axis { Side, Span }
+import ./haar { Shape, Term }
+
+// One unaligned 64-bit load can read a value of this width.
+pub const max_width = 56
+const group_size = 32
+const group_bytes = 16
+
+type Width = Int where 1 <= it <= max_width
+
+// Terms that are stored together are alike in size, so each group of them has its own width.
+data Group {
+  children: u64,  // Two bits for each term.
+  children_before: u32,
+  widths_before: u32,
+}
+
+// The last group has no terms, and only says where the one before it ends.
+pub type Tree { spine_size: u32, groups: List<Group>, values: List<u8> }
+
+// The key that terms are stored by.
+pub fn order(term: Term) -> Int {
+  level = Int(term.date_node).bit_width()
+  (level << 32) | (Int(term.lead_node) << level) | term.date_node
+}
+
+// `terms` has to be in order, and to hold each one's parent, and date node 1 for each in the spine.
+pub fn Tree.pack(terms: [Term]) -> Tree {
+  widths = group_widths(terms)
+  var values = low_bits.Writer.new()
+  for at in 0..widths.size * group_size {
+    value = if at < terms.size { terms[at].value } else { 0 }
+    width = widths[at / group_size]
+    values.put(value, min(width, 32))
+    values.put(value >> 32, max(width - 32, 0))
+  }
+
+  assemble(
+    u32(terms.count(term => term.date_node == 0)),
+    child_bits(terms),
+    widths,
+    values.finish(),
+  )
+}
+
+fn assemble(spine_size: u32, children: [u64], widths: [Width], take values: List<u8>) -> Tree {
+  var groups =
+    List.filled(widths.size + 1, Group { children: 0, children_before: 0, widths_before: 0 })
+  for at, width in widths {
+    groups[at].children = children[at]
+    groups[at + 1].children_before = groups[at].children_before + u32(children[at].count_ones())
+    groups[at + 1].widths_before = groups[at].widths_before + u32(width)
+  }
+
+  values.shrink_to_fit()
+  Tree { spine_size, groups, values }
+}
+
+fn child_bits(terms: [Term]) -> List<u64> {
+  var bits = List.filled(terms.size.ceil_div(group_size), u64(0))
+
+  // Children are in the same order as their parents, so the search never goes back.
+  var at = 0
+  for child in terms[1..] {
+    if child.date_node == 1 { continue }
+    (parent, side) = if child.date_node == 0 {
+      (Term { ..child, lead_node: child.lead_node / 2 }, child.lead_node % 2)
+    } else {
+      (Term { ..child, date_node: child.date_node / 2 }, child.date_node % 2)
+    }
+
+    while order(terms[at]) != order(parent) { at += 1 }
+    bits[at / group_size] |= u64(1) << (at % group_size * 2 + side)
+  }
+
+  bits
+}
+
+// The bits that a value needs in two's complement.
+fn width_of(value: Int) -> Width { max(value, -1 - value).bit_width() + 1 }
+
+fn group_widths(terms: [Term]) -> List<Width> {
+  var widths: List<Width> = List.filled(terms.size.ceil_div(group_size), 1)
+  for at, term in terms {
+    widths[at / group_size] = max(widths[at / group_size], width_of(term.value))
+  }
+
+  widths
+}
+
+pub fn Tree.byte_size(self) -> Int { @groups.size * group_bytes + @values.size }
+
+// The `byte_size` of the tree that `pack` would make.
+pub fn packed_size(terms: [Term]) -> Int {
+  group_bytes + group_widths(terms).sum(width => group_bytes + width * group_size / 8)
+}
+
+// A term takes at least this many bits, whatever group it's in.
+pub fn least_bits(term: Term) -> Int { width_of(term.value) + 8 * group_bytes / group_size }
+
+inline fn Tree.value(self, term: u32) -> Int {
+  group = Int(term) / group_size
+  before = @groups[group].widths_before
+  width: Width = @groups[group + 1].widths_before - before
+  word = low_bits.peek_at(@values, Int(before) * group_size + Int(term) % group_size * width)
+  Int.wrap(word <<% (64 - width)) >> (64 - width)
+}
+
+// Returns whether a term has a child on this side, and how many children are stored before that
+// one.
+inline fn Tree.child(self, term: u32, side: Side) -> (Bool, u32) {
+  group = @groups[Int(term) / group_size]
+  bit = u64(1) << (Int(term) % group_size * 2 + side)
+  (
+    group.children & bit != 0,
+    group.children_before + u32((group.children & (bit - 1)).count_ones()),
+  )
+}
+
+// Two edges touch node 0, and at most two nodes of each level.
+const max_touched = 2 * axis.max_levels + 1
+
+data Touched { term: u32 = 0, lead_weight: i32 = 0 }
+
+// The kept terms of one date node that touch the edges of a span of lead times.
+data Frontier { touched: [Touched; max_touched] = [Touched {}; max_touched], size: Int = 0 }
+
+inline fn Frontier.add(edit self, term: u32, lead_weight: axis.Weight) {
+  @touched[@size] = Touched { term, lead_weight: i32(lead_weight) }
+  @size += 1
+}
+
+// What the kept terms add up to in a rectangle, with the shape's `fraction_bits` binary places.
+// It's `simd` for the sake of the newer instructions that count and shift bits.
+pub simd fn Tree.estimate(self, shape: Shape, dates: Span, leads: Span) -> i128 {
+  edges = shape.dates.edges(dates)
+  var top = @walk_spine(shape.leads.edges(leads)), total = i128(0)
+  for edit touched in top.touched[..top.size] {
+    total += i128(@value(touched.term)) * (edges.sum_weight() * touched.lead_weight)
+    touched.term += @spine_size
+  }
+
+  // All the trees of dates are walked side by side, so that no step waits for the one before it,
+  // and a path that ends is dropped without a branch.
+  edges.walk(top, (edit frontier, date_weight, side) => {
+    var left = 0
+    for at in 0..frontier.size {
+      Touched { term, lead_weight } = frontier.touched[at]
+      total += i128(@value(term)) * (date_weight * lead_weight)
+      (has_child, before) = @child(term, side)
+      frontier.touched[left] = Touched { term: before + 1 + @spine_size, lead_weight }
+      left += Int(has_child)
+    }
+
+    frontier.size = left
+    left > 0
+  })
+
+  total
+}
+
+inline fn Tree.walk_spine(self, edges: axis.Edges) -> Frontier {
+  var frontier = Frontier {}
+  frontier.add(0, edges.sum_weight())
+  if @child(0, 1).0 {
+    edges.walk(u32(1), (edit term, weight, side) => {
+      frontier.add(term, weight)
+      (has_child, before) = @child(term, side)
+      term = before + 1
+      has_child
+    })
+  }
+
+  frontier
+}
