@@ -1,0 +1,43 @@
+import ./plain { Sample }
+
+// How far each cell is from what the terms give, with the shape's binary places.
+fn cell_errors(sample: Sample, kept: [Term]) -> List<Int> {
+  counts = sample.counts()
+  rebuilt = plain.rebuild(sample.shape(), kept)
+  List.filled_by(
+    counts.size,
+    at => (Int(counts[at]) << sample.shape().fraction_bits()) - rebuilt[at],
+  )
+}
+
+test "no rectangle is off by more than its margin, whichever terms are kept" (sample: Sample) {
+  (shape, counts, kept) = (sample.shape(), sample.counts(), sample.some_terms())
+  stripes = stripes_within(shape, sample.seed % 40)
+  limits = Limits.measure(shape, plain.rows_of(shape, counts), kept, stripes)
+  expect limits.byte_size() == size_with(shape, stripes)
+
+  errors = cell_errors(sample, kept)
+  for dates in plain.spans(sample.dates) {
+    for leads in plain.spans(sample.leads) {
+      error = plain.total(errors, sample.leads, dates, leads).abs()
+      expect error <= limits.margin(shape, dates, leads) << shape.fraction_bits()
+    }
+  }
+}
+
+test "a zone's limit is no larger than its worst corner's error" (seed: u16) {
+  sample = Sample { dates: 9, leads: 11, pattern: :noisy, seed }
+  (shape, counts, kept) = (sample.shape(), sample.counts(), sample.some_terms())
+  limits = Limits.measure(shape, plain.rows_of(shape, counts), kept, 2)
+
+  errors = cell_errors(sample, kept)
+  var worst = 0
+  for date in 5..=8 {
+    for lead in 4..=7 {
+      worst = max(worst, plain.total(errors, 11, Span(0, date), Span(0, lead)).abs())
+    }
+  }
+
+  expect limits.margin(shape, Span(0, 6), Span(0, 5)) == worst.ceil_div(16 * 16)
+  expect limits.margin(shape, Span(0, 9), Span(0, 11)) == 0
+}
