@@ -1,0 +1,97 @@
+import random
+import ./src/plain { Pattern, Sample }
+
+fn exactly(bookings: Int) -> Total { Total { low: bookings, estimate: bookings, high: bookings } }
+
+fn least_budget(table: Table) -> Int {
+  _ = build(table, 0) catch :budget_too_small(needed) { return needed }
+  panic("nothing fits in no bytes")
+}
+
+// Checks the rules in NOTES.md on one rectangle, against a total that's counted cell by cell.
+fn check_rectangle(summary: Synopsis, cells: [Int], dates: Span, leads: Span) {
+  truth = plain.total(cells, summary.all_leads().end, dates, leads)
+  total = summary.total(dates, leads)
+  expect 0 <= total.low <= truth <= total.high
+  if dates == summary.all_dates() and leads == summary.all_leads() {
+    expect total == exactly(truth)
+  }
+}
+
+test "every rectangle of a small table keeps the rules" (sample: Sample, spare: u8) {
+  counts = sample.counts()
+  table = Table { dates: sample.dates, leads: sample.leads, counts }
+  budget = least_budget(table) + spare
+  summary = build(table, budget)
+  expect summary.byte_size() <= budget
+
+  cells = counts.map(count => Int(count))
+  for dates in plain.spans(sample.dates) + [Span(0, 0)] {
+    for leads in plain.spans(sample.leads) + [Span(sample.leads, sample.leads)] {
+      check_rectangle(summary, cells, dates, leads)
+    }
+  }
+}
+
+fn any_span(edit rng: random.Rng, size: Int) -> Span {
+  start = if rng.chance(0.2) { 0 } else { rng.below(size) }
+  Span(start, if rng.chance(0.2) { size } else { start + 1 + rng.below(size - start) })
+}
+
+test "larger and thinner tables keep the rules" {
+  (dates, leads) = each((1, 300), (300, 1), (65, 33), (64, 32), (100, 21))
+  counts = plain.make_counts(dates, leads, each(Pattern.all), 1)
+  table = Table { dates, leads, counts }
+  cells = counts.map(count => Int(count))
+  var rng = random.new(2)
+  for spare in [0, 100, 500, 2000] {
+    budget = least_budget(table) + spare
+    summary = build(table, budget)
+    expect summary.byte_size() <= budget
+    check_rectangle(summary, cells, Span(0, dates), Span(0, leads))
+    for _ in 0..200 {
+      check_rectangle(summary, cells, any_span(edit rng, dates), any_span(edit rng, leads))
+    }
+  }
+}
+
+test "with room for every term, every count is exact" (sample: Sample) {
+  counts = sample.counts()
+  summary = build(Table { dates: sample.dates, leads: sample.leads, counts }, Int.max_value())
+  expect summary.byte_size() < 2000
+  for at, count in counts {
+    (date, lead) = (at / sample.leads, at % sample.leads)
+    expect summary.total(Span(date, date + 1), Span(lead, lead + 1)) == exactly(count)
+  }
+}
+
+test "a refusal names the smallest budget that works" (sample: Sample) {
+  counts = sample.counts()
+  table = Table { dates: sample.dates, leads: sample.leads, counts }
+  needed = least_budget(table)
+  expect build(table, needed).byte_size() == needed
+  expect build(table, needed - 1) fails :budget_too_small(_)
+  expect build(table, Int.min_value()) fails :budget_too_small(_)
+}
+
+test "a table of an impossible shape is refused" {
+  counts: List<u32> = [1, 2, 3, 4]
+  expect build(Table { dates: 3, leads: 2, counts }, 999) fails :wrong_shape
+  expect build(Table { dates: -2, leads: -2, counts }, 999) fails :wrong_shape
+  expect build(Table { dates: 1 << 15, leads: 1 << 14, counts }, 999) fails :too_many_cells
+  expect build(Table { dates: Int.max_value(), leads: 2, counts }, 999) fails :too_many_cells
+}
+
+test "a rectangle that's backward or outside the table is refused" {
+  counts: List<u32> = [1, 2, 3, 4, 5, 6]
+  summary = build(Table { dates: 3, leads: 2, counts }, 999)
+  expect summary.total(Span(0, 4), Span(0, 2)) fails :dates(_)
+  expect summary.total(Span(-1, 1), Span(0, 2)) fails :dates(_)
+  expect summary.total(Span(2, 1), Span(0, 2)) fails :dates(_)
+  expect summary.total(Span(0, 3), Span(0, 3)) fails :leads(_)
+}
+
+test "a total says whether it's exact" {
+  expect "{exactly(5)}" == "exactly 5"
+  expect Total { low: 3, estimate: 5, high: 8 }.text() == "about 5 (3 to 8)"
+}
