@@ -4,6 +4,7 @@
 pub module
 
 import ./src/axis { Axis, Length }
+import ./src/events { Events }
 import ./src/haar { Shape }
 import ./src/limits { Limits }
 import ./src/ranking { Ranking }
@@ -40,6 +41,7 @@ pub type Refused =
   | wrong_shape
   | too_many_cells
   | too_many_bookings
+  | no_such_date(Int)
   | budget_too_small(Int)  // The smallest budget that would do.
 
 pub Refused is Shown {
@@ -48,6 +50,7 @@ pub Refused is Shown {
       :wrong_shape => "the table doesn't have one count for each date and lead time"
       :too_many_cells => "the table has more than {max_cells} cells, dates or lead times"
       :too_many_bookings => "the table has more than {max_bookings} bookings"
+      :no_such_date(date) => "the event on date {date} is outside the table"
       :budget_too_small(needed) => "the budget is too small: at least {needed} bytes are needed"
     }
   }
@@ -64,29 +67,50 @@ pub OutsideTable is Shown {
   }
 }
 
-pub type Synopsis { shape: Shape, bookings: Bookings, tree: Tree, limits: Limits }
+// The dates that aren't events, numbered again from 0 as a table of their own.
+type Ordinary { shape: Shape, bookings: Bookings, tree: Tree, limits: Limits }
 
-// Builds a synopsis that takes at most `budget` bytes.
-pub fn build(table: Table, budget: Int) -> Synopsis fails Refused {
+pub type Synopsis { events: Events, ordinary: Ordinary }
+
+// Builds a synopsis that takes at most `budget` bytes, and keeps every count of `event_dates`
+// exactly. Those may be in any order, and may repeat.
+pub fn build(table: Table, budget: Int, event_dates: [Int] = []) -> Synopsis fails Refused {
   (dates, leads) = checked_sides(table)
   bookings = Bookings.of(sum_of(table.counts)) else fail :too_many_bookings
+  if event_dates.first_where(date => date < 0 or date >= dates) is some(date) {
+    fail :no_such_date(date)
+  }
 
-  var rows = List<[u32]>()
-  for date in 0..dates { rows.push(table.counts[date * leads..(date + 1) * leads]) }
+  var special = event_dates.map(date => u32(date)).sorted()
+  special.dedup()
+  var event_counts = List<u32>(), rows = List<[u32]>()
+  for date in 0..dates {
+    row = table.counts[date * leads..(date + 1) * leads]
+    next_event = special.get(date - rows.size)
+    if next_event == u32(date) { event_counts.extend(row) } else { rows.push(row) }
+  }
 
-  shape = Shape { dates: Axis(dates), leads: Axis(leads) }
+  exact = Events.pack(special, leads, event_counts)
+  shape = Shape { dates: Axis(rows.size), leads: Axis(leads) }
+  ordinary = reduce(shape, rows, bookings - sum_of(event_counts), budget, exact.byte_size())
+  Synopsis { events: exact, ordinary }
+}
+
+// Fits the ordinary dates into what's left of a budget, of which `spent` bytes are gone.
+fn reduce(shape: Shape, rows: [[u32]], bookings: Bookings, budget: Int, spent: Int) -> Ordinary
+    fails Refused {
   ranked = Ranking(shape, haar.transform(shape, rows), budget)
-  needed = ranked.least_size() + limits.size_with(shape, 1)
+  needed = spent + ranked.least_size() + limits.size_with(shape, 1)
   if budget < needed { fail :budget_too_small(needed) }
 
   // If nothing is dropped, every limit is zero, and more stripes would be wasted.
   var stripes = u32(1)
-  kept = ranked.all_within(budget - limits.size_with(shape, 1)) else {
+  kept = ranked.all_within(budget - spent - limits.size_with(shape, 1)) else {
     stripes = limits.stripes_within(shape, (budget - needed) / limits_share)
-    ranked.best_within(budget - limits.size_with(shape, stripes))
+    ranked.best_within(budget - spent - limits.size_with(shape, stripes))
   }
 
-  Synopsis {
+  Ordinary {
     shape,
     bookings,
     tree: Tree.pack(kept),
@@ -111,12 +135,17 @@ simd fn sum_of(counts: [u32]) -> Int {
   sum
 }
 
-pub fn Synopsis.all_dates(self) -> Span { Span(0, @shape.dates.size) }
+pub fn Synopsis.all_dates(self) -> Span { Span(0, @ordinary.shape.dates.size + @events.dates.size) }
 
-pub fn Synopsis.all_leads(self) -> Span { Span(0, @shape.leads.size) }
+pub fn Synopsis.all_leads(self) -> Span { Span(0, @ordinary.shape.leads.size) }
+
+// The dates whose counts are exact, in order.
+pub fn Synopsis.event_dates(self) -> List<Int> { @events.dates.map(date => Int(date)) }
 
 // How much of the budget was used.
-pub fn Synopsis.byte_size(self) -> Int { @tree.byte_size() + @limits.byte_size() }
+pub fn Synopsis.byte_size(self) -> Int {
+  @events.byte_size() + @ordinary.tree.byte_size() + @ordinary.limits.byte_size()
+}
 
 // The bookings for these stay dates that were made at these lead times.
 pub fn Synopsis.total(self, dates: Span, leads: Span) -> Total fails OutsideTable {
@@ -126,8 +155,16 @@ pub fn Synopsis.total(self, dates: Span, leads: Span) -> Total fails OutsideTabl
   claim if succeeds { 0 <= result.low <= result.estimate <= result.high }
   claim never allocates
 
-  if not dates.is_within(@shape.dates.size) { fail :dates(dates) }
-  if not leads.is_within(@shape.leads.size) { fail :leads(leads) }
+  if not dates.is_within(@all_dates().end) { fail :dates(dates) }
+  if not leads.is_within(@all_leads().end) { fail :leads(leads) }
+
+  rows = @events.rows_in(dates)
+  exact: Bookings = @events.total(rows, leads)
+  rest = @ordinary.total(Span(dates.start - rows.start, dates.end - rows.end), leads)
+  Total { low: exact + rest.low, estimate: exact + rest.estimate, high: exact + rest.high }
+}
+
+fn Ordinary.total(self, dates: Span, leads: Span) -> Total {
   if dates.start == dates.end or leads.start == leads.end {
     return Total { low: 0, estimate: 0, high: 0 }
   }

@@ -3,9 +3,14 @@ import ./src/plain { Pattern, Sample }
 
 fn exactly(bookings: Int) -> Total { Total { low: bookings, estimate: bookings, high: bookings } }
 
-fn least_budget(table: Table) -> Int {
-  _ = build(table, 0) catch :budget_too_small(needed) { return needed }
+fn least_budget(table: Table, marked: [Int]) -> Int {
+  _ = build(table, 0, marked) catch :budget_too_small(needed) { return needed }
   panic("nothing fits in no bytes")
+}
+
+// Event dates for a sample, in no order and with repeats.
+fn dates_from(picks: [u8], sample: Sample) -> List<Int> {
+  picks.map(pick => Int(pick) % 16).filter(date => date < sample.dates)
 }
 
 // Checks the rules in NOTES.md on one rectangle, against a total that's counted cell by cell.
@@ -18,11 +23,16 @@ fn check_rectangle(summary: Synopsis, cells: [Int], dates: Span, leads: Span) {
   }
 }
 
-test "every rectangle of a small table keeps the rules" (sample: Sample, spare: u8) {
+test "every rectangle of a small table keeps the rules" (
+  sample: Sample,
+  picks: List<u8>,
+  spare: u8,
+) {
+  marked = dates_from(picks, sample)
   counts = sample.counts()
   table = Table { dates: sample.dates, leads: sample.leads, counts }
-  budget = least_budget(table) + spare
-  summary = build(table, budget)
+  budget = least_budget(table, marked) + spare
+  summary = build(table, budget, marked)
   expect summary.byte_size() <= budget
 
   cells = counts.map(count => Int(count))
@@ -43,10 +53,11 @@ test "larger and thinner tables keep the rules" {
   counts = plain.make_counts(dates, leads, each(Pattern.all), 1)
   table = Table { dates, leads, counts }
   cells = counts.map(count => Int(count))
+  marked = [dates / 2, 0, dates - 1][..each(0, 3)].sorted()
   var rng = random.new(2)
   for spare in [0, 100, 500, 2000] {
-    budget = least_budget(table) + spare
-    summary = build(table, budget)
+    budget = least_budget(table, marked) + spare
+    summary = build(table, budget, marked)
     expect summary.byte_size() <= budget
     check_rectangle(summary, cells, Span(0, dates), Span(0, leads))
     for _ in 0..200 {
@@ -65,13 +76,43 @@ test "with room for every term, every count is exact" (sample: Sample) {
   }
 }
 
-test "a refusal names the smallest budget that works" (sample: Sample) {
+test "a refusal names the smallest budget that works" (sample: Sample, picks: List<u8>) {
+  marked = dates_from(picks, sample)
   counts = sample.counts()
   table = Table { dates: sample.dates, leads: sample.leads, counts }
-  needed = least_budget(table)
-  expect build(table, needed).byte_size() == needed
-  expect build(table, needed - 1) fails :budget_too_small(_)
+  needed = least_budget(table, marked)
+  expect build(table, needed, marked).byte_size() == needed
+  expect build(table, needed - 1, marked) fails :budget_too_small(_)
   expect build(table, Int.min_value()) fails :budget_too_small(_)
+}
+
+test "events keep exact counts in the smallest budget" (sample: Sample, picks: List<u8>) {
+  marked = dates_from(picks, sample)
+  counts = sample.counts()
+  table = Table { dates: sample.dates, leads: sample.leads, counts }
+  summary = build(table, least_budget(table, marked), marked)
+  expect summary.event_dates() == Set.of(marked).keys().sorted()
+
+  cells = counts.map(count => Int(count))
+  for dates in plain.spans(sample.dates) {
+    if any date in dates.start..dates.end { not marked.has(date) } { continue }
+    for leads in plain.spans(sample.leads) {
+      expect summary.total(dates, leads) == exactly(plain.total(cells, sample.leads, dates, leads))
+    }
+  }
+}
+
+test "a budget that can't hold the events is refused" {
+  counts = plain.make_counts(20, 200, :noisy, 1)
+  table = Table { dates: 20, leads: 200, counts }
+  expect build(table, 400, [3]).total(Span(3, 4), Span(7, 8)) == exactly(counts[607])
+  expect build(table, 400, [3, 4, 5, 6]) fails :budget_too_small(_)
+}
+
+test "an event outside the table is refused" {
+  counts: List<u32> = [1, 2, 3, 4]
+  expect build(Table { dates: 2, leads: 2, counts }, 999, [0, 2]) fails :no_such_date(2)
+  expect build(Table { dates: 2, leads: 2, counts }, 999, [-1]) fails :no_such_date(-1)
 }
 
 test "a table of an impossible shape is refused" {
