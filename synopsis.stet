@@ -3,6 +3,8 @@
 
 pub module
 
+import crc
+import cursor
 import ./src/axis { Axis, Length }
 import ./src/events { Events }
 import ./src/haar { Shape }
@@ -17,6 +19,13 @@ pub const max_bookings = (1 << (tree.max_width - 1)) - 1
 // Of the bytes beyond the smallest synopsis, one in this many goes to limits, and the rest to
 // terms.
 const limits_share = 10
+
+// A saved synopsis begins with this, whose last byte is the format's version.
+const signature = "HBS1"
+
+// The fields that every saved synopsis has: 20 bytes of header, 9 for the events, 8 for the tree, 5
+// for the limits and 4 of checksum.
+const fixed_size = 46
 
 type Bookings = Int where 0 <= it <= max_bookings
 
@@ -67,6 +76,17 @@ pub OutsideTable is Shown {
   }
 }
 
+pub type Unreadable = unknown_format | damaged
+
+pub Unreadable is Shown {
+  fn text(self) -> Text {
+    match self {
+      :unknown_format => "these bytes aren't a synopsis that this version can read"
+      :damaged => "the saved synopsis is damaged"
+    }
+  }
+}
+
 // The dates that aren't events, numbered again from 0 as a table of their own.
 type Ordinary { shape: Shape, bookings: Bookings, tree: Tree, limits: Limits }
 
@@ -92,7 +112,8 @@ pub fn build(table: Table, budget: Int, event_dates: [Int] = []) -> Synopsis fai
 
   exact = Events.pack(special, leads, event_counts)
   shape = Shape { dates: Axis(rows.size), leads: Axis(leads) }
-  ordinary = reduce(shape, rows, bookings - sum_of(event_counts), budget, exact.byte_size())
+  ordinary =
+    reduce(shape, rows, bookings - sum_of(event_counts), budget, fixed_size + exact.byte_size())
   Synopsis { events: exact, ordinary }
 }
 
@@ -142,9 +163,9 @@ pub fn Synopsis.all_leads(self) -> Span { Span(0, @ordinary.shape.leads.size) }
 // The dates whose counts are exact, in order.
 pub fn Synopsis.event_dates(self) -> List<Int> { @events.dates.map(date => Int(date)) }
 
-// How much of the budget was used.
+// How much of the budget was used. That's the packed data in memory, and `to_bytes` gives no more.
 pub fn Synopsis.byte_size(self) -> Int {
-  @events.byte_size() + @ordinary.tree.byte_size() + @ordinary.limits.byte_size()
+  fixed_size + @events.byte_size() + @ordinary.tree.byte_size() + @ordinary.limits.byte_size()
 }
 
 // The bookings for these stay dates that were made at these lead times.
@@ -188,4 +209,43 @@ fn bounded(estimate: i128, margin: i128, bookings: Bookings) -> Total {
     estimate: Int(estimate.clamp(0, bookings)),
     high: Int((estimate + margin).clamp(0, bookings)),
   }
+}
+
+// Returns the signature, the shape, the events, the tree, the limits, and a CRC-32 of them all.
+pub fn Synopsis.to_bytes(self) -> List<u8> {
+  var out = copy signature.bytes
+  out.put_le32(u32(@ordinary.shape.dates.size))
+  out.put_le32(u32(@ordinary.shape.leads.size))
+  out.put_le64(u64(@ordinary.bookings))
+  @events.write(edit out)
+  @ordinary.tree.write(edit out)
+  @ordinary.limits.write(edit out)
+  out.put_le32(crc.crc32(0, out))
+  out
+}
+
+// Reads what `to_bytes` wrote. The checksum catches accidents, and not forgery.
+pub fn from_bytes(bytes: [u8]) -> Synopsis fails Unreadable {
+  if not bytes.starts_with(signature) { fail :unknown_format }
+  end = bytes.size - 4
+  if bytes.size < fixed_size or bytes.le32(end) != crc.crc32(0, bytes[..end]) { fail :damaged }
+  parsed = read_parts(bytes[signature.size..end]) catch _ { fail :damaged }
+  parsed else fail :damaged
+}
+
+fn read_parts(bytes: [u8]) -> Synopsis? fails cursor.Error {
+  var input = cursor.new(bytes)
+  dates = try Length.of(input.le32())
+  leads = try Length.of(input.le32())
+  bookings = try Bookings.of(try Int.of(input.le64()))
+  exact = try Events.read(edit input, dates, leads)
+  if exact.total(Span(0, exact.dates.size), Span(0, leads)) > max_bookings - bookings {
+    return none
+  }
+
+  shape = Shape { dates: Axis(dates), leads: Axis(leads) }
+  kept = try Tree.read(edit input, shape)
+  margins = try Limits.read(edit input, shape)
+  if not input.is_at_end() { return none }
+  Synopsis { events: exact, ordinary: Ordinary { shape, bookings, tree: kept, limits: margins } }
 }

@@ -136,3 +136,65 @@ test "a total says whether it's exact" {
   expect "{exactly(5)}" == "exactly 5"
   expect Total { low: 3, estimate: 5, high: 8 }.text() == "about 5 (3 to 8)"
 }
+
+test "a saved synopsis fits the budget, and reads back the same" (
+  sample: Sample,
+  picks: List<u8>,
+  spare: u8,
+) {
+  marked = dates_from(picks, sample)
+  counts = sample.counts()
+  table = Table { dates: sample.dates, leads: sample.leads, counts }
+  budget = least_budget(table, marked) + spare
+  summary = build(table, budget, marked)
+  expect summary.to_bytes().size <= budget
+  expect from_bytes(summary.to_bytes()) == summary
+}
+
+fn saved_sample() -> List<u8> {
+  counts = plain.make_counts(6, 3, :noisy, 1)
+  build(Table { dates: 6, leads: 3, counts }, 999, [1, 4]).to_bytes()
+}
+
+fn with_checksum(body: [u8]) -> List<u8> { concat([body, crc.crc32(0, body).le_bytes()]) }
+
+test "the format, worked by hand" {
+  counts: List<u32> = [1, 0, 0, 3]
+  header: List<u8> = ['H', 'B', 'S', '1', 1, 0, 0, 0, 2, 0, 0, 0, 1, 0, 0, 0, 0, 0, 0, 0]
+  event: List<u8> = [1, 0, 0, 0, 1, 0, 0, 0, 0, 1, 0, 0, 0, 0b1000_1]
+
+  // All four terms are 1, and take two bits each. Only the first has a child that needs a bit.
+  groups: List<u8> = [2, 0, 0, 0, 1, 0, 0, 0, 0b10, 0, 0, 0, 0, 0, 0, 0, 2]
+  values: List<u8> = [0b01_01_01_01, 0, 0, 0, 0, 0, 0, 0]
+  zones: List<u8> = [1, 0, 0, 0, 0, 0, 0, 0, 0]
+  saved = build(Table { dates: 2, leads: 2, counts }, 999, [1]).to_bytes()
+  expect saved == with_checksum(header + event + groups + values + zones)
+}
+
+test "bytes that are changed, cut short or added to are refused" {
+  saved = saved_sample()
+  expect from_bytes("HBS2") fails :unknown_format
+  expect from_bytes(saved + [0]) fails :damaged
+  expect from_bytes(with_checksum(saved)) fails :damaged
+  for at in signature.size..saved.size {
+    var changed = copy saved
+    changed[at] ^= 1
+    expect from_bytes(changed) fails :damaged
+    expect from_bytes(saved[..at]) fails :damaged
+  }
+}
+
+test "a forgery with a good checksum is refused, or answers without a panic" {
+  saved = saved_sample()
+  byte = u8(each(0, 1, 3, 16, 32, 56, 255))
+  for at in 0..saved.size - 4 {
+    var forged = copy saved[..saved.size - 4]
+    forged[at] = byte
+    summary = from_bytes(with_checksum(forged)) catch _ { continue }
+    var rng = random.new(at)
+    for _ in 0..30 {
+      dates = any_span(edit rng, summary.all_dates().end)
+      expect summary.total(dates, any_span(edit rng, summary.all_leads().end)).low >= 0
+    }
+  }
+}

@@ -5,6 +5,7 @@
 // as they are, and the rest as a run of zeros for how much they rose, and then a one. A cell takes
 // from one to three bits, plus those of the mean count.
 
+import cursor { Cursor }
 import cursor/low_bits
 import ./axis { Length, Span }
 
@@ -92,4 +93,42 @@ inline fn find_one(bits: [u8], start: Int, skipped: Int) -> Int {
   }
 
   panic("each cell has a one bit")
+}
+
+pub fn Events.write(self, edit out: List<u8>) {
+  out.put_le32(u32(@dates.size))
+  for date in @dates { out.put_le32(date) }
+  out.push(u8(@low_width))
+  out.extend(@lows)
+  out.put_le32(u32(@highs.size))
+  out.extend(@highs)
+}
+
+// Returns none unless the dates rise and fit among the ordinary ones, and each count fits in a u32.
+pub fn Events.read(edit input: Cursor, ordinary_dates: Length, leads: Length) -> Events?
+    fails cursor.Error {
+  rows = Int(input.le32())
+  all_dates = ordinary_dates + rows
+  if all_dates * max(leads, 1) > axis.max_cells { return none }
+
+  var dates = List<u32>()
+  for _ in 0..rows {
+    date = input.le32()
+    if date >= all_dates or (dates.last() is some(previous) and date <= previous) { return none }
+    dates.push(date)
+  }
+
+  low_width = try LowWidth.of(input.u8())
+  var lows = low_bits.reader(input.bytes((rows * leads * low_width).ceil_div(8)))
+  highs_size = input.le32()
+  var highs = low_bits.reader(input.bytes(highs_size))
+  var counts = List<u32>(), running = 0
+  for _ in 0..rows * leads {
+    high = i128(running >> low_width) + highs.unary()
+    count = try u32.of((high << low_width) + lows.unsigned(low_width) - running)
+    counts.push(count)
+    running += count
+  }
+
+  Events.pack(dates, leads, counts)
 }

@@ -8,6 +8,7 @@
 // The zones are equal stripes of dates, by lead times that double, since most bookings come late.
 // Each far edge of the table is a zone of its own, number 0, as errors are smaller there.
 
+import cursor { Cursor }
 import ./axis { Axis, Span }
 import ./haar { Shape, Term }
 
@@ -39,6 +40,19 @@ pub fn stripes_within(shape: Shape, spare: Int) -> u32 {
 }
 
 pub fn Limits.byte_size(self) -> Int { @codes.size }
+
+pub fn Limits.write(self, edit out: List<u8>) {
+  out.put_le32(@stripes)
+  out.push(u8(@shift))
+  out.extend(@codes)
+}
+
+pub fn Limits.read(edit input: Cursor, shape: Shape) -> Limits? fails cursor.Error {
+  stripes = input.le32()
+  shift = try Shift.of(input.u8())
+  if stripes == 0 or stripes > max(shape.dates.size, 1) { return none }
+  Limits { stripes, shift, codes: input.bytes(size_with(shape, stripes)) }
+}
 
 // The most that a rectangle's estimate can be off by.
 pub fn Limits.margin(self, shape: Shape, dates: Span, leads: Span) -> i128 {

@@ -5,6 +5,7 @@
 // parent, so it needs no address, but only two bits that say which of its children are there. Terms
 // are stored breadth first, so a child is found by counting the bits that are set before its own.
 
+import cursor { Cursor }
 import cursor/low_bits
 import ./axis { Side, Span }
 import ./haar { Shape, Term }
@@ -180,4 +181,32 @@ inline fn Tree.walk_spine(self, edges: axis.Edges) -> Frontier {
   }
 
   frontier
+}
+
+pub fn Tree.write(self, edit out: List<u8>) {
+  out.put_le32(@spine_size)
+  out.put_le32(u32(@groups.size - 1))
+  for at in 0..@groups.size - 1 {
+    out.put_le64(@groups[at].children)
+    out.push(u8(@groups[at + 1].widths_before - @groups[at].widths_before))
+  }
+
+  out.extend(@values)
+}
+
+// Returns none for a tree that a search could step out of.
+pub fn Tree.read(edit input: Cursor, shape: Shape) -> Tree? fails cursor.Error {
+  spine_size = input.le32()
+  group_count = Int(input.le32())
+  if group_count > (1 << shape.fraction_bits()).ceil_div(group_size) { return none }
+
+  var children = List<u64>(), widths = List<Width>()
+  for _ in 0..group_count {
+    children.push(input.le64())
+    widths.push(try Width.of(input.u8()))
+  }
+
+  last_term = children.sum(bits => bits.count_ones()) + spine_size
+  if last_term >= group_count * group_size { return none }
+  assemble(spine_size, children, widths, input.bytes(widths.sum(width => width * group_size / 8)))
 }
