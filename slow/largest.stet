@@ -1,0 +1,9 @@
+// Tries the most cells that a table may have, in one column and in one row. It needs 12 GB.
+
+import synopsis { max_cells }
+import /test/large
+
+fn main() {
+  large.try_table(max_cells, 1, 5_000, 12_000, 1_000_000)
+  large.try_table(1, max_cells, 5_000, 12_000, 1_000_000)
+}

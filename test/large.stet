@@ -1,0 +1,72 @@
+// Tries the largest tables, those whose sums need every bit, and those with very long sides.
+
+import random
+import synopsis { Span, Table }
+
+// Each count is a date's factor times a lead time's, so any true total is quick to work out.
+pub fn try_table(dates: Size, leads: Size, least_factor: u16, most_factor: u16, budget: Int) {
+  var rng = random.new(dates)
+  factors = List.filled_by(
+    dates + leads,
+    _ => u16(least_factor + rng.below(Int(most_factor - least_factor) + 1)),
+  )
+  (by_date, by_lead) = (factors[..dates], factors[dates..])
+  counts = List.filled_by(dates * leads, at => u32(by_date[at / leads]) * by_lead[at % leads])
+  event_dates: List<Int> = if dates > 1 { [dates / 3] } else { [] }
+
+  start = Clock.monotonic()
+  saved = synopsis.build(Table { dates, leads, counts }, budget, event_dates).to_bytes()
+  Console.print("{dates} by {leads}: {saved.size} bytes, in {Clock.monotonic() - start}")
+  summary = synopsis.from_bytes(saved)
+  if summary.byte_size() > budget { panic("the budget is exceeded") }
+
+  // Each is a rectangle, and whether it has to be exact.
+  var cases: List<(Span, Span, Bool)> = [(Span(0, dates), Span(0, leads), true)]
+  for date in event_dates {
+    cases.push((Span(date, date + 1), any_span(edit rng, leads), true))
+  }
+
+  for _ in 0..50 {
+    cases.push((any_span(edit rng, dates), any_span(edit rng, leads), false))
+  }
+
+  for (date_span, lead_span, is_exact) in cases {
+    truth = sum_in(by_date, date_span) * sum_in(by_lead, lead_span)
+    total = summary.total(date_span, lead_span)
+    if not (0 <= total.low <= truth <= total.high) { panic("{truth} isn't {total}") }
+    if is_exact and not total.is_exact() { panic("{total} should be exact") }
+  }
+}
+
+fn sum_in(factors: [u16], span: Span) -> Int {
+  factors[span.start..span.end].sum(factor => Int(factor))
+}
+
+fn any_span(edit rng: random.Rng, size: Int) -> Span {
+  start = rng.below(size)
+  Span(start, start + 1 + rng.below(size - start))
+}
+
+fn try_the_most_bookings() {
+  var counts = List.filled(1 << 23, u32.max_value())
+  counts.grow_by(2048, 0)
+  counts[1 << 23] = (1 << 23) - 1
+  summary = synopsis.build(Table { dates: 4097, leads: 2048, counts }, 1000)
+  total = summary.total(summary.all_dates(), summary.all_leads())
+  if not total.is_exact() or total.low != synopsis.max_bookings { panic("the total is {total}") }
+
+  counts[1 << 23] += 1
+  _ = synopsis.build(Table { dates: 4097, leads: 2048, counts }, 1000) catch :too_many_bookings {
+    return
+  }
+
+  panic("one booking too many was accepted")
+}
+
+fn main() {
+  try_the_most_bookings()
+  try_table(4095, 2047, 65_000, 65_535, 100_000)
+  try_table(1 << 14, 1 << 14, 0, 20_000, 1_000_000)  // The most cells that are allowed.
+  try_table(300_000, 1, 0, 65_535, 10_000)
+  try_table(1, 300_000, 0, 65_535, 10_000)
+}
