@@ -198,3 +198,10 @@ test "a forgery with a good checksum is refused, or answers without a panic" {
     }
   }
 }
+
+test "a failure says what's wrong" {
+  expect Refused.budget_too_small(412).text()
+    == "the budget is too small: at least 412 bytes are needed"
+  expect OutsideTable.leads(Span(9, 2)).text() == "9..2 isn't a span of the table's lead times"
+  expect Unreadable.damaged.text() == "the saved synopsis is damaged"
+}
