@@ -1,4 +1,5 @@
 import random
+import ./src/model
 import ./src/plain { Pattern, Sample }
 
 fn exactly(bookings: Int) -> Total { Total { low: bookings, estimate: bookings, high: bookings } }
@@ -64,6 +65,51 @@ test "larger and thinner tables keep the rules" {
       check_rectangle(summary, cells, any_span(edit rng, dates), any_span(edit rng, leads))
     }
   }
+}
+
+// Checks that the package saves what the plain model does, and answers as it does.
+fn check_against_model(table: Table, budget: Int, marked: [Int], questions: Int) {
+  expected = model.build(table.dates, table.leads, table.counts, budget, marked) else {
+    expect build(table, budget, marked) fails :budget_too_small(_)
+    return
+  }
+
+  summary = build(table, budget, marked)
+  expect summary.byte_size() == expected.byte_size
+  expect summary.to_bytes() == expected.saved
+  expect from_bytes(expected.saved) == summary
+  if table.counts.is_empty() { return }
+
+  var rng = random.new(budget)
+  for _ in 0..questions {
+    (dates, leads) = (any_span(edit rng, table.dates), any_span(edit rng, table.leads))
+    Total { low, estimate, high } = summary.total(dates, leads)
+    expect (low, estimate, high)
+      == expected.total((dates.start, dates.end), (leads.start, leads.end))
+  }
+}
+
+test "small tables agree with the plain model" (sample: Sample, picks: List<u8>, budget: u16) {
+  table = Table { dates: sample.dates, leads: sample.leads, counts: sample.counts() }
+  check_against_model(table, budget % 700, dates_from(picks, sample), 50)
+}
+
+test "tables of any shape agree with the plain model" (pattern: Pattern, seed: u16) {
+  var rng = random.new(seed)
+  long = 1 + rng.below(1 << rng.between(4, 11))
+  short = 1 + rng.below(min(6000 / long, 100))
+  (dates, leads) = if rng.chance(0.5) { (long, short) } else { (short, long) }
+  table = Table { dates, leads, counts: plain.make_counts(dates, leads, pattern, seed) }
+  marked = List.filled_by(rng.below(4), _ => rng.below(dates))
+  budget = least_budget(table, marked) + rng.below(1 << rng.between(6, 14))
+  check_against_model(table, budget, marked, 200)
+}
+
+test "tables like a hotel's agree with the plain model" {
+  set_time_limit(120s)
+  (dates, leads) = each((400, 366), (130, 512), (40, 1000), (3000, 20))
+  table = Table { dates, leads, counts: plain.make_counts(dates, leads, :late, 1) }
+  check_against_model(table, each(2500, 16_000), [dates / 2, 3, dates - 1], 2000)
 }
 
 test "with room for every term, every count is exact" (sample: Sample) {

@@ -5,7 +5,7 @@ import ./axis { Axis, Span }
 import ./haar { Shape, Term }
 
 pub type Extent = Int where 0 <= it <= 11
-pub type Pattern = empty | flat | sparse | noisy | checkered | extreme
+pub type Pattern = empty | flat | sparse | noisy | checkered | extreme | late | rising | falling
 pub data Sample { dates: Extent, leads: Extent, pattern: Pattern, seed: u16 }
 
 pub fn Sample.shape(self) -> Shape { Shape { dates: Axis(@dates), leads: Axis(@leads) } }
@@ -21,6 +21,9 @@ pub fn make_counts(dates: Int, leads: Int, pattern: Pattern, seed: Int) -> List<
     :noisy => rng.below(10)
     :checkered => (at / leads + at % leads) % 2 * 9
     :extreme => rng.below(2) * 0xffff_ffff
+    :late => rng.below(20 + 2000 / (at % leads + 4)) / 19
+    :rising => rng.below(2 << (20 * at / (dates * leads)))
+    :falling => rng.below(300 >> (8 * at / (dates * leads)))
   }))
 }
 

@@ -1,0 +1,292 @@
+// The whole package in its plainest form. The real one has to save the same bytes, and to give the
+// same answers. This shares no code with it, so that no slip can change both.
+
+import crc
+import cursor/low_bits
+
+// A term of the transform, and when it was chosen.
+data Choice { date_node: Int, lead_node: Int, value: Int, rank: Int }
+
+pub type Model {
+  pub readonly saved: List<u8>,
+  pub readonly byte_size: Int,
+  event_dates: List<Int>,
+  leads: Int,
+  bookings: Int,
+  fraction_bits: Int,
+
+  // These are for each corner, with a row for each edge of the dates.
+  exact: List<List<i128>>,
+  estimates: List<List<i128>>,
+  margins: List<List<i128>>,
+}
+
+// Returns none if the budget is too small.
+pub fn build(dates: Int, leads: Int, counts: [u32], budget: Int, marked: [Int]) -> Model? {
+  event_dates = Set.of(marked).keys().sorted()
+  var event_rows = List<List<i128>>(), rows = List<List<i128>>()
+  for date in 0..dates {
+    row = counts.chunk(date, leads).map(count => i128(count))
+    if event_dates.has(date) { event_rows.push(row) } else { rows.push(row) }
+  }
+
+  events = events_bytes(event_dates, event_rows)
+  spent = 37 + events.size + 8 * (event_dates.size + 1)
+  (height, width) = (1 << levels(rows.size), 1 << levels(leads))
+  zones = levels(leads) + 1
+  terms = on_both_axes(padded(rows, height, width), line => forward(line))
+  (ranked, ranks, is_complete) = rank(terms, budget)
+  needed = spent + tree_size(ranked, 1) + 2 * zones
+  if budget < needed { return none }
+
+  var stripes = 1, fitting = ranks
+  if not is_complete or tree_size(ranked, ranks) > budget - spent - 2 * zones {
+    stripes = min(1 + (budget - needed) / 10 / zones, max(rows.size - 1, 1))
+    fitting = most_ranks(ranked, ranks, budget - spent - (stripes + 1) * zones)
+  }
+
+  kept = ranked.filter(choice => choice.rank < fitting)
+  var kept_terms = padded([], height, width)
+  for choice in kept {
+    kept_terms[choice.date_node][choice.lead_node] = choice.value
+  }
+
+  // A table's far edges take in its padding.
+  whole = corners(on_both_axes(kept_terms, line => backward(line)), width)
+  estimates = List.filled_by(rows.size + 1, date => List.filled_by(leads + 1, lead => {
+    whole[if date == rows.size { height } else { date }][if lead == leads { width } else { lead }]
+  }))
+
+  truths = corners(rows, leads)
+  fraction_bits = levels(rows.size) + levels(leads)
+  var worst = List.filled((stripes + 1) * zones, 0)
+  for date in 1..=rows.size {
+    for lead in 1..=leads {
+      error = ((truths[date][lead] << fraction_bits) - estimates[date][lead]).abs()
+      edit limit = worst[zone(rows.size, leads, stripes, date, lead)]
+      limit = max(limit, Int((error + (1 << fraction_bits) - 1) >> fraction_bits))
+    }
+  }
+
+  shift = ((worst.max() else 0) / 255).bit_width()
+  codes = worst.map(error => u8(error.ceil_div(1 << shift)))
+  margins = List.filled_by(rows.size + 1, date => List.filled_by(leads + 1, lead => {
+    if date == 0 or lead == 0 { return i128(0) }
+    i128(codes[zone(rows.size, leads, stripes, date, lead)]) << shift
+  }))
+
+  bookings = Int(truths[rows.size][leads])
+  var saved = concat([
+    "HBS1",
+    u32(rows.size).le_bytes(),
+    u32(leads).le_bytes(),
+    u64(bookings).le_bytes(),
+    events,
+    tree_bytes(kept),
+    u32(stripes).le_bytes(),
+    [u8(shift)],
+    codes,
+  ])
+  saved.put_le32(crc.crc32(0, saved))
+  Model {
+    saved,
+    byte_size: spent + tree_size(ranked, fitting) + codes.size,
+    event_dates,
+    leads,
+    bookings,
+    fraction_bits,
+    exact: corners(event_rows, leads),
+    estimates,
+    margins,
+  }
+}
+
+// Returns the lower bound, the estimate and the upper bound. Each span is a start and an end.
+pub fn Model.total(self, dates: (Int, Int), leads: (Int, Int)) -> (Int, Int, Int) {
+  events = (@event_dates.count(date => date < dates.0), @event_dates.count(date => date < dates.1))
+  exact = Int(inside(@exact, events, leads))
+  rest = (dates.0 - events.0, dates.1 - events.1)
+  if rest.0 == rest.1 or leads.0 == leads.1 { return (exact, exact, exact) }
+
+  estimate = (inside(@estimates, rest, leads) + (1 << (@fraction_bits - 1))) >> @fraction_bits
+  (before, after) = (@margins[rest.0][..], @margins[rest.1][..])
+  margin = before[leads.0] + before[leads.1] + after[leads.0] + after[leads.1]
+  (
+    exact + Int((estimate - margin).clamp(0, @bookings)),
+    exact + Int(estimate.clamp(0, @bookings)),
+    exact + Int((estimate + margin).clamp(0, @bookings)),
+  )
+}
+
+fn levels(size: Int) -> Int { (max(size, 2) - 1).bit_width() }
+
+fn zone(dates: Int, leads: Int, stripes: Int, date: Int, lead: Int) -> Int {
+  stripe = if date == dates { 0 } else { 1 + (date - 1) * stripes / (dates - 1) }
+  stripe * (levels(leads) + 1) + if lead == leads { 0 } else { lead.bit_width() }
+}
+
+fn padded(rows: [List<i128>], height: Int, width: Int) -> List<List<i128>> {
+  List.filled_by(height, date => {
+    var row = if date < rows.size { copy rows[date] } else { List<i128>() }
+    row.grow_to(width, 0)
+    row
+  })
+}
+
+// The total of all that comes before each corner.
+fn corners(rows: [List<i128>], width: Int) -> List<List<i128>> {
+  var totals = List.filled(rows.size + 1, List.filled(width + 1, i128(0)))
+  for date, row in rows {
+    var sum = i128(0)
+    for lead, cell in row {
+      sum += cell
+      totals[date + 1][lead + 1] = totals[date][lead + 1] + sum
+    }
+  }
+
+  totals
+}
+
+fn inside(totals: [List<i128>], dates: (Int, Int), leads: (Int, Int)) -> i128 {
+  (before, after) = (totals[dates.0][..], totals[dates.1][..])
+  after[leads.1] - after[leads.0] - before[leads.1] + before[leads.0]
+}
+
+fn on_both_axes(rows: [List<i128>], change: fn([i128]) -> List<i128>) -> List<List<i128>> {
+  changed = rows.map(row => change(row))
+  columns = List.filled_by(rows[0].size, lead => change(changed.map(row => row[lead])))
+  List.filled_by(rows.size, date => columns.map(column => column[date]))
+}
+
+fn forward(line: [i128]) -> List<i128> {
+  if line.size == 1 { return copy line }
+  forward(List.filled_by(line.size / 2, at => line[2 * at] + line[2 * at + 1]))
+    + List.filled_by(line.size / 2, at => line[2 * at] - line[2 * at + 1])
+}
+
+// Undoes `forward`, but multiplies the line by its size.
+fn backward(terms: [i128]) -> List<i128> {
+  if terms.size == 1 { return copy terms }
+  half = terms.size / 2
+  sums = backward(terms[..half])
+  List.filled_by(terms.size, at => sums[at / 2] + (1 - at % 2 * 2) * half * terms[half + at / 2])
+}
+
+fn scale(size: Int, node: Int) -> F32 {
+  F32(size >> (node / 2).bit_width()).sqrt() * if node == 0 { 4.0 } else { 1.0 }
+}
+
+fn bits_in(value: Int) -> Int { max(value, -1 - value).bit_width() + 1 }
+
+data Candidate { worth: F32, date_node: Int, lead_node: Int }
+
+// Returns the best terms in the order that they're saved, how many ranks they have, and whether all
+// the others are zero.
+fn rank(terms: [List<i128>], budget: Int) -> (List<Choice>, Int, Bool) {
+  (height, width) = (terms.size, terms[0].size)
+  var worths = List.filled_by(height, date => List.filled_by(width, lead => {
+    F32(Int(terms[date][lead])).abs() * scale(height, date) * scale(width, lead)
+  }))
+
+  for date in reverse 1..height {
+    for lead in 0..width {
+      worths[date / 2][lead] = max(worths[date / 2][lead], worths[date][lead])
+    }
+  }
+
+  for lead in reverse 1..width {
+    worths[0][lead / 2] = max(worths[0][lead / 2], worths[0][lead])
+  }
+
+  var ranked = List<Choice>(), ranks = 0, bits = 0, candidates = Heap<Candidate>()
+  candidates.push(Candidate { worth: worths[0][0], date_node: 0, lead_node: 0 }, is_better)
+  while candidates.pop(is_better) is some(best) {
+    for date_node in best.date_node..=max(best.date_node, 1) {
+      value = Int(terms[date_node][best.lead_node])
+      ranked.push(Choice { date_node, lead_node: best.lead_node, value, rank: ranks })
+      bits += bits_in(value) + 4
+    }
+
+    for side in 0..2 {
+      var children = [(2 * max(best.date_node, 1) + side, best.lead_node)].list()
+      if best.date_node == 0 { children.push((0, 2 * best.lead_node + side)) }
+      for (date_node, lead_node) in children {
+        if date_node >= height or lead_node >= width or date_node + lead_node == 0 { continue }
+        worth = worths[date_node][lead_node]
+        if worth > 0.0 {
+          candidates.push(Candidate { worth, date_node, lead_node }, is_better)
+        }
+      }
+    }
+
+    ranks += 1
+    if bits / 8 > budget { break }
+  }
+
+  ranked.sort_by(choice => (choice.date_node.bit_width(), choice.lead_node, choice.date_node))
+  (ranked, ranks, candidates.is_empty())
+}
+
+fn is_better(a: Candidate, b: Candidate) -> Bool { a.worth > b.worth }
+
+fn group_width(group: [Choice]) -> Int { group.map(choice => bits_in(choice.value)).max() else 1 }
+
+fn tree_size(ranked: [Choice], ranks: Int) -> Int {
+  kept = ranked.filter(choice => choice.rank < ranks)
+  16 + kept.chunks(32).map(group => 16 + 4 * group_width(group)).sum()
+}
+
+fn most_ranks(ranked: [Choice], ranks: Int, budget: Int) -> Int {
+  var fitting = 1, too_many = ranks + 1
+  while too_many - fitting > 1 {
+    middle = (fitting + too_many) / 2
+    if tree_size(ranked, middle) <= budget { fitting = middle } else { too_many = middle }
+  }
+
+  fitting
+}
+
+fn tree_bytes(kept: [Choice]) -> List<u8> {
+  nodes = Set.of(kept.map(choice => (choice.date_node, choice.lead_node)))
+  var out = List<u8>(), values = low_bits.Writer.new()
+  out.put_le32(u32(kept.count(choice => choice.date_node == 0)))
+  out.put_le32(u32(kept.size.ceil_div(32)))
+  for group in kept.chunks(32) {
+    var children = u64(0)
+    for at, choice in group {
+      for side in 0..2 {
+        (date, lead) = (choice.date_node, choice.lead_node)
+        child = if date == 0 { (0, 2 * lead + side) } else { (2 * date + side, lead) }
+        if child != (0, 0) and nodes.has(child) { children |= u64(1) << (2 * at + side) }
+      }
+    }
+
+    width = group_width(group)
+    out.put_le64(children)
+    out.push(u8(width))
+    for at in 0..32 {
+      value = if at < group.size { group[at].value } else { 0 }
+      values.put(value, min(width, 32))
+      values.put(value >> 32, max(width - 32, 0))
+    }
+  }
+
+  out + values.finish()
+}
+
+fn events_bytes(dates: [Int], rows: [List<i128>]) -> List<u8> {
+  counts = rows.flatten().map(count => Int(count))
+  low_width = (counts.sum() / max(2 * counts.size, 1)).bit_width()
+  var lows = low_bits.Writer.new(), highs = low_bits.Writer.new(), running = 0
+  for count in counts {
+    highs.unary(u32(((running + count) >> low_width) - (running >> low_width)))
+    running += count
+    lows.put(running, low_width)
+  }
+
+  var out = List<u8>()
+  out.put_le32(u32(dates.size))
+  for date in dates { out.put_le32(u32(date)) }
+  high_bytes = highs.finish()
+  concat([out, [u8(low_width)], lows.finish(), u32(high_bytes.size).le_bytes(), high_bytes])
+}
