@@ -10,6 +10,7 @@ import ./src/events { Events }
 import ./src/haar { Shape }
 import ./src/limits { Limits }
 import ./src/ranking { Ranking }
+import ./src/shortlist { Shortlist }
 import ./src/tree { Tree }
 
 // These come from the widths of the positions and the terms that a synopsis stores.
@@ -120,7 +121,7 @@ pub fn build(table: Table, budget: Int, event_dates: [Int] = []) -> Synopsis fai
 // Fits the ordinary dates into what's left of a budget, of which `spent` bytes are gone.
 fn reduce(shape: Shape, rows: [[u32]], bookings: Bookings, budget: Int, spent: Int) -> Ordinary
     fails Refused {
-  ranked = Ranking(shape, haar.transform(shape, rows), budget)
+  ranked = Ranking(Shortlist(shape, rows, budget), budget)
   needed = spent + ranked.least_size() + limits.size_with(shape, 1)
   if budget < needed { fail :budget_too_small(needed) }
 
@@ -135,7 +136,7 @@ fn reduce(shape: Shape, rows: [[u32]], bookings: Bookings, budget: Int, spent: I
     shape,
     bookings,
     tree: Tree.pack(kept),
-    limits: Limits.measure(shape, rows, kept, stripes),
+    limits: Limits.measure(shape, rows, kept.terms(), stripes),
   }
 }
 

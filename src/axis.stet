@@ -27,6 +27,13 @@ pub fn Axis.height(self, node: Int) -> Height {
   @levels - (node >> 1).bit_width()
 }
 
+// The first position of a node's block.
+pub fn Axis.block_start(self, node: Int) -> Int {
+  require 0 <= node < @padded()
+
+  (node << @height(node)) & (@padded() - 1)
+}
+
 // The positions from `start` up to `end`, which isn't included.
 pub data Span { start: Int, end: Int }
 

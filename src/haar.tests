@@ -1,19 +1,11 @@
-import ./plain { Sample }
+import ./plain
 
-test "a transform, worked by hand" {
-  shape = Shape { dates: Axis(2), leads: Axis(3) }
-  counts: List<u32> = [5, 3, 1, 4, 0, 2]
-  expect transform(shape, plain.rows_of(shape, counts)) == [15, 9, 6, 3, 3, 5, -2, -1]
-}
-
-test "each term is the signed sum of its block" (sample: Sample) {
-  shape = sample.shape()
-  counts = sample.counts()
-  terms = transform(shape, plain.rows_of(shape, counts))
-  for date_node in 0..shape.dates.padded() {
-    for lead_node in 0..shape.leads.padded() {
-      expected = plain.term(shape, counts, date_node, lead_node)
-      expect terms[shape.position(date_node, lead_node)] == expected
-    }
+test "each term of a row is the signed sum of its block" {
+  leads = Axis(each(0, 1, 2, 3, 15, 16, 17, 31, 32, 33, 63, 64, 65, 100, 366))
+  counts = plain.make_counts(1, leads.size, :noisy, 1)
+  var sums = List.filled(row_size(leads), F32(0)), terms = List.filled(row_size(leads), F32(0))
+  transform_row(leads, counts, edit sums, edit terms)
+  for node in 0..leads.padded() {
+    expect terms[node].whole() == plain.term(Shape { dates: Axis(1), leads }, counts, 0, node)
   }
 }

@@ -3,6 +3,7 @@
 import random
 import ./axis { Axis, Span }
 import ./haar { Shape, Term }
+import ./kept { Children, Kept }
 
 pub type Extent = Int where 0 <= it <= 11
 pub type Pattern = empty | flat | sparse | noisy | checkered | extreme | late | rising | falling
@@ -92,6 +93,29 @@ pub fn Sample.some_terms(self) -> List<Term> {
     lead_node: u32(lead_node),
     value: term(shape, counts, date_node, lead_node),
   })
+}
+
+// Puts terms that form a tree in order, and finds each one's children.
+pub fn kept_of(terms: [Term]) -> Kept {
+  ordered = terms.sorted_by(one => (one.date_node.bit_width(), one.lead_node, one.date_node))
+  var children = List<Children>.filled(terms.size, 0)
+  for child in terms {
+    if child.date_node == 1 or child.date_node + child.lead_node == 0 { continue }
+    (parent, side) = if child.date_node == 0 {
+      ((u32(0), child.lead_node / 2), child.lead_node % 2)
+    } else {
+      ((child.date_node / 2, child.lead_node), child.date_node % 2)
+    }
+
+    at = ordered.find_where(one => (one.date_node, one.lead_node) == parent) else panic("no parent")
+    children[at] |= u8(1) << side
+  }
+
+  Kept {
+    spine_size: terms.count(one => one.date_node == 0),
+    values: ordered.map(one => one.value),
+    children,
+  }
 }
 
 // Rebuilds the table from some terms, with each cell multiplied by the padded table's size.

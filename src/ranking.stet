@@ -1,125 +1,154 @@
-// Decides which terms are worth their bytes.
-//
-// A term only matters to a rectangle whose edges cut its block, and a larger block is cut more
-// often. So the squared error from dropping it, over all rectangles, goes with its square times its
-// block's area. Its *worth* is the root of that. Floats only choose terms, and never reach a bound.
+// Ranks a shortlist's terms by their worth, and decides how many of them fit.
 
-import ./axis { Axis }
-import ./haar { Shape, Term }
+import ./kept { Children, Kept }
+import ./queue { Queue }
+import ./shortlist { Link, Listed, Shortlist }
 import ./tree
 
-// Node 0 is part of every answer, and all of it when a question covers the whole axis, as many do.
-const sum_bonus: F32 = 4.0
+const unranked = u32.max_value()
 
-data Ranked { term: Term, rank: Int }
+data Ranked { rank: u32, width: u32 }
 
-// The best terms, in the order that a tree stores them. It's complete if all the others are zero.
-pub type Ranking { ranked: List<Ranked>, ranks: Int, is_complete: Bool }
+// The best terms. It's complete if all the others are zero.
+pub type Ranking {
+  terms: List<Listed>,
+  rank_by_place: List<u32>,
 
-data Candidate { worth: F32, date_node: u32, lead_node: u32 }
+  // These two are in the order that a tree stores them.
+  places: List<u32>,
+  ranked: List<Ranked>,
+  spine_start: Int,
+  ranks: Int,
+  is_complete: Bool,
+}
 
-// Ranks a transform's terms, each after its parent, until more couldn't fit in `budget` bytes.
-pub fn Ranking.new(shape: Shape, transform: [Int], budget: Int) -> Ranking {
-  worths = subtree_worths(shape, transform)
-  var ranked = List<Ranked>(), ranks = 0, bits = 0
-  var candidates = Heap<Candidate>()
-  candidates.push(Candidate { worth: worths[0], date_node: 0, lead_node: 0 }, is_better)
-  while candidates.pop(is_better) is some(best) {
-    // A term of the spine always comes with its date node 1.
-    for date_node in best.date_node..=max(best.date_node, 1) {
-      value = transform[shape.position(date_node, best.lead_node)]
-      term = Term { date_node, lead_node: best.lead_node, value }
-      ranked.push(Ranked { term, rank: ranks })
-      bits += tree.least_bits(term)
-    }
+// Ranks the terms, each after its parent, until more couldn't fit in `budget` bytes.
+pub simd fn Ranking.new(take list: Shortlist, budget: Int) -> Ranking {
+  Shortlist { terms, spine_start, floor } = take list
+  var rank_by_place = List.filled(terms.size, unranked), ranks = 0, bits = 0, count = 0
 
-    each_child(shape, best, (date_node, lead_node) => {
-      worth = worths[shape.position(date_node, lead_node)]
-      if worth > 0.0 {
-        candidates.push(Candidate { worth, date_node, lead_node }, is_better)
+  // Taking a term out makes the queue longer by at most one, or by three for a pair of them.
+  root = Link { worth: floor, place: u32(terms.size - 1) }
+  var candidates = Queue(root, floor, 2 * terms.size - spine_start)
+  while not candidates.is_empty() {
+    // The term is read before the queue is mended, so that the two overlap.
+    place = Int(candidates.best())
+    term = copy terms[place]
+    candidates.drop_best()
+    rank_by_place[place] = u32(ranks)
+    bits += tree.least_bits(term.value)
+    if place < spine_start {
+      candidates.push(term.children[0])
+      candidates.push(term.children[1])
+    } else {
+      // A term of the spine always comes with its date node 1.
+      rank_by_place[place - 1] = u32(ranks)
+      bits += tree.least_bits(terms[place - 1].value)
+      count += 1
+      for side in 0..2 {
+        candidates.push(terms[place - 1].children[side])
+        candidates.push(term.children[side])
       }
-    })
+    }
 
     ranks += 1
     if bits / 8 > budget { break }
   }
 
-  ranked.sort_by_int(item => tree.order(item.term))
-  Ranking { ranked, ranks, is_complete: candidates.is_empty() }
-}
+  places = breadth_first(terms, rank_by_place, count, count + ranks)
+  ranked = places.map(place => Ranked {
+    rank: rank_by_place[place],
+    width: u32(tree.width_of(terms[place].value)),
+  })
 
-fn is_better(a: Candidate, b: Candidate) -> Bool { a.worth > b.worth }
-
-inline fn each_child(shape: Shape, parent: Candidate, visit: fn(u32, u32)) {
-  for side in [u32(0), 1] {
-    date_node = 2 * max(parent.date_node, 1) + side
-    if date_node < shape.dates.padded() { visit(date_node, parent.lead_node) }
-
-    lead_node = 2 * parent.lead_node + side
-    if parent.date_node == 0 and 0 < lead_node < shape.leads.padded() { visit(0, lead_node) }
+  Ranking {
+    terms,
+    rank_by_place,
+    places,
+    ranked,
+    spine_start,
+    ranks,
+    is_complete: candidates.is_empty(),
   }
 }
 
-// Gives each term the greatest worth of itself and those below it in the tree. Otherwise a term
-// that's near zero would hide whatever is under it, such as a weekly rhythm.
-simd fn subtree_worths(shape: Shape, transform: [Int]) -> List<F32> {
-  width = shape.leads.padded()
-  lead_scales = List.filled_by(width, node => scale(shape.leads, node))
-  var worths = List.filled(transform.size, F32(0))
-  for node in reverse 0..shape.dates.padded() {
-    (start, end) = (node * width, (node + 1) * width)
-    score_row(transform[start..end], scale(shape.dates, node), lead_scales, edit worths[start..end])
-    for child in max(2 * node, 1)..min(2 * node + 2, shape.dates.padded()) {
-      raise(edit worths[start..end], worths[end..][child * width - end..][..width])
+// Returns the places of the ranked terms, in the order that a tree stores them.
+inline fn breadth_first(terms: [Listed], ranks: [u32], spine_size: Int, count: Int) -> List<u32> {
+  // A child is written whether or not it's ranked, which needs no branch, but a spare place.
+  var places = List.filled(count + 1, u32(terms.size - 1)), next = 1
+  for at in 0..count {
+    if at == spine_size {
+      for top in 0..spine_size { places[spine_size + top] = places[top] - 1 }
+      next = 2 * spine_size
+    }
+
+    for child in terms[places[at]].children {
+      places[next] = child.place
+      next += Int(ranks[child.place] != unranked)
     }
   }
 
-  for node in reverse 1..width { worths[node / 2] = max(worths[node / 2], worths[node]) }
-  worths
+  places.truncate(count)
+  places
 }
 
-fn scale(along: Axis, node: Int) -> F32 {
-  F32(1 << along.height(node)).sqrt() * if node == 0 { sum_bonus } else { 1.0 }
-}
-
-inline fn score_row(values: [Int], date_scale: F32, lead_scales: [F32], edit worths: [F32]) {
-  require values.size == worths.size, lead_scales.size == worths.size
-
-  for at in 0..worths.size {
-    worths[at] = F32(values[at]).abs() * date_scale * lead_scales[at]
+// The `byte_size` of a tree of the terms that are ranked before `ranks`.
+simd fn size_of(ranked: [Ranked], ranks: u32, edit widths: [u8]) -> Int {
+  var count = 0
+  for item in ranked {
+    widths[count] = u8(item.width)
+    count += Int(item.rank < ranks)
   }
+
+  tree.packed_size(widths[..count])
 }
 
-inline fn raise(edit worths: [F32], below: [F32]) {
-  require worths.size == below.size
+fn Ranking.size(self, ranks: Int) -> Int {
+  var widths = List.filled(@ranked.size + 1, u8(0))
+  size_of(@ranked, u32(ranks), edit widths)
+}
 
-  for at in 0..worths.size {
-    worths[at] = if below[at] > worths[at] { below[at] } else { worths[at] }
+fn Ranking.best(self, ranks: Int) -> Kept {
+  var values = List.filled(@places.size + 1, 0)
+  var children = List<Children>.filled(@places.size + 1, 0), count = 0, tops = 0
+  for at, place in @places {
+    term = @terms[place]
+    left = u8(@rank_by_place[term.children[0].place] < ranks)
+    right = u8(@rank_by_place[term.children[1].place] < ranks)
+    values[count] = term.value
+    children[count] = left + 2 * right
+    is_kept = @ranked[at].rank < ranks
+    count += Int(is_kept)
+    tops += Int(is_kept & (place >= @spine_start))
   }
-}
 
-fn Ranking.best(self, ranks: Int) -> List<Term> {
-  @ranked.filter_map(item => if item.rank < ranks { item.term } else { none })
+  values.truncate(count)
+  children.truncate(count)
+  Kept { spine_size: tops / 2, values, children }
 }
 
 // The size of the smallest tree, which has little more than the table's total.
-pub fn Ranking.least_size(self) -> Int { tree.packed_size(@best(1)) }
+pub fn Ranking.least_size(self) -> Int {
+  tree.packed_size(@terms.last_items(2).map(term => u8(tree.width_of(term.value))))
+}
 
 // Returns terms that give the table exactly, if they fit in `budget` bytes.
-pub fn Ranking.all_within(self, budget: Int) -> List<Term>? {
-  if not @is_complete { return none }
-  terms = @best(@ranks)
-  if tree.packed_size(terms) <= budget { terms } else { none }
+pub fn Ranking.all_within(self, budget: Int) -> Kept? {
+  if @is_complete and @size(@ranks) <= budget { @best(@ranks) } else { none }
 }
 
 // Returns so many of the best terms that one more wouldn't fit in `budget` bytes.
-pub fn Ranking.best_within(self, budget: Int) -> List<Term> {
+pub fn Ranking.best_within(self, budget: Int) -> Kept {
   require @least_size() <= budget
 
-  var fitting = 1, too_many = @ranks + 1
+  var fitting = 1, too_many = @ranks + 1, widths = List.filled(@ranked.size + 1, u8(0))
   while too_many - fitting > 1 {
     middle = (fitting + too_many) / 2
-    if tree.packed_size(@best(middle)) <= budget { fitting = middle } else { too_many = middle }
+    if size_of(@ranked, u32(middle), edit widths) <= budget {
+      fitting = middle
+    } else {
+      too_many = middle
+    }
   }
 
   @best(fitting)

@@ -1,14 +1,13 @@
 // The terms that were kept, packed into a tree that's searched without unpacking it.
 //
-// The terms of date node 0 are the *spine*, a binary tree of lead nodes. From each of those hangs a
-// binary tree of date nodes, which always has its node 1. A term is only kept along with its
-// parent, so it needs no address, but only two bits that say which of its children are there. Terms
-// are stored breadth first, so a child is found by counting the bits that are set before its own.
+// They're in the order of kept.stet, so a child is found by counting the bits that are set before
+// its own.
 
 import cursor { Cursor }
 import cursor/low_bits
 import ./axis { Side, Span }
-import ./haar { Shape, Term }
+import ./haar { Shape }
+import ./kept { Kept }
 
 // One unaligned 64-bit load can read a value of this width.
 pub const max_width = 56
@@ -27,29 +26,25 @@ data Group {
 // The last group has no terms, and only says where the one before it ends.
 pub type Tree { spine_size: u32, groups: List<Group>, values: List<u8> }
 
-// The key that terms are stored by.
-pub fn order(term: Term) -> Int {
-  level = Int(term.date_node).bit_width()
-  (level << 32) | (Int(term.lead_node) << level) | term.date_node
-}
+pub simd fn Tree.pack(terms: Kept) -> Tree {
+  var children = List<u64>(), widths = List<Width>(), values = low_bits.Writer.new()
+  for start in 0..terms.values.size by group_size {
+    end = min(start + group_size, terms.values.size)
+    var bits = u64(0), magnitudes = 0
+    for at, sides in terms.children[start..end] { bits |= u64(sides) << (2 * at) }
+    for value in terms.values[start..end] { magnitudes |= value ^ (value >> 63) }
+    width = width_of(magnitudes)
+    for at in start..start + group_size {
+      value = if at < end { terms.values[at] } else { 0 }
+      values.put(value, min(width, 32))
+      if width > 32 { values.put(value >> 32, width - 32) }
+    }
 
-// `terms` has to be in order, and to hold each one's parent, and date node 1 for each in the spine.
-pub fn Tree.pack(terms: [Term]) -> Tree {
-  widths = group_widths(terms)
-  var values = low_bits.Writer.new()
-  for at in 0..widths.size * group_size {
-    value = if at < terms.size { terms[at].value } else { 0 }
-    width = widths[at / group_size]
-    values.put(value, min(width, 32))
-    values.put(value >> 32, max(width - 32, 0))
+    children.push(bits)
+    widths.push(width)
   }
 
-  assemble(
-    u32(terms.count(term => term.date_node == 0)),
-    child_bits(terms),
-    widths,
-    values.finish(),
-  )
+  assemble(u32(terms.spine_size), children, widths, values.finish())
 }
 
 fn assemble(spine_size: u32, children: [u64], widths: [Width], take values: List<u8>) -> Tree {
@@ -65,47 +60,30 @@ fn assemble(spine_size: u32, children: [u64], widths: [Width], take values: List
   Tree { spine_size, groups, values }
 }
 
-fn child_bits(terms: [Term]) -> List<u64> {
-  var bits = List.filled(terms.size.ceil_div(group_size), u64(0))
-
-  // Children are in the same order as their parents, so the search never goes back.
-  var at = 0
-  for child in terms[1..] {
-    if child.date_node == 1 { continue }
-    (parent, side) = if child.date_node == 0 {
-      (Term { ..child, lead_node: child.lead_node / 2 }, child.lead_node % 2)
-    } else {
-      (Term { ..child, date_node: child.date_node / 2 }, child.date_node % 2)
-    }
-
-    while order(terms[at]) != order(parent) { at += 1 }
-    bits[at / group_size] |= u64(1) << (at % group_size * 2 + side)
-  }
-
-  bits
-}
-
 // The bits that a value needs in two's complement.
-fn width_of(value: Int) -> Width { max(value, -1 - value).bit_width() + 1 }
-
-fn group_widths(terms: [Term]) -> List<Width> {
-  var widths: List<Width> = List.filled(terms.size.ceil_div(group_size), 1)
-  for at, term in terms {
-    widths[at / group_size] = max(widths[at / group_size], width_of(term.value))
-  }
-
-  widths
-}
+pub inline fn width_of(value: Int) -> Width { (value ^ (value >> 63)).bit_width() + 1 }
 
 pub fn Tree.byte_size(self) -> Int { @groups.size * group_bytes + @values.size }
 
-// The `byte_size` of the tree that `pack` would make.
-pub fn packed_size(terms: [Term]) -> Int {
-  group_bytes + group_widths(terms).sum(width => group_bytes + width * group_size / 8)
+// The `byte_size` of the tree that `pack` would make, from terms that have these widths.
+pub inline fn packed_size(widths: [u8]) -> Int {
+  var size = group_bytes
+  for group in widths.chunks(group_size) {
+    var widest = u8(1)
+    if group.size == group_size {
+      for k in 0..group_size { widest = max(widest, group[k]) }
+    } else {
+      for width in group { widest = max(widest, width) }
+    }
+
+    size += group_bytes + Int(widest) * group_size / 8
+  }
+
+  size
 }
 
 // A term takes at least this many bits, whatever group it's in.
-pub fn least_bits(term: Term) -> Int { width_of(term.value) + 8 * group_bytes / group_size }
+pub inline fn least_bits(value: Int) -> Int { width_of(value) + 8 * group_bytes / group_size }
 
 inline fn Tree.value(self, term: u32) -> Int {
   group = Int(term) / group_size

@@ -1,8 +1,8 @@
 import ./plain { Sample }
 
 test "an estimate is what the table rebuilt from the same terms would give" (sample: Sample) {
-  terms = sample.some_terms().sorted_by(order)
-  tree = Tree.pack(terms)
+  terms = sample.some_terms()
+  tree = Tree.pack(plain.kept_of(terms))
   rebuilt = plain.rebuild(sample.shape(), terms)
   for dates in plain.spans(sample.dates) {
     for leads in plain.spans(sample.leads) {
@@ -13,19 +13,15 @@ test "an estimate is what the table rebuilt from the same terms would give" (sam
 }
 
 test "a tree's size is known before it's packed" (sample: Sample) {
-  terms = sample.some_terms().sorted_by(order)
-  expect Tree.pack(terms).byte_size() == packed_size(terms)
-  expect terms.sum(least_bits) <= 8 * packed_size(terms)
+  terms = plain.kept_of(sample.some_terms())
+  size = packed_size(terms.values.map(value => u8(width_of(value))))
+  expect Tree.pack(terms).byte_size() == size
+  expect terms.values.sum(least_bits) <= 8 * size
 }
 
 test "the largest and smallest values of every width are read back" {
   half = 1 << each(0..max_width)
-  terms = List.filled_by(40, at => Term {
-    date_node: u32(at),
-    lead_node: 0,
-    value: if at % 3 == 0 { -half } else { half - 1 },
-  })
-
-  tree = Tree.pack(terms)
-  for at, term in terms { expect tree.value(u32(at)) == term.value }
+  values = List.filled_by(40, at => if at % 3 == 0 { -half } else { half - 1 })
+  tree = Tree.pack(Kept { spine_size: 1, values, children: List.filled(40, 0) })
+  for at, value in values { expect tree.value(u32(at)) == value }
 }
