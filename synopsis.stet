@@ -136,7 +136,7 @@ fn reduce(shape: Shape, rows: [[u32]], bookings: Bookings, budget: Int, spent: I
     shape,
     bookings,
     tree: Tree.pack(kept),
-    limits: Limits.measure(shape, rows, kept.terms(), stripes),
+    limits: Limits.measure(shape, rows, kept, stripes),
   }
 }
 

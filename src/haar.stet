@@ -5,8 +5,6 @@ import ./axis { Axis }
 
 pub data Shape { dates: Axis, leads: Axis }
 
-pub data Term { date_node: u32, lead_node: u32, value: Int }
-
 // Estimates are fractions, which are kept exact as whole numbers with this many binary places.
 pub fn Shape.fraction_bits(self) -> Int { @dates.levels + @leads.levels }
 

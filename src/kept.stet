@@ -7,35 +7,22 @@
 // The order is breadth first: the spine, then each of its terms' date node 1, and then all their
 // children, in the order of their parents.
 
-import ./haar { Term }
-
 // Bit 0 is for the first child, and bit 1 for the second.
 pub type Children = u8 where it <= 3
 
 pub data Kept { spine_size: Size, values: List<Int>, children: List<Children> }
 
-// Works out which nodes each term belongs to.
-pub fn Kept.terms(self) -> List<Term> {
+// The lead node of each term of the spine.
+pub fn Kept.lead_nodes(self) -> List<u32> {
   // A child is written whether or not it's there, which needs no branch, but a spare place.
-  var terms = List.filled(@values.size + 1, Term { date_node: 0, lead_node: 0, value: 0 })
-  var next = 1
+  var nodes = List.filled(@spine_size + 1, u32(0)), next = 1
   for at, children in @children[..@spine_size] {
     for side in [u32(0), 1] {
-      terms[next].lead_node = 2 * terms[at].lead_node + side
+      nodes[next] = 2 * nodes[at] + side
       next += (children >> side) & 1
     }
   }
 
-  for at in 0..@spine_size { terms[@spine_size + at] = Term { ..terms[at], date_node: 1 } }
-  next = 2 * @spine_size
-  for at in @spine_size..@children.size {
-    for side in [u32(0), 1] {
-      terms[next] = Term { ..terms[at], date_node: 2 * terms[at].date_node + side }
-      next += (@children[at] >> side) & 1
-    }
-  }
-
-  terms.truncate(@values.size)
-  for at, value in @values { terms[at].value = value }
-  terms
+  nodes.truncate(@spine_size)
+  nodes
 }

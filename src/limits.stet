@@ -10,7 +10,9 @@
 
 import cursor { Cursor }
 import ./axis { Axis, Span }
-import ./haar { Shape, Term }
+import ./haar { Shape }
+import ./kept { Kept }
+import ./sweep { Amount, Sweep }
 
 type Shift = Int where 0 <= it <= 56
 
@@ -69,98 +71,39 @@ pub fn Limits.margin(self, shape: Shape, dates: Span, leads: Span) -> i128 {
 }
 
 // Compares the table that has these rows with the one that the kept terms give.
-pub fn Limits.measure(shape: Shape, rows: [[u32]], kept: [Term], stripes: u32) -> Limits {
-  var sweep = Sweep(shape, kept), worst = List.filled(size_with(shape, stripes), 0)
-  for date, counts in rows {
-    sweep.add_date(date, counts)
-    row = date_zone(shape.dates, stripes, date + 1) * lead_zones(shape)
-    var edge = 1
-    while edge <= counts.size {
-      end = if edge == counts.size { edge + 1 } else { min(2 * edge, counts.size) }
-      edit limit = worst[row + lead_zone(shape.leads, edge)]
-      limit = max(limit, sweep.largest_error(edge, end))
-      edge = end
-    }
+pub fn Limits.measure(shape: Shape, rows: [[u32]], terms: Kept, stripes: u32) -> Limits {
+  worst = if sweep.fits_in_floats(shape, terms) {
+    worst_errors<F64>(shape, rows, terms, stripes)
+  } else {
+    worst_errors<i128>(shape, rows, terms, stripes)
   }
 
   shift: Shift = ((worst.max() else panic("there's always a zone")) / 255).bit_width()
   Limits { stripes, shift, codes: worst.map(error => u8(error.ceil_div(1 << shift))) }
 }
 
-// A place where what a node gives each position changes by `step`.
-data Jump { position: Int, step: Int }
-
-// Visits a node's jumps, which have the axis's `levels` binary places.
-inline fn each_jump(along: Axis, node: Int, visit: fn(Jump)) {
-  height = along.height(node)
-  unit = 1 << (along.levels - height)
-  start = (node << height) & (along.padded() - 1)
-  end = start + (1 << height)
-  middle = if node == 0 { end } else { (start + end) / 2 }
-  var in_padding = 0
-  for (position, step) in [(start, unit), (middle, -2 * unit), (end, unit)] {
-    if position < along.size { visit(Jump { position, step }) }
-    in_padding += step * (along.padded() - max(position, along.size))
-  }
-
-  // A span that reaches the far edge takes in the padding, so that counts as the last position's.
-  if in_padding != 0 and along.size > 0 {
-    visit(Jump { position: along.size - 1, step: in_padding })
-  }
-}
-
-data Change { date: Jump, term: Term }
-
-// Works out each corner's error, a date at a time, and never holds more than a row of them.
-type Sweep {
+// The largest error in each zone, rounded up to a whole booking.
+fn worst_errors<N: Amount + Number>(
   shape: Shape,
-  changes: List<Change>,  // Those still to come, the soonest last.
-  steps: List<i128>,      // How each cell's estimate differs from the one before it in the row.
-  errors: List<i128>,     // For the corner after each cell.
-}
+  rows: [[u32]],
+  terms: Kept,
+  stripes: u32,
+) -> List<Int> {
+  var worst = List.filled(size_with(shape, stripes), 0)
+  if rows.is_empty() or shape.leads.size == 0 { return worst }
 
-fn Sweep.new(shape: Shape, kept: [Term]) -> Sweep {
-  var changes = List<Change>()
-  for term in kept {
-    each_jump(shape.dates, term.date_node, date => changes.push(Change { date, term }))
-  }
-
-  changes.sort_by_int(change => -change.date.position)
-  Sweep {
-    shape,
-    changes,
-    steps: List.filled(shape.leads.size, i128(0)),
-    errors: List.filled(shape.leads.size, i128(0)),
-  }
-}
-
-fn Sweep.add_date(edit self, date: Int, counts: [u32]) {
-  while @changes.last() is some(change) and change.date.position == date {
-    each_jump(@shape.leads, change.term.lead_node, lead => {
-      @steps[lead.position] += i128(change.term.value) * (change.date.step * lead.step)
+  var errors = Sweep<N>.new(shape, terms), stripe = date_zone(shape.dates, stripes, 1)
+  for date, counts in rows {
+    errors.add_date(date, counts)
+    next = if date + 1 < rows.size { date_zone(shape.dates, stripes, date + 2) } else { -1 }
+    if next == stripe { continue }
+    errors.take_largest((edge, error) => {
+      edit limit = worst[stripe * lead_zones(shape) + lead_zone(shape.leads, edge)]
+      limit = max(limit, error)
     })
 
-    _ = @changes.pop()
+    stripe = next
   }
 
-  add_errors(counts, 1 << @shape.fraction_bits(), @steps[..counts.size], edit @errors)
-}
-
-fn add_errors(counts: [u32], one: Int, steps: [i128], edit errors: [i128]) {
-  require steps.size == counts.size, errors.size == counts.size
-
-  var estimate = i128(0), row_error = i128(0)
-  for lead, count in counts {
-    estimate += steps[lead]
-    row_error += i128(count) * one - estimate
-    errors[lead] += row_error
-  }
-}
-
-// The largest error at the lead times' edges from `start` up to `end`, rounded up to a whole
-// booking.
-fn Sweep.largest_error(self, start: Int, end: Int) -> Int {
-  var low = i128(0), high = i128(0)
-  for error in @errors[start - 1..end - 1] { (low, high) = (min(low, error), max(high, error)) }
-  -Int(min(low, -high) >> @shape.fraction_bits())
+  worst
 }

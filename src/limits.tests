@@ -1,4 +1,4 @@
-import ./plain { Sample }
+import ./plain { Sample, Term }
 
 // How far each cell is from what the terms give, with the shape's binary places.
 fn cell_errors(sample: Sample, kept: [Term]) -> List<Int> {
@@ -13,7 +13,7 @@ fn cell_errors(sample: Sample, kept: [Term]) -> List<Int> {
 test "no rectangle is off by more than its margin, whichever terms are kept" (sample: Sample) {
   (shape, counts, kept) = (sample.shape(), sample.counts(), sample.some_terms())
   stripes = stripes_within(shape, sample.seed % 40)
-  limits = Limits.measure(shape, plain.rows_of(shape, counts), kept, stripes)
+  limits = Limits.measure(shape, plain.rows_of(shape, counts), plain.kept_of(kept), stripes)
   expect limits.byte_size() == size_with(shape, stripes)
 
   errors = cell_errors(sample, kept)
@@ -28,7 +28,7 @@ test "no rectangle is off by more than its margin, whichever terms are kept" (sa
 test "a zone's limit is no larger than its worst corner's error" (seed: u16) {
   sample = Sample { dates: 9, leads: 11, pattern: :noisy, seed }
   (shape, counts, kept) = (sample.shape(), sample.counts(), sample.some_terms())
-  limits = Limits.measure(shape, plain.rows_of(shape, counts), kept, 2)
+  limits = Limits.measure(shape, plain.rows_of(shape, counts), plain.kept_of(kept), 2)
 
   errors = cell_errors(sample, kept)
   var worst = 0
@@ -40,4 +40,19 @@ test "a zone's limit is no larger than its worst corner's error" (seed: u16) {
 
   expect limits.margin(shape, Span(0, 6), Span(0, 5)) == worst.ceil_div(16 * 16)
   expect limits.margin(shape, Span(0, 9), Span(0, 11)) == 0
+}
+
+test "floats find the same errors as whole numbers, wherever they're trusted" (
+  sample: Sample,
+  factor_bits: u8,
+) {
+  shape = sample.shape()
+  shift = if sample.pattern is :extreme | :rising { 0 } else { Int(factor_bits) % 23 }
+  counts = sample.counts().map(count => count << shift)
+  rows = plain.rows_of(shape, counts)
+  terms =
+    plain.kept_of(sample.some_terms().map(term => Term { ..term, value: term.value << shift }))
+  if sweep.fits_in_floats(shape, terms) {
+    expect worst_errors<F64>(shape, rows, terms, 1) == worst_errors<i128>(shape, rows, terms, 1)
+  }
 }

@@ -2,8 +2,10 @@
 
 import random
 import ./axis { Axis, Span }
-import ./haar { Shape, Term }
+import ./haar { Shape }
 import ./kept { Children, Kept }
+
+pub data Term { date_node: u32, lead_node: u32, value: Int }
 
 pub type Extent = Int where 0 <= it <= 11
 pub type Pattern = empty | flat | sparse | noisy | checkered | extreme | late | rising | falling
@@ -116,6 +118,23 @@ pub fn kept_of(terms: [Term]) -> Kept {
     values: ordered.map(one => one.value),
     children,
   }
+}
+
+// Undoes `kept_of`.
+pub fn terms_of(terms: Kept) -> List<Term> {
+  var nodes = terms.lead_nodes().map(lead_node => (u32(0), lead_node))
+  nodes.extend(terms.lead_nodes().map(lead_node => (u32(1), lead_node)))
+  for at in terms.spine_size..terms.values.size {
+    for side in [u32(0), 1] {
+      if (terms.children[at] >> side) & 1 == 1 { nodes.push((2 * nodes[at].0 + side, nodes[at].1)) }
+    }
+  }
+
+  List.filled_by(nodes.size, at => Term {
+    date_node: nodes[at].0,
+    lead_node: nodes[at].1,
+    value: terms.values[at],
+  })
 }
 
 // Rebuilds the table from some terms, with each cell multiplied by the padded table's size.

@@ -1,6 +1,6 @@
 import ./axis { Axis }
-import ./haar { Shape, Term }
-import ./plain { Sample }
+import ./haar { Shape }
+import ./plain { Sample, Term }
 
 fn rank(shape: Shape, counts: [u32], budget: Int) -> Ranking {
   Ranking(Shortlist(shape, plain.rows_of(shape, counts), budget), budget)
@@ -10,7 +10,7 @@ fn rank(shape: Shape, counts: [u32], budget: Int) -> Ranking {
 fn all_terms(shape: Shape, counts: [u32]) -> List<Int> {
   var values = List.filled(shape.dates.padded() * shape.leads.padded(), 0)
   terms = rank(shape, counts, 100_000).all_within(100_000) else panic("they all fit")
-  for term in terms.terms() {
+  for term in plain.terms_of(terms) {
     values[Int(term.date_node) * shape.leads.padded() + term.lead_node] = term.value
   }
 
@@ -48,7 +48,7 @@ test "terms that are called complete give the table exactly" (sample: Sample) {
   budget = each(100, 300, 10_000)
   if rank(shape, sample.counts(), budget).all_within(budget) is some(terms) {
     expected = sample.counts().map(count => Int(count) << shape.fraction_bits())
-    expect plain.rebuild(shape, terms.terms()) == expected
+    expect plain.rebuild(shape, plain.terms_of(terms)) == expected
   } else {
     expect budget < 10_000
   }
@@ -69,5 +69,5 @@ test "a large term is found under parents that are zero" {
   (counts[50 * 16 + 6], counts[50 * 16 + 7]) = (2000, 0)
   (counts[51 * 16 + 6], counts[51 * 16 + 7]) = (0, 2000)
   terms = rank(shape, counts, 200).best_within(200)
-  expect terms.terms().has(Term { date_node: 32 + 25, lead_node: 8 + 3, value: 4000 })
+  expect plain.terms_of(terms).has(Term { date_node: 32 + 25, lead_node: 8 + 3, value: 4000 })
 }
