@@ -11,7 +11,8 @@ import ./src/haar { Shape }
 import ./src/limits { Limits }
 import ./src/ranking { Ranking }
 import ./src/shortlist { Shortlist }
-import ./src/tree { Tree }
+import ./src/terms { Terms }
+import ./src/tree
 
 // These come from the widths of the positions and the terms that a synopsis stores.
 pub const max_cells = axis.max_cells
@@ -89,7 +90,7 @@ pub Unreadable is Shown {
 }
 
 // The dates that aren't events, numbered again from 0 as a table of their own.
-type Ordinary { shape: Shape, bookings: Bookings, tree: Tree, limits: Limits }
+type Ordinary { shape: Shape, bookings: Bookings, terms: Terms, limits: Limits }
 
 pub type Synopsis { events: Events, ordinary: Ordinary }
 
@@ -135,7 +136,7 @@ fn reduce(shape: Shape, rows: [[u32]], bookings: Bookings, budget: Int, spent: I
   Ordinary {
     shape,
     bookings,
-    tree: Tree.pack(kept),
+    terms: Terms.pack(shape, kept),
     limits: Limits.measure(shape, rows, kept, stripes),
   }
 }
@@ -166,7 +167,7 @@ pub fn Synopsis.event_dates(self) -> List<Int> { @events.dates.map(date => Int(d
 
 // How much of the budget was used. That's the packed data in memory, and `to_bytes` gives no more.
 pub fn Synopsis.byte_size(self) -> Int {
-  fixed_size + @events.byte_size() + @ordinary.tree.byte_size() + @ordinary.limits.byte_size()
+  fixed_size + @events.byte_size() + @ordinary.terms.byte_size() + @ordinary.limits.byte_size()
 }
 
 // The bookings for these stay dates that were made at these lead times.
@@ -193,7 +194,7 @@ fn Ordinary.total(self, dates: Span, leads: Span) -> Total {
 
   // The true total and the margin are whole, so the rounded estimate is within the margin too.
   places = @shape.fraction_bits()
-  estimate = (@tree.estimate(@shape, dates, leads) + (1 << (places - 1))) >> places
+  estimate = (@terms.estimate(@shape, dates, leads) + (1 << (places - 1))) >> places
   bounded(estimate, @limits.margin(@shape, dates, leads), @bookings)
 }
 
@@ -219,7 +220,7 @@ pub fn Synopsis.to_bytes(self) -> List<u8> {
   out.put_le32(u32(@ordinary.shape.leads.size))
   out.put_le64(u64(@ordinary.bookings))
   @events.write(edit out)
-  @ordinary.tree.write(edit out)
+  @ordinary.terms.write(edit out)
   @ordinary.limits.write(edit out)
   out.put_le32(crc.crc32(0, out))
   out
@@ -245,8 +246,8 @@ fn read_parts(bytes: [u8]) -> Synopsis? fails cursor.Error {
   }
 
   shape = Shape { dates: Axis(dates), leads: Axis(leads) }
-  kept = try Tree.read(edit input, shape)
+  kept = try Terms.read(edit input, shape)
   margins = try Limits.read(edit input, shape)
   if not input.is_at_end() { return none }
-  Synopsis { events: exact, ordinary: Ordinary { shape, bookings, tree: kept, limits: margins } }
+  Synopsis { events: exact, ordinary: Ordinary { shape, bookings, terms: kept, limits: margins } }
 }

@@ -42,7 +42,7 @@ pub fn Span.new(start: Int, end: Int) -> Span { Span { start, end } }
 pub fn Span.is_within(self, size: Int) -> Bool { 0 <= @start <= @end <= size }
 
 // The two edges of a span, on the padded axis.
-pub type Edges { start: Length, end: Length, levels: Height }
+pub data Edges { start: Length, end: Length, levels: Height }
 
 // The table's far edge moves to the end of the padding. That adds only zeros, and it then cuts no
 // block in two.

@@ -7,6 +7,8 @@
 // The order is breadth first: the spine, then each of its terms' date node 1, and then all their
 // children, in the order of their parents.
 
+import ./haar { Shape }
+
 // Bit 0 is for the first child, and bit 1 for the second.
 pub type Children = u8 where it <= 3
 
@@ -25,4 +27,27 @@ pub fn Kept.lead_nodes(self) -> List<u32> {
 
   nodes.truncate(@spine_size)
   nodes
+}
+
+// Whether an F64 can count each term 16 times over, exactly, with the shape's binary places.
+pub fn Kept.fits_in_floats(self, shape: Shape) -> Bool {
+  16 * @values.sum(value => i128(value.abs())) < (1 << 53) >> shape.fraction_bits()
+}
+
+// Whether the bits give each term one parent, and no term is below the last level of either axis.
+pub fn Kept.is_tree_of(self, shape: Shape) -> Bool {
+  if not (1 <= @spine_size <= @children.size / 2) or @children[0] & 1 != 0 { return false }
+  has_levels(@children[..@spine_size], 1, shape.leads.levels + 1)
+    and has_levels(@children[@spine_size..], @spine_size, shape.dates.levels)
+}
+
+// Whether these are the terms of so many roots and their descendants, in at most so many levels.
+simd fn has_levels(children: [Children], roots: Size, levels: Int) -> Bool {
+  var start = 0, end = roots
+  for _ in 0..levels {
+    if end > children.size { return false }
+    (start, end) = (end, end + children[start..end].sum(sides => Int((sides + 1) / 2)))
+  }
+
+  start == end and end == children.size
 }

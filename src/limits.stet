@@ -72,7 +72,7 @@ pub fn Limits.margin(self, shape: Shape, dates: Span, leads: Span) -> i128 {
 
 // Compares the table that has these rows with the one that the kept terms give.
 pub fn Limits.measure(shape: Shape, rows: [[u32]], terms: Kept, stripes: u32) -> Limits {
-  worst = if sweep.fits_in_floats(shape, terms) {
+  worst = if terms.fits_in_floats(shape) {
     worst_errors<F64>(shape, rows, terms, stripes)
   } else {
     worst_errors<i128>(shape, rows, terms, stripes)

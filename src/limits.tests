@@ -52,7 +52,7 @@ test "floats find the same errors as whole numbers, wherever they're trusted" (
   rows = plain.rows_of(shape, counts)
   terms =
     plain.kept_of(sample.some_terms().map(term => Term { ..term, value: term.value << shift }))
-  if sweep.fits_in_floats(shape, terms) {
+  if terms.fits_in_floats(shape) {
     expect worst_errors<F64>(shape, rows, terms, 1) == worst_errors<i128>(shape, rows, terms, 1)
   }
 }

@@ -9,7 +9,9 @@ import ./kept { Kept }
 
 pub const lanes = 8
 
-// What the sweep counts in. Its unit is one booking divided by the padded table's size.
+// What the sweep counts in. Its unit is one booking divided by the padded table's size, so every
+// number is whole. A term's jumps along one axis add up to at most three times that axis's padded
+// size, so it's counted at most nine times over in any of them, and the table's total once.
 pub trait Amount {
   of_int(n: Int) -> Self
   times(self, other: Self) -> Self
@@ -54,17 +56,6 @@ pub i128 is Amount {
     for k in 1..lanes { sums[k] += sums[k - 1] }
     sums
   }
-}
-
-// Whether an F64 holds every number in the sweep exactly. Each is a sum of whole numbers, some from
-// counts and some from terms. A term's jumps along one axis add up to at most three times that
-// axis's padded size, so its part is at most nine bookings for each of its own.
-pub simd fn fits_in_floats(shape: Shape, terms: Kept) -> Bool {
-  var sizes = i128(0)
-  for value in terms.values { sizes += value.abs() }
-
-  // The first term is the sum of the counts.
-  16 * sizes < (1 << 53) >> shape.fraction_bits()
 }
 
 // From this date on, the term of this lead node is `step` more on each date.

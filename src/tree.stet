@@ -7,7 +7,7 @@ import cursor { Cursor }
 import cursor/low_bits
 import ./axis { Side, Span }
 import ./haar { Shape }
-import ./kept { Kept }
+import ./kept { Children, Kept }
 
 // One unaligned 64-bit load can read a value of this width.
 pub const max_width = 56
@@ -30,10 +30,9 @@ pub simd fn Tree.pack(terms: Kept) -> Tree {
   var children = List<u64>(), widths = List<Width>(), values = low_bits.Writer.new()
   for start in 0..terms.values.size by group_size {
     end = min(start + group_size, terms.values.size)
-    var bits = u64(0), magnitudes = 0
+    var bits = u64(0)
     for at, sides in terms.children[start..end] { bits |= u64(sides) << (2 * at) }
-    for value in terms.values[start..end] { magnitudes |= value ^ (value >> 63) }
-    width = width_of(magnitudes)
+    width = widest(terms.values[start..end])
     for at in start..start + group_size {
       value = if at < end { terms.values[at] } else { 0 }
       values.put(value, min(width, 32))
@@ -62,6 +61,35 @@ fn assemble(spine_size: u32, children: [u64], widths: [Width], take values: List
 
 // The bits that a value needs in two's complement.
 pub inline fn width_of(value: Int) -> Width { (value ^ (value >> 63)).bit_width() + 1 }
+
+// The bits that the widest of some values needs.
+pub inline fn widest(values: [Int]) -> Width {
+  var magnitudes = 0
+  for value in values { magnitudes |= value ^ (value >> 63) }
+  width_of(magnitudes)
+}
+
+// Returns the terms that `pack` would make this tree from, or none if it's a forgery that has none.
+pub simd fn Tree.unpack(self, shape: Shape) -> Kept? {
+  spine_size = Int(@spine_size)
+  count = Int(@groups[@groups.size - 1].children_before) + 1 + spine_size
+  var values = List.filled(count, 0), children = List<Children>.filled(count, 0)
+  for at in 0..count {
+    values[at] = @value(u32(at))
+    children[at] = u8((@groups[at / group_size].children >> (at % group_size * 2)) & 3)
+  }
+
+  terms = Kept { spine_size, values, children }
+  if terms.is_tree_of(shape) and Tree.pack(terms) == self { terms } else { none }
+}
+
+// The `byte_size` of the tree that `pack` would make.
+pub simd fn size_of(terms: Kept) -> Size {
+  group_bytes
+    + terms.values.chunks(group_size)
+      .map(group => group_bytes + widest(group) * group_size / 8)
+      .sum()
+}
 
 pub fn Tree.byte_size(self) -> Int { @groups.size * group_bytes + @values.size }
 

@@ -1,0 +1,49 @@
+// The kept terms, in the quicker of two packed forms that takes no more memory than their tree.
+
+import cursor { Cursor }
+import ./axis { Span }
+import ./bands { Bands }
+import ./haar { Shape }
+import ./kept { Kept }
+import ./tree { Tree }
+
+// Bands come with the size of the tree that they stand in for, since that's what a budget pays for.
+pub type Terms = tree(Tree) | bands(Bands, Size)
+
+pub fn Terms.pack(shape: Shape, terms: Kept) -> Terms {
+  as_bands(shape, terms, tree.size_of(terms)) else :tree(Tree.pack(terms))
+}
+
+fn as_bands(shape: Shape, terms: Kept, tree_size: Size) -> Terms? {
+  packed = try Bands.pack(shape, terms)
+  if packed.byte_size() <= tree_size { :bands(packed, tree_size) } else { none }
+}
+
+pub fn Terms.byte_size(self) -> Int {
+  match self {
+    :tree(packed) => packed.byte_size()
+    :bands(_, tree_size) => tree_size
+  }
+}
+
+// What the kept terms add up to in a rectangle, with the shape's `fraction_bits` binary places.
+pub inline fn Terms.estimate(self, shape: Shape, dates: Span, leads: Span) -> i128 {
+  match self {
+    :tree(packed) => packed.estimate(shape, dates, leads)
+    :bands(packed, _) => packed.estimate(shape, dates, leads)
+  }
+}
+
+// They're always saved as a tree.
+pub fn Terms.write(self, edit out: List<u8>) {
+  match self {
+    :tree(packed) => packed.write(edit out)
+    :bands(packed, _) => Tree.pack(packed.unpack()).write(edit out)
+  }
+}
+
+pub fn Terms.read(edit input: Cursor, shape: Shape) -> Terms? fails cursor.Error {
+  packed = try Tree.read(edit input, shape)
+  terms = packed.unpack(shape) else return Terms.tree(packed)
+  as_bands(shape, terms, packed.byte_size()) else Terms.tree(packed)
+}
