@@ -220,7 +220,7 @@ pub fn Synopsis.to_bytes(self) -> List<u8> {
   out.put_le32(u32(@ordinary.shape.leads.size))
   out.put_le64(u64(@ordinary.bookings))
   @events.write(edit out)
-  @ordinary.terms.write(edit out)
+  @ordinary.terms.write(@ordinary.shape, edit out)
   @ordinary.limits.write(edit out)
   out.put_le32(crc.crc32(0, out))
   out

@@ -12,7 +12,7 @@ test "an estimate is what the table rebuilt from the same terms would give" (sam
     return
   }
 
-  expect packed.unpack() == plain.kept_of(terms)
+  expect packed.unpack(sample.shape()) == plain.kept_of(terms)
   rebuilt = plain.rebuild(sample.shape(), terms)
   for dates in plain.spans(sample.dates) {
     for leads in plain.spans(sample.leads) {
@@ -38,7 +38,7 @@ test "bands of every depth give their tree's estimates" {
   terms =
     Ranking(Shortlist(shape, plain.rows_of(shape, counts), budget), budget).best_within(budget)
   packed = Bands.pack(shape, terms) else panic("they should fit")
-  expect packed.unpack() == terms
+  expect packed.unpack(shape) == terms
 
   plain_tree = Tree.pack(terms)
   var rng = random.new(budget)
@@ -62,7 +62,7 @@ test "a full row of the largest and smallest values of every width is read back"
     return
   }
 
-  expect packed.unpack() == terms
+  expect packed.unpack(shape) == terms
   for end in 1..=32 {
     (dates, leads) = (Span(0, 1), Span(0, end))
     expect packed.estimate(shape, dates, leads) == Tree.pack(terms).estimate(shape, dates, leads)

@@ -35,10 +35,10 @@ pub inline fn Terms.estimate(self, shape: Shape, dates: Span, leads: Span) -> i1
 }
 
 // They're always saved as a tree.
-pub fn Terms.write(self, edit out: List<u8>) {
+pub fn Terms.write(self, shape: Shape, edit out: List<u8>) {
   match self {
     :tree(packed) => packed.write(edit out)
-    :bands(packed, _) => Tree.pack(packed.unpack()).write(edit out)
+    :bands(packed, _) => Tree.pack(packed.unpack(shape)).write(edit out)
   }
 }
 

@@ -29,7 +29,7 @@ test "a forged tree that loads is saved and answered as it stands" (at: u16, bit
   expected = Tree.read(edit again, shape) else panic("it was just read")
 
   var saved = List<u8>()
-  loaded.write(edit saved)
+  loaded.write(shape, edit saved)
   expect forged.starts_with(saved)
   for start in 0..39 {
     (dates, leads) = (Span(start, start + 20), Span(start, 100 - start % 2 * 55))
