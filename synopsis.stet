@@ -153,9 +153,7 @@ fn checked_sides(table: Table) -> (Length, Length) fails Refused {
 simd fn sum_of(counts: [u32]) -> Int {
   require counts.size <= max_cells
 
-  var sum = 0
-  for count in counts { sum += count }
-  sum
+  events.sum_of(counts)
 }
 
 pub fn Synopsis.all_dates(self) -> Span { Span(0, @ordinary.shape.dates.size + @events.dates.size) }
@@ -171,7 +169,7 @@ pub fn Synopsis.byte_size(self) -> Int {
 }
 
 // The bookings for these stay dates that were made at these lead times.
-pub fn Synopsis.total(self, dates: Span, leads: Span) -> Total fails OutsideTable {
+pub simd fn Synopsis.total(self, dates: Span, leads: Span) -> Total fails OutsideTable {
   claim succeeds
     == (0 <= dates.start <= dates.end <= @all_dates().end
       and 0 <= leads.start <= leads.end <= @all_leads().end)
@@ -187,7 +185,7 @@ pub fn Synopsis.total(self, dates: Span, leads: Span) -> Total fails OutsideTabl
   Total { low: exact + rest.low, estimate: exact + rest.estimate, high: exact + rest.high }
 }
 
-fn Ordinary.total(self, dates: Span, leads: Span) -> Total {
+inline fn Ordinary.total(self, dates: Span, leads: Span) -> Total {
   if dates.start == dates.end or leads.start == leads.end {
     return Total { low: 0, estimate: 0, high: 0 }
   }

@@ -6,6 +6,7 @@
 // from one to three bits, plus those of the mean count.
 
 import cursor { Cursor }
+import masks
 import cursor/low_bits
 import ./axis { Length, Span }
 
@@ -21,28 +22,62 @@ pub type Events {
 }
 
 // `dates` has to be rising, and `counts` has a row for each of them.
-pub fn Events.pack(take dates: List<u32>, leads: Length, counts: [u32]) -> Events {
+pub simd fn Events.pack(take dates: List<u32>, leads: Length, counts: [u32]) -> Events {
   require counts.size == dates.size * leads
 
-  low_width: LowWidth = (counts.sum(count => Int(count)) / max(2 * counts.size, 1)).bit_width()
-  var lows = low_bits.Writer.new(), highs = low_bits.Writer.new()
-  var totals_before = List.filled(dates.size + 1, 0), running = 0
+  var totals_before = List.filled(dates.size + 1, 0)
   for row in 0..dates.size {
-    for count in counts[row * leads..(row + 1) * leads] {
-      highs.unary(u32(((running + count) >> low_width) - (running >> low_width)))
-      running += count
-      lows.put(running, low_width)
-    }
-
-    totals_before[row + 1] = running
+    totals_before[row + 1] = totals_before[row] + sum_of(counts.chunk(row, leads))
   }
 
+  total = totals_before[dates.size]
+  low_width: LowWidth = (total / max(2 * counts.size, 1)).bit_width()
   dates.shrink_to_fit()
-  Events { dates, leads, totals_before, low_width, lows: trimmed(lows), highs: trimmed(highs) }
+  Events {
+    dates,
+    leads,
+    totals_before,
+    low_width,
+    lows: low_parts(counts, low_width),
+    highs: high_parts(counts, low_width, total),
+  }
 }
 
-fn trimmed(take writer: low_bits.Writer) -> List<u8> {
-  var bytes = writer.finish()
+pub inline fn sum_of(counts: [u32]) -> Int {
+  require counts.size <= axis.max_cells
+
+  var sum = 0
+  for count in counts { sum += count }
+  sum
+}
+
+inline fn low_parts(counts: [u32], low_width: LowWidth) -> List<u8> {
+  if low_width == 0 { return [] }
+  var lows = low_bits.Writer.new(), running = 0
+  for count in counts {
+    running += count
+    lows.put(running, low_width)
+  }
+
+  var bytes = lows.finish()
+  bytes.shrink_to_fit()
+  bytes
+}
+
+inline fn high_parts(counts: [u32], low_width: LowWidth, total: Int) -> List<u8> {
+  size = (counts.size + (total >> low_width)).ceil_div(8)
+  var bytes = List.filled(size + 8, u8(0)), running = 0, word = u64(0), word_at = 0
+  for cell, count in counts {
+    running += count
+    position = cell + (running >> low_width)
+
+    // The word is stored for every cell, so that there's no branch for when it's full.
+    word = (word & u64.wrap(-Int(position >> 6 == word_at))) | (u64(1) << (position & 63))
+    word_at = position >> 6
+    bytes.store_le64(8 * word_at, word)
+  }
+
+  bytes.truncate(size)
   bytes.shrink_to_fit()
   bytes
 }
@@ -52,47 +87,102 @@ pub fn Events.byte_size(self) -> Int {
 }
 
 // The positions in `@dates` of the events that fall in a span of the table's dates.
-pub fn Events.rows_in(self, dates: Span) -> Span {
-  Span(
-    @dates.partition_point(date => date < dates.start),
-    @dates.partition_point(date => date < dates.end),
-  )
+pub inline fn Events.rows_in(self, dates: Span) -> Span {
+  require dates.is_within(axis.max_cells)
+
+  Span(count_below(@dates, u32(dates.start)), count_below(@dates, u32(dates.end)))
 }
 
-pub simd fn Events.total(self, rows: Span, leads: Span) -> Int {
-  if leads == Span(0, @leads) { return @totals_before[rows.end] - @totals_before[rows.start] }
+// A search of a rising list, with no branch that depends on what's in it.
+inline fn count_below(dates: [u32], limit: u32) -> Int {
+  if dates.size < 16 { return dates.count(date => date < limit) }
+  var start = 0, size = dates.size
+  while size > 32 {
+    start += size / 2 * Int(dates[start + size / 2] < limit)
+    size -= size / 2
+  }
 
-  var sum = 0
-  for row in rows.start..rows.end { sum += @before(row, leads.end) - @before(row, leads.start) }
+  // These two may overlap.
+  (firsts, lasts) = (dates[start..start + 16], dates[start + size - 16..start + size])
+  in_firsts = Int(masks.bitmask_x16(k => firsts[k] < limit))
+  in_lasts = Int(masks.bitmask_x16(k => lasts[k] < limit))
+  start + (in_firsts | (in_lasts << (size - 16))).count_ones()
+}
+
+pub inline fn Events.total(self, rows: Span, leads: Span) -> Int {
+  if (leads.end - leads.start == @leads) | (rows.start == rows.end) {
+    @totals_before[rows.end] - @totals_before[rows.start]
+  } else {
+    Int(@sum_before(rows, leads.end) - @sum_before(rows, leads.start))
+  }
+}
+
+// The sum, over some rows, of the running total just before a lead time.
+simd fn Events.sum_before(self, rows: Span, lead: Int) -> i128 {
+  var sum = i128(0)
+  if lead == 0 or lead == @leads {
+    for row in rows.start..rows.end { sum += @totals_before[row + Int(lead > 0)] }
+    return sum
+  }
+
+  for row in rows.start..rows.end {
+    cell = row * @leads + lead - 1
+    row_start = row * @leads + (@totals_before[row] >> @low_width)
+    high = find_one(@highs, row_start, lead - 1) - cell
+    low = if @low_width == 0 { 0 } else { low_bits.peek_at(@lows, cell * @low_width) }
+    sum += (high << @low_width) | Int(low & ((u64(1) << @low_width) - 1))
+  }
+
   sum
 }
 
-// The running total just before a cell.
-inline fn Events.before(self, row: Int, lead: Int) -> Int {
-  if lead == 0 { return @totals_before[row] }
-  if lead == @leads { return @totals_before[row + 1] }
-
-  cell = row * @leads + lead - 1
-  row_start = row * @leads + (@totals_before[row] >> @low_width)
-  high = find_one(@highs, row_start, lead - 1) - cell
-  low = low_bits.peek_at(@lows, cell * @low_width) & ((u64(1) << @low_width) - 1)
-  (high << @low_width) | Int(low)
-}
+const lanes = 16
+const block_bytes = 4 * lanes
 
 // The position of the next one bit, after skipping `skipped` of them from `start` on.
 inline fn find_one(bits: [u8], start: Int, skipped: Int) -> Int {
-  var left = skipped
-  for position in start..8 * bits.size by 56 {
-    var word = low_bits.peek_at(bits, position) & ((1 << 56) - 1)
-    if word.count_ones() > left {
-      for _ in 0..left { word &= word -% 1 }
-      return position + word.trailing_zeros()
-    }
-
-    left -= word.count_ones()
+  var at = start >> 3
+  var left = u32(skipped + (bits[at] & ((u8(1) << (start & 7)) - 1)).count_ones())
+  while at + block_bytes <= bits.size {
+    found = find_in_block(bits[at..at + block_bytes], edit left)
+    if found < 8 * block_bytes { return 8 * at + found }
+    at += block_bytes
   }
 
-  panic("each cell has a one bit")
+  var block = [u8(0); block_bytes]
+  block[..bits.size - at].copy_from(bits[at..])
+  found = find_in_block(block, edit left)
+  if found < 8 * block_bytes { 8 * at + found } else { panic("each cell has a one bit") }
+}
+
+// The same for one block. If that has too few ones, it takes them from `left`, and returns its
+// size.
+inline fn find_in_block(block: [u8], edit left: u32) -> Int {
+  require block.size == block_bytes
+
+  var ones = [u32(0); lanes]
+  for k in 0..lanes { ones[k] = u32(block.load_le32(4 * k).count_ones()) }
+  through = add_earlier<8>(add_earlier<4>(add_earlier<2>(add_earlier<1>(ones))))
+  words = masks.bitmask_x16(k => through[k] <= left).count_ones()
+  if words == lanes {
+    left -= through[lanes - 1]
+    return 8 * block_bytes
+  }
+
+  // The one bit is the first that has too few others above it in its word to be skipped.
+  (word, above) = (block.load_le32(4 * words), through[words] - left)
+  var counts = [u32(0); 32]
+  for k in 0..32 { counts[k] = u32((word >> k).count_ones()) }
+  32 * words + masks.bitmask_x32(k => counts[k] >= above).count_ones() - 1
+}
+
+inline fn add_earlier<distance>(row: [u32; lanes]) -> [u32; lanes] {
+  var sums = [u32(0); lanes]
+  for k in 0..lanes {
+    sums[k] = row[k] + if k >= distance { row[(k + lanes - distance) % lanes] } else { 0 }
+  }
+
+  sums
 }
 
 pub fn Events.write(self, edit out: List<u8>) {
@@ -119,16 +209,30 @@ pub fn Events.read(edit input: Cursor, ordinary_dates: Length, leads: Length) ->
   }
 
   low_width = try LowWidth.of(input.u8())
-  var lows = low_bits.reader(input.bytes((rows * leads * low_width).ceil_div(8)))
+  lows = input.bytes((rows * leads * low_width).ceil_div(8))
   highs_size = input.le32()
-  var highs = low_bits.reader(input.bytes(highs_size))
-  var counts = List<u32>(), running = 0
-  for _ in 0..rows * leads {
-    high = i128(running >> low_width) + highs.unary()
-    count = try u32.of((high << low_width) + lows.unsigned(low_width) - running)
-    counts.push(count)
-    running += count
+  highs = input.bytes(highs_size)
+  Events.pack(dates, leads, try decode(rows * leads, low_width, lows, highs))
+}
+
+// Returns none if there are too few cells, or one doesn't fit in a u32.
+simd fn decode(cells: Size, low_width: LowWidth, lows: [u8], highs: [u8]) -> List<u32>? {
+  if cells > 8 * highs.size { return none }
+  var counts = List.filled(cells, u32(0)), cell = 0, running = 0
+  for start in 0..highs.size by 8 {
+    var ones = highs[start..].load_le64_padded()
+    while ones != 0 and cell < cells {
+      high = 8 * start + masks.first_set_bit(ones) - cell
+      ones = masks.clear_first_set_bit(ones)
+      low = if low_width == 0 { 0 } else { low_bits.peek_at(lows, cell * low_width) }
+
+      // No total of u32s comes near this.
+      if high >> (62 - low_width) != 0 { return none }
+      total = (high << low_width) | Int(low & ((u64(1) << low_width) - 1))
+      counts[cell] = try u32.of(total - running)
+      (cell, running) = (cell + 1, total)
+    }
   }
 
-  Events.pack(dates, leads, counts)
+  if cell == cells { counts } else { none }
 }

@@ -26,3 +26,10 @@ test "a lone large count leaves words with no one bit" {
   expect packed.total(Span(0, 1), Span(1, 200)) == 0
   expect packed.total(Span(0, 1), Span(200, 201)) == u32.max_value()
 }
+
+test "the events before a date are counted, however many there are" {
+  dates = List.filled_by(each(0, 1, 15, 16, 17, 31, 32, 33, 64, 65, 200), row => u32(3 * row + 1))
+  for limit in 0..3 * dates.size + 3 {
+    expect count_below(dates, u32(limit)) == dates.count(date => date < limit)
+  }
+}

@@ -28,7 +28,7 @@ fn date_zone(dates: Axis, stripes: u32, edge: Int) -> Int {
 fn lead_zone(leads: Axis, edge: Int) -> Int {
   require 1 <= edge <= leads.size
 
-  if edge == leads.size { 0 } else { edge.bit_width() }
+  edge.bit_width() * Int(edge < leads.size)
 }
 
 fn lead_zones(shape: Shape) -> Int { shape.leads.levels + 1 }
@@ -57,17 +57,15 @@ pub fn Limits.read(edit input: Cursor, shape: Shape) -> Limits? fails cursor.Err
 }
 
 // The most that a rectangle's estimate can be off by.
-pub fn Limits.margin(self, shape: Shape, dates: Span, leads: Span) -> i128 {
-  var sum = 0
-  for date in [dates.start, dates.end] {
-    if date == 0 { continue }
-    row = date_zone(shape.dates, @stripes, date) * lead_zones(shape)
-    for lead in [leads.start, leads.end] {
-      if lead > 0 { sum += @codes[row + lead_zone(shape.leads, lead)] }
-    }
-  }
-
-  i128(sum) << @shift
+pub inline fn Limits.margin(self, shape: Shape, dates: Span, leads: Span) -> i128 {
+  // A corner at the start of either axis has no error. It's looked up anyway, to save a branch.
+  first_row = date_zone(shape.dates, @stripes, max(dates.start, 1)) * lead_zones(shape)
+  last_row = date_zone(shape.dates, @stripes, dates.end) * lead_zones(shape)
+  (first, last) = (lead_zone(shape.leads, max(leads.start, 1)), lead_zone(shape.leads, leads.end))
+  (has_top, has_left) = (Int(dates.start > 0), Int(leads.start > 0))
+  top = has_left * @codes[first_row + first] + @codes[first_row + last]
+  bottom = has_left * @codes[last_row + first] + @codes[last_row + last]
+  i128(has_top * top + bottom) << @shift
 }
 
 // Compares the table that has these rows with the one that the kept terms give.
