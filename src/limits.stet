@@ -12,7 +12,7 @@ import cursor { Cursor }
 import ./axis { Axis, Span }
 import ./haar { Shape }
 import ./kept { Kept }
-import ./sweep { Amount, Sweep }
+import ./sweep { Floats, Sweep, Wide }
 
 type Shift = Int where 0 <= it <= 56
 
@@ -71,9 +71,9 @@ pub inline fn Limits.margin(self, shape: Shape, dates: Span, leads: Span) -> i12
 // Compares the table that has these rows with the one that the kept terms give.
 pub fn Limits.measure(shape: Shape, rows: [[u32]], terms: Kept, stripes: u32) -> Limits {
   worst = if terms.fits_in_floats(shape) {
-    worst_errors<F64>(shape, rows, terms, stripes)
+    worst_errors<Floats>(shape, rows, terms, stripes)
   } else {
-    worst_errors<i128>(shape, rows, terms, stripes)
+    worst_errors<Wide>(shape, rows, terms, stripes)
   }
 
   shift: Shift = ((worst.max() else panic("there's always a zone")) / 255).bit_width()
@@ -81,16 +81,11 @@ pub fn Limits.measure(shape: Shape, rows: [[u32]], terms: Kept, stripes: u32) ->
 }
 
 // The largest error in each zone, rounded up to a whole booking.
-fn worst_errors<N: Amount + Number>(
-  shape: Shape,
-  rows: [[u32]],
-  terms: Kept,
-  stripes: u32,
-) -> List<Int> {
+fn worst_errors<S: Sweep>(shape: Shape, rows: [[u32]], terms: Kept, stripes: u32) -> List<Int> {
   var worst = List.filled(size_with(shape, stripes), 0)
   if rows.is_empty() or shape.leads.size == 0 { return worst }
 
-  var errors = Sweep<N>.new(shape, terms), stripe = date_zone(shape.dates, stripes, 1)
+  var errors = S.new(shape, terms), stripe = date_zone(shape.dates, stripes, 1)
   for date, counts in rows {
     errors.add_date(date, counts)
     next = if date + 1 < rows.size { date_zone(shape.dates, stripes, date + 2) } else { -1 }

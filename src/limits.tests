@@ -53,6 +53,6 @@ test "floats find the same errors as whole numbers, wherever they're trusted" (
   terms =
     plain.kept_of(sample.some_terms().map(term => Term { ..term, value: term.value << shift }))
   if terms.fits_in_floats(shape) {
-    expect worst_errors<F64>(shape, rows, terms, 1) == worst_errors<i128>(shape, rows, terms, 1)
+    expect worst_errors<Floats>(shape, rows, terms, 1) == worst_errors<Wide>(shape, rows, terms, 1)
   }
 }
