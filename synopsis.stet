@@ -122,7 +122,7 @@ pub fn build(table: Table, budget: Int, event_dates: [Int] = []) -> Synopsis fai
 // Fits the ordinary dates into what's left of a budget, of which `spent` bytes are gone.
 fn reduce(shape: Shape, rows: [[u32]], bookings: Bookings, budget: Int, spent: Int) -> Ordinary
     fails Refused {
-  ranked = Ranking(Shortlist(shape, rows, budget), budget)
+  ranked = Ranking(Shortlist(shape, rows, bookings, budget), budget)
   needed = spent + ranked.least_size() + limits.size_with(shape, 1)
   if budget < needed { fail :budget_too_small(needed) }
 

@@ -2,7 +2,6 @@ import random
 import ./axis { Axis }
 import ./plain { Pattern, Sample }
 import ./ranking { Ranking }
-import ./shortlist { Shortlist }
 import ./tree { Tree }
 
 test "an estimate is what the table rebuilt from the same terms would give" (sample: Sample) {
@@ -35,8 +34,7 @@ test "bands of every depth give their tree's estimates" {
   shape = Shape { dates: Axis(dates), leads: Axis(leads) }
   counts = plain.make_counts(dates, leads, each(Pattern.sparse, Pattern.late), 1)
   budget = each(300, 5000, 60_000)
-  terms =
-    Ranking(Shortlist(shape, plain.rows_of(shape, counts), budget), budget).best_within(budget)
+  terms = Ranking(plain.shortlist_of(shape, counts, budget), budget).best_within(budget)
   packed = Bands.pack(shape, terms) else panic("they should fit")
   expect packed.unpack(shape) == terms
 

@@ -12,21 +12,19 @@ pub fn Shape.fraction_bits(self) -> Int { @dates.levels + @leads.levels }
 pub trait Count {
   of_cell(count: u32) -> Self
   whole(self) -> Int
-
-  // Whether every sum and difference is exact, in a table that has this total.
-  is_exact(self) -> Bool
 }
+
+// Every sum and difference is exact as an F32, if the table's total is less than this.
+pub const f32_limit = 1 << 24
 
 pub F32 is Count {
   fn of_cell(count: u32) -> F32 { F32(count) }
   fn whole(self) -> Int { @to_int() else panic("a term is finite") }
-  fn is_exact(self) -> Bool { self < F32(1 << 24) }
 }
 
 pub Int is Count {
   fn of_cell(count: u32) -> Int { count }
   fn whole(self) -> Int { self }
-  fn is_exact(self) -> Bool { true }
 }
 
 // Rows are worked on so many lead times at once.

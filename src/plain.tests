@@ -3,6 +3,7 @@
 import random
 import ./axis { Axis, Span }
 import ./haar { Shape }
+import ./shortlist { Shortlist }
 import ./kept { Children, Kept }
 
 pub data Term { date_node: u32, lead_node: u32, value: Int }
@@ -165,4 +166,8 @@ pub fn total(cells: [Int], width: Int, dates: Span, leads: Span) -> Int {
   }
 
   sum
+}
+
+pub fn shortlist_of(shape: Shape, counts: [u32], budget: Int) -> Shortlist {
+  Shortlist(shape, rows_of(shape, counts), counts.sum(count => Int(count)), budget)
 }

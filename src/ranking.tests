@@ -3,7 +3,7 @@ import ./haar { Shape }
 import ./plain { Sample, Term }
 
 fn rank(shape: Shape, counts: [u32], budget: Int) -> Ranking {
-  Ranking(Shortlist(shape, plain.rows_of(shape, counts), budget), budget)
+  Ranking(plain.shortlist_of(shape, counts, budget), budget)
 }
 
 // Every term of the transform, with a row for each date node. Those that are left out are zero.

@@ -31,19 +31,20 @@ pub data Listed { value: Int = 0, children: [Link; 2] = [Link {}; 2] }
 // budget, or are all that aren't zero.
 pub data Shortlist { terms: List<Listed>, spine_start: Int, floor: Worth }
 
-// `rows` has the counts of each date.
-pub fn Shortlist.new(shape: Shape, rows: [[u32]], budget: Int) -> Shortlist {
+// `rows` has the counts of each date, which add up to `total`.
+pub fn Shortlist.new(shape: Shape, rows: [[u32]], total: Int, budget: Int) -> Shortlist {
   require rows.size == shape.dates.size
 
-  scan_until_done<F32>(shape, rows, budget)
-    else scan_until_done<Int>(shape, rows, budget)
-    else panic("an Int is exact")
+  if total < haar.f32_limit {
+    scan_until_done<F32>(shape, rows, budget)
+  } else {
+    scan_until_done<Int>(shape, rows, budget)
+  }
 }
 
-// Returns none if the table's total is too large for N.
-fn scan_until_done<N: Count + Number>(shape: Shape, rows: [[u32]], budget: Int) -> Shortlist? {
-  (list, is_enough) = try scan<N>(shape, rows, budget, :hopeful)
-  if is_enough { list } else { (try scan<N>(shape, rows, budget, :safe)).0 }
+fn scan_until_done<N: Count + Number>(shape: Shape, rows: [[u32]], budget: Int) -> Shortlist {
+  (list, is_enough) = scan<N>(shape, rows, budget, :hopeful)
+  if is_enough { list } else { scan<N>(shape, rows, budget, :safe).0 }
 }
 
 // A safe scan only raises the floor when the terms above it outgrow the whole budget. A hopeful one
@@ -131,19 +132,19 @@ fn Weigher.new<N: Number>(leads: Axis) -> Weigher<N> {
   }
 }
 
-// Also returns whether the list is long enough, or none if the table's total is too large for N.
+// Also returns whether the list is long enough.
 fn scan<N: Count + Number>(
   shape: Shape,
   rows: [[u32]],
   budget: Int,
   outlook: Outlook,
-) -> (Shortlist, Bool)? {
+) -> (Shortlist, Bool) {
   size = haar.row_size(shape.leads)
   var terms: List<Listed> = [Listed {}], tally = Tally {}, weigher = Weigher<N>.new(shape.leads)
 
   // A first half waits here, by its height, until the second half has been worked out in `latest`.
   var waiting = List.filled_by(shape.dates.levels, _ => Block<N>.new(size))
-  var latest = Block<N>.new(size), total: N = 0
+  var latest = Block<N>.new(size)
   for date in 0..max(rows.size, 1) {
     if rows.get(date + 2) is some(later) {
       for lead in 0..min(later.size, 1024) by 16 { later.prefetch(lead) }
@@ -152,8 +153,6 @@ fn scan<N: Count + Number>(
     if date < rows.size {
       // The weigher's values are spare just now, and are zero in the padding as any terms are.
       haar.transform_row(shape.leads, rows[date], edit weigher.values, edit latest.sums)
-      total += latest.sums[0]
-      if not total.is_exact() { return none }
     }
 
     for height in 0..shape.dates.levels {
@@ -174,7 +173,7 @@ fn scan<N: Count + Number>(
     if date % 8 == 7 or size > 1024 { tally.raise_floor(outlook.goal(budget, date + 1, rows.size)) }
   }
 
-  list = finish(shape, waiting[shape.dates.levels - 1], latest, terms, edit tally)
+  list = finish(shape, waiting[shape.dates.levels - 1], latest, terms, edit tally, budget)
   (list, tally.floor_step == 0 or tally.bits / 8 > budget)
 }
 
@@ -247,40 +246,49 @@ simd fn Weigher.list<N: Count + Number>(
   swap(edit @worths, edit second.worths)
 }
 
-// Lists the spine and date node 1, from the two halves of all the dates.
+// Lists the spine and date node 1, from the two halves of all the dates. As each lead node is done,
+// its worth and place in `second` become those of its term of the spine.
 fn finish<N: Count + Number>(
   shape: Shape,
   first: Block<N>,
-  second: Block<N>,
+  take second: Block<N>,
   take terms: List<Listed>,
   edit tally: Tally,
+  budget: Int,
 ) -> Shortlist {
-  (width, floor, spine_start) = (shape.leads.padded(), tally.floor(), terms.size)
+  (width, spine_start) = (shape.leads.padded(), terms.size)
   (sum_scale, split_scale) = (scale(shape.dates, 0), scale(shape.dates, 1))
-  var spine = List.filled(width, Link {})
-  for node in reverse 0..width {
-    sum = first.sums[node] + second.sums[node]
-    difference = first.sums[node] - second.sums[node]
-    by_date = [first.link(node, floor), second.link(node, floor)]
-    by_lead = if 2 * node < width { [spine[2 * node], spine[2 * node + 1]] } else { [Link {}; 2] }
-    own = max(F32(sum).abs() * sum_scale, F32(difference).abs() * split_scale)
-    var worth = (own * scale(shape.leads, node)).bits()
-    for side in 0..2 {
-      worth = max(worth, max(by_date[side].worth, by_lead[side].worth))
-    }
+  for level in reverse 0..shape.leads.levels + 1 {
+    start = (1 << level) / 2
+    lead_scale = scale(shape.leads, start)
+    for node in reverse start..1 << level {
+      sum = first.sums[node] + second.sums[node]
+      difference = first.sums[node] - second.sums[node]
+      own = max(F32(sum).abs() * sum_scale, F32(difference).abs() * split_scale)
+      var worth = max((own * lead_scale).bits(), max(first.worths[node], second.worths[node]))
+      if 2 * node < width {
+        worth = max(worth, max(second.worths[2 * node], second.worths[2 * node + 1]))
+      }
 
-    spine[node].worth = worth
-    if worth >= floor {
-      tally.add(worth, sum.whole())
-      tally.add(worth, difference.whole())
-    }
+      floor = tally.floor()
+      if worth >= floor or node == 0 {
+        by_date = [first.link(node, floor), second.link(node, floor)]
+        var by_lead = [Link {}; 2]
+        if 0 < 2 * node < width { by_lead[0] = second.link(2 * node, floor) }
+        if 2 * node < width { by_lead[1] = second.link(2 * node + 1, floor) }
+        terms.push(Listed { value: difference.whole(), children: by_date })
+        second.places[node] = u32(terms.size)
+        terms.push(Listed { value: sum.whole(), children: by_lead })
+      }
 
-    if worth >= floor or node == 0 {
-      terms.push(Listed { value: difference.whole(), children: by_date })
-      spine[node].place = u32(terms.size)
-      terms.push(Listed { value: sum.whole(), children: by_lead })
+      second.worths[node] = worth
+      if worth >= floor {
+        tally.add(worth, sum.whole())
+        tally.add(worth, difference.whole())
+        tally.raise_floor(max(budget, 0))
+      }
     }
   }
 
-  Shortlist { terms, spine_start, floor }
+  Shortlist { terms, spine_start, floor: tally.floor() }
 }

@@ -2,13 +2,12 @@ import cursor
 import ./axis { Axis }
 import ./plain { Sample }
 import ./ranking { Ranking }
-import ./shortlist { Shortlist }
 
 test "a hotel's terms are held as bands, in no more memory than their tree" {
   shape = Shape { dates: Axis(600), leads: Axis(366) }
   rows = plain.make_counts(600, 366, :late, 1)
   budget = each(4000, 16_000)
-  terms = Ranking(Shortlist(shape, plain.rows_of(shape, rows), budget), budget).best_within(budget)
+  terms = Ranking(plain.shortlist_of(shape, rows, budget), budget).best_within(budget)
   held = Terms.pack(shape, terms)
   expect held.byte_size() == Tree.pack(terms).byte_size()
   expect held is :bands(packed, _) and packed.byte_size() <= held.byte_size()
@@ -17,7 +16,7 @@ test "a hotel's terms are held as bands, in no more memory than their tree" {
 test "a forged tree that loads is saved and answered as it stands" (at: u16, bit: u8) {
   shape = Shape { dates: Axis(300), leads: Axis(100) }
   rows = plain.make_counts(300, 100, :late, 1)
-  terms = Ranking(Shortlist(shape, plain.rows_of(shape, rows), 6000), 6000).best_within(6000)
+  terms = Ranking(plain.shortlist_of(shape, rows, 6000), 6000).best_within(6000)
   expect Terms.pack(shape, terms) is :bands(_, _)
 
   var forged = List<u8>()
