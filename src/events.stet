@@ -113,27 +113,28 @@ pub inline fn Events.total(self, rows: Span, leads: Span) -> Int {
   if (leads.end - leads.start == @leads) | (rows.start == rows.end) {
     @totals_before[rows.end] - @totals_before[rows.start]
   } else {
-    Int(@sum_before(rows, leads.end) - @sum_before(rows, leads.start))
+    @total_in_window(rows, leads)
   }
 }
 
-// The sum, over some rows, of the running total just before a lead time.
-simd fn Events.sum_before(self, rows: Span, lead: Int) -> i128 {
-  var sum = i128(0)
-  if lead == 0 or lead == @leads {
-    for row in rows.start..rows.end { sum += @totals_before[row + Int(lead > 0)] }
-    return sum
-  }
-
+simd fn Events.total_in_window(self, rows: Span, leads: Span) -> Int {
+  var sum = 0
   for row in rows.start..rows.end {
-    cell = row * @leads + lead - 1
-    row_start = row * @leads + (@totals_before[row] >> @low_width)
-    high = find_one(@highs, row_start, lead - 1) - cell
-    low = if @low_width == 0 { 0 } else { low_bits.peek_at(@lows, cell * @low_width) }
-    sum += (high << @low_width) | Int(low & ((u64(1) << @low_width) - 1))
+    sum += @total_before(row, leads.end) - @total_before(row, leads.start)
   }
 
   sum
+}
+
+// The running total just before a lead time.
+inline fn Events.total_before(self, row: Int, lead: Int) -> Int {
+  if lead == 0 or lead == @leads { return @totals_before[row + Int(lead > 0)] }
+  cell = row * @leads + lead - 1
+  row_start = row * @leads + (@totals_before[row] >> @low_width)
+  high = find_one(@highs, row_start, lead - 1) - cell
+  if @low_width == 0 { return high }
+  low = low_bits.peek_at(@lows, cell * @low_width)
+  (high << @low_width) | Int(low & ((u64(1) << @low_width) - 1))
 }
 
 const lanes = 16
@@ -171,9 +172,11 @@ inline fn find_in_block(block: [u8], edit left: u32) -> Int {
 
   // The one bit is the first that has too few others above it in its word to be skipped.
   (word, above) = (block.load_le32(4 * words), through[words] - left)
-  var counts = [u32(0); 32]
-  for k in 0..32 { counts[k] = u32((word >> k).count_ones()) }
-  32 * words + masks.bitmask_x32(k => counts[k] >= above).count_ones() - 1
+  var lower = [u32(0); lanes], upper = [u32(0); lanes]
+  for k in 0..lanes { lower[k] = u32((word >> k).count_ones()) }
+  for k in 0..lanes { upper[k] = u32((word >> (k + lanes)).count_ones()) }
+  in_lower = masks.bitmask_x16(k => lower[k] >= above).count_ones()
+  32 * words + in_lower + masks.bitmask_x16(k => upper[k] >= above).count_ones() - 1
 }
 
 inline fn add_earlier<distance>(row: [u32; lanes]) -> [u32; lanes] {
