@@ -17,12 +17,16 @@ data Path {
   shared_weights: [F64; max_date_levels] = [0.0; max_date_levels],
 }
 
-const all_depths: [u32; max_date_levels] = [0, 1, 2, 3, 4, 5, 6, 7, 8, 9, 10, 11, 12, 13, 14, 15]
+type Depth = u32 where it < max_date_levels
+
+const all_depths: [Depth; max_date_levels] = [0, 1, 2, 3, 4, 5, 6, 7, 8, 9, 10, 11, 12, 13, 14, 15]
 
 // The weight of the positions before `edge`, in the block that it cuts at a depth below node 1.
-inline fn weight_before(edge: u32, depth: u32, size: u32) -> i32 {
-  offset = (edge <<% Int(depth & 15)) & (size - 1)
-  i32.wrap(min(offset, size - offset))
+inline fn weight_before(edge: u32, depth: Depth, size: u32) -> i32 {
+  require edge <= 1 << max_date_levels, 1 <= size <= 1 << max_date_levels
+
+  offset = (edge << Int(depth)) & (size - 1)
+  i32(min(offset, size - offset))
 }
 
 inline fn Path.new(edges: Edges) -> Path {
@@ -192,7 +196,7 @@ inline fn Parts.walk<F: Follower + Plain>(self, entry: Entry, path: Path, edit f
 
 // Which nodes the lanes follow in one walk of a band. Each lane has the node at some depth that the
 // first edge of the lead times is in, or the second edge. One has node 0.
-data Plan { depths: [u32; lanes], is_second: [u32; lanes], is_node_0: [u32; lanes] = [0; lanes] }
+data Plan { depths: [Depth; lanes], is_second: [u32; lanes], is_node_0: [u32; lanes] = [0; lanes] }
 
 // The top band's two plans, and then a lower band's. A second is only needed if the edges split in
 // the top three levels, or if a lower band has five.
@@ -207,31 +211,35 @@ const plans = [
   Plan { depths: [9, 9, 0, 0, 0, 0, 0, 0], is_second: [0, 1, 1, 1, 1, 1, 1, 1] },
 ]
 
+type Edge = u32 where it <= 1 << (2 * band_levels)
+
 // The edges of a span of lead times. An edge at either end of the axis cuts nothing, so `first` and
 // `second` are then both the other edge.
-data Cuts { span: Edges, first: u32, second: u32, lower_levels: Int where 0 <= it <= band_levels }
+data Cuts { span: Edges, first: Edge, second: Edge, lower_levels: Int where 0 <= it <= band_levels }
 
 // Returns each lane's node in this band as a bit, and its weight. That's 0 if the node is in
 // another band, or if an earlier lane has it.
 inline fn Plan.nodes(self, cuts: Cuts, band: Int) -> ([u32; lanes], [i32; lanes]) {
   require cuts.span.levels <= 2 * band_levels
 
-  (start, end, levels) = (i32(cuts.span.start), i32(cuts.span.end), cuts.span.levels)
+  (start, end, levels) = (i32(Edge(cuts.span.start)), i32(Edge(cuts.span.end)), cuts.span.levels)
   (top, root) = if band == 0 { (0, 0) } else { (band_levels, band - 1) }
   root_height = if band == 0 { levels } else { cuts.lower_levels }
   half = i32(1) << (levels - 1)
   var bits = [u32(0); lanes], weights = [i32(0); lanes]
   for k in 0..lanes {
     // Positions are scaled so that the lane's block is as long as the axis.
-    depth = Int(@depths[k] & 15)
+    depth = Int(@depths[k])
     edge = if @is_second[k] != 0 { cuts.second } else { cuts.first }
-    block = (edge <<% depth) >> levels
-    middle = i32.wrap(block <<% levels) +% half
-    (from, to) = ((start <<% depth) -% middle, (end <<% depth) -% middle)
-    weight = min(max(from, 0 -% from), half) -% min(max(to, 0 -% to), half)
+    block = (edge << depth) >> levels
+    middle = i32(block << levels) + half
+    (from, to) = ((start << depth) - middle, (end << depth) - middle)
+    weight = min(max(from, -from), half) - min(max(to, -to), half)
 
-    is_repeat = (@is_second[k] != 0) & ((cuts.first <<% depth) >> levels == block)
+    is_repeat = (@is_second[k] != 0) & ((cuts.first << depth) >> levels == block)
     is_wanted = (edge >> root_height == u32(root)) & (not is_repeat)
+
+    // A node of another band may be out of range here, but it has no weight.
     level_start = (u32(1) << depth) >> top
     node = level_start | (block & (level_start -% 1))
     bits[k] = if @is_node_0[k] != 0 { 1 } else { u32(1) << Int(node & 31) }
