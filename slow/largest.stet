@@ -1,4 +1,4 @@
-// Tries the most cells that a table may have, in one column and in one row. It needs 12 GB.
+// Tries the most cells that a table may have, in one column and in one row. It needs 10 GB.
 
 import synopsis { max_cells }
 import /test/large

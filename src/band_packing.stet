@@ -2,8 +2,6 @@
 
 part of bands
 
-import arrays
-
 // The terms in the order of the bands. A child or a row is written whether or not it's there, which
 // needs no branch, so both lists have spare places at their ends.
 type Layout {
@@ -48,7 +46,8 @@ inline fn Layout.of(shape: Shape, terms: Kept) -> Layout? {
     })
 
     layout.add_row(columns[band], size)
-    layout.add_row(arrays.map(columns[band], column => column + u32(spine_size)), size)
+    for edit column in columns[band] { column += u32(spine_size) }
+    layout.add_row(columns[band], size)
     var at = first + size, row = layout.row_count - 1
     for _ in 1..shape.dates.levels {
       for parent in row..layout.row_count {
