@@ -163,7 +163,7 @@ pub fn Synopsis.all_leads(self) -> Span { Span(0, @ordinary.shape.leads.size) }
 // The dates whose counts are exact, in order.
 pub fn Synopsis.event_dates(self) -> List<Int> { @events.dates.map(date => Int(date)) }
 
-// How much of the budget was used. That's the packed data in memory, and `to_bytes` gives no more.
+// How much of the budget was used. Neither the packed data in memory nor `to_bytes` takes more.
 pub fn Synopsis.byte_size(self) -> Int {
   fixed_size + @events.byte_size() + @ordinary.terms.byte_size() + @ordinary.limits.byte_size()
 }
@@ -221,6 +221,7 @@ pub fn Synopsis.to_bytes(self) -> List<u8> {
   @ordinary.terms.write(@ordinary.shape, edit out)
   @ordinary.limits.write(edit out)
   out.put_le32(crc.crc32(0, out))
+  out.shrink_to_fit()  // A caller may hold hundreds of these.
   out
 }
 
