@@ -1,7 +1,7 @@
 # Notes
 
 ## Open questions
-- **What does the byte budget count?** SPEC.md doesn't say. Here it's all of the saved synopsis, which is queried in the same packed form. The memory that's used while building isn't counted.
+- **What does the byte budget count?** SPEC.md doesn't say. Here it's all of the saved synopsis, and the packed data that's held in memory is no larger. The memory that's used while building isn't counted.
 - **Which terms are "most useful"?** Here, those that would add the most squared error to rectangles whose edges are equally likely to fall anywhere, with extra weight for rectangles that cover all dates or all lead times. A log of real questions might favor others.
 - **Does an event keep each count, or only its date's total?** Here, the count at each lead time.
 

@@ -1,5 +1,5 @@
 # synopsis
-Reduces a hotel's bookings, by stay date and lead time, to a few Haar terms that fit a byte budget. It then gives any rectangle's total in about a microsecond, with bounds that the true total is never outside.
+Reduces a hotel's bookings, by stay date and lead time, to a few Haar terms that fit a byte budget. It then gives any rectangle's total in a fraction of a microsecond, with bounds that the true total is never outside.
 
 Add it to your project with `stet add PATH_TO_THIS_FOLDER hotel/synopsis`, and then:
 
@@ -35,21 +35,25 @@ A table may have up to 2^28 cells, and fewer than 2^55 bookings. For a longer ex
 
 ## How it works
 - **Events** are taken out of the table, and stored exactly as coded running totals (src/events.stet).
-- **The other dates** go through a Haar transform in whole numbers (src/haar.stet), and its terms are ranked by the error that they save (src/ranking.stet).
-- **The best terms** are packed into a tree with no pointers. A query reads only those whose blocks its edges cut, in place (src/tree.stet).
-- **Limits** on what was dropped are measured against the real table, for zones of dates and lead times (src/limits.stet).
+- **The other dates** go through an exact Haar transform, a date at a time (src/haar.stet). Only the terms that might fit are listed (src/shortlist.stet), and those are ranked by the error that they save (src/ranking.stet).
+- **The best terms** are saved as a tree with no pointers (src/tree.stet). In memory they're held as *bands*, where one vector reads several at once (src/bands.stet), unless those would be larger than the tree or the numbers too large for a float. In either form, a query reads only the terms whose blocks its edges cut, in place.
+- **Limits** on what was dropped are measured against the real table (src/sweep.stet), for zones of dates and lead times (src/limits.stet).
 
 ## What to expect
 These are from bench/main.stet, on five made-up years of one hotel: 1,825 dates by 365 lead times, or 2.7 MB, with 15 events that take about 90 bytes each. Each pair is the mean error, and half the bounds' mean width. A window is a span of lead times, such as 7 to 29 days.
 
 | Bytes | To build | A month | A month, in one window | A year, in one window |
 |-:|-:|-|-|-|
-| 4,000 | 12 ms | 0.5%, ±3.5% | 3.5%, ±44% | 0.4%, ±3.7% |
-| 16,000 | 14 ms | 0.01%, ±0.1% | 1.1%, ±8.5% | 0.1%, ±0.7% |
-| 64,000 | 33 ms | under 0.01% | 0.2%, ±1.3% | 0.02%, ±0.1% |
-| 336,000 | 150 ms | exact | exact | exact |
+| 4,000 | 0.7 ms | 0.5%, ±3.5% | 3.5%, ±44% | 0.4%, ±3.7% |
+| 16,000 | 1.5 ms | 0.01%, ±0.1% | 1.1%, ±8.5% | 0.1%, ±0.7% |
+| 64,000 | 6 ms | under 0.01% | 0.2%, ±1.3% | 0.02%, ±0.1% |
+| 336,000 | 34 ms | exact | exact | exact |
 
-The bounds are about as many bookings wide for a small rectangle as for a large one, so they say little about one night unless it's an event. A query takes 0.2 to 0.3 µs over all lead times, and 0.7 to 2.4 µs in a window, where each event in the rectangle adds a little. Building needs 12 bytes for each cell, after both sides are rounded up to powers of two, and up to twice that for a very thin table.
+The bounds are about as many bookings wide for a small rectangle as for a large one, so they say little about one night unless it's an event. A query takes 0.1 µs over all lead times, and 0.2 to 0.3 µs in a window, where each event in the rectangle adds a little. At 4,000 bytes the terms stay a tree, and a query takes about twice as long. These times are with AVX-512, and queries take about half as long again with only AVX2.
+
+Building never holds the whole transform, so its memory goes with the budget and the table's sides. It's about 1 MB for a hotel at 16,000 bytes, and up to about 50 bytes for each cell of a very thin table.
+
+bench/chain.stet times a chain of 300 hotels, which are built and saved in 0.6 s, and loaded in 35 ms. They then give six million totals in 1.1 to 1.5 s, and the whole run peaks at 15 MB. bench/odd.stet times tiny, thin and other unusual tables.
 
 ## What's proved
 For every call of `total` that returns:
@@ -61,7 +65,9 @@ For every call of `total` that returns:
 
 ## What's only tested
 - **The true total lies within the bounds, the whole table's total is exact, events are exact, and the budget is kept.** These are tried on every rectangle of small generated tables, and on random rectangles of large ones, up to both limits (test/ and slow/).
-- The transform, the packed tree and the limits agree with plain versions (src/plain.tests), and the bounds are tight enough to use on the demo's hotel.
+- The saved bytes and the answers are those of a plain model of the whole package (src/model.tests). The transform, the tree, the bands and the limits each agree with plain versions too (src/plain.tests).
+- Floats are only used where every sum is exact, and bands only where they take no more memory than their tree. The size is checked each time that bands are made.
+- The bounds are tight enough to use on the demo's hotel.
 - A saved synopsis reads back the same, damage is refused, and forged bytes cause no panic.
 
-Indexes and sums are checked at run time where they aren't proved, so none can wrap or read out of range.
+Indexes and sums are checked at run time where they aren't proved, so none can read out of range. Whole numbers only wrap where bits are meant to be dropped, as in the bands' 16-bit counts.

@@ -49,10 +49,9 @@ fn time(case: Case) {
     checksum = checksum *% 31 +% (total.low + 3 * total.estimate + 5 * total.high)
   }
 
-  times = [(built - start) / rounds, (loaded - built) / rounds, Clock.monotonic() - loaded]
-  Console.print(
-    "{name}: built in {times[0]}, loaded in {times[1]}, {questions} totals in {times[2]}, with checksum {checksum}"
-  )
+  answers = "{questions} totals in {Clock.monotonic() - loaded}, with checksum {checksum}"
+  (to_build, to_load) = ((built - start) / rounds, (loaded - built) / rounds)
+  Console.print("{name}: built in {to_build}, loaded in {to_load}, {answers}")
 }
 
 fn main() {
