@@ -94,9 +94,25 @@ type Ordinary { shape: Shape, bookings: Bookings, terms: Terms, limits: Limits }
 
 pub type Synopsis { events: Events, ordinary: Ordinary }
 
+spec fn is_allowed(table: Table, event_dates: [Int]) -> Bool {
+  0 <= table.dates <= max_cells
+    and 0 <= table.leads <= max_cells
+    and table.counts.size == table.dates * table.leads
+    and table.counts.size <= max_cells
+    and table.counts.sum() <= max_bookings
+    and every date in event_dates { 0 <= date < table.dates }
+}
+
 // Builds a synopsis that takes at most `budget` bytes, and keeps every count of `event_dates`
 // exactly. Those may be in any order, and may repeat.
 pub fn build(table: Table, budget: Int, event_dates: [Int] = []) -> Synopsis fails Refused {
+  // The budget is kept, and is only refused for a larger one.
+  claim if succeeds { result.byte_size() <= budget }
+  claim if fails :budget_too_small(needed) { needed > budget }
+
+  // Nothing else is refused, unless it's impossible or too large.
+  claim (succeeds or fails :budget_too_small(_)) == is_allowed(table, event_dates)
+
   (dates, leads) = checked_sides(table)
   bookings = Bookings.of(sum_of(table.counts)) else fail :too_many_bookings
   if event_dates.first_where(date => date < 0 or date >= dates) is some(date) {
@@ -122,6 +138,12 @@ pub fn build(table: Table, budget: Int, event_dates: [Int] = []) -> Synopsis fai
 // Fits the ordinary dates into what's left of a budget, of which `spent` bytes are gone.
 fn reduce(shape: Shape, rows: [[u32]], bookings: Bookings, budget: Int, spent: Int) -> Ordinary
     fails Refused {
+  claim if succeeds {
+    spent + result.terms.byte_size() + result.limits.byte_size() <= budget
+  }
+
+  claim if fails problem { problem is :budget_too_small(needed) and needed > budget }
+
   ranked = Ranking(Shortlist(shape, rows, bookings, budget), budget)
   needed = spent + ranked.least_size() + limits.size_with(shape, 1)
   if budget < needed { fail :budget_too_small(needed) }
@@ -152,6 +174,7 @@ fn checked_sides(table: Table) -> (Length, Length) fails Refused {
 
 simd fn sum_of(counts: [u32]) -> Int {
   require counts.size <= max_cells
+  claim result == counts.sum()
 
   events.sum_of(counts)
 }
@@ -213,6 +236,8 @@ fn bounded(estimate: i128, margin: i128, bookings: Bookings) -> Total {
 
 // Returns the signature, the shape, the events, the tree, the limits, and a CRC-32 of them all.
 pub fn Synopsis.to_bytes(self) -> List<u8> {
+  claim result.size <= @byte_size()
+
   var out = copy signature.bytes
   out.put_le32(u32(@ordinary.shape.dates.size))
   out.put_le32(u32(@ordinary.shape.leads.size))

@@ -45,6 +45,7 @@ pub simd fn Events.pack(take dates: List<u32>, leads: Length, counts: [u32]) -> 
 
 pub inline fn sum_of(counts: [u32]) -> Int {
   require counts.size <= axis.max_cells
+  claim result == counts.sum()
 
   var sum = 0
   for count in counts { sum += count }
@@ -189,6 +190,8 @@ inline fn add_earlier<distance>(row: [u32; lanes]) -> [u32; lanes] {
 }
 
 pub fn Events.write(self, edit out: List<u8>) {
+  claim out.size <= old out.size + 9 + @byte_size()
+
   out.put_le32(u32(@dates.size))
   for date in @dates { out.put_le32(date) }
   out.push(u8(@low_width))

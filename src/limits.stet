@@ -70,6 +70,8 @@ pub inline fn Limits.margin(self, shape: Shape, dates: Span, leads: Span) -> i12
 
 // Compares the table that has these rows with the one that the kept terms give.
 pub fn Limits.measure(shape: Shape, rows: [[u32]], terms: Kept, stripes: u32) -> Limits {
+  claim result.byte_size() == size_with(shape, stripes)
+
   worst = if terms.fits_in_floats(shape) {
     worst_errors<Floats>(shape, rows, terms, stripes)
   } else {
@@ -82,6 +84,8 @@ pub fn Limits.measure(shape: Shape, rows: [[u32]], terms: Kept, stripes: u32) ->
 
 // The largest error in each zone, rounded up to a whole booking.
 fn worst_errors<S: Sweep>(shape: Shape, rows: [[u32]], terms: Kept, stripes: u32) -> List<Int> {
+  claim result.size == size_with(shape, stripes)
+
   var worst = List.filled(size_with(shape, stripes), 0)
   if rows.is_empty() or shape.leads.size == 0 { return worst }
 

@@ -21,6 +21,10 @@ pub type Ranking {
   ranks: Int,
   is_complete: Bool,
 }
+  claim @ranked.size == @places.size
+  claim every at, place in @places {
+    place < @terms.size and @ranked[at].width == tree.bits_in(@terms[place].value)
+  }
 
 // Ranks the terms, each after its parent, until more couldn't fit in `budget` bytes.
 pub simd fn Ranking.new(take list: Shortlist, budget: Int) -> Ranking {
@@ -92,10 +96,22 @@ inline fn breadth_first(terms: [Listed], ranks: [u32], spine_size: Int, count: I
   places
 }
 
-// The `byte_size` of a tree of the terms that are ranked before `ranks`.
+// The widths of the terms that are ranked before `ranks`.
+spec fn widths_before(ranked: [Ranked], ranks: Int) -> [Int] {
+  last = ranked.last() else return []
+  earlier = widths_before(ranked[..ranked.size - 1], ranks)
+  if last.rank < ranks { earlier + [Int(last.width)] } else { earlier }
+}
+
+// The `byte_size` of a tree of those terms.
 simd fn size_of(ranked: [Ranked], ranks: u32, edit widths: [u8]) -> Int {
+  claim result == tree.size_for(widths_before(ranked, ranks))
+
   var count = 0
-  for item in ranked {
+  for at, item in ranked {
+    invariant 0 <= count <= widths.size
+    invariant widths[..count].map(width => Int(width)) == widths_before(ranked[..at], ranks)
+
     widths[count] = u8(item.width)
     count += Int(item.rank < ranks)
   }
@@ -103,15 +119,26 @@ simd fn size_of(ranked: [Ranked], ranks: u32, edit widths: [u8]) -> Int {
   tree.packed_size(widths[..count])
 }
 
+pub spec fn Ranking.size_with(self, ranks: Int) -> Int {
+  tree.size_for(widths_before(@ranked, ranks))
+}
+
 fn Ranking.size(self, ranks: Int) -> Int {
+  claim result == @size_with(ranks)
+
   var widths = List.filled(@ranked.size + 1, u8(0))
   size_of(@ranked, u32(ranks), edit widths)
 }
 
 fn Ranking.best(self, ranks: Int) -> Kept {
+  claim tree.widths_of(result.values) == widths_before(@ranked, ranks)
+
   var values = List.filled(@places.size + 1, 0)
   var children = List<Children>.filled(@places.size + 1, 0), count = 0, tops = 0
   for at, place in @places {
+    invariant 0 <= count <= at
+    invariant tree.widths_of(values[..count]) == widths_before(@ranked[..at], ranks)
+
     term = @terms[place]
     left = u8(@rank_by_place[term.children[0].place] < ranks)
     right = u8(@rank_by_place[term.children[1].place] < ranks)
@@ -129,20 +156,27 @@ fn Ranking.best(self, ranks: Int) -> Kept {
 
 // The size of the smallest tree, which has little more than the table's total.
 pub fn Ranking.least_size(self) -> Int {
-  tree.packed_size(@terms.last_items(2).map(term => u8(tree.width_of(term.value))))
+  claim result == @size_with(1)
+
+  @size(1)
 }
 
 // Returns terms that give the table exactly, if they fit in `budget` bytes.
 pub fn Ranking.all_within(self, budget: Int) -> Kept? {
+  claim if result is some(terms) { tree.size_for(tree.widths_of(terms.values)) <= budget }
+
   if @is_complete and @size(@ranks) <= budget { @best(@ranks) } else { none }
 }
 
 // Returns so many of the best terms that one more wouldn't fit in `budget` bytes.
 pub fn Ranking.best_within(self, budget: Int) -> Kept {
-  require @least_size() <= budget
+  proved require @size_with(1) <= budget
+  claim tree.size_for(tree.widths_of(result.values)) <= budget
 
   var fitting = 1, too_many = @ranks + 1, widths = List.filled(@ranked.size + 1, u8(0))
   while too_many - fitting > 1 {
+    invariant fitting == 1 or @size_with(fitting) <= budget
+
     middle = (fitting + too_many) / 2
     if size_of(@ranked, u32(middle), edit widths) <= budget {
       fitting = middle

@@ -7,22 +7,28 @@ import ./haar { Shape }
 import ./kept { Kept }
 import ./tree { Tree }
 
+pub type Terms = tree(Tree) | bands(StandIn)
+
 // Bands come with the size of the tree that they stand in for, since that's what a budget pays for.
-pub type Terms = tree(Tree) | bands(Bands, Size)
+pub type StandIn { bands: Bands, tree_size: Size }
+  // They never take more memory than was paid for.
+  claim @bands.byte_size() <= @tree_size
 
 pub fn Terms.pack(shape: Shape, terms: Kept) -> Terms {
+  claim result.byte_size() == tree.size_for(tree.widths_of(terms.values))
+
   as_bands(shape, terms, tree.size_of(terms)) else :tree(Tree.pack(terms))
 }
 
 fn as_bands(shape: Shape, terms: Kept, tree_size: Size) -> Terms? {
   packed = try Bands.pack(shape, terms)
-  if packed.byte_size() <= tree_size { :bands(packed, tree_size) } else { none }
+  if packed.byte_size() <= tree_size { :bands(StandIn { bands: packed, tree_size }) } else { none }
 }
 
 pub fn Terms.byte_size(self) -> Int {
   match self {
     :tree(packed) => packed.byte_size()
-    :bands(_, tree_size) => tree_size
+    :bands(held) => held.tree_size
   }
 }
 
@@ -30,15 +36,21 @@ pub fn Terms.byte_size(self) -> Int {
 pub inline fn Terms.estimate(self, shape: Shape, dates: Span, leads: Span) -> i128 {
   match self {
     :tree(packed) => packed.estimate(shape, dates, leads)
-    :bands(packed, _) => packed.estimate(shape, dates, leads)
+    :bands(held) => held.bands.estimate(shape, dates, leads)
   }
 }
 
 // They're always saved as a tree.
 pub fn Terms.write(self, shape: Shape, edit out: List<u8>) {
+  claim out.size <= old out.size + 8 + @byte_size()
+
   match self {
     :tree(packed) => packed.write(edit out)
-    :bands(packed, _) => Tree.pack(packed.unpack(shape)).write(edit out)
+    :bands(held) => {
+      packed = Tree.pack(held.bands.unpack(shape))
+      if packed.byte_size() != held.tree_size { panic("bands give back the tree they stand for") }
+      packed.write(edit out)
+    }
   }
 }
 

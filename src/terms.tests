@@ -10,14 +10,14 @@ test "a hotel's terms are held as bands, in no more memory than their tree" {
   terms = Ranking(plain.shortlist_of(shape, rows, budget), budget).best_within(budget)
   held = Terms.pack(shape, terms)
   expect held.byte_size() == Tree.pack(terms).byte_size()
-  expect held is :bands(packed, _) and packed.byte_size() <= held.byte_size()
+  expect held is :bands(stand_in) and stand_in.bands.byte_size() <= held.byte_size()
 }
 
 test "a forged tree that loads is saved and answered as it stands" (at: u16, bit: u8) {
   shape = Shape { dates: Axis(300), leads: Axis(100) }
   rows = plain.make_counts(300, 100, :late, 1)
   terms = Ranking(plain.shortlist_of(shape, rows, 6000), 6000).best_within(6000)
-  expect Terms.pack(shape, terms) is :bands(_, _)
+  expect Terms.pack(shape, terms) is :bands(_)
 
   var forged = List<u8>()
   Tree.pack(terms).write(edit forged)

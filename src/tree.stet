@@ -26,14 +26,56 @@ data Group {
 // The last group has no terms, and only says where the one before it ends.
 pub type Tree { spine_size: u32, groups: List<Group>, values: List<u8> }
 
+// The bits that a value needs in two's complement, by definition.
+pub spec fn bits_in(value: Int) -> Int {
+  opaque
+
+  claim result >= 1
+
+  Int(min(max(value, -1 - value), Int.max_value())).bit_width() + 1
+}
+
+// The width of a group whose terms have these widths.
+spec fn width_for(widths: [Int]) -> Int {
+  claim result >= 1
+
+  last = widths.last() else return 1
+  max(width_for(widths[..widths.size - 1]), last)
+}
+
+// The bytes that the first so many groups take, if all the terms have these widths.
+spec fn groups_size(widths: [Int], groups: Int) -> Int {
+  if groups <= 0 { return 0 }
+  end = min(groups * group_size, widths.size)
+  start = min((groups - 1) * group_size, end)
+  groups_size(widths, groups - 1) + group_bytes + width_for(widths[start..end]) * group_size / 8
+}
+
+// The bytes that a tree takes, if its terms have these widths.
+pub spec fn size_for(widths: [Int]) -> Int {
+  group_bytes + groups_size(widths, (widths.size + group_size - 1) / group_size)
+}
+
+pub spec fn widths_of(values: [Int]) -> [Int] { values.map(value => bits_in(value)) }
+
 pub simd fn Tree.pack(terms: Kept) -> Tree {
+  claim result.byte_size() == size_for(widths_of(terms.values))
+
   var children = List<u64>(), widths = List<Width>(), values = low_bits.Writer.new()
   for start in 0..terms.values.size by group_size {
+    invariant widths.size * group_size == start
+    invariant values.position()
+      == 8 * (groups_size(widths_of(terms.values), widths.size) - group_bytes * widths.size)
+
+    spec before = values.position()
     end = min(start + group_size, terms.values.size)
     var bits = u64(0)
     for at, sides in terms.children[start..end] { bits |= u64(sides) << (2 * at) }
     width = widest(terms.values[start..end])
+    prove widths_of(terms.values)[start..end] == widths_of(terms.values[start..end])
     for at in start..start + group_size {
+      invariant values.position() == before + (at - start) * width
+
       value = if at < end { terms.values[at] } else { 0 }
       values.put(value, min(width, 32))
       if width > 32 { values.put(value >> 32, width - 32) }
@@ -47,6 +89,8 @@ pub simd fn Tree.pack(terms: Kept) -> Tree {
 }
 
 fn assemble(spine_size: u32, children: [u64], widths: [Width], take values: List<u8>) -> Tree {
+  claim result.groups.size == widths.size + 1 and result.values.size == values.size
+
   var groups =
     List.filled(widths.size + 1, Group { children: 0, children_before: 0, widths_before: 0 })
   for at, width in widths {
@@ -60,12 +104,26 @@ fn assemble(spine_size: u32, children: [u64], widths: [Width], take values: List
 }
 
 // The bits that a value needs in two's complement.
-pub inline fn width_of(value: Int) -> Width { (value ^ (value >> 63)).bit_width() + 1 }
+pub inline fn width_of(value: Int) -> Width {
+  claim result == bits_in(value)
+
+  prove value ^ (value >> 63) == max(value, -1 - value) by bits
+  (value ^ (value >> 63)).bit_width() + 1
+}
 
 // The bits that the widest of some values needs.
 pub inline fn widest(values: [Int]) -> Width {
+  claim result == width_for(widths_of(values))
+
   var magnitudes = 0
-  for value in values { magnitudes |= value ^ (value >> 63) }
+  for at, value in values {
+    invariant magnitudes >= 0 and bits_in(magnitudes) == width_for(widths_of(values[..at]))
+
+    proof width_of_either(magnitudes, value)
+    prove widths_of(values[..at + 1])[..at] == widths_of(values[..at])
+    magnitudes |= value ^ (value >> 63)
+  }
+
   width_of(magnitudes)
 }
 
@@ -85,29 +143,55 @@ pub simd fn Tree.unpack(self, shape: Shape) -> Kept? {
 
 // The `byte_size` of the tree that `pack` would make.
 pub simd fn size_of(terms: Kept) -> Size {
-  group_bytes
-    + terms.values.chunks(group_size)
-      .map(group => group_bytes + widest(group) * group_size / 8)
-      .sum()
+  claim result == size_for(widths_of(terms.values))
+
+  var size = group_bytes
+  for group in 0..terms.values.size.ceil_div(group_size) {
+    invariant size == group_bytes + groups_size(widths_of(terms.values), group)
+
+    (start, end) = (group * group_size, min((group + 1) * group_size, terms.values.size))
+    prove widths_of(terms.values)[start..end] == widths_of(terms.values[start..end])
+    size += group_bytes + widest(terms.values[start..end]) * group_size / 8
+  }
+
+  size
 }
 
 pub fn Tree.byte_size(self) -> Int { @groups.size * group_bytes + @values.size }
 
 // The `byte_size` of the tree that `pack` would make, from terms that have these widths.
 pub inline fn packed_size(widths: [u8]) -> Int {
+  claim result == size_for(widths.map(width => Int(width)))
+
   var size = group_bytes
-  for group in widths.chunks(group_size) {
-    var widest = u8(1)
-    if group.size == group_size {
-      for k in 0..group_size { widest = max(widest, group[k]) }
+  for number in 0..widths.size.ceil_div(group_size) {
+    invariant size == group_bytes + groups_size(widths.map(width => Int(width)), number)
+
+    (start, end) = (number * group_size, min((number + 1) * group_size, widths.size))
+    widest = if end - start == group_size {
+      largest(widths[start..start + group_size])
     } else {
-      for width in group { widest = max(widest, width) }
+      largest(widths[start..end])
     }
 
+    prove widths.map(width => Int(width))[start..end] == widths[start..end].map(width => Int(width))
     size += group_bytes + Int(widest) * group_size / 8
   }
 
   size
+}
+
+inline fn largest(widths: [u8]) -> u8 {
+  claim result == width_for(widths.map(width => Int(width)))
+
+  var most = u8(1)
+  for at, next in widths {
+    invariant most == width_for(widths.map(width => Int(width))[..at])
+
+    most = max(most, next)
+  }
+
+  most
 }
 
 // A term takes at least this many bits, whatever group it's in.
@@ -190,6 +274,8 @@ inline fn Tree.walk_spine(self, edges: axis.Edges) -> Frontier {
 }
 
 pub fn Tree.write(self, edit out: List<u8>) {
+  claim out.size <= old out.size + 8 + @byte_size()
+
   out.put_le32(@spine_size)
   out.put_le32(u32(@groups.size - 1))
   for at in 0..@groups.size - 1 {
@@ -215,4 +301,14 @@ pub fn Tree.read(edit input: Cursor, shape: Shape) -> Tree? fails cursor.Error {
   last_term = children.sum(bits => bits.count_ones()) + spine_size
   if last_term >= group_count * group_size { return none }
   assemble(spine_size, children, widths, input.bytes(widths.sum(width => width * group_size / 8)))
+}
+
+proof fn width_of_either(magnitudes: Int, value: Int) {
+  require 0 <= magnitudes <= Int.max_value(), Int.min_value() <= value <= Int.max_value()
+  claim magnitudes | (value ^ (value >> 63)) >= 0
+  claim bits_in(magnitudes | (value ^ (value >> 63))) == max(bits_in(magnitudes), bits_in(value))
+
+  other = value ^ (value >> 63)
+  prove other == max(value, -1 - value) by bits
+  prove (magnitudes | other).bit_width() == max(magnitudes.bit_width(), other.bit_width()) by bits
 }
