@@ -93,6 +93,7 @@ pub Unreadable is Shown {
 type Ordinary { shape: Shape, bookings: Bookings, terms: Terms, limits: Limits }
 
 pub type Synopsis { events: Events, ordinary: Ordinary }
+  claim @events.leads == @ordinary.shape.leads.size
 
 spec fn is_allowed(table: Table, event_dates: [Int]) -> Bool {
   0 <= table.dates <= max_cells
@@ -119,10 +120,11 @@ pub fn build(table: Table, budget: Int, event_dates: [Int] = []) -> Synopsis fai
     fail :no_such_date(date)
   }
 
-  var special = event_dates.map(date => u32(date)).sorted()
-  special.dedup()
+  special = in_order(event_dates, dates)
   var event_counts = List<u32>(), rows = List<[u32]>()
   for date in 0..dates {
+    invariant rows.size <= date and event_counts.size == (date - rows.size) * leads
+
     row = table.counts[date * leads..(date + 1) * leads]
     next_event = special.get(date - rows.size)
     if next_event == u32(date) { event_counts.extend(row) } else { rows.push(row) }
@@ -135,6 +137,19 @@ pub fn build(table: Table, budget: Int, event_dates: [Int] = []) -> Synopsis fai
   Synopsis { events: exact, ordinary }
 }
 
+// Sorts the event dates, and drops the repeats.
+fn in_order(event_dates: [Int], dates: Length) -> List<u32> {
+  proved require every date in event_dates { 0 <= date < dates }
+  claim events.is_rising(result) and result.size <= dates
+  claim every date in result { date < dates and event_dates.has(date) }
+  claim every date in event_dates { result.has(u32(date)) }
+
+  var special = event_dates.map(date => u32(date)).sorted()
+  special.dedup()
+  prove every at, date in special { at <= date }
+  special
+}
+
 // Fits the ordinary dates into what's left of a budget, of which `spent` bytes are gone.
 fn reduce(shape: Shape, rows: [[u32]], bookings: Bookings, budget: Int, spent: Int) -> Ordinary
     fails Refused {
@@ -142,6 +157,7 @@ fn reduce(shape: Shape, rows: [[u32]], bookings: Bookings, budget: Int, spent: I
     spent + result.terms.byte_size() + result.limits.byte_size() <= budget
   }
 
+  claim if succeeds { result.shape == shape and result.bookings == bookings }
   claim if fails problem { problem is :budget_too_small(needed) and needed > budget }
 
   ranked = Ranking(Shortlist(shape, rows, bookings, budget), budget)

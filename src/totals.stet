@@ -1,0 +1,61 @@
+// What the true totals are. Only claims use these, and they share nothing with the code.
+
+import ./axis { Length, Span }
+
+// The total of so many of the first counts.
+pub spec fn running(counts: [u32], cells: Int) -> Int {
+  claim 0 <= result <= max(cells, 0) * u32.max_value()
+
+  if cells <= 0 { 0 } else { running(counts, cells - 1) + (counts.get(cells - 1) else 0) }
+}
+
+// The total of the rows from `top` up to `bottom`, at some lead times, where each has `width`.
+pub spec fn total_of(counts: [u32], width: Int, top: Int, bottom: Int, leads: Span) -> Int {
+  decreases bottom - top
+
+  if bottom <= top { return 0 }
+  start = (bottom - 1) * width
+  in_last = running(counts, start + leads.end) - running(counts, start + leads.start)
+  total_of(counts, width, top, bottom - 1, leads) + in_last
+}
+
+pub proof fn running_is_sum(counts: [u32], start: Int, end: Int) {
+  require 0 <= start <= end <= counts.size
+  decreases end - start
+  claim running(counts, end) - running(counts, start) == counts[start..end].sum()
+
+  if start < end { running_is_sum(counts, start, end - 1) }
+}
+
+pub proof fn running_grows(counts: [u32], start: Int, end: Int) {
+  require start <= end
+  decreases end - start
+  claim running(counts, start) <= running(counts, end)
+
+  if start < end { running_grows(counts, start, end - 1) }
+}
+
+pub proof fn whole_rows(counts: [u32], width: Length, top: Int, bottom: Int) {
+  require top <= bottom
+  decreases bottom - top
+  claim total_of(counts, width, top, bottom, Span(0, width))
+    == running(counts, bottom * width) - running(counts, top * width)
+
+  if top < bottom { whole_rows(counts, width, top, bottom - 1) }
+}
+
+pub proof fn part_of_rows(counts: [u32], width: Length, top: Int, bottom: Int, leads: Span) {
+  require top <= bottom, leads.is_within(width)
+  decreases bottom - top
+  claim 0
+    <= total_of(counts, width, top, bottom, leads)
+    <= running(counts, bottom * width) - running(counts, top * width)
+
+  if top < bottom {
+    start = (bottom - 1) * width
+    part_of_rows(counts, width, top, bottom - 1, leads)
+    running_grows(counts, start, start + leads.start)
+    running_grows(counts, start + leads.start, start + leads.end)
+    running_grows(counts, start + leads.end, bottom * width)
+  }
+}
