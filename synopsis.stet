@@ -3,6 +3,8 @@
 
 pub module
 
+part rules
+
 import crc
 import cursor
 import ./src/axis { Axis, Length }
@@ -11,7 +13,9 @@ import ./src/haar { Shape }
 import ./src/limits { Limits }
 import ./src/ranking { Ranking }
 import ./src/shortlist { Shortlist }
+import ./src/split
 import ./src/terms { Terms }
+import ./src/totals { rows_total, total_of }
 import ./src/tree
 
 // These come from the widths of the positions and the terms that a synopsis stores.
@@ -39,6 +43,8 @@ pub data Table { dates: Int, leads: Int, counts: [u32] }
 
 // The true total is at least `low`, and at most `high`.
 pub data Total { low: Int, estimate: Int, high: Int }
+
+fn exactly(bookings: Int) -> Total { Total { low: bookings, estimate: bookings, high: bookings } }
 
 pub fn Total.is_exact(self) -> Bool { @low == @high }
 
@@ -114,40 +120,23 @@ pub fn build(table: Table, budget: Int, event_dates: [Int] = []) -> Synopsis fai
   // Nothing else is refused, unless it's impossible or too large.
   claim (succeeds or fails :budget_too_small(_)) == is_allowed(table, event_dates)
 
+  // The rules in rules.stet follow from these.
+  claim if succeeds { result.summarizes(table) and result.has_events(event_dates) }
+
   (dates, leads) = checked_sides(table)
   bookings = Bookings.of(sum_of(table.counts)) else fail :too_many_bookings
   if event_dates.first_where(date => date < 0 or date >= dates) is some(date) {
     fail :no_such_date(date)
   }
 
-  special = in_order(event_dates, dates)
-  var event_counts = List<u32>(), rows = List<[u32]>()
-  for date in 0..dates {
-    invariant rows.size <= date and event_counts.size == (date - rows.size) * leads
-
-    row = table.counts[date * leads..(date + 1) * leads]
-    next_event = special.get(date - rows.size)
-    if next_event == u32(date) { event_counts.extend(row) } else { rows.push(row) }
-  }
-
+  special = split.in_order(event_dates, dates)
+  (event_counts, rows) = split.apart(table.counts, dates, leads, special)
+  proof splits_bookings(table.counts, dates, leads, special)
   exact = Events.pack(special, leads, event_counts)
   shape = Shape { dates: Axis(rows.size), leads: Axis(leads) }
   ordinary =
     reduce(shape, rows, bookings - sum_of(event_counts), budget, fixed_size + exact.byte_size())
   Synopsis { events: exact, ordinary }
-}
-
-// Sorts the event dates, and drops the repeats.
-fn in_order(event_dates: [Int], dates: Length) -> List<u32> {
-  proved require every date in event_dates { 0 <= date < dates }
-  claim events.is_rising(result) and result.size <= dates
-  claim every date in result { date < dates and event_dates.has(date) }
-  claim every date in event_dates { result.has(u32(date)) }
-
-  var special = event_dates.map(date => u32(date)).sorted()
-  special.dedup()
-  prove every at, date in special { at <= date }
-  special
 }
 
 // Fits the ordinary dates into what's left of a budget, of which `spent` bytes are gone.
@@ -213,21 +202,31 @@ pub simd fn Synopsis.total(self, dates: Span, leads: Span) -> Total fails Outsid
     == (0 <= dates.start <= dates.end <= @all_dates().end
       and 0 <= leads.start <= leads.end <= @all_leads().end)
   claim if succeeds { 0 <= result.low <= result.estimate <= result.high }
+  claim if succeeds { @is_answer(result, dates, leads) }
   claim never allocates
 
   if not dates.is_within(@all_dates().end) { fail :dates(dates) }
   if not leads.is_within(@all_leads().end) { fail :leads(leads) }
 
   rows = @events.rows_in(dates)
+  proof split.counts_events(@events.dates, rows.start, dates.start)
+  proof split.counts_events(@events.dates, rows.end, dates.end)
+  proof split.events_between(@events.dates, dates.start, dates.end)
   exact: Bookings = @events.total(rows, leads)
   rest = @ordinary.total(Span(dates.start - rows.start, dates.end - rows.end), leads)
   Total { low: exact + rest.low, estimate: exact + rest.estimate, high: exact + rest.high }
 }
 
 inline fn Ordinary.total(self, dates: Span, leads: Span) -> Total {
-  if dates.start == dates.end or leads.start == leads.end {
-    return Total { low: 0, estimate: 0, high: 0 }
-  }
+  claim @is_answer(result.low, result.high, dates, leads)
+  claim 0 <= result.low <= result.estimate <= result.high <= @bookings
+
+  if (dates.start == dates.end) | (leads.start == leads.end) { return exactly(0) }
+
+  // The terms would give this too, but then it would rest on all of their arithmetic.
+  is_whole =
+    (dates.end - dates.start == @shape.dates.size) & (leads.end - leads.start == @shape.leads.size)
+  if is_whole { return exactly(@bookings) }
 
   // The true total and the margin are whole, so the rounded estimate is within the margin too.
   places = @shape.fraction_bits()

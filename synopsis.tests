@@ -2,8 +2,6 @@ import random
 import ./src/model
 import ./src/plain { Pattern, Sample }
 
-fn exactly(bookings: Int) -> Total { Total { low: bookings, estimate: bookings, high: bookings } }
-
 fn least_budget(table: Table, marked: [Int]) -> Int {
   _ = build(table, 0, marked) catch :budget_too_small(needed) { return needed }
   panic("nothing fits in no bytes")

@@ -19,6 +19,24 @@ pub spec fn total_of(counts: [u32], width: Int, top: Int, bottom: Int, leads: Sp
   total_of(counts, width, top, bottom - 1, leads) + in_last
 }
 
+// The same, for a list of rows.
+pub spec fn rows_total(rows: [[u32]], top: Int, bottom: Int, leads: Span) -> Int {
+  decreases bottom - top
+
+  if bottom <= top or not (1 <= bottom <= rows.size) { return 0 }
+  last = rows[bottom - 1]
+  rows_total(rows, top, bottom - 1, leads) + running(last, leads.end) - running(last, leads.start)
+}
+
+pub proof fn running_in_part(counts: [u32], start: Int, end: Int, cells: Int) {
+  require 0 <= start <= end <= counts.size, 0 <= cells <= end - start
+  decreases cells
+  claim running(counts[start..end], cells)
+    == running(counts, start + cells) - running(counts, start)
+
+  if cells > 0 { running_in_part(counts, start, end, cells - 1) }
+}
+
 pub proof fn running_is_sum(counts: [u32], start: Int, end: Int) {
   require 0 <= start <= end <= counts.size
   decreases end - start

@@ -1,0 +1,107 @@
+// The rules that must always hold, as claims about what `build` and then `total` return.
+
+part of synopsis
+
+// The true total of a rectangle, added up cell by cell.
+spec fn Table.total(self, dates: Span, leads: Span) -> Int {
+  total_of(@counts, @leads, dates.start, dates.end, leads)
+}
+
+// The whole table's total is exact.
+pub proof fn whole_total_is_exact(table: Table, budget: Int, event_dates: [Int]) {
+  spec (dates, leads) = (Span(0, table.dates), Span(0, table.leads))
+  claim if build(table, budget, event_dates) returns summary {
+    summary.all_dates() == dates
+      and summary.all_leads() == leads
+      and if summary.total(dates, leads) returns total {
+        total.low == table.counts.sum() == total.high
+      }
+  }
+
+  if build(table, budget, event_dates) returns summary {
+    splits_bookings(table.counts, table.dates, table.leads, summary.events.dates)
+  }
+}
+
+// Dates that were marked as events keep exact counts, one by one or together, at any lead times.
+pub proof fn events_are_exact(
+  table: Table,
+  budget: Int,
+  event_dates: [Int],
+  dates: Span,
+  leads: Span,
+) {
+  require every date in dates.start..dates.end { event_dates.has(date) }
+  claim if build(table, budget, event_dates) returns summary
+      and summary.total(dates, leads) returns total {
+    total.low == table.total(dates, leads) == total.high
+  }
+
+  if build(table, budget, event_dates) returns summary and summary.total(dates, leads) returns _ {
+    split.events_between(summary.events.dates, dates.start, dates.end)
+    split.adds_up(
+      table.counts, table.leads, summary.events.dates, table.dates, dates.start, dates.end, leads,
+    )
+  }
+}
+
+// What `build` makes of a table.
+spec fn Synopsis.summarizes(self, table: Table) -> Bool {
+  rows = split.ordinary_rows_of(table.counts, table.leads, @events.dates, table.dates)
+  @events.counts == split.event_counts_of(table.counts, table.leads, @events.dates, table.dates)
+    and @events.leads == table.leads
+    and @events.dates.size + rows.size == table.dates
+    and (every date in @events.dates { date < table.dates })
+    and @ordinary.shape.dates.size == rows.size
+    and @ordinary.bookings == rows_total(rows, 0, rows.size, Span(0, @events.leads))
+}
+
+spec fn Synopsis.has_events(self, event_dates: [Int]) -> Bool {
+  (every date in event_dates { split.is_event(@events.dates, date) })
+    and every date in @events.dates { event_dates.has(date) }
+}
+
+// What `total` makes of a synopsis: the events' part exactly, and bounds for the rest.
+spec fn Synopsis.is_answer(self, total: Total, dates: Span, leads: Span) -> Bool {
+  first = split.events_before(@events.dates, dates.start)
+  last = split.events_before(@events.dates, dates.end)
+  exact = total_of(@events.counts, @events.leads, first, last, leads)
+  @ordinary.is_answer(
+    total.low - exact,
+    total.high - exact,
+    Span(dates.start - first, dates.end - last),
+    leads,
+  )
+}
+
+spec fn Ordinary.is_answer(self, low: Int, high: Int, dates: Span, leads: Span) -> Bool {
+  if dates.start == dates.end or leads.start == leads.end { return low == 0 == high }
+  if dates == Span(0, @shape.dates.size) and leads == Span(0, @shape.leads.size) {
+    return low == @bookings == high
+  }
+
+  true
+}
+
+// The table's bookings are those of its events and those of its ordinary dates.
+proof fn splits_bookings(counts: [u32], dates: Length, leads: Length, special: [u32]) {
+  spec event_counts = split.event_counts_of(counts, leads, special, dates)
+  spec rows = split.ordinary_rows_of(counts, leads, special, dates)
+
+  require counts.size == dates * leads,
+    events.is_rising(special),
+    every date in special { date < dates }
+
+  claim split.events_before(special, dates) == special.size
+  claim event_counts.sum() == total_of(event_counts, leads, 0, special.size, Span(0, leads))
+  claim counts.sum() == event_counts.sum() + rows_total(rows, 0, rows.size, Span(0, leads))
+  claim leads > 0 or rows_total(rows, 0, rows.size, Span(0, leads)) == 0
+
+  split.counts_events(special, special.size, dates)
+  split.event_counts_size(counts, leads, special, dates)
+  split.adds_up(counts, leads, special, dates, 0, dates, Span(0, leads))
+  totals.whole_rows(counts, leads, 0, dates)
+  totals.whole_rows(event_counts, leads, 0, special.size)
+  totals.running_is_sum(counts, 0, counts.size)
+  totals.running_is_sum(event_counts, 0, event_counts.size)
+}
