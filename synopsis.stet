@@ -164,7 +164,7 @@ fn reduce(shape: Shape, rows: [[u32]], bookings: Bookings, budget: Int, spent: I
     shape,
     bookings,
     terms: Terms.pack(shape, kept),
-    limits: Limits.measure(shape, rows, kept, stripes),
+    limits: Limits.measure(shape, rows, bookings, kept, stripes),
   }
 }
 

@@ -8,16 +8,15 @@ import ./haar { Shape }
 import ./kept { Kept }
 
 // What estimates are counted in. The unit is one booking divided by the padded table's size, so
-// every number is whole. A term's jumps along one axis add up to at most three times that axis's
-// padded size, so it's counted at most nine times over in any sum.
+// every number is whole. The arithmetic here never wraps.
 pub trait Amount {
   of_int(n: Int) -> Self
   times(self, factor: Int) -> Self
 }
 
-pub F64 is Amount {
-  fn of_int(n: Int) -> F64 { F64(n) }
-  fn times(self, factor: Int) -> F64 { self * F64(factor) }
+pub Int is Amount {
+  fn of_int(n: Int) -> Int { n }
+  fn times(self, factor: Int) -> Int { self * factor }
 }
 
 pub i128 is Amount {
@@ -66,18 +65,27 @@ inline fn changes_of<N: Amount + Number>(dates: Axis, terms: Kept) -> List<Chang
   (spine_size, count) = (terms.spine_size, terms.values.size)
   lead_nodes = terms.lead_nodes()
 
-  // Each term has a change at its block's middle, or for the spine at the first date. Each term of
-  // the spine has another at the end of the padding.
-  var changes = List.filled(count + spine_size, Change<N> { date: 0, lead_node: 0, step: 0 })
+  // Each term has a change at its block's middle, or for the spine at the first date. A span that
+  // reaches the far edge takes in the padding, so each term of the spine has another change that
+  // gives that to the last date. The blocks that end with the padding share a spare one.
+  spare = count + spine_size
+  var changes =
+    List.filled(spare + 1, Change<N> { date: u32(dates.padded()), lead_node: 0, step: 0 })
   var reaches = List.filled(count + 2, Reach { date_node: 0, column: 0, first: 0, last: 0 })
   for column, lead_node in lead_nodes {
-    changes[column] = Change { date: 0, lead_node, step: N.of_int(terms.values[column]) }
-    changes[count + column] = Change { date: u32(dates.padded()), lead_node, step: 0 }
+    step = N.of_int(terms.values[column])
+    changes[column] = Change { date: 0, lead_node, step }
+    changes[count + column] = Change {
+      date: u32(dates.size - 1),
+      lead_node,
+      step: step.times(dates.padded() - dates.size),
+    }
+
     reaches[spine_size + column] = Reach {
       date_node: 1,
       column: u32(column),
       first: u32(column),
-      last: u32(count + column),
+      last: u32(spare),
     }
   }
 
@@ -86,7 +94,8 @@ inline fn changes_of<N: Amount + Number>(dates: Axis, terms: Kept) -> List<Chang
     reach = copy reaches[at]
     node = Int(reach.date_node)
     height = dates.height(node)
-    middle = dates.block_start(node) + (1 << (height - 1))
+    half = 1 << (height - 1)
+    middle = dates.block_start(node) + half
     step = N.of_int(terms.values[at]).times(1 << (dates.levels - height))
     changes[reach.first].step += step
     changes[reach.last].step += step
@@ -96,20 +105,14 @@ inline fn changes_of<N: Amount + Number>(dates: Axis, terms: Kept) -> List<Chang
       step: 0 - step - step,
     }
 
+    // A block's halves cancel, so the padding has the opposite of what comes before it.
+    changes[count + reach.column].step -= step.times(max(half - (middle - dates.size).abs(), 0))
+
     // A child is written whether or not it's there, which needs no branch.
     reaches[next] = Reach { ..reach, date_node: 2 * reach.date_node, last: u32(at) }
     next += terms.children[at] & 1
     reaches[next] = Reach { ..reach, date_node: 2 * reach.date_node + 1, first: u32(at) }
     next += terms.children[at] >> 1
-  }
-
-  // A span that reaches the far edge takes in the padding, so that counts as the last date's.
-  for at in 0..count {
-    column = if at < spine_size { at } else { Int(reaches[at].column) }
-    in_padding = dates.padded() - max(Int(changes[at].date), dates.size)
-    if at < spine_size { changes[count + column].step = 0 }
-    changes[count + column].step += changes[at].step.times(in_padding)
-    if at < spine_size { changes[count + column].date = u32(dates.size - 1) }
   }
 
   by_date(changes, dates.size)

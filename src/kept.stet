@@ -34,6 +34,11 @@ pub fn Kept.fits_in_floats(self, shape: Shape) -> Bool {
   16 * @values.sum(value => i128(value.abs())) < (1 << 53) >> shape.fraction_bits()
 }
 
+// Whether an Int can count each term 16 times over, with the shape's binary places.
+pub fn Kept.fits_in_ints(self, shape: Shape) -> Bool {
+  16 * @values.sum(value => i128(value.abs())) < (i128(1) << 63) >> shape.fraction_bits()
+}
+
 // Whether the bits give each term one parent, and no term is below the last level of either axis.
 pub fn Kept.is_tree_of(self, shape: Shape) -> Bool {
   if not (1 <= @spine_size <= @children.size / 2) or @children[0] & 1 != 0 { return false }

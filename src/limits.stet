@@ -12,7 +12,7 @@ import cursor { Cursor }
 import ./axis { Axis, Span }
 import ./haar { Shape }
 import ./kept { Kept }
-import ./sweep { Floats, Sweep, Wide }
+import ./sweep { Narrow, Sweep, Wide }
 
 type Shift = Int where 0 <= it <= 56
 
@@ -68,12 +68,23 @@ pub inline fn Limits.margin(self, shape: Shape, dates: Span, leads: Span) -> i12
   i128(has_top * top + bottom) << @shift
 }
 
-// Compares the table that has these rows with the one that the kept terms give.
-pub fn Limits.measure(shape: Shape, rows: [[u32]], terms: Kept, stripes: u32) -> Limits {
+// Whether no corner's error can be too large for an Int, with the shape's binary places.
+fn errors_fit(shape: Shape, bookings: Int, terms: Kept) -> Bool {
+  bookings < (1 << 62) >> shape.fraction_bits() and terms.fits_in_ints(shape)
+}
+
+// Compares the table that has these rows and bookings with the one that the kept terms give.
+pub fn Limits.measure(
+  shape: Shape,
+  rows: [[u32]],
+  bookings: Int,
+  terms: Kept,
+  stripes: u32,
+) -> Limits {
   claim result.byte_size() == size_with(shape, stripes)
 
-  worst = if terms.fits_in_floats(shape) {
-    worst_errors<Floats>(shape, rows, terms, stripes)
+  worst = if errors_fit(shape, bookings, terms) {
+    worst_errors<Narrow>(shape, rows, terms, stripes)
   } else {
     worst_errors<Wide>(shape, rows, terms, stripes)
   }

@@ -1,4 +1,11 @@
+import random
 import ./plain { Sample, Term }
+import ./ranking { Ranking }
+
+fn measure(shape: Shape, counts: [u32], terms: Kept, stripes: u32) -> Limits {
+  bookings = counts.sum(count => Int(count))
+  Limits.measure(shape, plain.rows_of(shape, counts), bookings, terms, stripes)
+}
 
 // How far each cell is from what the terms give, with the shape's binary places.
 fn cell_errors(sample: Sample, kept: [Term]) -> List<Int> {
@@ -13,7 +20,7 @@ fn cell_errors(sample: Sample, kept: [Term]) -> List<Int> {
 test "no rectangle is off by more than its margin, whichever terms are kept" (sample: Sample) {
   (shape, counts, kept) = (sample.shape(), sample.counts(), sample.some_terms())
   stripes = stripes_within(shape, sample.seed % 40)
-  limits = Limits.measure(shape, plain.rows_of(shape, counts), plain.kept_of(kept), stripes)
+  limits = measure(shape, counts, plain.kept_of(kept), stripes)
   expect limits.byte_size() == size_with(shape, stripes)
 
   errors = cell_errors(sample, kept)
@@ -28,7 +35,7 @@ test "no rectangle is off by more than its margin, whichever terms are kept" (sa
 test "a zone's limit is no larger than its worst corner's error" (seed: u16) {
   sample = Sample { dates: 9, leads: 11, pattern: :noisy, seed }
   (shape, counts, kept) = (sample.shape(), sample.counts(), sample.some_terms())
-  limits = Limits.measure(shape, plain.rows_of(shape, counts), plain.kept_of(kept), 2)
+  limits = measure(shape, counts, plain.kept_of(kept), 2)
 
   errors = cell_errors(sample, kept)
   var worst = 0
@@ -42,7 +49,7 @@ test "a zone's limit is no larger than its worst corner's error" (seed: u16) {
   expect limits.margin(shape, Span(0, 9), Span(0, 11)) == 0
 }
 
-test "floats find the same errors as whole numbers, wherever they're trusted" (
+test "vectors find the same errors as wide numbers, wherever they're trusted" (
   sample: Sample,
   factor_bits: u8,
 ) {
@@ -52,7 +59,39 @@ test "floats find the same errors as whole numbers, wherever they're trusted" (
   rows = plain.rows_of(shape, counts)
   terms =
     plain.kept_of(sample.some_terms().map(term => Term { ..term, value: term.value << shift }))
-  if terms.fits_in_floats(shape) {
-    expect worst_errors<Floats>(shape, rows, terms, 1) == worst_errors<Wide>(shape, rows, terms, 1)
+  if terms.fits_in_ints(shape) {
+    expect worst_errors<Narrow>(shape, rows, terms, 1) == worst_errors<Wide>(shape, rows, terms, 1)
   }
+}
+
+// When the sweep was in floats, the padding's share was rounded for seed 1.
+test "a long table with a few huge counts has no error at its far corner" {
+  shape = Shape { dates: Axis(40_001), leads: Axis(1) }
+  var rng = random.new(each(0..12)), counts = List.filled(shape.dates.size, u32(0))
+  for _ in 0..30 { counts[rng.below(counts.size)] = 1 }
+  for _ in 0..2 { counts[rng.below(counts.size)] = u32(rng.below(1 << 26)) }
+  terms = Ranking(plain.shortlist_of(shape, counts, 400), 400).best_within(310)
+  expect measure(shape, counts, terms, 1).margin(shape, Span(0, 40_001), Span(0, 1)) == 0
+}
+
+test "vectors find the same errors as wide numbers, for the largest terms that they take" (
+  sample: Sample,
+  heavy: u8,
+) {
+  (shape, counts) = (sample.shape(), sample.counts())
+  terms = plain.kept_of(
+    plain.with_total(sample.some_terms(), (1 << (59 - shape.fraction_bits())) - 1, heavy)
+  )
+  expect terms.fits_in_ints(shape)
+  rows = plain.rows_of(shape, counts)
+  expect worst_errors<Narrow>(shape, rows, terms, 1) == worst_errors<Wide>(shape, rows, terms, 1)
+}
+
+test "errors are measured right on both sides of the most bookings that vectors take" {
+  shape = Shape { dates: Axis(256), leads: Axis(256) }
+  count = (1 << each(29, 30, 31, 32)) - 1
+  nothing = Kept { spine_size: 1, values: [0, 0], children: [0, 0] }
+  margin = measure(shape, List.filled(1 << 16, u32(count)), nothing, 1)
+    .margin(shape, Span(0, 256), Span(0, 256))
+  expect count << 16 <= margin <= (count + 1) << 16
 }

@@ -98,6 +98,16 @@ pub fn Sample.some_terms(self) -> List<Term> {
   })
 }
 
+// Gives some terms odd values of either sign, whose sizes add up to `total`. One has most of it.
+pub fn with_total(terms: [Term], total: Int, heavy: Int) -> List<Term> {
+  var rng = random.new(heavy), sizes = terms.map(_ => rng.below(total / terms.size / 4) | 1)
+  sizes[heavy % terms.size] += total - sizes.sum()
+  List.filled_by(terms.size, at => Term {
+    ..terms[at],
+    value: if rng.chance(0.5) { sizes[at] } else { -sizes[at] },
+  })
+}
+
 // Puts terms that form a tree in order, and finds each one's children.
 pub fn kept_of(terms: [Term]) -> Kept {
   ordered = terms.sorted_by(one => (one.date_node.bit_width(), one.lead_node, one.date_node))

@@ -74,47 +74,48 @@ pub Wide is Sweep {
 
 const lanes = 8
 
-// Takes a vector of cells at a time. It's exact if the terms fit in floats.
-pub type Floats {
+// Takes a vector of cells at a time. Its sums may wrap on the way, which needs no guards, so it's
+// right as long as the errors themselves fit in an Int.
+pub type Narrow {
   shape: Shape,
-  changes: Changes<F64>,
+  changes: Changes<Int>,
   chunks: List<Chunk>,  // The last isn't full, and has the far edge.
 
   // The largest errors so far, for the full chunks by their number's bit width, and for the last.
-  largest: List<[F64; lanes]>,
+  largest: List<[Int; lanes]>,
 }
 
 // The state of so many lead times in a row.
 data Chunk {
-  errors: [F64; lanes] = [0.0; lanes],  // For the corner before each cell.
+  errors: [Int; lanes] = [0; lanes],  // For the corner before each cell.
 
   // A cell's estimate is its own part, and the steps of its chunk and all those before.
-  parts: [F64; lanes] = [0.0; lanes],
-  step: F64 = 0.0,
+  parts: [Int; lanes] = [0; lanes],
+  step: Int = 0,
 }
 
-pub Floats is Sweep {
-  fn new(shape: Shape, terms: Kept) -> Floats {
+pub Narrow is Sweep {
+  fn new(shape: Shape, terms: Kept) -> Narrow {
     full_chunks = shape.leads.size / lanes
-    Floats {
+    Narrow {
       shape,
-      changes: Changes<F64>.new(shape, terms),
+      changes: Changes<Int>.new(shape, terms),
       chunks: List.filled(full_chunks + 1, Chunk {}),
-      largest: List.filled(full_chunks.bit_width() + 2, [0.0; lanes]),
+      largest: List.filled(full_chunks.bit_width() + 2, [0; lanes]),
     }
   }
 
   simd fn add_date(edit self, date: Int, counts: [u32]) {
     @changes.each_jump(date, (lead, step) => jump(edit @chunks, lead, step))
-    one = F64(1 << @shape.fraction_bits())
+    places = @shape.fraction_bits()
     full_chunks = counts.size / lanes
-    var estimate = 0.0, before = [0.0; lanes], start = 0
+    var estimate = 0, before = [0; lanes], start = 0
     for group in 0..@largest.size - 1 {
       end = min(1 << group, full_chunks)
       var largest = copy @largest[group]
       for at, edit chunk in @chunks[start..end] {
         cells = counts[(start + at) * lanes..][..lanes]
-        chunk.add(cells, one, edit estimate, edit before, edit largest)
+        chunk.add(cells, places, edit estimate, edit before, edit largest)
       }
 
       @largest[group] = largest
@@ -124,7 +125,7 @@ pub Floats is Sweep {
     var cells = [u32(0); lanes]
     for k, count in counts[full_chunks * lanes..] { cells[k] = count }
     last = @largest.size - 1
-    @chunks[full_chunks].add(cells, one, edit estimate, edit before, edit @largest[last])
+    @chunks[full_chunks].add(cells, places, edit estimate, edit before, edit @largest[last])
   }
 
   inline fn take_largest(edit self, visit: fn(Int, Int)) {
@@ -138,66 +139,62 @@ pub Floats is Sweep {
           visit(edge, in_bookings(largest[edge % lanes], places))
         }
       } else if first < full_chunks {
-        var most = 0.0
-        for error in largest {
-          most = if error > most { error } else { most }
-        }
+        var most = 0
+        for error in largest { most = max(most, error) }
 
         visit(first * lanes, in_bookings(most, places))
       }
     }
 
-    @largest.fill([0.0; lanes])
+    @largest.fill([0; lanes])
   }
 }
 
-fn in_bookings(error: F64, places: Int) -> Int {
-  (error.to_int() else panic("an error is finite")).ceil_div(1 << places)
-}
+fn in_bookings(error: Int, places: Int) -> Int { error.ceil_div(1 << places) }
 
 // Adds `step` to the estimate of each cell from `lead` on.
-inline fn jump(edit chunks: [Chunk], lead: Int, step: F64) {
+inline fn jump(edit chunks: [Chunk], lead: Int, step: Int) {
   if lead % lanes == 0 {
-    chunks[lead / lanes].step += step
+    chunks[lead / lanes].step +%= step
     return
   }
 
   edit chunk = chunks[lead / lanes]
   for k in 0..lanes {
-    chunk.parts[k] += if k >= lead % lanes { step } else { 0.0 }
+    chunk.parts[k] +%= if k >= lead % lanes { step } else { 0 }
   }
 
-  if edit chunks.get(lead / lanes + 1) is some(next) { next.step += step }
+  if edit chunks.get(lead / lanes + 1) is some(next) { next.step +%= step }
 }
 
 // Adds a date's counts. `before` has, in every lane, the error of that date's earlier cells.
 inline fn Chunk.add(
   edit self,
   counts: [u32],
-  one: F64,
-  edit estimate: F64,
-  edit before: [F64; lanes],
-  edit largest: [F64; lanes],
+  places: Int,
+  edit estimate: Int,
+  edit before: [Int; lanes],
+  edit largest: [Int; lanes],
 ) {
-  require counts.size == lanes
+  require counts.size == lanes, 0 <= places < 64
 
-  estimate += @step
-  var cells = [0.0; lanes], errors = [0.0; lanes]
-  for k in 0..lanes { cells[k] = F64(counts[k]) * one - @parts[k] - estimate }
-  sums = add_earlier<4>(add_earlier<2>(add_earlier<1>(cells)))
-  for k in 0..lanes { errors[k] = @errors[k] + before[k] + (sums[k] - cells[k]) }
-  for k in 0..lanes { @errors[k] = errors[k] }
-  for k in 0..lanes { before[k] += sums[lanes - 1] }
+  estimate +%= @step
+  var cells = [0; lanes], errors = [0; lanes]
   for k in 0..lanes {
-    size = errors[k].abs()
-    largest[k] = if size > largest[k] { size } else { largest[k] }
+    cells[k] = (Int(counts[k]) <<% places) -% @parts[k] -% estimate
   }
+
+  sums = add_earlier<4>(add_earlier<2>(add_earlier<1>(cells)))
+  for k in 0..lanes { errors[k] = @errors[k] +% before[k] +% (sums[k] -% cells[k]) }
+  for k in 0..lanes { @errors[k] = errors[k] }
+  for k in 0..lanes { before[k] +%= sums[lanes - 1] }
+  for k in 0..lanes { largest[k] = max(largest[k], max(errors[k], 0 -% errors[k])) }
 }
 
-inline fn add_earlier<distance>(row: [F64; lanes]) -> [F64; lanes] {
-  var sums = [0.0; lanes]
+inline fn add_earlier<distance>(row: [Int; lanes]) -> [Int; lanes] {
+  var sums = [0; lanes]
   for k in 0..lanes {
-    sums[k] = row[k] + if k >= distance { row[(k + lanes - distance) % lanes] } else { 0.0 }
+    sums[k] = row[k] +% if k >= distance { row[(k + lanes - distance) % lanes] } else { 0 }
   }
 
   sums
