@@ -94,7 +94,7 @@ inline fn Layout.add_children(edit self, first: Int, size: RowSize, links: [u32]
 pub simd fn Bands.pack(shape: Shape, terms: Kept) -> Bands? {
   count = terms.values.size
   if shape.dates.levels > max_date_levels or lower_levels(shape) > band_levels { return none }
-  if count >= 1 << term_bits or not terms.fits_in_floats(shape) { return none }
+  if count >= 1 << term_bits or not terms.fits_in_ints(shape) { return none }
 
   layout = try Layout.of(shape, terms)
   values = layout.order[..count].map(at => terms.values[at])

@@ -1,6 +1,7 @@
 // Adds up the terms of some bands that a rectangle's edges touch.
 //
-// The sums are F64s, but are exact, since bands only hold terms that fit in floats.
+// The sums may wrap on the way, which needs no guards. The total is still right, since bands only
+// hold terms that fit in Ints.
 
 part of bands
 
@@ -11,10 +12,10 @@ data Path {
   last: Int,
   levels: Int where 1 <= it <= max_date_levels,
   shared: Int where 1 <= it <= max_date_levels,  // How many levels have one node for both edges.
-  sum_weight: F64,
-  start_weights: [F64; max_date_levels] = [0.0; max_date_levels],
-  end_weights: [F64; max_date_levels] = [0.0; max_date_levels],
-  shared_weights: [F64; max_date_levels] = [0.0; max_date_levels],
+  sum_weight: i32,
+  start_weights: [i32; max_date_levels] = [0; max_date_levels],
+  end_weights: [i32; max_date_levels] = [0; max_date_levels],
+  shared_weights: [i32; max_date_levels] = [0; max_date_levels],
 }
 
 type Depth = u32 where it < max_date_levels
@@ -38,17 +39,15 @@ inline fn Path.new(edges: Edges) -> Path {
     last: (edges.end - 1) <<% (64 - edges.levels),
     levels: edges.levels,
     shared: edges.levels - ((start ^ (end - 1)) >> 1).bit_width(),
-    sum_weight: F64(edges.sum_weight()),
+    sum_weight: i32(edges.sum_weight()),
   }
 
   var starts = [i32(0); max_date_levels], ends = [i32(0); max_date_levels]
   for k in 0..max_date_levels { starts[k] = weight_before(start, all_depths[k], size) }
   for k in 0..max_date_levels { ends[k] = weight_before(end, all_depths[k], size) }
-  for k in 0..max_date_levels { path.start_weights[k] = -F64(starts[k]) }
-  for k in 0..max_date_levels { path.end_weights[k] = F64(ends[k]) }
-  for k in 0..max_date_levels {
-    path.shared_weights[k] = path.start_weights[k] + path.end_weights[k]
-  }
+  for k in 0..max_date_levels { path.start_weights[k] = 0 -% starts[k] }
+  for k in 0..max_date_levels { path.end_weights[k] = ends[k] }
+  for k in 0..max_date_levels { path.shared_weights[k] = ends[k] -% starts[k] }
 
   path
 }
@@ -58,13 +57,13 @@ trait Follower {
   // Moves to a row that has the terms whose bits are in `mask`, and returns how many terms it has,
   // or 0 if the rest are of no interest.
   narrow(edit self, mask: u32) -> RowSize
-  add(edit self, parts: Parts, first: Int, weight: F64)
+  add(edit self, parts: Parts, first: Int, weight: i32)
   without_sums(self) -> Self
   add_sums(edit self, other: Self)
 }
 
 // Follows lead node 0, which is first in any row that has it.
-data First { is_there: Int = 0, sum: F64 = 0.0 }
+data First { is_there: Int = 0, sum: Int = 0 }
 
 First is Follower {
   inline fn narrow(edit self, mask: u32) -> RowSize {
@@ -72,13 +71,13 @@ First is Follower {
     mask.count_ones() & -@is_there
   }
 
-  inline fn add(edit self, parts: Parts, first: Int, weight: F64) {
+  inline fn add(edit self, parts: Parts, first: Int, weight: i32) {
     (position, width) = parts.values_of(first)
-    @sum = F64(parts.value_at(position, width) & -@is_there).mul_add(weight, @sum)
+    @sum +%= (parts.value_at(position, width) & -@is_there) *% Int(weight)
   }
 
   inline fn without_sums(self) -> First { First { is_there: @is_there } }
-  inline fn add_sums(edit self, other: First) { @sum += other.sum }
+  inline fn add_sums(edit self, other: First) { @sum +%= other.sum }
 }
 
 const lanes = 8
@@ -89,7 +88,7 @@ type Place = u32 where it < 32
 data Several {
   bits: [u32; 2 * lanes],  // The node's place in the row as a bit, or 0 if it has no term there.
   places: [Place; 2 * lanes] = [0; 2 * lanes],
-  sums: [F64; lanes] = [0.0; lanes],
+  sums: [Int; lanes] = [0; lanes],
 }
 
 const second_words: [u32; 2 * lanes] = [0, 32, 0, 32, 0, 32, 0, 32, 0, 32, 0, 32, 0, 32, 0, 32]
@@ -113,7 +112,7 @@ Several is Follower {
     mask.count_ones()
   }
 
-  inline fn add(edit self, parts: Parts, first: Int, weight: F64) {
+  inline fn add(edit self, parts: Parts, first: Int, weight: i32) {
     (position, width) = parts.values_of(first)
     source = parts.values[position >> 3..(position >> 3) + window_bytes]
     var window = [u32(0); window_bytes / 4]
@@ -133,13 +132,13 @@ Several is Follower {
       values[k] = if bits[k] != 0 { value } else { 0 }
     }
 
-    for k in 0..lanes { @sums[k] = F64(values[k]).mul_add(weight, @sums[k]) }
+    for k in 0..lanes { @sums[k] +%= Int(i32.wrap(values[k])) * Int(weight) }
   }
 
   inline fn without_sums(self) -> Several { Several { bits: @bits, places: @places } }
 
   inline fn add_sums(edit self, other: Several) {
-    for k in 0..lanes { @sums[k] += other.sums[k] }
+    for k in 0..lanes { @sums[k] +%= other.sums[k] }
   }
 }
 
@@ -252,22 +251,20 @@ inline fn Plan.nodes(self, cuts: Cuts, band: Int) -> ([u32; lanes], [i32; lanes]
 // What the kept terms add up to in a rectangle, with the shape's `fraction_bits` binary places.
 pub inline fn Bands.estimate(self, shape: Shape, dates: Span, leads: Span) -> Int {
   (by_date, by_lead) = (shape.dates.edges(dates), shape.leads.edges(leads))
-  total = if by_lead.sum_weight() == shape.leads.padded() {
-    @all_leads(by_date) * F64(by_lead.sum_weight())
+  if by_lead.sum_weight() == shape.leads.padded() {
+    @all_leads(by_date) *% by_lead.sum_weight()
   } else {
     @some_leads(by_date, by_lead, lower_levels(shape))
   }
-
-  total.to_int() else panic("a total is finite")
 }
 
-simd fn Bands.all_leads(self, dates: Edges) -> F64 {
+simd fn Bands.all_leads(self, dates: Edges) -> Int {
   var follower = First {}
   @parts().walk(@entry(0), Path(dates), edit follower)
   follower.sum
 }
 
-simd fn Bands.some_leads(self, dates: Edges, leads: Edges, lower: Int) -> F64 {
+simd fn Bands.some_leads(self, dates: Edges, leads: Edges, lower: Int) -> Int {
   require leads.levels <= 2 * band_levels, 0 <= lower <= band_levels
 
   (parts, path) = (@parts(), Path(dates))
@@ -283,7 +280,7 @@ simd fn Bands.some_leads(self, dates: Edges, leads: Edges, lower: Int) -> F64 {
   is_split = (cuts.first ^ cuts.second) << 2 >= size
 
   // An edge only cuts a lower band if it's inside it.
-  var cut = u64(1), totals = [0.0; lanes]
+  var cut = u64(1), totals = [0; lanes]
   for edge in [cuts.first, cuts.second] {
     cut |= u64(edge & ((u32(1) << lower) - 1) != 0) << (1 + Int(edge >> lower))
   }
@@ -296,9 +293,7 @@ simd fn Bands.some_leads(self, dates: Edges, leads: Edges, lower: Int) -> F64 {
     var follower = Several { bits: [0; 2 * lanes] }
     for k in 0..2 * lanes { follower.bits[k] = bits[k / 2] }
     parts.walk(@entry(band), path, edit follower)
-    for k in 0..lanes {
-      totals[k] = follower.sums[k].mul_add(F64(weights[k]), totals[k])
-    }
+    for k in 0..lanes { totals[k] +%= follower.sums[k] *% Int(weights[k]) }
 
     if ((plan == 0) & is_split) | ((plan == 2) & (lower == band_levels)) {
       plan += 1
@@ -307,7 +302,7 @@ simd fn Bands.some_leads(self, dates: Edges, leads: Edges, lower: Int) -> F64 {
     }
   }
 
-  var half = [0.0; 4]
-  for k in 0..4 { half[k] = totals[k] + totals[k + 4] }
-  (half[0] + half[2]) + (half[1] + half[3])
+  var half = [0; 4]
+  for k in 0..4 { half[k] = totals[k] +% totals[k + 4] }
+  (half[0] +% half[2]) +% (half[1] +% half[3])
 }

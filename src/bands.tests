@@ -66,3 +66,97 @@ test "a full row of the largest and smallest values of every width is read back"
     expect packed.estimate(shape, dates, leads) == Tree.pack(terms).estimate(shape, dates, leads)
   }
 }
+
+// Terms with random values. Each lead node has the first so many date nodes, counting node 0.
+fn first_terms(sizes: [Int], most: Int) -> Kept {
+  var rng = random.new(sizes.size), children = List<Children>()
+  for node in 0..sizes.size {
+    children.push(u8(0 < 2 * node < sizes.size) + 2 * u8(2 * node + 1 < sizes.size))
+  }
+
+  for level in 0..=max_date_levels {
+    for size in sizes {
+      for node in 1 << level..min(2 << level, size) {
+        children.push(u8(2 * node < size) + 2 * u8(2 * node + 1 < size))
+      }
+    }
+  }
+
+  Kept { spine_size: sizes.size, values: children.map(_ => rng.between(-most, most)), children }
+}
+
+// Checks that the terms are packed just if they should be, and then act as their tree does.
+fn check_packing(shape: Shape, terms: Kept, should_fit: Bool) {
+  expect terms.is_tree_of(shape)
+  held = Bands.pack(shape, terms)
+  expect (held is not none) == should_fit
+  packed = held else return
+  expect packed.unpack(shape) == terms
+
+  plain_tree = Tree.pack(terms)
+  var rng = random.new(1)
+  for question in 0..400 {
+    var (dates, leads) =
+      (any_span(edit rng, shape.dates.size), any_span(edit rng, shape.leads.size))
+
+    // The last terms of all are at the far end of both axes.
+    if question % 2 == 0 { dates = mirrored(dates, shape.dates, edit rng) }
+    if question % 4 < 2 { leads = mirrored(leads, shape.leads, edit rng) }
+    expect packed.estimate(shape, dates, leads) == plain_tree.estimate(shape, dates, leads)
+  }
+}
+
+fn mirrored(span: Span, along: Axis, edit rng: random.Rng) -> Span {
+  end = max(along.size - rng.below(4), 1)
+  Span(max(end - (span.end - span.start), 0), end)
+}
+
+test "the top band takes 65,535 terms, and no more" {
+  // With more dates, even the last rows have bits for their children.
+  shape = Shape { dates: Axis(each(2048, 4096)), leads: Axis(32) }
+  count = each(65_534, 65_535, 65_536)
+  var sizes = List.filled(32, 2048)
+  sizes[5] -= 65_536 - count
+  check_packing(shape, first_terms(sizes, 1000), count <= 65_535)
+}
+
+test "a lower band takes 65,535 terms, and no more, wherever the counts wrap" {
+  shape = Shape { dates: Axis(65_536), leads: Axis(64) }
+  count = each(65_535, 65_536)
+  var sizes = List.filled(64, 2)
+  (sizes[0], sizes[63]) = (each(2, 30_000), count)
+  check_packing(shape, first_terms(sizes, 1000), count <= 65_535)
+}
+
+test "bands take one less than 2^21 terms, and no more" {
+  set_time_limit(120s)
+  count = (1 << 21) - each(1, 0)
+  var sizes = List.filled(1024, 2048)
+  sizes[5] -= 1
+  sizes[1023] += count + 1 - (1 << 21)
+  check_packing(
+    Shape { dates: Axis(4096), leads: Axis(1024) },
+    first_terms(sizes, 1000),
+    count < 1 << 21,
+  )
+}
+
+test "bands take 65,536 dates and 1,024 lead times, and no more" {
+  (dates, leads) = each((65_536, 1024), (65_537, 1024), (65_536, 1025))
+  var sizes = List.filled(1024, 5)
+  sizes[1000] = 60_000
+  check_packing(
+    Shape { dates: Axis(dates), leads: Axis(leads) },
+    first_terms(sizes, 1000),
+    dates + leads == 65_536 + 1024,
+  )
+}
+
+test "bands take terms up to the most that an Int can add up, and no more" {
+  shape = Shape { dates: Axis(65_536), leads: Axis(1024) }
+  var terms = first_terms(List.filled(4, 4), 0)
+  sign = each(1, -1)
+  spare = each(1, 0)
+  terms.values = List.filled_by(16, at => sign * ((1 << 29) - spare * Int(at == 15)))
+  check_packing(shape, terms, spare == 1)
+}

@@ -29,11 +29,6 @@ pub fn Kept.lead_nodes(self) -> List<u32> {
   nodes
 }
 
-// Whether an F64 can count each term 16 times over, exactly, with the shape's binary places.
-pub fn Kept.fits_in_floats(self, shape: Shape) -> Bool {
-  16 * @values.sum(value => i128(value.abs())) < (1 << 53) >> shape.fraction_bits()
-}
-
 // Whether an Int can count each term 16 times over, with the shape's binary places.
 pub fn Kept.fits_in_ints(self, shape: Shape) -> Bool {
   16 * @values.sum(value => i128(value.abs())) < (i128(1) << 63) >> shape.fraction_bits()
