@@ -160,6 +160,9 @@ fn reduce(shape: Shape, rows: [[u32]], bookings: Bookings, budget: Int, spent: I
     ranked.best_within(budget - spent - limits.size_with(shape, stripes))
   }
 
+  // Nothing else about the choice of terms matters to the bounds.
+  if not kept.is_tree_of(shape) { panic("the ranking gives a tree") }
+
   Ordinary {
     shape,
     bookings,

@@ -5,6 +5,8 @@
 // 2n and 2n + 1. Each stands for its first half's sum minus its second half's. Node 0 stands for
 // the sum of the whole axis, and by the same rule node 1 is its second child.
 
+part proofs/axis
+
 // With this many cells, a position in any part of a synopsis still fits in 32 bits.
 pub const max_cells = 1 << max_levels
 pub const max_levels = 28
@@ -15,22 +17,64 @@ pub type Length = Int where 0 <= it <= max_cells
 pub type Height = Int where 1 <= it <= max_levels
 
 pub type Axis { pub readonly size: Length, pub readonly levels: Height }
+  claim @size <= 1 << @levels
 
 pub fn Axis.new(size: Length) -> Axis { Axis { size, levels: (max(size, 2) - 1).bit_width() } }
 
 // The size with the padding, which is also the number of nodes.
 pub fn Axis.padded(self) -> Length { 1 << @levels }
 
+// How many blocks of a node's size the padded axis has.
+pub spec fn blocks_like(node: Int) -> Int {
+  claim result >= 1
+
+  if node <= 1 { 1 } else { 2 * blocks_like(node / 2) }
+}
+
+pub spec fn Axis.size_of(self, node: Int) -> Int {
+  claim result >= 0
+
+  if node <= 1 { 1 << @levels } else { @size_of(node / 2) / 2 }
+}
+
+pub spec fn Axis.start_of(self, node: Int) -> Int {
+  claim result >= 0
+
+  if node <= 1 {
+    0
+  } else {
+    @start_of(node / 2) + if node % 2 == 1 { @size_of(node) } else { 0 }
+  }
+}
+
+// The share of a node's term that comes before an edge, times the padded size. The far edge takes
+// in the padding.
+pub spec fn Axis.share(self, node: Int, edge: Int) -> Int {
+  opaque
+
+  end = if edge == @size { 1 << @levels } else { edge }
+  if node == 0 { return end }
+  half = @size_of(node) / 2
+  max(half - (@start_of(node) + half - end).abs(), 0) * blocks_like(node)
+}
+
 pub fn Axis.height(self, node: Int) -> Height {
   require 0 <= node < @padded()
+  claim result <= @levels
+    and 1 << result == @size_of(node)
+    and 1 << (@levels - result) == blocks_like(node)
 
+  proof finds_block(self, node)
   @levels - (node >> 1).bit_width()
 }
 
 // The first position of a node's block.
 pub fn Axis.block_start(self, node: Int) -> Int {
   require 0 <= node < @padded()
+  claim result == @start_of(node)
 
+  proof finds_block(self, node)
+  proof drops_top_bit(node, @levels)
   (node << @height(node)) & (@padded() - 1)
 }
 

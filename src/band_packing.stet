@@ -18,6 +18,8 @@ type Layout {
 
 // Returns none if a band has too many terms.
 inline fn Layout.of(shape: Shape, terms: Kept) -> Layout? {
+  proved require terms.is_ordered()
+
   (spine_size, count) = (terms.spine_size, terms.values.size)
   var nodes = [u32(0); max_bands], columns = [[u32(0); 32]; max_bands]
   for column, lead_node in terms.lead_nodes() {
@@ -92,6 +94,8 @@ inline fn Layout.add_children(edit self, first: Int, size: RowSize, links: [u32]
 
 // Returns none if the table or its terms are too large for this form.
 pub simd fn Bands.pack(shape: Shape, terms: Kept) -> Bands? {
+  proved require terms.is_ordered()
+
   count = terms.values.size
   if shape.dates.levels > max_date_levels or lower_levels(shape) > band_levels { return none }
   if count >= 1 << term_bits or not terms.fits_in_ints(shape) { return none }

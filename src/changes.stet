@@ -3,37 +3,46 @@
 // That only changes at the ends and the middles of the terms' blocks. So a date's estimates are the
 // last date's, with a few *jumps*, each of which adds to every cell from some lead time on.
 
-import ./axis { Axis }
+part proofs/changes
+
+import ./axis { Axis, blocks_like }
 import ./haar { Shape }
 import ./kept { Kept }
 
 // What estimates are counted in. The unit is one booking divided by the padded table's size, so
 // every number is whole. The arithmetic here never wraps.
-pub trait Amount {
+pub trait Amount: Number {
   of_int(n: Int) -> Self
   times(self, factor: Int) -> Self
+  spec exact(self) -> Int
 }
 
 pub Int is Amount {
   fn of_int(n: Int) -> Int { n }
   fn times(self, factor: Int) -> Int { self * factor }
+  spec fn exact(self) -> Int { self }
 }
 
 pub i128 is Amount {
   fn of_int(n: Int) -> i128 { n }
   fn times(self, factor: Int) -> i128 { self * factor }
+  spec fn exact(self) -> Int { self }
 }
 
-pub type Changes<N: Number> { leads: Axis, all: List<Change<N>>, next: Size }
+pub type Changes<N: Amount> { leads: Axis, all: List<Change<N>>, next: Size }
 
-pub simd fn Changes.new<N: Amount + Number>(shape: Shape, terms: Kept) -> Changes<N> {
+pub simd fn Changes.new<N: Amount>(shape: Shape, terms: Kept) -> Changes<N> {
   require shape.dates.size > 0, shape.leads.size > 0
+  proved require terms.is_ordered()
+  claim result.leads == shape.leads and result.next == 0 and is_in_order(result.all)
+  claim stand_for(result.all, shape, terms, terms.values.size)
 
-  Changes { leads: shape.leads, all: changes_of<N>(shape.dates, terms), next: 0 }
+  changes = changes_of<N>(shape, terms)
+  Changes { leads: shape.leads, all: by_date(changes, shape), next: 0 }
 }
 
 // Visits a date's jumps, each with its lead time and its step. Dates have to come in order, from 0.
-pub inline fn Changes.each_jump<N: Amount + Number>(edit self, date: Int, visit: fn(Int, N)) {
+pub inline fn Changes.each_jump<N: Amount>(edit self, date: Int, visit: fn(Int, N)) {
   size = @leads.size
   while @next < @all.size and @all[@next].date == date {
     node = Int(@all[@next].lead_node)
@@ -57,22 +66,108 @@ pub inline fn Changes.each_jump<N: Amount + Number>(edit self, date: Int, visit:
 // From this date on, the term of this lead node is `step` more on each date.
 data Change<N> { date: u32, lead_node: u32, step: N }
 
+// What a change adds to all that comes before a date and a lead time.
+spec fn Change.effect<N: Amount>(self, leads: Axis, date: Int, lead: Int) -> Int {
+  @step.exact() * max(date - @date, 0) * leads.share(@lead_node, lead)
+}
+
+spec fn corner<N: Amount>(changes: [Change<N>], leads: Axis, date: Int, lead: Int) -> Int {
+  changes.sum(change => change.effect(leads, date, lead))
+}
+
+// Whether the changes give every corner what so many of the first terms do.
+spec fn stand_for<N: Amount>(changes: [Change<N>], shape: Shape, terms: Kept, count: Int) -> Bool {
+  every date in 0..=shape.dates.size {
+    every lead in 0..=shape.leads.size {
+      corner(changes, shape.leads, date, lead) == terms.sum_before(shape, count, date, lead)
+    }
+  }
+}
+
+spec fn is_in_order<N: Amount>(changes: [Change<N>]) -> Bool {
+  every j in 0..changes.size {
+    every i in 0..j { changes[i].date <= changes[j].date }
+  }
+}
+
 // Where a term's block begins and ends. Each is the middle of an ancestor, whose change it shares.
 data Reach { date_node: u32, column: u32, first: u32, last: u32 }
 
-// Returns the changes that the kept terms make, in order of date.
-inline fn changes_of<N: Amount + Number>(dates: Axis, terms: Kept) -> List<Change<N>> {
+// Returns the changes that the kept terms make. Each term has one at its block's middle, or for the
+// spine at the first date. A span that reaches the far edge takes in the padding, so each term of
+// the spine has another, which gives that to the last date. The blocks that end with the padding
+// share a spare one.
+inline fn changes_of<N: Amount>(shape: Shape, terms: Kept) -> List<Change<N>> {
+  proved require terms.is_ordered(), shape.dates.size > 0
+  claim stand_for(result, shape, terms, terms.values.size)
+
   (spine_size, count) = (terms.spine_size, terms.values.size)
   lead_nodes = terms.lead_nodes()
-
-  // Each term has a change at its block's middle, or for the spine at the first date. A span that
-  // reaches the far edge takes in the padding, so each term of the spine has another change that
-  // gives that to the last date. The blocks that end with the padding share a spare one.
-  spare = count + spine_size
-  var changes =
-    List.filled(spare + 1, Change<N> { date: u32(dates.padded()), lead_node: 0, step: 0 })
+  var changes = spine_changes<N>(shape, terms, lead_nodes)
   var reaches = List.filled(count + 2, Reach { date_node: 0, column: 0, first: 0, last: 0 })
+  for column in 0..spine_size {
+    invariant reaches.size == count + 2
+    invariant every k in spine_size..spine_size + column {
+      reaches[k].is_of(k, changes, shape.dates, terms, spine_size)
+    }
+
+    proof kept.finds_tops(terms, column)
+    reaches[spine_size + column] = Reach {
+      date_node: 1,
+      column: u32(column),
+      first: u32(column),
+      last: u32(count + spine_size),
+    }
+  }
+
+  var next = 2 * spine_size
+  for at in spine_size..count {
+    invariant reaches.size == count + 2 and next == terms.first_child(at) and next <= count
+    invariant is_laid_out(changes, shape.dates, terms, at) and stand_for(changes, shape, terms, at)
+    invariant every k in at..next { reaches[k].is_of(k, changes, shape.dates, terms, at) }
+
+    spec before = changes
+    reach = copy reaches[at]
+    add_term(edit changes, shape, terms, at, reach, lead_nodes[reach.column])
+    proof kept.finds_children(terms, at)
+    proof kept.more_children(terms.children, at + 1, count)
+    prove every k in at + 1..next { reaches[k].is_of(k, changes, shape.dates, terms, at + 1) }
+
+    // A child is written whether or not it's there, which needs no branch.
+    first = Reach { ..reach, date_node: 2 * reach.date_node, last: u32(at) }
+    second = Reach { ..reach, date_node: 2 * reach.date_node + 1, first: u32(at) }
+    proof reaches_halves(reach, first, second, before, changes, shape.dates, terms, at)
+    reaches[next] = first
+    next += terms.children[at] & 1
+    reaches[next] = second
+    next += terms.children[at] >> 1
+  }
+
+  changes
+}
+
+inline fn spine_changes<N: Amount>(
+  shape: Shape,
+  terms: Kept,
+  lead_nodes: [u32],
+) -> List<Change<N>> {
+  proved require terms.is_ordered(), shape.dates.size > 0, lead_nodes.size == terms.spine_size
+  proved require every at, node in lead_nodes { node == terms.lead_node(at) }
+  claim is_laid_out(result, shape.dates, terms, terms.spine_size)
+  claim stand_for(result, shape, terms, terms.spine_size)
+
+  (dates, count) = (shape.dates, terms.values.size)
+  spare = Change<N> { date: u32(dates.padded()), lead_node: 0, step: 0 }
+  var changes = List.filled(count + lead_nodes.size + 1, spare)
+  proof starts_with_nothing(changes, shape, terms)
   for column, lead_node in lead_nodes {
+    invariant changes.size == count + lead_nodes.size + 1
+    invariant every k in column..count { changes[k].date == dates.padded() }
+    invariant every k in count + column..changes.size { changes[k].date == dates.padded() }
+    invariant every k in 0..column { has_column(changes, dates, terms, k) }
+    invariant stand_for(changes, shape, terms, column)
+
+    spec before = changes
     step = N.of_int(terms.values[column])
     changes[column] = Change { date: 0, lead_node, step }
     changes[count + column] = Change {
@@ -81,56 +176,157 @@ inline fn changes_of<N: Amount + Number>(dates: Axis, terms: Kept) -> List<Chang
       step: step.times(dates.padded() - dates.size),
     }
 
-    reaches[spine_size + column] = Reach {
-      date_node: 1,
-      column: u32(column),
-      first: u32(column),
-      last: u32(spare),
-    }
+    proof adds_column(before, changes, shape, terms, column)
   }
 
-  var next = 2 * spine_size
-  for at in spine_size..count {
-    reach = copy reaches[at]
-    node = Int(reach.date_node)
-    height = dates.height(node)
-    half = 1 << (height - 1)
-    middle = dates.block_start(node) + half
-    step = N.of_int(terms.values[at]).times(1 << (dates.levels - height))
-    changes[reach.first].step += step
-    changes[reach.last].step += step
-    changes[at] = Change {
-      date: u32(middle),
-      lead_node: lead_nodes[reach.column],
-      step: 0 - step - step,
-    }
+  changes
+}
 
-    // A block's halves cancel, so the padding has the opposite of what comes before it.
-    changes[count + reach.column].step -= step.times(max(half - (middle - dates.size).abs(), 0))
-
-    // A child is written whether or not it's there, which needs no branch.
-    reaches[next] = Reach { ..reach, date_node: 2 * reach.date_node, last: u32(at) }
-    next += terms.children[at] & 1
-    reaches[next] = Reach { ..reach, date_node: 2 * reach.date_node + 1, first: u32(at) }
-    next += terms.children[at] >> 1
+// Adds the changes of a term that isn't in the spine.
+inline fn add_term<N: Amount>(
+  edit changes: [Change<N>],
+  shape: Shape,
+  terms: Kept,
+  at: Int,
+  reach: Reach,
+  lead_node: u32,
+) {
+  proved require terms.is_ordered(),
+    terms.spine_size <= at < terms.values.size,
+    shape.dates.size > 0
+  proved require is_laid_out(changes, shape.dates, terms, at), stand_for(changes, shape, terms, at)
+  proved require reach.is_of(at, changes, shape.dates, terms, at), lead_node == terms.lead_node(at)
+  claim stand_for(changes, shape, terms, at + 1)
+    and is_laid_out(changes, shape.dates, terms, at + 1)
+  claim changes[at].lead_node == lead_node
+  claim changes[at].date
+    == shape.dates.start_of(reach.date_node) + shape.dates.size_of(reach.date_node) / 2
+  claim shape.dates.size_of(reach.date_node) % 2 == 0
+  claim every k in 0..changes.size {
+    k == at
+      or (changes[k].date == (old changes)[k].date
+        and changes[k].lead_node == (old changes)[k].lead_node)
   }
 
-  by_date(changes, dates.size)
+  (dates, node) = (shape.dates, Int(reach.date_node))
+  height = dates.height(node)
+  half = 1 << (height - 1)
+  middle = dates.block_start(node) + half
+  step = N.of_int(terms.values[at]).times(1 << (dates.levels - height))
+  prove dates.size_of(node) == 2 * half
+  spec at_first = changes
+  changes[reach.first].step += step
+  spec at_last = changes
+  changes[reach.last].step += step
+  spec at_middle = changes
+  changes[at] = Change { date: u32(middle), lead_node, step: 0 - step - step }
+
+  // A block's halves cancel, so the padding has the opposite of what comes before it.
+  spec at_padding = changes
+  padding = terms.values.size + reach.column
+  before_padding = max(half - (middle - dates.size).abs(), 0)
+  changes[padding].step -= step.times(before_padding)
+  prove every date in 0..=dates.size {
+    every lead in 0..=shape.leads.size {
+      corner(changes, shape.leads, date, lead) == terms.sum_before(shape, at + 1, date, lead)
+    }
+  } by {
+    adds_step(
+      at_first,
+      at_last,
+      shape.leads,
+      reach.first,
+      middle - half,
+      lead_node,
+      step.exact(),
+      date,
+      lead,
+    )
+    adds_step(
+      at_last,
+      at_middle,
+      shape.leads,
+      reach.last,
+      middle + half,
+      lead_node,
+      step.exact(),
+      date,
+      lead,
+    )
+    adds_step(
+      at_middle,
+      at_padding,
+      shape.leads,
+      at,
+      middle,
+      lead_node,
+      -2 * step.exact(),
+      date,
+      lead,
+    )
+    adds_step(
+      at_padding,
+      changes,
+      shape.leads,
+      padding,
+      dates.size - 1,
+      lead_node,
+      -step.exact() * before_padding,
+      date,
+      lead,
+    )
+    steps_give_share(dates, node, terms.values[at], date, shape.leads.share(lead_node, lead))
+  }
 }
 
 // A counting sort, which drops the changes that are in the padding.
-inline fn by_date<N: Number>(changes: [Change<N>], dates: Int) -> List<Change<N>> {
-  var places = List.filled(dates + 2, u32(0))
-  for change in changes { places[min(Int(change.date), dates) + 1] += 1 }
-  for date in 1..places.size { places[date] += places[date - 1] }
+inline fn by_date<N: Amount>(changes: [Change<N>], shape: Shape) -> List<Change<N>> {
+  proved require shape.dates.size > 0
+  claim is_in_order(result)
+  claim have_same_corners(result, changes, shape)
 
-  var sorted = List.filled(changes.size, changes[0])
-  for change in changes {
-    edit place = places[min(Int(change.date), dates)]
-    sorted[place] = change
-    place += 1
+  dates = shape.dates.size
+  var places = first_places(changes, dates)
+  var sorted = List.filled(changes.size, Change<N> { date: u32(dates), lead_node: 0, step: 0 })
+  proof starts_empty(sorted, changes, places, shape)
+  for at, change in changes {
+    invariant is_sorting(sorted, places, changes, dates, at)
+    invariant have_same_corners(sorted, changes[..at], shape)
+
+    spec (old_sorted, old_places) = (sorted, places)
+    date = min(Int(change.date), dates)
+    sorted[places[date]] = change
+    places[date] += 1
+    proof places_change(old_sorted, old_places, sorted, places, changes, shape, at)
   }
 
+  proof ends_sorted(sorted, places, changes, shape)
   sorted.truncate(places[dates - 1])
   sorted
+}
+
+// Where each date's changes begin, once they're sorted.
+inline fn first_places<N: Amount>(changes: [Change<N>], dates: Size) -> List<u32> {
+  claim result.size == dates + 2
+    and every date in 0..=dates { result[date] == count_before(changes, dates, date) }
+
+  var places = List.filled(dates + 2, u32(0))
+  for at, change in changes {
+    invariant places.size == dates + 2 and places[0] == 0
+    invariant every date in 0..=dates { places[date + 1] == count_on(changes, dates, date, at) }
+
+    places[min(Int(change.date), dates) + 1] += 1
+  }
+
+  for date in 1..dates + 2 {
+    invariant places.size == dates + 2
+    invariant every k in 0..date { places[k] == count_before(changes, dates, k) }
+    invariant every k in date..dates + 2 {
+      places[k] == count_on(changes, dates, k - 1, changes.size)
+    }
+
+    places[date] += places[date - 1]
+  }
+
+  places
 }

@@ -81,6 +81,7 @@ pub fn Limits.measure(
   terms: Kept,
   stripes: u32,
 ) -> Limits {
+  proved require terms.is_ordered()
   claim result.byte_size() == size_with(shape, stripes)
 
   worst = if errors_fit(shape, bookings, terms) {
@@ -95,6 +96,7 @@ pub fn Limits.measure(
 
 // The largest error in each zone, rounded up to a whole booking.
 fn worst_errors<S: Sweep>(shape: Shape, rows: [[u32]], terms: Kept, stripes: u32) -> List<Int> {
+  proved require terms.is_ordered()
   claim result.size == size_with(shape, stripes)
 
   var worst = List.filled(size_with(shape, stripes), 0)

@@ -6,6 +6,7 @@ import ./kept { Kept }
 
 pub trait Sweep {
   new(shape: Shape, terms: Kept) -> Self
+    proved require terms.is_ordered()
 
   // Moves on to the corners after a date. Dates have to come in order, from 0.
   add_date(edit self, date: Int, counts: [u32])

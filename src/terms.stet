@@ -15,12 +15,15 @@ pub type StandIn { bands: Bands, tree_size: Size }
   claim @bands.byte_size() <= @tree_size
 
 pub fn Terms.pack(shape: Shape, terms: Kept) -> Terms {
+  proved require terms.is_ordered()
   claim result.byte_size() == tree.size_for(tree.widths_of(terms.values))
 
   as_bands(shape, terms, tree.size_of(terms)) else :tree(Tree.pack(terms))
 }
 
 fn as_bands(shape: Shape, terms: Kept, tree_size: Size) -> Terms? {
+  proved require terms.is_ordered()
+
   packed = try Bands.pack(shape, terms)
   if packed.byte_size() <= tree_size { :bands(StandIn { bands: packed, tree_size }) } else { none }
 }

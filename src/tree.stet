@@ -129,6 +129,8 @@ pub inline fn widest(values: [Int]) -> Width {
 
 // Returns the terms that `pack` would make this tree from, or none if it's a forgery that has none.
 pub simd fn Tree.unpack(self, shape: Shape) -> Kept? {
+  claim if result is some(terms) { terms.is_ordered() }
+
   spine_size = Int(@spine_size)
   count = Int(@groups[@groups.size - 1].children_before) + 1 + spine_size
   var values = List.filled(count, 0), children = List<Children>.filled(count, 0)

@@ -1,0 +1,127 @@
+part of kept
+
+pub proof fn more_children(children: [Children], first: Int, second: Int) {
+  require first <= second
+  decreases second - first
+  claim children_before(children, first) <= children_before(children, second)
+
+  if first < second { more_children(children, first, second - 1) }
+}
+
+proof fn counts_children(children: [Children], start: Int, end: Int) {
+  require 0 <= start <= end <= children.size
+  decreases end - start
+  claim children[start..end].sum(sides => Int((sides + 1) / 2))
+    == children_before(children, end) - children_before(children, start)
+
+  if start < end { counts_children(children, start, end - 1) }
+}
+
+proof fn counts_part(children: [Children], start: Int, end: Int) {
+  require 0 <= start <= end <= children.size
+  claim every at in start..end + 1 {
+    children_before(children, at)
+      == children_before(children, start) + children_before(children[start..end], at - start)
+  } by {
+    counts_children(children, start, at)
+    counts_children(children[start..end], 0, at - start)
+    prove children[start..end][0..at - start] == children[start..at]
+  }
+}
+
+proof fn finds_parent(terms: Kept, parent: Int, at: Int, end: Int) {
+  require 0 <= parent < end, terms.first_child(parent) <= at < terms.first_child(parent + 1)
+  decreases end
+  claim terms.parent(at, end) == parent
+
+  if parent < end - 1 {
+    more_children(terms.children, parent + 1, end - 1)
+    finds_parent(terms, parent, at, end - 1)
+  }
+}
+
+// Whether the term at `child` has the nodes of a term's child on this side.
+pub spec fn Kept.is_child(self, at: Int, side: Int, child: Int) -> Bool {
+  if at < @spine_size {
+    at < child < @spine_size and @lead_node(child) == 2 * @lead_node(at) + side
+  } else {
+    at < child < @values.size
+      and @date_node(child) == 2 * @date_node(at) + side
+      and @lead_node(child) == @lead_node(at)
+  }
+}
+
+pub proof fn finds_children(terms: Kept, at: Int) {
+  spec first = terms.first_child(at)
+
+  require terms.is_ordered(), 0 <= at < terms.values.size
+
+  claim if terms.children[at] & 1 == 1 { terms.is_child(at, 0, first) }
+  claim if terms.children[at] >= 2 { terms.is_child(at, 1, first + (terms.children[at] & 1)) }
+
+  more_children(terms.children, at + 1, terms.values.size)
+  if at < terms.spine_size {
+    more_children(terms.children, at + 1, terms.spine_size)
+  } else {
+    more_children(terms.children, terms.spine_size, at)
+  }
+
+  prove children_before(terms.children, at + 1)
+    == children_before(terms.children, at) + (terms.children[at] + 1) / 2
+  if terms.children[at] > 0 {
+    finds_parent(terms, at, first, first)
+    unfold terms.date_node(first)
+    unfold terms.lead_node(first)
+  }
+
+  if terms.children[at] == 3 {
+    finds_parent(terms, at, first + 1, first + 1)
+    unfold terms.date_node(first + 1)
+    unfold terms.lead_node(first + 1)
+  }
+}
+
+// A term of the spine has date node 0, and its date node 1 is a spine's length later.
+pub proof fn finds_tops(terms: Kept, at: Int) {
+  require 0 <= at < terms.spine_size
+  claim terms.date_node(at) == 0 and terms.date_node(terms.spine_size + at) == 1
+  claim terms.lead_node(terms.spine_size + at) == terms.lead_node(at)
+}
+
+// No term counts for more than its value at any corner, or for anything at the start of an axis.
+pub proof fn corner_is_bounded(terms: Kept, shape: Shape, count: Int, date: Int, lead: Int) {
+  spec sum = terms.sum_before(shape, count, date, lead)
+
+  require 0 <= count <= terms.values.size,
+    0 <= date <= shape.dates.size,
+    0 <= lead <= shape.leads.size
+  decreases count
+
+  claim sum.abs()
+    <= terms.values[..count].sum(value => value.abs()) * (1 << shape.dates.levels)
+      * (1 << shape.leads.levels)
+  claim if date == 0 < shape.dates.size or lead == 0 < shape.leads.size { sum == 0 }
+
+  if count > 0 {
+    at = count - 1
+    corner_is_bounded(terms, shape, at, date, lead)
+    axis.share_is_bounded(shape.dates, terms.date_node(at), date)
+    axis.share_is_bounded(shape.leads, terms.lead_node(at), lead)
+    product_is_bounded(
+      terms.values[at],
+      shape.dates.share(terms.date_node(at), date),
+      shape.leads.share(terms.lead_node(at), lead),
+      1 << shape.dates.levels,
+      1 << shape.leads.levels,
+    )
+    prove terms.values[..count].sum(value => value.abs())
+      == terms.values[..at].sum(value => value.abs()) + terms.values[at].abs()
+  }
+}
+
+proof fn product_is_bounded(value: Int, a: Int, b: Int, most_a: Int, most_b: Int) {
+  require 0 <= a <= most_a, 0 <= b <= most_b
+  claim (value * a * b).abs() <= value.abs() * most_a * most_b
+
+  prove 0 <= a * b <= most_a * most_b
+}
