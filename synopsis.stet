@@ -14,6 +14,7 @@ import ./src/limits { Limits }
 import ./src/ranking { Ranking }
 import ./src/shortlist { Shortlist }
 import ./src/split
+import ./src/sweep { Source }
 import ./src/terms { Terms }
 import ./src/totals { rows_total, total_of }
 import ./src/tree
@@ -142,6 +143,8 @@ pub fn build(table: Table, budget: Int, event_dates: [Int] = []) -> Synopsis fai
 // Fits the ordinary dates into what's left of a budget, of which `spent` bytes are gone.
 fn reduce(shape: Shape, rows: [[u32]], bookings: Bookings, budget: Int, spent: Int) -> Ordinary
     fails Refused {
+  proved require rows.size == shape.dates.size, every row in rows { row.size == shape.leads.size }
+  proved require bookings == rows_total(rows, 0, rows.size, Span(0, shape.leads.size))
   claim if succeeds {
     spent + result.terms.byte_size() + result.limits.byte_size() <= budget
   }
@@ -167,7 +170,7 @@ fn reduce(shape: Shape, rows: [[u32]], bookings: Bookings, budget: Int, spent: I
     shape,
     bookings,
     terms: Terms.pack(shape, kept),
-    limits: Limits.measure(shape, rows, bookings, kept, stripes),
+    limits: Limits.measure(Source { shape, rows, terms: kept }, bookings, stripes),
   }
 }
 

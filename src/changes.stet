@@ -29,42 +29,118 @@ pub i128 is Amount {
   spec fn exact(self) -> Int { self }
 }
 
-pub type Changes<N: Amount> { leads: Axis, all: List<Change<N>>, next: Size }
+// The changes before `next` have been made.
+pub type Changes<N: Amount> {
+  pub readonly shape: Shape,
+  pub readonly terms: ProofOnly<Kept>,
+  all: List<Change<N>>,
+  next: Size,
+}
+  claim @next <= @all.size and is_in_order(@all)
+  claim stand_for(@all, @shape, @terms, @terms.values.size)
+
+// Whether all the changes before this date have been made, and none after it.
+pub spec fn Changes.is_at<N: Amount>(self, date: Int) -> Bool {
+  every at, change in @all {
+    if at < @next { change.date <= date } else { change.date >= date }
+  }
+}
+
+// What the changes so far give one cell.
+pub spec fn Changes.cell<N: Amount>(self, lead: Int) -> Int {
+  @all[..min(@next, @all.size)].sum(change => change.cell(@shape.leads, lead))
+}
+
+// What the terms give one cell.
+pub spec fn cell_of(terms: Kept, shape: Shape, date: Int, lead: Int) -> Int {
+  terms.corner(shape, date + 1, lead + 1)
+    - terms.corner(shape, date, lead + 1)
+    - (terms.corner(shape, date + 1, lead) - terms.corner(shape, date, lead))
+}
 
 pub simd fn Changes.new<N: Amount>(shape: Shape, terms: Kept) -> Changes<N> {
   require shape.dates.size > 0, shape.leads.size > 0
   proved require terms.is_ordered()
-  claim result.leads == shape.leads and result.next == 0 and is_in_order(result.all)
-  claim stand_for(result.all, shape, terms, terms.values.size)
+  claim result.shape == shape and result.terms == terms and result.is_at(0)
+  claim every lead in 0..shape.leads.size { result.cell(lead) == 0 }
 
   changes = changes_of<N>(shape, terms)
-  Changes { leads: shape.leads, all: by_date(changes, shape), next: 0 }
+  Changes { shape, terms: proof_only(terms), all: by_date(changes, shape), next: 0 }
 }
 
-// Visits a date's jumps, each with its lead time and its step. Dates have to come in order, from 0.
-pub inline fn Changes.each_jump<N: Amount>(edit self, date: Int, visit: fn(Int, N)) {
-  size = @leads.size
-  while @next < @all.size and @all[@next].date == date {
-    node = Int(@all[@next].lead_node)
-    height = @leads.height(node)
-    start = @leads.block_start(node)
-    end = start + (1 << height)
-    middle = if node == 0 { end } else { (start + end) / 2 }
-    step = @all[@next].step.times(1 << (@leads.levels - height))
-    @next += 1
-    if start < size { visit(start, step) }
-    if middle < size { visit(middle, 0 - step - step) }
-    if end < size { visit(end, step) }
-
-    // As with dates, the padding counts as the last lead time's.
-    if end > size {
-      visit(size - 1, step.times(2 * max(middle, size) - max(start, size) - end))
+// Returns the next of a date's changes, or none if they've all been made.
+pub inline fn Changes.next_on<N: Amount>(edit self, date: Int) -> Change<N>? {
+  proved require @is_at(date), 0 <= date < @shape.dates.size
+  claim @shape == old @shape and @terms == old @terms
+  claim @left() == (old self).left() - Int(result is not none)
+  claim if result is some(change) {
+    @is_at(date) and every lead in 0..@shape.leads.size {
+      @cell(lead) == (old self).cell(lead) + change.cell(@shape.leads, lead)
+    }
+  } else {
+    @is_at(date + 1) and every lead in 0..@shape.leads.size {
+      @cell(lead) == (old self).cell(lead) and @cell(lead) == cell_of(@terms, @shape, date, lead)
     }
   }
+
+  if @next == @all.size or @all[@next].date != date {
+    prove every lead in 0..@shape.leads.size {
+      @cell(lead) == cell_of(@terms, @shape, date, lead)
+    } by {
+      gives_cell(@all, @next, @shape.leads, date, lead)
+    }
+
+    return none
+  }
+
+  @next += 1
+  @all[@next - 1]
 }
 
+// How many changes are still to be made.
+pub inline fn Changes.left<N: Amount>(self) -> Int { @all.size - @next }
+
 // From this date on, the term of this lead node is `step` more on each date.
-data Change<N> { date: u32, lead_node: u32, step: N }
+pub type Change<N> { date: u32, lead_node: u32, step: N }
+
+pub spec fn Change.cell<N: Amount>(self, leads: Axis, lead: Int) -> Int {
+  @step.exact() * (leads.share(@lead_node, lead + 1) - leads.share(@lead_node, lead))
+}
+
+// Adds `step` to each cell from `lead` on, if there are any.
+pub data Jump<N> { lead: Size, step: N }
+
+// What the first so many jumps add to one cell.
+pub spec fn added_by<N: Amount>(jumps: [Jump<N>; 4], count: Int, lead: Int) -> Int {
+  if not (1 <= count <= 4) { return 0 }
+  last = jumps[count - 1]
+  added_by(jumps, count - 1, lead) + if last.lead <= lead { last.step.exact() } else { 0 }
+}
+
+pub inline fn Change.jumps<N: Amount>(self, leads: Axis) -> [Jump<N>; 4] {
+  require leads.size > 0
+  claim every lead in 0..leads.size { added_by(result, 4, lead) == @cell(leads, lead) } by {
+    unfold added_by(result, 4, lead) 5
+    jumps_give_share(leads, @lead_node, @step.exact(), lead)
+  }
+
+  (node, size) = (Int(@lead_node), leads.size)
+  height = leads.height(node)
+  start = leads.block_start(node)
+  end = start + (1 << height)
+  middle = if node == 0 { end } else { start + (1 << (height - 1)) }
+  step = @step.times(1 << (leads.levels - height))
+  prove leads.size_of(node) == 2 * (1 << (height - 1))
+
+  // As with dates, the padding counts as the last lead time's.
+  in_padding = 2 * max(middle, size) - max(start, size) - max(end, size)
+  [
+    Jump { lead: start, step },
+    Jump { lead: middle, step: 0 - step - step },
+    Jump { lead: end, step },
+    Jump { lead: if end > size { size - 1 } else { size }, step: step.times(in_padding) },
+  ]
+}
 
 // What a change adds to all that comes before a date and a lead time.
 spec fn Change.effect<N: Amount>(self, leads: Axis, date: Int, lead: Int) -> Int {

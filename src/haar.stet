@@ -8,6 +8,9 @@ pub data Shape { dates: Axis, leads: Axis }
 // Estimates are fractions, which are kept exact as whole numbers with this many binary places.
 pub fn Shape.fraction_bits(self) -> Int { @dates.levels + @leads.levels }
 
+// One booking, with those places.
+pub spec fn Shape.one(self) -> Int { 1 << (@dates.levels + @leads.levels) }
+
 // What the transform counts in. An F32 is quicker, but is only exact up to a point.
 pub trait Count {
   of_cell(count: u32) -> Self

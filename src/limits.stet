@@ -11,8 +11,9 @@
 import cursor { Cursor }
 import ./axis { Axis, Span }
 import ./haar { Shape }
-import ./kept { Kept }
-import ./sweep { Narrow, Sweep, Wide }
+import ./narrow_sweep { Narrow }
+import ./sweep { Source, Sweep, lead_zone }
+import ./wide_sweep { Wide }
 
 type Shift = Int where 0 <= it <= 56
 
@@ -23,12 +24,6 @@ fn date_zone(dates: Axis, stripes: u32, edge: Int) -> Int {
   require 1 <= edge <= dates.size
 
   if edge == dates.size { 0 } else { 1 + (edge - 1) * stripes / (dates.size - 1) }
-}
-
-fn lead_zone(leads: Axis, edge: Int) -> Int {
-  require 1 <= edge <= leads.size
-
-  edge.bit_width() * Int(edge < leads.size)
 }
 
 fn lead_zones(shape: Shape) -> Int { shape.leads.levels + 1 }
@@ -69,25 +64,34 @@ pub inline fn Limits.margin(self, shape: Shape, dates: Span, leads: Span) -> i12
 }
 
 // Whether no corner's error can be too large for an Int, with the shape's binary places.
-fn errors_fit(shape: Shape, bookings: Int, terms: Kept) -> Bool {
-  bookings < (1 << 62) >> shape.fraction_bits() and terms.fits_in_ints(shape)
+fn errors_fit(source: Source, bookings: Int) -> Bool {
+  proved require source.is_valid(), bookings == source.bookings()
+  claim if result { narrow_sweep.can_take(source) }
+
+  fit = bookings < (1 << 62) >> source.shape.fraction_bits()
+    and source.terms.fits_in_ints(source.shape)
+  prove every date in 0..=source.rows.size {
+    every lead in 0..=source.shape.leads.size {
+      not fit or source.error(date, lead).abs() <= Int.max_value()
+    }
+  } by {
+    if fit { sweep.error_fits(source, date, lead) }
+  }
+
+  fit
 }
 
-// Compares the table that has these rows and bookings with the one that the kept terms give.
-pub fn Limits.measure(
-  shape: Shape,
-  rows: [[u32]],
-  bookings: Int,
-  terms: Kept,
-  stripes: u32,
-) -> Limits {
-  proved require terms.is_ordered()
-  claim result.byte_size() == size_with(shape, stripes)
+// Compares a table that has so many bookings with the one that its kept terms give.
+pub fn Limits.measure(source: Source, bookings: Int, stripes: u32) -> Limits {
+  proved require source.is_empty() or source.is_valid(), bookings == source.bookings()
+  claim result.byte_size() == size_with(source.shape, stripes)
 
-  worst = if errors_fit(shape, bookings, terms) {
-    worst_errors<Narrow>(shape, rows, terms, stripes)
+  worst = if source.is_empty() {
+    List.filled(size_with(source.shape, stripes), 0)
+  } else if errors_fit(source, bookings) {
+    worst_errors(Narrow(source), source, stripes)
   } else {
-    worst_errors<Wide>(shape, rows, terms, stripes)
+    worst_errors(Wide(source), source, stripes)
   }
 
   shift: Shift = ((worst.max() else panic("there's always a zone")) / 255).bit_width()
@@ -95,23 +99,24 @@ pub fn Limits.measure(
 }
 
 // The largest error in each zone, rounded up to a whole booking.
-fn worst_errors<S: Sweep>(shape: Shape, rows: [[u32]], terms: Kept, stripes: u32) -> List<Int> {
-  proved require terms.is_ordered()
-  claim result.size == size_with(shape, stripes)
+fn worst_errors<S: Sweep>(take errors: S, source: Source, stripes: u32) -> List<Int> {
+  proved require source.is_valid(), errors.is_after(source, 0)
+  claim result.size == size_with(source.shape, stripes)
 
-  var worst = List.filled(size_with(shape, stripes), 0)
-  if rows.is_empty() or shape.leads.size == 0 { return worst }
+  (dates, zones) = (source.shape.dates, lead_zones(source.shape))
+  var worst = List.filled(size_with(source.shape, stripes), 0)
+  var stripe = date_zone(dates, stripes, 1)
+  for date in 0..dates.size {
+    invariant errors.is_after(source, date)
 
-  var errors = S.new(shape, terms), stripe = date_zone(shape.dates, stripes, 1)
-  for date, counts in rows {
-    errors.add_date(date, counts)
-    next = if date + 1 < rows.size { date_zone(shape.dates, stripes, date + 2) } else { -1 }
+    errors.add_date(source, date)
+    next = if date + 1 < dates.size { date_zone(dates, stripes, date + 2) } else { -1 }
     if next == stripe { continue }
-    errors.take_largest((edge, error) => {
-      edit limit = worst[stripe * lead_zones(shape) + lead_zone(shape.leads, edge)]
-      limit = max(limit, error)
-    })
-
+    errors.take_largest(
+      source,
+      proof_only(date + 1),
+      edit worst[stripe * zones..(stripe + 1) * zones],
+    )
     stripe = next
   }
 

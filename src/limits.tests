@@ -1,10 +1,18 @@
 import random
+import ./kept { Kept }
 import ./plain { Sample, Term }
 import ./ranking { Ranking }
 
 fn measure(shape: Shape, counts: [u32], terms: Kept, stripes: u32) -> Limits {
   bookings = counts.sum(count => Int(count))
-  Limits.measure(shape, plain.rows_of(shape, counts), bookings, terms, stripes)
+  rows = plain.rows_of(shape, counts)
+  Limits.measure(Source { shape, rows, terms }, bookings, stripes)
+}
+
+fn check_sweeps_agree(shape: Shape, rows: [[u32]], terms: Kept) {
+  source = Source { shape, rows, terms }
+  if source.is_empty() { return }
+  expect worst_errors(Narrow(source), source, 1) == worst_errors(Wide(source), source, 1)
 }
 
 // How far each cell is from what the terms give, with the shape's binary places.
@@ -59,9 +67,7 @@ test "vectors find the same errors as wide numbers, wherever they're trusted" (
   rows = plain.rows_of(shape, counts)
   terms =
     plain.kept_of(sample.some_terms().map(term => Term { ..term, value: term.value << shift }))
-  if terms.fits_in_ints(shape) {
-    expect worst_errors<Narrow>(shape, rows, terms, 1) == worst_errors<Wide>(shape, rows, terms, 1)
-  }
+  if terms.fits_in_ints(shape) { check_sweeps_agree(shape, rows, terms) }
 }
 
 // When the sweep was in floats, the padding's share was rounded for seed 1.
@@ -84,7 +90,7 @@ test "vectors find the same errors as wide numbers, for the largest terms that t
   )
   expect terms.fits_in_ints(shape)
   rows = plain.rows_of(shape, counts)
-  expect worst_errors<Narrow>(shape, rows, terms, 1) == worst_errors<Wide>(shape, rows, terms, 1)
+  check_sweeps_agree(shape, rows, terms)
 }
 
 test "errors are measured right on both sides of the most bookings that vectors take" {

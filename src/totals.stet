@@ -77,3 +77,30 @@ pub proof fn part_of_rows(counts: [u32], width: Length, top: Int, bottom: Int, l
     running_grows(counts, start + leads.end, bottom * width)
   }
 }
+
+pub proof fn no_leads(rows: [[u32]], top: Int, bottom: Int, lead: Length) {
+  decreases bottom - top
+  claim rows_total(rows, top, bottom, Span(lead, lead)) == 0
+
+  if top < bottom { no_leads(rows, top, bottom - 1, lead) }
+}
+
+// A rectangle has no more bookings than all the rows.
+pub proof fn part_of_table(
+  rows: [[u32]],
+  width: Length,
+  dates: Int,
+  top: Int,
+  bottom: Int,
+  leads: Span,
+) {
+  require 0 <= top <= bottom <= dates <= rows.size, leads.is_within(width)
+  decreases dates
+  claim 0 <= rows_total(rows, top, bottom, leads) <= rows_total(rows, 0, dates, Span(0, width))
+
+  if dates > 0 {
+    part_of_table(rows, width, dates - 1, min(top, dates - 1), min(bottom, dates - 1), leads)
+    running_grows(rows[dates - 1], leads.start, leads.end)
+    running_grows(rows[dates - 1], leads.end, width)
+  }
+}

@@ -384,3 +384,62 @@ proof fn ends_sorted<N: Amount>(
     sum_join(sorted[..end], sorted[end..], change => change.effect(shape.leads, date, lead))
   }
 }
+
+proof fn gives_cell<N: Amount>(changes: [Change<N>], made: Int, leads: Axis, date: Int, lead: Int) {
+  require 0 <= made <= changes.size,
+    every at, change in changes { (at < made) == (change.date <= date) }
+  decreases changes.size
+  claim changes[..made].sum(change => change.cell(leads, lead))
+    == corner(changes, leads, date + 1, lead + 1)
+      - corner(changes, leads, date, lead + 1)
+      - (corner(changes, leads, date + 1, lead) - corner(changes, leads, date, lead))
+
+  if changes.size > 0 {
+    (earlier, last) = (changes[..changes.size - 1], changes[changes.size - 1])
+    gives_cell(earlier, min(made, earlier.size), leads, date, lead)
+    has_last(changes, leads, date, lead)
+    has_last(changes, leads, date + 1, lead)
+    has_last(changes, leads, date, lead + 1)
+    has_last(changes, leads, date + 1, lead + 1)
+    prove last.effect(leads, date + 1, lead + 1)
+        - last.effect(leads, date, lead + 1)
+        - (last.effect(leads, date + 1, lead) - last.effect(leads, date, lead))
+      == if made == changes.size { last.cell(leads, lead) } else { 0 }
+  }
+}
+
+proof fn has_last<N: Amount>(changes: [Change<N>], leads: Axis, date: Int, lead: Int) {
+  spec at = changes.size - 1
+
+  require at >= 0
+
+  claim corner(changes, leads, date, lead)
+    == corner(changes[..at], leads, date, lead) + changes[at].effect(leads, date, lead)
+}
+
+proof fn jumps_give_share(along: Axis, node: Int, value: Int, at: Int) {
+  spec start = along.start_of(node)
+  spec end = start + along.size_of(node)
+  spec middle = if node == 0 { end } else { start + along.size_of(node) / 2 }
+  spec step = value * blocks_like(node)
+  spec in_padding = 2 * max(middle, along.size) - max(start, along.size) - max(end, along.size)
+
+  require node >= 0, along.size_of(node) % 2 == 0, 0 <= at < along.size
+
+  claim value * (along.share(node, at + 1) - along.share(node, at))
+    == (if start <= at { step } else { 0 })
+      + (if middle <= at { -2 * step } else { 0 })
+      + (if end <= at { step } else { 0 })
+      + (if end > along.size and at == along.size - 1 { step * in_padding } else { 0 })
+
+  axis.block_is_inside(along, node)
+  unfold along.share(node, at)
+  unfold along.share(node, at + 1)
+  signs = Int(start <= at)
+    - 2 * Int(middle <= at)
+    + Int(end <= at)
+    + if end > along.size and at == along.size - 1 { in_padding } else { 0 }
+  prove along.share(node, at + 1) - along.share(node, at) == signs * blocks_like(node) by {
+    cases node == 0, at == along.size - 1
+  }
+}

@@ -119,6 +119,16 @@ pub proof fn corner_is_bounded(terms: Kept, shape: Shape, count: Int, date: Int,
   }
 }
 
+pub proof fn corner_fits(terms: Kept, shape: Shape, date: Int, lead: Int) {
+  require terms.fits(shape), 0 <= date <= shape.dates.size, 0 <= lead <= shape.leads.size
+  claim terms.corner(shape, date, lead).abs() < 1 << 59
+
+  corner_is_bounded(terms, shape, terms.values.size, date, lead)
+  (sum, places) = (terms.values.sum(value => value.abs()), shape.dates.levels + shape.leads.levels)
+  prove (1 << shape.dates.levels) * (1 << shape.leads.levels) == 1 << places
+  prove sum * (1 << places) < 1 << 59 by { cases places }
+}
+
 proof fn product_is_bounded(value: Int, a: Int, b: Int, most_a: Int, most_b: Int) {
   require 0 <= a <= most_a, 0 <= b <= most_b
   claim (value * a * b).abs() <= value.abs() * most_a * most_b
