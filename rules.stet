@@ -7,6 +7,36 @@ spec fn Table.total(self, dates: Span, leads: Span) -> Int {
   total_of(@counts, @leads, dates.start, dates.end, leads)
 }
 
+// The true total of any rectangle lies within the bounds, provided that searching the packed terms
+// gives what the terms plainly add up to.
+pub proof fn bounds_hold(table: Table, budget: Int, event_dates: [Int], dates: Span, leads: Span) {
+  claim if build(table, budget, event_dates) returns summary
+      and summary.total(dates, leads) returns total
+      and summary.ordinary.is_searched_right() {
+    total.low <= table.total(dates, leads) <= total.high
+  }
+
+  if build(table, budget, event_dates) returns summary and summary.total(dates, leads) returns _ {
+    special = summary.events.dates
+    rows = split.ordinary_rows_of(table.counts, table.leads, special, table.dates)
+    rest = Span(
+      dates.start - split.events_before(special, dates.start),
+      dates.end - split.events_before(special, dates.end),
+    )
+    split.events_between(special, dates.start, dates.end)
+    split.events_between(special, dates.end, table.dates)
+    split.adds_up(table.counts, table.leads, special, table.dates, dates.start, dates.end, leads)
+    totals.part_of_table(rows, table.leads, rows.size, rest.start, rest.end, leads)
+    if leads.start == leads.end {
+      totals.no_leads(rows, rest.start, rest.end, leads.start)
+    } else if rest.start < rest.end and summary.ordinary.kept is some(terms) {
+      limits.covers_rectangle(
+        summary.ordinary.limits, summary.ordinary.shape, rows, terms, rest, leads,
+      )
+    }
+  }
+}
+
 // The whole table's total is exact.
 pub proof fn whole_total_is_exact(table: Table, budget: Int, event_dates: [Int]) {
   spec (dates, leads) = (Span(0, table.dates), Span(0, table.leads))
@@ -51,9 +81,18 @@ spec fn Synopsis.summarizes(self, table: Table) -> Bool {
   @events.counts == split.event_counts_of(table.counts, table.leads, @events.dates, table.dates)
     and @events.leads == table.leads
     and @events.dates.size + rows.size == table.dates
-    and (every date in @events.dates { date < table.dates })
     and @ordinary.shape.dates.size == rows.size
+    and @ordinary.summarizes(rows)
     and @ordinary.bookings == rows_total(rows, 0, rows.size, Span(0, @events.leads))
+}
+
+spec fn Ordinary.summarizes(self, rows: [[u32]]) -> Bool {
+  terms = @kept else return false
+  @limits.cover(@shape, rows, terms)
+}
+
+spec fn Ordinary.is_searched_right(self) -> Bool {
+  @kept is some(terms) and @terms.give(@shape, terms)
 }
 
 spec fn Synopsis.has_events(self, event_dates: [Int]) -> Bool {
@@ -80,7 +119,25 @@ spec fn Ordinary.is_answer(self, low: Int, high: Int, dates: Span, leads: Span) 
     return low == @bookings == high
   }
 
-  true
+  terms = @kept else return true
+  (estimate, margin) = (terms.estimate(@shape, dates, leads), @limits.around(@shape, dates, leads))
+  not @is_searched_right() or every truth in 0..=@bookings {
+    if (truth * @shape.one() - estimate).abs() <= margin * @shape.one() { low <= truth <= high }
+  }
+}
+
+proof fn rounds_within(fraction: Int, places: Int, margin: Int, bookings: Int) {
+  spec estimate = (fraction + (1 << (places - 1))) >> places
+
+  require 1 <= places <= 56
+
+  claim every truth in 0..=bookings {
+    if (truth * (1 << places) - fraction).abs() <= margin * (1 << places) {
+      estimate - margin <= truth <= estimate + margin
+    }
+  } by {
+    cases places
+  }
 }
 
 // The table's bookings are those of its events and those of its ordinary dates.

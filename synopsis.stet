@@ -10,6 +10,7 @@ import cursor
 import ./src/axis { Axis, Length }
 import ./src/events { Events }
 import ./src/haar { Shape }
+import ./src/kept { Kept }
 import ./src/limits { Limits }
 import ./src/ranking { Ranking }
 import ./src/shortlist { Shortlist }
@@ -97,10 +98,26 @@ pub Unreadable is Shown {
 }
 
 // The dates that aren't events, numbered again from 0 as a table of their own.
-type Ordinary { shape: Shape, bookings: Bookings, terms: Terms, limits: Limits }
+type Ordinary {
+  shape: Shape,
+  bookings: Bookings,
+  terms: Terms,
+  limits: Limits,
+  kept: ProofOnly<Kept?>,  // What `build` packed into `terms`.
+}
+
+Ordinary is Equal {
+  fn equals(self, other: Ordinary) -> Bool {
+    @shape == other.shape
+      and @bookings == other.bookings
+      and @terms == other.terms
+      and @limits == other.limits
+  }
+}
 
 pub type Synopsis { events: Events, ordinary: Ordinary }
   claim @events.leads == @ordinary.shape.leads.size
+    and @events.fits_among(@ordinary.shape.dates.size)
 
 spec fn is_allowed(table: Table, event_dates: [Int]) -> Bool {
   0 <= table.dates <= max_cells
@@ -149,7 +166,10 @@ fn reduce(shape: Shape, rows: [[u32]], bookings: Bookings, budget: Int, spent: I
     spent + result.terms.byte_size() + result.limits.byte_size() <= budget
   }
 
-  claim if succeeds { result.shape == shape and result.bookings == bookings }
+  claim if succeeds {
+    result.shape == shape and result.bookings == bookings and result.summarizes(rows)
+  }
+
   claim if fails problem { problem is :budget_too_small(needed) and needed > budget }
 
   ranked = Ranking(Shortlist(shape, rows, bookings, budget), budget)
@@ -158,19 +178,20 @@ fn reduce(shape: Shape, rows: [[u32]], bookings: Bookings, budget: Int, spent: I
 
   // If nothing is dropped, every limit is zero, and more stripes would be wasted.
   var stripes = u32(1)
-  kept = ranked.all_within(budget - spent - limits.size_with(shape, 1)) else {
+  chosen = ranked.all_within(budget - spent - limits.size_with(shape, 1)) else {
     stripes = limits.stripes_within(shape, (budget - needed) / limits_share)
     ranked.best_within(budget - spent - limits.size_with(shape, stripes))
   }
 
   // Nothing else about the choice of terms matters to the bounds.
-  if not kept.is_tree_of(shape) { panic("the ranking gives a tree") }
+  if not chosen.is_tree_of(shape) { panic("the ranking gives a tree") }
 
   Ordinary {
     shape,
     bookings,
-    terms: Terms.pack(shape, kept),
-    limits: Limits.measure(Source { shape, rows, terms: kept }, bookings, stripes),
+    terms: Terms.pack(shape, chosen),
+    limits: Limits.measure(Source { shape, rows, terms: chosen }, bookings, stripes),
+    kept: proof_only(chosen),
   }
 }
 
@@ -218,12 +239,15 @@ pub simd fn Synopsis.total(self, dates: Span, leads: Span) -> Total fails Outsid
   proof split.counts_events(@events.dates, rows.start, dates.start)
   proof split.counts_events(@events.dates, rows.end, dates.end)
   proof split.events_between(@events.dates, dates.start, dates.end)
+  proof split.counts_events(@events.dates, @events.dates.size, @all_dates().end)
+  proof split.events_between(@events.dates, dates.end, @all_dates().end)
   exact: Bookings = @events.total(rows, leads)
   rest = @ordinary.total(Span(dates.start - rows.start, dates.end - rows.end), leads)
   Total { low: exact + rest.low, estimate: exact + rest.estimate, high: exact + rest.high }
 }
 
 inline fn Ordinary.total(self, dates: Span, leads: Span) -> Total {
+  proved require dates.is_within(@shape.dates.size), leads.is_within(@shape.leads.size)
   claim @is_answer(result.low, result.high, dates, leads)
   claim 0 <= result.low <= result.estimate <= result.high <= @bookings
 
@@ -236,8 +260,11 @@ inline fn Ordinary.total(self, dates: Span, leads: Span) -> Total {
 
   // The true total and the margin are whole, so the rounded estimate is within the margin too.
   places = @shape.fraction_bits()
-  estimate = (@terms.estimate(@shape, dates, leads) + (1 << (places - 1))) >> places
-  bounded(estimate, @limits.margin(@shape, dates, leads), @bookings)
+  fraction = @terms.estimate(@shape, dates, leads)
+  estimate = (fraction + (1 << (places - 1))) >> places
+  margin = @limits.margin(@shape, dates, leads)
+  proof rounds_within(fraction, places, margin, @bookings)
+  bounded(estimate, margin, @bookings)
 }
 
 // No count is negative, so no rectangle has fewer bookings than none, or more than the table.
@@ -291,8 +318,11 @@ fn read_parts(bytes: [u8]) -> Synopsis? fails cursor.Error {
   }
 
   shape = Shape { dates: Axis(dates), leads: Axis(leads) }
-  kept = try Terms.read(edit input, shape)
+  packed = try Terms.read(edit input, shape)
   margins = try Limits.read(edit input, shape)
   if not input.is_at_end() { return none }
-  Synopsis { events: exact, ordinary: Ordinary { shape, bookings, terms: kept, limits: margins } }
+  Synopsis {
+    events: exact,
+    ordinary: Ordinary { shape, bookings, terms: packed, limits: margins, kept: proof_only(none) },
+  }
 }

@@ -9,7 +9,7 @@
 
 part proofs/kept
 
-import ./axis
+import ./axis { Span }
 import ./haar { Shape }
 
 // Bit 0 is for the first child, and bit 1 for the second.
@@ -93,6 +93,13 @@ pub spec fn Kept.sum_before(self, shape: Shape, count: Int, date: Int, lead: Int
 // The same for all of them.
 pub spec fn Kept.corner(self, shape: Shape, date: Int, lead: Int) -> Int {
   @sum_before(shape, @values.size, date, lead)
+}
+
+// What the terms give a rectangle.
+pub spec fn Kept.estimate(self, shape: Shape, dates: Span, leads: Span) -> Int {
+  @corner(shape, dates.end, leads.end)
+    - @corner(shape, dates.end, leads.start)
+    - (@corner(shape, dates.start, leads.end) - @corner(shape, dates.start, leads.start))
 }
 
 // The lead node of each term of the spine.

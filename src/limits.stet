@@ -8,11 +8,15 @@
 // The zones are equal stripes of dates, by lead times that double, since most bookings come late.
 // Each far edge of the table is a zone of its own, number 0, as errors are smaller there.
 
+part proofs/limits
+
 import cursor { Cursor }
 import ./axis { Axis, Span }
 import ./haar { Shape }
+import ./kept { Kept }
 import ./narrow_sweep { Narrow }
-import ./sweep { Source, Sweep, lead_zone }
+import ./sweep { Source, Sweep, error_at, lead_zone, zone_of }
+import ./totals { rows_total }
 import ./wide_sweep { Wide }
 
 type Shift = Int where 0 <= it <= 56
@@ -20,8 +24,42 @@ type Shift = Int where 0 <= it <= 56
 // A zone's limit is its code times 2^shift.
 pub type Limits { stripes: u32, shift: Shift, codes: List<u8> }
 
+// The stripe of an edge of the dates.
+spec fn stripe_of(dates: Axis, stripes: u32, edge: Int) -> Int {
+  claim 0 <= result <= max(stripes, 1)
+
+  if 1 <= edge < dates.size { 1 + (edge - 1) * stripes / (dates.size - 1) } else { 0 }
+}
+
+spec fn zone_at(shape: Shape, stripes: u32, date: Int, lead: Int) -> Int {
+  stripe_of(shape.dates, stripes, date) * (shape.leads.levels + 1) + zone_of(shape.leads, lead)
+}
+
+// The most that a corner's error can be, in bookings.
+spec fn Limits.at(self, shape: Shape, date: Int, lead: Int) -> Int {
+  if date == 0 or lead == 0 { return 0 }
+  (@codes.get(zone_at(shape, @stripes, date, lead)) else 0) << @shift
+}
+
+pub spec fn Limits.around(self, shape: Shape, dates: Span, leads: Span) -> Int {
+  @at(shape, dates.start, leads.start)
+    + @at(shape, dates.start, leads.end)
+    + @at(shape, dates.end, leads.start)
+    + @at(shape, dates.end, leads.end)
+}
+
+// Whether every corner's error is within its limit.
+pub spec fn Limits.cover(self, shape: Shape, rows: [[u32]], terms: Kept) -> Bool {
+  every date in 1..=shape.dates.size {
+    every lead in 1..=shape.leads.size {
+      error_at(shape, rows, terms, date, lead).abs() <= @at(shape, date, lead) * shape.one()
+    }
+  }
+}
+
 fn date_zone(dates: Axis, stripes: u32, edge: Int) -> Int {
   require 1 <= edge <= dates.size
+  claim result == stripe_of(dates, stripes, edge)
 
   if edge == dates.size { 0 } else { 1 + (edge - 1) * stripes / (dates.size - 1) }
 }
@@ -53,6 +91,9 @@ pub fn Limits.read(edit input: Cursor, shape: Shape) -> Limits? fails cursor.Err
 
 // The most that a rectangle's estimate can be off by.
 pub inline fn Limits.margin(self, shape: Shape, dates: Span, leads: Span) -> i128 {
+  proved require 0 <= dates.start < dates.end, 0 <= leads.start < leads.end
+  claim result == @around(shape, dates, leads)
+
   // A corner at the start of either axis has no error. It's looked up anyway, to save a branch.
   first_row = date_zone(shape.dates, @stripes, max(dates.start, 1)) * lead_zones(shape)
   last_row = date_zone(shape.dates, @stripes, dates.end) * lead_zones(shape)
@@ -85,6 +126,7 @@ fn errors_fit(source: Source, bookings: Int) -> Bool {
 pub fn Limits.measure(source: Source, bookings: Int, stripes: u32) -> Limits {
   proved require source.is_empty() or source.is_valid(), bookings == source.bookings()
   claim result.byte_size() == size_with(source.shape, stripes)
+  claim result.cover(source.shape, source.rows, source.terms)
 
   worst = if source.is_empty() {
     List.filled(size_with(source.shape, stripes), 0)
@@ -94,7 +136,28 @@ pub fn Limits.measure(source: Source, bookings: Int, stripes: u32) -> Limits {
     worst_errors(Wide(source), source, stripes)
   }
 
-  shift: Shift = ((worst.max() else panic("there's always a zone")) / 255).bit_width()
+  limits = rounded_up(worst, stripes)
+  prove every date in 1..=source.shape.dates.size {
+    every lead in 1..=source.shape.leads.size {
+      source.error(date, lead).abs() <= limits.at(source.shape, date, lead) * source.shape.one()
+    }
+  } by {
+    zone = zone_at(source.shape, stripes, date, lead)
+    prove is_within(worst, source, stripes, date, lead)
+    prove limits.at(source.shape, date, lead) >= worst[zone]
+  }
+
+  limits
+}
+
+// Rounds each zone's error up to what a byte can say.
+fn rounded_up(worst: [Int], stripes: u32) -> Limits {
+  claim result.stripes == stripes and result.codes.size == worst.size
+  claim every zone, error in worst { result.codes[zone] << result.shift >= error }
+
+  var most = 0
+  for error in worst { most = max(most, error) }
+  shift: Shift = (most / 255).bit_width()
   Limits { stripes, shift, codes: worst.map(error => u8(error.ceil_div(1 << shift))) }
 }
 
@@ -102,21 +165,49 @@ pub fn Limits.measure(source: Source, bookings: Int, stripes: u32) -> Limits {
 fn worst_errors<S: Sweep>(take errors: S, source: Source, stripes: u32) -> List<Int> {
   proved require source.is_valid(), errors.is_after(source, 0)
   claim result.size == size_with(source.shape, stripes)
+  claim every date in 1..=source.shape.dates.size {
+    every lead in 1..=source.shape.leads.size { is_within(result, source, stripes, date, lead) }
+  }
 
   (dates, zones) = (source.shape.dates, lead_zones(source.shape))
   var worst = List.filled(size_with(source.shape, stripes), 0)
   var stripe = date_zone(dates, stripes, 1)
   for date in 0..dates.size {
     invariant errors.is_after(source, date)
+    invariant stripe == if date < dates.size { stripe_of(dates, stripes, date + 1) } else { -1 }
+
+    // A corner's error is in its zone's limit, or else the sweep holds it for the current stripe.
+    invariant every done in 1..=date {
+      every lead in 1..=source.shape.leads.size {
+        is_within(worst, source, stripes, done, lead)
+          or (stripe_of(dates, stripes, done) == stripe
+            and source.error(done, lead).abs() <= errors.largest_at(source, lead))
+      }
+    }
 
     errors.add_date(source, date)
     next = if date + 1 < dates.size { date_zone(dates, stripes, date + 2) } else { -1 }
     if next == stripe { continue }
+    spec before = worst
     errors.take_largest(
       source,
       proof_only(date + 1),
       edit worst[stripe * zones..(stripe + 1) * zones],
     )
+    prove every zone, limit in worst { limit >= before[zone] }
+    prove every done in 1..=date + 1 {
+      every lead in 1..=source.shape.leads.size { is_within(worst, source, stripes, done, lead) }
+    } by {
+      zone = zone_at(source.shape, stripes, done, lead)
+      if is_within(before, source, stripes, done, lead) {
+        prove worst[zone] * source.shape.one() >= before[zone] * source.shape.one()
+      } else {
+        prove stripe_of(dates, stripes, done) == stripe
+        prove worst[zone]
+          == worst[stripe * zones..(stripe + 1) * zones][zone_of(source.shape.leads, lead)]
+      }
+    }
+
     stripe = next
   }
 

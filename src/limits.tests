@@ -1,5 +1,4 @@
 import random
-import ./kept { Kept }
 import ./plain { Sample, Term }
 import ./ranking { Ranking }
 

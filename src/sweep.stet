@@ -23,8 +23,12 @@ pub spec fn Source.bookings(self) -> Int {
 }
 
 // How far the terms are off for all that comes before a corner, with the shape's binary places.
+pub spec fn error_at(shape: Shape, rows: [[u32]], terms: Kept, date: Int, lead: Int) -> Int {
+  rows_total(rows, 0, date, Span(0, lead)) * shape.one() - terms.corner(shape, date, lead)
+}
+
 pub spec fn Source.error(self, date: Int, lead: Int) -> Int {
-  rows_total(@rows, 0, date, Span(0, lead)) * @shape.one() - @terms.corner(@shape, date, lead)
+  error_at(@shape, @rows, @terms, date, lead)
 }
 
 // The zone of an edge of the lead times, as limits.stet describes it.

@@ -35,6 +35,19 @@ pub fn Terms.byte_size(self) -> Int {
   }
 }
 
+// Whether every search of them gives what these terms plainly add up to.
+pub spec fn Terms.give(self, shape: Shape, terms: Kept) -> Bool {
+  every dates: Span {
+    every leads: Span {
+      if 0 <= dates.start < dates.end <= shape.dates.size
+          and 0 <= leads.start < leads.end <= shape.leads.size
+          and @estimate(shape, dates, leads) returns sum {
+        sum == terms.estimate(shape, dates, leads)
+      }
+    }
+  }
+}
+
 // What the kept terms add up to in a rectangle, with the shape's `fraction_bits` binary places.
 pub inline fn Terms.estimate(self, shape: Shape, dates: Span, leads: Span) -> i128 {
   match self {

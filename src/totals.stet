@@ -104,3 +104,19 @@ pub proof fn part_of_table(
     running_grows(rows[dates - 1], leads.end, width)
   }
 }
+
+// A rectangle is two corners' totals, less the two others'.
+pub proof fn from_corners(rows: [[u32]], top: Int, bottom: Int, leads: Span) {
+  spec left = Span(0, leads.start)
+  spec right = Span(0, leads.end)
+
+  require 0 <= top <= bottom <= rows.size
+  decreases bottom - top
+
+  claim rows_total(rows, top, bottom, leads)
+    == rows_total(rows, 0, bottom, right)
+      - rows_total(rows, 0, bottom, left)
+      - (rows_total(rows, 0, top, right) - rows_total(rows, 0, top, left))
+
+  if top < bottom { from_corners(rows, top, bottom - 1, leads) }
+}
