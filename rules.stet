@@ -7,12 +7,12 @@ spec fn Table.total(self, dates: Span, leads: Span) -> Int {
   total_of(@counts, @leads, dates.start, dates.end, leads)
 }
 
-// The true total of any rectangle lies within the bounds, provided that searching the packed terms
-// gives what the terms plainly add up to.
+// The true total of any rectangle lies within the bounds.
+// - If the terms are held as bands, this supposes that a search of them gives the terms' plain sum.
 pub proof fn bounds_hold(table: Table, budget: Int, event_dates: [Int], dates: Span, leads: Span) {
   claim if build(table, budget, event_dates) returns summary
       and summary.total(dates, leads) returns total
-      and summary.ordinary.is_searched_right() {
+      and (summary.ordinary.terms is :tree(_) or summary.ordinary.is_searched_right()) {
     total.low <= table.total(dates, leads) <= total.high
   }
 
@@ -88,7 +88,7 @@ spec fn Synopsis.summarizes(self, table: Table) -> Bool {
 
 spec fn Ordinary.summarizes(self, rows: [[u32]]) -> Bool {
   terms = @kept else return false
-  @limits.cover(@shape, rows, terms)
+  @limits.cover(@shape, rows, terms) and (@terms is :bands(_) or @terms.give(@shape, terms))
 }
 
 spec fn Ordinary.is_searched_right(self) -> Bool {

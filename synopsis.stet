@@ -105,6 +105,7 @@ type Ordinary {
   limits: Limits,
   kept: ProofOnly<Kept?>,  // What `build` packed into `terms`.
 }
+  claim @terms.is_safe()
 
 Ordinary is Equal {
   fn equals(self, other: Ordinary) -> Bool {

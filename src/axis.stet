@@ -109,37 +109,71 @@ pub type Side = Int where 0 <= it <= 1
 // The weight of node 0.
 pub fn Edges.sum_weight(self) -> Weight { @end - @start }
 
-// Visits the blocks that an edge cuts, from node 1 down. Any other block is wholly inside the span
-// or wholly outside, so its halves cancel. `step` gets a node's weight, which may come in two
-// parts. It moves `place` on to the child on the given side, or returns false if there's nothing
-// there.
-pub inline fn Edges.walk<Place: Plain + Copy>(
-  self,
-  top: Place,
-  step: fn(edit Place, Weight, Side) -> Bool,
-) {
-  // The edges share a path down to the smallest block that holds the whole span.
+// A path down through the blocks that hold `guide`, from those of height `top` to just above those
+// of height `bottom`. Each of its two edges is in all those blocks, or else is 0 and has no weight.
+pub data Leg {
+  start: Length,
+  end: Length,
+  guide: Length,
+  levels: Height,
+  top: Depth,
+  bottom: Depth,
+}
+
+type Depth = Int where 0 <= it <= max_levels
+
+// The blocks that an edge cuts. Any other is wholly inside the span or wholly outside, so its
+// halves cancel. The edges share a leg down to the smallest block that holds the whole span, and
+// then each has its own.
+pub inline fn Edges.legs(self) -> (Leg, Leg, Leg) {
+  proved require @start < @end <= 1 << @levels
+  claim @has_legs(result.0, result.1, result.2)
+  claim never panics
+
   fork = (@start ^ (@end - 1)).bit_width()
-  var shared = top
-  for height in reverse fork + 1..@levels + 1 {
-    weight = @weight_before(@end, height) - @weight_before(@start, height)
-    if not step(edit shared, weight, side_of(@start, height)) { return }
+  proof forks(@start, @end, @levels)
+  shared = Leg {
+    start: @start,
+    end: @end,
+    guide: @start,
+    levels: @levels,
+    top: @levels,
+    bottom: fork,
   }
 
-  for (edge, sign) in [(@start, -1), (@end, 1)] {
-    var place = copy shared
-    for height in reverse 1..fork + 1 {
-      weight = @weight_before(edge, height)
-      if weight == 0 or not step(edit place, sign * weight, side_of(edge, height)) { break }
-    }
-  }
+  (
+    shared,
+    Leg { ..shared, end: 0, top: fork, bottom: min(u64(@start).trailing_zeros(), fork) },
+    Leg {
+      ..shared,
+      start: 0,
+      guide: @end - 1,
+      top: fork,
+      bottom: min(u64(@end).trailing_zeros(), fork),
+    },
+  )
 }
+
+// The weight of its node of this height.
+pub inline fn Leg.weight(self, height: Height) -> Weight {
+  require height <= @levels
+  claim result == weight_of(@end, height, @levels) - weight_of(@start, height, @levels)
+  claim never panics
+
+  weight_before(@end, height, @levels) - weight_before(@start, height, @levels)
+}
+
+// Which child of that node it goes on to.
+pub inline fn Leg.side(self, height: Height) -> Side { (@guide >> (height - 1)) & 1 }
 
 // The weight of the positions before `edge`, in the block of this height that it falls in. It rises
 // through the block's first half, and falls back to zero through its second.
-inline fn Edges.weight_before(self, edge: Length, height: Height) -> Length {
-  offset = edge & ((1 << height) - 1)
-  min(offset, (1 << height) - offset) << (@levels - height)
-}
+inline fn weight_before(edge: Length, height: Height, levels: Height) -> Length {
+  require height <= levels
+  claim result == weight_of(edge, height, levels)
+  claim never panics
 
-inline fn side_of(edge: Length, height: Height) -> Side { (edge >> (height - 1)) & 1 }
+  offset = edge & ((1 << height) - 1)
+  prove min(offset, (1 << height) - offset) << (levels - height) <= max_cells by bits
+  min(offset, (1 << height) - offset) << (levels - height)
+}

@@ -248,6 +248,19 @@ inline fn Plan.nodes(self, cuts: Cuts, band: Int) -> ([u32; lanes], [i32; lanes]
   (bits, weights)
 }
 
+// Whether every search gives what these terms plainly add up to. That's tested, but isn't proved.
+pub spec fn Bands.give(self, shape: Shape, terms: Kept) -> Bool {
+  every dates: Span {
+    every leads: Span {
+      if 0 <= dates.start < dates.end <= shape.dates.size
+          and 0 <= leads.start < leads.end <= shape.leads.size
+          and @estimate(shape, dates, leads) returns sum {
+        sum == terms.estimate(shape, dates, leads)
+      }
+    }
+  }
+}
+
 // What the kept terms add up to in a rectangle, with the shape's `fraction_bits` binary places.
 pub inline fn Bands.estimate(self, shape: Shape, dates: Span, leads: Span) -> Int {
   (by_date, by_lead) = (shape.dates.edges(dates), shape.leads.edges(leads))

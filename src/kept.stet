@@ -12,6 +12,9 @@ part proofs/kept
 import ./axis { Span }
 import ./haar { Shape }
 
+// Padding at most doubles each side of a table.
+pub const max_terms = 4 * axis.max_cells
+
 // Bit 0 is for the first child, and bit 1 for the second.
 pub type Children = u8 where it <= 3
 
@@ -137,11 +140,11 @@ pub fn Kept.fits_in_ints(self, shape: Shape) -> Bool {
 
 // Whether the bits give each term one parent, and no term is below the last level of either axis.
 pub fn Kept.is_tree_of(self, shape: Shape) -> Bool {
-  claim if result { @is_ordered() }
+  claim if result { @is_ordered() and @values.size <= max_terms }
 
   proof counts_part(@children, 0, min(@spine_size, @children.size))
   proof counts_part(@children, min(@spine_size, @children.size), @children.size)
-  if @values.size != @children.size { return false }
+  if @values.size != @children.size or @values.size > max_terms { return false }
   if not (1 <= @spine_size <= @children.size / 2) or @children[0] & 1 != 0 { return false }
   has_levels(@children[..@spine_size], 1, shape.leads.levels + 1)
     and has_levels(@children[@spine_size..], @spine_size, shape.dates.levels)

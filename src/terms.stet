@@ -15,17 +15,21 @@ pub type StandIn { bands: Bands, tree_size: Size }
   claim @bands.byte_size() <= @tree_size
 
 pub fn Terms.pack(shape: Shape, terms: Kept) -> Terms {
-  proved require terms.is_ordered()
+  proved require terms.is_ordered(), terms.values.size <= kept.max_terms
   claim result.byte_size() == tree.size_for(tree.widths_of(terms.values))
+  claim result.is_safe() and (result is :bands(_) or result.give(shape, terms))
 
-  as_bands(shape, terms, tree.size_of(terms)) else :tree(Tree.pack(terms))
+  if as_bands(shape, terms, tree.size_of(terms)) is some(held) { return :bands(held) }
+  packed = Tree.pack(terms)
+  proof tree.is_safe_to_search(packed, terms)
+  :tree(packed)
 }
 
-fn as_bands(shape: Shape, terms: Kept, tree_size: Size) -> Terms? {
+fn as_bands(shape: Shape, terms: Kept, tree_size: Size) -> StandIn? {
   proved require terms.is_ordered()
 
   packed = try Bands.pack(shape, terms)
-  if packed.byte_size() <= tree_size { :bands(StandIn { bands: packed, tree_size }) } else { none }
+  if packed.byte_size() <= tree_size { StandIn { bands: packed, tree_size } } else { none }
 }
 
 pub fn Terms.byte_size(self) -> Int {
@@ -35,21 +39,31 @@ pub fn Terms.byte_size(self) -> Int {
   }
 }
 
-// Whether every search of them gives what these terms plainly add up to.
+// Whether a search of them gives what these terms plainly add up to.
 pub spec fn Terms.give(self, shape: Shape, terms: Kept) -> Bool {
-  every dates: Span {
-    every leads: Span {
-      if 0 <= dates.start < dates.end <= shape.dates.size
-          and 0 <= leads.start < leads.end <= shape.leads.size
-          and @estimate(shape, dates, leads) returns sum {
-        sum == terms.estimate(shape, dates, leads)
-      }
-    }
+  match self {
+    :tree(packed) => packed.holds(terms)
+    :bands(held) => held.bands.give(shape, terms)
   }
+}
+
+pub spec fn Terms.is_safe(self) -> Bool {
+  if self is :tree(packed) { packed.is_safe() } else { true }
 }
 
 // What the kept terms add up to in a rectangle, with the shape's `fraction_bits` binary places.
 pub inline fn Terms.estimate(self, shape: Shape, dates: Span, leads: Span) -> i128 {
+  proved require @is_safe(),
+    0 <= dates.start < dates.end <= shape.dates.size,
+    0 <= leads.start < leads.end <= shape.leads.size
+  claim every terms: Kept {
+    if @give(shape, terms) { result == terms.estimate(shape, dates, leads) }
+  } by {
+    if self is :tree(packed) and packed.holds(terms) {
+      tree.sum_is_estimate(packed, terms, shape, dates, leads)
+    }
+  }
+
   match self {
     :tree(packed) => packed.estimate(shape, dates, leads)
     :bands(held) => held.bands.estimate(shape, dates, leads)
@@ -71,7 +85,10 @@ pub fn Terms.write(self, shape: Shape, edit out: List<u8>) {
 }
 
 pub fn Terms.read(edit input: Cursor, shape: Shape) -> Terms? fails cursor.Error {
+  claim if succeeds and result is some(loaded) { loaded.is_safe() }
+
   packed = try Tree.read(edit input, shape)
   terms = packed.unpack(shape) else return Terms.tree(packed)
-  as_bands(shape, terms, packed.byte_size()) else Terms.tree(packed)
+  held = as_bands(shape, terms, packed.byte_size()) else return Terms.tree(packed)
+  Terms.bands(held)
 }

@@ -3,11 +3,13 @@
 // They're in the order of kept.stet, so a child is found by counting the bits that are set before
 // its own.
 
+part tree_search, proofs/tree, proofs/tree_search
+
 import cursor { Cursor }
-import cursor/low_bits
-import ./axis { Side, Span }
+import cursor/low_bits { number_at }
+import ./axis { Axis, Edges, Leg, Side, Span }
 import ./haar { Shape }
-import ./kept { Children, Kept }
+import ./kept { Children, Kept, children_before }
 
 // One unaligned 64-bit load can read a value of this width.
 pub const max_width = 56
@@ -25,6 +27,30 @@ data Group {
 
 // The last group has no terms, and only says where the one before it ends.
 pub type Tree { spine_size: u32, groups: List<Group>, values: List<u8> }
+  claim @groups.size >= 1 and @groups[0].children_before == 0
+  claim every at in 1..@groups.size { @groups[at].follows(@groups[at - 1]) }
+
+spec fn Group.follows(self, other: Group) -> Bool {
+  @children_before == other.children_before + other.children.count_ones()
+    and 1 <= Int(@widths_before) - other.widths_before <= max_width
+}
+
+// How many terms its groups have room for.
+spec fn Tree.capacity(self) -> Int { (@groups.size - 1) * group_size }
+
+// Whether every child that its bits name is within that, so that a search can't step out.
+pub spec fn Tree.is_safe(self) -> Bool {
+  @groups[@groups.size - 1].children_before + @spine_size < @capacity() <= u32.max_value()
+}
+
+// Whether it has just these terms.
+pub spec fn Tree.holds(self, terms: Kept) -> Bool {
+  terms.is_ordered()
+    and @spine_size == terms.spine_size
+    and terms.values.size <= @capacity()
+    and (every at, value in terms.values { @value_at(at) == value })
+    and every at in 0..@capacity() { @sides_at(at) == (terms.children.get(at) else 0) }
+}
 
 // The bits that a value needs in two's complement, by definition.
 pub spec fn bits_in(value: Int) -> Int {
@@ -60,40 +86,112 @@ pub spec fn widths_of(values: [Int]) -> [Int] { values.map(value => bits_in(valu
 
 pub simd fn Tree.pack(terms: Kept) -> Tree {
   claim result.byte_size() == size_for(widths_of(terms.values))
+  claim if terms.is_ordered() { result.holds(terms) }
+  claim result.capacity() < terms.values.size + group_size
 
   var children = List<u64>(), widths = List<Width>(), values = low_bits.Writer.new()
   for start in 0..terms.values.size by group_size {
-    invariant widths.size * group_size == start
+    invariant widths.size * group_size == start and children.size == widths.size
     invariant values.position()
       == 8 * (groups_size(widths_of(terms.values), widths.size) - group_bytes * widths.size)
-
-    spec before = values.position()
-    end = min(start + group_size, terms.values.size)
-    var bits = u64(0)
-    for at, sides in terms.children[start..end] { bits |= u64(sides) << (2 * at) }
-    width = widest(terms.values[start..end])
-    prove widths_of(terms.values)[start..end] == widths_of(terms.values[start..end])
-    for at in start..start + group_size {
-      invariant values.position() == before + (at - start) * width
-
-      value = if at < end { terms.values[at] } else { 0 }
-      values.put(value, min(width, 32))
-      if width > 32 { values.put(value >> 32, width - 32) }
+    invariant low_bits.is_clean_word(values.buffer, values.pending)
+    invariant values.position() == group_size * width_before(terms.values, widths.size)
+    invariant every at, width in widths { width == group_width(terms.values, at) }
+    invariant wrote_values(values, terms.values, start)
+    invariant every at in 0..start {
+      sides_in(children[at / group_size], at)
+        == if at < terms.values.size { terms.children.get(at) else 0 } else { 0 }
     }
 
-    children.push(bits)
+    end = min(start + group_size, terms.values.size)
+    children.push(children_bits(terms.children[start..end]))
+    width = widest(terms.values[start..end])
+    prove widths_of(terms.values)[start..end] == widths_of(terms.values[start..end])
+    prove width == group_width(terms.values, widths.size)
+    for at in start..start + group_size {
+      invariant values.position()
+        == group_size * width_before(terms.values, widths.size) + (at - start) * width
+      invariant low_bits.is_clean_word(values.buffer, values.pending)
+      invariant wrote_values(values, terms.values, at)
+
+      spec before = values
+      put_value(edit values, if at < end { terms.values[at] } else { 0 }, width)
+      proof writes_value(before, values, terms.values, at)
+    }
+
     widths.push(width)
   }
 
-  assemble(u32(terms.spine_size), children, widths, values.finish())
+  spec written = values
+  packed = assemble(u32(terms.spine_size), children, widths, values.finish())
+  proof reads_values(packed, written, terms.values)
+  packed
+}
+
+inline fn children_bits(group: [Children]) -> u64 {
+  proved require group.size <= group_size
+  claim every at in 0..group_size { sides_in(result, at) == (group.get(at) else 0) }
+  claim never panics
+
+  var bits = u64(0)
+  for at, sides in group {
+    invariant every k in 0..group_size {
+      sides_in(bits, k) == if k < at { group[k] } else { 0 }
+    }
+
+    prove every k in 0..group_size {
+      sides_in(bits | (u64(sides) << (2 * at)), k)
+        == if k == at { sides } else { sides_in(bits, k) }
+    } by {
+      sets_sides(bits, at, sides, k)
+    }
+
+    bits |= u64(sides) << (2 * at)
+  }
+
+  bits
+}
+
+inline fn put_value(edit out: low_bits.Writer, value: Int, width: Width) {
+  proved require low_bits.is_clean_word(out.buffer, out.pending)
+  claim low_bits.is_clean_word(out.buffer, out.pending) and out.extends(old out)
+  claim out.position() == (old out).position() + width
+  claim out.number_at((old out).position(), width) == value.floor_mod(1 << width)
+  claim never panics
+
+  out.put(value, min(width, 32))
+  proof joins_halves(value, width)
+  if width > 32 {
+    spec half = out
+    out.put(value >> 32, width - 32)
+    proof keeps_number(half, out, (old out).position(), 32)
+    proof splits_number(out, (old out).position(), 32, width - 32)
+  }
 }
 
 fn assemble(spine_size: u32, children: [u64], widths: [Width], take values: List<u8>) -> Tree {
-  claim result.groups.size == widths.size + 1 and result.values.size == values.size
+  proved require children.size == widths.size
+  claim result.groups.size == widths.size + 1
+    and result.values == values
+    and result.spine_size == spine_size
+  claim result.groups[0].widths_before == 0
+  claim result.groups[widths.size].children_before == children.sum(bits => bits.count_ones())
+  claim every at, width in widths {
+    result.groups[at].children == children[at] and result.width_at(at) == width
+  }
 
   var groups =
     List.filled(widths.size + 1, Group { children: 0, children_before: 0, widths_before: 0 })
   for at, width in widths {
+    invariant groups.size == widths.size + 1
+      and groups[0].children_before == 0 == groups[0].widths_before
+    invariant groups[at].children_before == children[..at].sum(bits => bits.count_ones())
+    invariant every k in 0..at {
+      groups[k].children == children[k]
+        and groups[k + 1].follows(groups[k])
+        and groups[k + 1].widths_before == groups[k].widths_before + widths[k]
+    }
+
     groups[at].children = children[at]
     groups[at + 1].children_before = groups[at].children_before + u32(children[at].count_ones())
     groups[at + 1].widths_before = groups[at].widths_before + u32(width)
@@ -129,6 +227,7 @@ pub inline fn widest(values: [Int]) -> Width {
 
 // Returns the terms that `pack` would make this tree from, or none if it's a forgery that has none.
 pub simd fn Tree.unpack(self, shape: Shape) -> Kept? {
+  proved require @is_safe()
   claim if result is some(terms) { terms.is_ordered() }
 
   spine_size = Int(@spine_size)
@@ -200,79 +299,36 @@ inline fn largest(widths: [u8]) -> u8 {
 pub inline fn least_bits(value: Int) -> Int { width_of(value) + 8 * group_bytes / group_size }
 
 inline fn Tree.value(self, term: u32) -> Int {
+  proved require term < @capacity()
+  claim result == @value_at(term)
+  claim never panics
+
   group = Int(term) / group_size
   before = @groups[group].widths_before
   width: Width = @groups[group + 1].widths_before - before
-  word = low_bits.peek_at(@values, Int(before) * group_size + Int(term) % group_size * width)
+  position = Int(before) * group_size + Int(term) % group_size * width
+  word = low_bits.peek_at(@values, position)
+  proof low_bits.buffer_has_number(word, @values, position, 64 - (position & 7), width)
+  proof extends_sign(word, width)
   Int.wrap(word <<% (64 - width)) >> (64 - width)
 }
 
 // Returns whether a term has a child on this side, and how many children are stored before that
 // one.
 inline fn Tree.child(self, term: u32, side: Side) -> (Bool, u32) {
+  proved require term < @capacity(), @is_safe()
+  claim result.0 == @has_child(term, side) and result.1 == @child_number(term, side)
+  claim result.1 + Int(result.0) + @spine_size < @capacity()
+  claim never panics
+
+  proof counts_bits(@groups[Int(term) / group_size].children, Int(term) % group_size, side)
+  proof later_groups(self, Int(term) / group_size + 1)
   group = @groups[Int(term) / group_size]
   bit = u64(1) << (Int(term) % group_size * 2 + side)
   (
     group.children & bit != 0,
     group.children_before + u32((group.children & (bit - 1)).count_ones()),
   )
-}
-
-// Two edges touch node 0, and at most two nodes of each level.
-const max_touched = 2 * axis.max_levels + 1
-
-data Touched { term: u32 = 0, lead_weight: i32 = 0 }
-
-// The kept terms of one date node that touch the edges of a span of lead times.
-data Frontier { touched: [Touched; max_touched] = [Touched {}; max_touched], size: Int = 0 }
-
-inline fn Frontier.add(edit self, term: u32, lead_weight: axis.Weight) {
-  @touched[@size] = Touched { term, lead_weight: i32(lead_weight) }
-  @size += 1
-}
-
-// What the kept terms add up to in a rectangle, with the shape's `fraction_bits` binary places.
-// It's `simd` for the sake of the newer instructions that count and shift bits.
-pub simd fn Tree.estimate(self, shape: Shape, dates: Span, leads: Span) -> i128 {
-  edges = shape.dates.edges(dates)
-  var top = @walk_spine(shape.leads.edges(leads)), total = i128(0)
-  for edit touched in top.touched[..top.size] {
-    total += i128(@value(touched.term)) * (edges.sum_weight() * touched.lead_weight)
-    touched.term += @spine_size
-  }
-
-  // All the trees of dates are walked side by side, so that no step waits for the one before it,
-  // and a path that ends is dropped without a branch.
-  edges.walk(top, (edit frontier, date_weight, side) => {
-    var left = 0
-    for at in 0..frontier.size {
-      Touched { term, lead_weight } = frontier.touched[at]
-      total += i128(@value(term)) * (date_weight * lead_weight)
-      (has_child, before) = @child(term, side)
-      frontier.touched[left] = Touched { term: before + 1 + @spine_size, lead_weight }
-      left += Int(has_child)
-    }
-
-    frontier.size = left
-    left > 0
-  })
-
-  total
-}
-
-inline fn Tree.walk_spine(self, edges: axis.Edges) -> Frontier {
-  var frontier = Frontier {}
-  frontier.add(0, edges.sum_weight())
-  if @child(0, 1).0 {
-    edges.walk(u32(1), (edit term, weight, side) => {
-      frontier.add(term, weight)
-      (has_child, before) = @child(term, side)
-      term = before + 1
-      has_child
-    })
-  }
-
-  frontier
 }
 
 pub fn Tree.write(self, edit out: List<u8>) {
@@ -290,9 +346,13 @@ pub fn Tree.write(self, edit out: List<u8>) {
 
 // Returns none for a tree that a search could step out of.
 pub fn Tree.read(edit input: Cursor, shape: Shape) -> Tree? fails cursor.Error {
+  claim if succeeds and result is some(loaded) { loaded.is_safe() }
+
   spine_size = input.le32()
   group_count = Int(input.le32())
-  if group_count > (1 << shape.fraction_bits()).ceil_div(group_size) { return none }
+  if group_count > min(1 << shape.fraction_bits(), kept.max_terms).ceil_div(group_size) {
+    return none
+  }
 
   var children = List<u64>(), widths = List<Width>()
   for _ in 0..group_count {

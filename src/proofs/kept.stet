@@ -88,6 +88,32 @@ pub proof fn finds_tops(terms: Kept, at: Int) {
   claim terms.lead_node(terms.spine_size + at) == terms.lead_node(at)
 }
 
+// Only the root has lead node 0, and only the spine has date node 0.
+pub proof fn is_below_top(terms: Kept, at: Int) {
+  require terms.is_ordered(), 0 <= at < terms.values.size
+  decreases at
+  claim if at < terms.spine_size {
+    (terms.lead_node(at) == 0) == (at == 0)
+  } else {
+    terms.date_node(at) >= 1
+  }
+
+  unfold terms.lead_node(at)
+  unfold terms.date_node(at)
+  if at > 0 {
+    is_below_top(terms, terms.parent(at, at))
+    if at >= 2 * terms.spine_size { parent_is_later(terms, terms.spine_size, at, at) }
+  }
+}
+
+proof fn parent_is_later(terms: Kept, first: Int, at: Int, end: Int) {
+  require 0 <= first < end, terms.first_child(first) <= at
+  decreases end
+  claim terms.parent(at, end) >= first
+
+  if first < end - 1 { parent_is_later(terms, first, at, end - 1) }
+}
+
 // No term counts for more than its value at any corner, or for anything at the start of an axis.
 pub proof fn corner_is_bounded(terms: Kept, shape: Shape, count: Int, date: Int, lead: Int) {
   spec sum = terms.sum_before(shape, count, date, lead)
