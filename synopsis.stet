@@ -117,6 +117,7 @@ Ordinary is Equal {
 }
 
 pub type Synopsis { events: Events, ordinary: Ordinary }
+  claim totals.running(@events.counts, @events.counts.size) + @ordinary.bookings <= max_bookings
   claim @events.leads == @ordinary.shape.leads.size
     and @events.fits_among(@ordinary.shape.dates.size)
 
@@ -301,6 +302,10 @@ pub fn Synopsis.to_bytes(self) -> List<u8> {
 
 // Reads what `to_bytes` wrote. The checksum catches accidents, and not forgery.
 pub fn from_bytes(bytes: [u8]) -> Synopsis fails Unreadable {
+  // No bytes can crash it or hang it.
+  claim never panics
+  claim terminates
+
   if not bytes.starts_with(signature) { fail :unknown_format }
   end = bytes.size - 4
   if bytes.size < fixed_size or bytes.le32(end) != crc.crc32(0, bytes[..end]) { fail :damaged }

@@ -12,7 +12,7 @@ import masks
 import cursor/low_bits
 import ./axis { Edges, Span }
 import ./haar { Shape }
-import ./kept { Children, Kept }
+import ./kept { Children, Kept, Value }
 import ./tree
 
 const band_levels = 5
@@ -52,6 +52,10 @@ fn lower_levels(shape: Shape) -> Int { max(shape.leads.levels - band_levels, 0) 
 
 // A lead node's band, and its number there, where each lower band's root is 1.
 fn place_of(lead_node: Int) -> (Int, Int) {
+  proved require 0 <= lead_node < 1 << (2 * band_levels)
+  claim 0 <= result.0 < max_bands and 0 <= result.1 < 32 by bits
+  claim never panics
+
   depth = lead_node.bit_width() - band_levels - 1
   if depth < 0 { return (0, lead_node) }
   (1 + (lead_node >> depth) - (1 << band_levels), (1 << depth) + lead_node % (1 << depth))
@@ -69,13 +73,17 @@ fn lead_node_at(band: Int, node: Int) -> Int {
 data Entry {
   nodes: u32,  // A bit for each lead node that the band has.
   first_term: u32,
-  first_bit: u32,  // Where its children's bits begin, which is with those of date node 1.
-  to_child: u16,   // Turns a count of bits that are set into a term's number within the band.
+  // Where its children's bits begin, which is with those of date node 1.
+  first_bit: u32 where it < 1 << (48 - term_bits),
+  to_child: u16,  // Turns a count of bits that are set into a term's number within the band.
 }
 
 const entry_bytes = 12
 
 fn Entry.write(self, edit out: List<u8>) {
+  claim out.size == old out.size + entry_bytes
+  claim never panics
+
   out.put_le32(@nodes)
   out.put_le64((u64(@first_bit) << (16 + term_bits)) | (u64(@first_term) << 16) | @to_child)
 }

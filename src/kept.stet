@@ -18,7 +18,10 @@ pub const max_terms = 4 * axis.max_cells
 // Bit 0 is for the first child, and bit 1 for the second.
 pub type Children = u8 where it <= 3
 
-pub data Kept { spine_size: Size, values: List<Int>, children: List<Children> }
+// No term is larger than its table's total.
+pub type Value = Int where -(1 << 55) <= it < 1 << 55
+
+pub data Kept { spine_size: Size, values: List<Value>, children: List<Children> }
 
 // How many children the first so many terms have.
 pub spec fn children_before(children: [Children], at: Int) -> Int {
@@ -44,6 +47,19 @@ pub spec fn Kept.is_ordered(self) -> Bool {
     and @first_child(@spine_size) == 2 * @spine_size
     and @first_child(@values.size) == @values.size
     and every at in 0..@values.size { at < @first_child(at) }
+}
+
+pub spec fn Kept.has_lead_nodes_of(self, shape: Shape) -> Bool {
+  every at in 0..@spine_size { @lead_node(at) < 1 << shape.leads.levels }
+}
+
+// How many terms so many levels have, if the first has `roots`.
+spec fn level_end(children: [Children], roots: Int, levels: Int) -> Int {
+  if levels <= 0 {
+    0
+  } else {
+    roots + children_before(children, level_end(children, roots, levels - 1))
+  }
 }
 
 // The last term before `end` whose children don't begin after this one.
@@ -117,6 +133,7 @@ pub fn Kept.lead_nodes(self) -> List<u32> {
     invariant every k in 0..min(next, nodes.size) { nodes[k] == @lead_node(k) }
 
     proof finds_children(self, at)
+    proof more_children(@children, at + 1, @spine_size)
     nodes[next] = 2 * nodes[at]
     next += children & 1
     nodes[next] = 2 * nodes[at] + 1
@@ -134,24 +151,34 @@ pub spec fn Kept.fits(self, shape: Shape) -> Bool {
 
 pub fn Kept.fits_in_ints(self, shape: Shape) -> Bool {
   claim result == @fits(shape)
+  claim never panics
 
   16 * @values.sum(value => i128(value.abs())) < (i128(1) << 63) >> shape.fraction_bits()
 }
 
 // Whether the bits give each term one parent, and no term is below the last level of either axis.
 pub fn Kept.is_tree_of(self, shape: Shape) -> Bool {
-  claim if result { @is_ordered() and @values.size <= max_terms }
+  claim if result {
+    @is_ordered() and @values.size <= max_terms and @has_lead_nodes_of(shape)
+  }
+
+  claim never panics
 
   proof counts_part(@children, 0, min(@spine_size, @children.size))
   proof counts_part(@children, min(@spine_size, @children.size), @children.size)
   if @values.size != @children.size or @values.size > max_terms { return false }
   if not (1 <= @spine_size <= @children.size / 2) or @children[0] & 1 != 0 { return false }
-  has_levels(@children[..@spine_size], 1, shape.leads.levels + 1)
-    and has_levels(@children[@spine_size..], @spine_size, shape.dates.levels)
+  if not has_levels(@children[..@spine_size], 1, shape.leads.levels + 1) { return false }
+  if not has_levels(@children[@spine_size..], @spine_size, shape.dates.levels) { return false }
+  proof spine_has_levels(self, shape.leads.levels)
+  true
 }
 
 // Whether these are the terms of so many roots and their descendants, in at most so many levels.
 simd fn has_levels(children: [Children], roots: Size, levels: Int) -> Bool {
+  proved require 0 <= levels
+  claim never panics
+  claim if result { level_end(children, roots, levels) == children.size }
   claim if result {
     roots + children_before(children, children.size) == children.size
   }
@@ -161,7 +188,8 @@ simd fn has_levels(children: [Children], roots: Size, levels: Int) -> Bool {
   }
 
   var start = 0, end = roots
-  for _ in 0..levels {
+  for level in 0..levels {
+    invariant start == level_end(children, roots, level)
     invariant 0 <= start <= end and end == roots + children_before(children, start)
     invariant every at in 0..end { at < roots + children_before(children, at) }
 

@@ -85,7 +85,7 @@ test "vectors find the same errors as wide numbers, for the largest terms that t
 ) {
   (shape, counts) = (sample.shape(), sample.counts())
   terms = plain.kept_of(
-    plain.with_total(sample.some_terms(), (1 << (59 - shape.fraction_bits())) - 1, heavy)
+    plain.with_total(sample.some_terms(), (1 << min(59 - shape.fraction_bits(), 55)) - 1, heavy)
   )
   expect terms.fits_in_ints(shape)
   rows = plain.rows_of(shape, counts)

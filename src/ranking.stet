@@ -1,6 +1,6 @@
 // Ranks a shortlist's terms by their worth, and decides how many of them fit.
 
-import ./kept { Children, Kept }
+import ./kept { Children, Kept, Value }
 import ./queue { Queue }
 import ./shortlist { Link, Listed, Shortlist }
 import ./tree
@@ -133,7 +133,7 @@ fn Ranking.size(self, ranks: Int) -> Int {
 fn Ranking.best(self, ranks: Int) -> Kept {
   claim tree.widths_of(result.values) == widths_before(@ranked, ranks)
 
-  var values = List.filled(@places.size + 1, 0)
+  var values = List<Value>.filled(@places.size + 1, 0)
   var children = List<Children>.filled(@places.size + 1, 0), count = 0, tops = 0
   for at, place in @places {
     invariant 0 <= count <= at

@@ -15,7 +15,9 @@ pub type StandIn { bands: Bands, tree_size: Size }
   claim @bands.byte_size() <= @tree_size
 
 pub fn Terms.pack(shape: Shape, terms: Kept) -> Terms {
-  proved require terms.is_ordered(), terms.values.size <= kept.max_terms
+  proved require terms.is_ordered(),
+    terms.has_lead_nodes_of(shape),
+    terms.values.size <= kept.max_terms
   claim result.byte_size() == tree.size_for(tree.widths_of(terms.values))
   claim result.is_safe() and (result is :bands(_) or result.give(shape, terms))
 
@@ -26,7 +28,7 @@ pub fn Terms.pack(shape: Shape, terms: Kept) -> Terms {
 }
 
 fn as_bands(shape: Shape, terms: Kept, tree_size: Size) -> StandIn? {
-  proved require terms.is_ordered()
+  proved require terms.is_ordered(), terms.has_lead_nodes_of(shape)
 
   packed = try Bands.pack(shape, terms)
   if packed.byte_size() <= tree_size { StandIn { bands: packed, tree_size } } else { none }

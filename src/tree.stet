@@ -9,7 +9,7 @@ import cursor { Cursor }
 import cursor/low_bits { number_at }
 import ./axis { Axis, Edges, Leg, Side, Span }
 import ./haar { Shape }
-import ./kept { Children, Kept, children_before }
+import ./kept { Children, Kept, Value, children_before }
 
 // One unaligned 64-bit load can read a value of this width.
 pub const max_width = 56
@@ -210,7 +210,7 @@ pub inline fn width_of(value: Int) -> Width {
 }
 
 // The bits that the widest of some values needs.
-pub inline fn widest(values: [Int]) -> Width {
+pub inline fn widest(values: [Value]) -> Width {
   claim result == width_for(widths_of(values))
 
   var magnitudes = 0
@@ -228,11 +228,12 @@ pub inline fn widest(values: [Int]) -> Width {
 // Returns the terms that `pack` would make this tree from, or none if it's a forgery that has none.
 pub simd fn Tree.unpack(self, shape: Shape) -> Kept? {
   proved require @is_safe()
-  claim if result is some(terms) { terms.is_ordered() }
+  claim if result is some(terms) { terms.is_ordered() and terms.has_lead_nodes_of(shape) }
+  claim never panics
 
   spine_size = Int(@spine_size)
   count = Int(@groups[@groups.size - 1].children_before) + 1 + spine_size
-  var values = List.filled(count, 0), children = List<Children>.filled(count, 0)
+  var values = List<Value>.filled(count, 0), children = List<Children>.filled(count, 0)
   for at in 0..count {
     values[at] = @value(u32(at))
     children[at] = u8((@groups[at / group_size].children >> (at % group_size * 2)) & 3)
@@ -298,7 +299,7 @@ inline fn largest(widths: [u8]) -> u8 {
 // A term takes at least this many bits, whatever group it's in.
 pub inline fn least_bits(value: Int) -> Int { width_of(value) + 8 * group_bytes / group_size }
 
-inline fn Tree.value(self, term: u32) -> Int {
+inline fn Tree.value(self, term: u32) -> Value {
   proved require term < @capacity()
   claim result == @value_at(term)
   claim never panics

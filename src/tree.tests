@@ -21,7 +21,7 @@ test "a tree's size is known before it's packed" (sample: Sample) {
 
 test "the largest and smallest values of every width are read back" {
   half = 1 << each(0..max_width)
-  values = List.filled_by(40, at => if at % 3 == 0 { -half } else { half - 1 })
+  values = List.filled_by(40, at => Value(if at % 3 == 0 { -half } else { half - 1 }))
   tree = Tree.pack(Kept { spine_size: 1, values, children: List.filled(40, 0) })
   for at, value in values { expect tree.value(u32(at)) == value }
 }

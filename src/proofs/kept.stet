@@ -161,3 +161,37 @@ proof fn product_is_bounded(value: Int, a: Int, b: Int, most_a: Int, most_b: Int
 
   prove 0 <= a * b <= most_a * most_b
 }
+
+// The spine's first levels have just the nodes below a power of two.
+proof fn spine_has_levels(terms: Kept, levels: Int) {
+  spec end = level_end(terms.children[..terms.spine_size], 1, levels + 1)
+
+  require terms.is_ordered(), levels >= 0
+  decreases levels
+
+  claim 1 <= end <= terms.spine_size
+  claim every at in 0..end { terms.lead_node(at) < 1 << levels }
+
+  spine = terms.children[..terms.spine_size]
+  unfold terms.lead_node(0)
+  if levels > 0 {
+    above = level_end(spine, 1, levels)
+    spine_has_levels(terms, levels - 1)
+    counts_part(terms.children, 0, terms.spine_size)
+    more_children(terms.children, above, terms.spine_size)
+    prove end == 1 + children_before(terms.children, above)
+    prove every at in 1..end { terms.lead_node(at) < 1 << levels } by {
+      parent = terms.parent(at, at)
+      parent_is_earlier(terms, at, at)
+      if parent >= above { more_children(terms.children, above, parent) }
+      unfold terms.lead_node(at)
+    }
+  }
+}
+
+proof fn parent_is_earlier(terms: Kept, at: Int, end: Int) {
+  decreases end
+  claim terms.parent(at, end) == 0 or terms.first_child(terms.parent(at, end)) <= at
+
+  if end > 1 { parent_is_earlier(terms, at, end - 1) }
+}
