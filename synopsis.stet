@@ -8,6 +8,7 @@ part rules
 import crc
 import cursor
 import ./src/axis { Axis, Length }
+import ./src/bands
 import ./src/events { Events }
 import ./src/haar { Shape }
 import ./src/kept { Kept }
@@ -105,7 +106,7 @@ type Ordinary {
   limits: Limits,
   kept: ProofOnly<Kept?>,  // What `build` packed into `terms`.
 }
-  claim @terms.is_safe()
+  claim @terms.is_safe() and @limits.suit(@shape)
 
 Ordinary is Equal {
   fn equals(self, other: Ordinary) -> Bool {
@@ -139,6 +140,8 @@ pub fn build(table: Table, budget: Int, event_dates: [Int] = []) -> Synopsis fai
 
   // Nothing else is refused, unless it's impossible or too large.
   claim (succeeds or fails :budget_too_small(_)) == is_allowed(table, event_dates)
+
+  claim terminates
 
   // The rules in rules.stet follow from these.
   claim if succeeds { result.summarizes(table) and result.has_events(event_dates) }
@@ -233,6 +236,21 @@ pub simd fn Synopsis.total(self, dates: Span, leads: Span) -> Total fails Outsid
   claim if succeeds { 0 <= result.low <= result.estimate <= result.high }
   claim if succeeds { @is_answer(result, dates, leads) }
   claim never allocates
+  claim terminates
+
+  // Only the search of bands isn't proved to be safe, even for a synopsis that was forged.
+  claim never panics except [
+    bands.Bands.estimate,
+    bands.Bands.parts,
+    bands.Bands.entry,
+    bands.Bands.all_leads,
+    bands.Bands.some_leads,
+    bands.Path.new,
+    bands.Parts.values_of,
+    bands.Parts.value_at,
+    bands.Parts.descend,
+    bands.Several.add,
+  ]
 
   if not dates.is_within(@all_dates().end) { fail :dates(dates) }
   if not leads.is_within(@all_leads().end) { fail :leads(leads) }
@@ -243,6 +261,8 @@ pub simd fn Synopsis.total(self, dates: Span, leads: Span) -> Total fails Outsid
   proof split.events_between(@events.dates, dates.start, dates.end)
   proof split.counts_events(@events.dates, @events.dates.size, @all_dates().end)
   proof split.events_between(@events.dates, dates.end, @all_dates().end)
+  proof totals.part_of_rows(@events.counts, @events.leads, rows.start, rows.end, leads)
+  proof totals.running_grows(@events.counts, rows.end * @events.leads, @events.counts.size)
   exact: Bookings = @events.total(rows, leads)
   rest = @ordinary.total(Span(dates.start - rows.start, dates.end - rows.end), leads)
   Total { low: exact + rest.low, estimate: exact + rest.estimate, high: exact + rest.high }
@@ -265,6 +285,7 @@ inline fn Ordinary.total(self, dates: Span, leads: Span) -> Total {
   fraction = @terms.estimate(@shape, dates, leads)
   estimate = (fraction + (1 << (places - 1))) >> places
   margin = @limits.margin(@shape, dates, leads)
+  prove -(1 << 126) <= estimate <= 1 << 126 by { cases places }
   proof rounds_within(fraction, places, margin, @bookings)
   bounded(estimate, margin, @bookings)
 }

@@ -301,6 +301,8 @@ simd fn Bands.some_leads(self, dates: Edges, leads: Edges, lower: Int) -> Int {
   cut &= @present
   var plan = 0
   while cut != 0 {
+    decreases (cut, 3 - plan)
+
     band = masks.first_set_bit(cut)
     (bits, weights) = plans[plan].nodes(cuts, band)
     var follower = Several { bits: [0; 2 * lanes] }

@@ -48,6 +48,11 @@ pub spec fn Limits.around(self, shape: Shape, dates: Span, leads: Span) -> Int {
     + @at(shape, dates.end, leads.end)
 }
 
+// Whether they have a limit for each zone.
+pub spec fn Limits.suit(self, shape: Shape) -> Bool {
+  @stripes >= 1 and @codes.size == (@stripes + 1) * (shape.leads.levels + 1)
+}
+
 // Whether every corner's error is within its limit.
 pub spec fn Limits.cover(self, shape: Shape, rows: [[u32]], terms: Kept) -> Bool {
   every date in 1..=shape.dates.size {
@@ -83,6 +88,8 @@ pub fn Limits.write(self, edit out: List<u8>) {
 }
 
 pub fn Limits.read(edit input: Cursor, shape: Shape) -> Limits? fails cursor.Error {
+  claim if succeeds and result is some(loaded) { loaded.suit(shape) }
+
   stripes = input.le32()
   shift = try Shift.of(input.u8())
   if stripes == 0 or stripes > max(shape.dates.size, 1) { return none }
@@ -91,8 +98,11 @@ pub fn Limits.read(edit input: Cursor, shape: Shape) -> Limits? fails cursor.Err
 
 // The most that a rectangle's estimate can be off by.
 pub inline fn Limits.margin(self, shape: Shape, dates: Span, leads: Span) -> i128 {
-  proved require 0 <= dates.start < dates.end, 0 <= leads.start < leads.end
-  claim result == @around(shape, dates, leads)
+  proved require @suit(shape),
+    0 <= dates.start < dates.end <= shape.dates.size,
+    0 <= leads.start < leads.end <= shape.leads.size
+  claim result == @around(shape, dates, leads) and 0 <= result < 1 << 66
+  claim never panics
 
   // A corner at the start of either axis has no error. It's looked up anyway, to save a branch.
   first_row = date_zone(shape.dates, @stripes, max(dates.start, 1)) * lead_zones(shape)
@@ -126,6 +136,7 @@ fn errors_fit(source: Source, bookings: Int) -> Bool {
 pub fn Limits.measure(source: Source, bookings: Int, stripes: u32) -> Limits {
   proved require source.is_empty() or source.is_valid(), bookings == source.bookings()
   claim result.byte_size() == size_with(source.shape, stripes)
+    and (stripes == 0 or result.suit(source.shape))
   claim result.cover(source.shape, source.rows, source.terms)
 
   worst = if source.is_empty() {

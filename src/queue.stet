@@ -8,6 +8,7 @@ import ./shortlist { Link, Worth }
 
 // The heap is in the slots from 1 to `size`. Slot 0 outranks them all, and the rest are empty.
 pub type Queue { slots: List<Link>, size: Size, floor: Worth }
+  claim @slots.size > 0 and @slots[0].worth == u32.max_value()
 
 // It may never hold more than `capacity` terms.
 pub fn Queue.new(first: Link, floor: Worth, capacity: Size) -> Queue {
@@ -31,8 +32,13 @@ pub inline fn Queue.push(edit self, link: Link) {
 }
 
 inline fn Queue.raise(edit self, from: Size, link: Link) {
+  proved require from >= 1
+
   var at = from
   while @slots[at >> 1].worth < link.worth {
+    invariant at >= 1 and @slots.size > 0 and @slots[0].worth == u32.max_value()
+    decreases at
+
     @slots[at] = @slots[at >> 1]
     at >>= 1
   }

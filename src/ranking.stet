@@ -35,6 +35,9 @@ pub simd fn Ranking.new(take list: Shortlist, budget: Int) -> Ranking {
   root = Link { worth: floor, place: u32(terms.size - 1) }
   var candidates = Queue(root, floor, 2 * terms.size - spine_start)
   while not candidates.is_empty() {
+    decreases max(8 * budget + 8 - bits, 0) + Int(ranks == 0)
+    invariant ranks == 0 or bits / 8 <= budget
+
     // The term is read before the queue is mended, so that the two overlap.
     place = Int(candidates.best())
     term = copy terms[place]

@@ -58,6 +58,7 @@ pub inline fn Terms.estimate(self, shape: Shape, dates: Span, leads: Span) -> i1
   proved require @is_safe(),
     0 <= dates.start < dates.end <= shape.dates.size,
     0 <= leads.start < leads.end <= shape.leads.size
+  claim -(1 << 126) <= result <= 1 << 126
   claim every terms: Kept {
     if @give(shape, terms) { result == terms.estimate(shape, dates, leads) }
   } by {

@@ -17,6 +17,7 @@ pub simd fn Tree.estimate(self, shape: Shape, dates: Span, leads: Span) -> i128 
     0 <= dates.start < dates.end <= shape.dates.size,
     0 <= leads.start < leads.end <= shape.leads.size
   claim result == @sum(shape, shape.dates.edges(dates), shape.leads.edges(leads))
+  claim -(1 << 126) <= result <= 1 << 126
   claim never panics
 
   edges = shape.dates.edges(dates)
