@@ -110,6 +110,16 @@ test "tables like a hotel's agree with the plain model" {
   check_against_model(table, each(2500, 16_000), [dates / 2, 3, dates - 1], 2000)
 }
 
+// With floats, this table's total came back as "about 85643119 (85643118 to 85643119)".
+test "a long table with a few huge counts has an exact total, and agrees with the plain model" {
+  var rng = random.new(1), counts = List.filled(40_001, u32(0))
+  for _ in 0..30 { counts[rng.below(counts.size)] = 1 }
+  for _ in 0..2 { counts[rng.below(counts.size)] = u32(rng.below(1 << 26)) }
+  table = Table { dates: counts.size, leads: 1, counts }
+  expect build(table, 400).total(Span(0, 40_001), Span(0, 1)) == exactly(85_643_119)
+  check_against_model(table, 400, [], 200)
+}
+
 test "with room for every term, every count is exact" (sample: Sample) {
   counts = sample.counts()
   summary = build(Table { dates: sample.dates, leads: sample.leads, counts }, Int.max_value())

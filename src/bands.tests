@@ -160,3 +160,68 @@ test "bands take terms up to the most that an Int can add up, and no more" {
   terms.values = List.filled_by(16, at => sign * ((1 << 29) - spare * Int(at == 15)))
   check_packing(shape, terms, spare == 1)
 }
+
+// A tree's estimates are proved, so these tests stand in for the proof that bands don't have.
+
+test "every span of lead times gets its tree's estimate, at every depth of bands" {
+  set_time_limit(120s)
+  leads = each(1, 2, 3, 4, 7, 8, 15, 16, 31, 32, 33, 64, 100, 128, 255, 256, 366, 512, 1023, 1024)
+  shape = Shape { dates: Axis(4), leads: Axis(leads) }
+
+  // With a random value at every node, a weight that's wrong for any of them shows.
+  terms = first_terms(List.filled(shape.leads.padded(), 4), 1 << 20)
+  packed = Bands.pack(shape, terms) else panic("they should fit")
+  (plain_tree, dates) = (Tree.pack(terms), Span(1, 3))
+  for span in plain.spans(leads) {
+    expect packed.estimate(shape, dates, span) == plain_tree.estimate(shape, dates, span)
+  }
+}
+
+test "every span of dates gets its tree's estimate" {
+  shape = Shape { dates: Axis(each(1, 2, 3, 64, 100, 255)), leads: Axis(3) }
+  terms = first_terms(List.filled(4, shape.dates.padded()), 1 << 20)
+  packed = Bands.pack(shape, terms) else panic("they should fit")
+  plain_tree = Tree.pack(terms)
+  for dates in plain.spans(shape.dates.size) {
+    for leads in [Span(0, 3), Span(1, 2)] {
+      expect packed.estimate(shape, dates, leads) == plain_tree.estimate(shape, dates, leads)
+    }
+  }
+}
+
+// The children's bits of a random tree, a level at a time. A level that's wide has fewer children.
+fn any_levels(edit rng: random.Rng, roots: Int, levels: Int) -> List<Children> {
+  var children = List<Children>(), size = roots
+  (chance, wide) = (0.4 + 0.6 * rng.float(), 1 << rng.between(1, 9))
+  for level in 1..=levels {
+    odds = if level == levels { 0.0 } else if size > wide { 0.5 } else { chance }
+    row = List.filled_by(size, _ => Children(u8(rng.chance(odds)) + 2 * u8(rng.chance(odds))))
+    size = row.sum(sides => sides.count_ones())
+    children.append(row)
+  }
+
+  children
+}
+
+test "any tree that could be forged acts the same as bands" (seed: u32) {
+  var rng = random.new(seed)
+  shape = Shape {
+    dates: Axis(1 + rng.below(1 << rng.between(1, 16))),
+    leads: Axis(1 + rng.below(1 << rng.between(1, 10))),
+  }
+
+  var children: List<Children> = [2]
+  children.append(any_levels(edit rng, 1, shape.leads.levels))
+  spine_size = children.size
+  children.append(any_levels(edit rng, spine_size, shape.dates.levels))
+
+  // Groups get different widths, up to the widest that can be sure to fit.
+  most_bits = min(58 - shape.fraction_bits() - children.size.bit_width(), max_width - 1)
+  var bits = 0
+  values = children.map(_ => {
+    if rng.chance(0.02) { bits = rng.between(0, most_bits) }
+    Value(rng.below(2 << bits) - (1 << bits))
+  })
+
+  check_packing(shape, Kept { spine_size, values, children }, true)
+}
