@@ -18,21 +18,6 @@ type Layout {
   present: u64 = 0,
 }
 
-// Whether its rows add up to its terms, which are among `count` kept ones, and there's room for
-// more.
-spec fn Layout.is_valid(self, count: Int) -> Bool {
-  @order.size == count + 2 * 32
-    and @row_sizes.size == count + 2
-    and @row_count <= @term_count <= @order.size
-    and @row_count <= @row_sizes.size
-    and @row_sizes[..@row_count].sum() == @term_count
-    and every at in 0..@term_count { @order[at] < count }
-}
-
-spec fn Layout.has_bits(self, terms: Int) -> Bool {
-  @child_count <= @bit_count <= 2 * terms and @children.position() == @bit_count
-}
-
 // Each term's first child, if it has any, above the two bits that say which it has.
 inline fn links_of(terms: Kept) -> List<u32> {
   proved require terms.is_ordered(), terms.values.size < 1 << term_bits
@@ -51,10 +36,6 @@ inline fn links_of(terms: Kept) -> List<u32> {
   }
 
   links
-}
-
-spec fn are_links(links: [u32]) -> Bool {
-  every link in links { link / 4 + (link % 4 + 1) / 2 <= links.size }
 }
 
 // Returns none if a band has too many terms. These may come from forged bytes, and it isn't proved
@@ -226,12 +207,6 @@ inline fn Layout.add_children(edit self, first: Int, size: RowSize, links: [u32]
   @child_count += firsts.count_ones() + seconds.count_ones()
 }
 
-proof fn adds_bit(mask: u32, bit: u32, at: Int) {
-  require 0 <= at < 32, u64(mask) < 1 << at, bit <= 1
-  claim u64(mask | (bit <<% at)) < 1 << (at + 1) by bits
-  claim (mask | (bit <<% at)).count_ones() == mask.count_ones() + bit by { cases at }
-}
-
 // Returns none if the table or its terms are too large for this form.
 pub simd fn Bands.pack(shape: Shape, terms: Kept) -> Bands? {
   proved require terms.is_ordered(), terms.has_lead_nodes_of(shape)
@@ -334,10 +309,6 @@ inline fn group_starts(count: Size, row_sizes: [RowByte]) -> List<Int> {
   }
 
   starts
-}
-
-spec fn rise_from(starts: [Int], first: Int, count: Int) -> Bool {
-  first >= 0 and every at in first..starts.size - 1 { 0 <= starts[at] <= starts[at + 1] <= count }
 }
 
 // A term, and its children's places among the others. Term 0 is no term's child.

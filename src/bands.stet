@@ -6,7 +6,7 @@
 // that can have children has a bit for each term's first child, and then one for each term's
 // second. As in a tree, a child is found by counting the bits that are set before its own.
 
-part band_packing, band_search
+part band_packing, band_search, proofs/band_packing
 
 import masks
 import cursor/low_bits

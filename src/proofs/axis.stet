@@ -1,3 +1,5 @@
+// Where a node's block is, and which blocks a span's edges cut.
+
 part of axis
 
 // A block is inside the padded axis, and those like it don't overlap.

@@ -1,3 +1,5 @@
+// Why the changes give each corner what the terms do, before and after they're sorted.
+
 part of changes
 
 spec fn has_column<N: Amount>(changes: [Change<N>], dates: Axis, terms: Kept, column: Int) -> Bool {

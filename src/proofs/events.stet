@@ -1,3 +1,5 @@
+// What the two parts of the code hold, and why each running total is read back.
+
 part of events
 
 // The low bits of the running total after a cell.

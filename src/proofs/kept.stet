@@ -1,3 +1,5 @@
+// Which nodes a term's children have, and how large a corner's estimate can be.
+
 part of kept
 
 pub proof fn more_children(children: [Children], first: Int, second: Int) {

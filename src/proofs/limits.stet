@@ -1,3 +1,5 @@
+// Why limits on the corners' errors bound every rectangle's.
+
 part of limits
 
 spec fn is_within(worst: [Int], source: Source, stripes: u32, date: Int, lead: Int) -> Bool {

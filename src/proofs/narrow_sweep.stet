@@ -1,3 +1,5 @@
+// What the vectors hold, if they're read as numbers that wrap.
+
 part of narrow_sweep
 
 // Whether two numbers are the same once they've wrapped.

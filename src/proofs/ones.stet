@@ -1,3 +1,5 @@
+// How the ones before a position are counted in bytes, words and blocks.
+
 part of ones
 
 pub proof fn grows(bits: [u8], first: Int, second: Int) {

@@ -1,3 +1,5 @@
+// Why a table's totals are those of its events and its ordinary dates.
+
 part of split
 
 pub proof fn counts_events(special: [u32], count: Int, date: Int) {
