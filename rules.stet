@@ -135,8 +135,6 @@ proof fn rounds_within(fraction: Int, places: Int, margin: Int, bookings: Int) {
     if (truth * (1 << places) - fraction).abs() <= margin * (1 << places) {
       estimate - margin <= truth <= estimate + margin
     }
-  } by {
-    cases places
   }
 }
 
@@ -158,7 +156,6 @@ proof fn splits_bookings(counts: [u32], dates: Length, leads: Length, special: [
   split.event_counts_size(counts, leads, special, dates)
   split.adds_up(counts, leads, special, dates, 0, dates, Span(0, leads))
   totals.whole_rows(counts, leads, 0, dates)
-  totals.whole_rows(event_counts, leads, 0, special.size)
   totals.running_is_sum(counts, 0, counts.size)
   totals.running_is_sum(event_counts, 0, event_counts.size)
 }

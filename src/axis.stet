@@ -174,6 +174,5 @@ inline fn weight_before(edge: Length, height: Height, levels: Height) -> Length 
   claim never panics
 
   offset = edge & ((1 << height) - 1)
-  prove min(offset, (1 << height) - offset) << (levels - height) <= max_cells by bits
   min(offset, (1 << height) - offset) << (levels - height)
 }

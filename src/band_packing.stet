@@ -30,7 +30,6 @@ inline fn links_of(terms: Kept) -> List<u32> {
       and are_links(links)
       and first_child == terms.first_child(at)
 
-    proof kept.more_children(terms.children, at + 1, terms.values.size)
     links[at] = u32(4 * first_child + terms.children[at])
     first_child += (terms.children[at] + 1) / 2
   }
@@ -218,7 +217,6 @@ pub simd fn Bands.pack(shape: Shape, terms: Kept) -> Bands? {
   if count >= 1 << term_bits or not terms.fits_in_ints(shape) { return none }
 
   layout = try Layout.of(shape, terms)
-  prove every at in layout.order[..count] { at < count }
   values = layout.order[..count].map(at => terms.values[at])
   var (bytes, groups) = try pack_values(values, layout.row_sizes[..layout.row_count])
 

@@ -120,7 +120,6 @@ pub spec fn added_by<N: Amount>(jumps: [Jump<N>; 4], count: Int, lead: Int) -> I
 pub inline fn Change.jumps<N: Amount>(self, leads: Axis) -> [Jump<N>; 4] {
   require leads.size > 0
   claim every lead in 0..leads.size { added_by(result, 4, lead) == @cell(leads, lead) } by {
-    unfold added_by(result, 4, lead) 5
     jumps_give_share(leads, @lead_node, @step.exact(), lead)
   }
 
@@ -130,7 +129,6 @@ pub inline fn Change.jumps<N: Amount>(self, leads: Axis) -> [Jump<N>; 4] {
   end = start + (1 << height)
   middle = if node == 0 { end } else { start + (1 << (height - 1)) }
   step = @step.times(1 << (leads.levels - height))
-  prove leads.size_of(node) == 2 * (1 << (height - 1))
 
   // As with dates, the padding counts as the last lead time's.
   in_padding = 2 * max(middle, size) - max(start, size) - max(end, size)
@@ -182,12 +180,6 @@ inline fn changes_of<N: Amount>(shape: Shape, terms: Kept) -> List<Change<N>> {
   var changes = spine_changes<N>(shape, terms, lead_nodes)
   var reaches = List.filled(count + 2, Reach { date_node: 0, column: 0, first: 0, last: 0 })
   for column in 0..spine_size {
-    invariant reaches.size == count + 2
-    invariant every k in spine_size..spine_size + column {
-      reaches[k].is_of(k, changes, shape.dates, terms, spine_size)
-    }
-
-    proof kept.finds_tops(terms, column)
     reaches[spine_size + column] = Reach {
       date_node: 1,
       column: u32(column),
@@ -199,20 +191,18 @@ inline fn changes_of<N: Amount>(shape: Shape, terms: Kept) -> List<Change<N>> {
   var next = 2 * spine_size
   for at in spine_size..count {
     invariant reaches.size == count + 2 and next == terms.first_child(at) and next <= count
+
+    // The changes so far stand for the terms so far.
     invariant is_laid_out(changes, shape.dates, terms, at) and stand_for(changes, shape, terms, at)
     invariant every k in at..next { reaches[k].is_of(k, changes, shape.dates, terms, at) }
 
-    spec before = changes
     reach = copy reaches[at]
     add_term(edit changes, shape, terms, at, reach, lead_nodes[reach.column])
     proof kept.finds_children(terms, at)
-    proof kept.more_children(terms.children, at + 1, count)
-    prove every k in at + 1..next { reaches[k].is_of(k, changes, shape.dates, terms, at + 1) }
 
     // A child is written whether or not it's there, which needs no branch.
     first = Reach { ..reach, date_node: 2 * reach.date_node, last: u32(at) }
     second = Reach { ..reach, date_node: 2 * reach.date_node + 1, first: u32(at) }
-    proof reaches_halves(reach, first, second, before, changes, shape.dates, terms, at)
     reaches[next] = first
     next += terms.children[at] & 1
     reaches[next] = second
@@ -235,13 +225,9 @@ inline fn spine_changes<N: Amount>(
   (dates, count) = (shape.dates, terms.values.size)
   spare = Change<N> { date: u32(dates.padded()), lead_node: 0, step: 0 }
   var changes = List.filled(count + lead_nodes.size + 1, spare)
-  proof starts_with_nothing(changes, shape, terms)
   for column, lead_node in lead_nodes {
-    invariant changes.size == count + lead_nodes.size + 1
     invariant every k in column..count { changes[k].date == dates.padded() }
     invariant every k in count + column..changes.size { changes[k].date == dates.padded() }
-    invariant every k in 0..column { has_column(changes, dates, terms, k) }
-    invariant stand_for(changes, shape, terms, column)
 
     spec before = changes
     step = N.of_int(terms.values[column])
@@ -364,8 +350,8 @@ inline fn by_date<N: Amount>(changes: [Change<N>], shape: Shape) -> List<Change<
   dates = shape.dates.size
   var places = first_places(changes, dates)
   var sorted = List.filled(changes.size, Change<N> { date: u32(dates), lead_node: 0, step: 0 })
-  proof starts_empty(sorted, changes, places, shape)
   for at, change in changes {
+    // Each change takes the place of one that had no effect, so none is lost.
     invariant is_sorting(sorted, places, changes, dates, at)
     invariant have_same_corners(sorted, changes[..at], shape)
 
@@ -395,11 +381,7 @@ inline fn first_places<N: Amount>(changes: [Change<N>], dates: Size) -> List<u32
   }
 
   for date in 1..dates + 2 {
-    invariant places.size == dates + 2
     invariant every k in 0..date { places[k] == count_before(changes, dates, k) }
-    invariant every k in date..dates + 2 {
-      places[k] == count_on(changes, dates, k - 1, changes.size)
-    }
 
     places[date] += places[date - 1]
   }

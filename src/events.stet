@@ -53,10 +53,8 @@ pub simd fn Events.pack(take dates: List<u32>, leads: Length, counts: [u32]) -> 
 
   var totals_before = List.filled(dates.size + 1, 0)
   for row in 0..dates.size {
-    invariant totals_before.size == dates.size + 1
     invariant every k in 0..row + 1 { totals_before[k] == running(counts, k * leads) }
 
-    prove 0 <= row * leads and (row + 1) * leads <= counts.size
     proof totals.running_is_sum(counts, row * leads, (row + 1) * leads)
     totals_before[row + 1] = totals_before[row] + sum_of(counts.chunk(row, leads))
   }
@@ -93,10 +91,6 @@ inline fn low_parts(counts: [u32], low_width: LowWidth) -> List<u8> {
   if low_width == 0 { return [] }
   var lows = low_bits.Writer.new(), sum = 0
   for cell, count in counts {
-    invariant sum == running(counts, cell) and lows.position() == cell * low_width
-    invariant low_bits.is_clean_word(lows.buffer, lows.pending)
-    invariant wrote_lows(lows, counts, low_width, cell)
-
     spec before = lows
     sum += count
     lows.put(sum, low_width)
@@ -186,6 +180,7 @@ inline fn count_below(dates: [u32], limit: u32) -> Int {
   if dates.size < 16 { return dates.count(date => date < limit) }
   var start = 0, size = dates.size
   while size > 32 {
+    // The answer stays in the part that's left.
     invariant 0 <= start <= below <= start + size <= dates.size and size >= 16
 
     start += size / 2 * Int(dates[start + size / 2] < limit)
@@ -225,7 +220,6 @@ simd fn Events.total_in_window(self, rows: Span, leads: Span) -> Int {
     invariant sum == total_of(@counts, @leads, rows.start, row, leads)
 
     proof totals.part_of_rows(@counts, @leads, rows.start, row + 1, leads)
-    prove (row + 1) * @leads <= @counts.size
     sum += @total_before(row, leads.end) - @total_before(row, leads.start)
   }
 

@@ -133,7 +133,6 @@ pub fn Kept.lead_nodes(self) -> List<u32> {
     invariant every k in 0..min(next, nodes.size) { nodes[k] == @lead_node(k) }
 
     proof finds_children(self, at)
-    proof more_children(@children, at + 1, @spine_size)
     nodes[next] = 2 * nodes[at]
     next += children & 1
     nodes[next] = 2 * nodes[at] + 1
@@ -164,7 +163,6 @@ pub fn Kept.is_tree_of(self, shape: Shape) -> Bool {
 
   claim never panics
 
-  proof counts_part(@children, 0, min(@spine_size, @children.size))
   proof counts_part(@children, min(@spine_size, @children.size), @children.size)
   if @values.size != @children.size or @values.size > max_terms { return false }
   if not (1 <= @spine_size <= @children.size / 2) or @children[0] & 1 != 0 { return false }
@@ -195,11 +193,6 @@ simd fn has_levels(children: [Children], roots: Size, levels: Int) -> Bool {
 
     if end > children.size { return false }
     proof counts_children(children, start, end)
-    prove every at in end..roots + children_before(children, end) {
-      at < roots + children_before(children, at)
-    } by {
-      more_children(children, end, at)
-    }
 
     (start, end) = (end, end + children[start..end].sum(sides => Int((sides + 1) / 2)))
   }

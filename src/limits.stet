@@ -152,10 +152,6 @@ pub fn Limits.measure(source: Source, bookings: Int, stripes: u32) -> Limits {
     every lead in 1..=source.shape.leads.size {
       source.error(date, lead).abs() <= limits.at(source.shape, date, lead) * source.shape.one()
     }
-  } by {
-    zone = zone_at(source.shape, stripes, date, lead)
-    prove is_within(worst, source, stripes, date, lead)
-    prove limits.at(source.shape, date, lead) >= worst[zone]
   }
 
   limits
@@ -184,7 +180,6 @@ fn worst_errors<S: Sweep>(take errors: S, source: Source, stripes: u32) -> List<
   var worst = List.filled(size_with(source.shape, stripes), 0)
   var stripe = date_zone(dates, stripes, 1)
   for date in 0..dates.size {
-    invariant errors.is_after(source, date)
     invariant stripe == if date < dates.size { stripe_of(dates, stripes, date + 1) } else { -1 }
 
     // A corner's error is in its zone's limit, or else the sweep holds it for the current stripe.
@@ -206,18 +201,6 @@ fn worst_errors<S: Sweep>(take errors: S, source: Source, stripes: u32) -> List<
       edit worst[stripe * zones..(stripe + 1) * zones],
     )
     prove every zone, limit in worst { limit >= before[zone] }
-    prove every done in 1..=date + 1 {
-      every lead in 1..=source.shape.leads.size { is_within(worst, source, stripes, done, lead) }
-    } by {
-      zone = zone_at(source.shape, stripes, done, lead)
-      if is_within(before, source, stripes, done, lead) {
-        prove worst[zone] * source.shape.one() >= before[zone] * source.shape.one()
-      } else {
-        prove stripe_of(dates, stripes, done) == stripe
-        prove worst[zone]
-          == worst[stripe * zones..(stripe + 1) * zones][zone_of(source.shape.leads, lead)]
-      }
-    }
 
     stripe = next
   }

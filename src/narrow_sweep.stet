@@ -37,9 +37,6 @@ pub fn Narrow.new(source: Source) -> Narrow {
   full_chunks = source.shape.leads.size / lanes
   chunks = List.filled(full_chunks + 1, Chunk {})
   prove every at in 0..=chunks.size { steps_before(chunks, at) == 0 }
-  prove every lead in 0..=source.shape.leads.size { source.error(0, lead) == 0 } by {
-    sweep.no_error_at_start(source, 0, lead)
-  }
 
   Narrow {
     changes: Changes<Int>.new(source.shape, source.terms),
@@ -89,8 +86,6 @@ pub Narrow is Sweep {
         @errors[edge / lanes],
         @largest[group_of(source.shape.leads.size / lanes, edge / lanes)],
       )
-      prove source.error(date + 1, edge).abs() <= Int.max_value()
-      prove is_like(@errors[edge / lanes][edge % lanes], source.error(date + 1, edge))
     }
   }
 
@@ -125,13 +120,8 @@ inline fn take_group(largest: Row, group: Int, shape: Shape, edit limits: [Int])
   is_last = group == full_chunks.bit_width() + 1
   first = if is_last { full_chunks } else { (1 << group) / 2 }
   if is_last or (group == 0 and full_chunks > 0) {
-    prove every edge in 1..=size {
-      group_of(full, edge / lanes) != group or edge / lanes == first
-    }
-
     start = max(first * lanes, 1)
     for edge in start..min((first + 1) * lanes, size + 1) {
-      invariant every at, limit in limits { limit >= (old limits)[at] }
       invariant every k in start..edge {
         limits[zone_of(leads, k)] * shape.one() >= largest[k % lanes]
       }
@@ -149,10 +139,6 @@ inline fn take_group(largest: Row, group: Int, shape: Shape, edit limits: [Int])
     }
 
     sweep.raise(edit limits, shape, sweep.lead_zone(shape.leads, first * lanes), most)
-  } else {
-    prove every edge in 1..=size { group_of(full, edge / lanes) != group } by {
-      shares_zone(leads, edge, group)
-    }
   }
 }
 
@@ -165,8 +151,6 @@ inline fn make_changes(edit chunks: [Chunk], edit all: Changes<Int>, date: Int) 
   }
 
   while all.next_on(date) is some(change) {
-    invariant all.shape == old all.shape and all.terms == old all.terms
-    invariant has_made(chunks, all) and all.is_at(date)
     decreases all.left()
 
     make_change(edit chunks, change, all.shape.leads)
@@ -201,7 +185,6 @@ inline fn add_step(edit chunks: [Chunk], from: Size, step: Int) {
       estimate_at(old chunks, lead) + if from <= lead { step } else { 0 },
     )
   } by {
-    changes_steps(old chunks, chunks, (from + lanes - 1) / lanes, step, lead / lanes + 1)
     prove is_like(
       chunks[lead / lanes].parts[lead % lanes],
       (old chunks)[lead / lanes].parts[lead % lanes]
@@ -269,19 +252,15 @@ inline fn add_row(
     }
 
     invariant every at in start..=full { errors[at] == (old errors)[at] }
-    invariant every k, row in largest { is_above(row, (old largest)[k]) }
 
     spec before = errors
     end = min(1 << group, full_chunks)
-    prove every at in start..end { group_of(full, at) == group }
     var most = copy largest[group]
     for at in start..end {
       invariant progress.is_at(chunks, counts, one, at) and is_above(most, largest[group])
       invariant every k in start..at {
         is_added(chunks, counts, one, k, before[k], errors[k], most)
       }
-
-      invariant every k in 0..=full { start <= k < at or errors[k] == before[k] }
 
       cells = counts[at * lanes..][..lanes]
       progress.add(chunks, at, cells, proof_only(counts), shape, edit errors[at], edit most)
@@ -292,13 +271,7 @@ inline fn add_row(
   }
 
   var cells = [u32(0); lanes]
-  for k, count in counts[full_chunks * lanes..] {
-    invariant every j in 0..lanes {
-      cells[j] == if j < k { counts[full * lanes + j] } else { 0 }
-    }
-
-    cells[k] = count
-  }
+  for k, count in counts[full_chunks * lanes..] { cells[k] = count }
 
   progress.add(
     chunks,

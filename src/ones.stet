@@ -65,9 +65,6 @@ inline fn find_in_block(block: [u8], edit left: u32) -> Int {
 
   through = running_ones(block)
   words = masks.bitmask_x16(k => through[k] <= left).count_ones()
-  prove every k in 1..lanes { through[k - 1] <= through[k] } by {
-    grows(block, 32 * k, 32 * k + 32)
-  }
 
   proof counts_leading(through, left)
   if words == lanes {

@@ -36,7 +36,6 @@ pub simd fn Ranking.new(take list: Shortlist, budget: Int) -> Ranking {
   var candidates = Queue(root, floor, 2 * terms.size - spine_start)
   while not candidates.is_empty() {
     decreases max(8 * budget + 8 - bits, 0) + Int(ranks == 0)
-    invariant ranks == 0 or bits / 8 <= budget
 
     // The term is read before the queue is mended, so that the two overlap.
     place = Int(candidates.best())
@@ -112,7 +111,6 @@ simd fn size_of(ranked: [Ranked], ranks: u32, edit widths: [u8]) -> Int {
 
   var count = 0
   for at, item in ranked {
-    invariant 0 <= count <= widths.size
     invariant widths[..count].map(width => Int(width)) == widths_before(ranked[..at], ranks)
 
     widths[count] = u8(item.width)
@@ -139,9 +137,6 @@ fn Ranking.best(self, ranks: Int) -> Kept {
   var values = List<Value>.filled(@places.size + 1, 0)
   var children = List<Children>.filled(@places.size + 1, 0), count = 0, tops = 0
   for at, place in @places {
-    invariant 0 <= count <= at
-    invariant tree.widths_of(values[..count]) == widths_before(@ranked[..at], ranks)
-
     term = @terms[place]
     left = u8(@rank_by_place[term.children[0].place] < ranks)
     right = u8(@rank_by_place[term.children[1].place] < ranks)
@@ -178,6 +173,7 @@ pub fn Ranking.best_within(self, budget: Int) -> Kept {
 
   var fitting = 1, too_many = @ranks + 1, widths = List.filled(@ranked.size + 1, u8(0))
   while too_many - fitting > 1 {
+    // The search needn't find the most that fit, but it never settles on too many.
     invariant fitting == 1 or @size_with(fitting) <= budget
 
     middle = (fitting + too_many) / 2

@@ -73,15 +73,10 @@ pub fn apart(
 
   var event_counts = List<u32>(), rows = List<[u32]>()
   for date in 0..dates {
-    invariant event_counts == event_counts_of(counts, leads, special, date)
-    invariant rows == ordinary_rows_of(counts, leads, special, date)
     invariant events.is_split(special, date - rows.size, date)
-    invariant event_counts.size == (date - rows.size) * leads
-    invariant every row in rows { row.size == leads }
 
     row = counts[date * leads..(date + 1) * leads]
     next_event = special.get(date - rows.size)
-    prove is_event(special, date) == (next_event == u32(date))
     if next_event == u32(date) { event_counts.extend(row) } else { rows.push(row) }
   }
 

@@ -69,13 +69,7 @@ pub proof fn part_of_rows(counts: [u32], width: Length, top: Int, bottom: Int, l
     <= total_of(counts, width, top, bottom, leads)
     <= running(counts, bottom * width) - running(counts, top * width)
 
-  if top < bottom {
-    start = (bottom - 1) * width
-    part_of_rows(counts, width, top, bottom - 1, leads)
-    running_grows(counts, start, start + leads.start)
-    running_grows(counts, start + leads.start, start + leads.end)
-    running_grows(counts, start + leads.end, bottom * width)
-  }
+  if top < bottom { part_of_rows(counts, width, top, bottom - 1, leads) }
 }
 
 pub proof fn no_leads(rows: [[u32]], top: Int, bottom: Int, lead: Length) {
@@ -100,8 +94,6 @@ pub proof fn part_of_table(
 
   if dates > 0 {
     part_of_table(rows, width, dates - 1, min(top, dates - 1), min(bottom, dates - 1), leads)
-    running_grows(rows[dates - 1], leads.start, leads.end)
-    running_grows(rows[dates - 1], leads.end, width)
   }
 }
 

@@ -142,8 +142,6 @@ inline fn children_bits(group: [Children]) -> u64 {
     prove every k in 0..group_size {
       sides_in(bits | (u64(sides) << (2 * at)), k)
         == if k == at { sides } else { sides_in(bits, k) }
-    } by {
-      sets_sides(bits, at, sides, k)
     }
 
     bits |= u64(sides) << (2 * at)
@@ -218,7 +216,6 @@ pub inline fn widest(values: [Value]) -> Width {
     invariant magnitudes >= 0 and bits_in(magnitudes) == width_for(widths_of(values[..at]))
 
     proof width_of_either(magnitudes, value)
-    prove widths_of(values[..at + 1])[..at] == widths_of(values[..at])
     magnitudes |= value ^ (value >> 63)
   }
 
@@ -252,7 +249,6 @@ pub simd fn size_of(terms: Kept) -> Size {
     invariant size == group_bytes + groups_size(widths_of(terms.values), group)
 
     (start, end) = (group * group_size, min((group + 1) * group_size, terms.values.size))
-    prove widths_of(terms.values)[start..end] == widths_of(terms.values[start..end])
     size += group_bytes + widest(terms.values[start..end]) * group_size / 8
   }
 
@@ -276,7 +272,6 @@ pub inline fn packed_size(widths: [u8]) -> Int {
       largest(widths[start..end])
     }
 
-    prove widths.map(width => Int(width))[start..end] == widths[start..end].map(width => Int(width))
     size += group_bytes + Int(widest) * group_size / 8
   }
 
@@ -287,11 +282,7 @@ inline fn largest(widths: [u8]) -> u8 {
   claim result == width_for(widths.map(width => Int(width)))
 
   var most = u8(1)
-  for at, next in widths {
-    invariant most == width_for(widths.map(width => Int(width))[..at])
-
-    most = max(most, next)
-  }
+  for next in widths { most = max(most, next) }
 
   most
 }

@@ -87,8 +87,6 @@ inline fn Tree.walk_leads(
 
   var term = top
   for height in reverse leg.bottom + 1..leg.top + 1 {
-    invariant frontier.is_valid(self, @spine_size)
-      and frontier.size <= old frontier.size + leg.top + 1 - height
     invariant term + @spine_size < @capacity()
     invariant whole
       == frontier.weighs(spine.values, 0, frontier.size) + spine.left(leg, term, height - 1)
@@ -110,9 +108,7 @@ inline fn Frontier.add(edit self, term: u32, lead_weight: axis.Weight, values: P
     and @touched[old @size].lead_weight == lead_weight
   claim every at in 0..old @size { @touched[at] == (old @touched)[at] }
   claim @weighs(values, 0, @size)
-      == (old self).weighs(values, 0, old @size) + lead_weight * values.at(term) by {
-    weighs_alike(old self, self, values, 0, old @size)
-  }
+    == (old self).weighs(values, 0, old @size) + lead_weight * values.at(term)
 
   claim never panics
 
@@ -131,12 +127,6 @@ inline fn Tree.leave_spine(self, edit frontier: Frontier, date_weight: axis.Weig
   var total = i128(0)
   for at in 0..frontier.size {
     invariant frontier.size == old frontier.size and is_within_products(total, at)
-    invariant total == date_weight * (old frontier).weighs(@all_values(), 0, at)
-    invariant every k in 0..frontier.size {
-      frontier.touched[k].lead_weight == (old frontier).touched[k].lead_weight
-        and frontier.touched[k].term
-          == (old frontier).touched[k].term + if k < at { @spine_size } else { 0 }
-    }
 
     edit touched = frontier.touched[at]
     total += @product(touched, date_weight)
@@ -194,7 +184,6 @@ inline fn Tree.step_down(
       and frontier.size == old frontier.size
       and is_within_products(total, at)
     invariant every k in at..frontier.size { frontier.touched[k] == (old frontier).touched[k] }
-    invariant every k in 0..left { frontier.touched[k].is_valid(self, 0) }
     invariant (old frontier).weighs(here, 0, at) == total + frontier.weighs(next, 0, left)
 
     spec earlier = frontier
@@ -207,9 +196,7 @@ inline fn Tree.step_down(
     left += Int(has_child)
   }
 
-  spec walked = frontier
   frontier.size = left
-  proof weighs_alike(walked, frontier, next, 0, left)
   total
 }
 

@@ -26,9 +26,6 @@ pub fn Wide.new(source: Source) -> Wide {
   claim result.is_after(source, 0)
 
   leads = source.shape.leads
-  prove every lead in 0..=leads.size { source.error(0, lead) == 0 } by {
-    sweep.no_error_at_start(source, 0, lead)
-  }
 
   Wide {
     changes: Changes<i128>.new(source.shape, source.terms),
@@ -80,8 +77,6 @@ inline fn make_changes(edit steps: [i128], edit all: Changes<i128>, date: Int) {
   }
 
   while all.next_on(date) is some(change) {
-    invariant all.shape == old all.shape and all.terms == old all.terms
-    invariant has_made(steps, all) and all.is_at(date)
     decreases all.left()
 
     make_change(edit steps, change, all.shape.leads)
@@ -108,12 +103,6 @@ inline fn add_step(edit steps: [i128], from: Size, step: i128) {
   require from < steps.size
   claim every lead in 0..steps.size {
     sum_through(steps, lead) == sum_through(old steps, lead) + if from <= lead { step } else { 0 }
-  } by {
-    if from <= lead {
-      prove steps[..lead + 1] == (old steps)[..lead + 1].with_item_at(from, steps[from])
-    } else {
-      prove steps[..lead + 1] == (old steps)[..lead + 1]
-    }
   }
 
   steps[from] += step
@@ -145,22 +134,17 @@ inline fn add_row(
   (counts, size, one) = (source.rows[date], steps.size, 1 << source.shape.fraction_bits())
   var start = 0, estimate = i128(0), row_error = i128(0)
   proof sweep.no_error_at_start(source, date, 0)
-  proof sweep.no_error_at_start(source, date + 1, 0)
   while start < size {
     invariant 0 <= start <= size and estimate == sum_through(steps, start - 1)
     invariant row_error == source.error(date + 1, start) - source.error(date, start)
-    invariant every at, error in errors { error == source.error(date + Int(at < start), at + 1) }
     invariant every at in 0..start {
       largest[zone_of(leads, at + 1)] >= max(errors[at], 0 - errors[at])
     }
 
-    invariant every zone, error in largest { error >= (old largest)[zone] }
     decreases size - start
 
     zone = sweep.lead_zone(source.shape.leads, start + 1)
     end = if zone == 0 { size } else { min(1 << zone, size) - 1 }
-    prove start < end and every at in start..end { zone_of(leads, at + 1) == zone }
-    spec before = errors
     var most = largest[zone]
     for lead in start..end {
       invariant estimate == sum_through(steps, lead - 1)
@@ -177,7 +161,6 @@ inline fn add_row(
       most = max(most, errors[lead].abs())
     }
 
-    prove every at in 0..start { errors[at] == before[at] }
     largest[zone] = most
     start = end
   }

@@ -16,7 +16,6 @@ pub proof fn share_is_bounded(along: Axis, node: Int, edge: Int) {
   claim if edge == 0 < along.size { along.share(node, edge) == 0 }
 
   block_is_inside(along, node)
-  unfold along.share(node, edge)
 }
 
 proof fn finds_block(along: Axis, node: Int) {
@@ -29,11 +28,7 @@ proof fn finds_block(along: Axis, node: Int) {
   claim along.size_of(node) == 1 << (along.levels - depth)
   claim node == 0 or along.start_of(node) == (node - (1 << depth)) << (along.levels - depth)
 
-  prove depth < along.levels by { cases along.levels }
-  if node > 1 {
-    finds_block(along, node / 2)
-    prove depth == ((node / 2) >> 1).bit_width() + 1 by bits
-  }
+  if node > 1 { finds_block(along, node / 2) }
 }
 
 proof fn drops_top_bit(node: Int, levels: Height) {
@@ -123,9 +118,6 @@ pub spec fn Axis.cuts(self, node: Int, edge: Int) -> Bool {
 pub proof fn uncut_has_no_share(along: Axis, node: Int, edge: Int) {
   require node >= 1, not along.cuts(node, edge)
   claim along.share(node, edge) == 0
-
-  block_is_inside(along, node)
-  unfold along.share(node, edge)
 }
 
 proof fn finds_leg_block(along: Axis, leg: Leg, height: Depth) {
@@ -142,8 +134,6 @@ proof fn finds_leg_block(along: Axis, leg: Leg, height: Depth) {
   if height < leg.levels {
     finds_leg_block(along, leg, height + 1)
     goes_down(leg.guide, leg.levels, height + 1)
-  } else {
-    prove ((1 << leg.levels) + leg.guide) >> height == 1 and leg.guide >> height == 0 by bits
   }
 }
 
@@ -164,10 +154,7 @@ proof fn still_holds(leg: Leg, edge: Length, height: Depth) {
   decreases height
   claim leg.holds(edge, height)
 
-  if height > leg.bottom {
-    still_holds(leg, edge, height - 1)
-    goes_down(leg.guide, leg.levels, height)
-  }
+  if height > leg.bottom { still_holds(leg, edge, height - 1) }
 }
 
 proof fn finds_share(along: Axis, leg: Leg, edge: Length, height: Height) {
@@ -187,7 +174,6 @@ proof fn finds_share(along: Axis, leg: Leg, edge: Length, height: Height) {
   prove if edge == 0 or edge == first + (1 << height) { offset == 0 } by bits
   half = 1 << (height - 1)
   prove max(half - (first + half - edge).abs(), 0) == min(offset, (1 << height) - offset)
-  unfold along.share(node, edge)
 }
 
 // A leg's node has the weight that it says, and only the child that it goes on to may be cut.
@@ -203,7 +189,6 @@ pub proof fn steps_down(along: Axis, leg: Leg, height: Height) {
   claim not along.cuts(2 * node + 1 - side, leg.start)
     and not along.cuts(2 * node + 1 - side, leg.end)
 
-  finds_leg_block(along, leg, height)
   goes_down(leg.guide, leg.levels, height)
   finds_share(along, leg, leg.start, height)
   finds_share(along, leg, leg.end, height)
@@ -217,17 +202,11 @@ pub proof fn ends_uncut(along: Axis, leg: Leg) {
   claim node >= 1 and not along.cuts(node, leg.start) and not along.cuts(node, leg.end)
 
   finds_leg_block(along, leg, leg.bottom)
-  (first, size) = ((leg.guide >> leg.bottom) << leg.bottom, 1 << leg.bottom)
-  prove if leg.start & (size - 1) == 0 { not (first < leg.start < first + size) } by bits
-  prove if leg.end & (size - 1) == 0 { not (first < leg.end < first + size) } by bits
 }
 
 // The padded axis's edges have the shares of the span's.
 pub proof fn keeps_shares(along: Axis, node: Int) {
   claim along.share(node, 1 << along.levels) == along.share(node, along.size)
-
-  unfold along.share(node, along.size)
-  unfold along.share(node, 1 << along.levels)
 }
 
 pub spec fn Edges.is_on(self, along: Axis) -> Bool {

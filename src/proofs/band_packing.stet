@@ -28,5 +28,5 @@ spec fn rise_from(starts: [Int], first: Int, count: Int) -> Bool {
 proof fn adds_bit(mask: u32, bit: u32, at: Int) {
   require 0 <= at < 32, u64(mask) < 1 << at, bit <= 1
   claim u64(mask | (bit <<% at)) < 1 << (at + 1) by bits
-  claim (mask | (bit <<% at)).count_ones() == mask.count_ones() + bit by { cases at }
+  claim (mask | (bit <<% at)).count_ones() == mask.count_ones() + bit
 }

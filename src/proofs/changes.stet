@@ -44,57 +44,9 @@ spec fn Reach.is_of<N: Amount>(
     and if @last < done { changes[@last].lead_node == lead_node } else { @last == changes.size - 1 }
 }
 
-proof fn reaches_halves<N: Amount>(
-  reach: Reach,
-  first: Reach,
-  second: Reach,
-  before: [Change<N>],
-  after: [Change<N>],
-  dates: Axis,
-  terms: Kept,
-  at: Int,
-) {
-  require 0 <= at < before.size - 1,
-    after.size == before.size,
-    reach.is_of(at, before, dates, terms, at)
-  require first.date_node == 2 * reach.date_node,
-    first.column == reach.column,
-    first.first == reach.first,
-    first.last == at
-  require second.date_node == first.date_node + 1,
-    second.column == reach.column,
-    second.first == at,
-    second.last == reach.last
-  require after[at].lead_node == terms.lead_node(at), dates.size_of(reach.date_node) % 2 == 0
-  require after[at].date == dates.start_of(reach.date_node) + dates.size_of(reach.date_node) / 2
-  require every k in 0..after.size {
-    k == at or (after[k].date == before[k].date and after[k].lead_node == before[k].lead_node)
-  }
-
-  require terms.spine_size <= at
-
-  spec child = terms.first_child(at)
-  spec other = child + ((terms.children.get(at) else 0) & 1)
-  claim if terms.is_child(at, 0, child) { first.is_of(child, after, dates, terms, at + 1) }
-  claim if terms.is_child(at, 1, other) { second.is_of(other, after, dates, terms, at + 1) }
-}
-
 proof fn has_no_effect<N: Amount>(changes: [Change<N>], leads: Axis, date: Int, lead: Int) {
   require every change in changes { change.date >= date }
   claim corner(changes, leads, date, lead) == 0
-
-  sum_bounds(changes, change => change.effect(leads, date, lead), 0, 0)
-}
-
-proof fn starts_with_nothing<N: Amount>(changes: [Change<N>], shape: Shape, terms: Kept) {
-  require every change in changes { change.date >= shape.dates.size }
-  claim stand_for(changes, shape, terms, 0)
-
-  prove every date in 0..=shape.dates.size {
-    every lead in 0..=shape.leads.size { corner(changes, shape.leads, date, lead) == 0 }
-  } by {
-    has_no_effect(changes, shape.leads, date, lead)
-  }
 }
 
 // A change gains a step, or takes the place of one that had no effect.
@@ -166,7 +118,6 @@ proof fn adds_column<N: Amount>(
       lead,
     )
     unfold shape.dates.share(0, date)
-    cases date == shape.dates.size
   }
 }
 
@@ -191,7 +142,7 @@ proof fn steps_give_share(along: Axis, node: Int, value: Int, edge: Int, factor:
     + max(edge - (start + 2 * half), 0)
     - 2 * max(edge - (start + half), 0)
     - before_padding * max(edge - (along.size - 1), 0)
-  prove along.share(node, edge) == ramps * blocks_like(node) by { cases edge == along.size }
+  prove along.share(node, edge) == ramps * blocks_like(node)
 }
 
 spec fn have_same_corners<N: Amount>(a: [Change<N>], b: [Change<N>], shape: Shape) -> Bool {
@@ -221,22 +172,6 @@ spec fn count_before<N: Amount>(changes: [Change<N>], dates: Int, date: Int) -> 
   } else {
     count_before(changes, dates, date - 1) + count_on(changes, dates, date - 1, changes.size)
   }
-}
-
-proof fn more_on<N: Amount>(changes: [Change<N>], dates: Int, date: Int, count: Int) {
-  require 0 <= count <= changes.size
-  decreases changes.size - count
-  claim count_on(changes, dates, date, count) <= count_on(changes, dates, date, changes.size)
-
-  if count < changes.size { more_on(changes, dates, date, count + 1) }
-}
-
-proof fn more_before<N: Amount>(changes: [Change<N>], dates: Int, first: Int, second: Int) {
-  require first <= second
-  decreases second - first
-  claim count_before(changes, dates, first) <= count_before(changes, dates, second)
-
-  if first < second { more_before(changes, dates, first, second - 1) }
 }
 
 // A date's part of the list has its changes so far, and then ones that have no effect.
@@ -270,28 +205,6 @@ spec fn is_sorting<N: Amount>(
     and every at in count_before(changes, dates, dates)..sorted.size { sorted[at].date >= dates }
 }
 
-proof fn starts_empty<N: Amount>(
-  sorted: [Change<N>],
-  changes: [Change<N>],
-  places: [u32],
-  shape: Shape,
-) {
-  spec dates = shape.dates.size
-
-  require every change in sorted { change.date == dates }
-  require places.size == dates + 2,
-    every date in 0..=dates { places[date] == count_before(changes, dates, date) }
-
-  claim is_sorting(sorted, places, changes, dates, 0)
-    and have_same_corners(sorted, changes[..0], shape)
-
-  prove every date in 0..=dates {
-    every lead in 0..=shape.leads.size { corner(sorted, shape.leads, date, lead) == 0 }
-  } by {
-    has_no_effect(sorted, shape.leads, date, lead)
-  }
-}
-
 proof fn places_change<N: Amount>(
   old_sorted: [Change<N>],
   old_places: [u32],
@@ -316,15 +229,8 @@ proof fn places_change<N: Amount>(
   claim is_sorting(sorted, places, changes, dates, done + 1)
   claim have_same_corners(sorted, changes[..done + 1], shape)
 
-  more_on(changes, dates, own, done + 1)
   prove count_before(changes, dates, own) <= place < count_before(changes, dates, own + 1)
-  prove old_sorted[place].date >= dates
-  if own < dates { more_before(changes, dates, own + 1, dates) }
-  prove every date in 0..dates { is_filling(sorted, changes, dates, date, places[date]) } by {
-    prove is_filling(old_sorted, changes, dates, date, old_places[date])
-    if date < own { more_before(changes, dates, date + 1, own) }
-    if date > own { more_before(changes, dates, own + 1, date) }
-  }
+  prove every date in 0..dates { is_filling(sorted, changes, dates, date, places[date]) }
 
   prove every date in 0..=dates {
     every lead in 0..=shape.leads.size {
@@ -332,8 +238,6 @@ proof fn places_change<N: Amount>(
         == corner(changes[..done + 1], shape.leads, date, lead)
     }
   } by {
-    sum_with(old_sorted, place, changes[done], change => change.effect(shape.leads, date, lead))
-    prove old_sorted[place].effect(shape.leads, date, lead) == 0
     prove corner(changes[..done + 1], shape.leads, date, lead)
       == corner(changes[..done], shape.leads, date, lead)
         + changes[done].effect(shape.leads, date, lead)
@@ -354,10 +258,7 @@ proof fn is_sorted_up_to<N: Amount>(
 
   claim is_in_order(sorted[..end]) and every at in 0..end { sorted[at].date < date }
 
-  if date > 0 {
-    is_sorted_up_to(sorted, places, changes, dates, date - 1)
-    prove is_filling(sorted, changes, dates, date - 1, count_before(changes, dates, date))
-  }
+  if date > 0 { is_sorted_up_to(sorted, places, changes, dates, date - 1) }
 }
 
 proof fn ends_sorted<N: Amount>(
@@ -375,15 +276,12 @@ proof fn ends_sorted<N: Amount>(
   claim is_in_order(sorted[..end]) and have_same_corners(sorted[..end], changes, shape)
 
   is_sorted_up_to(sorted, places, changes, dates, dates)
-  prove end == min(count_before(changes, dates, dates), sorted.size)
   prove every date in 0..=dates {
     every lead in 0..=shape.leads.size {
       corner(sorted[..end], shape.leads, date, lead) == corner(sorted, shape.leads, date, lead)
     }
   } by {
     has_no_effect(sorted[end..], shape.leads, date, lead)
-    prove sorted == sorted[..end] + sorted[end..]
-    sum_join(sorted[..end], sorted[end..], change => change.effect(shape.leads, date, lead))
   }
 }
 
@@ -399,24 +297,7 @@ proof fn gives_cell<N: Amount>(changes: [Change<N>], made: Int, leads: Axis, dat
   if changes.size > 0 {
     (earlier, last) = (changes[..changes.size - 1], changes[changes.size - 1])
     gives_cell(earlier, min(made, earlier.size), leads, date, lead)
-    has_last(changes, leads, date, lead)
-    has_last(changes, leads, date + 1, lead)
-    has_last(changes, leads, date, lead + 1)
-    has_last(changes, leads, date + 1, lead + 1)
-    prove last.effect(leads, date + 1, lead + 1)
-        - last.effect(leads, date, lead + 1)
-        - (last.effect(leads, date + 1, lead) - last.effect(leads, date, lead))
-      == if made == changes.size { last.cell(leads, lead) } else { 0 }
   }
-}
-
-proof fn has_last<N: Amount>(changes: [Change<N>], leads: Axis, date: Int, lead: Int) {
-  spec at = changes.size - 1
-
-  require at >= 0
-
-  claim corner(changes, leads, date, lead)
-    == corner(changes[..at], leads, date, lead) + changes[at].effect(leads, date, lead)
 }
 
 proof fn jumps_give_share(along: Axis, node: Int, value: Int, at: Int) {
@@ -435,13 +316,9 @@ proof fn jumps_give_share(along: Axis, node: Int, value: Int, at: Int) {
       + (if end > along.size and at == along.size - 1 { step * in_padding } else { 0 })
 
   axis.block_is_inside(along, node)
-  unfold along.share(node, at)
-  unfold along.share(node, at + 1)
   signs = Int(start <= at)
     - 2 * Int(middle <= at)
     + Int(end <= at)
     + if end > along.size and at == along.size - 1 { in_padding } else { 0 }
-  prove along.share(node, at + 1) - along.share(node, at) == signs * blocks_like(node) by {
-    cases node == 0, at == along.size - 1
-  }
+  prove along.share(node, at + 1) - along.share(node, at) == signs * blocks_like(node)
 }

@@ -80,14 +80,9 @@ proof fn finishes_lows(lows: low_bits.Writer, bytes: [u8], counts: [u32], width:
   )
   claim has_lows(bytes, counts, width)
 
-  prove every i in 0..lows.position() {
-    bit_at(bytes, i) == low_bits.written_bit(bytes, bytes.size, 0, i)
-  }
-
   prove every k in 0..counts.size {
     number_at(bytes, k * width, width) == lows.number_at(k * width, width)
   } by {
-    prove 0 <= k * width and k * width + width <= lows.position()
     low_bits.written_number_reads_back(
       bytes,
       lows.out,
@@ -104,8 +99,6 @@ proof fn high_start_grows(counts: [u32], width: LowWidth, first: Int, second: In
   claim first
     <= high_start(counts, width, first)
     <= high_start(counts, width, second) - (second - first)
-
-  totals.running_grows(counts, first, second)
 }
 
 proof fn sets_bit(before: [u8], after: [u8], old_word: u64, old_at: Int, word: u64, position: Int) {
@@ -120,13 +113,6 @@ proof fn sets_bit(before: [u8], after: [u8], old_word: u64, old_at: Int, word: u
 
   claim every k in 0..8 * after.size {
     bit_at(after, k) == if k == position { 1 } else { bit_at(before, k) }
-  } by {
-    set_bit_if(if at == old_at { old_word } else { u64(0) }, position & 63, true)
-    zero_has_no_bits()
-    if 64 * at <= k < 64 * at + 64 {
-      prove bit_at(after, k) == Int(has_bit(word, k - 64 * at))
-      prove bit_at(before, k) == Int(at == old_at and has_bit(old_word, k - 64 * at))
-    }
   }
 }
 
@@ -144,9 +130,6 @@ proof fn writes_high(before: [u8], after: [u8], counts: [u32], width: LowWidth, 
   high_start_grows(counts, width, cell, cell + 1)
   prove every k in 0..cell {
     has_run(after, high_start(counts, width, k), high_start(counts, width, k + 1))
-  } by {
-    high_start_grows(counts, width, k, k + 1)
-    high_start_grows(counts, width, k + 1, cell)
   }
 }
 
@@ -156,12 +139,6 @@ proof fn keeps_highs(before: [u8], after: [u8], counts: [u32], width: LowWidth) 
   claim has_highs(after, counts, width)
 
   prove every k in 0..8 * after.size { bit_at(after, k) == bit_at(before, k) }
-  prove every k in 0..counts.size {
-    has_run(after, high_start(counts, width, k), high_start(counts, width, k + 1))
-  } by {
-    high_start_grows(counts, width, k, k + 1)
-    high_start_grows(counts, width, k + 1, counts.size)
-  }
 }
 
 proof fn in_run(highs: [u8], start: Int, end: Int, position: Int) {
@@ -185,10 +162,7 @@ proof fn finds_high(highs: [u8], counts: [u32], width: LowWidth, cell: Int) {
   claim cell < ones.before(highs, 8 * highs.size)
 
   if cell > 0 { finds_high(highs, counts, width, cell - 1) }
-  high_start_grows(counts, width, cell, cell + 1)
   in_run(highs, start, end, end - 1)
-  prove bit_at(highs, end - 1) == 1
-  ones.grows(highs, end, 8 * highs.size)
 }
 
 proof fn joins_parts(total: Int, width: LowWidth) {

@@ -24,10 +24,6 @@ proof fn counts_part(children: [Children], start: Int, end: Int) {
   claim every at in start..end + 1 {
     children_before(children, at)
       == children_before(children, start) + children_before(children[start..end], at - start)
-  } by {
-    counts_children(children, start, at)
-    counts_children(children[start..end], 0, at - start)
-    prove children[start..end][0..at - start] == children[start..at]
   }
 }
 
@@ -36,10 +32,7 @@ proof fn finds_parent(terms: Kept, parent: Int, at: Int, end: Int) {
   decreases end
   claim terms.parent(at, end) == parent
 
-  if parent < end - 1 {
-    more_children(terms.children, parent + 1, end - 1)
-    finds_parent(terms, parent, at, end - 1)
-  }
+  if parent < end - 1 { finds_parent(terms, parent, at, end - 1) }
 }
 
 // Whether the term at `child` has the nodes of a term's child on this side.
@@ -68,19 +61,9 @@ pub proof fn finds_children(terms: Kept, at: Int) {
     more_children(terms.children, terms.spine_size, at)
   }
 
-  prove children_before(terms.children, at + 1)
-    == children_before(terms.children, at) + (terms.children[at] + 1) / 2
-  if terms.children[at] > 0 {
-    finds_parent(terms, at, first, first)
-    unfold terms.date_node(first)
-    unfold terms.lead_node(first)
-  }
+  if terms.children[at] > 0 { finds_parent(terms, at, first, first) }
 
-  if terms.children[at] == 3 {
-    finds_parent(terms, at, first + 1, first + 1)
-    unfold terms.date_node(first + 1)
-    unfold terms.lead_node(first + 1)
-  }
+  if terms.children[at] == 3 { finds_parent(terms, at, first + 1, first + 1) }
 }
 
 // A term of the spine has date node 0, and its date node 1 is a spine's length later.
@@ -100,20 +83,7 @@ pub proof fn is_below_top(terms: Kept, at: Int) {
     terms.date_node(at) >= 1
   }
 
-  unfold terms.lead_node(at)
-  unfold terms.date_node(at)
-  if at > 0 {
-    is_below_top(terms, terms.parent(at, at))
-    if at >= 2 * terms.spine_size { parent_is_later(terms, terms.spine_size, at, at) }
-  }
-}
-
-proof fn parent_is_later(terms: Kept, first: Int, at: Int, end: Int) {
-  require 0 <= first < end, terms.first_child(first) <= at
-  decreases end
-  claim terms.parent(at, end) >= first
-
-  if first < end - 1 { parent_is_later(terms, first, at, end - 1) }
+  if at > 0 { is_below_top(terms, terms.parent(at, at)) }
 }
 
 // No term counts for more than its value at any corner, or for anything at the start of an axis.
@@ -142,8 +112,6 @@ pub proof fn corner_is_bounded(terms: Kept, shape: Shape, count: Int, date: Int,
       1 << shape.dates.levels,
       1 << shape.leads.levels,
     )
-    prove terms.values[..count].sum(value => value.abs())
-      == terms.values[..at].sum(value => value.abs()) + terms.values[at].abs()
   }
 }
 
@@ -153,15 +121,12 @@ pub proof fn corner_fits(terms: Kept, shape: Shape, date: Int, lead: Int) {
 
   corner_is_bounded(terms, shape, terms.values.size, date, lead)
   (sum, places) = (terms.values.sum(value => value.abs()), shape.dates.levels + shape.leads.levels)
-  prove (1 << shape.dates.levels) * (1 << shape.leads.levels) == 1 << places
-  prove sum * (1 << places) < 1 << 59 by { cases places }
+  prove sum * (1 << places) < 1 << 59
 }
 
 proof fn product_is_bounded(value: Int, a: Int, b: Int, most_a: Int, most_b: Int) {
   require 0 <= a <= most_a, 0 <= b <= most_b
   claim (value * a * b).abs() <= value.abs() * most_a * most_b
-
-  prove 0 <= a * b <= most_a * most_b
 }
 
 // The spine's first levels have just the nodes below a power of two.
@@ -175,18 +140,13 @@ proof fn spine_has_levels(terms: Kept, levels: Int) {
   claim every at in 0..end { terms.lead_node(at) < 1 << levels }
 
   spine = terms.children[..terms.spine_size]
-  unfold terms.lead_node(0)
   if levels > 0 {
     above = level_end(spine, 1, levels)
     spine_has_levels(terms, levels - 1)
-    counts_part(terms.children, 0, terms.spine_size)
-    more_children(terms.children, above, terms.spine_size)
-    prove end == 1 + children_before(terms.children, above)
     prove every at in 1..end { terms.lead_node(at) < 1 << levels } by {
       parent = terms.parent(at, at)
       parent_is_earlier(terms, at, at)
       if parent >= above { more_children(terms.children, above, parent) }
-      unfold terms.lead_node(at)
     }
   }
 }

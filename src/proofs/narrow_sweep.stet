@@ -102,18 +102,6 @@ proof fn has_cell_errors(
   }
 
   claim spans(own, totals_from(chunks, counts, 1 << places, at * lanes), 1)
-
-  prove every k in 0..lanes {
-    is_like(
-      own[k],
-      row_error(chunks, counts, 1 << places, at * lanes + k + 1)
-        - row_error(chunks, counts, 1 << places, at * lanes + k),
-    )
-  } by {
-    count = counts.get(at * lanes + k) else 0
-    prove is_like(Int(count) <<% places, count * (1 << places))
-    prove estimate_at(chunks, at * lanes + k) == steps_before(chunks, at + 1) + chunks[at].parts[k]
-  }
 }
 
 proof fn adds_lane(
@@ -128,21 +116,6 @@ proof fn adds_lane(
   require every n in [error, before, through, own] { Int.min_value() <= n <= Int.max_value() }
   require is_like(before, first), is_like(through, end - first), is_like(own, end - start)
   claim is_like(error +% before +% (through -% own), error + start)
-}
-
-proof fn changes_steps(before: [Chunk], after: [Chunk], changed: Int, step: Int, at: Int) {
-  require after.size == before.size, 0 <= at <= after.size, changed >= 0
-  require every k in 0..after.size {
-    is_like(after[k].step, before[k].step + if k == changed { step } else { 0 })
-  }
-
-  decreases at
-  claim is_like(
-    steps_before(after, at),
-    steps_before(before, at) + if changed < at { step } else { 0 },
-  )
-
-  if at > 0 { changes_steps(before, after, changed, step, at - 1) }
 }
 
 proof fn finds_error(chunks: [Chunk], source: Source, date: Int, edge: Int) {
@@ -162,7 +135,6 @@ proof fn finds_error(chunks: [Chunk], source: Source, date: Int, edge: Int) {
     sweep.error_of_cell(source, date, edge - 1)
   } else {
     sweep.no_error_at_start(source, date, 0)
-    sweep.no_error_at_start(source, date + 1, 0)
   }
 }
 

@@ -14,9 +14,6 @@ pub proof fn grows(bits: [u8], first: Int, second: Int) {
 pub proof fn nth_is_unique(bits: [u8], first: Int, second: Int, others: Int) {
   require is_nth(bits, first, others), is_nth(bits, second, others)
   claim first == second
-
-  if first < second { grows(bits, first + 1, second) }
-  if second < first { grows(bits, second + 1, first) }
 }
 
 proof fn in_byte(bits: [u8], at: Int, place: Int) {
@@ -41,7 +38,7 @@ proof fn in_word(bits: [u8], number: Int, place: Int) {
   claim before(bits, 32 * number + 32)
     == before(bits, 32 * number + place) + (word >> place).count_ones()
 
-  prove bit_at(bits, 32 * number + place) == (word >> place) & 1 by { cases place }
+  prove bit_at(bits, 32 * number + place) == (word >> place) & 1
   if place < 31 {
     in_word(bits, number, place + 1)
     one_more(word, place)
@@ -77,8 +74,5 @@ proof fn counts_reaching(row: [u32; lanes], least: u32) {
 
 proof fn one_more(word: u32, place: Int) {
   require 0 <= place < 31
-  claim (word >> place).count_ones()
-      == (word >> (place + 1)).count_ones() + ((word >> place) & 1) by {
-    cases place
-  }
+  claim (word >> place).count_ones() == (word >> (place + 1)).count_ones() + ((word >> place) & 1)
 }

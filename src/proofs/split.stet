@@ -9,7 +9,6 @@ pub proof fn counts_events(special: [u32], count: Int, date: Int) {
 
   if date > 0 {
     is_last = count > 0 and special[count - 1] == date - 1
-    prove is_event(special, date - 1) == is_last
     counts_events(special, count - Int(is_last), date - 1)
   }
 }
@@ -80,7 +79,6 @@ pub proof fn adds_up(
     adds_up(counts, width, special, dates, top, date, leads)
     events_between(special, top, date)
     finds_row(counts, width, special, dates, date)
-    prove 0 <= date * width and (date + 1) * width <= counts.size
     totals.running_in_part(counts, date * width, (date + 1) * width, leads.start)
     totals.running_in_part(counts, date * width, (date + 1) * width, leads.end)
     if is_event(special, date) {

@@ -62,7 +62,7 @@ proof fn counts_bits(bits: u64, at: Int, side: Side) {
   spec sides = sides_in(bits, at)
   spec before = (bits & (bit -% 1)).count_ones()
   claim (bits & bit != 0) == if side == 0 { sides % 2 == 1 } else { sides >= 2 } by { cases at }
-  claim before == ones_in(bits, at) + if side == 0 { 0 } else { sides % 2 } by { cases at }
+  claim before == ones_in(bits, at) + if side == 0 { 0 } else { sides % 2 }
   claim before + Int(bits & bit != 0) <= bits.count_ones()
 
   ones_grow(bits, at)
@@ -71,9 +71,7 @@ proof fn counts_bits(bits: u64, at: Int, side: Side) {
 proof fn next_ones(bits: u64, at: Int) {
   require 0 <= at < group_size
   claim ones_in(bits, at) + (sides_in(bits, at) + 1) / 2
-      == if at < group_size - 1 { ones_in(bits, at + 1) } else { bits.count_ones() } by {
-    cases at
-  }
+    == if at < group_size - 1 { ones_in(bits, at + 1) } else { bits.count_ones() }
 }
 
 proof fn ones_grow(bits: u64, at: Int) {
@@ -123,17 +121,9 @@ proof fn no_more_children(children: [Children], at: Int) {
   if children.size < at { no_more_children(children, at - 1) }
 }
 
-proof fn sets_sides(bits: u64, at: Int, sides: Children, other: Int) {
-  require 0 <= at < group_size, 0 <= other < group_size, sides_in(bits, at) == 0
-  claim sides_in(bits | (u64(sides) <<% (2 * at)), other)
-    == if other == at { sides } else { sides_in(bits, other) } by bits
-}
-
 proof fn extends_sign(word: u64, width: Width) {
   claim Int.wrap(word <<% (64 - width)) >> (64 - width)
-      == signed(word & low_bits.low_mask(width), width) by {
-    cases width
-  }
+    == signed(word & low_bits.low_mask(width), width)
 }
 
 spec fn group_width(values: [Int], group: Int) -> Int {
@@ -172,18 +162,6 @@ spec fn wrote_values(out: low_bits.Writer, values: [Int], count: Int) -> Bool {
 proof fn keeps_number(before: low_bits.Writer, after: low_bits.Writer, position: Int, width: Int) {
   require after.extends(before), 0 <= position, position + width <= before.position()
   claim after.number_at(position, width) == before.number_at(position, width)
-
-  low_bits.matching_bits_give_same_number(
-    after.out,
-    after.out.size,
-    after.buffer,
-    before.out,
-    before.out.size,
-    before.buffer,
-    before.position(),
-    position,
-    width,
-  )
 }
 
 proof fn splits_number(out: low_bits.Writer, position: Int, low: Int, high: Int) {
@@ -198,13 +176,11 @@ proof fn splits_number(out: low_bits.Writer, position: Int, low: Int, high: Int)
 proof fn joins_halves(value: Int, width: Width) {
   require Int.min_value() <= value <= Int.max_value()
   claim value.floor_mod(1 << width)
-      == if width <= 32 {
-        u64.wrap(value) % pow2(width)
-      } else {
-        u64.wrap(value) % pow2(32) + pow2(32) * (u64.wrap(value >> 32) % pow2(width - 32))
-      } by {
-    cases width
-  }
+    == if width <= 32 {
+      u64.wrap(value) % pow2(width)
+    } else {
+      u64.wrap(value) % pow2(32) + pow2(32) * (u64.wrap(value >> 32) % pow2(width - 32))
+    }
 }
 
 proof fn writes_value(before: low_bits.Writer, after: low_bits.Writer, values: [Int], at: Int) {
@@ -235,9 +211,7 @@ proof fn fits_width(widths: [Int], at: Int) {
 
 proof fn reads_sign(value: Int, width: Width) {
   require bits_in(value) <= width
-  claim signed(value.floor_mod(1 << width), width) == value by { cases width }
-
-  unfold bits_in(value)
+  claim signed(value.floor_mod(1 << width), width) == value
 }
 
 proof fn adds_widths(packed: Tree, values: [Int], group: Int) {
@@ -264,10 +238,6 @@ proof fn reads_values(packed: Tree, out: low_bits.Writer, values: [Int]) {
   )
   claim every at, value in values { packed.value_at(at) == value } by {
     (group, width) = (at / group_size, packed.width_at(at / group_size))
-    prove every i in 0..out.position() {
-      low_bits.bit_at(packed.values, i)
-        == low_bits.written_bit(packed.values, packed.values.size, 0, i)
-    }
 
     adds_widths(packed, values, group)
     low_bits.written_number_reads_back(
@@ -283,6 +253,5 @@ proof fn reads_values(packed: Tree, out: low_bits.Writer, values: [Int]) {
       at % group_size,
     )
     reads_sign(value, width)
-    unfold packed.value_at(at)
   }
 }

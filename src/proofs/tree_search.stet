@@ -134,10 +134,8 @@ proof fn uncut_gives_nothing(search: Search, start: Int, end: Int, term: Int, no
   decreases search.along.size_of(node)
   claim search.below(start, end, term, node) == 0
 
-  unfold search.below(start, end, term, node)
   if search.along.size_of(node) >= 2 {
     axis.uncut_has_no_share(search.along, node, start)
-    axis.uncut_has_no_share(search.along, node, end)
     uncut_gives_nothing(search, start, end, search.child(term, 0), 2 * node)
     uncut_gives_nothing(search, start, end, search.child(term, 1), 2 * node + 1)
   }
@@ -159,13 +157,7 @@ proof fn has_parts(search: Search, start: Int, end: Int, term: Int, node: Int) {
         0
       })
 
-  unfold search.below(start, end, term, node)
-  if search.along.size_of(node) < 2 {
-    axis.uncut_has_no_share(search.along, node, start)
-    axis.uncut_has_no_share(search.along, node, end)
-    uncut_gives_nothing(search, start, end, search.child(term, 0), 2 * node)
-    uncut_gives_nothing(search, start, end, search.child(term, 1), 2 * node + 1)
-  }
+  if search.along.size_of(node) < 2 { axis.uncut_has_no_share(search.along, node, start) }
 }
 
 proof fn takes_step(search: Search, leg: Leg, term: Int, height: axis.Height) {
@@ -207,9 +199,6 @@ proof fn splits_edges(search: Search, start: Int, end: Int, term: Int, node: Int
   claim search.below(start, end, term, node)
     == search.below(start, 0, term, node) + search.below(0, end, term, node)
 
-  unfold search.below(start, end, term, node)
-  unfold search.below(start, 0, term, node)
-  unfold search.below(0, end, term, node)
   if node >= 1 and search.along.size_of(node) >= 2 {
     splits_edges(search, start, end, search.child(term, 0), 2 * node)
     splits_edges(search, start, end, search.child(term, 1), 2 * node + 1)
@@ -339,9 +328,6 @@ proof fn adds_children(values: Values, first: Int, sides: Children) {
   claim values.sum(first, first + (sides + 1) / 2)
     == (if sides % 2 == 1 { values.at(first) } else { 0 })
       + if sides >= 2 { values.at(first + sides % 2) } else { 0 }
-
-  unfold values.before(first + 2) 3
-  cases sides
 }
 
 proof fn whole_has_parts(question: Question, whole: Values, at: Int) {
@@ -381,8 +367,6 @@ proof fn whole_has_parts(question: Question, whole: Values, at: Int) {
       == trees.below(question.dates.start, question.dates.end, second, 2 * node + 1)
         * question.lead_weight(at)
   }
-
-  prove trees.values.at(at) == terms.values[at]
 }
 
 proof fn spine_has_parts(question: Question, spine: Values, at: Int) {
@@ -452,7 +436,6 @@ proof fn columns_have_parts(
   if count > 0 {
     at = count - 1
     columns_have_parts(question, own, whole, columns, at)
-    kept.finds_tops(terms, at)
     unfold question.shape.dates.share(0, question.dates.start)
     unfold question.shape.dates.share(0, question.dates.end)
     prove question.column_at(at) == question.own_at(at) + question.whole_at(terms.spine_size + at)
