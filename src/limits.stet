@@ -19,6 +19,9 @@ import ./sweep { Source, Sweep, error_at, lead_zone, zone_of }
 import ./totals { rows_total }
 import ./wide_sweep { Wide }
 
+// With fewer lead times than this, one cell at a time is quicker.
+const least_for_vectors = 3
+
 type Shift = Int where 0 <= it <= 56
 
 // A zone's limit is its code times 2^shift.
@@ -141,7 +144,7 @@ pub fn Limits.measure(source: Source, bookings: Int, stripes: u32) -> Limits {
 
   worst = if source.is_empty() {
     List.filled(size_with(source.shape, stripes), 0)
-  } else if errors_fit(source, bookings) {
+  } else if source.shape.leads.size >= least_for_vectors and errors_fit(source, bookings) {
     worst_errors(Narrow(source), source, stripes)
   } else {
     worst_errors(Wide(source), source, stripes)
