@@ -11,11 +11,13 @@
 3. The whole table's total is exact.
 4. A date that I marked as an event keeps its exact counts, or my budget is refused as too small.
 5. A synopsis never takes more bytes than my budget.
+6. No bytes that I load can crash or hang my program.
 
 ## Other rules
 - Dates and lead times are numbered from 0. Matching them to a calendar is the caller's job.
 - An empty span has a total of exactly 0, and a table may have no dates or no lead times.
 - Event dates may repeat and be in any order. One outside the table is refused.
+- A rectangle that has every ordinary date, at all lead times, is exact.
 - A rectangle with both events and ordinary dates is uncertain only in its ordinary part.
 - Even with no events, a budget is refused if it can't hold the header, the total and one set of limits, which take 100 to 200 bytes for a real hotel.
 - A budget that holds every term makes every answer exact, and the rest of it isn't used.

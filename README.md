@@ -36,8 +36,8 @@ A table may have up to 2^28 cells, and fewer than 2^55 bookings. For a longer ex
 ## How it works
 - **Events** are taken out of the table, and stored exactly as coded running totals (src/events.stet).
 - **The other dates** go through an exact Haar transform, a date at a time (src/haar.stet). Only the terms that might fit are listed (src/shortlist.stet), and those are ranked by the error that they save (src/ranking.stet).
-- **The best terms** are saved as a tree with no pointers (src/tree.stet). In memory they're held as *bands*, where one vector reads several at once (src/bands.stet), unless those would be larger than the tree or the numbers too large for a float. In either form, a query reads only the terms whose blocks its edges cut, in place.
-- **Limits** on what was dropped are measured against the real table (src/sweep.stet), for zones of dates and lead times (src/limits.stet).
+- **The best terms** are saved as a tree with no pointers (src/tree.stet). In memory they're held as *bands*, where one vector reads several at once (src/bands.stet), unless those would be larger than the tree or the table or its terms too large for them. In either form, a query reads only the terms whose blocks its edges cut, in place.
+- **Limits** on what was dropped are measured against the real table (src/sweep.stet, with src/narrow_sweep.stet and src/wide_sweep.stet), for zones of dates and lead times (src/limits.stet).
 
 ## What to expect
 These are from bench/main.stet, on five made-up years of one hotel: 1,825 dates by 365 lead times, or 2.7 MB, with 15 events that take about 90 bytes each. Each pair is the mean error, and half the bounds' mean width. A window is a span of lead times, such as 7 to 29 days.
@@ -56,18 +56,32 @@ Building never holds the whole transform, so its memory goes with the budget and
 bench/chain.stet times a chain of 300 hotels, which are built and saved in 0.6 s, and loaded in 35 ms. They then give six million totals in 1.1 to 1.5 s, and the whole run peaks at 15 MB. bench/odd.stet times tiny, thin and other unusual tables.
 
 ## What's proved
-For every call of `total` that returns:
-- The lower bound is never negative, and the estimate lies within the bounds.
-- It fails exactly when a span is backward, or outside `all_dates()` or `all_leads()`.
-- Its last step for the ordinary dates, which trims the bounds to between zero and those dates' total, never cuts off a total that was possible.
+The first four are about a synopsis that `build` returned. They're stated in rules.stet and at the top of `build`, and their lemmas are in src/proofs/.
 
-`total` is also checked never to allocate.
+- **The true total of any rectangle lies within the bounds.** That's proved outright where the terms stay a tree. Where they're held as bands, as most hotels' are, the proof supposes that searching the bands gives what their terms add up to, and that's only tested. Either way it covers measuring the limits, rounding, and adding the events. It doesn't depend on which terms are chosen, or on any float.
+- **The whole table's total is exact.**
+- **Events are exact,** for any rectangle whose dates were all marked.
+- **The budget is kept:** `byte_size()` is at most the budget, and `to_bytes()` is no longer than that.
+- `build` refuses a table or an event only if it's impossible or too large, and a budget only by naming a larger one.
+- The lower bound is never negative, and the estimate lies within the bounds.
+- `total` fails exactly when a span is backward, or outside `all_dates()` or `all_leads()`. It never allocates.
+- **No bytes can make `from_bytes` panic,** even forged ones. Whatever it loads, `total` can't panic either, except inside the search of bands.
+- `build`, `total` and `from_bytes` always end.
+
+A claim about a result says nothing of a call that panics, and `build` and `to_bytes` aren't proved never to. None of this covers running out of memory.
+
+## What's checked on every call
+- `build` checks that the chosen terms form a tree, and panics if not. The proof of the bounds starts from there.
+- Bands are only used if they have the right number of terms, and take no more memory than their tree. Otherwise the tree is kept.
+- `to_bytes` checks that bands give back a tree of the size that was paid for, and panics if not. For bands, the limit on its length rests on that.
+- Indexes and sums that aren't proved are checked, so none can read out of range. Most of the guards that `stet add` counts are in building, or are ruled out by the claims above, which it doesn't use.
+
+Some sums in vectors may wrap on the way, and are only used for tables whose answers fit. That they come out right is proved for the limits, and tested for the bands.
 
 ## What's only tested
-- **The true total lies within the bounds, the whole table's total is exact, events are exact, and the budget is kept.** These are tried on every rectangle of small generated tables, and on random rectangles of large ones, up to both limits (test/ and slow/).
-- The saved bytes and the answers are those of a plain model of the whole package (src/model.tests). The transform, the tree, the bands and the limits each agree with plain versions too (src/plain.tests).
-- Floats are only used where every sum is exact, and bands only where they take no more memory than their tree. The size is checked each time that bands are made.
-- The bounds are tight enough to use on the demo's hotel.
-- A saved synopsis reads back the same, damage is refused, and forged bytes cause no panic.
-
-Indexes and sums are checked at run time where they aren't proved, so none can read out of range. Whole numbers only wrap where bits are meant to be dropped, as in the bands' 16-bit counts.
+- **Bands give their tree's estimates, and don't panic.** That's tried on random trees of every depth, on every span of up to 1,024 lead times, and on both sides of each limit where bands give way to a tree (src/bands.tests).
+- **A saved synopsis reads back the same,** and so keeps the rules above. Damaged bytes are refused.
+- Any budget from `needed` up is accepted, and no smaller one is.
+- The transform is exact, the best terms are chosen, and the bounds are tight enough to use on the demo's hotel.
+- The saved bytes and the answers are those of a plain model of the whole package (src/model.tests).
+- All the rules are also tried on every rectangle of small generated tables, and on random rectangles of large ones, up to both limits (test/ and slow/).
