@@ -11,7 +11,6 @@
 3. The whole table's total is exact.
 4. A date that I marked as an event keeps its exact counts, or my budget is refused as too small.
 5. A synopsis never takes more bytes than my budget.
-6. No bytes that I load can crash or hang my program.
 
 ## Other rules
 - Dates and lead times are numbered from 0. Matching them to a calendar is the caller's job.
