@@ -120,6 +120,12 @@ test "a long table with a few huge counts has an exact total, and agrees with th
   check_against_model(table, 400, [], 200)
 }
 
+test "the longest tables that have no cells are built within a test's limit on steps" {
+  (dates, leads) = each((max_cells, 0), (0, max_cells))
+  summary = build(Table { dates, leads, counts: [] }, 1000)
+  expect summary.total(Span(0, dates), Span(0, leads)) == exactly(0)
+}
+
 test "with room for every term, every count is exact" (sample: Sample) {
   counts = sample.counts()
   summary = build(Table { dates: sample.dates, leads: sample.leads, counts }, Int.max_value())
