@@ -126,6 +126,25 @@ test "the longest tables that have no cells are built within a test's limit on s
   expect summary.total(Span(0, dates), Span(0, leads)) == exactly(0)
 }
 
+test "no call pays for the length of a table that has no cells" (
+  length: Length,
+  has_dates: Bool,
+  picks: List<Length>,
+) {
+  (dates, leads) = if has_dates { (Int(length), 0) } else { (0, Int(length)) }
+  marked = picks.map(pick => Int(pick)).filter(date => date < dates)
+
+  // A test can't count its steps, but so many passes over a long side would go beyond its limit.
+  for _ in 0..250 {
+    built = build(Table { dates, leads, counts: [] }, Int.max_value(), marked)
+    summary = from_bytes(built.to_bytes())
+    expect summary == built
+    expect (summary.all_dates(), summary.all_leads()) == (Span(0, dates), Span(0, leads))
+    expect summary.event_dates() == Set.of(marked).keys().sorted()
+    expect summary.total(Span(0, dates), Span(0, leads)) == exactly(0)
+  }
+}
+
 test "with room for every term, every count is exact" (sample: Sample) {
   counts = sample.counts()
   summary = build(Table { dates: sample.dates, leads: sample.leads, counts }, Int.max_value())
