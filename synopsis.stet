@@ -156,7 +156,7 @@ pub fn build(table: Table, budget: Int, event_dates: [Int] = []) -> Synopsis fai
   (event_counts, rows) = split.apart(table.counts, dates, leads, special)
   proof splits_bookings(table.counts, dates, leads, special)
   exact = Events.pack(special, leads, event_counts)
-  shape = Shape { dates: Axis(rows.size), leads: Axis(leads) }
+  shape = Shape { dates: Axis(dates - special.size), leads: Axis(leads) }
   ordinary =
     reduce(shape, rows, bookings - sum_of(event_counts), budget, fixed_size + exact.byte_size())
   Synopsis { events: exact, ordinary }
@@ -165,7 +165,8 @@ pub fn build(table: Table, budget: Int, event_dates: [Int] = []) -> Synopsis fai
 // Fits the ordinary dates into what's left of a budget, of which `spent` bytes are gone.
 fn reduce(shape: Shape, rows: [[u32]], bookings: Bookings, budget: Int, spent: Int) -> Ordinary
     fails Refused {
-  proved require rows.size == shape.dates.size, every row in rows { row.size == shape.leads.size }
+  proved require shape.leads.size == 0 or rows.size == shape.dates.size
+  proved require every row in rows { row.size == shape.leads.size }
   proved require bookings == rows_total(rows, 0, rows.size, Span(0, shape.leads.size))
   claim if succeeds {
     spent + result.terms.byte_size() + result.limits.byte_size() <= budget

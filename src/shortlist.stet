@@ -33,9 +33,12 @@ pub data Shortlist { terms: List<Listed>, spine_start: Int, floor: Worth }
 
 // `rows` has the counts of each date, which add up to `total`.
 pub fn Shortlist.new(shape: Shape, rows: [[u32]], total: Int, budget: Int) -> Shortlist {
-  require rows.size == shape.dates.size
+  require total == 0 or rows.size == shape.dates.size
 
-  if total < haar.f32_limit {
+  if total == 0 {
+    // There's only the root's pair. A scan would pay for both sides, even of a table with no cells.
+    Shortlist { terms: List.filled(3, Listed {}), spine_start: 1, floor: Tally {}.floor() }
+  } else if total < haar.f32_limit {
     scan_until_done<F32>(shape, rows, budget)
   } else {
     scan_until_done<Int>(shape, rows, budget)

@@ -57,7 +57,8 @@ pub spec fn ordinary_rows_of(counts: [u32], leads: Int, special: [u32], dates: I
   if is_event(special, dates - 1) { earlier } else { earlier + [row_of(counts, leads, dates - 1)] }
 }
 
-// Returns the events' counts, and the other dates' rows.
+// Returns the events' counts, and the other dates' rows. With no lead times there are no rows, as
+// they'd take memory for each date and hold nothing.
 pub fn apart(
   counts: [u32],
   dates: Length,
@@ -67,9 +68,13 @@ pub fn apart(
   proved require counts.size == dates * leads, events.is_rising(special)
   proved require every date in special { date < dates }
   claim result.0 == event_counts_of(counts, leads, special, dates)
-  claim result.1 == ordinary_rows_of(counts, leads, special, dates)
-  claim result.0.size == special.size * leads and result.1.size == dates - special.size
+  claim leads == 0 or result.1 == ordinary_rows_of(counts, leads, special, dates)
+  claim result.0.size == special.size * leads
+  claim result.1.size == if leads == 0 { 0 } else { dates - special.size }
   claim every row in result.1 { row.size == leads }
+
+  proof event_counts_size(counts, leads, special, dates)
+  if leads == 0 { return ([], []) }
 
   var event_counts = List<u32>(), rows = List<[u32]>()
   for date in 0..dates {
