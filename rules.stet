@@ -75,6 +75,20 @@ pub proof fn events_are_exact(
   }
 }
 
+// A total says that it's exact just when its bounds leave no other answer than its estimate.
+pub proof fn exact_means_certain(summary: Synopsis, dates: Span, leads: Span) {
+  claim if summary.total(dates, leads) returns total {
+    total.is_exact() == (total.low == total.estimate == total.high)
+  }
+}
+
+// The dates that a synopsis lists as events are just those that were marked.
+pub proof fn lists_its_events(table: Table, budget: Int, event_dates: [Int], date: Int) {
+  claim if build(table, budget, event_dates) returns summary {
+    summary.event_dates().has(date) == event_dates.has(date)
+  }
+}
+
 // What `build` makes of a table.
 spec fn Synopsis.summarizes(self, table: Table) -> Bool {
   rows = split.ordinary_rows_of(table.counts, table.leads, @events.dates, table.dates)
