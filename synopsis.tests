@@ -232,6 +232,26 @@ test "a saved synopsis fits the budget, and reads back the same" (
   expect from_bytes(summary.to_bytes()) == summary
 }
 
+test "limits of every scale are saved" {
+  // Runs of 300 full dates and 300 empty ones are too many for the fewest terms to follow.
+  count = u32.max_value() >> each(0..32)
+  counts = List.filled_by(30_000, date => u32(date / 300 % 2) * count)
+  table = Table { dates: counts.size, leads: 1, counts }
+  summary = build(table, least_budget(table, []))
+  total = summary.total(Span(0, 15_000), Span(0, 1))
+  expect total.high - total.estimate > 128 * Int(count)
+  expect from_bytes(summary.to_bytes()) == summary
+}
+
+test "more than 65,535 events, stripes or terms of the spine are saved" {
+  set_time_limit(120s)
+  (dates, leads, event_count, budget) =
+    each((70_001, 2, 70_000, 2_000_000), (70_000, 16, 0, 4_000_000), (1, 150_000, 0, 2_000_000))
+  table = Table { dates, leads, counts: plain.make_counts(dates, leads, :extreme, 1) }
+  summary = build(table, budget, List.filled_by(event_count, date => date))
+  expect from_bytes(summary.to_bytes()) == summary
+}
+
 fn saved_sample() -> List<u8> {
   counts = plain.make_counts(6, 3, :noisy, 1)
   build(Table { dates: 6, leads: 3, counts }, 999, [1, 4]).to_bytes()

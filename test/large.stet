@@ -51,7 +51,8 @@ fn try_the_most_bookings() {
   var counts = List.filled(1 << 23, u32.max_value())
   counts.grow_by(2048, 0)
   counts[1 << 23] = (1 << 23) - 1
-  summary = synopsis.build(Table { dates: 4097, leads: 2048, counts }, 1000)
+  saved = synopsis.build(Table { dates: 4097, leads: 2048, counts }, 1000).to_bytes()
+  summary = synopsis.from_bytes(saved)
   total = summary.total(summary.all_dates(), summary.all_leads())
   if not total.is_exact() or total.low != synopsis.max_bookings { panic("the total is {total}") }
 
