@@ -1,0 +1,101 @@
+// Tries the rules on drawn tables, in an optimized build. The tests in .tests files aren't
+// optimized, and the tables in large.stet are all too large for bands, so only this runs their
+// vector code as it ships. Pass a number to try more tables.
+
+import random
+import synopsis { Span, Synopsis, Table }
+
+const cell_bits = 16
+
+// Many sides are at a power of two or next to one.
+fn any_side(edit rng: random.Rng, most_bits: Int) -> Int {
+  power = 1 << rng.between(0, most_bits)
+  if rng.chance(0.4) { power + rng.between(-1, 1) } else { 1 + rng.below(power) }
+}
+
+fn any_edge(edit rng: random.Rng, size: Int) -> Int {
+  if rng.chance(0.3) { rng.below(2) * size } else { rng.below(size + 1) }
+}
+
+fn any_span(edit rng: random.Rng, size: Int) -> Span {
+  (one, other) = (any_edge(edit rng, size), any_edge(edit rng, size))
+  Span(min(one, other), max(one, other))
+}
+
+type Pattern = noisy | sparse | checkered | weekly | block | late | falling
+
+fn any_counts(edit rng: random.Rng, dates: Int, leads: Int) -> List<u32> {
+  pattern = Pattern.all[rng.below(Pattern.all.size)]
+  most = (1 << rng.between(1, if rng.chance(0.7) { 6 } else { 32 })) - 1
+  (first_date, first_lead) = (any_edge(edit rng, dates), any_edge(edit rng, leads))
+  List.filled_by(dates * leads, at => {
+    (date, lead) = (at / leads, at % leads)
+    u32(match pattern {
+      :noisy => rng.below(most + 1)
+      :sparse => Int(rng.chance(0.02)) * most
+      :checkered => (date + lead) % 2 * most
+      :weekly => Int((date - lead) % 7 == 0) * most
+      :block => Int(date >= first_date and lead >= first_lead) * most
+      :late => rng.below(2 + most / (lead + 1)) / 2
+      :falling => rng.below(1 + (most >> (8 * date / dates)))
+    })
+  })
+}
+
+// The total of all that comes before each date and lead time.
+fn corner_totals(table: Table) -> List<List<Int>> {
+  var totals = List.filled(table.dates + 1, List.filled(table.leads + 1, 0))
+  for date in 0..table.dates {
+    var sum = 0
+    for lead in 0..table.leads {
+      sum += table.counts[date * table.leads + lead]
+      totals[date + 1][lead + 1] = totals[date][lead + 1] + sum
+    }
+  }
+
+  totals
+}
+
+fn least_budget(table: Table, marked: [Int]) -> Int {
+  _ = synopsis.build(table, 0, marked) catch :budget_too_small(needed) { return needed }
+  panic("nothing fits in no bytes")
+}
+
+fn try_table(seed: Int) {
+  var rng = random.new(seed)
+  leads = any_side(edit rng, 11)
+  dates = any_side(edit rng, cell_bits - leads.bit_width())
+  table = Table { dates, leads, counts: any_counts(edit rng, dates, leads) }
+  marked = List.filled_by(min(rng.below(1 << rng.below(7)), dates), _ => rng.below(dates))
+  budget = least_budget(table, marked) + rng.below(1 + ((4 * table.counts.size) >> rng.below(6)))
+
+  built = synopsis.build(table, budget, marked)
+  saved = built.to_bytes()
+  if saved.size > budget { panic("table {seed} exceeds its budget") }
+  for summary in [built, synopsis.from_bytes(saved)] { try_totals(summary, table, marked, seed) }
+}
+
+fn try_totals(summary: Synopsis, table: Table, marked: [Int], seed: Int) {
+  var rng = random.new(seed)
+  corners = corner_totals(table)
+  spans = marked.map(date => Span(date, date + 1))
+    + List.filled_by(200, _ => any_span(edit rng, table.dates))
+  for dates in spans {
+    leads = any_span(edit rng, table.leads)
+    (before, after) = (corners[dates.start][..], corners[dates.end][..])
+    truth = after[leads.end] - after[leads.start] - before[leads.end] + before[leads.start]
+    total = summary.total(dates, leads)
+    if not (0 <= total.low <= truth <= total.high) { panic("table {seed}: {truth} isn't {total}") }
+
+    is_whole = dates == Span(0, table.dates) and leads == Span(0, table.leads)
+    is_event = dates.end == dates.start + 1 and marked.has(dates.start)
+    if (is_whole or is_event) and not total.is_exact() {
+      panic("table {seed}: {total} should be exact")
+    }
+  }
+}
+
+fn main() {
+  tables = if Env.args() is [count] { count.to_int() else panic("pass a number") } else { 10_000 }
+  for seed in 0..tables { try_table(seed) }
+}
