@@ -1,5 +1,5 @@
 # synopsis
-Reduces a hotel's bookings, by stay date and lead time, to a few Haar terms that fit a byte budget. It then gives any rectangle's total in a fraction of a microsecond, with bounds that the true total is never outside.
+Reduces a hotel's bookings, by stay date and lead time, to a few Haar terms that fit a byte budget. It then gives any rectangle's total, usually in a fraction of a microsecond, with bounds that the true total is never outside.
 
 Add it to your project with `stet add PATH_TO_THIS_FOLDER hotel/synopsis`, and then:
 
@@ -29,7 +29,7 @@ fn main() {
 | `total(dates, leads)` | Returns a `Total { low, estimate, high }`. It fails if a span is backward or outside the table. |
 | `all_dates()`, `all_leads()`, `event_dates()` | Say what it was built from. |
 | `byte_size()` | Says how much of the budget it used. |
-| `to_bytes()`, `from_bytes(bytes)` | Save it and load it. Damaged bytes are refused. |
+| `to_bytes()`, `from_bytes(bytes)` | Save it and load it. Bytes that were damaged by accident are refused. Forged ones may load, and then their bounds mean nothing. |
 
 A table may have up to 2^28 cells, and fewer than 2^55 bookings. For a longer example, build the demo with `stet build demo/main.stet -o tmp/demo`, and run tmp/demo.
 
@@ -49,9 +49,9 @@ These are from bench/main.stet, on five made-up years of one hotel: 1,825 dates 
 | 64,000 | 6 ms | under 0.01% | 0.2%, ±1.3% | 0.02%, ±0.1% |
 | 336,000 | 34 ms | exact | exact | exact |
 
-The bounds are about as many bookings wide for a small rectangle as for a large one, so they say little about one night unless it's an event. A query takes 0.1 µs over all lead times, and 0.2 to 0.3 µs in a window, where each event in the rectangle adds a little. At 4,000 bytes the terms stay a tree, and a query takes about twice as long. These times are with AVX-512, and queries take about half as long again with only AVX2.
+The bounds are about as many bookings wide for a small rectangle as for a large one, so they say little about one night unless it's an event. A query takes 0.1 µs over all lead times, and 0.2 to 0.3 µs in a window, where each event in the rectangle adds 10 to 20 ns. An event's cost grows with the table's lead times, to about 60 µs with ten million. At 4,000 bytes the terms stay a tree, and a query takes about twice as long. These times are with AVX-512, and queries take about half as long again with only AVX2.
 
-Building never holds the whole transform, so its memory goes with the budget and the table's sides. It's about 1 MB for a hotel at 16,000 bytes, and up to about 50 bytes for each cell of a very thin table.
+Building only holds the terms that might be kept, so its memory usually goes with the budget and the table's sides. It's about 1 MB for a hotel at 16,000 bytes, and about 50 bytes for each cell of a very thin table, or 170 if every term is kept. Terms that nearly tie for the last places are all held, so a regular pattern such as a checkerboard takes about 14 bytes a cell, however small the budget.
 
 bench/chain.stet times a chain of 300 hotels, which are built and saved in 0.6 s, and loaded in 35 ms. They then give six million totals in 1.1 to 1.5 s, and the whole run peaks at 15 MB. bench/odd.stet times tiny, thin and other unusual tables.
 
@@ -60,11 +60,11 @@ The first four are about a synopsis that `build` returned. They're stated in rul
 
 - **The true total of any rectangle lies within the bounds.** That's proved outright where the terms stay a tree. Where they're held as bands, as most hotels' are, the proof supposes that searching the bands gives what their terms add up to, and that's only tested. Either way it covers measuring the limits, rounding, and adding the events. It doesn't depend on which terms are chosen, or on any float.
 - **The whole table's total is exact.**
-- **Events are exact,** for any rectangle whose dates were all marked.
+- **Events are exact,** for any rectangle whose dates were all marked. `event_dates()` lists just those dates.
 - **The budget is kept:** `byte_size()` is at most the budget, and `to_bytes()` is no longer than that.
-- `build` refuses a table or an event only if it's impossible or too large, and a budget only by naming a larger one.
-- The lower bound is never negative, and the estimate lies within the bounds.
-- `total` fails exactly when a span is backward, or outside `all_dates()` or `all_leads()`. It never allocates.
+- `build` refuses a table or an event only if it's impossible or too large, and a budget only by naming a larger one. That it ever accepts a budget is only tested.
+- The lower bound is never negative, and the estimate lies within the bounds. `is_exact()` is true just when all three are equal.
+- `total` fails exactly when a span is backward, or outside `all_dates()` or `all_leads()`. It never allocates, except perhaps as JavaScript.
 - **No bytes can make `from_bytes` panic,** even forged ones. Whatever it loads, `total` can't panic either, except inside the search of bands.
 - `build`, `total` and `from_bytes` always end.
 
@@ -82,6 +82,7 @@ Some sums in vectors may wrap on the way, and are only used for tables whose ans
 - **Bands give their tree's estimates, and don't panic.** That's tried on random trees of every depth, on every span of up to 1,024 lead times, and on both sides of each limit where bands give way to a tree (src/bands.tests).
 - **A saved synopsis reads back the same,** and so keeps the rules above. Damaged bytes are refused.
 - Any budget from `needed` up is accepted, and no smaller one is.
+- A table with no cells is quick to build, however long its one side is.
 - The transform is exact, the best terms are chosen, and the bounds are tight enough to use on the demo's hotel.
 - The saved bytes and the answers are those of a plain model of the whole package (src/model.tests).
-- All the rules are also tried on every rectangle of small generated tables, and on random rectangles of large ones, up to both limits (test/ and slow/).
+- All the rules are also tried on every rectangle of small generated tables, and in an optimized build, on random rectangles of 10,000 drawn tables and of large ones, up to both limits (test/ and slow/).

@@ -6,8 +6,9 @@
 // those below it in the tree. Otherwise a term that's near zero would hide whatever is under it,
 // such as a weekly rhythm. Worths only choose terms, and never reach a bound.
 //
-// The transform is never held whole. Each date node's row of terms is weighed as it's made, and a
-// term is only listed if it reaches a *floor*, which rises as the list outgrows the budget.
+// Each date node's row of terms is weighed as it's made, and a term is only listed if it reaches a
+// *floor*, which rises as the list outgrows the budget. It can't rise between terms that nearly
+// tie, so if any of those is needed, they're all listed.
 
 import masks
 import ./axis { Axis }
