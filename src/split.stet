@@ -73,7 +73,6 @@ pub fn apart(
   claim result.1.size == if leads == 0 { 0 } else { dates - special.size }
   claim every row in result.1 { row.size == leads }
 
-  proof event_counts_size(counts, leads, special, dates)
   if leads == 0 { return ([], []) }
 
   var event_counts = List<u32>(), rows = List<[u32]>()
