@@ -1,11 +1,7 @@
 # Notes
 
 ## Open questions
-- **What does the byte budget count?** SPEC.md doesn't say. Here both the saved synopsis and the packed data in memory have to fit. The second has indexes too, so a hotel's saved bytes are 10 to 20% fewer than it's charged for. Counting only those would keep more terms. The memory that's used while building isn't counted.
-- **Which terms are "most useful"?** Here, those that would add the most squared error to rectangles whose edges are equally likely to fall anywhere, with extra weight for rectangles that cover all dates or all lead times. A log of real questions might favor others.
-- **Does an event keep each count, or only its date's total?** Here, the count at each lead time.
-- **Should building's memory have a limit?** Here the best terms are always kept, even if millions nearly tie and all have to be held. A limit would mean settling for slightly worse ones in such a table.
-- **Can saved bytes come from someone who isn't trusted?** Here they can't crash the loader, but forged ones can give wrong totals. Only a signature could rule that out.
+None.
 
 ## Rules that must always hold
 1. The true total of any rectangle lies within the bounds that I'm given.
@@ -13,6 +9,8 @@
 3. The whole table's total is exact.
 4. A date that I marked as an event keeps its exact counts, or my budget is refused as too small.
 5. A synopsis never takes more bytes than my budget.
+6. The true total by booking day lies within the bounds, the lower bound is never negative, and the estimate lies within the bounds. That goes for each point of a pace too.
+7. Along a pace, the low, the estimate and the high never fall.
 
 ## Other rules
 - Dates and lead times are numbered from 0. Matching them to a calendar is the caller's job.
@@ -23,3 +21,20 @@
 - Even with no events, a budget is refused if it can't hold the header, the total and one set of limits, which take 100 to 200 bytes for a real hotel.
 - A budget that holds every term makes every answer exact, and the rest of it isn't used.
 - A larger budget usually gives tighter bounds, but not for each rectangle, or for every table. Estimates are rounded and trimmed one by one, so those of two parts may not add up to that of the whole.
+- Both the saved synopsis and the packed data in memory have to fit the budget. The second has indexes too, so a hotel's saved bytes are 10 to 20% fewer than it's charged for.
+- The "most useful" terms are those that would add the most squared error to rectangles whose edges are equally likely to fall anywhere, with extra weight for rectangles that cover all dates or all lead times.
+- An event keeps its count at each lead time, and not just its date's total.
+- Building's memory has no limit, and isn't counted in the budget. The best terms are always kept, even if millions nearly tie and all have to be held.
+- Saved bytes are trusted. Forged ones can't crash the loader, but they can give wrong totals.
+
+### By booking day
+- A cell's booking day is its stay date minus its lead time. A total by booking day counts the cells that are in its spans of dates, lead times and booking days.
+- Booking days may be any whole numbers. Only a backward span of them fails, and the failure names it. Dates and then lead times are checked first, even for a pace on no days.
+- With no cell to count, the total is exactly 0.
+- If the booking days cut no cell from the rectangle, the answer is the rectangle's. Otherwise its high is at most the rectangle's.
+- It's exact if every cell counted is on an event date, or if the budget held every term.
+- A pace gives the total booked before each of its days, with bounds at least as tight as if that were asked alone. A day may repeat, and then so does its answer, but one that's earlier than the day before it fails.
+- For the demo's hotel at 16,000 bytes, over every run of 30 dates at all lead times, half the bounds' summed widths are at most 4% of what was booked before the run, and 40% of what was booked in the seven days before it.
+- What's stored for these bounds comes out of the budget, with no setting, and adds at most 64 bytes to the smallest budget.
+- Bytes that were saved before there were totals by booking day still load, give the same rectangles and size, and can be saved again within it. Their bounds by booking day may be as wide as adding up nights.
+- Neither question rebuilds the table. Its time may go with the dates that the booking days cut through, but not with ordinary dates that are wholly counted or left out.
