@@ -1,4 +1,5 @@
 import random
+import ./src/first_format
 import ./src/model
 import ./src/plain { Pattern, Sample }
 
@@ -270,6 +271,23 @@ test "the format, worked by hand" {
   zones: List<u8> = [1, 0, 0, 0, 0, 0, 0, 0, 0]
   saved = build(Table { dates: 2, leads: 2, counts }, 999, [1]).to_bytes()
   expect saved == with_checksum(header + event + groups + values + zones)
+}
+
+test "bytes in the first format keep their size and their answers, and are saved as they were" {
+  saved = each(first_format.exact_a, first_format.smallest_b, first_format.larger_b)
+  summary = from_bytes(saved.bytes())
+  expect summary.byte_size() == saved.byte_size
+  expect summary.to_bytes() == saved.bytes()
+
+  var checksum = 0
+  for dates in plain.spans(summary.all_dates().end) {
+    for leads in plain.spans(summary.all_leads().end) {
+      total = summary.total(dates, leads)
+      checksum = checksum *% 31 +% (total.low + 3 * total.estimate + 5 * total.high)
+    }
+  }
+
+  expect checksum == saved.checksum
 }
 
 test "bytes that are changed, cut short or added to are refused" {
