@@ -3,7 +3,7 @@
 
 pub module
 
-part rules
+part booked, rules
 
 import crc
 import cursor
@@ -14,6 +14,7 @@ import ./src/haar { Shape }
 import ./src/kept { Kept }
 import ./src/limits { Limits }
 import ./src/ranking { Ranking }
+import ./src/region { Region }
 import ./src/shortlist { Shortlist }
 import ./src/split
 import ./src/sweep { Source }
@@ -48,6 +49,10 @@ pub data Table { dates: Int, leads: Int, counts: [u32] }
 pub data Total { low: Int, estimate: Int, high: Int }
 
 fn exactly(bookings: Int) -> Total { Total { low: bookings, estimate: bookings, high: bookings } }
+
+inline fn Total.plus(self, exact: Int) -> Total {
+  Total { low: exact + @low, estimate: exact + @estimate, high: exact + @high }
+}
 
 pub fn Total.is_exact(self) -> Bool { @low == @high }
 
@@ -265,8 +270,7 @@ pub simd fn Synopsis.total(self, dates: Span, leads: Span) -> Total fails Outsid
   proof totals.part_of_rows(@events.counts, @events.leads, rows.start, rows.end, leads)
   proof totals.running_grows(@events.counts, rows.end * @events.leads, @events.counts.size)
   exact: Bookings = @events.total(rows, leads)
-  rest = @ordinary.total(Span(dates.start - rows.start, dates.end - rows.end), leads)
-  Total { low: exact + rest.low, estimate: exact + rest.estimate, high: exact + rest.high }
+  @ordinary.total(Span(dates.start - rows.start, dates.end - rows.end), leads).plus(exact)
 }
 
 inline fn Ordinary.total(self, dates: Span, leads: Span) -> Total {
@@ -281,11 +285,14 @@ inline fn Ordinary.total(self, dates: Span, leads: Span) -> Total {
     (dates.end - dates.start == @shape.dates.size) & (leads.end - leads.start == @shape.leads.size)
   if is_whole { return exactly(@bookings) }
 
+  @bounds(@terms.estimate(@shape, dates, leads), @limits.margin(@shape, dates, leads))
+}
+
+// Rounds an estimate that has the shape's binary places, and is off by at most `margin` bookings.
+inline fn Ordinary.bounds(self, fraction: i128, margin: i128) -> Total {
   // The true total and the margin are whole, so the rounded estimate is within the margin too.
   places = @shape.fraction_bits()
-  fraction = @terms.estimate(@shape, dates, leads)
   estimate = (fraction + (1 << (places - 1))) >> places
-  margin = @limits.margin(@shape, dates, leads)
   prove -(1 << 126) <= estimate <= 1 << 126 by { cases places }
   proof rounds_within(fraction, places, margin, @bookings)
   bounded(estimate, margin, @bookings)

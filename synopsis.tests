@@ -313,7 +313,9 @@ test "a forgery with a good checksum is refused, or answers without a panic" {
     var rng = random.new(at)
     for _ in 0..30 {
       dates = any_span(edit rng, summary.all_dates().end)
-      expect summary.total(dates, any_span(edit rng, summary.all_leads().end)).low >= 0
+      leads = any_span(edit rng, summary.all_leads().end)
+      expect summary.total(dates, leads).low >= 0
+      expect summary.total_booked(dates, leads, Span(dates.start - 1, dates.start + 2)).low >= 0
     }
   }
 }

@@ -85,6 +85,9 @@ pub fn Span.new(start: Int, end: Int) -> Span { Span { start, end } }
 
 pub fn Span.is_within(self, size: Int) -> Bool { 0 <= @start <= @end <= size }
 
+// What two spans have in common. If that's nothing, it may be backward.
+pub fn overlap(a: Span, b: Span) -> Span { Span(max(a.start, b.start), min(a.end, b.end)) }
+
 // The two edges of a span, on the padded axis.
 pub data Edges { start: Length, end: Length, levels: Height }
 

@@ -1,0 +1,67 @@
+// Totals by booking day, which is a cell's stay date minus its lead time.
+
+part of synopsis
+
+pub type BackwardDays = booking_days(Span)
+
+pub BackwardDays is Shown {
+  fn text(self) -> Text {
+    match self {
+      :booking_days(span) => "{span.start}..{span.end} is a backward span of booking days"
+    }
+  }
+}
+
+// The bookings for these stay dates that were made at these lead times, and on these days. The days
+// are numbered like the dates, and may be anywhere outside the table.
+pub fn Synopsis.total_booked(self, dates: Span, leads: Span, days: Span) -> Total
+    fails OutsideTable | BackwardDays {
+  rectangle = @total(dates, leads)
+  if days.end < days.start { fail BackwardDays.booking_days(days) }
+  cells = Region.trimmed(dates, leads, days) else return exactly(0)
+  if cells.days == region.booking_days(dates, leads) { return rectangle }
+
+  tally = @add_up(cells)
+  rest = @ordinary.bounds(tally.fraction, unlimited).narrowed(tally.low, tally.high)
+  rest.plus(tally.exact).narrowed(0, rectangle.high)
+}
+
+// A margin that puts no limit on any estimate.
+const unlimited = i128(1) << 126
+
+// Combines two sets of bounds on one total. They always overlap, unless the synopsis was forged.
+fn Total.narrowed(self, other_low: Int, other_high: Int) -> Total {
+  high = min(@high, other_high)
+  low = min(max(@low, other_low), high)
+  Total { low, estimate: @estimate.clamp(low, high), high }
+}
+
+// What some rectangles add up to. `exact` is for their events, and the rest for the other dates.
+data Tally { exact: Bookings = 0, low: Bookings = 0, high: Bookings = 0, fraction: i128 = 0 }
+
+// Takes each night that the booking days cut by itself, and the dates between them all at once.
+simd fn Synopsis.add_up(self, cells: Region) -> Tally {
+  var tally = Tally {}, date = cells.dates.start
+  while date < cells.dates.end {
+    run = cells.run_from(date)
+    tally.add(self, run, cells.leads_on(date))
+    date = run.end
+  }
+
+  tally
+}
+
+inline fn Tally.add(edit self, summary: Synopsis, dates: Span, leads: Span) {
+  rows = summary.events.rows_in(dates)
+  @exact += summary.events.total(rows, leads)
+
+  (ordinary, rest) = (summary.ordinary, Span(dates.start - rows.start, dates.end - rows.end))
+  if rest.start == rest.end { return }
+  fraction = ordinary.terms.estimate(ordinary.shape, rest, leads)
+  bounds = ordinary.bounds(fraction, ordinary.limits.margin(ordinary.shape, rest, leads))
+
+  // No part of the table has more bookings than all of it.
+  @low = min(@low + bounds.low, ordinary.bookings)
+  @high = min(@high + bounds.high, ordinary.bookings)
+  @fraction += fraction
+}

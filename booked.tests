@@ -1,0 +1,161 @@
+import random
+import ./src/first_format
+import ./src/plain { Pattern, Sample }
+
+const any_day = Span(Int.min_value(), Int.max_value())
+
+const counts_a = List.filled_by(4 * 3, at => u32(at + 1))
+const counts_b = List.filled_by(64 * 8, at => u32((7 * (at / 8) + 3 * (at % 8)) % 11))
+
+// Builds with so many bytes more than the smallest budget.
+fn build_with_spare(table: Table, spare: Int, marked: [Int]) -> Synopsis {
+  build(table, 0, marked) catch :budget_too_small(needed) { build(table, needed + spare, marked) }
+}
+
+// A new build or an old one, either as it is or once it has been saved and loaded.
+fn each_version(take built: Synopsis, saved: first_format.Saved) -> Synopsis {
+  summary = if each(true, false) { built } else { from_bytes(saved.bytes()) }
+  if each(true, false) { summary } else { from_bytes(summary.to_bytes()) }
+}
+
+fn each_a() -> Synopsis {
+  each_version(build(Table { dates: 4, leads: 3, counts: counts_a }, 10_000), first_format.exact_a)
+}
+
+fn each_b() -> Synopsis {
+  built = build_with_spare(Table { dates: 64, leads: 8, counts: counts_b }, 0, [20, 21])
+  each_version(built, first_format.smallest_b)
+}
+
+test "totals by booking day, worked by hand" {
+  summary = each_a()
+  expect summary.total_booked(Span(0, 4), Span(0, 3), Span(-2, 0)) == exactly(11)
+  expect summary.total_booked(Span(0, 4), Span(0, 3), Span(0, 2)) == exactly(39)
+  expect summary.total_booked(Span(1, 4), Span(1, 3), Span(0, 2)) == exactly(34)
+}
+
+test "backward booking days are refused, after the dates and the lead times" {
+  (summary, days) = (each_a(), Span(2, 1))
+  expect summary.total_booked(
+    Span(0, each(0, 4)),
+    Span(0, 3),
+    days,
+  ) fails BackwardDays.booking_days(Span { start: 2, end: 1 })
+  expect summary.total_booked(Span(0, 5), Span(0, each(3, 4)), days) fails OutsideTable.dates(Span {
+    start: 0,
+    end: 5,
+  })
+
+  expect summary.total_booked(Span(0, 4), Span(0, 4), days) fails OutsideTable.leads(_)
+  expect BackwardDays.booking_days(days).text() == "2..1 is a backward span of booking days"
+}
+
+test "booking days that cut nothing give the rectangle, and those that leave nothing give 0" {
+  summary = each_b()
+  expect summary.total_booked(Span(0, 64), Span(0, 8), any_day) == exactly(2563)
+  expect summary.total_booked(Span(8, 16), Span(2, 5), Span(4, 14))
+    == summary.total(Span(8, 16), Span(2, 5))
+
+  (first, last) = (Span(any_day.start, any_day.start + 1), Span(any_day.end - 1, any_day.end))
+  for days in [Span(64, 100), Span(-50, -7), Span(5, 5), first, last] {
+    expect summary.total_booked(Span(0, 64), Span(0, 8), days) == exactly(0)
+  }
+}
+
+test "cells that are all on events are exact, even among ordinary dates" {
+  summary = each_b()
+  expect summary.total_booked(Span(20, 64), Span(0, 2), Span(0, 21)) == exactly(15)
+  expect summary.total_booked(Span(0, 64), Span(3, 4), Span(17, 19)) == exactly(8)
+}
+
+// A span between two edges, which may be empty.
+fn span_between(edit rng: random.Rng, first: Int, last: Int) -> Span {
+  (one, other) = (rng.between(first, last), rng.between(first, last))
+  Span(
+    if rng.chance(0.3) { first } else { min(one, other) },
+    if rng.chance(0.3) { last } else { max(one, other) },
+  )
+}
+
+data Question { dates: Span, leads: Span, days: Span }
+
+fn any_question(edit rng: random.Rng, summary: Synopsis) -> Question {
+  dates = span_between(edit rng, 0, summary.all_dates().end)
+  leads = span_between(edit rng, 0, summary.all_leads().end)
+  days = span_between(edit rng, dates.start - leads.end - 1, dates.end - leads.start + 1)
+  Question { dates, leads, days }
+}
+
+// The date and the lead time of each cell that a question counts.
+fn Question.cells(self) -> List<(Int, Int)> {
+  var cells = List<(Int, Int)>()
+  for date in @dates.start..@dates.end {
+    for lead in @leads.start..@leads.end {
+      if @days.start <= date - lead < @days.end { cells.push((date, lead)) }
+    }
+  }
+
+  cells
+}
+
+fn Question.truth(self, table: Table) -> Int {
+  @cells().sum(((date, lead)) => Int(table.counts[date * table.leads + lead]))
+}
+
+// Checks the rules in NOTES.md on one question, against a total that's counted cell by cell.
+fn check_question(summary: Synopsis, table: Table, question: Question) {
+  Question { dates, leads, days } = question
+  (cells, truth) = (question.cells(), question.truth(table))
+  (total, rectangle) = (summary.total_booked(dates, leads, days), summary.total(dates, leads))
+  expect 0 <= total.low <= truth <= total.high <= rectangle.high
+  expect total.low <= total.estimate <= total.high
+  if cells.size == (dates.end - dates.start) * (leads.end - leads.start) {
+    expect total == rectangle
+  }
+
+  marked = summary.event_dates()
+  if cells.all(((date, _)) => marked.has(date)) { expect total == exactly(truth) }
+}
+
+test "small tables keep the rules by booking day" (sample: Sample, picks: List<u8>, spare: u8) {
+  table = Table { dates: sample.dates, leads: sample.leads, counts: sample.counts() }
+  marked = picks.map(pick => Int(pick) % 16).filter(date => date < sample.dates)
+  (summary, complete) = (build_with_spare(table, spare, marked), build(table, 10_000, marked))
+  var rng = random.new(sample.seed)
+  for _ in 0..200 {
+    question = any_question(edit rng, summary)
+    check_question(summary, table, question)
+    expect complete.total_booked(question.dates, question.leads, question.days)
+      == exactly(question.truth(table))
+  }
+}
+
+test "larger and thinner tables keep the rules by booking day" {
+  (dates, leads) = each((2, 300), (300, 1), (300, 2), (65, 33), (40, 64))
+  table = Table { dates, leads, counts: plain.make_counts(dates, leads, each(Pattern.all), 1) }
+  summary = build_with_spare(table, each(0, 900), [dates / 2, 0, dates - 1][..each(0, 1, 3)])
+  var rng = random.new(dates)
+  for _ in 0..50 {
+    check_question(summary, table, any_question(edit rng, summary))
+  }
+}
+
+test "bytes in the first format keep the rules by booking day" {
+  summary = from_bytes(each(first_format.smallest_b, first_format.larger_b).bytes())
+  table = Table { dates: 64, leads: 8, counts: counts_b }
+  var rng = random.new(1)
+  for _ in 0..5000 {
+    check_question(summary, table, any_question(edit rng, summary))
+  }
+}
+
+test "no question pays for the dates that are wholly counted or left out" {
+  counts = List.filled(3 << 17, u32(1))
+  summary = build(Table { dates: 1 << 17, leads: 3, counts }, 1000)
+
+  // A test can't count its steps, but so many passes over the dates would go beyond its limit.
+  for day in 30_000..50_000 {
+    expect summary.total_booked(summary.all_dates(), Span(0, 3), Span(day, day + 50_000))
+      == exactly(150_000)
+  }
+}
