@@ -2,12 +2,15 @@
 
 part of synopsis
 
-pub type BackwardDays = booking_days(Span)
+pub type BackwardDays =
+  | booking_days(Span)
+  | pace_days(Int, Int)  // A day of a pace, and the earlier one that follows it.
 
 pub BackwardDays is Shown {
   fn text(self) -> Text {
     match self {
       :booking_days(span) => "{span.start}..{span.end} is a backward span of booking days"
+      :pace_days(day, next) => "a pace can't go back from day {day} to day {next}"
     }
   }
 }
@@ -24,6 +27,30 @@ pub fn Synopsis.total_booked(self, dates: Span, leads: Span, days: Span) -> Tota
   tally = @add_up(cells)
   rest = @ordinary.bounds(tally.fraction, unlimited).narrowed(tally.low, tally.high)
   rest.plus(tally.exact).narrowed(0, rectangle.high)
+}
+
+// For each day, the bookings for these stay dates and lead times that were made before it. Days may
+// repeat, but can't go back.
+pub fn Synopsis.pace(self, dates: Span, leads: Span, days: [Int]) -> List<Total>
+    fails OutsideTable | BackwardDays {
+  @check_spans(dates, leads)
+  for at in 1..days.size {
+    if days[at] < days[at - 1] { fail BackwardDays.pace_days(days[at - 1], days[at]) }
+  }
+
+  var points = days.map(day => @total_booked(dates, leads, Span(Int.min_value(), day)))
+  tighten(edit points)
+  points
+}
+
+// The true totals never fall, so a low holds for the later points too, and a high for the earlier.
+fn tighten(edit points: [Total]) {
+  for at in reverse 1..points.size { points[at - 1] = points[at - 1].narrowed(0, points[at].high) }
+
+  for at in 1..points.size {
+    points[at].low = max(points[at].low, points[at - 1].low)
+    points[at].estimate = max(points[at].estimate, points[at - 1].estimate)
+  }
 }
 
 // A margin that puts no limit on any estimate.

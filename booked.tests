@@ -159,3 +159,64 @@ test "no question pays for the dates that are wholly counted or left out" {
       == exactly(150_000)
   }
 }
+
+test "a pace, worked by hand" {
+  summary = each_a()
+  expect summary.pace(Span(2, 4), Span(0, 3), [0, 1, 2, 2, 3, 4, 99])
+    == [0, 9, 29, 29, 47, 57, 57].map(exactly)
+  expect summary.pace(Span(2, 4), Span(0, 3), [any_day.start, any_day.end]) == [0, 57].map(exactly)
+  expect summary.pace(Span(2, 4), Span(0, 3), []) == []
+}
+
+test "a pace that goes back is refused, after the dates and the lead times" {
+  summary = each_a()
+  expect summary.pace(Span(0, each(0, 4)), Span(0, 3), [1, 3, 2]) fails BackwardDays.pace_days(3, 2)
+  days = [1, 3, 2][..each(0, 3)]
+  expect summary.pace(Span(2, 4), Span(0, 4), days) fails OutsideTable.leads(_)
+  expect summary.pace(Span(2, 5), Span(0, 4), days) fails OutsideTable.dates(_)
+  expect BackwardDays.pace_days(3, 2).text() == "a pace can't go back from day 3 to day 2"
+}
+
+// Checks the rules in NOTES.md on one pace.
+fn check_pace(summary: Synopsis, table: Table, dates: Span, leads: Span, days: [Int]) {
+  points = summary.pace(dates, leads, days)
+  expect points.size == days.size
+  for at, point in points {
+    question = Question { dates, leads, days: Span(any_day.start, days[at]) }
+    alone = summary.total_booked(dates, leads, question.days)
+    expect 0 <= alone.low <= point.low <= question.truth(table) <= point.high <= alone.high
+    expect point.low <= point.estimate <= point.high
+    before = points.get(at - 1) else continue
+    expect before.low <= point.low and before.estimate <= point.estimate
+    expect before.high <= point.high
+    if days[at - 1] == days[at] { expect before == point }
+  }
+}
+
+test "a pace through some events begins at 0, and never falls" {
+  (summary, days) = (each_b(), List.filled_by(24, at => 9 + at))
+  check_pace(
+    summary,
+    Table { dates: 64, leads: 8, counts: counts_b },
+    Span(16, 32),
+    Span(0, 8),
+    days,
+  )
+  points = summary.pace(Span(16, 32), Span(0, 8), days)
+  expect points[0] == exactly(0)
+  for (day, truth) in [(16, 131), (24, 448), (32, 631)] {
+    expect points[day - 9].low <= truth <= points[day - 9].high
+  }
+}
+
+test "every pace of a small table keeps the rules" (sample: Sample, picks: List<u8>, spare: u8) {
+  table = Table { dates: sample.dates, leads: sample.leads, counts: sample.counts() }
+  marked = picks.map(pick => Int(pick) % 16).filter(date => date < sample.dates)
+  summary = build_with_spare(table, spare, marked)
+  var rng = random.new(sample.seed)
+  for _ in 0..30 {
+    Question { dates, leads, days } = any_question(edit rng, summary)
+    asked = List.filled_by(rng.below(16), _ => rng.between(days.start, days.end)).sorted()
+    check_pace(summary, table, dates, leads, asked)
+  }
+}

@@ -258,9 +258,7 @@ pub simd fn Synopsis.total(self, dates: Span, leads: Span) -> Total fails Outsid
     bands.Several.add,
   ]
 
-  if not dates.is_within(@all_dates().end) { fail :dates(dates) }
-  if not leads.is_within(@all_leads().end) { fail :leads(leads) }
-
+  @check_spans(dates, leads)
   rows = @events.rows_in(dates)
   proof split.counts_events(@events.dates, rows.start, dates.start)
   proof split.counts_events(@events.dates, rows.end, dates.end)
@@ -271,6 +269,11 @@ pub simd fn Synopsis.total(self, dates: Span, leads: Span) -> Total fails Outsid
   proof totals.running_grows(@events.counts, rows.end * @events.leads, @events.counts.size)
   exact: Bookings = @events.total(rows, leads)
   @ordinary.total(Span(dates.start - rows.start, dates.end - rows.end), leads).plus(exact)
+}
+
+inline fn Synopsis.check_spans(self, dates: Span, leads: Span) fails OutsideTable {
+  if not dates.is_within(@all_dates().end) { fail :dates(dates) }
+  if not leads.is_within(@all_leads().end) { fail :leads(leads) }
 }
 
 inline fn Ordinary.total(self, dates: Span, leads: Span) -> Total {

@@ -316,6 +316,7 @@ test "a forgery with a good checksum is refused, or answers without a panic" {
       leads = any_span(edit rng, summary.all_leads().end)
       expect summary.total(dates, leads).low >= 0
       expect summary.total_booked(dates, leads, Span(dates.start - 1, dates.start + 2)).low >= 0
+      expect summary.pace(dates, leads, [0, 2, 3]).all(point => 0 <= point.low <= point.high)
     }
   }
 }
