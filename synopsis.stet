@@ -201,7 +201,7 @@ fn reduce(shape: Shape, rows: [[u32]], bookings: Bookings, budget: Int, spent: I
     shape,
     bookings,
     terms: Terms.pack(shape, chosen),
-    limits: Limits.measure(Source { shape, rows, terms: chosen }, bookings, stripes),
+    limits: Limits.measure(Source { shape, rows, terms: chosen }, bookings, stripes, 0).0,
     kept: proof_only(chosen),
   }
 }

@@ -14,18 +14,21 @@ import ./kept { Kept }
 pub trait Amount: Number {
   of_int(n: Int) -> Self
   times(self, factor: Int) -> Self
+  wide(self) -> i128
   spec exact(self) -> Int
 }
 
 pub Int is Amount {
   fn of_int(n: Int) -> Int { n }
   fn times(self, factor: Int) -> Int { self * factor }
+  fn wide(self) -> i128 { self }
   spec fn exact(self) -> Int { self }
 }
 
 pub i128 is Amount {
   fn of_int(n: Int) -> i128 { n }
   fn times(self, factor: Int) -> i128 { self * factor }
+  fn wide(self) -> i128 { self }
   spec fn exact(self) -> Int { self }
 }
 

@@ -12,6 +12,8 @@ part proofs/limits
 
 import cursor { Cursor }
 import ./axis { Axis, Span }
+import ./changes { Amount }
+import ./diagonal_sweep { DiagonalSweep }
 import ./haar { Shape }
 import ./kept { Kept }
 import ./narrow_sweep { Narrow }
@@ -135,19 +137,25 @@ fn errors_fit(source: Source, bookings: Int) -> Bool {
   fit
 }
 
-// Compares a table that has so many bookings with the one that its kept terms give.
-pub fn Limits.measure(source: Source, bookings: Int, stripes: u32) -> Limits {
+// Compares a table that has so many bookings with the one that its kept terms give. The same sweep
+// finds the diagonals' largest errors, for each of `day_stripes`.
+pub fn Limits.measure(
+  source: Source,
+  bookings: Int,
+  stripes: u32,
+  day_stripes: u32,
+) -> (Limits, List<Int>) {
   proved require source.is_empty() or source.is_valid(), bookings == source.bookings()
-  claim result.byte_size() == size_with(source.shape, stripes)
-    and (stripes == 0 or result.suit(source.shape))
-  claim result.cover(source.shape, source.rows, source.terms)
+  claim result.0.byte_size() == size_with(source.shape, stripes)
+    and (stripes == 0 or result.0.suit(source.shape))
+  claim result.0.cover(source.shape, source.rows, source.terms)
 
-  worst = if source.is_empty() {
-    List.filled(size_with(source.shape, stripes), 0)
+  (worst, worst_by_day) = if source.is_empty() {
+    (List.filled(size_with(source.shape, stripes), 0), List<Int>())
   } else if source.shape.leads.size >= least_for_vectors and errors_fit(source, bookings) {
-    worst_errors(Narrow(source), source, stripes)
+    worst_errors<Int, Narrow>(Narrow(source), source, stripes, day_stripes)
   } else {
-    worst_errors(Wide(source), source, stripes)
+    worst_errors<i128, Wide>(Wide(source), source, stripes, day_stripes)
   }
 
   limits = rounded_up(worst, stripes)
@@ -157,7 +165,7 @@ pub fn Limits.measure(source: Source, bookings: Int, stripes: u32) -> Limits {
     }
   }
 
-  limits
+  (limits, worst_by_day)
 }
 
 // Rounds each zone's error up to what a byte can say.
@@ -171,17 +179,24 @@ fn rounded_up(worst: [Int], stripes: u32) -> Limits {
   Limits { stripes, shift, codes: worst.map(error => u8(error.ceil_div(1 << shift))) }
 }
 
-// The largest error in each zone, rounded up to a whole booking.
-fn worst_errors<S: Sweep>(take errors: S, source: Source, stripes: u32) -> List<Int> {
+// The largest error in each zone, and in each stripe of booking days, rounded up to a whole
+// booking.
+fn worst_errors<N: Amount, S: Sweep<N>>(
+  take errors: S,
+  source: Source,
+  stripes: u32,
+  day_stripes: u32,
+) -> (List<Int>, List<Int>) {
   proved require source.is_valid(), errors.is_after(source, 0)
-  claim result.size == size_with(source.shape, stripes)
+  claim result.0.size == size_with(source.shape, stripes)
   claim every date in 1..=source.shape.dates.size {
-    every lead in 1..=source.shape.leads.size { is_within(result, source, stripes, date, lead) }
+    every lead in 1..=source.shape.leads.size { is_within(result.0, source, stripes, date, lead) }
   }
 
   (dates, zones) = (source.shape.dates, lead_zones(source.shape))
   var worst = List.filled(size_with(source.shape, stripes), 0)
   var stripe = date_zone(dates, stripes, 1)
+  var by_day = if day_stripes > 0 { some(DiagonalSweep<N>.new(source)) } else { none }
   for date in 0..dates.size {
     invariant stripe == if date < dates.size { stripe_of(dates, stripes, date + 1) } else { -1 }
 
@@ -195,6 +210,7 @@ fn worst_errors<S: Sweep>(take errors: S, source: Source, stripes: u32) -> List<
     }
 
     errors.add_date(source, date)
+    if edit by_day is some(days) { days.add_row(source, errors, date) }
     next = if date + 1 < dates.size { date_zone(dates, stripes, date + 2) } else { -1 }
     if next == stripe { continue }
     spec before = worst
@@ -208,5 +224,5 @@ fn worst_errors<S: Sweep>(take errors: S, source: Source, stripes: u32) -> List<
     stripe = next
   }
 
-  worst
+  (worst, if by_day is some(days) { days.worst(source.shape, day_stripes) } else { [] })
 }

@@ -5,13 +5,15 @@ import ./ranking { Ranking }
 fn measure(shape: Shape, counts: [u32], terms: Kept, stripes: u32) -> Limits {
   bookings = counts.sum(count => Int(count))
   rows = plain.rows_of(shape, counts)
-  Limits.measure(Source { shape, rows, terms }, bookings, stripes)
+  Limits.measure(Source { shape, rows, terms }, bookings, stripes, 0).0
 }
 
 fn check_sweeps_agree(shape: Shape, rows: [[u32]], terms: Kept) {
   source = Source { shape, rows, terms }
   if source.is_empty() { return }
-  expect worst_errors(Narrow(source), source, 1) == worst_errors(Wide(source), source, 1)
+  days = u32(diagonal_sweep.day_count(shape, 0))
+  expect worst_errors<Int, Narrow>(Narrow(source), source, 1, days)
+    == worst_errors<i128, Wide>(Wide(source), source, 1, days)
 }
 
 // How far each cell is from what the terms give, with the shape's binary places.
@@ -99,4 +101,38 @@ test "errors are measured right on both sides of the most bookings that vectors 
   margin = measure(shape, List.filled(1 << 16, u32(count)), nothing, 1)
     .margin(shape, Span(0, 256), Span(0, 256))
   expect count << 16 <= margin <= (count + 1) << 16
+}
+
+test "each stripe of booking days gets its diagonals' largest error, wherever the events fall" (
+  sample: Sample,
+  gaps: List<Bool>,
+  pick: u8,
+) {
+  // An event comes before each ordinary date for as long as `gaps` says so, and then at the end.
+  var event_dates = List<u32>(), ordinary = List<Int>(), all_dates = 0
+  while all_dates < gaps.size or ordinary.size < sample.dates {
+    is_event = gaps.get(all_dates) == true or ordinary.size == sample.dates
+    if is_event { event_dates.push(u32(all_dates)) } else { ordinary.push(all_dates) }
+    all_dates += 1
+  }
+
+  if sample.dates == 0 or sample.leads <= 1 { return }
+  (shape, counts, kept) = (sample.shape(), sample.counts(), sample.some_terms())
+  (errors, days) = (cell_errors(sample, kept), all_dates + sample.leads - 1)
+  var expected = List.filled(1 + pick % days, 0)
+  for day in 2 - sample.leads..=all_dates {
+    edit most = expected[(all_dates - day) * expected.size / days]
+    var error = 0
+    for row, date in ordinary {
+      edge = date - day + 1
+      if not (0 < edge < sample.leads) { continue }
+      error += plain.total(errors, sample.leads, Span(row, row + 1), Span(0, edge))
+      most = max(most, error.abs().ceil_div(1 << shape.fraction_bits()))
+    }
+  }
+
+  (rows, terms) = (plain.rows_of(shape, counts), plain.kept_of(kept))
+  source = Source { shape, rows, terms, event_dates }
+  expect Limits.measure(source, counts.sum(count => Int(count)), 1, u32(expected.size)).1
+    == expected
 }

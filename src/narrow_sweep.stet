@@ -46,7 +46,7 @@ pub fn Narrow.new(source: Source) -> Narrow {
   }
 }
 
-pub Narrow is Sweep {
+pub Narrow is Sweep<Int> {
   spec fn is_after(self, source: Source, dates: Int) -> Bool {
     size = source.shape.leads.size
     @changes.shape == source.shape
@@ -89,6 +89,17 @@ pub Narrow is Sweep {
     }
   }
 
+  inline fn add_errors(self, sign: Int, edit sums: [Int]) {
+    full_chunks = sums.size / lanes
+    for at, errors in @errors[..full_chunks] {
+      add_lanes(errors, sign, edit sums[at * lanes..(at + 1) * lanes])
+    }
+
+    for edge in full_chunks * lanes..sums.size {
+      sums[edge] += sign * @errors[full_chunks][edge % lanes]
+    }
+  }
+
   inline fn take_largest(edit self, source: Source, _dates: ProofOnly<Int>, edit limits: [Int]) {
     full_chunks = source.shape.leads.size / lanes
     for group, largest in @largest {
@@ -104,6 +115,17 @@ pub Narrow is Sweep {
 
     @largest.fill([0; lanes])
   }
+}
+
+inline fn add_lanes(errors: Row, sign: Int, edit sums: [Int]) {
+  require sums.size == lanes
+
+  var added = [0; lanes]
+  for k in 0..lanes {
+    added[k] = if sign > 0 { sums[k] + errors[k] } else { sums[k] - errors[k] }
+  }
+
+  for k in 0..lanes { sums[k] = added[k] }
 }
 
 inline fn take_group(largest: Row, group: Int, shape: Shape, edit limits: [Int]) {

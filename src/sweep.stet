@@ -6,8 +6,10 @@ import ./haar { Shape }
 import ./kept { Kept }
 import ./totals { rows_total }
 
-// A table's rows, and the terms that stand for them.
-pub data Source { shape: Shape, rows: [[u32]], terms: read Kept }
+// A table's rows, the terms that stand for them, and the dates that were taken out from among them.
+pub data Source { shape: Shape, rows: [[u32]], terms: read Kept, event_dates: [u32] = [] }
+
+pub fn Source.all_dates(self) -> Int { @shape.dates.size + @event_dates.size }
 
 pub spec fn Source.is_valid(self) -> Bool {
   @terms.is_ordered()
@@ -45,7 +47,8 @@ pub spec fn zone_of(leads: Axis, edge: Int) -> Int {
   if 1 <= edge < leads.size { edge.bit_width() } else { 0 }
 }
 
-pub trait Sweep {
+// Its errors are counted in N.
+pub trait Sweep<N> {
   // Whether it has worked out the corners after so many dates.
   spec is_after(self, source: Source, dates: Int) -> Bool
 
@@ -60,6 +63,9 @@ pub trait Sweep {
       @largest_at(source, edge)
         >= max((old self).largest_at(source, edge), source.error(date + 1, edge).abs())
     }
+
+  // Adds or subtracts the error at each edge of the lead times but the far one.
+  add_errors(self, sign: Int, edit sums: [N])
 
   // Raises each zone's limit to the largest error since the last call, in whole bookings.
   take_largest(edit self, source: Source, dates: ProofOnly<Int>, edit limits: [Int])

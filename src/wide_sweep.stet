@@ -35,7 +35,7 @@ pub fn Wide.new(source: Source) -> Wide {
   }
 }
 
-pub Wide is Sweep {
+pub Wide is Sweep<i128> {
   spec fn is_after(self, source: Source, dates: Int) -> Bool {
     @changes.shape == source.shape
       and @changes.terms == source.terms
@@ -54,6 +54,12 @@ pub Wide is Sweep {
     make_changes(edit @steps, edit @changes, date)
     add_row(source, date, @steps, edit @errors, edit @largest)
     prove every edge in 1..=@errors.size { @errors[edge - 1] == source.error(date + 1, edge) }
+  }
+
+  inline fn add_errors(self, sign: Int, edit sums: [i128]) {
+    for lead, error in @errors[..sums.size - 1] {
+      if sign > 0 { sums[lead + 1] += error } else { sums[lead + 1] -= error }
+    }
   }
 
   inline fn take_largest(edit self, source: Source, _dates: ProofOnly<Int>, edit limits: [Int]) {
