@@ -27,6 +27,10 @@ fn each_b() -> Synopsis {
   each_version(built, first_format.smallest_b)
 }
 
+test "the smallest budget is at most 64 bytes more than in the first format" {
+  expect each_b().byte_size() <= first_format.smallest_b.byte_size + 64
+}
+
 test "totals by booking day, worked by hand" {
   summary = each_a()
   expect summary.total_booked(Span(0, 4), Span(0, 3), Span(-2, 0)) == exactly(11)

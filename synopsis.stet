@@ -9,6 +9,8 @@ import crc
 import cursor
 import ./src/axis { Axis, Length }
 import ./src/bands
+import ./src/diagonal_sweep
+import ./src/diagonals { Diagonals }
 import ./src/events { Events }
 import ./src/haar { Shape }
 import ./src/kept { Kept }
@@ -26,12 +28,15 @@ import ./src/tree
 pub const max_cells = axis.max_cells
 pub const max_bookings = (1 << (tree.max_width - 1)) - 1
 
-// Of the bytes beyond the smallest synopsis, one in this many goes to limits, and the rest to
-// terms.
+// Of the bytes beyond the smallest synopsis, one in so many goes to the diagonals' limits, and one
+// in so many of the others to the corners'. The rest go to terms.
+const diagonals_share = 100
 const limits_share = 10
 
-// A saved synopsis begins with this, whose last byte is the format's version.
-const signature = "HBS1"
+// A saved synopsis begins with one of these, whose last byte is the format's version. The first
+// format has no diagonals.
+const signature = "HBS2"
+const first_signature = "HBS1"
 
 // The fields that every saved synopsis has: 20 bytes of header, 9 for the events, 8 for the tree, 5
 // for the limits and 4 of checksum.
@@ -109,6 +114,7 @@ type Ordinary {
   bookings: Bookings,
   terms: Terms,
   limits: Limits,
+  diagonals: Diagonals?,   // None if it was saved in the first format.
   kept: ProofOnly<Kept?>,  // What `build` packed into `terms`.
 }
   claim @terms.is_safe() and @limits.suit(@shape)
@@ -119,6 +125,7 @@ Ordinary is Equal {
       and @bookings == other.bookings
       and @terms == other.terms
       and @limits == other.limits
+      and @diagonals == other.diagonals
   }
 }
 
@@ -162,21 +169,30 @@ pub fn build(table: Table, budget: Int, event_dates: [Int] = []) -> Synopsis fai
   proof splits_bookings(table.counts, dates, leads, special)
   exact = Events.pack(special, leads, event_counts)
   shape = Shape { dates: Axis(dates - special.size), leads: Axis(leads) }
-  ordinary =
-    reduce(shape, rows, bookings - sum_of(event_counts), budget, fixed_size + exact.byte_size())
+  ordinary = reduce(
+    shape,
+    rows,
+    special,
+    bookings - sum_of(event_counts),
+    budget,
+    fixed_size + exact.byte_size(),
+  )
   Synopsis { events: exact, ordinary }
 }
 
 // Fits the ordinary dates into what's left of a budget, of which `spent` bytes are gone.
-fn reduce(shape: Shape, rows: [[u32]], bookings: Bookings, budget: Int, spent: Int) -> Ordinary
-    fails Refused {
+fn reduce(
+  shape: Shape,
+  rows: [[u32]],
+  event_dates: [u32],
+  bookings: Bookings,
+  budget: Int,
+  spent: Int,
+) -> Ordinary fails Refused {
   proved require shape.leads.size == 0 or rows.size == shape.dates.size
   proved require every row in rows { row.size == shape.leads.size }
   proved require bookings == rows_total(rows, 0, rows.size, Span(0, shape.leads.size))
-  claim if succeeds {
-    spent + result.terms.byte_size() + result.limits.byte_size() <= budget
-  }
-
+  claim if succeeds { spent + result.byte_size() <= budget }
   claim if succeeds {
     result.shape == shape and result.bookings == bookings and result.summarizes(rows)
   }
@@ -184,24 +200,33 @@ fn reduce(shape: Shape, rows: [[u32]], bookings: Bookings, budget: Int, spent: I
   claim if fails problem { problem is :budget_too_small(needed) and needed > budget }
 
   ranked = Ranking(Shortlist(shape, rows, bookings, budget), budget)
-  needed = spent + ranked.least_size() + limits.size_with(shape, 1)
+  least_limits = limits.size_with(shape, 1) + diagonals.size_with(1)
+  needed = spent + ranked.least_size() + least_limits
   if budget < needed { fail :budget_too_small(needed) }
 
   // If nothing is dropped, every limit is zero, and more stripes would be wasted.
-  var stripes = u32(1)
-  chosen = ranked.all_within(budget - spent - limits.size_with(shape, 1)) else {
-    stripes = limits.stripes_within(shape, (budget - needed) / limits_share)
-    ranked.best_within(budget - spent - limits.size_with(shape, stripes))
+  var stripes = u32(1), day_stripes = u32(0)
+  chosen = ranked.all_within(budget - spent - least_limits) else {
+    days = diagonal_sweep.day_count(shape, event_dates.size)
+    day_stripes = diagonals.stripes_within(days, (budget - needed) / diagonals_share)
+    spare = budget - needed - (diagonals.size_with(day_stripes) - diagonals.size_with(1))
+    stripes = limits.stripes_within(shape, spare / limits_share)
+    for_limits = limits.size_with(shape, stripes) + diagonals.size_with(day_stripes)
+    ranked.best_within(budget - spent - for_limits)
   }
 
   // Nothing else about the choice of terms matters to the bounds.
   if not chosen.is_tree_of(shape) { panic("the ranking gives a tree") }
 
+  packed = Terms.pack(shape, chosen)
+  source = Source { shape, rows, terms: chosen, event_dates }
+  (margins, worst_by_day) = Limits.measure(source, bookings, stripes, day_stripes)
   Ordinary {
     shape,
     bookings,
-    terms: Terms.pack(shape, chosen),
-    limits: Limits.measure(Source { shape, rows, terms: chosen }, bookings, stripes, 0).0,
+    terms: packed,
+    limits: margins,
+    diagonals: Diagonals(worst_by_day),
     kept: proof_only(chosen),
   }
 }
@@ -230,8 +255,10 @@ pub fn Synopsis.all_leads(self) -> Span { Span(0, @ordinary.shape.leads.size) }
 pub fn Synopsis.event_dates(self) -> List<Int> { @events.dates.map(date => Int(date)) }
 
 // How much of the budget was used. Neither the packed data in memory nor `to_bytes` takes more.
-pub fn Synopsis.byte_size(self) -> Int {
-  fixed_size + @events.byte_size() + @ordinary.terms.byte_size() + @ordinary.limits.byte_size()
+pub fn Synopsis.byte_size(self) -> Int { fixed_size + @events.byte_size() + @ordinary.byte_size() }
+
+fn Ordinary.byte_size(self) -> Int {
+  @terms.byte_size() + @limits.byte_size() + (@diagonals?.byte_size() else 0)
 }
 
 // The bookings for these stay dates that were made at these lead times.
@@ -316,17 +343,19 @@ fn bounded(estimate: i128, margin: i128, bookings: Bookings) -> Total {
   }
 }
 
-// Returns the signature, the shape, the events, the tree, the limits, and a CRC-32 of them all.
+// Returns the signature, the shape, the events, the tree, the limits, the diagonals, and a CRC-32
+// of them all.
 pub fn Synopsis.to_bytes(self) -> List<u8> {
   claim result.size <= @byte_size()
 
-  var out = copy signature.bytes
+  var out = concat([if @ordinary.diagonals is none { first_signature } else { signature }])
   out.put_le32(u32(@ordinary.shape.dates.size))
   out.put_le32(u32(@ordinary.shape.leads.size))
   out.put_le64(u64(@ordinary.bookings))
   @events.write(edit out)
   @ordinary.terms.write(@ordinary.shape, edit out)
   @ordinary.limits.write(edit out)
+  if @ordinary.diagonals is some(by_day) { by_day.write(edit out) }
   out.put_le32(crc.crc32(0, out))
   out.shrink_to_fit()  // A caller may hold hundreds of these.
   out
@@ -338,14 +367,15 @@ pub fn from_bytes(bytes: [u8]) -> Synopsis fails Unreadable {
   claim never panics
   claim terminates
 
-  if not bytes.starts_with(signature) { fail :unknown_format }
+  has_diagonals = bytes.starts_with(signature)
+  if not (has_diagonals or bytes.starts_with(first_signature)) { fail :unknown_format }
   end = bytes.size - 4
   if bytes.size < fixed_size or bytes.le32(end) != crc.crc32(0, bytes[..end]) { fail :damaged }
-  parsed = read_parts(bytes[signature.size..end]) catch _ { fail :damaged }
+  parsed = read_parts(bytes[signature.size..end], has_diagonals) catch _ { fail :damaged }
   parsed else fail :damaged
 }
 
-fn read_parts(bytes: [u8]) -> Synopsis? fails cursor.Error {
+fn read_parts(bytes: [u8], has_diagonals: Bool) -> Synopsis? fails cursor.Error {
   var input = cursor.new(bytes)
   dates = try Length.of(input.le32())
   leads = try Length.of(input.le32())
@@ -358,9 +388,17 @@ fn read_parts(bytes: [u8]) -> Synopsis? fails cursor.Error {
   shape = Shape { dates: Axis(dates), leads: Axis(leads) }
   packed = try Terms.read(edit input, shape)
   margins = try Limits.read(edit input, shape)
+  by_day = if has_diagonals { some(try Diagonals.read(edit input)) } else { none }
   if not input.is_at_end() { return none }
   Synopsis {
     events: exact,
-    ordinary: Ordinary { shape, bookings, terms: packed, limits: margins, kept: proof_only(none) },
+    ordinary: Ordinary {
+      shape,
+      bookings,
+      terms: packed,
+      limits: margins,
+      diagonals: by_day,
+      kept: proof_only(none),
+    },
   }
 }

@@ -253,24 +253,28 @@ test "more than 65,535 events, stripes or terms of the spine are saved" {
   expect from_bytes(summary.to_bytes()) == summary
 }
 
+// One that has every term, one that has limits on its diagonals, or one in the first format.
 fn saved_sample() -> List<u8> {
-  counts = plain.make_counts(6, 3, :noisy, 1)
-  build(Table { dates: 6, leads: 3, counts }, 999, [1, 4]).to_bytes()
+  if each(false, true) { return first_format.smallest_b.bytes() }
+  (dates, spare) = each((6, 900), (20, 0))
+  table = Table { dates, leads: 3, counts: plain.make_counts(dates, 3, :noisy, 1) }
+  build(table, least_budget(table, [1, 4]) + spare, [1, 4]).to_bytes()
 }
 
 fn with_checksum(body: [u8]) -> List<u8> { concat([body, crc.crc32(0, body).le_bytes()]) }
 
 test "the format, worked by hand" {
   counts: List<u32> = [1, 0, 0, 3]
-  header: List<u8> = ['H', 'B', 'S', '1', 1, 0, 0, 0, 2, 0, 0, 0, 1, 0, 0, 0, 0, 0, 0, 0]
+  header: List<u8> = ['H', 'B', 'S', '2', 1, 0, 0, 0, 2, 0, 0, 0, 1, 0, 0, 0, 0, 0, 0, 0]
   event: List<u8> = [1, 0, 0, 0, 1, 0, 0, 0, 0, 1, 0, 0, 0, 0b1000_1]
 
   // All four terms are 1, and take two bits each. Only the first has a child that needs a bit.
   groups: List<u8> = [2, 0, 0, 0, 1, 0, 0, 0, 0b10, 0, 0, 0, 0, 0, 0, 0, 2]
   values: List<u8> = [0b01_01_01_01, 0, 0, 0, 0, 0, 0, 0]
   zones: List<u8> = [1, 0, 0, 0, 0, 0, 0, 0, 0]
+  no_diagonals: List<u8> = [0, 0, 0, 0, 0]
   saved = build(Table { dates: 2, leads: 2, counts }, 999, [1]).to_bytes()
-  expect saved == with_checksum(header + event + groups + values + zones)
+  expect saved == with_checksum(header + event + groups + values + zones + no_diagonals)
 }
 
 test "bytes in the first format keep their size and their answers, and are saved as they were" {
@@ -292,7 +296,7 @@ test "bytes in the first format keep their size and their answers, and are saved
 
 test "bytes that are changed, cut short or added to are refused" {
   saved = saved_sample()
-  expect from_bytes("HBS2") fails :unknown_format
+  expect from_bytes("HBS3") fails :unknown_format
   expect from_bytes(saved + [0]) fails :damaged
   expect from_bytes(with_checksum(saved)) fails :damaged
   for at in signature.size..saved.size {

@@ -1,12 +1,27 @@
 import crc
 
-// The checksums are from the first version of the package.
-test "hotels of the chain are saved and answered as they always were" {
+// The checksums are from the first version of the package. Since then `added` bytes have been put
+// at the end, for the diagonals, so the rest is as it was if the budget has that many more.
+// Hotel 19's are what that version gives if it ranks as many terms as the larger budget does.
+test "hotels of the chain are saved and answered as they always were, apart from their diagonals" {
   set_time_limit(120s)
-  (number, saved_checksum, answers_checksum) =
-    each((0, 3672260501, 1543240201), (4, 20499864, 22953407), (19, 1066061687, 700440592))
+  (number, added, saved_checksum, answers_checksum) = each(
+    (0, 134, 3672260501, 1543240201),
+    (4, 20, 20499864, 22953407),
+    (19, 615, 3827251688, 690943402),
+  )
   hotel = Hotel(number)
-  saved = synopsis.build(hotel.table(), hotel.budget, hotel.event_dates).to_bytes()
+  saved = synopsis.build(hotel.table(), hotel.budget + added, hotel.event_dates).to_bytes()
+  var first_format = concat(["HBS1", saved[4..saved.size - 4 - added]])
+  expect Int(crc.crc32(0, first_format)) == saved_checksum
+
+  first_format.put_le32(u32(saved_checksum))
+  for bytes in [saved, first_format] {
+    expect checksum_of_answers(bytes, number) == answers_checksum
+  }
+}
+
+fn checksum_of_answers(saved: [u8], number: Int) -> Int {
   summary = synopsis.from_bytes(saved)
   var rng = random.new(number), checksum = u32(0)
   for _ in 0..3000 {
@@ -14,6 +29,5 @@ test "hotels of the chain are saved and answered as they always were" {
     checksum = crc.crc32(checksum, summary.total(question.dates, question.leads).text())
   }
 
-  expect (Int(crc.crc32(0, saved[..saved.size - 4])), Int(checksum))
-    == (saved_checksum, answers_checksum)
+  checksum
 }

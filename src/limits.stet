@@ -24,7 +24,7 @@ import ./wide_sweep { Wide }
 // With fewer lead times than this, one cell at a time is quicker.
 const least_for_vectors = 3
 
-type Shift = Int where 0 <= it <= 56
+pub type Shift = Int where 0 <= it <= 56
 
 // A zone's limit is its code times 2^shift.
 pub type Limits { stripes: u32, shift: Shift, codes: List<u8> }
@@ -158,7 +158,8 @@ pub fn Limits.measure(
     worst_errors<i128, Wide>(Wide(source), source, stripes, day_stripes)
   }
 
-  limits = rounded_up(worst, stripes)
+  (shift, codes) = rounded_up(worst)
+  limits = Limits { stripes, shift, codes }
   prove every date in 1..=source.shape.dates.size {
     every lead in 1..=source.shape.leads.size {
       source.error(date, lead).abs() <= limits.at(source.shape, date, lead) * source.shape.one()
@@ -169,14 +170,14 @@ pub fn Limits.measure(
 }
 
 // Rounds each zone's error up to what a byte can say.
-fn rounded_up(worst: [Int], stripes: u32) -> Limits {
-  claim result.stripes == stripes and result.codes.size == worst.size
-  claim every zone, error in worst { result.codes[zone] << result.shift >= error }
+pub fn rounded_up(worst: [Int]) -> (Shift, List<u8>) {
+  claim result.1.size == worst.size
+  claim every zone, error in worst { result.1[zone] << result.0 >= error }
 
   var most = 0
   for error in worst { most = max(most, error) }
   shift: Shift = (most / 255).bit_width()
-  Limits { stripes, shift, codes: worst.map(error => u8(error.ceil_div(1 << shift))) }
+  (shift, worst.map(error => u8(error.ceil_div(1 << shift))))
 }
 
 // The largest error in each zone, and in each stripe of booking days, rounded up to a whole

@@ -36,13 +36,17 @@ pub fn build(dates: Int, leads: Int, counts: [u32], budget: Int, marked: [Int]) 
   zones = levels(leads) + 1
   terms = on_both_axes(padded(rows, height, width), line => forward(line))
   (ranked, ranks, is_complete) = rank(terms, budget)
-  needed = spent + tree_size(ranked, 1) + 2 * zones
+  needed = spent + tree_size(ranked, 1) + 2 * zones + 6
   if budget < needed { return none }
 
-  var stripes = 1, fitting = ranks
-  if not is_complete or tree_size(ranked, ranks) > budget - spent - 2 * zones {
-    stripes = min(1 + (budget - needed) / 10 / zones, max(rows.size - 1, 1))
-    fitting = most_ranks(ranked, ranks, budget - spent - (stripes + 1) * zones)
+  days = dates + leads - 1
+  var stripes = 1, day_stripes = 0, fitting = ranks
+  if not is_complete or tree_size(ranked, ranks) > budget - spent - 2 * zones - 6 {
+    if leads > 1 { day_stripes = min(1 + (budget - needed) / 100, days) }
+    spare = budget - needed - max(day_stripes - 1, 0)
+    stripes = min(1 + spare / 10 / zones, max(rows.size - 1, 1))
+    for_limits = (stripes + 1) * zones + 5 + max(day_stripes, 1)
+    fitting = most_ranks(ranked, ranks, budget - spent - for_limits)
   }
 
   kept = ranked.filter(choice => choice.rank < fitting)
@@ -59,17 +63,28 @@ pub fn build(dates: Int, leads: Int, counts: [u32], budget: Int, marked: [Int]) 
 
   truths = corners(rows, leads)
   fraction_bits = levels(rows.size) + levels(leads)
+  errors = List.filled_by(rows.size + 1, date => List.filled_by(leads + 1, lead => {
+    (truths[date][lead] << fraction_bits) - estimates[date][lead]
+  }))
+
   var worst = List.filled((stripes + 1) * zones, 0)
   for date in 1..=rows.size {
     for lead in 1..=leads {
-      error = ((truths[date][lead] << fraction_bits) - estimates[date][lead]).abs()
       edit limit = worst[zone(rows.size, leads, stripes, date, lead)]
-      limit = max(limit, Int((error + (1 << fraction_bits) - 1) >> fraction_bits))
+      limit = max(limit, whole_size(errors[date][lead], fraction_bits))
     }
   }
 
-  shift = ((worst.max() else 0) / 255).bit_width()
-  codes = worst.map(error => u8(error.ceil_div(1 << shift)))
+  ordinary_dates = List.filled_by(dates, date => date).filter(date => not event_dates.has(date))
+  var worst_by_day = List.filled(day_stripes, 0)
+  if day_stripes > 0 {
+    for place, error in diagonal_errors(errors, ordinary_dates, dates, leads) {
+      edit limit = worst_by_day[place * day_stripes / days]
+      limit = max(limit, whole_size(error, fraction_bits))
+    }
+  }
+
+  ((shift, codes), (day_shift, day_codes)) = (coded(worst), coded(worst_by_day))
   margins = List.filled_by(rows.size + 1, date => List.filled_by(leads + 1, lead => {
     if date == 0 or lead == 0 { return i128(0) }
     i128(codes[zone(rows.size, leads, stripes, date, lead)]) << shift
@@ -77,7 +92,7 @@ pub fn build(dates: Int, leads: Int, counts: [u32], budget: Int, marked: [Int]) 
 
   bookings = Int(truths[rows.size][leads])
   var saved = concat([
-    "HBS1",
+    "HBS2",
     u32(rows.size).le_bytes(),
     u32(leads).le_bytes(),
     u64(bookings).le_bytes(),
@@ -86,11 +101,14 @@ pub fn build(dates: Int, leads: Int, counts: [u32], budget: Int, marked: [Int]) 
     u32(stripes).le_bytes(),
     [u8(shift)],
     codes,
+    u32(day_stripes).le_bytes(),
+    [u8(day_shift)],
+    day_codes,
   ])
   saved.put_le32(crc.crc32(0, saved))
   Model {
     saved,
-    byte_size: spent + tree_size(ranked, fitting) + codes.size,
+    byte_size: spent + tree_size(ranked, fitting) + codes.size + 5 + max(day_stripes, 1),
     event_dates,
     leads,
     bookings,
@@ -116,6 +134,34 @@ pub fn Model.total(self, dates: (Int, Int), leads: (Int, Int)) -> (Int, Int, Int
     exact + Int(estimate.clamp(0, @bookings)),
     exact + Int((estimate + margin).clamp(0, @bookings)),
   )
+}
+
+// Each booking day's largest error, by how long the day is before the table's end.
+fn diagonal_errors(
+  errors: [List<i128>],
+  ordinary_dates: [Int],
+  dates: Int,
+  leads: Int,
+) -> List<i128> {
+  var sums = List.filled(dates + leads - 1, i128(0)), largest = List.filled(sums.size, i128(0))
+  for row, date in ordinary_dates {
+    for lead in 0..leads - 1 {
+      place = dates - (date - lead)
+      sums[place] += inside(errors, (row, row + 1), (0, lead + 1))
+      largest[place] = max(largest[place], sums[place].abs())
+    }
+  }
+
+  largest
+}
+
+fn whole_size(error: i128, fraction_bits: Int) -> Int {
+  Int((error.abs() + (1 << fraction_bits) - 1) >> fraction_bits)
+}
+
+fn coded(worst: [Int]) -> (Int, List<u8>) {
+  shift = ((worst.max() else 0) / 255).bit_width()
+  (shift, worst.map(error => u8(error.ceil_div(1 << shift))))
 }
 
 fn levels(size: Int) -> Int { (max(size, 2) - 1).bit_width() }

@@ -1,0 +1,41 @@
+// Limits on what the dropped terms can add to the nights that a booking day cuts.
+//
+// Every diagonal's error is measured while building (diagonal_sweep.stet), and the largest in each
+// stripe of days is kept. The nights' errors mostly cancel, so that's much tighter than adding up
+// the limits of their corners.
+
+import cursor { Cursor }
+import ./limits { Shift }
+
+// What's saved before the codes.
+const header_size = 5
+
+// A stripe's limit is its code times 2^shift. There are no stripes if they'd be of no use.
+pub type Diagonals { shift: Shift, codes: List<u8> }
+
+// `worst` has each stripe's largest error.
+pub fn Diagonals.new(worst: [Int]) -> Diagonals {
+  (shift, codes) = limits.rounded_up(worst)
+  Diagonals { shift, codes }
+}
+
+// The `byte_size` with this many stripes. One is always paid for, since the smallest budget is
+// named before it's known whether any terms are dropped.
+pub fn size_with(stripes: Size) -> Int { header_size + max(stripes, 1) }
+
+// The most stripes that are of use for so many days, in `spare` bytes more than one stripe needs.
+pub fn stripes_within(days: Int, spare: Int) -> u32 { u32(min(1 + spare, days)) }
+
+pub fn Diagonals.byte_size(self) -> Int { size_with(@codes.size) }
+
+pub fn Diagonals.write(self, edit out: List<u8>) {
+  out.put_le32(u32(@codes.size))
+  out.push(u8(@shift))
+  out.extend(@codes)
+}
+
+pub fn Diagonals.read(edit input: Cursor) -> Diagonals? fails cursor.Error {
+  stripes = input.le32()
+  shift = try Shift.of(input.u8())
+  Diagonals { shift, codes: input.bytes(stripes) }
+}
