@@ -24,8 +24,10 @@ pub fn Synopsis.total_booked(self, dates: Span, leads: Span, days: Span) -> Tota
   cells = Region.trimmed(dates, leads, days) else return exactly(0)
   if cells.days == region.booking_days(dates, leads) { return rectangle }
 
+  // The nights' own bounds may be the tighter ones, if few are cut or there are no diagonals.
   tally = @add_up(cells)
-  rest = @ordinary.bounds(tally.fraction, unlimited).narrowed(tally.low, tally.high)
+  margin = @margin_along(cells) else unlimited
+  rest = @ordinary.bounds(tally.fraction, margin).narrowed(tally.low, tally.high)
   rest.plus(tally.exact).narrowed(0, rectangle.high)
 }
 
@@ -91,4 +93,41 @@ inline fn Tally.add(edit self, summary: Synopsis, dates: Span, leads: Span) {
   @low = min(@low + bounds.low, ordinary.bookings)
   @high = min(@high + bounds.high, ordinary.bookings)
   @fraction += fraction
+}
+
+// The most that the estimate of some cells can be off by. They're what was booked from their first
+// day on, less what was booked from the day after their last.
+fn Synopsis.margin_along(self, cells: Region) -> i128? {
+  (try @margin_from(cells, cells.days.start)) + (try @margin_from(cells, cells.days.end))
+}
+
+// A day's edge runs down the start of the lead times, across its diagonal, and down their end. This
+// limits the error of all the shorter lead times.
+fn Synopsis.margin_from(self, cells: Region, day: Int) -> i128? {
+  cut = cells.cut_by(day)
+  @straight_margin(Span(cells.dates.start, cut.start), cells.leads.start)
+    + (try @diagonal_margin(cut, day))
+    + @straight_margin(Span(cut.end, cells.dates.end), cells.leads.end)
+}
+
+fn Synopsis.straight_margin(self, dates: Span, edge: Int) -> i128 {
+  rest = @ordinary_rows(dates)
+  if rest.start == rest.end or edge == 0 { return 0 }
+  @ordinary.limits.margin(@ordinary.shape, rest, Span(0, edge))
+}
+
+fn Synopsis.diagonal_margin(self, dates: Span, day: Int) -> i128? {
+  rest = @ordinary_rows(dates)
+  if rest.start == rest.end { return 0 }
+  days = diagonal_sweep.day_count(@ordinary.shape, @events.dates.size)
+  limit = try @ordinary.diagonals?.limit(@all_dates().end - day, days)
+
+  // It's off by the difference of two of the diagonal's errors, and there's none where that begins.
+  if dates.start == max(day, 0) { limit } else { 2 * limit }
+}
+
+// The dates of a span that aren't events, as the ordinary table numbers them.
+fn Synopsis.ordinary_rows(self, dates: Span) -> Span {
+  rows = @events.rows_in(dates)
+  Span(dates.start - rows.start, dates.end - rows.end)
 }

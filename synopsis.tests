@@ -86,6 +86,19 @@ fn check_against_model(table: Table, budget: Int, marked: [Int], questions: Int)
     expect (low, estimate, high)
       == expected.total((dates.start, dates.end), (leads.start, leads.end))
   }
+
+  // The model looks at each of these questions' cells, so there are fewer of them.
+  for _ in 0..30 {
+    (dates, leads) = (any_span(edit rng, table.dates), any_span(edit rng, table.leads))
+    first = rng.between(dates.start - leads.end, dates.end - leads.start)
+    days = Span(first, rng.between(first, dates.end - leads.start))
+    Total { low, estimate, high } = summary.total_booked(dates, leads, days)
+    expect (low, estimate, high) == expected.total_booked(
+      (dates.start, dates.end),
+      (leads.start, leads.end),
+      (days.start, days.end),
+    )
+  }
 }
 
 test "small tables agree with the plain model" (sample: Sample, picks: List<u8>, budget: u16) {

@@ -1,7 +1,7 @@
 // Times the package on five years of a hotel's bookings, and measures how good its answers are.
 
 import random
-import synopsis { Span, Synopsis, Table }
+import synopsis { Span, Synopsis, Table, Total }
 import /demo/hotel
 
 const dates = 5 * 365
@@ -38,12 +38,16 @@ fn print_row(title: Str, cells: [Text]) {
   Console.print("  {title.pad_end(24)}{cells.map(cell => cell.pad_start(10)).join("")}")
 }
 
-fn measure(table: Table, summary: Synopsis, days: Int, is_windowed: Bool) {
-  areas = rectangles(days, is_windowed)
+fn measure<Area, E>(
+  title: Str,
+  areas: [Area],
+  ask: fn(Area) -> Total fails E,
+  count: fn(Area) -> Int,
+) {
   start = Clock.monotonic()
-  totals = areas.map(area => summary.total(area.dates, area.leads))
+  totals = areas.map(ask)
   answered = Clock.monotonic()
-  truths = areas.map(area => scan(table, area))
+  truths = areas.map(count)
   scanned = Clock.monotonic()
 
   var error = 0
@@ -52,12 +56,45 @@ fn measure(table: Table, summary: Synopsis, days: Int, is_windowed: Bool) {
     error += (total.estimate - truths[at]).abs()
   }
 
-  print_row("{days} days, {if is_windowed { "one window" } else { "all leads" }}", [
+  print_row(title, [
     percent(error, truths.sum()),
     percent(totals.sum(total => total.high - total.low), 2 * truths.sum()),
-    "{(answered - start).micros() * 1000 / questions} ns",
-    "{(scanned - answered).micros() * 1000 / questions} ns",
+    "{(answered - start).micros() * 1000 / areas.size} ns",
+    "{(scanned - answered).micros() * 1000 / areas.size} ns",
   ])
+}
+
+fn scan_booked(table: Table, stays: Span, days: Span) -> Int {
+  var sum = 0
+  for date in stays.start..stays.end {
+    for lead in max(date - days.end + 1, 0)..min(date - days.start + 1, table.leads) {
+      sum += table.counts[date * table.leads + lead]
+    }
+  }
+
+  sum
+}
+
+// Asks what every run of 30 dates booked in so many days before its first.
+fn measure_booked(table: Table, summary: Synopsis, title: Str, days: Int) {
+  measure(
+    title,
+    List.filled_by(dates - 29, first => (Span(first, first + 30), Span(first - days, first))),
+    ((stays, booked)) => summary.total_booked(stays, summary.all_leads(), booked),
+    ((stays, booked)) => scan_booked(table, stays, booked),
+  )
+}
+
+// Times a month's pace on each day, from 90 days before it to its end.
+fn time_pace(summary: Synopsis) {
+  (months, start) = (dates / 30, Clock.monotonic())
+  for first in 0..30 * months by 30 {
+    days = List.filled_by(120, at => first - 89 + at)
+    points = summary.pace(Span(first, first + 30), summary.all_leads(), days)
+    if points.size != days.size { panic("a pace has a point for each day") }
+  }
+
+  Console.print("  a month's pace on 120 days takes {(Clock.monotonic() - start) / months}")
 }
 
 fn main() {
@@ -71,7 +108,18 @@ fn main() {
     Console.print("{summary.byte_size()} bytes, built in {(Clock.monotonic() - start) / builds}")
     print_row("", ["error", "bounds +-", "query", "scan"])
     for is_windowed in [false, true] {
-      for days in [7, 30, 365] { measure(table, summary, days, is_windowed) }
+      for days in [7, 30, 365] {
+        measure(
+          "{days} days, {if is_windowed { "one window" } else { "all leads" }}",
+          rectangles(days, is_windowed),
+          area => summary.total(area.dates, area.leads),
+          area => scan(table, area),
+        )
+      }
     }
+
+    measure_booked(table, summary, "30 days, on the books", hotel.leads)
+    measure_booked(table, summary, "30 days, week's pickup", 7)
+    time_pace(summary)
   }
 }

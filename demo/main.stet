@@ -6,7 +6,9 @@ import ./hotel
 
 const dates = 5 * 365
 
-data Question { title: Str, dates: Span, leads: Span }
+const any_day = Span(Int.min_value(), Int.max_value())
+
+data Question { title: Str, dates: Span, leads: Span, days: Span = any_day }
 
 fn questions() -> List<Question> {
   any_lead = Span(0, hotel.leads)
@@ -22,6 +24,18 @@ fn questions() -> List<Question> {
       dates: Span(565, 568),
       leads: Span(30, 90),
     },
+    Question {
+      title: "Its July, on the books as it began",
+      dates: Span(546, 577),
+      leads: any_lead,
+      days: Span(any_day.start, 546),
+    },
+    Question {
+      title: "Its July, booked the week before",
+      dates: Span(546, 577),
+      leads: any_lead,
+      days: Span(539, 546),
+    },
     Question { title: "One night, on the day", dates: Span(550, 551), leads: Span(0, 1) },
   ]
 }
@@ -30,7 +44,9 @@ fn true_total(table: Table, question: Question) -> Int {
   var sum = 0
   for date in question.dates.start..question.dates.end {
     for lead in question.leads.start..question.leads.end {
-      sum += table.counts[date * table.leads + lead]
+      if question.days.start <= date - lead < question.days.end {
+        sum += table.counts[date * table.leads + lead]
+      }
     }
   }
 
@@ -52,7 +68,7 @@ fn main() {
     }
 
     for question in questions() {
-      answer = summary.total(question.dates, question.leads).text()
+      answer = summary.total_booked(question.dates, question.leads, question.days).text()
       Console.print(
         "  {question.title.pad_end(35)}{answer.pad_end(31)}truly {true_total(table, question)}"
       )

@@ -14,3 +14,46 @@ test "five years of a hotel in 16,000 bytes give tight answers for each month" {
     }
   }
 }
+
+test "a month's bounds are within 4% for what's on the books, and 40% for a week's pickup" {
+  set_time_limit(120s)
+  table = Table { dates, leads: hotel.leads, counts: hotel.bookings(dates, 1) }
+  summary = synopsis.build(table, 16_000, hotel.festivals(dates))
+  loaded = synopsis.from_bytes(summary.to_bytes())
+  for (days_back, width_percent, in_july) in [(hotel.leads, 4, 3081), (7, 40, 573)] {
+    (july, leads, before_july) = (Span(546, 577), summary.all_leads(), Span(546 - days_back, 546))
+    answer = summary.total_booked(july, leads, before_july)
+    expect answer.low <= in_july <= answer.high
+    expect loaded.total_booked(july, leads, before_july) == answer
+
+    var widths = 0, truths = 0
+    for start in 0..=dates - 30 {
+      (run, days) = (Span(start, start + 30), Span(start - days_back, start))
+      truth = true_total(table, Question { title: "A month", dates: run, leads, days })
+      total = summary.total_booked(run, leads, days)
+      expect total.low <= truth <= total.high
+      widths += total.high - total.low
+      truths += truth
+    }
+
+    expect 100 * widths <= 2 * width_percent * truths
+  }
+}
+
+test "a month in one window is at most a tenth wider than before there were diagonals" {
+  set_time_limit(120s)
+  table = Table { dates, leads: hotel.leads, counts: hotel.bookings(dates, 1) }
+  (budget, old_percent) = each((4_000, 44.0), (16_000, 8.45), (64_000, 1.28), (336_000, 0.0))
+  summary = synopsis.build(table, budget, hotel.festivals(dates))
+  var widths = 0, truths = 0
+  for start in 0..=dates - 30 by 5 {
+    for leads in [Span(0, 7), Span(7, 30), Span(30, 90), Span(90, hotel.leads)] {
+      question = Question { title: "A month", dates: Span(start, start + 30), leads }
+      total = summary.total(question.dates, leads)
+      widths += total.high - total.low
+      truths += true_total(table, question)
+    }
+  }
+
+  expect 50.0 * F64(widths) / F64(truths) <= 1.1 * old_percent
+}

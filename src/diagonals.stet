@@ -39,3 +39,10 @@ pub fn Diagonals.read(edit input: Cursor) -> Diagonals? fails cursor.Error {
   shift = try Shift.of(input.u8())
   Diagonals { shift, codes: input.bytes(stripes) }
 }
+
+// The most that any error of a booking day's diagonal can be, if they were measured. `place` is how
+// long the day is before the table's end.
+pub fn Diagonals.limit(self, place: Int, days: Int) -> i128? {
+  if @codes.is_empty() { return none }
+  i128(@codes[place * @codes.size / days]) << @shift
+}

@@ -11,9 +11,11 @@ pub type Model {
   pub readonly saved: List<u8>,
   pub readonly byte_size: Int,
   event_dates: List<Int>,
+  dates: Int,
   leads: Int,
   bookings: Int,
   fraction_bits: Int,
+  day_limits: List<i128>,
 
   // These are for each corner, with a row for each edge of the dates.
   exact: List<List<i128>>,
@@ -110,9 +112,11 @@ pub fn build(dates: Int, leads: Int, counts: [u32], budget: Int, marked: [Int]) 
     saved,
     byte_size: spent + tree_size(ranked, fitting) + codes.size + 5 + max(day_stripes, 1),
     event_dates,
+    dates,
     leads,
     bookings,
     fraction_bits,
+    day_limits: day_codes.map(code => i128(code) << day_shift),
     exact: corners(event_rows, leads),
     estimates,
     margins,
@@ -135,6 +139,71 @@ pub fn Model.total(self, dates: (Int, Int), leads: (Int, Int)) -> (Int, Int, Int
     exact + Int((estimate + margin).clamp(0, @bookings)),
   )
 }
+
+// The same, for the cells of a rectangle that were booked on some days.
+pub fn Model.total_booked(
+  self,
+  dates: (Int, Int),
+  leads: (Int, Int),
+  days: (Int, Int),
+) -> (Int, Int, Int) {
+  // There's a piece for each night that's cut, and one for those that aren't.
+  var pieces = List<((Int, Int), (Int, Int))>(), uncut = List<Int>(), with_cells = List<Int>()
+  for date in dates.0..dates.1 {
+    counted = listed(leads).filter(lead => days.0 <= date - lead < days.1)
+    if counted.is_empty() { continue }
+    with_cells.push(date)
+    if span_of(counted) == leads {
+      uncut.push(date)
+    } else {
+      pieces.push(((date, date + 1), span_of(counted)))
+    }
+  }
+
+  rectangle = @total(dates, leads)
+  if uncut == listed(dates) { return rectangle }
+  if not uncut.is_empty() { pieces.push((span_of(uncut), leads)) }
+
+  var exact = 0, low = 0, high = 0, fraction = i128(0)
+  for (nights, window) in pieces {
+    rows = (@row_of(nights.0), @row_of(nights.1))
+    exact += Int(inside(@exact, (nights.0 - rows.0, nights.1 - rows.1), window))
+    fraction += inside(@estimates, rows, window)
+    low += @total(nights, window).0
+    high += @total(nights, window).2
+  }
+
+  estimate = exact + Int((fraction + (1 << (@fraction_bits - 1))) >> @fraction_bits)
+  if not @day_limits.is_empty() {
+    margin = Int(@edge_margin(with_cells, leads, days.0) + @edge_margin(with_cells, leads, days.1))
+    (low, high) = (max(low, estimate - margin), min(high, estimate + margin))
+  }
+
+  high = min(high, min(rectangle.2, exact + @bookings))
+  (low, estimate.clamp(low, high), high)
+}
+
+fn Model.row_of(self, date: Int) -> Int { date - @event_dates.count(event => event < date) }
+
+// The limits along a booking day's edge, which is straight wherever it's beyond the lead times.
+fn Model.edge_margin(self, nights: [Int], leads: (Int, Int), day: Int) -> i128 {
+  var margin = i128(0)
+  for edge in [leads.0, leads.1] {
+    straight = nights.filter(date => (date - day + 1).clamp(leads.0, leads.1) == edge)
+    if straight.all(date => @event_dates.has(date)) { continue }
+    (start, end) = span_of(straight)
+    margin += @margins[@row_of(start)][edge] + @margins[@row_of(end)][edge]
+  }
+
+  cut = nights.filter(date => leads.0 < date - day + 1 < leads.1)
+  if cut.all(date => @event_dates.has(date)) { return margin }
+  limit = @day_limits[(@dates - day) * @day_limits.size / (@dates + @leads - 1)]
+  margin + if cut[0] == 0 or cut[0] == day { limit } else { 2 * limit }
+}
+
+fn listed(span: (Int, Int)) -> List<Int> { List.filled_by(span.1 - span.0, at => span.0 + at) }
+
+fn span_of(run: [Int]) -> (Int, Int) { (run[0], run[0] + run.size) }
 
 // Each booking day's largest error, by how long the day is before the table's end.
 fn diagonal_errors(

@@ -38,3 +38,9 @@ pub fn Region.run_from(self, date: Int) -> Span {
   is_cut = @leads_on(date) != @leads
   Span(date, if is_cut { date + 1 } else { min(@dates.end, @days.end + @leads.start) })
 }
+
+// Its dates whose lead times reach both before this day, and to it or later.
+pub fn Region.cut_by(self, day: Int) -> Span {
+  (first, last) = (@dates.start, @dates.end)
+  Span((day + @leads.start).clamp(first, last), (day + @leads.end - 1).clamp(first, last))
+}
