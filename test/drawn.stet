@@ -72,7 +72,10 @@ fn try_table(seed: Int) {
   built = synopsis.build(table, budget, marked)
   saved = built.to_bytes()
   if saved.size > budget { panic("table {seed} exceeds its budget") }
-  for summary in [built, synopsis.from_bytes(saved)] { try_totals(summary, table, marked, seed) }
+  for summary in [built, synopsis.from_bytes(saved)] {
+    try_totals(summary, table, marked, seed)
+    for _ in 0..3 { try_booking_days(summary, table, edit rng, seed) }
+  }
 }
 
 fn try_totals(summary: Synopsis, table: Table, marked: [Int], seed: Int) {
@@ -91,6 +94,33 @@ fn try_totals(summary: Synopsis, table: Table, marked: [Int], seed: Int) {
     is_event = dates.end == dates.start + 1 and marked.has(dates.start)
     if (is_whole or is_event) and not total.is_exact() {
       panic("table {seed}: {total} should be exact")
+    }
+  }
+}
+
+fn try_booking_days(summary: Synopsis, table: Table, edit rng: random.Rng, seed: Int) {
+  (dates, leads) = (any_span(edit rng, table.dates), any_span(edit rng, table.leads))
+
+  // What was booked before each day, from `first` on.
+  first = dates.start - leads.end
+  var before = List.filled(dates.end - leads.start - first + 2, 0)
+  for date in dates.start..dates.end {
+    for lead in leads.start..leads.end {
+      before[date - lead - first + 1] += table.counts[date * table.leads + lead]
+    }
+  }
+
+  for at in 1..before.size { before[at] += before[at - 1] }
+  days = List.filled_by(4, _ => first + rng.below(before.size)).sorted()
+  points = summary.pace(dates, leads, days)
+  for at, day in days {
+    (point, since) = (points[at], days.get(at - 1) else first)
+    pickup = summary.total_booked(dates, leads, Span(since, day))
+    on_books = before[day - first]
+    for (total, truth) in [(point, on_books), (pickup, on_books - before[since - first])] {
+      if not (0 <= total.low <= truth <= total.high) {
+        panic("table {seed}, day {day}: {truth} isn't {total}")
+      }
     }
   }
 }

@@ -36,6 +36,33 @@ pub fn try_table(dates: Size, leads: Size, least_factor: u16, most_factor: u16, 
     if not (0 <= total.low <= truth <= total.high) { panic("{truth} isn't {total}") }
     if is_exact and not total.is_exact() { panic("{total} should be exact") }
   }
+
+  days = List.filled_by(6, _ => rng.between(-leads, dates)).sorted()
+  points = summary.pace(Span(0, dates), Span(0, leads), days)
+  truths = days.map(day => booked_before(by_date, by_lead, day))
+  for at, day in days {
+    pickup = summary.total_booked(Span(0, dates), Span(0, leads), Span(days[0], day))
+    for (total, truth) in [(points[at], truths[at]), (pickup, truths[at] - truths[0])] {
+      if not (0 <= total.low <= truth <= total.high) {
+        panic("by day {day}, {truth} isn't {total}")
+      }
+    }
+  }
+}
+
+fn booked_before(by_date: [u16], by_lead: [u16], day: Int) -> Int {
+  // `early` is the sum of the factors of the lead times from `lead` on.
+  var sum = 0, lead = 0, early = sum_in(by_lead, Span(0, by_lead.size))
+  for date, factor in by_date {
+    while lead < by_lead.size and date - lead >= day {
+      early -= by_lead[lead]
+      lead += 1
+    }
+
+    sum += factor * early
+  }
+
+  sum
 }
 
 fn sum_in(factors: [u16], span: Span) -> Int {
