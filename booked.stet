@@ -19,44 +19,196 @@ pub BackwardDays is Shown {
 // are numbered like the dates, and may be anywhere outside the table.
 pub fn Synopsis.total_booked(self, dates: Span, leads: Span, days: Span) -> Total
     fails OutsideTable | BackwardDays {
+  claim succeeds == (@has(dates, leads) and days.start <= days.end)
+  claim if succeeds { result.is_ordered() }
+  claim if succeeds {
+    every table: Table {
+      if @stands_for(table) {
+        result.low <= table.total_booked(dates, leads, days) <= result.high
+      }
+    }
+  }
+
+  claim terminates
+  claim never panics except [
+    bands.Bands.estimate,
+    bands.Bands.parts,
+    bands.Bands.entry,
+    bands.Bands.all_leads,
+    bands.Bands.some_leads,
+    bands.Path.new,
+    bands.Parts.values_of,
+    bands.Parts.value_at,
+    bands.Parts.descend,
+    bands.Several.add,
+    add_fractions,
+  ]
+
   rectangle = @total(dates, leads)
   if days.end < days.start { fail BackwardDays.booking_days(days) }
-  cells = Region.trimmed(dates, leads, days) else return exactly(0)
-  if cells.days == region.booking_days(dates, leads) { return rectangle }
+  cells = Region.trimmed(dates, leads, days) else {
+    prove every table: Table {
+      if @stands_for(table) { table.total_booked(dates, leads, days) == 0 }
+    } by {
+      region.counts_nothing(table.counts, @events.leads, dates.start, dates.end, leads, days)
+    }
+
+    return exactly(0)
+  }
+
+  is_uncut = cells.days == region.booking_days(dates, leads)
+  prove every table: Table {
+    if @stands_for(table) {
+      truth = table.total_booked(dates, leads, days)
+      truth == table.total_booked(cells.dates, leads, cells.days)
+        and truth <= rectangle.high
+        and (not is_uncut or rectangle.low <= truth)
+    }
+  } by {
+    if @stands_for(table) {
+      answer_holds(self, table, rectangle, dates, leads)
+      region.trimming_loses_nothing(table.counts, table.leads, cells, dates, dates.end, days)
+      if is_uncut {
+        region.run_is_rectangle(table.counts, table.leads, cells, dates, dates.end, leads)
+      }
+    }
+  }
+
+  if is_uncut { rectangle } else { @total_in(cells).narrowed(0, rectangle.high) }
+}
+
+// Bounds a region both by its nights and by its edges.
+fn Synopsis.total_in(self, cells: Region) -> Total {
+  proved require @has(cells.dates, cells.leads)
+  claim result.is_ordered()
+  claim if @are_events(cells.dates) { result.low == result.high }
+  claim every table: Table {
+    if @stands_for(table) {
+      result.low <= table.total_booked(cells.dates, cells.leads, cells.days) <= result.high
+    }
+  }
 
   // The nights' own bounds may be the tighter ones, if few are cut or there are no diagonals.
   tally = @add_up(cells)
-  margin = @margin_along(cells) else unlimited
-  rest = @ordinary.bounds(tally.fraction, margin).narrowed(tally.low, tally.high)
-  rest.plus(tally.exact).narrowed(0, rectangle.high)
+  most = @margin_along(cells)
+  bounds = if most is some(margin) {
+    @ordinary.bounds(tally.fraction, margin)
+  } else {
+    Total { ..@ordinary.bounds(tally.fraction, 0), low: 0, high: @ordinary.bookings }
+  }
+
+  prove every table: Table {
+    if @stands_for(table) {
+      truth = table.total_booked(cells.dates, cells.leads, cells.days) - tally.exact
+      bounds.low <= truth <= bounds.high
+    }
+  } by {
+    if @stands_for(table) {
+      truth = table.total_booked(cells.dates, cells.leads, cells.days) - tally.exact
+      prove tally.is_of(self, table, cells, cells.dates.end)
+      prove 0 <= truth <= @ordinary.bookings
+      if most is some(margin) {
+        prove @is_within(table, cells.error(@errors(table), cells.dates.end), margin)
+        prove @ordinary.shape.is_near(truth, tally.fraction, margin)
+      }
+    }
+  }
+
+  bounds.narrowed(tally.low, tally.high).plus(tally.exact)
 }
 
 // For each day, the bookings for these stay dates and lead times that were made before it. Days may
 // repeat, but can't go back.
 pub fn Synopsis.pace(self, dates: Span, leads: Span, days: [Int]) -> List<Total>
     fails OutsideTable | BackwardDays {
+  claim succeeds == (@has(dates, leads) and every at in 1..days.size { days[at - 1] <= days[at] })
+  claim if succeeds { result.size == days.size and never_fall(result) }
+  claim if succeeds {
+    every point in result { point.is_ordered() }
+  }
+
+  claim if succeeds {
+    every table: Table {
+      if @stands_for(table) { hold(result, table.pace(dates, leads, days).totals) }
+    }
+  }
+
+  claim if succeeds and any table: Table { @stands_for(table) } {
+    every at, point in result {
+      if @total_booked(dates, leads, days_before(days[at])) returns alone {
+        alone.low <= point.low and point.high <= alone.high
+      }
+    }
+  }
+
+  claim terminates
+  claim never panics except [
+    bands.Bands.estimate,
+    bands.Bands.parts,
+    bands.Bands.entry,
+    bands.Bands.all_leads,
+    bands.Bands.some_leads,
+    bands.Path.new,
+    bands.Parts.values_of,
+    bands.Parts.value_at,
+    bands.Parts.descend,
+    bands.Several.add,
+    add_fractions,
+  ]
+
   @check_spans(dates, leads)
   for at in 1..days.size {
     if days[at] < days[at - 1] { fail BackwardDays.pace_days(days[at - 1], days[at]) }
   }
 
-  var points = days.map(day => @total_booked(dates, leads, Span(Int.min_value(), day)))
+  var points = days.map(day => @total_booked(dates, leads, days_before(day)))
+  spec alone = points
   tighten(edit points)
+  prove every table: Table {
+    if @stands_for(table) {
+      hold(points, table.pace(dates, leads, days).totals)
+        and every at, point in points { alone[at].low <= point.low }
+    }
+  } by {
+    if @stands_for(table) {
+      pace_never_falls(table, dates, leads, days)
+      prove hold(alone, table.pace(dates, leads, days).totals)
+      prove still_hold(points, alone, table.pace(dates, leads, days).totals)
+    }
+  }
+
   points
 }
 
+fn days_before(day: Int) -> Span { Span(Int.min_value(), day) }
+
 // The true totals never fall, so a low holds for the later points too, and a high for the earlier.
 fn tighten(edit points: [Total]) {
-  for at in reverse 1..points.size { points[at - 1] = points[at - 1].narrowed(0, points[at].high) }
+  proved require every point in points { point.is_ordered() }
+  claim never_fall(points) and every point in points { point.is_ordered() }
+  claim every at, point in points { point.high <= (old points)[at].high }
+  claim every truths: Truths { still_hold(points, old points, truths.totals) }
+
+  for at in reverse 1..points.size {
+    invariant every k, point in points { point.is_ordered() and point.high <= (old points)[k].high }
+    invariant every truths: Truths { still_hold(points, old points, truths.totals) }
+    invariant every k in max(at, 1)..points.size { points[k - 1].high <= points[k].high }
+
+    points[at - 1] = points[at - 1].narrowed(0, points[at].high)
+  }
 
   for at in 1..points.size {
+    invariant every k, point in points { point.is_ordered() and point.high <= (old points)[k].high }
+    invariant every truths: Truths { still_hold(points, old points, truths.totals) }
+    invariant every k in 1..points.size { points[k - 1].high <= points[k].high }
+    invariant every k in 1..min(at, points.size) {
+      points[k - 1].low <= points[k].low and points[k - 1].estimate <= points[k].estimate
+    }
+
     points[at].low = max(points[at].low, points[at - 1].low)
     points[at].estimate = max(points[at].estimate, points[at - 1].estimate)
   }
 }
-
-// A margin that puts no limit on any estimate.
-const unlimited = i128(1) << 126
 
 // Combines two sets of bounds on one total. They always overlap, unless the synopsis was forged.
 fn Total.narrowed(self, other_low: Int, other_high: Int) -> Total {
@@ -65,15 +217,42 @@ fn Total.narrowed(self, other_low: Int, other_high: Int) -> Total {
   Total { low, estimate: @estimate.clamp(low, high), high }
 }
 
+// An estimate, with the shape's binary places.
+type Fraction = i128 where -(1 << 126) <= it <= 1 << 126
+
+// No table has enough cells for this guard to fail, even if its terms were forged.
+inline fn add_fractions(a: Fraction, b: Fraction) -> Fraction { a + b }
+
 // What some rectangles add up to. `exact` is for their events, and the rest for the other dates.
-data Tally { exact: Bookings = 0, low: Bookings = 0, high: Bookings = 0, fraction: i128 = 0 }
+data Tally { exact: Bookings = 0, low: Bookings = 0, high: Bookings = 0, fraction: Fraction = 0 }
 
 // Takes each night that the booking days cut by itself, and the dates between them all at once.
 simd fn Synopsis.add_up(self, cells: Region) -> Tally {
+  proved require @has(cells.dates, cells.leads)
+  claim if @are_events(cells.dates) { result.high == 0 }
+  claim every table: Table {
+    if @stands_for(table) { result.is_of(self, table, cells, cells.dates.end) }
+  }
+
   var tally = Tally {}, date = cells.dates.start
   while date < cells.dates.end {
-    run = cells.run_from(date)
-    tally.add(self, run, cells.leads_on(date))
+    invariant cells.dates.start <= date <= cells.dates.end and tally.exact <= @exact_before(date)
+    invariant if @are_events(cells.dates) { tally.high == 0 }
+    invariant every table: Table {
+      if @stands_for(table) { tally.is_of(self, table, cells, date) }
+    }
+
+    decreases cells.dates.end - date
+
+    spec earlier = tally
+    (run, window) = (cells.run_from(date), cells.leads_on(date))
+    tally.add(self, run, window)
+    prove every table: Table {
+      if @stands_for(table) { tally.is_of(self, table, cells, run.end) }
+    } by {
+      if @stands_for(table) { tallies_run(tally, earlier, self, table, cells, run, window) }
+    }
+
     date = run.end
   }
 
@@ -81,7 +260,17 @@ simd fn Synopsis.add_up(self, cells: Region) -> Tally {
 }
 
 inline fn Tally.add(edit self, summary: Synopsis, dates: Span, leads: Span) {
+  proved require summary.has(dates, leads), leads.start < leads.end
+  proved require @exact <= summary.exact_before(dates.start)
+  claim @exact <= summary.exact_before(dates.end)
+  claim if summary.are_events(dates) { @high == old @high }
+  claim @follows(old self, summary, dates, summary.ordinary_rows(dates), leads)
+
   rows = summary.events.rows_in(dates)
+  spec (counts, width) = (summary.events.counts, summary.events.leads)
+  proof splits_dates(summary, dates, rows)
+  proof totals.part_of_rows(counts, width, rows.start, rows.end, leads)
+  proof totals.running_grows(counts, rows.end * width, counts.size)
   @exact += summary.events.total(rows, leads)
 
   (ordinary, rest) = (summary.ordinary, Span(dates.start - rows.start, dates.end - rows.end))
@@ -92,35 +281,120 @@ inline fn Tally.add(edit self, summary: Synopsis, dates: Span, leads: Span) {
   // No part of the table has more bookings than all of it.
   @low = min(@low + bounds.low, ordinary.bookings)
   @high = min(@high + bounds.high, ordinary.bookings)
-  @fraction += fraction
+  @fraction = add_fractions(@fraction, fraction)
 }
 
 // The most that the estimate of some cells can be off by. They're what was booked from their first
 // day on, less what was booked from the day after their last.
 fn Synopsis.margin_along(self, cells: Region) -> i128? {
+  proved require @has(cells.dates, cells.leads)
+  claim if result is some(margin) {
+    0 <= margin < 1 << 69 and every table: Table {
+      @is_within(table, cells.error(@errors(table), cells.dates.end), margin)
+    }
+  }
+
   (try @margin_from(cells, cells.days.start)) + (try @margin_from(cells, cells.days.end))
 }
 
 // A day's edge runs down the start of the lead times, across its diagonal, and down their end. This
 // limits the error of all the shorter lead times.
 fn Synopsis.margin_from(self, cells: Region, day: Int) -> i128? {
+  spec top = cells.dates.start
+  proved require @has(cells.dates, cells.leads), cells.days.start <= day <= cells.days.end
+  claim if result is some(margin) {
+    0 <= margin < 1 << 68 and every table: Table {
+      @is_within(
+        table,
+        region.edge_error(@errors(table), day, cells.leads, top, cells.dates.end),
+        margin,
+      )
+    }
+  }
+
   cut = cells.cut_by(day)
+  prove every table: Table { cells.has_edge(@errors(table), day, cut) } by {
+    region.follows_edge(@errors(table), cells, day)
+  }
+
   @straight_margin(Span(cells.dates.start, cut.start), cells.leads.start)
     + (try @diagonal_margin(cut, day))
     + @straight_margin(Span(cut.end, cells.dates.end), cells.leads.end)
 }
 
 fn Synopsis.straight_margin(self, dates: Span, edge: Int) -> i128 {
+  proved require @has(dates, Span(0, edge)), @ordinary.shape.leads.size > 0
+  claim 0 <= result < 1 << 66
+  claim every table: Table {
+    @is_within(
+      table,
+      @errors(table).corner(dates.end, edge) - @errors(table).corner(dates.start, edge),
+      result,
+    )
+  } by {
+    if @stands_for(table) and @ordinary.shape.dates.size > 0 {
+      errors = @errors(table)
+      limits.covers_corner(
+        @ordinary.limits,
+        errors.shape,
+        errors.rows,
+        errors.terms,
+        @rows_before(dates.start),
+        edge,
+      )
+      limits.covers_corner(
+        @ordinary.limits,
+        errors.shape,
+        errors.rows,
+        errors.terms,
+        @rows_before(dates.end),
+        edge,
+      )
+    }
+  }
+
   rest = @ordinary_rows(dates)
   if rest.start == rest.end or edge == 0 { return 0 }
   @ordinary.limits.margin(@ordinary.shape, rest, Span(0, edge))
 }
 
 fn Synopsis.diagonal_margin(self, dates: Span, day: Int) -> i128? {
+  proved require dates.is_within(@all_dates().end)
+  proved require dates.start == dates.end
+    or (day <= dates.start and dates.end < day + @all_leads().end)
+  claim if result is some(margin) {
+    0 <= margin < 1 << 65 and every table: Table {
+      @is_within(
+        table,
+        @errors(table).diagonal(day, dates.end) - @errors(table).diagonal(day, dates.start),
+        margin,
+      )
+    }
+  }
+
   rest = @ordinary_rows(dates)
+  prove every table: Table {
+    rest.start != rest.end
+      or @errors(table).diagonal(day, dates.end) == @errors(table).diagonal(day, dates.start)
+  } by {
+    if rest.start == rest.end {
+      diagonal_sweep.skips_events(@errors(table), day, rest.start, dates.start, dates.end)
+    }
+  }
+
   if rest.start == rest.end { return 0 }
   days = diagonal_sweep.day_count(@ordinary.shape, @events.dates.size)
   limit = try @ordinary.diagonals?.limit(@all_dates().end - day, days)
+  prove every table: Table {
+    @is_within(table, @errors(table).diagonal(day, dates.start), limit)
+      and @is_within(table, @errors(table).diagonal(day, dates.end), limit)
+  } by {
+    if @stands_for(table) and @ordinary.diagonals is some(by_day) {
+      errors = @errors(table)
+      prove by_day.cover(errors) and errors.days() == days
+      prove errors.stay_within(errors.dates() - day, errors.dates(), limit * errors.shape.one())
+    }
+  }
 
   // It's off by the difference of two of the diagonal's errors, and there's none where that begins.
   if dates.start == max(day, 0) { limit } else { 2 * limit }
@@ -128,6 +402,12 @@ fn Synopsis.diagonal_margin(self, dates: Span, day: Int) -> i128? {
 
 // The dates of a span that aren't events, as the ordinary table numbers them.
 fn Synopsis.ordinary_rows(self, dates: Span) -> Span {
+  require dates.is_within(@all_dates().end)
+  claim result.start == @rows_before(dates.start) and result.end == @rows_before(dates.end)
+  claim result.is_within(@ordinary.shape.dates.size)
+  claim never panics
+
   rows = @events.rows_in(dates)
+  proof splits_dates(self, dates, rows)
   Span(dates.start - rows.start, dates.end - rows.end)
 }

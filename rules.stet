@@ -7,6 +7,11 @@ spec fn Table.total(self, dates: Span, leads: Span) -> Int {
   total_of(@counts, @leads, dates.start, dates.end, leads)
 }
 
+// The true total of a rectangle's cells that were booked on some days.
+spec fn Table.total_booked(self, dates: Span, leads: Span, days: Span) -> Int {
+  booked_of(@counts, @leads, dates.start, dates.end, leads, days)
+}
+
 // The true total of any rectangle lies within the bounds.
 // - If the terms are held as bands, this supposes that a search of them gives the terms' plain sum.
 pub proof fn bounds_hold(table: Table, budget: Int, event_dates: [Int], dates: Span, leads: Span) {
@@ -16,24 +21,10 @@ pub proof fn bounds_hold(table: Table, budget: Int, event_dates: [Int], dates: S
     total.low <= table.total(dates, leads) <= total.high
   }
 
-  if build(table, budget, event_dates) returns summary and summary.total(dates, leads) returns _ {
-    special = summary.events.dates
-    rows = split.ordinary_rows_of(table.counts, table.leads, special, table.dates)
-    rest = Span(
-      dates.start - split.events_before(special, dates.start),
-      dates.end - split.events_before(special, dates.end),
-    )
-    split.events_between(special, dates.start, dates.end)
-    split.events_between(special, dates.end, table.dates)
-    split.adds_up(table.counts, table.leads, special, table.dates, dates.start, dates.end, leads)
-    totals.part_of_table(rows, table.leads, rows.size, rest.start, rest.end, leads)
-    if leads.start == leads.end {
-      totals.no_leads(rows, rest.start, rest.end, leads.start)
-    } else if rest.start < rest.end and summary.ordinary.kept is some(terms) {
-      limits.covers_rectangle(
-        summary.ordinary.limits, summary.ordinary.shape, rows, terms, rest, leads,
-      )
-    }
+  if build(table, budget, event_dates) returns summary
+      and summary.total(dates, leads) returns total
+      and summary.ordinary.is_searched_right() {
+    answer_holds(summary, table, total, dates, leads)
   }
 }
 
@@ -75,6 +66,91 @@ pub proof fn events_are_exact(
   }
 }
 
+// The true total by booking day lies within the bounds. This supposes the same of bands.
+pub proof fn booked_bounds_hold(
+  table: Table,
+  budget: Int,
+  event_dates: [Int],
+  dates: Span,
+  leads: Span,
+  days: Span,
+) {
+  claim if build(table, budget, event_dates) returns summary
+      and summary.total_booked(dates, leads, days) returns total
+      and (summary.ordinary.terms is :tree(_) or summary.ordinary.is_searched_right()) {
+    total.low <= table.total_booked(dates, leads, days) <= total.high
+  }
+}
+
+// So does each point of a pace, whose bounds are at least as tight as if it were asked alone.
+pub proof fn pace_bounds_hold(
+  table: Table,
+  budget: Int,
+  event_dates: [Int],
+  dates: Span,
+  leads: Span,
+  days: [Int],
+  at: Int,
+) {
+  require 0 <= at < days.size
+  claim if build(table, budget, event_dates) returns summary
+      and summary.pace(dates, leads, days) returns points
+      and (summary.ordinary.terms is :tree(_) or summary.ordinary.is_searched_right()) {
+    (point, earlier) = (points[at], Span(Int.min_value(), days[at]))
+    point.low <= table.total_booked(dates, leads, earlier) <= point.high
+      and if summary.total_booked(dates, leads, earlier) returns alone {
+        alone.low <= point.low and point.high <= alone.high
+      }
+  }
+}
+
+// Booking days never raise a rectangle's high. They leave its answer alone if they cut no cell from
+// it, and give exactly 0 if they leave none.
+pub proof fn days_only_cut(summary: Synopsis, dates: Span, leads: Span, days: Span) {
+  claim if summary.total_booked(dates, leads, days) returns total
+      and summary.total(dates, leads) returns rectangle {
+    total.high <= rectangle.high
+      and (not every_cell_is(true, dates, leads, days) or total == rectangle)
+      and (not every_cell_is(false, dates, leads, days) or total == exactly(0))
+  }
+
+  if summary.has(dates, leads) and days.start <= days.end { has_cells(dates, leads, days) }
+}
+
+// A total by booking day is exact if every cell that it counts is on an event.
+pub proof fn booked_events_are_exact(summary: Synopsis, dates: Span, leads: Span, days: Span) {
+  require every date in dates.start..dates.end {
+    every lead in leads.start..leads.end {
+      not is_booked_on(days, date, lead) or summary.event_dates().has(date)
+    }
+  }
+
+  claim if summary.total_booked(dates, leads, days) returns total { total.is_exact() }
+
+  if summary.has(dates, leads)
+      and days.start <= days.end
+      and Region.trimmed(dates, leads, days) is some(cells) {
+    prove every date in cells.dates.start..cells.dates.end {
+      split.is_event(summary.events.dates, date)
+    } by {
+      prove is_booked_on(days, date, cells.leads_on(date).start)
+    }
+
+    prove summary.are_events(cells.dates)
+    split.events_between(summary.events.dates, dates.start, dates.end)
+  }
+}
+
+spec fn is_booked_on(days: Span, date: Int, lead: Int) -> Bool {
+  days.start <= date - lead < days.end
+}
+
+spec fn every_cell_is(counted: Bool, dates: Span, leads: Span, days: Span) -> Bool {
+  every date in dates.start..dates.end {
+    every lead in leads.start..leads.end { is_booked_on(days, date, lead) == counted }
+  }
+}
+
 // A total says that it's exact just when its bounds leave no other answer than its estimate.
 pub proof fn exact_means_certain(summary: Synopsis, dates: Span, leads: Span) {
   claim if summary.total(dates, leads) returns total {
@@ -96,13 +172,19 @@ spec fn Synopsis.summarizes(self, table: Table) -> Bool {
     and @events.leads == table.leads
     and @events.dates.size + rows.size == table.dates
     and @ordinary.shape.dates.size == rows.size
-    and @ordinary.summarizes(rows)
+    and @ordinary.summarizes(rows, @events.dates)
     and @ordinary.bookings == rows_total(rows, 0, rows.size, Span(0, @events.leads))
 }
 
-spec fn Ordinary.summarizes(self, rows: [[u32]]) -> Bool {
+spec fn Ordinary.summarizes(self, rows: [[u32]], event_dates: [u32]) -> Bool {
   terms = @kept else return false
-  @limits.cover(@shape, rows, terms) and (@terms is :bands(_) or @terms.give(@shape, terms))
+  @limits.cover(@shape, rows, terms)
+    and (@terms is :bands(_) or @terms.give(@shape, terms))
+    and if @diagonals is some(by_day) {
+      by_day.cover(Errors { shape: @shape, rows, terms, event_dates })
+    } else {
+      true
+    }
 }
 
 spec fn Ordinary.is_searched_right(self) -> Bool {
@@ -137,6 +219,31 @@ spec fn Ordinary.is_answer(self, low: Int, high: Int, dates: Span, leads: Span) 
   (estimate, margin) = (terms.estimate(@shape, dates, leads), @limits.around(@shape, dates, leads))
   not @is_searched_right() or every truth in 0..=@bookings {
     if (truth * @shape.one() - estimate).abs() <= margin * @shape.one() { low <= truth <= high }
+  }
+}
+
+proof fn answer_holds(summary: Synopsis, table: Table, total: Total, dates: Span, leads: Span) {
+  require summary.stands_for(table),
+    summary.has(dates, leads),
+    summary.is_answer(total, dates, leads)
+  claim total.low <= table.total(dates, leads) <= total.high
+
+  special = summary.events.dates
+  rows = split.ordinary_rows_of(table.counts, table.leads, special, table.dates)
+  rest = Span(
+    dates.start - split.events_before(special, dates.start),
+    dates.end - split.events_before(special, dates.end),
+  )
+  split.events_between(special, dates.start, dates.end)
+  split.events_between(special, dates.end, table.dates)
+  split.adds_up(table.counts, table.leads, special, table.dates, dates.start, dates.end, leads)
+  totals.part_of_table(rows, table.leads, rows.size, rest.start, rest.end, leads)
+  if leads.start == leads.end {
+    totals.no_leads(rows, rest.start, rest.end, leads.start)
+  } else if rest.start < rest.end and summary.ordinary.kept is some(terms) {
+    limits.covers_rectangle(
+      summary.ordinary.limits, summary.ordinary.shape, rows, terms, rest, leads,
+    )
   }
 }
 

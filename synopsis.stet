@@ -3,13 +3,13 @@
 
 pub module
 
-part booked, rules
+part booked, rules, src/proofs/booked
 
 import crc
 import cursor
 import ./src/axis { Axis, Length }
 import ./src/bands
-import ./src/diagonal_sweep
+import ./src/diagonal_sweep { Errors }
 import ./src/diagonals { Diagonals }
 import ./src/events { Events }
 import ./src/haar { Shape }
@@ -21,7 +21,7 @@ import ./src/shortlist { Shortlist }
 import ./src/split
 import ./src/sweep { Source }
 import ./src/terms { Terms }
-import ./src/totals { rows_total, total_of }
+import ./src/totals { booked_of, rows_total, total_of }
 import ./src/tree
 
 // These come from the widths of the positions and the terms that a synopsis stores.
@@ -192,9 +192,11 @@ fn reduce(
   proved require shape.leads.size == 0 or rows.size == shape.dates.size
   proved require every row in rows { row.size == shape.leads.size }
   proved require bookings == rows_total(rows, 0, rows.size, Span(0, shape.leads.size))
+  proved require events.is_rising(event_dates)
+  proved require every date in event_dates { date < shape.dates.size + event_dates.size }
   claim if succeeds { spent + result.byte_size() <= budget }
   claim if succeeds {
-    result.shape == shape and result.bookings == bookings and result.summarizes(rows)
+    result.shape == shape and result.bookings == bookings and result.summarizes(rows, event_dates)
   }
 
   claim if fails problem { problem is :budget_too_small(needed) and needed > budget }
@@ -226,7 +228,7 @@ fn reduce(
     bookings,
     terms: packed,
     limits: margins,
-    diagonals: Diagonals(worst_by_day),
+    diagonals: Diagonals(worst_by_day, proof_only(diagonal_sweep.errors_of(source))),
     kept: proof_only(chosen),
   }
 }
@@ -287,11 +289,7 @@ pub simd fn Synopsis.total(self, dates: Span, leads: Span) -> Total fails Outsid
 
   @check_spans(dates, leads)
   rows = @events.rows_in(dates)
-  proof split.counts_events(@events.dates, rows.start, dates.start)
-  proof split.counts_events(@events.dates, rows.end, dates.end)
-  proof split.events_between(@events.dates, dates.start, dates.end)
-  proof split.counts_events(@events.dates, @events.dates.size, @all_dates().end)
-  proof split.events_between(@events.dates, dates.end, @all_dates().end)
+  proof splits_dates(self, dates, rows)
   proof totals.part_of_rows(@events.counts, @events.leads, rows.start, rows.end, leads)
   proof totals.running_grows(@events.counts, rows.end * @events.leads, @events.counts.size)
   exact: Bookings = @events.total(rows, leads)
@@ -320,6 +318,14 @@ inline fn Ordinary.total(self, dates: Span, leads: Span) -> Total {
 
 // Rounds an estimate that has the shape's binary places, and is off by at most `margin` bookings.
 inline fn Ordinary.bounds(self, fraction: i128, margin: i128) -> Total {
+  proved require -(1 << 126) <= fraction <= 1 << 126, 0 <= margin <= 1 << 126
+  claim 0 <= result.low <= result.estimate <= result.high <= @bookings
+  claim every truth in 0..=@bookings {
+    if @shape.is_near(truth, fraction, margin) { result.low <= truth <= result.high }
+  }
+
+  claim never panics
+
   // The true total and the margin are whole, so the rounded estimate is within the margin too.
   places = @shape.fraction_bits()
   estimate = (fraction + (1 << (places - 1))) >> places

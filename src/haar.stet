@@ -11,6 +11,13 @@ pub fn Shape.fraction_bits(self) -> Int { @dates.levels + @leads.levels }
 // One booking, with those places.
 pub spec fn Shape.one(self) -> Int { 1 << (@dates.levels + @leads.levels) }
 
+// Whether an estimate with those places is off by at most so many bookings.
+pub spec fn Shape.is_near(self, truth: Int, estimate: Int, margin: Int) -> Bool {
+  opaque
+
+  (truth * @one() - estimate).abs() <= margin * @one()
+}
+
 // What the transform counts in. An F32 is quicker, but is only exact up to a point.
 pub trait Count {
   of_cell(count: u32) -> Self

@@ -13,7 +13,7 @@ part proofs/limits
 import cursor { Cursor }
 import ./axis { Axis, Span }
 import ./changes { Amount }
-import ./diagonal_sweep { DiagonalSweep }
+import ./diagonal_sweep { DiagonalSweep, errors_of }
 import ./haar { Shape }
 import ./kept { Kept }
 import ./narrow_sweep { Narrow }
@@ -146,9 +146,12 @@ pub fn Limits.measure(
   day_stripes: u32,
 ) -> (Limits, List<Int>) {
   proved require source.is_empty() or source.is_valid(), bookings == source.bookings()
+  proved require day_stripes == 0
+    or (source.has_calendar() and not source.is_empty() and source.shape.leads.size > 1)
   claim result.0.byte_size() == size_with(source.shape, stripes)
     and (stripes == 0 or result.0.suit(source.shape))
   claim result.0.cover(source.shape, source.rows, source.terms)
+  claim result.1.size == day_stripes and errors_of(source).are_within(result.1)
 
   (worst, worst_by_day) = if source.is_empty() {
     (List.filled(size_with(source.shape, stripes), 0), List<Int>())
@@ -189,6 +192,8 @@ fn worst_errors<N: Amount, S: Sweep<N>>(
   day_stripes: u32,
 ) -> (List<Int>, List<Int>) {
   proved require source.is_valid(), errors.is_after(source, 0)
+  proved require day_stripes == 0 or (source.has_calendar() and source.shape.leads.size > 1)
+  claim result.1.size == day_stripes and errors_of(source).are_within(result.1)
   claim result.0.size == size_with(source.shape, stripes)
   claim every date in 1..=source.shape.dates.size {
     every lead in 1..=source.shape.leads.size { is_within(result.0, source, stripes, date, lead) }
@@ -200,6 +205,11 @@ fn worst_errors<N: Amount, S: Sweep<N>>(
   var by_day = if day_stripes > 0 { some(DiagonalSweep<N>.new(source)) } else { none }
   for date in 0..dates.size {
     invariant stripe == if date < dates.size { stripe_of(dates, stripes, date + 1) } else { -1 }
+    invariant if by_day is some(days) {
+      days.is_after(errors_of(source), date)
+    } else {
+      day_stripes == 0
+    }
 
     // A corner's error is in its zone's limit, or else the sweep holds it for the current stripe.
     invariant every done in 1..=date {
@@ -225,5 +235,5 @@ fn worst_errors<N: Amount, S: Sweep<N>>(
     stripe = next
   }
 
-  (worst, if by_day is some(days) { days.worst(source.shape, day_stripes) } else { [] })
+  (worst, if by_day is some(days) { days.worst(source, day_stripes) } else { [] })
 }

@@ -89,13 +89,29 @@ pub Narrow is Sweep<Int> {
     }
   }
 
-  inline fn add_errors(self, sign: Int, edit sums: [Int]) {
+  inline fn add_errors(
+    self,
+    _source: ProofOnly<Source>,
+    _dates: ProofOnly<Int>,
+    sign: Int,
+    edit sums: [Int],
+  ) {
     full_chunks = sums.size / lanes
     for at, errors in @errors[..full_chunks] {
+      invariant every edge, sum in sums {
+        sum
+          == (old sums)[edge]
+            + if edge < at * lanes { sign * lane_at(@errors, edge / lanes, edge) } else { 0 }
+      }
+
       add_lanes(errors, sign, edit sums[at * lanes..(at + 1) * lanes])
     }
 
     for edge in full_chunks * lanes..sums.size {
+      invariant every k, sum in sums {
+        sum == (old sums)[k] + if k < edge { sign * lane_at(@errors, k / lanes, k) } else { 0 }
+      }
+
       sums[edge] += sign * @errors[full_chunks][edge % lanes]
     }
   }
@@ -119,6 +135,9 @@ pub Narrow is Sweep<Int> {
 
 inline fn add_lanes(errors: Row, sign: Int, edit sums: [Int]) {
   require sums.size == lanes
+  claim every k, sum in sums {
+    sum == (old sums)[k] + if sign > 0 { errors[k] } else { -errors[k] }
+  }
 
   var added = [0; lanes]
   for k in 0..lanes {

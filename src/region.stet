@@ -1,7 +1,11 @@
 // The cells that are in a span of stay dates, one of lead times and one of booking days. A booking
 // day is a diagonal of the table, so they're a rectangle that may have two corners cut off.
 
-import ./axis { Span, max_cells, overlap }
+part proofs/region
+
+import ./axis { Length, Span, max_cells, overlap }
+import ./diagonal_sweep { Errors }
+import ./totals { booked_of, running }
 
 pub type Region { pub readonly dates: Span, pub readonly leads: Span, pub readonly days: Span }
   claim 0 <= @dates.start < @dates.end <= max_cells and 0 <= @leads.start < @leads.end <= max_cells
@@ -12,7 +16,12 @@ pub type Region { pub readonly dates: Span, pub readonly leads: Span, pub readon
 
 // Leaves out the dates and the days that have no cell. Returns none if that's all of them.
 pub fn Region.trimmed(dates: Span, leads: Span, days: Span) -> Region? {
-  proved require dates.is_within(max_cells), leads.is_within(max_cells)
+  proved require dates.is_within(max_cells), leads.is_within(max_cells), days.start <= days.end
+  claim if result is some(cells) {
+    cells.is_trim_of(dates, leads, days)
+  } else {
+    every date in dates.start..dates.end { is_left_out(date, leads, days) }
+  }
 
   common = overlap(days, booking_days(dates, leads))
   if dates.start == dates.end or leads.start == leads.end or common.start >= common.end {
@@ -35,12 +44,18 @@ pub fn Region.leads_on(self, date: Int) -> Span {
 
 // The dates from this one on that make a rectangle with it. A date that's cut stands alone.
 pub fn Region.run_from(self, date: Int) -> Span {
+  proved require @dates.start <= date < @dates.end
+  claim result.start == date and @has_run(result, @leads_on(date))
+
   is_cut = @leads_on(date) != @leads
   Span(date, if is_cut { date + 1 } else { min(@dates.end, @days.end + @leads.start) })
 }
 
 // Its dates whose lead times reach both before this day, and to it or later.
 pub fn Region.cut_by(self, day: Int) -> Span {
+  require @days.start <= day <= @days.end
+  claim never panics
+
   (first, last) = (@dates.start, @dates.end)
   Span((day + @leads.start).clamp(first, last), (day + @leads.end - 1).clamp(first, last))
 }

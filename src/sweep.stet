@@ -1,7 +1,8 @@
 // Works out each corner's error, a date at a time, and never holds more than a row of them.
 
 import ./axis { Axis, Span }
-import ./changes { cell_of }
+import ./changes { Amount, cell_of }
+import ./events
 import ./haar { Shape }
 import ./kept { Kept }
 import ./totals { rows_total }
@@ -16,6 +17,11 @@ pub spec fn Source.is_valid(self) -> Bool {
     and @rows.size == @shape.dates.size > 0
     and @shape.leads.size > 0
     and every row in @rows { row.size == @shape.leads.size }
+}
+
+pub spec fn Source.has_calendar(self) -> Bool {
+  events.is_rising(@event_dates)
+    and every date in @event_dates { date < @shape.dates.size + @event_dates.size }
 }
 
 pub fn Source.is_empty(self) -> Bool { @shape.dates.size == 0 or @shape.leads.size == 0 }
@@ -48,7 +54,7 @@ pub spec fn zone_of(leads: Axis, edge: Int) -> Int {
 }
 
 // Its errors are counted in N.
-pub trait Sweep<N> {
+pub trait Sweep<N: Amount> {
   // Whether it has worked out the corners after so many dates.
   spec is_after(self, source: Source, dates: Int) -> Bool
 
@@ -65,7 +71,12 @@ pub trait Sweep<N> {
     }
 
   // Adds or subtracts the error at each edge of the lead times but the far one.
-  add_errors(self, sign: Int, edit sums: [N])
+  add_errors(self, source: ProofOnly<Source>, dates: ProofOnly<Int>, sign: Int, edit sums: [N])
+    proved require source.is_valid(), 0 <= dates <= source.rows.size, @is_after(source, dates)
+    proved require sums.size == source.shape.leads.size, sign == 1 or sign == -1
+    claim every edge, sum in sums {
+      sum.exact() == (old sums)[edge].exact() + sign * source.error(dates, edge)
+    }
 
   // Raises each zone's limit to the largest error since the last call, in whole bookings.
   take_largest(edit self, source: Source, dates: ProofOnly<Int>, edit limits: [Int])

@@ -28,6 +28,39 @@ pub spec fn rows_total(rows: [[u32]], top: Int, bottom: Int, leads: Span) -> Int
   rows_total(rows, top, bottom - 1, leads) + running(last, leads.end) - running(last, leads.start)
 }
 
+// The total of one date's cells that were booked on some days, from one lead time up to another.
+pub spec fn booked_on(
+  counts: [u32],
+  width: Int,
+  date: Int,
+  start: Int,
+  end: Int,
+  days: Span,
+) -> Int {
+  decreases end - start
+
+  if end <= start { return 0 }
+  lead = end - 1
+  booked_on(counts, width, date, start, lead, days)
+    + if days.start <= date - lead < days.end { counts.get(date * width + lead) else 0 } else { 0 }
+}
+
+// The same, for the dates from `top` up to `bottom`.
+pub spec fn booked_of(
+  counts: [u32],
+  width: Int,
+  top: Int,
+  bottom: Int,
+  leads: Span,
+  days: Span,
+) -> Int {
+  decreases bottom - top
+
+  if bottom <= top { return 0 }
+  booked_of(counts, width, top, bottom - 1, leads, days)
+    + booked_on(counts, width, bottom - 1, leads.start, leads.end, days)
+}
+
 pub proof fn running_in_part(counts: [u32], start: Int, end: Int, cells: Int) {
   require 0 <= start <= end <= counts.size, 0 <= cells <= end - start
   decreases cells
@@ -111,4 +144,55 @@ pub proof fn from_corners(rows: [[u32]], top: Int, bottom: Int, leads: Span) {
       - (rows_total(rows, 0, top, right) - rows_total(rows, 0, top, left))
 
   if top < bottom { from_corners(rows, top, bottom - 1, leads) }
+}
+
+// A rectangle has no more bookings than its rows add to those before them.
+pub proof fn adds_rows(rows: [[u32]], width: Length, top: Int, bottom: Int, leads: Span) {
+  require 0 <= top <= bottom <= rows.size, leads.is_within(width)
+  decreases bottom - top
+  claim 0
+    <= rows_total(rows, top, bottom, leads)
+    <= rows_total(rows, 0, bottom, Span(0, width)) - rows_total(rows, 0, top, Span(0, width))
+
+  if top < bottom { adds_rows(rows, width, top, bottom - 1, leads) }
+}
+
+// No count is negative, so more days never have fewer bookings.
+pub proof fn more_days(
+  counts: [u32],
+  width: Int,
+  top: Int,
+  bottom: Int,
+  leads: Span,
+  days: Span,
+  more: Span,
+) {
+  require more.start <= days.start, days.end <= more.end
+  decreases bottom - top
+  claim booked_of(counts, width, top, bottom, leads, days)
+    <= booked_of(counts, width, top, bottom, leads, more)
+
+  if top < bottom {
+    more_days(counts, width, top, bottom - 1, leads, days, more)
+    more_days_on(counts, width, bottom - 1, leads.start, leads.end, days, more)
+  }
+}
+
+proof fn more_days_on(
+  counts: [u32],
+  width: Int,
+  date: Int,
+  start: Int,
+  end: Int,
+  days: Span,
+  more: Span,
+) {
+  require more.start <= days.start, days.end <= more.end
+  decreases end - start
+  claim booked_on(counts, width, date, start, end, days)
+    <= booked_on(counts, width, date, start, end, more)
+
+  if start < end {
+    more_days_on(counts, width, date, start, end - 1, days, more)
+  }
 }

@@ -56,8 +56,19 @@ pub Wide is Sweep<i128> {
     prove every edge in 1..=@errors.size { @errors[edge - 1] == source.error(date + 1, edge) }
   }
 
-  inline fn add_errors(self, sign: Int, edit sums: [i128]) {
+  inline fn add_errors(
+    self,
+    source: ProofOnly<Source>,
+    dates: ProofOnly<Int>,
+    sign: Int,
+    edit sums: [i128],
+  ) {
+    proof sweep.no_error_at_start(source, dates, 0)
     for lead, error in @errors[..sums.size - 1] {
+      invariant every edge, sum in sums {
+        sum == (old sums)[edge] + if edge <= lead { sign * source.error(dates, edge) } else { 0 }
+      }
+
       if sign > 0 { sums[lead + 1] += error } else { sums[lead + 1] -= error }
     }
   }

@@ -31,7 +31,7 @@ pub proof fn covers_rectangle(
   totals.from_corners(rows, dates.start, dates.end, leads)
 }
 
-proof fn covers_corner(
+pub proof fn covers_corner(
   limits: Limits,
   shape: Shape,
   rows: [[u32]],
