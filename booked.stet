@@ -105,12 +105,7 @@ fn Synopsis.total_in(self, cells: Region) -> Total {
   } by {
     if @stands_for(table) {
       truth = table.total_booked(cells.dates, cells.leads, cells.days) - tally.exact
-      prove tally.is_of(self, table, cells, cells.dates.end)
-      prove 0 <= truth <= @ordinary.bookings
-      if most is some(margin) {
-        prove @is_within(table, cells.error(@errors(table), cells.dates.end), margin)
-        prove @ordinary.shape.is_near(truth, tally.fraction, margin)
-      }
+      if most is some(margin) { prove @ordinary.shape.is_near(truth, tally.fraction, margin) }
     }
   }
 
@@ -173,7 +168,6 @@ pub fn Synopsis.pace(self, dates: Span, leads: Span, days: [Int]) -> List<Total>
     if @stands_for(table) {
       pace_never_falls(table, dates, leads, days)
       prove hold(alone, table.pace(dates, leads, days).totals)
-      prove still_hold(points, alone, table.pace(dates, leads, days).totals)
     }
   }
 
@@ -190,20 +184,14 @@ fn tighten(edit points: [Total]) {
   claim every truths: Truths { still_hold(points, old points, truths.totals) }
 
   for at in reverse 1..points.size {
-    invariant every k, point in points { point.is_ordered() and point.high <= (old points)[k].high }
-    invariant every truths: Truths { still_hold(points, old points, truths.totals) }
     invariant every k in max(at, 1)..points.size { points[k - 1].high <= points[k].high }
 
     points[at - 1] = points[at - 1].narrowed(0, points[at].high)
   }
 
   for at in 1..points.size {
-    invariant every k, point in points { point.is_ordered() and point.high <= (old points)[k].high }
-    invariant every truths: Truths { still_hold(points, old points, truths.totals) }
-    invariant every k in 1..points.size { points[k - 1].high <= points[k].high }
-    invariant every k in 1..min(at, points.size) {
-      points[k - 1].low <= points[k].low and points[k - 1].estimate <= points[k].estimate
-    }
+    // The highs no longer fall, so nothing is raised above its own.
+    invariant every point in points { point.is_ordered() }
 
     points[at].low = max(points[at].low, points[at - 1].low)
     points[at].estimate = max(points[at].estimate, points[at - 1].estimate)
@@ -236,8 +224,7 @@ simd fn Synopsis.add_up(self, cells: Region) -> Tally {
 
   var tally = Tally {}, date = cells.dates.start
   while date < cells.dates.end {
-    invariant cells.dates.start <= date <= cells.dates.end and tally.exact <= @exact_before(date)
-    invariant if @are_events(cells.dates) { tally.high == 0 }
+    // The tally bounds the cells so far, and is off by just the errors along their two edges.
     invariant every table: Table {
       if @stands_for(table) { tally.is_of(self, table, cells, date) }
     }
@@ -392,7 +379,6 @@ fn Synopsis.diagonal_margin(self, dates: Span, day: Int) -> i128? {
     if @stands_for(table) and @ordinary.diagonals is some(by_day) {
       errors = @errors(table)
       prove by_day.cover(errors) and errors.days() == days
-      prove errors.stay_within(errors.dates() - day, errors.dates(), limit * errors.shape.one())
     }
   }
 

@@ -136,7 +136,6 @@ pub proof fn booked_events_are_exact(summary: Synopsis, dates: Span, leads: Span
       prove is_booked_on(days, date, cells.leads_on(date).start)
     }
 
-    prove summary.are_events(cells.dates)
     split.events_between(summary.events.dates, dates.start, dates.end)
   }
 }

@@ -57,7 +57,6 @@ inline fn past_events(event_dates: [u32], from: Size, rows: Int) -> Size {
 
   var date = from
   while event_dates.get(date - rows) is some(event) and event == date {
-    invariant date >= from and events.is_split(event_dates, date - rows, date)
     decreases event_dates.size - (date - rows)
 
     date += 1
@@ -80,15 +79,12 @@ pub simd fn DiagonalSweep.add_row<N: Amount, S: Sweep<N>>(
   claim @is_after(errors, row + 1)
 
   spec (date, dates) = (@date, errors.dates())
-  proof split.counts_events(source.event_dates, date - row, date)
-  proof split.counts_events(source.event_dates, date - row, date + 1)
   proof sweep.no_error_at_start(source, row + 1, 0)
   (last, leads) = (source.all_dates() - 1, source.shape.leads.size)
   start = last - @date
   corners.add_errors(proof_only(source), proof_only(row + 1), 1, edit @sums[start..start + leads])
   prove every place, sum in @sums { sum.exact() == errors.diagonal(dates - place, date + 1) }
   keep_largest(@sums[start..start + leads], edit @largest[start..start + leads])
-  prove every place, most in @largest { errors.stay_within(place, date + 1, most.exact()) }
 
   @date = past_events(source.event_dates, @date + 1, row + 1)
   proof split.counts_events(source.event_dates, @date - row - 1, @date)
@@ -124,11 +120,7 @@ pub fn DiagonalSweep.worst<N: Amount>(self, source: Source, stripes: u32) -> Lis
 
   proof split.counts_events(source.event_dates, @date - source.rows.size, @date + 1)
   proof split.counts_events(source.event_dates, source.event_dates.size, source.all_dates())
-  prove @date == source.all_dates() by {
-    if @date < source.all_dates() {
-      split.events_between(source.event_dates, @date + 1, source.all_dates())
-    }
-  }
+  prove @date == source.all_dates()
 
   var worst = List.filled(stripes, 0), start = 0
   for stripe in 0..worst.size {

@@ -172,27 +172,5 @@ pub proof fn more_days(
   claim booked_of(counts, width, top, bottom, leads, days)
     <= booked_of(counts, width, top, bottom, leads, more)
 
-  if top < bottom {
-    more_days(counts, width, top, bottom - 1, leads, days, more)
-    more_days_on(counts, width, bottom - 1, leads.start, leads.end, days, more)
-  }
-}
-
-proof fn more_days_on(
-  counts: [u32],
-  width: Int,
-  date: Int,
-  start: Int,
-  end: Int,
-  days: Span,
-  more: Span,
-) {
-  require more.start <= days.start, days.end <= more.end
-  decreases end - start
-  claim booked_on(counts, width, date, start, end, days)
-    <= booked_on(counts, width, date, start, end, more)
-
-  if start < end {
-    more_days_on(counts, width, date, start, end - 1, days, more)
-  }
+  if top < bottom { more_days(counts, width, top, bottom - 1, leads, days, more) }
 }

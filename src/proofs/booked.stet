@@ -175,8 +175,6 @@ proof fn splits_dates(summary: Synopsis, dates: Span, rows: Span) {
     and 0 <= dates.start - rows.start <= dates.end - rows.end <= summary.ordinary.shape.dates.size
   claim if summary.are_events(dates) { rows.end - rows.start == dates.end - dates.start }
 
-  split.counts_events(special, rows.start, dates.start)
-  split.counts_events(special, rows.end, dates.end)
   split.events_between(special, dates.start, dates.end)
   split.counts_events(special, special.size, summary.all_dates().end)
   split.events_between(special, dates.end, summary.all_dates().end)
@@ -252,12 +250,5 @@ proof fn has_cells(dates: Span, leads: Span, days: Span) {
 
   if trimmed is some(cells) {
     prove is_booked_on(days, cells.dates.start, cells.leads_on(cells.dates.start).start)
-  }
-
-  if every_cell_is(true, dates, leads, days)
-      and dates.start < dates.end
-      and leads.start < leads.end {
-    prove is_booked_on(days, dates.start, leads.end - 1)
-      and is_booked_on(days, dates.end - 1, leads.start)
   }
 }

@@ -72,8 +72,5 @@ pub proof fn skips_events(errors: Errors, day: Int, rows: Int, from: Int, to: In
   decreases to - from
   claim every date in from..=to { errors.diagonal(day, date) == errors.diagonal(day, from) }
 
-  if from < to {
-    split.events_between(errors.event_dates, from, to - 1)
-    skips_events(errors, day, rows, from, to - 1)
-  }
+  if from < to { skips_events(errors, day, rows, from, to - 1) }
 }

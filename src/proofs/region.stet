@@ -99,7 +99,6 @@ pub proof fn trimming_loses_nothing(
   if dates.start < end {
     trimming_loses_nothing(counts, width, cells, dates, end - 1, days)
     night_is_window(counts, width, end - 1, cells.leads, cells.leads.end, days)
-    night_is_window(counts, width, end - 1, cells.leads, cells.leads.end, cells.days)
   }
 }
 
@@ -116,10 +115,7 @@ pub proof fn counts_nothing(
   decreases bottom
   claim booked_of(counts, width, top, bottom, leads, days) == 0
 
-  if top < bottom {
-    counts_nothing(counts, width, top, bottom - 1, leads, days)
-    night_is_window(counts, width, bottom - 1, leads, leads.end, days)
-  }
+  if top < bottom { counts_nothing(counts, width, top, bottom - 1, leads, days) }
 }
 
 // How far the terms are off for some nights, at all the lead times before a booking day's edge.
