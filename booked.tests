@@ -153,6 +153,24 @@ test "bytes in the first format keep the rules by booking day" {
   }
 }
 
+test "nights that are all cut have bounds no wider than their own, added up" {
+  summary = each_b()
+  var rng = random.new(1)
+  for _ in 0..500 {
+    (dates, day) = (span_between(edit rng, 0, 64), rng.between(-8, 64))
+    days = Span(day, day + rng.below(8))
+    var low = 0, high = 0
+    for date in dates.start..dates.end {
+      leads = Span((date - days.end + 1).clamp(0, 8), (date - day + 1).clamp(0, 8))
+      night = summary.total(Span(date, date + 1), leads)
+      (low, high) = (low + night.low, high + night.high)
+    }
+
+    total = summary.total_booked(dates, Span(0, 8), days)
+    expect low <= total.low and total.high <= high
+  }
+}
+
 test "no question pays for the dates that are wholly counted or left out" {
   counts = List.filled(3 << 17, u32(1))
   summary = build(Table { dates: 1 << 17, leads: 3, counts }, 1000)
