@@ -209,8 +209,8 @@ fn reduce(
   // If nothing is dropped, every limit is zero, and more stripes would be wasted.
   var stripes = u32(1), day_stripes = u32(0)
   chosen = ranked.all_within(budget - spent - least_limits) else {
-    days = diagonal_sweep.day_count(shape, event_dates.size)
-    day_stripes = diagonals.stripes_within(days, (budget - needed) / diagonals_share)
+    day_stripes =
+      diagonals.stripes_within(shape, event_dates.size, (budget - needed) / diagonals_share)
     spare = budget - needed - (diagonals.size_with(day_stripes) - diagonals.size_with(1))
     stripes = limits.stripes_within(shape, spare / limits_share)
     for_limits = limits.size_with(shape, stripes) + diagonals.size_with(day_stripes)

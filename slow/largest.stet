@@ -1,4 +1,5 @@
-// Tries the most cells that a table may have, in one column and in one row. It needs 10 GB.
+// Tries the most cells that a table may have, in one row, and in one or two columns. It needs 10
+// GB.
 
 import synopsis { max_cells }
 import /test/large
@@ -6,4 +7,5 @@ import /test/large
 fn main() {
   large.try_table(max_cells, 1, 5_000, 12_000, 1_000_000)
   large.try_table(1, max_cells, 5_000, 12_000, 1_000_000)
+  large.try_table(max_cells / 2, 2, 5_000, 12_000, 1_000_000)
 }

@@ -20,10 +20,9 @@ pub type DiagonalSweep<N: Amount> {
   largest: List<N>,
 }
 
-// How many booking days a table has, or 0 if none of them could cut an ordinary night.
+// How many booking days a table has, if it has any cells.
 pub fn day_count(shape: Shape, event_count: Size) -> Int {
-  (dates, leads) = (shape.dates.size, shape.leads.size)
-  if dates == 0 or leads <= 1 { 0 } else { dates + event_count + leads - 1 }
+  shape.dates.size + event_count + shape.leads.size - 1
 }
 
 pub fn DiagonalSweep.new<N: Amount>(source: Source) -> DiagonalSweep<N> {

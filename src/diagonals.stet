@@ -6,6 +6,7 @@
 
 import cursor { Cursor }
 import ./diagonal_sweep { Errors }
+import ./haar { Shape }
 import ./limits { Shift }
 
 // What's saved before the codes.
@@ -41,8 +42,12 @@ pub fn Diagonals.new(worst: [Int], errors: ProofOnly<Errors>) -> Diagonals {
 // named before it's known whether any terms are dropped.
 pub fn size_with(stripes: Size) -> Int { header_size + max(stripes, 1) }
 
-// The most stripes that are of use for so many days, in `spare` bytes more than one stripe needs.
-pub fn stripes_within(days: Int, spare: Int) -> u32 { u32(min(1 + spare, days)) }
+// The most stripes that are of use, in `spare` bytes more than one stripe needs.
+pub fn stripes_within(shape: Shape, event_count: Size, spare: Int) -> u32 {
+  // Errors can only cancel where a day cuts two nights.
+  if shape.dates.size <= 1 or shape.leads.size <= 1 { return 0 }
+  u32(min(1 + spare, diagonal_sweep.day_count(shape, event_count)))
+}
 
 pub fn Diagonals.byte_size(self) -> Int { size_with(@codes.size) }
 

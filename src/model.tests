@@ -44,7 +44,7 @@ pub fn build(dates: Int, leads: Int, counts: [u32], budget: Int, marked: [Int]) 
   days = dates + leads - 1
   var stripes = 1, day_stripes = 0, fitting = ranks
   if not is_complete or tree_size(ranked, ranks) > budget - spent - 2 * zones - 6 {
-    if leads > 1 { day_stripes = min(1 + (budget - needed) / 100, days) }
+    if rows.size > 1 and leads > 1 { day_stripes = min(1 + (budget - needed) / 100, days) }
     spare = budget - needed - max(day_stripes - 1, 0)
     stripes = min(1 + spare / 10 / zones, max(rows.size - 1, 1))
     for_limits = (stripes + 1) * zones + 5 + max(day_stripes, 1)
