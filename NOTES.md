@@ -36,5 +36,5 @@ None.
 - A pace gives the total booked before each of its days, with bounds at least as tight as if that were asked alone. A day may repeat, and then so does its answer, but one that's earlier than the day before it fails.
 - For the demo's hotel at 16,000 bytes, over every run of 30 dates at all lead times, half the bounds' summed widths are at most 4% of what was booked before the run, and 40% of what was booked in the seven days before it.
 - What's stored for these bounds comes out of the budget, with no setting, and adds at most 64 bytes to the smallest budget.
-- Bytes that were saved before there were totals by booking day still load, give the same rectangles and size, and can be saved again within it. Their bounds by booking day may be as wide as adding up nights.
+- Bytes that were saved before there were totals by booking day still load, give the same rectangles and size, and can be saved again within it. Their bounds by booking day may be as wide as adding up nights. Saving one again doesn't narrow them.
 - Neither question rebuilds the table. Its time may go with the dates that the booking days cut through, but not with ordinary dates that are wholly counted or left out.

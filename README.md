@@ -1,5 +1,5 @@
 # synopsis
-Reduces a hotel's bookings, by stay date and lead time, to a few Haar terms that fit a byte budget. It then gives any rectangle's total, usually in a fraction of a microsecond, with bounds that the true total is never outside.
+Reduces a hotel's bookings, by stay date and lead time, to a few Haar terms that fit a byte budget. It then gives any rectangle's total, usually in a fraction of a microsecond, with bounds that the true total is never outside. It gives totals by the day of booking too, and the pace at which they built up.
 
 Add it to your project with `stet add PATH_TO_THIS_FOLDER hotel/synopsis`, and then:
 
@@ -18,6 +18,15 @@ fn main() {
   Console.print("{summary.total(Span(0, 31), Span(0, 7))}")  // about 1172 (1166 to 1178)
   Console.print("{summary.total(Span(200, 202), Span(0, 7))}")  // exactly 79
 
+  // A booking day is a stay date minus a lead time. This is July's pickup in the week before it.
+  (july, any_lead) = (Span(181, 212), summary.all_leads())
+  Console.print("{summary.total_booked(july, any_lead, Span(174, 181))}")  // about 854 (668 to 1040)
+
+  // What was on the books for July on 1 June, and on 1 July.
+  for point in summary.pace(july, any_lead, [151, 181]) {
+    Console.print("{point}")  // about 390 (208 to 572), and then about 2983 (2831 to 3135)
+  }
+
   loaded = synopsis.from_bytes(summary.to_bytes())
   Console.print("{loaded.total(loaded.all_dates(), loaded.all_leads())}")  // exactly 63180
 }
@@ -27,9 +36,13 @@ fn main() {
 |-|-|
 | `build(table, budget, event_dates)` | Makes a `Synopsis`. If the events and the table's total don't fit, it fails with `:budget_too_small(needed)`, and any budget from `needed` up will do. |
 | `total(dates, leads)` | Returns a `Total { low, estimate, high }`. It fails if a span is backward or outside the table. |
+| `total_booked(dates, leads, days)` | The same, for just the cells that were booked on those days, which may be any whole numbers. It checks the dates and lead times as `total` does, and then fails with `BackwardDays` if the days are backward. |
+| `pace(dates, leads, days)` | Returns a `Total` for each day in a list, of what was booked before it. The lows, estimates and highs never fall. It fails with `BackwardDays` if a day is earlier than the one before it. |
 | `all_dates()`, `all_leads()`, `event_dates()` | Say what it was built from. |
 | `byte_size()` | Says how much of the budget it used. |
 | `to_bytes()`, `from_bytes(bytes)` | Save it and load it. Bytes that were damaged by accident are refused. Forged ones may load, and then their bounds mean nothing. |
+
+Bytes that were saved before there were totals by booking day still load, and keep their size and their rectangles' answers. They answer by booking day too, with bounds as wide as adding up nights. Older versions of the package can't read what a new build saves.
 
 A table may have up to 2^28 cells, and fewer than 2^55 bookings. For a longer example, build the demo with `stet build demo/main.stet -o tmp/demo`, and run tmp/demo.
 
@@ -38,35 +51,51 @@ A table may have up to 2^28 cells, and fewer than 2^55 bookings. For a longer ex
 - **The other dates** go through an exact Haar transform, a date at a time (src/haar.stet). Only the terms that might fit are listed (src/shortlist.stet), and those are ranked by the error that they save (src/ranking.stet).
 - **The best terms** are saved as a tree with no pointers (src/tree.stet). In memory they're held as *bands*, where one vector reads several at once (src/bands.stet), unless those would be larger than the tree or the table or its terms too large for them. In either form, a query reads only the terms whose blocks its edges cut, in place.
 - **Limits** on what was dropped are measured against the real table (src/sweep.stet, with src/narrow_sweep.stet and src/wide_sweep.stet), for zones of dates and lead times (src/limits.stet).
+- **A booking day** is a diagonal of the table. The same sweep measures the errors along each one (src/diagonal_sweep.stet), and their limits take a hundredth of the budget (src/diagonals.stet). A query estimates each night that its days cut, and the dates between them as one rectangle (src/region.stet). It then takes the tighter of the nights' own bounds and those along its edges (booked.stet).
 
 ## What to expect
 These are from bench/main.stet, on five made-up years of one hotel: 1,825 dates by 365 lead times, or 2.7 MB, with 15 events that take about 90 bytes each. Each pair is the mean error, and half the bounds' mean width. A window is a span of lead times, such as 7 to 29 days.
 
 | Bytes | To build | A month | A month, in one window | A year, in one window |
 |-:|-:|-|-|-|
-| 4,000 | 0.7 ms | 0.5%, ±3.5% | 3.5%, ±44% | 0.4%, ±3.7% |
-| 16,000 | 1.5 ms | 0.01%, ±0.1% | 1.1%, ±8.5% | 0.1%, ±0.7% |
-| 64,000 | 6 ms | under 0.01% | 0.2%, ±1.3% | 0.02%, ±0.1% |
-| 336,000 | 34 ms | exact | exact | exact |
+| 4,000 | 1.1 ms | 0.5%, ±3.6% | 3.5%, ±44% | 0.4%, ±3.8% |
+| 16,000 | 2 ms | 0.01%, ±0.1% | 1.1%, ±8.7% | 0.1%, ±0.7% |
+| 64,000 | 8 ms | under 0.01% | 0.2%, ±1.3% | 0.02%, ±0.1% |
+| 336,000 | 39 ms | exact | exact | exact |
 
 The bounds are about as many bookings wide for a small rectangle as for a large one, so they say little about one night unless it's an event. A query takes 0.1 µs over all lead times, and 0.2 to 0.3 µs in a window, where each event in the rectangle adds 10 to 20 ns. An event's cost grows with the table's lead times, to about 60 µs with ten million. At 4,000 bytes the terms stay a tree, and a query takes about twice as long. These times are with AVX-512, and queries take about half as long again with only AVX2.
 
+These are by booking day, for every run of 30 dates at all lead times. The last column is a month's pace on each of the 120 days up to its end.
+
+| Bytes | On the books as it begins | Time | The week's pickup before that | Time | A pace |
+|-:|-|-:|-|-:|-:|
+| 4,000 | 2.2%, ±17% | 9 µs | 4.4%, ±126% | 11 µs | 0.9 ms |
+| 16,000 | 0.7%, ±2.8% | 5 µs | 3.3%, ±38% | 6 µs | 0.5 ms |
+| 64,000 | 0.2%, ±0.8% | 6 µs | 1.6%, ±12% | 7 µs | 0.6 ms |
+| 336,000 | exact | 6 µs | exact | 7 µs | 0.6 ms |
+
+Such a total costs about one query in a window for each night that its booking days cut, and a pace costs one total for each day.
+
 Building only holds the terms that might be kept, so its memory usually goes with the budget and the table's sides. It's about 1 MB for a hotel at 16,000 bytes, and about 50 bytes for each cell of a very thin table, or 170 if every term is kept. Terms that nearly tie for the last places are all held, so a regular pattern such as a checkerboard takes about 14 bytes a cell, however small the budget.
 
-bench/chain.stet times a chain of 300 hotels, which are built and saved in 0.6 s, and loaded in 35 ms. They then give six million totals in 1.1 to 1.5 s, and the whole run peaks at 15 MB. bench/odd.stet times tiny, thin and other unusual tables.
+bench/chain.stet times a chain of 300 hotels, which are built and saved in 0.9 s, and loaded in 40 ms. They then give six million totals in about 1.5 s, and the whole run peaks at 15 MB. bench/odd.stet times tiny, thin and other unusual tables.
 
 ## What's proved
-The first four are about a synopsis that `build` returned. They're stated in rules.stet and at the top of `build`, and their lemmas are in src/proofs/.
+The first five are about a synopsis that `build` returned. They're stated in rules.stet and at the top of `build`, and their lemmas are in src/proofs/.
 
 - **The true total of any rectangle lies within the bounds.** That's proved outright where the terms stay a tree. Where they're held as bands, as most hotels' are, the proof supposes that searching the bands gives what their terms add up to, and that's only tested. Either way it covers measuring the limits, rounding, and adding the events. It doesn't depend on which terms are chosen, or on any float.
+- **So does the true total by booking day, and at each point of a pace,** whose bounds are at least as tight as if it were asked alone. This supposes the same of bands, and covers measuring the diagonals.
 - **The whole table's total is exact.**
 - **Events are exact,** for any rectangle whose dates were all marked. `event_dates()` lists just those dates.
 - **The budget is kept:** `byte_size()` is at most the budget, and `to_bytes()` is no longer than that.
 - `build` refuses a table or an event only if it's impossible or too large, and a budget only by naming a larger one. That it ever accepts a budget is only tested.
-- The lower bound is never negative, and the estimate lies within the bounds. `is_exact()` is true just when all three are equal.
+- The lower bound is never negative, and the estimate lies within the bounds, for all three questions. For a rectangle, `is_exact()` is true just when the low, the estimate and the high are equal.
+- **Along a pace, the low, the estimate and the high never fall.**
+- A total by booking day is its rectangle's if the days cut no cell, is exactly 0 if they leave none, and never has a higher high than its rectangle. Its low and high are equal if every cell that it counts is on an event.
 - `total` fails exactly when a span is backward, or outside `all_dates()` or `all_leads()`. It never allocates, except perhaps as JavaScript.
-- **No bytes can make `from_bytes` panic,** even forged ones. Whatever it loads, `total` can't panic either, except inside the search of bands.
-- `build`, `total` and `from_bytes` always end.
+- `total_booked` and `pace` fail exactly when `total` would, or when their days go backward. Which failure they give is only tested.
+- **No bytes can make `from_bytes` panic,** even forged ones. Whatever it loads, `total` can't panic either, except inside the search of bands. Nor can `total_booked` or `pace`, except there or in one checked 128-bit sum.
+- `build`, `total`, `total_booked`, `pace` and `from_bytes` always end.
 
 A claim about a result says nothing of a call that panics, and `build` and `to_bytes` aren't proved never to. None of this covers running out of memory.
 
@@ -81,8 +110,11 @@ Some sums in vectors may wrap on the way, and are only used for tables whose ans
 ## What's only tested
 - **Bands give their tree's estimates, and don't panic.** That's tried on random trees of every depth, on every span of up to 1,024 lead times, and on both sides of each limit where bands give way to a tree (src/bands.tests).
 - **A saved synopsis reads back the same,** and so keeps the rules above. Damaged bytes are refused.
+- Bytes in the first format keep their size and their answers, are saved as they were, and keep the rules by booking day.
+- A budget that holds every term makes every answer exact. A day that's repeated in a pace repeats its answer.
+- A total by booking day doesn't pay for ordinary dates that are wholly counted or left out.
 - Any budget from `needed` up is accepted, and no smaller one is.
 - A table with no cells is quick to build, however long its one side is.
 - The transform is exact, the best terms are chosen, and the bounds are tight enough to use on the demo's hotel.
 - The saved bytes and the answers are those of a plain model of the whole package (src/model.tests).
-- All the rules are also tried on every rectangle of small generated tables, and in an optimized build, on random rectangles of 10,000 drawn tables and of large ones, up to both limits (test/ and slow/).
+- All the rules are also tried on every rectangle of small generated tables, and in an optimized build, on random rectangles of 10,000 drawn tables and of large ones, up to both limits (test/ and slow/). Random booking days and paces are tried on each of those kinds of table.
