@@ -1,7 +1,7 @@
 # Notes
 
 ## Open questions
-None.
+- **What should a hotel get if a night has more bookings than its rooms?** A high of at most the rooms times the nights would then be below the true total, against rules 1, 3, 4 and 6. Those rules win: the table is accepted, and its highs give way as "Rooms" says below. Sixteen bytes can't say which nights were overbooked, so one such ordinary night raises the limit for all of them. The other choice is to refuse the table.
 
 ## Rules that must always hold
 1. The true total of any rectangle lies within the bounds that I'm given.
@@ -11,6 +11,8 @@ None.
 5. A synopsis never takes more bytes than my budget.
 6. The true total by booking day lies within the bounds, the lower bound is never negative, and the estimate lies within the bounds. That goes for each point of a pace too.
 7. Along a pace, the low, the estimate and the high never fall.
+8. A synopsis that's saved and loaded has the same rooms, and gives the same answers.
+9. A build with no rooms gives the same bytes and answers as it did before there were rooms.
 
 ## Other rules
 - Dates and lead times are numbered from 0. Matching them to a calendar is the caller's job.
@@ -38,3 +40,11 @@ None.
 - What's stored for these bounds comes out of the budget, with no setting, and adds at most 64 bytes to the smallest budget.
 - Bytes that were saved before there were totals by booking day still load, give the same rectangles and size, and can be saved again within it. Their bounds by booking day may be as wide as adding up nights. Saving one again doesn't narrow them.
 - Neither question rebuilds the table. Its time may go with the dates that the booking days cut through, but not with ordinary dates that are wholly counted or left out.
+
+### Rooms
+- A build may be given the hotel's rooms, as any whole number from 1 up. Any other is refused, and the failure names it. That's checked after the table and the events, and before the budget.
+- If no night has more bookings than the rooms, a total's high is at most the rooms times its nights. Those are the stay dates on which it counts at least one cell, even an empty one. That goes for rectangles, totals by booking day and each point of a pace.
+- An event adds just its exact count to a high, whether that's under the rooms or over them. Each ordinary night adds at most the rooms, or the fullest ordinary night's bookings if those are more.
+- An estimate that would be above the high comes down to it.
+- A synopsis says how many rooms it was given, even if it's overbooked, or that it was given none. Bytes that were saved before there were rooms have none.
+- The rooms are saved with the synopsis and come out of its budget. They add at most 16 bytes to the smallest budget.
