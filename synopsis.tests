@@ -2,6 +2,7 @@ import random
 import ./src/first_format
 import ./src/model
 import ./src/plain { Pattern, Sample }
+import ./src/second_format
 
 fn least_budget(table: Table, marked: [Int]) -> Int {
   _ = build(table, 0, marked) catch :budget_too_small(needed) { return needed }
@@ -290,8 +291,11 @@ test "the format, worked by hand" {
   expect saved == with_checksum(header + event + groups + values + zones + no_diagonals)
 }
 
-test "bytes in the first format keep their size and their answers, and are saved as they were" {
-  saved = each(first_format.exact_a, first_format.smallest_b, first_format.larger_b)
+test "bytes from older versions keep their size and their answers, and are saved as they were" {
+  saved = each(
+    first_format.exact_a, first_format.smallest_b, first_format.larger_b, second_format.smallest_b,
+    second_format.larger_b,
+  )
   summary = from_bytes(saved.bytes())
   expect summary.byte_size() == saved.byte_size
   expect summary.to_bytes() == saved.bytes()
@@ -305,6 +309,15 @@ test "bytes in the first format keep their size and their answers, and are saved
   }
 
   expect checksum == saved.checksum
+}
+
+test "a build with no rooms saves the bytes that it did before there were any" {
+  counts = List.filled_by(64 * 8, at => u32((7 * (at / 8) + 3 * (at % 8)) % 11))
+  table = Table { dates: 64, leads: 8, counts }
+  expect least_budget(table, []) == 152
+  expect build(table, 152).total(Span(10, 11), Span(0, 8)).text() == "about 39 (21 to 57)"
+  expect build(table, 152).to_bytes() == second_format.smallest_b.bytes()
+  expect build(table, 350, [20, 21]).to_bytes() == second_format.larger_b.bytes()
 }
 
 test "bytes that are changed, cut short or added to are refused" {
