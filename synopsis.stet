@@ -9,6 +9,7 @@ import crc
 import cursor
 import ./src/axis { Axis, Length }
 import ./src/bands
+import ./src/capacity { Capacity, Rooms }
 import ./src/diagonal_sweep { Errors }
 import ./src/diagonals { Diagonals }
 import ./src/events { Events }
@@ -34,9 +35,10 @@ const diagonals_share = 100
 const limits_share = 10
 
 // A saved synopsis begins with one of these, whose last byte is the format's version. The first
-// format has no diagonals.
+// format has no diagonals. The third adds the rooms, and is only used if there are any.
 const signature = "HBS2"
 const first_signature = "HBS1"
+const rooms_signature = "HBS3"
 
 // The fields that every saved synopsis has: 20 bytes of header, 9 for the events, 8 for the tree, 5
 // for the limits and 4 of checksum.
@@ -72,6 +74,7 @@ pub type Refused =
   | too_many_cells
   | too_many_bookings
   | no_such_date(Int)
+  | too_few_rooms(Int)
   | budget_too_small(Int)  // The smallest budget that would do.
 
 pub Refused is Shown {
@@ -81,6 +84,7 @@ pub Refused is Shown {
       :too_many_cells => "the table has more than {max_cells} cells, dates or lead times"
       :too_many_bookings => "the table has more than {max_bookings} bookings"
       :no_such_date(date) => "the event on date {date} is outside the table"
+      :too_few_rooms(rooms) => "a hotel can't have {rooms} rooms: it needs at least 1"
       :budget_too_small(needed) => "the budget is too small: at least {needed} bytes are needed"
     }
   }
@@ -115,6 +119,7 @@ type Ordinary {
   terms: Terms,
   limits: Limits,
   diagonals: Diagonals?,   // None if it was saved in the first format.
+  capacity: Capacity?,     // None if it was given no rooms.
   kept: ProofOnly<Kept?>,  // What `build` packed into `terms`.
 }
   claim @terms.is_safe() and @limits.suit(@shape)
@@ -126,6 +131,7 @@ Ordinary is Equal {
       and @terms == other.terms
       and @limits == other.limits
       and @diagonals == other.diagonals
+      and @capacity == other.capacity
   }
 }
 
@@ -134,24 +140,29 @@ pub type Synopsis { events: Events, ordinary: Ordinary }
   claim @events.leads == @ordinary.shape.leads.size
     and @events.fits_among(@ordinary.shape.dates.size)
 
-spec fn is_allowed(table: Table, event_dates: [Int]) -> Bool {
+spec fn is_allowed(table: Table, event_dates: [Int], rooms: Int?) -> Bool {
   0 <= table.dates <= max_cells
     and 0 <= table.leads <= max_cells
     and table.counts.size == table.dates * table.leads
     and table.counts.size <= max_cells
     and table.counts.sum() <= max_bookings
     and every date in event_dates { 0 <= date < table.dates }
+    and (rooms else 1) >= 1
 }
 
 // Builds a synopsis that takes at most `budget` bytes, and keeps every count of `event_dates`
 // exactly. Those may be in any order, and may repeat.
-pub fn build(table: Table, budget: Int, event_dates: [Int] = []) -> Synopsis fails Refused {
+//
+// With `rooms`, no total's high is more than that many bookings for each of its nights. If the
+// table has a night with more, the highs rise above that to keep the true totals within them.
+pub fn build(table: Table, budget: Int, event_dates: [Int] = [], rooms: Int? = none) -> Synopsis
+    fails Refused {
   // The budget is kept, and is only refused for a larger one.
   claim if succeeds { result.byte_size() <= budget }
   claim if fails :budget_too_small(needed) { needed > budget }
 
   // Nothing else is refused, unless it's impossible or too large.
-  claim (succeeds or fails :budget_too_small(_)) == is_allowed(table, event_dates)
+  claim (succeeds or fails :budget_too_small(_)) == is_allowed(table, event_dates, rooms)
 
   claim terminates
 
@@ -164,6 +175,12 @@ pub fn build(table: Table, budget: Int, event_dates: [Int] = []) -> Synopsis fai
     fail :no_such_date(date)
   }
 
+  room_count = if rooms is some(count) {
+    some(Rooms.of(count) else fail :too_few_rooms(count))
+  } else {
+    none
+  }
+
   special = split.in_order(event_dates, dates)
   (event_counts, rows) = split.apart(table.counts, dates, leads, special)
   proof splits_bookings(table.counts, dates, leads, special)
@@ -174,6 +191,7 @@ pub fn build(table: Table, budget: Int, event_dates: [Int] = []) -> Synopsis fai
     rows,
     special,
     bookings - sum_of(event_counts),
+    room_count,
     budget,
     fixed_size + exact.byte_size(),
   )
@@ -186,6 +204,7 @@ fn reduce(
   rows: [[u32]],
   event_dates: [u32],
   bookings: Bookings,
+  rooms: Rooms?,
   budget: Int,
   spent: Int,
 ) -> Ordinary fails Refused {
@@ -203,18 +222,19 @@ fn reduce(
 
   ranked = Ranking(Shortlist(shape, rows, bookings, budget), budget)
   least_limits = limits.size_with(shape, 1) + diagonals.size_with(1)
-  needed = spent + ranked.least_size() + least_limits
+  taken = spent + capacity.size_if(rooms is not none)
+  needed = taken + ranked.least_size() + least_limits
   if budget < needed { fail :budget_too_small(needed) }
 
   // If nothing is dropped, every limit is zero, and more stripes would be wasted.
   var stripes = u32(1), day_stripes = u32(0)
-  chosen = ranked.all_within(budget - spent - least_limits) else {
+  chosen = ranked.all_within(budget - taken - least_limits) else {
     day_stripes =
       diagonals.stripes_within(shape, event_dates.size, (budget - needed) / diagonals_share)
     spare = budget - needed - (diagonals.size_with(day_stripes) - diagonals.size_with(1))
     stripes = limits.stripes_within(shape, spare / limits_share)
     for_limits = limits.size_with(shape, stripes) + diagonals.size_with(day_stripes)
-    ranked.best_within(budget - spent - for_limits)
+    ranked.best_within(budget - taken - for_limits)
   }
 
   // Nothing else about the choice of terms matters to the bounds.
@@ -229,6 +249,7 @@ fn reduce(
     terms: packed,
     limits: margins,
     diagonals: Diagonals(worst_by_day, proof_only(diagonal_sweep.errors_of(source))),
+    capacity: rooms.map(count => Capacity.measure(count, rows)),
     kept: proof_only(chosen),
   }
 }
@@ -256,11 +277,17 @@ pub fn Synopsis.all_leads(self) -> Span { Span(0, @ordinary.shape.leads.size) }
 // The dates whose counts are exact, in order.
 pub fn Synopsis.event_dates(self) -> List<Int> { @events.dates.map(date => Int(date)) }
 
+// The rooms that it was given, if any.
+pub fn Synopsis.rooms(self) -> Int? { @ordinary.capacity?.rooms }
+
 // How much of the budget was used. Neither the packed data in memory nor `to_bytes` takes more.
 pub fn Synopsis.byte_size(self) -> Int { fixed_size + @events.byte_size() + @ordinary.byte_size() }
 
 fn Ordinary.byte_size(self) -> Int {
-  @terms.byte_size() + @limits.byte_size() + (@diagonals?.byte_size() else 0)
+  @terms.byte_size()
+    + @limits.byte_size()
+    + (@diagonals?.byte_size() else 0)
+    + capacity.size_if(@capacity is not none)
 }
 
 // The bookings for these stay dates that were made at these lead times.
@@ -349,12 +376,12 @@ fn bounded(estimate: i128, margin: i128, bookings: Bookings) -> Total {
   }
 }
 
-// Returns the signature, the shape, the events, the tree, the limits, the diagonals, and a CRC-32
-// of them all.
+// Returns the signature, the shape, the events, the tree, the limits, the diagonals, any rooms,
+// and a CRC-32 of them all.
 pub fn Synopsis.to_bytes(self) -> List<u8> {
   claim result.size <= @byte_size()
 
-  var out = concat([if @ordinary.diagonals is none { first_signature } else { signature }])
+  var out = concat([@ordinary.format()])
   out.put_le32(u32(@ordinary.shape.dates.size))
   out.put_le32(u32(@ordinary.shape.leads.size))
   out.put_le64(u64(@ordinary.bookings))
@@ -362,9 +389,15 @@ pub fn Synopsis.to_bytes(self) -> List<u8> {
   @ordinary.terms.write(@ordinary.shape, edit out)
   @ordinary.limits.write(edit out)
   if @ordinary.diagonals is some(by_day) { by_day.write(edit out) }
+  if @ordinary.capacity is some(limit) { limit.write(edit out) }
   out.put_le32(crc.crc32(0, out))
   out.shrink_to_fit()  // A caller may hold hundreds of these.
   out
+}
+
+fn Ordinary.format(self) -> Str {
+  if @capacity is not none { return rooms_signature }
+  if @diagonals is none { first_signature } else { signature }
 }
 
 // Reads what `to_bytes` wrote. The checksum catches accidents, and not forgery.
@@ -373,15 +406,19 @@ pub fn from_bytes(bytes: [u8]) -> Synopsis fails Unreadable {
   claim never panics
   claim terminates
 
-  has_diagonals = bytes.starts_with(signature)
+  has_rooms = bytes.starts_with(rooms_signature)
+  has_diagonals = has_rooms or bytes.starts_with(signature)
   if not (has_diagonals or bytes.starts_with(first_signature)) { fail :unknown_format }
   end = bytes.size - 4
   if bytes.size < fixed_size or bytes.le32(end) != crc.crc32(0, bytes[..end]) { fail :damaged }
-  parsed = read_parts(bytes[signature.size..end], has_diagonals) catch _ { fail :damaged }
+  parsed = read_parts(bytes[signature.size..end], has_diagonals, has_rooms) catch _ {
+    fail :damaged
+  }
+
   parsed else fail :damaged
 }
 
-fn read_parts(bytes: [u8], has_diagonals: Bool) -> Synopsis? fails cursor.Error {
+fn read_parts(bytes: [u8], has_diagonals: Bool, has_rooms: Bool) -> Synopsis? fails cursor.Error {
   var input = cursor.new(bytes)
   dates = try Length.of(input.le32())
   leads = try Length.of(input.le32())
@@ -395,6 +432,7 @@ fn read_parts(bytes: [u8], has_diagonals: Bool) -> Synopsis? fails cursor.Error 
   packed = try Terms.read(edit input, shape)
   margins = try Limits.read(edit input, shape)
   by_day = if has_diagonals { some(try Diagonals.read(edit input)) } else { none }
+  limit = if has_rooms { some(try Capacity.read(edit input)) } else { none }
   if not input.is_at_end() { return none }
   Synopsis {
     events: exact,
@@ -404,6 +442,7 @@ fn read_parts(bytes: [u8], has_diagonals: Bool) -> Synopsis? fails cursor.Error 
       terms: packed,
       limits: margins,
       diagonals: by_day,
+      capacity: limit,
       kept: proof_only(none),
     },
   }

@@ -4,10 +4,14 @@ import ./src/model
 import ./src/plain { Pattern, Sample }
 import ./src/second_format
 
-fn least_budget(table: Table, marked: [Int]) -> Int {
-  _ = build(table, 0, marked) catch :budget_too_small(needed) { return needed }
+fn least_budget(table: Table, marked: [Int], rooms: Int? = none) -> Int {
+  _ = build(table, 0, marked, rooms) catch :budget_too_small(needed) { return needed }
   panic("nothing fits in no bytes")
 }
+
+const counts_b = List.filled_by(64 * 8, at => u32((7 * (at / 8) + 3 * (at % 8)) % 11))
+
+fn table_b() -> Table { Table { dates: 64, leads: 8, counts: counts_b } }
 
 // Event dates for a sample, in no order and with repeats.
 fn dates_from(picks: [u8], sample: Sample) -> List<Int> {
@@ -68,13 +72,19 @@ test "larger and thinner tables keep the rules" {
 }
 
 // Checks that the package saves what the plain model does, and answers as it does.
-fn check_against_model(table: Table, budget: Int, marked: [Int], questions: Int) {
-  expected = model.build(table.dates, table.leads, table.counts, budget, marked) else {
-    expect build(table, budget, marked) fails :budget_too_small(_)
+fn check_against_model(
+  table: Table,
+  budget: Int,
+  marked: [Int],
+  questions: Int,
+  rooms: Int? = none,
+) {
+  expected = model.build(table.dates, table.leads, table.counts, budget, marked, rooms) else {
+    expect build(table, budget, marked, rooms) fails :budget_too_small(_)
     return
   }
 
-  summary = build(table, budget, marked)
+  summary = build(table, budget, marked, rooms)
   expect summary.byte_size() == expected.byte_size
   expect summary.to_bytes() == expected.saved
   expect from_bytes(expected.saved) == summary
@@ -105,6 +115,13 @@ fn check_against_model(table: Table, budget: Int, marked: [Int], questions: Int)
 test "small tables agree with the plain model" (sample: Sample, picks: List<u8>, budget: u16) {
   table = Table { dates: sample.dates, leads: sample.leads, counts: sample.counts() }
   check_against_model(table, budget % 700, dates_from(picks, sample), 50)
+}
+
+test "tables with rooms agree with the plain model" (sample: Sample, picks: List<u8>, budget: u16) {
+  table = Table { dates: sample.dates, leads: sample.leads, counts: sample.counts() }
+  for rooms in plain.rooms_to_try(table.counts, table.leads) {
+    check_against_model(table, budget % 700, dates_from(picks, sample), 50, rooms)
+  }
 }
 
 test "tables of any shape agree with the plain model" (pattern: Pattern, seed: u16) {
@@ -209,6 +226,42 @@ test "an event outside the table is refused" {
   expect build(Table { dates: 2, leads: 2, counts }, 999, [-1]) fails :no_such_date(-1)
 }
 
+test "rooms below 1 are refused, after the table and the events, and before the budget" {
+  expect build(table_b(), each(0, 999), rooms: 0) fails :too_few_rooms(0)
+  expect build(table_b(), 0, rooms: -3) fails :too_few_rooms(-3)
+  expect build(table_b(), 0, rooms: 1) fails :budget_too_small(_)
+  expect build(table_b(), 0, [64], each(0, -3)) fails :no_such_date(64)
+  expect build(Table { ..table_b(), dates: 63 }, 0, rooms: 0) fails :wrong_shape
+  expect Refused.too_few_rooms(-3).text() == "a hotel can't have -3 rooms: it needs at least 1"
+}
+
+test "rooms take 16 bytes of the budget, and are saved" (
+  sample: Sample,
+  picks: List<u8>,
+  spare: u8,
+  rooms: Rooms,
+) {
+  marked = dates_from(picks, sample)
+  table = Table { dates: sample.dates, leads: sample.leads, counts: sample.counts() }
+  needed = least_budget(table, marked, rooms)
+  expect needed == least_budget(table, marked) + 16
+  expect build(table, needed, marked, rooms).byte_size() == needed
+  expect build(table, needed - 1, marked, rooms) fails :budget_too_small(_)
+
+  summary = build(table, needed + spare, marked, rooms)
+  expect summary.to_bytes().size <= summary.byte_size() <= needed + spare
+  loaded = from_bytes(summary.to_bytes())
+  expect loaded == summary and loaded.rooms() == rooms
+}
+
+test "a hotel may have the greatest whole number of rooms" {
+  built = build(table_b(), 10_000, rooms: Int.max_value())
+  for summary in [built, from_bytes(built.to_bytes())] {
+    expect summary.rooms() == Int.max_value()
+    expect summary.total(Span(8, 11), Span(0, 8)) == exactly(114)
+  }
+}
+
 test "a table of an impossible shape is refused" {
   counts: List<u32> = [1, 2, 3, 4]
   expect build(Table { dates: 3, leads: 2, counts }, 999) fails :wrong_shape
@@ -267,12 +320,14 @@ test "more than 65,535 events, stripes or terms of the spine are saved" {
   expect from_bytes(summary.to_bytes()) == summary
 }
 
-// One that has every term, one that has limits on its diagonals, or one in the first format.
+// One that has every term, one that has limits on its diagonals, or one in the first format. The
+// first two may have rooms.
 fn saved_sample() -> List<u8> {
   if each(false, true) { return first_format.smallest_b.bytes() }
   (dates, spare) = each((6, 900), (20, 0))
   table = Table { dates, leads: 3, counts: plain.make_counts(dates, 3, :noisy, 1) }
-  build(table, least_budget(table, [1, 4]) + spare, [1, 4]).to_bytes()
+  rooms = each(none, some(20))
+  build(table, least_budget(table, [1, 4], rooms) + spare, [1, 4], rooms).to_bytes()
 }
 
 fn with_checksum(body: [u8]) -> List<u8> { concat([body, crc.crc32(0, body).le_bytes()]) }
@@ -297,6 +352,7 @@ test "bytes from older versions keep their size and their answers, and are saved
     second_format.larger_b,
   )
   summary = from_bytes(saved.bytes())
+  expect summary.rooms() is none
   expect summary.byte_size() == saved.byte_size
   expect summary.to_bytes() == saved.bytes()
 
@@ -312,9 +368,9 @@ test "bytes from older versions keep their size and their answers, and are saved
 }
 
 test "a build with no rooms saves the bytes that it did before there were any" {
-  counts = List.filled_by(64 * 8, at => u32((7 * (at / 8) + 3 * (at % 8)) % 11))
-  table = Table { dates: 64, leads: 8, counts }
+  table = table_b()
   expect least_budget(table, []) == 152
+  expect build(table, 152).rooms() is none
   expect build(table, 152).total(Span(10, 11), Span(0, 8)).text() == "about 39 (21 to 57)"
   expect build(table, 152).to_bytes() == second_format.smallest_b.bytes()
   expect build(table, 350, [20, 21]).to_bytes() == second_format.larger_b.bytes()
@@ -322,7 +378,7 @@ test "a build with no rooms saves the bytes that it did before there were any" {
 
 test "bytes that are changed, cut short or added to are refused" {
   saved = saved_sample()
-  expect from_bytes("HBS3") fails :unknown_format
+  expect from_bytes("HBS4") fails :unknown_format
   expect from_bytes(saved + [0]) fails :damaged
   expect from_bytes(with_checksum(saved)) fails :damaged
   for at in signature.size..saved.size {

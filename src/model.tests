@@ -24,7 +24,14 @@ pub type Model {
 }
 
 // Returns none if the budget is too small.
-pub fn build(dates: Int, leads: Int, counts: [u32], budget: Int, marked: [Int]) -> Model? {
+pub fn build(
+  dates: Int,
+  leads: Int,
+  counts: [u32],
+  budget: Int,
+  marked: [Int],
+  rooms: Int?,
+) -> Model? {
   event_dates = Set.of(marked).keys().sorted()
   var event_rows = List<List<i128>>(), rows = List<List<i128>>()
   for date in 0..dates {
@@ -33,7 +40,13 @@ pub fn build(dates: Int, leads: Int, counts: [u32], budget: Int, marked: [Int]) 
   }
 
   events = events_bytes(event_dates, event_rows)
-  spent = 37 + events.size + 8 * (event_dates.size + 1)
+  fullest = rows.map(row => Int(row.sum())).max() else 0
+  var for_rooms = List<u8>()
+  if rooms is some(count) {
+    for number in [count, max(count, fullest)] { for_rooms.put_le64(u64(number)) }
+  }
+
+  spent = 37 + events.size + 8 * (event_dates.size + 1) + for_rooms.size
   (height, width) = (1 << levels(rows.size), 1 << levels(leads))
   zones = levels(leads) + 1
   terms = on_both_axes(padded(rows, height, width), line => forward(line))
@@ -94,7 +107,7 @@ pub fn build(dates: Int, leads: Int, counts: [u32], budget: Int, marked: [Int]) 
 
   bookings = Int(truths[rows.size][leads])
   var saved = concat([
-    "HBS2",
+    if rooms is none { "HBS2" } else { "HBS3" },
     u32(rows.size).le_bytes(),
     u32(leads).le_bytes(),
     u64(bookings).le_bytes(),
@@ -106,6 +119,7 @@ pub fn build(dates: Int, leads: Int, counts: [u32], budget: Int, marked: [Int]) 
     u32(day_stripes).le_bytes(),
     [u8(day_shift)],
     day_codes,
+    for_rooms,
   ])
   saved.put_le32(crc.crc32(0, saved))
   Model {

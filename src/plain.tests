@@ -31,6 +31,12 @@ pub fn make_counts(dates: Int, leads: Int, pattern: Pattern, seed: Int) -> List<
   }))
 }
 
+// Rooms that hold the fullest night with some to spare, or only just, and rooms that don't.
+pub fn rooms_to_try(counts: [u32], leads: Int) -> List<Int> {
+  fullest = counts.chunks(max(leads, 1)).map(night => night.sum(count => Int(count))).max() else 0
+  [Int.max_value(), fullest + 2, fullest, fullest - 1, 1].filter(rooms => rooms >= 1)
+}
+
 pub fn rows_of(shape: Shape, counts: [u32]) -> List<[u32]> {
   var rows = List<[u32]>()
   for date in 0..shape.dates.size {
