@@ -263,7 +263,8 @@ inline fn Tally.add(edit self, summary: Synopsis, dates: Span, leads: Span) {
   (ordinary, rest) = (summary.ordinary, Span(dates.start - rows.start, dates.end - rows.end))
   if rest.start == rest.end { return }
   fraction = ordinary.terms.estimate(ordinary.shape, rest, leads)
-  bounds = ordinary.bounds(fraction, ordinary.limits.margin(ordinary.shape, rest, leads))
+  margin = ordinary.limits.margin(ordinary.shape, rest, leads)
+  bounds = ordinary.capped(ordinary.bounds(fraction, margin), rest)
 
   // No part of the table has more bookings than all of it.
   @low = min(@low + bounds.low, ordinary.bookings)

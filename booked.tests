@@ -6,10 +6,13 @@ const any_day = Span(Int.min_value(), Int.max_value())
 
 const counts_a = List.filled_by(4 * 3, at => u32(at + 1))
 const counts_b = List.filled_by(64 * 8, at => u32((7 * (at / 8) + 3 * (at % 8)) % 11))
+const counts_c = List.filled_by(64 * 8, at => u32(if at % 8 == at / 8 % 8 { 20 } else { 0 }))
 
 // Builds with so many bytes more than the smallest budget.
-fn build_with_spare(table: Table, spare: Int, marked: [Int]) -> Synopsis {
-  build(table, 0, marked) catch :budget_too_small(needed) { build(table, needed + spare, marked) }
+fn build_with_spare(table: Table, spare: Int, marked: [Int], rooms: Int? = none) -> Synopsis {
+  build(table, 0, marked, rooms) catch :budget_too_small(needed) {
+    build(table, needed + spare, marked, rooms)
+  }
 }
 
 // A new build or an old one, either as it is or once it has been saved and loaded.
@@ -240,5 +243,90 @@ test "every pace of a small table keeps the rules" (sample: Sample, picks: List<
     Question { dates, leads, days } = any_question(edit rng, summary)
     asked = List.filled_by(rng.below(16), _ => rng.between(days.start, days.end)).sorted()
     check_pace(summary, table, dates, leads, asked)
+  }
+}
+
+// A hotel of 20 rooms that's full every night, as it was built or once it has been loaded.
+fn each_c() -> Synopsis {
+  built = build_with_spare(Table { dates: 64, leads: 8, counts: counts_c }, 0, [], 20)
+  if each(true, false) { built } else { from_bytes(built.to_bytes()) }
+}
+
+test "the rooms count only for nights that have a cell in the total" {
+  summary = each_c()
+  expect summary.total(Span(10, 11), Span(2, 5)).high == 20
+  two_nights = summary.total_booked(Span(0, 64), Span(3, 4), Span(7, 9))
+  expect two_nights.low <= 20 <= two_nights.high <= 40
+  empty_night = summary.total_booked(Span(0, 64), Span(3, 4), Span(7, 8))
+  expect empty_night.low == 0 and empty_night.high <= 20
+}
+
+test "each point of a pace is limited by its own nights" {
+  points = each_c().pace(Span(8, 16), Span(0, 8), [1, 2, 3, 4, 16])
+  for at, most in [0, 20, 40, 60] { expect points[at].low == 0 and points[at].high <= most }
+  expect points[4].high == 160
+}
+
+test "an estimate that would be above the high comes down to it, and nothing else changes" {
+  var lowered = 0
+  for pattern in Pattern.all {
+    table = Table { dates: 50, leads: 7, counts: plain.make_counts(50, 7, pattern, 1) }
+    fullest = table.counts.chunks(7).map(night => night.sum(count => Int(count))).max() else 0
+    rooms = max(fullest, 1)
+    (summary, no_rooms) = (build_with_spare(table, 0, [], rooms), build_with_spare(table, 0, []))
+    for date in 0..50 {
+      for leads in plain.spans(7) {
+        Total { low, estimate, high } = no_rooms.total(Span(date, date + 1), leads)
+        expect summary.total(Span(date, date + 1), leads)
+          == Total { low, estimate: min(estimate, rooms), high: min(high, rooms) }
+        lowered += Int(estimate > rooms)
+      }
+    }
+  }
+
+  expect lowered > 0
+}
+
+// The highest that NOTES.md lets a high be, if each ordinary night adds at most `per_night`.
+fn Question.most(self, table: Table, marked: [Int], per_night: Int) -> i128 {
+  Set.of(@cells().map(((date, _)) => date)).keys().sum(date => {
+    night = Question { ..self, dates: Span(date, date + 1) }
+    i128(if marked.has(date) { night.truth(table) } else { per_night })
+  })
+}
+
+test "small tables keep every rule with any rooms, even too few" (
+  sample: Sample,
+  picks: List<u8>,
+  spare: u8,
+) {
+  table = Table { dates: sample.dates, leads: sample.leads, counts: sample.counts() }
+  marked = picks.map(pick => Int(pick) % 16).filter(date => date < sample.dates)
+  var rng = random.new(sample.seed), fullest = 0
+  for date in 0..table.dates {
+    night = Question { dates: Span(date, date + 1), leads: Span(0, table.leads), days: any_day }
+    if not marked.has(date) { fullest = max(fullest, night.truth(table)) }
+  }
+
+  for rooms in plain.rooms_to_try(table.counts, table.leads) {
+    summary = build_with_spare(table, spare, marked, rooms)
+    (complete, per_night) = (build(table, 10_000, marked, rooms), max(rooms, fullest))
+    for _ in 0..20 {
+      question = any_question(edit rng, summary)
+      Question { dates, leads, days } = question
+      for asked in [question, Question { dates, leads, days: any_day }] {
+        check_question(summary, table, asked)
+        expect summary.total_booked(dates, leads, asked.days).high
+          <= asked.most(table, marked, per_night)
+        expect complete.total_booked(dates, leads, asked.days) == exactly(asked.truth(table))
+      }
+
+      pace_days = [days.start, days.end]
+      check_pace(summary, table, dates, leads, pace_days)
+      for at, point in summary.pace(dates, leads, pace_days) {
+        earlier = Question { dates, leads, days: Span(any_day.start, pace_days[at]) }
+        expect point.high <= earlier.most(table, marked, per_night)
+      }
+    }
   }
 }

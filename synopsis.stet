@@ -340,7 +340,14 @@ inline fn Ordinary.total(self, dates: Span, leads: Span) -> Total {
     (dates.end - dates.start == @shape.dates.size) & (leads.end - leads.start == @shape.leads.size)
   if is_whole { return exactly(@bookings) }
 
-  @bounds(@terms.estimate(@shape, dates, leads), @limits.margin(@shape, dates, leads))
+  bounds = @bounds(@terms.estimate(@shape, dates, leads), @limits.margin(@shape, dates, leads))
+  @capped(bounds, dates)
+}
+
+// Brings a total down to what its dates have room for.
+inline fn Ordinary.capped(self, total: Total, dates: Span) -> Total {
+  limit = @capacity else return total
+  total.narrowed(0, Int(min(limit.most_in(dates), total.high)))
 }
 
 // Rounds an estimate that has the shape's binary places, and is off by at most `margin` bookings.

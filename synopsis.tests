@@ -254,6 +254,50 @@ test "rooms take 16 bytes of the budget, and are saved" (
   expect loaded == summary and loaded.rooms() == rooms
 }
 
+test "a night's high is at most the rooms, and the whole table stays exact" {
+  budget = least_budget(table_b(), [], 50)
+  summary = build(table_b(), budget, rooms: 50)
+  expect budget <= 168 and summary.rooms() == 50
+  expect summary.total(Span(10, 11), Span(0, 8)).text() == "about 39 (21 to 50)"
+  window = summary.total(Span(10, 11), Span(2, 5))
+  expect window.low <= 17 <= window.high <= 50
+  expect summary.total(Span(0, 64), Span(0, 8)) == exactly(2563)
+}
+
+test "with rooms, events stay exact, and a loaded synopsis gives the same answers" {
+  summary = build(table_b(), least_budget(table_b(), [20, 21], 50), [20, 21], 50)
+  expect summary.total(Span(20, 22), Span(0, 8)) == exactly(77)
+  night = summary.total(Span(10, 11), Span(0, 8))
+  expect night.low <= 39 <= night.high <= 50
+
+  loaded = from_bytes(summary.to_bytes())
+  expect loaded.rooms() == 50 and loaded.byte_size() == summary.byte_size()
+  for dates in plain.spans(64) {
+    for leads in plain.spans(8) {
+      expect loaded.total(dates, leads) == summary.total(dates, leads)
+    }
+  }
+}
+
+test "an overbooked night stays within its bounds, which rise only to the fullest night" {
+  built = build(table_b(), 168, rooms: 40)
+  for summary in [built, from_bytes(built.to_bytes())] {
+    expect summary.rooms() == 40
+    expect summary.total(Span(6, 7), Span(0, 8)).high == 46         // That's just what it has.
+    expect summary.total(Span(0, 64), Span(0, 8)) == exactly(2563)  // Over 40 times 64.
+  }
+}
+
+test "an overbooked event is exact, and raises no other night's high" {
+  var counts = copy counts_b
+  counts[20 * 8] += 100
+  table = Table { dates: 64, leads: 8, counts }
+  summary = build(table, least_budget(table, [20], 50), [20], 50)
+  expect summary.total(Span(20, 21), Span(0, 8)) == exactly(138)
+  expect summary.total(Span(10, 11), Span(0, 8)).high == 50
+  expect summary.total(Span(20, 22), Span(0, 8)).high <= 138 + 50
+}
+
 test "a hotel may have the greatest whole number of rooms" {
   built = build(table_b(), 10_000, rooms: Int.max_value())
   for summary in [built, from_bytes(built.to_bytes())] {

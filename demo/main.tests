@@ -57,3 +57,18 @@ test "a month in one window is at most a tenth wider than before there were diag
 
   expect 50.0 * F64(widths) / F64(truths) <= 1.1 * old_percent
 }
+
+test "with 300 rooms, no night's high is above 300, even in 4,000 bytes" {
+  table = Table { dates, leads: hotel.leads, counts: hotel.bookings(dates, 1) }
+  summary = synopsis.build(table, 4_000, hotel.festivals(dates), rooms: 300)
+  for date in 0..dates {
+    for leads in [summary.all_leads(), Span(7, 30)] {
+      question = Question { title: "A night", dates: Span(date, date + 1), leads }
+      total = summary.total(question.dates, leads)
+      expect total.low <= true_total(table, question) <= total.high <= 300
+    }
+  }
+
+  night = summary.total(Span(215, 216), summary.all_leads())
+  expect night.low <= 237 <= night.high
+}

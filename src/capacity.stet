@@ -4,6 +4,7 @@
 // its bounds even then, so the limit is measured against the table.
 
 import cursor { Cursor }
+import ./axis { Span }
 import ./events
 
 pub type Rooms = Int where it >= 1
@@ -15,6 +16,11 @@ pub simd fn Capacity.measure(rooms: Rooms, rows: [[u32]]) -> Capacity {
   var per_night = rooms
   for row in rows { per_night = max(per_night, events.sum_of(row)) }
   Capacity { rooms, per_night }
+}
+
+// The most bookings that these ordinary dates can have.
+pub inline fn Capacity.most_in(self, dates: Span) -> i128 {
+  i128(@per_night) * (dates.end - dates.start)
 }
 
 // What it takes of a budget.

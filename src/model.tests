@@ -14,6 +14,7 @@ pub type Model {
   dates: Int,
   leads: Int,
   bookings: Int,
+  per_night: Int?,
   fraction_bits: Int,
   day_limits: List<i128>,
 
@@ -129,6 +130,7 @@ pub fn build(
     dates,
     leads,
     bookings,
+    per_night: rooms.map(count => max(count, fullest)),
     fraction_bits,
     day_limits: day_codes.map(code => i128(code) << day_shift),
     exact: corners(event_rows, leads),
@@ -147,10 +149,11 @@ pub fn Model.total(self, dates: (Int, Int), leads: (Int, Int)) -> (Int, Int, Int
   estimate = (inside(@estimates, rest, leads) + (1 << (@fraction_bits - 1))) >> @fraction_bits
   (before, after) = (@margins[rest.0][..], @margins[rest.1][..])
   margin = before[leads.0] + before[leads.1] + after[leads.0] + after[leads.1]
+  most = min(i128(@per_night else @bookings) * (rest.1 - rest.0), @bookings)
   (
-    exact + Int((estimate - margin).clamp(0, @bookings)),
-    exact + Int(estimate.clamp(0, @bookings)),
-    exact + Int((estimate + margin).clamp(0, @bookings)),
+    exact + Int((estimate - margin).clamp(0, most)),
+    exact + Int(estimate.clamp(0, most)),
+    exact + Int((estimate + margin).clamp(0, most)),
   )
 }
 
