@@ -1,4 +1,5 @@
 // Times the package on five years of a hotel's bookings, and measures how good its answers are.
+// Pass a number to give it that many rooms.
 
 import random
 import synopsis { Span, Synopsis, Table, Total }
@@ -98,13 +99,14 @@ fn time_pace(summary: Synopsis) {
 }
 
 fn main() {
+  rooms = Env.args().first().map(count => count.to_int() else panic("pass a number"))
   counts = hotel.bookings(dates, 1)
   table = Table { dates, leads: hotel.leads, counts }
   festivals = hotel.festivals(dates)
   for budget in [4_000, 16_000, 64_000, 1_000_000] {
     start = Clock.monotonic()
-    var summary = synopsis.build(table, budget, festivals)
-    for _ in 1..builds { summary = synopsis.build(table, budget, festivals) }
+    var summary = synopsis.build(table, budget, festivals, rooms)
+    for _ in 1..builds { summary = synopsis.build(table, budget, festivals, rooms) }
     Console.print("{summary.byte_size()} bytes, built in {(Clock.monotonic() - start) / builds}")
     print_row("", ["error", "bounds +-", "query", "scan"])
     for is_windowed in [false, true] {

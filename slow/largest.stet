@@ -5,7 +5,11 @@ import synopsis { max_cells }
 import /test/large
 
 fn main() {
-  large.try_table(max_cells, 1, 5_000, 12_000, 1_000_000)
-  large.try_table(1, max_cells, 5_000, 12_000, 1_000_000)
-  large.try_table(max_cells / 2, 2, 5_000, 12_000, 1_000_000)
+  for rooms in [none, some(1)] {
+    large.try_table(max_cells, 1, 5_000, 12_000, 1_000_000, rooms)
+    large.try_table(1, max_cells, 5_000, 12_000, 1_000_000, rooms)
+    large.try_table(max_cells / 2, 2, 5_000, 12_000, 1_000_000, rooms)
+  }
+
+  large.try_table(1 << 14, 1 << 14, 0, 20_000, 1_000_000, Int.max_value())
 }

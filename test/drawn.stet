@@ -3,7 +3,7 @@
 // vector code as it ships. Pass a number to try more tables.
 
 import random
-import synopsis { Span, Synopsis, Table }
+import synopsis { Span, Synopsis, Table, Total }
 
 const cell_bits = 16
 
@@ -69,16 +69,45 @@ fn try_table(seed: Int) {
   marked = List.filled_by(min(rng.below(1 << rng.below(7)), dates), _ => rng.below(dates))
   budget = least_budget(table, marked) + rng.below(1 + ((4 * table.counts.size) >> rng.below(6)))
 
-  built = synopsis.build(table, budget, marked)
+  try_build(table, budget, marked, none, edit rng, seed)
+  if rng.chance(0.5) { return }
+
+  // Half of these hotels are just full on their fullest night, and most of the others overbooked.
+  fullest = max(fullest_night(table), 1)
+  rooms = if rng.chance(0.5) { fullest } else { rng.between(1, fullest + 1) }
+  try_build(table, budget + 16, marked, rooms, edit rng, seed)
+}
+
+fn fullest_night(table: Table) -> Int {
+  table.counts.chunks(max(table.leads, 1)).map(night => night.sum(count => Int(count))).max() else 0
+}
+
+fn try_build(
+  table: Table,
+  budget: Int,
+  marked: [Int],
+  rooms: Int?,
+  edit rng: random.Rng,
+  seed: Int,
+) {
+  built = synopsis.build(table, budget, marked, rooms)
   saved = built.to_bytes()
   if saved.size > budget { panic("table {seed} exceeds its budget") }
+  per_night = rooms.map(count => max(count, fullest_night(table)))
   for summary in [built, synopsis.from_bytes(saved)] {
-    try_totals(summary, table, marked, seed)
-    for _ in 0..3 { try_booking_days(summary, table, edit rng, seed) }
+    if summary.rooms() != rooms { panic("table {seed} has lost its rooms") }
+    try_totals(summary, table, marked, per_night, seed)
+    for _ in 0..3 { try_booking_days(summary, table, per_night, edit rng, seed) }
   }
 }
 
-fn try_totals(summary: Synopsis, table: Table, marked: [Int], seed: Int) {
+fn check_rooms(total: Total, nights: Int, per_night: Int?, seed: Int) {
+  if per_night is some(most) and total.high > most * nights {
+    panic("table {seed}: {total} is too high for {nights} nights")
+  }
+}
+
+fn try_totals(summary: Synopsis, table: Table, marked: [Int], per_night: Int?, seed: Int) {
   var rng = random.new(seed)
   corners = corner_totals(table)
   spans = marked.map(date => Span(date, date + 1))
@@ -89,6 +118,7 @@ fn try_totals(summary: Synopsis, table: Table, marked: [Int], seed: Int) {
     truth = after[leads.end] - after[leads.start] - before[leads.end] + before[leads.start]
     total = summary.total(dates, leads)
     if not (0 <= total.low <= truth <= total.high) { panic("table {seed}: {truth} isn't {total}") }
+    check_rooms(total, dates.end - dates.start, per_night, seed)
 
     is_whole = dates == Span(0, table.dates) and leads == Span(0, table.leads)
     is_event = dates.end == dates.start + 1 and marked.has(dates.start)
@@ -98,7 +128,13 @@ fn try_totals(summary: Synopsis, table: Table, marked: [Int], seed: Int) {
   }
 }
 
-fn try_booking_days(summary: Synopsis, table: Table, edit rng: random.Rng, seed: Int) {
+fn try_booking_days(
+  summary: Synopsis,
+  table: Table,
+  per_night: Int?,
+  edit rng: random.Rng,
+  seed: Int,
+) {
   (dates, leads) = (any_span(edit rng, table.dates), any_span(edit rng, table.leads))
 
   // What was booked before each day, from `first` on.
@@ -116,6 +152,8 @@ fn try_booking_days(summary: Synopsis, table: Table, edit rng: random.Rng, seed:
   for at, day in days {
     (point, since) = (points[at], days.get(at - 1) else first)
     pickup = summary.total_booked(dates, leads, Span(since, day))
+    nights = (day + leads.end - 1).clamp(dates.start, dates.end) - dates.start
+    check_rooms(point, nights, per_night, seed)
     on_books = before[day - first]
     for (total, truth) in [(point, on_books), (pickup, on_books - before[since - first])] {
       if not (0 <= total.low <= truth <= total.high) {

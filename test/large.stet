@@ -4,7 +4,14 @@ import random
 import synopsis { Span, Table }
 
 // Each count is a date's factor times a lead time's, so any true total is quick to work out.
-pub fn try_table(dates: Size, leads: Size, least_factor: u16, most_factor: u16, budget: Int) {
+pub fn try_table(
+  dates: Size,
+  leads: Size,
+  least_factor: u16,
+  most_factor: u16,
+  budget: Int,
+  rooms: Int? = none,
+) {
   var rng = random.new(dates)
   factors = List.filled_by(
     dates + leads,
@@ -15,7 +22,7 @@ pub fn try_table(dates: Size, leads: Size, least_factor: u16, most_factor: u16, 
   event_dates: List<Int> = if dates > 1 { [dates / 3] } else { [] }
 
   start = Clock.monotonic()
-  saved = synopsis.build(Table { dates, leads, counts }, budget, event_dates).to_bytes()
+  saved = synopsis.build(Table { dates, leads, counts }, budget, event_dates, rooms).to_bytes()
   Console.print("{dates} by {leads}: {saved.size} bytes, in {Clock.monotonic() - start}")
   summary = synopsis.from_bytes(saved)
   if summary.byte_size() > budget { panic("the budget is exceeded") }
@@ -30,11 +37,16 @@ pub fn try_table(dates: Size, leads: Size, least_factor: u16, most_factor: u16, 
     cases.push((any_span(edit rng, dates), any_span(edit rng, leads), false))
   }
 
+  fullest = Int(by_date.max() else 0) * sum_in(by_lead, Span(0, leads))
   for (date_span, lead_span, is_exact) in cases {
     truth = sum_in(by_date, date_span) * sum_in(by_lead, lead_span)
     total = summary.total(date_span, lead_span)
     if not (0 <= total.low <= truth <= total.high) { panic("{truth} isn't {total}") }
     if is_exact and not total.is_exact() { panic("{total} should be exact") }
+    if rooms is some(count)
+        and total.high > i128(max(count, fullest)) * (date_span.end - date_span.start) {
+      panic("{total} is too high for {count} rooms")
+    }
   }
 
   days = List.filled_by(6, _ => rng.between(-leads, dates)).sorted()
@@ -97,4 +109,8 @@ fn main() {
   try_table(1 << 14, 1 << 14, 0, 20_000, 1_000_000)  // The most cells that are allowed.
   try_table(300_000, 1, 0, 65_535, 10_000)
   try_table(1, 300_000, 0, 65_535, 10_000)
+  for rooms in [1, Int.max_value()] {
+    try_table(4095, 2047, 65_000, 65_535, 100_000, rooms)
+    try_table(300_000, 1, 0, 65_535, 10_000, rooms)
+  }
 }
