@@ -179,11 +179,18 @@ spec fn Ordinary.summarizes(self, rows: [[u32]], event_dates: [u32]) -> Bool {
   terms = @kept else return false
   @limits.cover(@shape, rows, terms)
     and (@terms is :bands(_) or @terms.give(@shape, terms))
+    and (@capacity?.is_of(rows, @shape.leads.size) else true)
     and if @diagonals is some(by_day) {
       by_day.cover(Errors { shape: @shape, rows, terms, event_dates })
     } else {
       true
     }
+}
+
+// Whether some of its dates could have so many bookings.
+spec fn Ordinary.has_room(self, bookings: Int, dates: Span) -> Bool {
+  limit = @capacity else return true
+  bookings <= limit.per_night * (dates.end - dates.start)
 }
 
 spec fn Ordinary.is_searched_right(self) -> Bool {
@@ -217,7 +224,10 @@ spec fn Ordinary.is_answer(self, low: Int, high: Int, dates: Span, leads: Span) 
   terms = @kept else return true
   (estimate, margin) = (terms.estimate(@shape, dates, leads), @limits.around(@shape, dates, leads))
   not @is_searched_right() or every truth in 0..=@bookings {
-    if (truth * @shape.one() - estimate).abs() <= margin * @shape.one() { low <= truth <= high }
+    if (truth * @shape.one() - estimate).abs() <= margin * @shape.one()
+        and @has_room(truth, dates) {
+      low <= truth <= high
+    }
   }
 }
 
@@ -237,6 +247,10 @@ proof fn answer_holds(summary: Synopsis, table: Table, total: Total, dates: Span
   split.events_between(special, dates.end, table.dates)
   split.adds_up(table.counts, table.leads, special, table.dates, dates.start, dates.end, leads)
   totals.part_of_table(rows, table.leads, rows.size, rest.start, rest.end, leads)
+  if summary.ordinary.capacity is some(limit) {
+    capacity.holds_rectangle(limit, rows, table.leads, rest.start, rest.end, leads)
+  }
+
   if leads.start == leads.end {
     totals.no_leads(rows, rest.start, rest.end, leads.start)
   } else if rest.start < rest.end and summary.ordinary.kept is some(terms) {

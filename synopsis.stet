@@ -164,6 +164,7 @@ pub fn build(table: Table, budget: Int, event_dates: [Int] = [], rooms: Int? = n
   // Nothing else is refused, unless it's impossible or too large.
   claim (succeeds or fails :budget_too_small(_)) == is_allowed(table, event_dates, rooms)
 
+  claim if succeeds { result.rooms() == rooms }
   claim terminates
 
   // The rules in rules.stet follow from these.
@@ -218,6 +219,7 @@ fn reduce(
     result.shape == shape and result.bookings == bookings and result.summarizes(rows, event_dates)
   }
 
+  claim if succeeds { result.capacity?.rooms == rooms }
   claim if fails problem { problem is :budget_too_small(needed) and needed > budget }
 
   ranked = Ranking(Shortlist(shape, rows, bookings, budget), budget)
@@ -346,6 +348,13 @@ inline fn Ordinary.total(self, dates: Span, leads: Span) -> Total {
 
 // Brings a total down to what its dates have room for.
 inline fn Ordinary.capped(self, total: Total, dates: Span) -> Total {
+  proved require total.is_ordered(), dates.is_within(@shape.dates.size)
+  claim result.is_ordered() and result.low <= total.low and result.high <= total.high
+  claim @has_room(result.high, dates)
+  claim every truth in 0..=total.high {
+    if @has_room(truth, dates) { truth <= result.high }
+  }
+
   limit = @capacity else return total
   total.narrowed(0, Int(min(limit.most_in(dates), total.high)))
 }

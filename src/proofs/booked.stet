@@ -93,7 +93,7 @@ spec fn Tally.follows(
   terms = ordinary.kept else return true
   (not ordinary.is_searched_right() or fraction == terms.estimate(ordinary.shape, rest, leads))
     and every truth in 0..=ordinary.bookings {
-      if ordinary.shape.is_near(truth, fraction, margin) {
+      if ordinary.shape.is_near(truth, fraction, margin) and ordinary.has_room(truth, rest) {
         @low <= earlier.low + truth and @high >= min(earlier.high + truth, ordinary.bookings)
       }
     }
@@ -132,6 +132,10 @@ proof fn tallies_run(
     limits.covers_rectangle(
       summary.ordinary.limits, errors.shape, errors.rows, errors.terms, rest, window,
     )
+  }
+
+  if summary.ordinary.capacity is some(limit) {
+    capacity.holds_rectangle(limit, errors.rows, table.leads, rest.start, rest.end, window)
   }
 
   (truth, one) = (rows_total(errors.rows, rest.start, rest.end, window), errors.shape.one())
