@@ -80,7 +80,7 @@ pub fn Synopsis.total_booked(self, dates: Span, leads: Span, days: Span) -> Tota
 // Bounds a region both by its nights and by its edges.
 fn Synopsis.total_in(self, cells: Region) -> Total {
   proved require @has(cells.dates, cells.leads)
-  claim result.is_ordered()
+  claim result.is_ordered() and @has_room(result.high, cells.dates)
   claim if @are_events(cells.dates) { result.low == result.high }
   claim every table: Table {
     if @stands_for(table) {
@@ -128,6 +128,18 @@ pub fn Synopsis.pace(self, dates: Span, leads: Span, days: [Int]) -> List<Total>
     }
   }
 
+  claim if succeeds {
+    every table: Table {
+      every most: Int {
+        every at, point in result {
+          if @is_limited_to(table, most) {
+            point.fits_nights(most, dates, leads, days_before(days[at]))
+          }
+        }
+      }
+    }
+  }
+
   claim if succeeds and any table: Table { @stands_for(table) } {
     every at, point in result {
       if @total_booked(dates, leads, days_before(days[at])) returns alone {
@@ -168,6 +180,20 @@ pub fn Synopsis.pace(self, dates: Span, leads: Span, days: [Int]) -> List<Total>
     if @stands_for(table) {
       pace_never_falls(table, dates, leads, days)
       prove hold(alone, table.pace(dates, leads, days).totals)
+    }
+  }
+
+  prove every table: Table {
+    every most: Int {
+      every at, point in points {
+        if @is_limited_to(table, most) {
+          point.fits_nights(most, dates, leads, days_before(days[at]))
+        }
+      }
+    }
+  } by {
+    if @is_limited_to(table, most) {
+      limits_booked(self, table, alone[at], dates, leads, days_before(days[at]), most)
     }
   }
 
@@ -218,6 +244,7 @@ data Tally { exact: Bookings = 0, low: Bookings = 0, high: Bookings = 0, fractio
 simd fn Synopsis.add_up(self, cells: Region) -> Tally {
   proved require @has(cells.dates, cells.leads)
   claim if @are_events(cells.dates) { result.high == 0 }
+  claim @has_room(result.exact + result.high, cells.dates)
   claim every table: Table {
     if @stands_for(table) { result.is_of(self, table, cells, cells.dates.end) }
   }
@@ -229,6 +256,7 @@ simd fn Synopsis.add_up(self, cells: Region) -> Tally {
       if @stands_for(table) { tally.is_of(self, table, cells, date) }
     }
 
+    invariant @has_room(tally.exact + tally.high, Span(cells.dates.start, date))
     decreases cells.dates.end - date
 
     spec earlier = tally
@@ -251,6 +279,7 @@ inline fn Tally.add(edit self, summary: Synopsis, dates: Span, leads: Span) {
   proved require @exact <= summary.exact_before(dates.start)
   claim @exact <= summary.exact_before(dates.end)
   claim if summary.are_events(dates) { @high == old @high }
+  claim summary.has_room(@exact + @high - (old @exact) - (old @high), dates)
   claim @follows(old self, summary, dates, summary.ordinary_rows(dates), leads)
 
   rows = summary.events.rows_in(dates)

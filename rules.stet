@@ -14,14 +14,21 @@ spec fn Table.total_booked(self, dates: Span, leads: Span, days: Span) -> Int {
 
 // The true total of any rectangle lies within the bounds.
 // - If the terms are held as bands, this supposes that a search of them gives the terms' plain sum.
-pub proof fn bounds_hold(table: Table, budget: Int, event_dates: [Int], dates: Span, leads: Span) {
-  claim if build(table, budget, event_dates) returns summary
+pub proof fn bounds_hold(
+  table: Table,
+  budget: Int,
+  event_dates: [Int],
+  rooms: Int?,
+  dates: Span,
+  leads: Span,
+) {
+  claim if build(table, budget, event_dates, rooms) returns summary
       and summary.total(dates, leads) returns total
       and (summary.ordinary.terms is :tree(_) or summary.ordinary.is_searched_right()) {
     total.low <= table.total(dates, leads) <= total.high
   }
 
-  if build(table, budget, event_dates) returns summary
+  if build(table, budget, event_dates, rooms) returns summary
       and summary.total(dates, leads) returns total
       and summary.ordinary.is_searched_right() {
     answer_holds(summary, table, total, dates, leads)
@@ -29,9 +36,9 @@ pub proof fn bounds_hold(table: Table, budget: Int, event_dates: [Int], dates: S
 }
 
 // The whole table's total is exact.
-pub proof fn whole_total_is_exact(table: Table, budget: Int, event_dates: [Int]) {
+pub proof fn whole_total_is_exact(table: Table, budget: Int, event_dates: [Int], rooms: Int?) {
   spec (dates, leads) = (Span(0, table.dates), Span(0, table.leads))
-  claim if build(table, budget, event_dates) returns summary {
+  claim if build(table, budget, event_dates, rooms) returns summary {
     summary.all_dates() == dates
       and summary.all_leads() == leads
       and if summary.total(dates, leads) returns total {
@@ -39,7 +46,7 @@ pub proof fn whole_total_is_exact(table: Table, budget: Int, event_dates: [Int])
       }
   }
 
-  if build(table, budget, event_dates) returns summary {
+  if build(table, budget, event_dates, rooms) returns summary {
     splits_bookings(table.counts, table.dates, table.leads, summary.events.dates)
   }
 }
@@ -49,16 +56,18 @@ pub proof fn events_are_exact(
   table: Table,
   budget: Int,
   event_dates: [Int],
+  rooms: Int?,
   dates: Span,
   leads: Span,
 ) {
   require every date in dates.start..dates.end { event_dates.has(date) }
-  claim if build(table, budget, event_dates) returns summary
+  claim if build(table, budget, event_dates, rooms) returns summary
       and summary.total(dates, leads) returns total {
     total.low == table.total(dates, leads) == total.high
   }
 
-  if build(table, budget, event_dates) returns summary and summary.total(dates, leads) returns _ {
+  if build(table, budget, event_dates, rooms) returns summary
+      and summary.total(dates, leads) returns _ {
     split.events_between(summary.events.dates, dates.start, dates.end)
     split.adds_up(
       table.counts, table.leads, summary.events.dates, table.dates, dates.start, dates.end, leads,
@@ -71,11 +80,12 @@ pub proof fn booked_bounds_hold(
   table: Table,
   budget: Int,
   event_dates: [Int],
+  rooms: Int?,
   dates: Span,
   leads: Span,
   days: Span,
 ) {
-  claim if build(table, budget, event_dates) returns summary
+  claim if build(table, budget, event_dates, rooms) returns summary
       and summary.total_booked(dates, leads, days) returns total
       and (summary.ordinary.terms is :tree(_) or summary.ordinary.is_searched_right()) {
     total.low <= table.total_booked(dates, leads, days) <= total.high
@@ -87,13 +97,14 @@ pub proof fn pace_bounds_hold(
   table: Table,
   budget: Int,
   event_dates: [Int],
+  rooms: Int?,
   dates: Span,
   leads: Span,
   days: [Int],
   at: Int,
 ) {
   require 0 <= at < days.size
-  claim if build(table, budget, event_dates) returns summary
+  claim if build(table, budget, event_dates, rooms) returns summary
       and summary.pace(dates, leads, days) returns points
       and (summary.ordinary.terms is :tree(_) or summary.ordinary.is_searched_right()) {
     (point, earlier) = (points[at], Span(Int.min_value(), days[at]))
@@ -150,6 +161,112 @@ spec fn every_cell_is(counted: Bool, dates: Span, leads: Span, days: Span) -> Bo
   }
 }
 
+// A rectangle's high is at most the rooms times its nights. In these three, `most` is the rooms, or
+// any larger number that no night's bookings exceed.
+pub proof fn rooms_limit_total(
+  table: Table,
+  budget: Int,
+  event_dates: [Int],
+  dates: Span,
+  leads: Span,
+  rooms: Int,
+  most: Int,
+) {
+  require rooms <= most, table.has_no_night_over(most)
+  claim if build(table, budget, event_dates, rooms) returns summary
+      and summary.total(dates, leads) returns total {
+    total.high <= if leads.start == leads.end { 0 } else { most * (dates.end - dates.start) }
+  }
+
+  if build(table, budget, event_dates, rooms) returns summary
+      and summary.total(dates, leads) returns total {
+    limits_rectangle(summary, table, total, dates, leads, most)
+    if leads.start == leads.end {
+      totals.no_leads_of(
+        summary.events.counts,
+        table.leads,
+        split.events_before(summary.events.dates, dates.start),
+        split.events_before(summary.events.dates, dates.end),
+        leads.start,
+      )
+    }
+  }
+}
+
+// So is that of a total by booking day.
+pub proof fn rooms_limit_booked(
+  table: Table,
+  budget: Int,
+  event_dates: [Int],
+  dates: Span,
+  leads: Span,
+  days: Span,
+  rooms: Int,
+  most: Int,
+) {
+  require rooms <= most, table.has_no_night_over(most)
+  claim if build(table, budget, event_dates, rooms) returns summary
+      and summary.total_booked(dates, leads, days) returns total {
+    total.fits_nights(most, dates, leads, days)
+  }
+
+  if build(table, budget, event_dates, rooms) returns summary
+      and summary.total_booked(dates, leads, days) returns total {
+    limits_booked(summary, table, total, dates, leads, days, most)
+  }
+}
+
+// So is that of each point of a pace.
+pub proof fn rooms_limit_pace(
+  table: Table,
+  budget: Int,
+  event_dates: [Int],
+  dates: Span,
+  leads: Span,
+  days: [Int],
+  at: Int,
+  rooms: Int,
+  most: Int,
+) {
+  spec earlier = Span(Int.min_value(), days[at])
+
+  require 0 <= at < days.size, rooms <= most, table.has_no_night_over(most)
+
+  claim if build(table, budget, event_dates, rooms) returns summary
+      and summary.pace(dates, leads, days) returns points {
+    points[at].fits_nights(most, dates, leads, earlier)
+  }
+
+  if build(table, budget, event_dates, rooms) returns summary {
+    prove summary.is_limited_to(table, most)
+  }
+}
+
+spec fn Total.fits_nights(self, most: Int, dates: Span, leads: Span, days: Span) -> Bool {
+  opaque
+
+  @high <= most * nights_of(dates.start, dates.end, leads, days)
+}
+
+// A night's true total, at all lead times.
+spec fn Table.night(self, date: Int) -> Int {
+  total_of(@counts, @leads, date, date + 1, Span(0, @leads))
+}
+
+spec fn Table.has_no_night_over(self, most: Int) -> Bool {
+  every date in 0..@dates { @night(date) <= most }
+}
+
+// How many of the dates from `start` up to `end` have a cell that was booked on these days.
+spec fn nights_of(start: Int, end: Int, leads: Span, days: Span) -> Int {
+  decreases end - start
+  claim result >= 0
+
+  if end <= start { return 0 }
+  has_cell = any lead in leads.start..leads.end { is_booked_on(days, end - 1, lead) }
+  nights_of(start, end - 1, leads, days) + Int(has_cell)
+}
+
 // A total says that it's exact just when its bounds leave no other answer than its estimate.
 pub proof fn exact_means_certain(summary: Synopsis, dates: Span, leads: Span) {
   claim if summary.total(dates, leads) returns total {
@@ -158,8 +275,14 @@ pub proof fn exact_means_certain(summary: Synopsis, dates: Span, leads: Span) {
 }
 
 // The dates that a synopsis lists as events are just those that were marked.
-pub proof fn lists_its_events(table: Table, budget: Int, event_dates: [Int], date: Int) {
-  claim if build(table, budget, event_dates) returns summary {
+pub proof fn lists_its_events(
+  table: Table,
+  budget: Int,
+  event_dates: [Int],
+  rooms: Int?,
+  date: Int,
+) {
+  claim if build(table, budget, event_dates, rooms) returns summary {
     summary.event_dates().has(date) == event_dates.has(date)
   }
 }
@@ -221,6 +344,7 @@ spec fn Ordinary.is_answer(self, low: Int, high: Int, dates: Span, leads: Span) 
     return low == @bookings == high
   }
 
+  if not @has_room(high, dates) { return false }
   terms = @kept else return true
   (estimate, margin) = (terms.estimate(@shape, dates, leads), @limits.around(@shape, dates, leads))
   not @is_searched_right() or every truth in 0..=@bookings {

@@ -112,6 +112,13 @@ pub proof fn no_leads(rows: [[u32]], top: Int, bottom: Int, lead: Length) {
   if top < bottom { no_leads(rows, top, bottom - 1, lead) }
 }
 
+pub proof fn no_leads_of(counts: [u32], width: Length, top: Int, bottom: Int, lead: Length) {
+  decreases bottom - top
+  claim total_of(counts, width, top, bottom, Span(lead, lead)) == 0
+
+  if top < bottom { no_leads_of(counts, width, top, bottom - 1, lead) }
+}
+
 // A rectangle has no more bookings than all the rows.
 pub proof fn part_of_table(
   rows: [[u32]],
