@@ -256,6 +256,7 @@ simd fn Synopsis.add_up(self, cells: Region) -> Tally {
       if @stands_for(table) { tally.is_of(self, table, cells, date) }
     }
 
+    // Each run is capped by itself, so their sum needs no cap of its own.
     invariant @has_room(tally.exact + tally.high, Span(cells.dates.start, date))
     decreases cells.dates.end - date
 

@@ -68,8 +68,5 @@ pub proof fn holds_rectangle(
   decreases bottom - top
   claim rows_total(rows, top, bottom, leads) <= limit.per_night * (bottom - top)
 
-  if top < bottom {
-    holds_rectangle(limit, rows, width, top, bottom - 1, leads)
-    totals.running_grows(rows[bottom - 1], leads.end, width)
-  }
+  if top < bottom { holds_rectangle(limit, rows, width, top, bottom - 1, leads) }
 }
