@@ -27,6 +27,10 @@ fn main() {
     Console.print("{point}")  // about 390 (208 to 572), and then about 2983 (2831 to 3135)
   }
 
+  // Give it the hotel's rooms, and no high is more than that many for each night.
+  capped = synopsis.build(table, 600, [200, 201], rooms: 220)
+  Console.print("{capped.total(Span(5, 6), any_lead)}")  // about 186 (36 to 220)
+
   loaded = synopsis.from_bytes(summary.to_bytes())
   Console.print("{loaded.total(loaded.all_dates(), loaded.all_leads())}")  // exactly 63180
 }
@@ -34,15 +38,19 @@ fn main() {
 
 | Call | What it does |
 |-|-|
-| `build(table, budget, event_dates)` | Makes a `Synopsis`. If the events and the table's total don't fit, it fails with `:budget_too_small(needed)`, and any budget from `needed` up will do. |
+| `build(table, budget, event_dates, rooms)` | Makes a `Synopsis`. The events and the rooms are optional. Rooms below 1 fail with `:too_few_rooms(rooms)`. If the events and the table's total don't fit, it fails with `:budget_too_small(needed)`, and any budget from `needed` up will do. |
 | `total(dates, leads)` | Returns a `Total { low, estimate, high }`. It fails if a span is backward or outside the table. |
 | `total_booked(dates, leads, days)` | The same, for just the cells that were booked on those days, which may be any whole numbers. It checks the dates and lead times as `total` does, and then fails with `BackwardDays` if the days are backward. |
 | `pace(dates, leads, days)` | Returns a `Total` for each day in a list, of what was booked before it. The lows, estimates and highs never fall. It fails with `BackwardDays` if a day is earlier than the one before it. |
-| `all_dates()`, `all_leads()`, `event_dates()` | Say what it was built from. |
+| `all_dates()`, `all_leads()`, `event_dates()`, `rooms()` | Say what it was built from. `rooms()` is none if it was given none. |
 | `byte_size()` | Says how much of the budget it used. |
 | `to_bytes()`, `from_bytes(bytes)` | Save it and load it. Bytes that were damaged by accident are refused. Forged ones may load, and then their bounds mean nothing. |
 
-Bytes that were saved before there were totals by booking day still load, and keep their size and their rectangles' answers. They answer by booking day too, with bounds as wide as adding up nights. Older versions of the package can't read what a new build saves.
+Bytes that were saved before there were totals by booking day still load, and keep their size and their rectangles' answers. They answer by booking day too, with bounds as wide as adding up nights. Versions from before then can't read what a new build saves.
+
+With rooms, a total's high is at most the rooms times its nights, which are the stay dates on which it counts a cell. An estimate that would be higher comes down to the high. The rooms take 16 bytes of the budget, and are saved in a format that versions from before rooms can't read. A build with no rooms saves the same bytes as it did before, and older bytes load as having none.
+
+**If a night has more bookings than the rooms, the true total comes first,** and a high may be above that limit. The table is accepted, and `rooms()` is still what you gave. An overbooked event keeps its exact count, and affects no other night. But if an ordinary night is overbooked, the fullest one's bookings take the place of the rooms for all the ordinary nights. Mark such nights as events to keep the limit for the rest.
 
 A table may have up to 2^28 cells, and fewer than 2^55 bookings. For a longer example, build the demo with `stet build demo/main.stet -o tmp/demo`, and run tmp/demo.
 
@@ -52,6 +60,7 @@ A table may have up to 2^28 cells, and fewer than 2^55 bookings. For a longer ex
 - **The best terms** are saved as a tree with no pointers (src/tree.stet). In memory they're held as *bands*, where one vector reads several at once (src/bands.stet), unless those would be larger than the tree or the table or its terms too large for them. In either form, a query reads only the terms whose blocks its edges cut, in place.
 - **Limits** on what was dropped are measured against the real table (src/sweep.stet, with src/narrow_sweep.stet and src/wide_sweep.stet), for zones of dates and lead times (src/limits.stet).
 - **A booking day** is a diagonal of the table. The same sweep measures the errors along each one (src/diagonal_sweep.stet), and their limits take a hundredth of the budget (src/diagonals.stet). A query estimates each night that its days cut, and the dates between them as one rectangle (src/region.stet). It then takes the tighter of the nights' own bounds and those along its edges (booked.stet).
+- **The rooms** are set against the fullest ordinary night, and the greater caps the ordinary part of each rectangle, and of each piece of a total by booking day (src/capacity.stet).
 
 ## What to expect
 These are from bench/main.stet, on five made-up years of one hotel: 1,825 dates by 365 lead times, or 2.7 MB, with 15 events that take about 90 bytes each. Each pair is the mean error, and half the bounds' mean width. A window is a span of lead times, such as 7 to 29 days.
@@ -76,19 +85,22 @@ These are by booking day, for every run of 30 dates at all lead times. The last 
 
 Such a total costs about one query in a window for each night that its booking days cut, and a pace costs one total for each day.
 
+Rooms add about 0.1 ms to a hotel's build, and a few percent to a question. Pass bench/main.stet a number of rooms to time that.
+
 Building only holds the terms that might be kept, so its memory usually goes with the budget and the table's sides. It's about 1 MB for a hotel at 16,000 bytes, and about 50 bytes for each cell of a very thin table, or 170 if every term is kept. Terms that nearly tie for the last places are all held, so a regular pattern such as a checkerboard takes about 14 bytes a cell, however small the budget.
 
 bench/chain.stet times a chain of 300 hotels, which are built and saved in 0.9 s, and loaded in 40 ms. They then give six million totals in about 1.5 s, and the whole run peaks at 15 MB. bench/odd.stet times tiny, thin and other unusual tables.
 
 ## What's proved
-The first five are about a synopsis that `build` returned. They're stated in rules.stet and at the top of `build`, and their lemmas are in src/proofs/.
+The first six are about a synopsis that `build` returned, with any rooms or none, even if it's overbooked. They're stated in rules.stet and at the top of `build`, and their lemmas are in src/proofs/.
 
 - **The true total of any rectangle lies within the bounds.** That's proved outright where the terms stay a tree. Where they're held as bands, as most hotels' are, the proof supposes that searching the bands gives what their terms add up to, and that's only tested. Either way it covers measuring the limits, rounding, and adding the events. It doesn't depend on which terms are chosen, or on any float.
 - **So does the true total by booking day, and at each point of a pace,** whose bounds are at least as tight as if it were asked alone. This supposes the same of bands, and covers measuring the diagonals.
 - **The whole table's total is exact.**
 - **Events are exact,** for any rectangle whose dates were all marked. `event_dates()` lists just those dates.
+- **With rooms, no high is more than the rooms times its nights,** for all three questions. If a night has more bookings than the rooms, that's proved of the fullest night's bookings in their place. `rooms()` gives what `build` was given.
 - **The budget is kept:** `byte_size()` is at most the budget, and `to_bytes()` is no longer than that.
-- `build` refuses a table or an event only if it's impossible or too large, and a budget only by naming a larger one. That it ever accepts a budget is only tested.
+- `build` refuses a table or an event only if it's impossible or too large, rooms just if they're below 1, and a budget only by naming a larger one. That it ever accepts a budget is only tested.
 - The lower bound is never negative, and the estimate lies within the bounds, for all three questions. For a rectangle, `is_exact()` is true just when the low, the estimate and the high are equal.
 - **Along a pace, the low, the estimate and the high never fall.**
 - A total by booking day is its rectangle's if the days cut no cell, is exactly 0 if they leave none, and never has a higher high than its rectangle. Its low and high are equal if every cell that it counts is on an event.
@@ -109,7 +121,9 @@ Some sums in vectors may wrap on the way, and are only used for tables whose ans
 
 ## What's only tested
 - **Bands give their tree's estimates, and don't panic.** That's tried on random trees of every depth, on every span of up to 1,024 lead times, and on both sides of each limit where bands give way to a tree (src/bands.tests).
-- **A saved synopsis reads back the same,** and so keeps the rules above. Damaged bytes are refused.
+- **A saved synopsis reads back the same,** with its rooms, and so keeps the rules above. Damaged bytes are refused.
+- **A build with no rooms gives the bytes and answers that it did before there were rooms,** and bytes from then load as having none.
+- An overbooked event raises no other night's limit. Rooms add 16 bytes to the smallest budget, and are checked after the table and the events.
 - Bytes in the first format keep their size and their answers, are saved as they were, and keep the rules by booking day.
 - A budget that holds every term makes every answer exact. A day that's repeated in a pace repeats its answer.
 - A total by booking day doesn't pay for ordinary dates that are wholly counted or left out.
@@ -117,4 +131,4 @@ Some sums in vectors may wrap on the way, and are only used for tables whose ans
 - A table with no cells is quick to build, however long its one side is.
 - The transform is exact, the best terms are chosen, and the bounds are tight enough to use on the demo's hotel.
 - The saved bytes and the answers are those of a plain model of the whole package (src/model.tests).
-- All the rules are also tried on every rectangle of small generated tables, and in an optimized build, on random rectangles of 10,000 drawn tables and of large ones, up to both limits (test/ and slow/). Random booking days and paces are tried on each of those kinds of table.
+- All the rules are also tried on every rectangle of small generated tables, and in an optimized build, on random rectangles of 10,000 drawn tables and of large ones, up to both limits (test/ and slow/). Random booking days and paces are tried on each of those kinds of table, and so are rooms, both enough and too few.
