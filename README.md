@@ -92,24 +92,39 @@ Building only holds the terms that might be kept, so its memory usually goes wit
 bench/chain.stet times a chain of 300 hotels, which are built and saved in 0.9 s, and loaded in 40 ms. They then give six million totals in about 1.5 s, and the whole run peaks at 15 MB. bench/odd.stet times tiny, thin and other unusual tables.
 
 ## What's proved
-The first six are about a synopsis that `build` returned, with any rooms or none, even if it's overbooked. They're stated in rules.stet and at the top of `build`, and their lemmas are in src/proofs/.
+These hold for a synopsis that `build` returned, with any rooms or none. **For one that was saved and loaded, they're only tested.**
 
-- **The true total of any rectangle lies within the bounds.** That's proved outright where the terms stay a tree. Where they're held as bands, as most hotels' are, the proof supposes that searching the bands gives what their terms add up to, and that's only tested. Either way it covers measuring the limits, rounding, and adding the events. It doesn't depend on which terms are chosen, or on any float.
-- **So does the true total by booking day, and at each point of a pace,** whose bounds are at least as tight as if it were asked alone. This supposes the same of bands, and covers measuring the diagonals.
+- **The true total lies within the bounds,** for any rectangle, total by booking day or point of a pace. That's proved in full where the terms stay a tree. But most hotels' terms are held as bands, and there one step is only tested: that packing and searching the bands gives what the terms add up to.
+- A pace's bounds are at least as tight as if each day were asked alone. For bands, this rests on the same step.
 - **The whole table's total is exact.**
 - **Events are exact,** for any rectangle whose dates were all marked. `event_dates()` lists just those dates.
-- **With rooms, no high is more than the rooms times its nights,** for all three questions. If a night has more bookings than the rooms, that's proved of the fullest night's bookings in their place. `rooms()` gives what `build` was given.
+- **If no night is overbooked, no high is more than the rooms times its nights,** for all three questions. If any night is, even an event, the proved limit for each night is the fullest night's bookings. `rooms()` gives what `build` was given.
 - **The budget is kept:** `byte_size()` is at most the budget, and `to_bytes()` is no longer than that.
-- `build` refuses a table or an event only if it's impossible or too large, rooms just if they're below 1, and a budget only by naming a larger one. That it ever accepts a budget is only tested.
-- The lower bound is never negative, and the estimate lies within the bounds, for all three questions. For a rectangle, `is_exact()` is true just when the low, the estimate and the high are equal.
-- **Along a pace, the low, the estimate and the high never fall.**
-- A total by booking day is its rectangle's if the days cut no cell, is exactly 0 if they leave none, and never has a higher high than its rectangle. Its low and high are equal if every cell that it counts is on an event.
-- `total` fails exactly when a span is backward, or outside `all_dates()` or `all_leads()`. It never allocates, except perhaps as JavaScript.
-- `total_booked` and `pace` fail exactly when `total` would, or when their days go backward. Which failure they give is only tested.
-- **No bytes can make `from_bytes` panic,** even forged ones. Whatever it loads, `total` can't panic either, except inside the search of bands. Nor can `total_booked` or `pace`, except there or in one checked 128-bit sum.
-- `build`, `total`, `total_booked`, `pace` and `from_bytes` always end.
 
-A claim about a result says nothing of a call that panics, and `build` and `to_bytes` aren't proved never to. None of this covers running out of memory.
+These hold for any synopsis, built or loaded.
+
+- The low is never negative, and the estimate lies within the bounds, for all three questions.
+- **Along a pace, the low, the estimate and the high never fall.**
+- A rectangle's `is_exact()` is true just when its low, estimate and high are equal.
+- A total by booking day never has a higher high than its rectangle. It's the rectangle's answer if the days leave out no cell, and exactly 0 if they leave out all. Its low and high are equal if every cell that it counts is on an event.
+- A question fails just when a span is backward, its dates or lead times are outside the table, or a pace's days go backward.
+- No question can panic, except in searching bands, or in one 128-bit sum that `total_booked` and `pace` make.
+- `total` never allocates, except perhaps as JavaScript.
+
+These are about building and loading.
+
+- `build` refuses a table or an event only if it's impossible or too large, rooms just if they're below 1, and a budget only by naming a larger one.
+- **No bytes can make `from_bytes` panic,** even forged ones.
+- `build` and `from_bytes` always end, and so do all three questions.
+
+The proofs leave these out.
+
+- **How close an estimate is, and how narrow the bounds are.** Apart from the rules above, bounds from 0 to the table's total would pass.
+- That `build` ever accepts a budget, and which failure a call gives for bad input.
+- That `build` and `to_bytes` never panic. The rules about results say nothing of a call that does.
+- Running out of memory.
+
+The claims are in rules.stet, and at the top of the public functions in synopsis.stet and booked.stet. Their lemmas are in src/proofs/.
 
 ## What's checked on every call
 - `build` checks that the chosen terms form a tree, and panics if not. The proof of the bounds starts from there.
