@@ -23,3 +23,30 @@ README.md or NOTES.md allows each of these, but each could hurt a user. The hote
 3. **Bytes that were edited on purpose can give a wrong total as exact.** Save the hotel with 300 rooms, set the eight bytes before the checksum to 1, and mend the checksum. It loads, says that it has 300 rooms, and gives "exactly 30" for dates 215..245, which truly have 4,613. That matters only if saved bytes come from someone who isn't trusted.
 4. **A small budget doesn't limit building's memory.** A checkerboard of 2^28 cells takes about 3.6 GB beyond the table itself, at a budget of 1,000 bytes. No real hotel is near that size.
 5. **For most hotels, the bounds rest on code that's only tested,** which is packing and searching the bands. I found no fault in it.
+
+## 2027-01-08, a second look (466dbee)
+
+**No bug found.**
+
+### What I tried
+I looked where the first review didn't, through callers that aren't committed.
+- **Other tables.** 31,300 drawn ones, with closed seasons, with no bookings after some day, with bookings only on the last date and lead time, with patterns whose terms tie, and with totals within 2 of 2^24, 2^30 and 2^31. Their events were a run of dates, every weekend, both ends or none. All three questions held against sums of the cells. Reversing and repeating the events changed no byte, and neither did loading and saving again.
+- **The budget's edges.** Each of those was built at five budgets, among them the smallest, the size of its exact synopsis, and one byte less. From that size on, it gave exact answers, and the same bytes as with the greatest Int. The least Int was refused.
+- **Other targets.** Those tables gave the same checksums of their bytes and answers with AVX-512, with `--no-avx512` and with `--min`. So did 312 tables as Wasm and as JavaScript, and the project's own tests pass as Wasm. It builds for 64-bit Arm, but I couldn't run that here.
+- **Shipping.** `stet release` passes for the package, and for a program that adds it. In that program, 1,700 tasks that shared one synopsis got the answers that a plain loop did. Negative and overflowing sides were refused, and tables with no cells answered 0.
+- **One thing changed at a time,** for the demo's hotel: its length, a mistyped count of up to 2^32 - 1, and from one date to all of them as events. A daily pace over all five years never took over 0.6 s. A count of 4 billion on an event made that night's windows up to 170 times slower, which was still only 16 µs.
+
+### For the owner to decide
+The true total was within the bounds in all of these, and the documents promise no more. The hotel is the demo's, with its festivals as events and no rooms, and the questions are at all lead times. The first review's five points are still open.
+
+1. **If the table has stays that are still to come, the latest pickup is estimated well too low.** A table exported today has nothing booked after today, but README.md's figures are all for finished stays. Set to 0 each cell whose booking day is 1460 or later, build at 16,000 bytes, and ask about dates 1460..1490:
+
+   | Booking days | Truly | That table | The finished table |
+   |-|-:|-|-|
+   | Last week, 1453..1460 | 297 | about 208 (0 to 820) | about 312 (132 to 492) |
+   | On the books, before 1460 | 1,497 | about 1417 (1210 to 1500) | about 1510 (1445 to 1575) |
+
+   It also gives "about 80 (0 to 284)" for days from 1460 on, which haven't happened. The error leans one way. With every third day in 1100..1460 as today, what's on the books for the next 30 dates came out low all 120 times, by 5% in all, and last week's pickup was 26% low in all. At 4,000 bytes those are 13% and 44%. A manager would see a slowdown that isn't there, and "What did July pick up last week?" is the question that booking days were added for. Should such tables be estimated better, or should README.md warn of it?
+2. **A week's pickup has bounds of little use, a month or more before the stay.** README.md's ±38% at 16,000 bytes is for the week just before a run of 30 dates. For the week that ends 30 days before it, that's ±132%, and at 90 days it's ±310%. Nine in ten of those lows are 0. Should README.md say so?
+3. **Near the smallest budget, the table's last date gets an absurd estimate.** At 1,600 bytes, dates 1824..1825 truly have 109 bookings, and give "about 1426 (82 to 2770)", while no other night's estimate is above 264. With 2,191 dates at 2,500 bytes, the last has 63, and gives "about 323 (59 to 587)". I didn't see it at 4,000 bytes or more. Is that acceptable?
+4. **Many held synopses take somewhat more memory than their budgets.** Each added about 2,500 resident bytes at a budget of 2,000, up to 18,500 at 16,000, and up to 73,300 at 64,000, here with 300 rooms. NOTES.md only counts the packed data, which a sampled heap log put within the budget at 64,000. This matters only to someone who sizes a machine by the budgets.
