@@ -1,3 +1,6 @@
+import crc
+import synopsis { Synopsis }
+
 // Bounds from zero to the table's total would keep every rule, and be of no use.
 test "five years of a hotel in 16,000 bytes give tight answers for each month" {
   counts = hotel.bookings(dates, 1)
@@ -71,4 +74,44 @@ test "with 300 rooms, no night's high is above 300, even in 4,000 bytes" {
 
   night = summary.total(Span(215, 216), summary.all_leads())
   expect night.low <= 237 <= night.high
+}
+
+// The hotel at 4,000 bytes, as it was saved in the second and third formats. The last was exported
+// on day 1460. No later version can make these again.
+const old_no_rooms: [u8] = embed "saved/no_rooms.hbs"
+const old_300_rooms: [u8] = embed "saved/300_rooms.hbs"
+const old_exported: [u8] = embed "saved/exported_250_rooms.hbs"
+
+fn checksum_of_answers(summary: Synopsis) -> Int {
+  var checksum = u32(0)
+  for end in 40..=dates by 35 {
+    for nights in [1, 30] {
+      for leads in [summary.all_leads(), Span(0, 7), Span(360, hotel.leads)] {
+        run = Span(end - nights, end)
+        pickup = summary.total_booked(run, leads, Span(run.start - 7, run.start))
+        points = summary.pace(run, leads, [run.start - 30, run.start, end])
+        checksum = crc.crc32(checksum, "{summary.total(run, leads)} {pickup} {points}")
+      }
+    }
+  }
+
+  checksum
+}
+
+test "a hotel that an older version saved keeps its size, its rooms and its answers" {
+  (saved, byte_size, rooms, checksum) = each<([u8], Int, Int?, Int)>(
+    (old_no_rooms, 3993, none, 617082022),
+    (old_300_rooms, 3993, some(300), 943553983),
+    (old_exported, 3978, some(250), 996274999),
+  )
+  summary = synopsis.from_bytes(saved)
+  expect (summary.byte_size(), checksum_of_answers(summary)) == (byte_size, checksum)
+  expect summary.rooms() == rooms
+  expect summary.to_bytes() == saved
+}
+
+test "a night that an older version saved keeps its answer" {
+  (saved, answer) =
+    each((old_no_rooms, "about 237 (27 to 447)"), (old_300_rooms, "about 167 (0 to 300)"))
+  expect synopsis.from_bytes(saved).total(Span(215, 216), Span(0, hotel.leads)).text() == answer
 }
