@@ -330,3 +330,18 @@ test "small tables keep every rule with any rooms, even too few" (
     }
   }
 }
+
+test "an exported table is exact on both sides of its last booking day, which an event can move" {
+  var counts = plain.exported_on(40, counts_b, 8)
+  (dates, leads) = (Span(0, 64), Span(0, 8))
+  summary = build_with_spare(Table { dates: 64, leads: 8, counts }, 0, [])
+  expect summary.total_booked(dates, leads, Span(40, any_day.end)) == exactly(0)
+  expect summary.total_booked(dates, leads, Span(any_day.start, 40)) == exactly(1748)
+
+  counts[50 * 8 + 2] = 5
+  with_event = build_with_spare(Table { dates: 64, leads: 8, counts }, 0, [50])
+  last_day = with_event.total_booked(dates, leads, Span(48, 49))
+  expect last_day.low <= 5 <= last_day.high
+  expect with_event.total_booked(dates, leads, Span(49, any_day.end)) == exactly(0)
+  expect with_event.total_booked(dates, leads, Span(any_day.start, 49)) == exactly(1753)
+}

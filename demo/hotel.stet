@@ -38,3 +38,12 @@ pub fn bookings(dates: Size, seed: Int) -> List<u32> {
 
   counts
 }
+
+// The same counts as they stood when a day began, with nothing booked from then on.
+pub fn exported_on(day: Int, take counts: List<u32>) -> List<u32> {
+  for date in max(day, 0)..counts.size / leads {
+    counts[date * leads..date * leads + min(date - day + 1, leads)].fill(0)
+  }
+
+  counts
+}

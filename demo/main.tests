@@ -76,6 +76,26 @@ test "with 300 rooms, no night's high is above 300, even in 4,000 bytes" {
   expect night.low <= 237 <= night.high
 }
 
+test "a hotel that's exported on day 1460 has nothing from then on, and no slowdown before it" {
+  counts = hotel.exported_on(1460, hotel.bookings(dates, 1))
+  built =
+    synopsis.build(Table { dates, leads: hotel.leads, counts }, 16_000, hotel.festivals(dates))
+  (month, leads) = (Span(1460, 1490), built.all_leads())
+  for summary in [built, synopsis.from_bytes(built.to_bytes())] {
+    expect summary.total_booked(month, leads, Span(1460, 1490)).text() == "exactly 0"
+    expect summary.total(Span(1500, 1530), Span(0, 30)).text() == "exactly 0"
+
+    points = summary.pace(month, leads, [1460, 1461, 1490])
+    expect points[0] == points[1] == points[2]
+    expect points[0].low <= 1497 <= points[0].high
+
+    last_week = summary.total_booked(month, leads, Span(1453, 1460))
+    expect summary.total_booked(month, leads, Span(1453, 1490)) == last_week
+    expect last_week.low <= 297 <= last_week.high
+    expect (last_week.estimate - 297).abs() <= 30
+  }
+}
+
 // The hotel at 4,000 bytes, as it was saved in the second and third formats. The last was exported
 // on day 1460. No later version can make these again.
 const old_no_rooms: [u8] = embed "saved/no_rooms.hbs"

@@ -31,6 +31,11 @@ pub fn make_counts(dates: Int, leads: Int, pattern: Pattern, seed: Int) -> List<
   }))
 }
 
+// Sets to 0 each cell that was booked on this day or later.
+pub fn exported_on(day: Int, counts: [u32], leads: Int) -> List<u32> {
+  List.filled_by(counts.size, at => if at / leads - at % leads < day { counts[at] } else { 0 })
+}
+
 // Rooms that hold the fullest night with some to spare, or only just, and rooms that don't.
 pub fn rooms_to_try(counts: [u32], leads: Int) -> List<Int> {
   fullest = counts.chunks(max(leads, 1)).map(night => night.sum(count => Int(count))).max() else 0
