@@ -345,3 +345,59 @@ test "an exported table is exact on both sides of its last booking day, which an
   expect with_event.total_booked(dates, leads, Span(49, any_day.end)) == exactly(0)
   expect with_event.total_booked(dates, leads, Span(any_day.start, 49)) == exactly(1753)
 }
+
+test "a table that's exported on any day keeps every rule, and has nothing after its last booking" (
+  sample: Sample,
+  picks: List<u8>,
+  spare: u8,
+) {
+  var rng = random.new(sample.seed)
+  today = rng.between(-sample.leads, sample.dates)
+  counts = plain.exported_on(today, sample.counts(), sample.leads)
+  table = Table { dates: sample.dates, leads: sample.leads, counts }
+  marked = picks.map(pick => Int(pick) % 16).filter(date => date < sample.dates)
+  last = plain.last_booking_day(counts, table.leads) else -99
+  fullest = max(plain.fullest_night(counts, table.leads), 1)
+  for rooms in [none, some(fullest)] {
+    summary = build_with_spare(table, spare / 4, marked, rooms)
+    expect from_bytes(summary.to_bytes()) == summary
+    for _ in 0..50 {
+      question = any_question(edit rng, summary)
+      Question { dates, leads, days } = question
+      for asked in [question, Question { dates, leads, days: any_day }] {
+        check_question(summary, table, asked)
+        total = summary.total_booked(dates, leads, asked.days)
+        if rooms is not none { expect total.high <= asked.most(table, marked, fullest) }
+        if asked.cells().all(((date, lead)) => date - lead > last) { expect total == exactly(0) }
+        if asked.days.start <= last < asked.days.end {
+          expect total == summary.total_booked(dates, leads, Span(asked.days.start, last + 1))
+        }
+      }
+
+      pace_days = [last - 1, last, last + 1, last + 2, any_day.end]
+      check_pace(summary, table, dates, leads, pace_days)
+      points = summary.pace(dates, leads, pace_days)
+      expect points[2] == points[3] == points[4]
+    }
+  }
+}
+
+test "a hotel whose pickup is steady shows no slowdown, whenever it's exported" (seed: u16) {
+  set_time_limit(120s)
+  var rng = random.new(seed)
+  (dates, leads) = (rng.between(100, 200), rng.between(40, 64))
+  finished = List.filled_by(dates * leads, _ => u32(rng.between(8, 12)))
+  today = rng.between(20, dates - leads)
+  counts = plain.exported_on(today, finished, leads)
+  table = Table { dates, leads, counts }
+  summary = build_with_spare(table, rng.between(100, 400), [])
+
+  // Yesterday, the day before, last week and the week before.
+  for (first, end) in [(1, 0), (2, 1), (7, 0), (14, 7)] {
+    days = Span(today - first, today - end)
+    question = Question { dates: Span(today, today + 25), leads: Span(0, leads), days }
+    (total, truth) =
+      (summary.total_booked(question.dates, question.leads, days), question.truth(table))
+    expect 100 * (total.estimate - truth).abs() <= 25 * truth
+  }
+}

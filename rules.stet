@@ -161,6 +161,95 @@ spec fn every_cell_is(counted: Bool, dates: Span, leads: Span, days: Span) -> Bo
   }
 }
 
+// A total is exactly 0 if it counts only cells after the table's last booking day. In these four,
+// `last` is that day, or any later one.
+pub proof fn future_rectangle_is_empty(
+  table: Table,
+  budget: Int,
+  event_dates: [Int],
+  rooms: Int?,
+  dates: Span,
+  leads: Span,
+  last: Int,
+) {
+  require table.has_nothing_after(last)
+  require every date in dates.start..dates.end {
+    every lead in leads.start..leads.end { date - lead > last }
+  }
+
+  claim if build(table, budget, event_dates, rooms) returns summary
+      and summary.total(dates, leads) returns total {
+    total == exactly(0)
+  }
+}
+
+// So is one by booking day.
+pub proof fn future_days_are_empty(
+  table: Table,
+  budget: Int,
+  event_dates: [Int],
+  rooms: Int?,
+  dates: Span,
+  leads: Span,
+  days: Span,
+  last: Int,
+) {
+  require table.has_nothing_after(last)
+  require every date in dates.start..dates.end {
+    every lead in leads.start..leads.end {
+      not is_booked_on(days, date, lead) or date - lead > last
+    }
+  }
+
+  claim if build(table, budget, event_dates, rooms) returns summary
+      and summary.total_booked(dates, leads, days) returns total {
+    total == exactly(0)
+  }
+}
+
+// Once some booking days take in the last one, moving their end later changes nothing.
+pub proof fn future_days_change_nothing(
+  table: Table,
+  budget: Int,
+  event_dates: [Int],
+  rooms: Int?,
+  dates: Span,
+  leads: Span,
+  days: Span,
+  later_end: Int,
+  last: Int,
+) {
+  require table.has_nothing_after(last), last < days.end <= later_end
+  claim if build(table, budget, event_dates, rooms) returns summary
+      and summary.total_booked(dates, leads, days) returns total
+      and summary.total_booked(dates, leads, Span(days.start, later_end)) returns later {
+    later == total
+  }
+}
+
+// A pace is flat from the next day on.
+pub proof fn future_pace_is_flat(
+  table: Table,
+  budget: Int,
+  event_dates: [Int],
+  rooms: Int?,
+  dates: Span,
+  leads: Span,
+  days: [Int],
+  at: Int,
+  last: Int,
+) {
+  require table.has_nothing_after(last), 1 <= at < days.size, last < days[at - 1]
+  claim if build(table, budget, event_dates, rooms) returns summary
+      and summary.pace(dates, leads, days) returns points {
+    points[at] == points[at - 1]
+  }
+}
+
+spec fn Table.has_nothing_after(self, day: Int) -> Bool {
+  totals.is_empty_after(@counts, @leads, @dates, day)
+}
+
 // A rectangle's high is at most the rooms times its nights. In these three, `most` is the rooms, or
 // any larger number that no night's bookings exceed.
 pub proof fn rooms_limit_total(

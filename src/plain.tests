@@ -36,9 +36,18 @@ pub fn exported_on(day: Int, counts: [u32], leads: Int) -> List<u32> {
   List.filled_by(counts.size, at => if at / leads - at % leads < day { counts[at] } else { 0 })
 }
 
+pub fn last_booking_day(counts: [u32], leads: Int) -> Int? {
+  booked = List.filled_by(counts.size, at => at).filter(at => counts[at] > 0)
+  booked.map(at => at / leads - at % leads).max()
+}
+
+pub fn fullest_night(counts: [u32], leads: Int) -> Int {
+  counts.chunks(max(leads, 1)).map(night => night.sum(count => Int(count))).max() else 0
+}
+
 // Rooms that hold the fullest night with some to spare, or only just, and rooms that don't.
 pub fn rooms_to_try(counts: [u32], leads: Int) -> List<Int> {
-  fullest = counts.chunks(max(leads, 1)).map(night => night.sum(count => Int(count))).max() else 0
+  fullest = fullest_night(counts, leads)
   [Int.max_value(), fullest + 2, fullest, fullest - 1, 1].filter(rooms => rooms >= 1)
 }
 

@@ -61,6 +61,21 @@ pub spec fn booked_of(
     + booked_on(counts, width, bottom - 1, leads.start, leads.end, days)
 }
 
+// Whether none of so many dates has a booking that was made after this day.
+pub spec fn is_empty_after(counts: [u32], width: Int, dates: Int, day: Int) -> Bool {
+  every date in 0..dates {
+    every lead in 0..width {
+      date - lead <= day or count_at(counts, width, date, lead) == 0
+    }
+  }
+}
+
+pub spec fn count_at(counts: [u32], width: Int, date: Int, lead: Int) -> Int {
+  opaque
+
+  counts.get(date * width + lead) else 0
+}
+
 pub proof fn running_in_part(counts: [u32], start: Int, end: Int, cells: Int) {
   require 0 <= start <= end <= counts.size, 0 <= cells <= end - start
   decreases cells
