@@ -12,7 +12,7 @@
 6. The true total by booking day lies within the bounds, the lower bound is never negative, and the estimate lies within the bounds. That goes for each point of a pace too.
 7. Along a pace, the low, the estimate and the high never fall.
 8. A synopsis that's saved and loaded has the same rooms, and gives the same answers.
-9. A build with no rooms gives the same bytes and answers as it did before there were rooms.
+9. Bytes that an earlier version saved still load, with the same size, rooms and answers.
 
 ## Other rules
 - Dates and lead times are numbered from 0. Matching them to a calendar is the caller's job.

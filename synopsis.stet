@@ -15,6 +15,7 @@ import ./src/diagonals { Diagonals }
 import ./src/events { Events }
 import ./src/haar { Shape }
 import ./src/kept { Kept }
+import ./src/last_day { Day }
 import ./src/limits { Limits }
 import ./src/ranking { Ranking }
 import ./src/region { Region }
@@ -34,11 +35,10 @@ pub const max_bookings = (1 << (tree.max_width - 1)) - 1
 const diagonals_share = 100
 const limits_share = 10
 
-// A saved synopsis begins with one of these, whose last byte is the format's version. The first
-// format has no diagonals. The third adds the rooms, and is only used if there are any.
-const signature = "HBS2"
-const first_signature = "HBS1"
-const rooms_signature = "HBS3"
+// A saved synopsis begins with this, and then its format's version as a digit. The second format
+// adds the diagonals, and the third the rooms. A build saves the fourth, which adds the last
+// booking day, and only has rooms if there are any.
+const signature = "HBS"
 
 // The fields that every saved synopsis has: 20 bytes of header, 9 for the events, 8 for the tree, 5
 // for the limits and 4 of checksum.
@@ -119,6 +119,7 @@ type Ordinary {
   terms: Terms,
   limits: Limits,
   diagonals: Diagonals?,   // None if it was saved in the first format.
+  last_day: Day?,          // That of the whole table. None if it was saved before the fourth.
   capacity: Capacity?,     // None if it was given no rooms.
   kept: ProofOnly<Kept?>,  // What `build` packed into `terms`.
 }
@@ -131,6 +132,7 @@ Ordinary is Equal {
       and @terms == other.terms
       and @limits == other.limits
       and @diagonals == other.diagonals
+      and @last_day == other.last_day
       and @capacity == other.capacity
   }
 }
@@ -192,6 +194,7 @@ pub fn build(table: Table, budget: Int, event_dates: [Int] = [], rooms: Int? = n
     rows,
     special,
     bookings - sum_of(event_counts),
+    last_day.find(table.counts, dates, leads),
     room_count,
     budget,
     fixed_size + exact.byte_size(),
@@ -205,6 +208,7 @@ fn reduce(
   rows: [[u32]],
   event_dates: [u32],
   bookings: Bookings,
+  last: Day,
   rooms: Rooms?,
   budget: Int,
   spent: Int,
@@ -219,12 +223,12 @@ fn reduce(
     result.shape == shape and result.bookings == bookings and result.summarizes(rows, event_dates)
   }
 
-  claim if succeeds { result.capacity?.rooms == rooms }
+  claim if succeeds { result.last_day == last and result.capacity?.rooms == rooms }
   claim if fails problem { problem is :budget_too_small(needed) and needed > budget }
 
   ranked = Ranking(Shortlist(shape, rows, bookings, budget), budget)
   least_limits = limits.size_with(shape, 1) + diagonals.size_with(1)
-  taken = spent + capacity.size_if(rooms is not none)
+  taken = spent + last_day.byte_size + capacity.size_if(rooms is not none)
   needed = taken + ranked.least_size() + least_limits
   if budget < needed { fail :budget_too_small(needed) }
 
@@ -251,6 +255,7 @@ fn reduce(
     terms: packed,
     limits: margins,
     diagonals: Diagonals(worst_by_day, proof_only(diagonal_sweep.errors_of(source))),
+    last_day: last,
     capacity: rooms.map(count => Capacity.measure(count, rows)),
     kept: proof_only(chosen),
   }
@@ -289,6 +294,7 @@ fn Ordinary.byte_size(self) -> Int {
   @terms.byte_size()
     + @limits.byte_size()
     + (@diagonals?.byte_size() else 0)
+    + (if @last_day is none { 0 } else { last_day.byte_size })
     + capacity.size_if(@capacity is not none)
 }
 
@@ -392,12 +398,12 @@ fn bounded(estimate: i128, margin: i128, bookings: Bookings) -> Total {
   }
 }
 
-// Returns the signature, the shape, the events, the tree, the limits, the diagonals, any rooms,
-// and a CRC-32 of them all.
+// Returns the signature, the shape, the events, the tree, the limits, the diagonals, the last
+// booking day, any rooms, and a CRC-32 of them all.
 pub fn Synopsis.to_bytes(self) -> List<u8> {
   claim result.size <= @byte_size()
 
-  var out = concat([@ordinary.format()])
+  var out = concat([signature, [@ordinary.version()]])
   out.put_le32(u32(@ordinary.shape.dates.size))
   out.put_le32(u32(@ordinary.shape.leads.size))
   out.put_le64(u64(@ordinary.bookings))
@@ -405,15 +411,17 @@ pub fn Synopsis.to_bytes(self) -> List<u8> {
   @ordinary.terms.write(@ordinary.shape, edit out)
   @ordinary.limits.write(edit out)
   if @ordinary.diagonals is some(by_day) { by_day.write(edit out) }
+  if @ordinary.last_day is some(day) { last_day.write(day, edit out) }
   if @ordinary.capacity is some(limit) { limit.write(edit out) }
   out.put_le32(crc.crc32(0, out))
   out.shrink_to_fit()  // A caller may hold hundreds of these.
   out
 }
 
-fn Ordinary.format(self) -> Str {
-  if @capacity is not none { return rooms_signature }
-  if @diagonals is none { first_signature } else { signature }
+fn Ordinary.version(self) -> u8 {
+  if @last_day is not none { return '4' }
+  if @capacity is not none { return '3' }
+  if @diagonals is none { '1' } else { '2' }
 }
 
 // Reads what `to_bytes` wrote. The checksum catches accidents, and not forgery.
@@ -422,19 +430,15 @@ pub fn from_bytes(bytes: [u8]) -> Synopsis fails Unreadable {
   claim never panics
   claim terminates
 
-  has_rooms = bytes.starts_with(rooms_signature)
-  has_diagonals = has_rooms or bytes.starts_with(signature)
-  if not (has_diagonals or bytes.starts_with(first_signature)) { fail :unknown_format }
+  version = bytes.get(signature.size) else fail :unknown_format
+  if not (bytes.starts_with(signature) and version is '1'..='4') { fail :unknown_format }
   end = bytes.size - 4
   if bytes.size < fixed_size or bytes.le32(end) != crc.crc32(0, bytes[..end]) { fail :damaged }
-  parsed = read_parts(bytes[signature.size..end], has_diagonals, has_rooms) catch _ {
-    fail :damaged
-  }
-
+  parsed = read_parts(bytes[signature.size + 1..end], version) catch _ { fail :damaged }
   parsed else fail :damaged
 }
 
-fn read_parts(bytes: [u8], has_diagonals: Bool, has_rooms: Bool) -> Synopsis? fails cursor.Error {
+fn read_parts(bytes: [u8], version: u8) -> Synopsis? fails cursor.Error {
   var input = cursor.new(bytes)
   dates = try Length.of(input.le32())
   leads = try Length.of(input.le32())
@@ -447,7 +451,9 @@ fn read_parts(bytes: [u8], has_diagonals: Bool, has_rooms: Bool) -> Synopsis? fa
   shape = Shape { dates: Axis(dates), leads: Axis(leads) }
   packed = try Terms.read(edit input, shape)
   margins = try Limits.read(edit input, shape)
-  by_day = if has_diagonals { some(try Diagonals.read(edit input)) } else { none }
+  by_day = if version >= '2' { some(try Diagonals.read(edit input)) } else { none }
+  last = if version == '4' { some(try last_day.read(edit input)) } else { none }
+  has_rooms = version == '3' or (version == '4' and not input.is_at_end())
   limit = if has_rooms { some(try Capacity.read(edit input)) } else { none }
   if not input.is_at_end() { return none }
   Synopsis {
@@ -458,6 +464,7 @@ fn read_parts(bytes: [u8], has_diagonals: Bool, has_rooms: Bool) -> Synopsis? fa
       terms: packed,
       limits: margins,
       diagonals: by_day,
+      last_day: last,
       capacity: limit,
       kept: proof_only(none),
     },

@@ -49,6 +49,7 @@ test "every rectangle of a small table keeps the rules" (
 }
 
 fn any_span(edit rng: random.Rng, size: Int) -> Span {
+  if size == 0 { return Span(0, 0) }
   start = if rng.chance(0.2) { 0 } else { rng.below(size) }
   Span(start, if rng.chance(0.2) { size } else { start + 1 + rng.below(size - start) })
 }
@@ -257,7 +258,7 @@ test "rooms take 16 bytes of the budget, and are saved" (
 test "a night's high is at most the rooms, and the whole table stays exact" {
   budget = least_budget(table_b(), [], 50)
   summary = build(table_b(), budget, rooms: 50)
-  expect budget <= 168 and summary.rooms() == 50
+  expect budget <= 172 and summary.rooms() == 50
   expect summary.total(Span(10, 11), Span(0, 8)).text() == "about 39 (21 to 50)"
   window = summary.total(Span(10, 11), Span(2, 5))
   expect window.low <= 17 <= window.high <= 50
@@ -280,7 +281,7 @@ test "with rooms, events stay exact, and a loaded synopsis gives the same answer
 }
 
 test "an overbooked night stays within its bounds, which rise only to the fullest night" {
-  built = build(table_b(), 168, rooms: 40)
+  built = build(table_b(), 172, rooms: 40)
   for summary in [built, from_bytes(built.to_bytes())] {
     expect summary.rooms() == 40
     expect summary.total(Span(6, 7), Span(0, 8)).high == 46         // That's just what it has.
@@ -364,10 +365,13 @@ test "more than 65,535 events, stripes or terms of the spine are saved" {
   expect from_bytes(summary.to_bytes()) == summary
 }
 
-// One that has every term, one that has limits on its diagonals, or one in the first format. The
+// One that has every term, one that has limits on its diagonals, or one in an older format. The
 // first two may have rooms.
 fn saved_sample() -> List<u8> {
-  if each(false, true) { return first_format.smallest_b.bytes() }
+  if each(false, true) {
+    return each(first_format.smallest_b, second_format.smallest_b).bytes()
+  }
+
   (dates, spare) = each((6, 900), (20, 0))
   table = Table { dates, leads: 3, counts: plain.make_counts(dates, 3, :noisy, 1) }
   rooms = each(none, some(20))
@@ -378,7 +382,7 @@ fn with_checksum(body: [u8]) -> List<u8> { concat([body, crc.crc32(0, body).le_b
 
 test "the format, worked by hand" {
   counts: List<u32> = [1, 0, 0, 3]
-  header: List<u8> = ['H', 'B', 'S', '2', 1, 0, 0, 0, 2, 0, 0, 0, 1, 0, 0, 0, 0, 0, 0, 0]
+  header: List<u8> = ['H', 'B', 'S', '4', 1, 0, 0, 0, 2, 0, 0, 0, 1, 0, 0, 0, 0, 0, 0, 0]
   event: List<u8> = [1, 0, 0, 0, 1, 0, 0, 0, 0, 1, 0, 0, 0, 0b1000_1]
 
   // All four terms are 1, and take two bits each. Only the first has a child that needs a bit.
@@ -386,8 +390,10 @@ test "the format, worked by hand" {
   values: List<u8> = [0b01_01_01_01, 0, 0, 0, 0, 0, 0, 0]
   zones: List<u8> = [1, 0, 0, 0, 0, 0, 0, 0, 0]
   no_diagonals: List<u8> = [0, 0, 0, 0, 0]
+  last_day_0: List<u8> = [0, 0, 0, 0x10]
   saved = build(Table { dates: 2, leads: 2, counts }, 999, [1]).to_bytes()
-  expect saved == with_checksum(header + event + groups + values + zones + no_diagonals)
+  expect saved
+    == with_checksum(header + event + groups + values + zones + no_diagonals + last_day_0)
 }
 
 test "bytes from older versions keep their size and their answers, and are saved as they were" {
@@ -411,21 +417,25 @@ test "bytes from older versions keep their size and their answers, and are saved
   expect checksum == saved.checksum
 }
 
-test "a build with no rooms saves the bytes that it did before there were any" {
+fn in_second_format(saved: [u8]) -> List<u8> {
+  with_checksum(concat(["HBS2", saved[4..saved.size - 8]]))
+}
+
+test "a build with no rooms saves what the second format did, and 4 bytes for its last day" {
   table = table_b()
-  expect least_budget(table, []) == 152
-  expect build(table, 152).rooms() is none
-  expect build(table, 152).total(Span(10, 11), Span(0, 8)).text() == "about 39 (21 to 57)"
-  expect build(table, 152).to_bytes() == second_format.smallest_b.bytes()
-  expect build(table, 350, [20, 21]).to_bytes() == second_format.larger_b.bytes()
+  expect least_budget(table, []) == 156
+  expect build(table, 156).rooms() is none
+  expect build(table, 156).total(Span(10, 11), Span(0, 8)).text() == "about 39 (21 to 57)"
+  expect in_second_format(build(table, 156).to_bytes()) == second_format.smallest_b.bytes()
+  expect in_second_format(build(table, 354, [20, 21]).to_bytes()) == second_format.larger_b.bytes()
 }
 
 test "bytes that are changed, cut short or added to are refused" {
   saved = saved_sample()
-  expect from_bytes("HBS4") fails :unknown_format
+  expect from_bytes("HBS5") fails :unknown_format
   expect from_bytes(saved + [0]) fails :damaged
   expect from_bytes(with_checksum(saved)) fails :damaged
-  for at in signature.size..saved.size {
+  for at in signature.size + 1..saved.size {
     var changed = copy saved
     changed[at] ^= 1
     expect from_bytes(changed) fails :damaged

@@ -1,14 +1,15 @@
 import crc
 
 // The checksums are from the first version of the package. Since then `added` bytes have been put
-// at the end, for the diagonals, so the rest is as it was if the budget has that many more.
-// Hotel 19's are what that version gives if it ranks as many terms as the larger budget does.
+// at the end, for the diagonals and the last booking day, so the rest is as it was if the budget
+// has that many more. Hotel 19's are what that version gives if it ranks as many terms as the
+// larger budget does.
 test "hotels of the chain are saved and answered as they always were, apart from their diagonals" {
   set_time_limit(120s)
   (number, added, saved_checksum, answers_checksum) = each(
-    (0, 134, 3672260501, 1543240201),
-    (4, 20, 20499864, 22953407),
-    (19, 615, 3827251688, 690943402),
+    (0, 138, 3672260501, 1543240201),
+    (4, 24, 20499864, 22953407),
+    (19, 619, 3827251688, 690943402),
   )
   hotel = Hotel(number)
   saved = synopsis.build(hotel.table(), hotel.budget + added, hotel.event_dates).to_bytes()

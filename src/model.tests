@@ -47,7 +47,12 @@ pub fn build(
     for number in [count, max(count, fullest)] { for_rooms.put_le64(u64(number)) }
   }
 
-  spent = 37 + events.size + 8 * (event_dates.size + 1) + for_rooms.size
+  var last_day = -leads
+  for at, count in counts {
+    if count > 0 { last_day = max(last_day, at / leads - at % leads) }
+  }
+
+  spent = 41 + events.size + 8 * (event_dates.size + 1) + for_rooms.size
   (height, width) = (1 << levels(rows.size), 1 << levels(leads))
   zones = levels(leads) + 1
   terms = on_both_axes(padded(rows, height, width), line => forward(line))
@@ -108,7 +113,7 @@ pub fn build(
 
   bookings = Int(truths[rows.size][leads])
   var saved = concat([
-    if rooms is none { "HBS2" } else { "HBS3" },
+    "HBS4",
     u32(rows.size).le_bytes(),
     u32(leads).le_bytes(),
     u64(bookings).le_bytes(),
@@ -120,6 +125,7 @@ pub fn build(
     u32(day_stripes).le_bytes(),
     [u8(day_shift)],
     day_codes,
+    u32(last_day + (1 << 28)).le_bytes(),
     for_rooms,
   ])
   saved.put_le32(crc.crc32(0, saved))
