@@ -13,6 +13,7 @@
 7. Along a pace, the low, the estimate and the high never fall.
 8. A synopsis that's saved and loaded has the same rooms, and gives the same answers.
 9. Bytes that an earlier version saved still load, with the same size, rooms and answers.
+10. What's booked after the table's last booking day is exactly 0. Bytes from before that day was saved don't know it, and keep their answers by rule 9.
 
 ## Other rules
 - Dates and lead times are numbered from 0. Matching them to a calendar is the caller's job.
@@ -40,6 +41,13 @@
 - What's stored for these bounds comes out of the budget, with no setting, and adds at most 64 bytes to the smallest budget.
 - Bytes that were saved before there were totals by booking day still load, give the same rectangles and size, and can be saved again within it. Their bounds by booking day may be as wide as adding up nights. Saving one again doesn't narrow them.
 - Neither question rebuilds the table. Its time may go with the dates that the booking days cut through, but not with ordinary dates that are wholly counted or left out.
+
+### The last booking day
+- It's the latest day on which the table has a booking, for any date, event or not. A table with no bookings has none, and all its totals are exactly 0.
+- A total that counts only cells after it is exactly 0, and that goes for rectangles too.
+- Once a span of booking days takes it in, moving the span's end later changes nothing. So a pace is flat from the next day on.
+- A night whose cells in a total are all after it isn't one of that total's nights, for the rooms. If the other nights are events, the total is exact.
+- It's saved with the synopsis, and takes 4 bytes of the budget.
 
 ### Rooms
 - A build may be given the hotel's rooms, as any whole number from 1 up. Any other is refused, and the failure names it. That's checked after the table and the events, and before the budget.

@@ -46,17 +46,18 @@ pub fn Synopsis.total_booked(self, dates: Span, leads: Span, days: Span) -> Tota
 
   rectangle = @total(dates, leads)
   if days.end < days.start { fail BackwardDays.booking_days(days) }
-  cells = Region.trimmed(dates, leads, days) else {
+  past = @before_today(days)
+  cells = Region.trimmed(dates, leads, past) else {
     prove every table: Table {
-      if @stands_for(table) { table.total_booked(dates, leads, days) == 0 }
+      if @stands_for(table) { table.total_booked(dates, leads, past) == 0 }
     } by {
-      region.counts_nothing(table.counts, @events.leads, dates.start, dates.end, leads, days)
+      region.counts_nothing(table.counts, @events.leads, dates.start, dates.end, leads, past)
     }
 
     return exactly(0)
   }
 
-  is_uncut = cells.days == region.booking_days(dates, leads)
+  is_uncut = cells.days == @before_today(region.booking_days(dates, leads))
   prove every table: Table {
     if @stands_for(table) {
       truth = table.total_booked(dates, leads, days)
@@ -67,7 +68,7 @@ pub fn Synopsis.total_booked(self, dates: Span, leads: Span, days: Span) -> Tota
   } by {
     if @stands_for(table) {
       answer_holds(self, table, rectangle, dates, leads)
-      region.trimming_loses_nothing(table.counts, table.leads, cells, dates, dates.end, days)
+      region.trimming_loses_nothing(table.counts, table.leads, cells, dates, dates.end, past)
       if is_uncut {
         region.run_is_rectangle(table.counts, table.leads, cells, dates, dates.end, leads)
       }
@@ -75,6 +76,10 @@ pub fn Synopsis.total_booked(self, dates: Span, leads: Span, days: Span) -> Tota
   }
 
   if is_uncut { rectangle } else { @total_in(cells).narrowed(0, rectangle.high) }
+}
+
+fn Synopsis.before_today(self, days: Span) -> Span {
+  Span(min(days.start, @today()), min(days.end, @today()))
 }
 
 // Bounds a region both by its nights and by its edges.

@@ -269,8 +269,9 @@ test "each point of a pace is limited by its own nights" {
 
 test "an estimate that would be above the high comes down to it, and nothing else changes" {
   var lowered = 0
-  for pattern in Pattern.all {
-    table = Table { dates: 50, leads: 7, counts: plain.make_counts(50, 7, pattern, 1) }
+  always_full = List.filled_by(50 * 7, at => u32(if at % 7 == at / 7 / 3 % 7 { 20 } else { 0 }))
+  for counts in Pattern.all.map(pattern => plain.make_counts(50, 7, pattern, 1)) + [always_full] {
+    table = Table { dates: 50, leads: 7, counts }
     fullest = table.counts.chunks(7).map(night => night.sum(count => Int(count))).max() else 0
     rooms = max(fullest, 1)
     (summary, no_rooms) = (build_with_spare(table, 0, [], rooms), build_with_spare(table, 0, []))

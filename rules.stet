@@ -418,29 +418,35 @@ spec fn Synopsis.has_events(self, event_dates: [Int]) -> Bool {
 
 // What `total` makes of a synopsis: the events' part exactly, and bounds for the rest.
 spec fn Synopsis.is_answer(self, total: Total, dates: Span, leads: Span) -> Bool {
-  first = split.events_before(@events.dates, dates.start)
-  last = split.events_before(@events.dates, dates.end)
-  exact = total_of(@events.counts, @events.leads, first, last, leads)
+  open = Span(dates.start, max(dates.start, min(dates.end, @today() + leads.end - 1)))
+  exact = @exact_in(open, leads)
   @ordinary.is_answer(
     total.low - exact,
     total.high - exact,
-    Span(dates.start - first, dates.end - last),
+    Span(@rows_before(dates.start), @rows_before(dates.end)),
+    Span(@rows_before(open.start), @rows_before(open.end)),
     leads,
   )
 }
 
-spec fn Ordinary.is_answer(self, low: Int, high: Int, dates: Span, leads: Span) -> Bool {
-  if dates.start == dates.end or leads.start == leads.end { return low == 0 == high }
+spec fn Ordinary.is_answer(
+  self,
+  low: Int,
+  high: Int,
+  dates: Span,
+  open: Span,
+  leads: Span,
+) -> Bool {
+  if open.start == open.end or leads.start == leads.end { return low == 0 == high }
   if dates == Span(0, @shape.dates.size) and leads == Span(0, @shape.leads.size) {
     return low == @bookings == high
   }
 
-  if not @has_room(high, dates) { return false }
+  if not @has_room(high, open) { return false }
   terms = @kept else return true
   (estimate, margin) = (terms.estimate(@shape, dates, leads), @limits.around(@shape, dates, leads))
   not @is_searched_right() or every truth in 0..=@bookings {
-    if (truth * @shape.one() - estimate).abs() <= margin * @shape.one()
-        and @has_room(truth, dates) {
+    if (truth * @shape.one() - estimate).abs() <= margin * @shape.one() and @has_room(truth, open) {
       low <= truth <= high
     }
   }

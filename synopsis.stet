@@ -323,12 +323,25 @@ pub simd fn Synopsis.total(self, dates: Span, leads: Span) -> Total fails Outsid
   ]
 
   @check_spans(dates, leads)
-  rows = @events.rows_in(dates)
-  proof splits_dates(self, dates, rows)
+  open = @open_dates(dates, leads)
+  rows = @events.rows_in(open)
+  proof splits_dates(self, open, rows)
   proof totals.part_of_rows(@events.counts, @events.leads, rows.start, rows.end, leads)
   proof totals.running_grows(@events.counts, rows.end * @events.leads, @events.counts.size)
   exact: Bookings = @events.total(rows, leads)
-  @ordinary.total(Span(dates.start - rows.start, dates.end - rows.end), leads).plus(exact)
+  nights = Span(open.start - rows.start, open.end - rows.end)
+  rest = if open.end == dates.end { nights } else { @ordinary_rows(dates) }
+  @ordinary.total(rest, nights, leads).plus(exact)
+}
+
+// Nothing was booked from this day on. Older formats only know that of the table's end.
+inline fn Synopsis.today(self) -> Int {
+  if @ordinary.last_day is some(day) { day + 1 } else { @all_dates().end }
+}
+
+// The dates of a rectangle that have a cell from before today. The later ones have no bookings.
+inline fn Synopsis.open_dates(self, dates: Span, leads: Span) -> Span {
+  Span(dates.start, max(dates.start, min(dates.end, @today() + leads.end - 1)))
 }
 
 inline fn Synopsis.check_spans(self, dates: Span, leads: Span) fails OutsideTable {
@@ -336,12 +349,14 @@ inline fn Synopsis.check_spans(self, dates: Span, leads: Span) fails OutsideTabl
   if not leads.is_within(@all_leads().end) { fail :leads(leads) }
 }
 
-inline fn Ordinary.total(self, dates: Span, leads: Span) -> Total {
+// Only the `open` dates have any bookings, but the terms may have spread some over the others.
+inline fn Ordinary.total(self, dates: Span, open: Span, leads: Span) -> Total {
   proved require dates.is_within(@shape.dates.size), leads.is_within(@shape.leads.size)
-  claim @is_answer(result.low, result.high, dates, leads)
+  proved require dates.start == open.start <= open.end <= dates.end
+  claim @is_answer(result.low, result.high, dates, open, leads)
   claim 0 <= result.low <= result.estimate <= result.high <= @bookings
 
-  if (dates.start == dates.end) | (leads.start == leads.end) { return exactly(0) }
+  if (open.start == open.end) | (leads.start == leads.end) { return exactly(0) }
 
   // The terms would give this too, but then it would rest on all of their arithmetic.
   is_whole =
@@ -349,7 +364,7 @@ inline fn Ordinary.total(self, dates: Span, leads: Span) -> Total {
   if is_whole { return exactly(@bookings) }
 
   bounds = @bounds(@terms.estimate(@shape, dates, leads), @limits.margin(@shape, dates, leads))
-  @capped(bounds, dates)
+  @capped(bounds, open)
 }
 
 // Brings a total down to what its dates have room for.

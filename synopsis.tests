@@ -136,6 +136,18 @@ test "tables of any shape agree with the plain model" (pattern: Pattern, seed: u
   check_against_model(table, budget, marked, 200)
 }
 
+test "exported tables agree with the plain model" (pattern: Pattern, seed: u16) {
+  var rng = random.new(seed)
+  (dates, leads) = (rng.between(1, 70), rng.between(1, 30))
+  finished = plain.make_counts(dates, leads, pattern, seed)
+  counts = plain.exported_on(rng.between(-leads, dates), finished, leads)
+  table = Table { dates, leads, counts }
+  marked = List.filled_by(rng.below(4), _ => rng.below(dates))
+  rooms = if rng.chance(0.5) { some(max(plain.fullest_night(counts, leads), 1)) } else { none }
+  budget = least_budget(table, marked, rooms) + rng.below(300)
+  check_against_model(table, budget, marked, 100, rooms)
+}
+
 test "tables like a hotel's agree with the plain model" {
   set_time_limit(120s)
   (dates, leads) = each((400, 366), (130, 512), (40, 1000), (3000, 20))

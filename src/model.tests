@@ -14,6 +14,7 @@ pub type Model {
   dates: Int,
   leads: Int,
   bookings: Int,
+  last_day: Int,
   per_night: Int?,
   fraction_bits: Int,
   day_limits: List<i128>,
@@ -136,6 +137,7 @@ pub fn build(
     dates,
     leads,
     bookings,
+    last_day,
     per_night: rooms.map(count => max(count, fullest)),
     fraction_bits,
     day_limits: day_codes.map(code => i128(code) << day_shift),
@@ -150,12 +152,16 @@ pub fn Model.total(self, dates: (Int, Int), leads: (Int, Int)) -> (Int, Int, Int
   events = (@event_dates.count(date => date < dates.0), @event_dates.count(date => date < dates.1))
   exact = Int(inside(@exact, events, leads))
   rest = (dates.0 - events.0, dates.1 - events.1)
-  if rest.0 == rest.1 or leads.0 == leads.1 { return (exact, exact, exact) }
+  nights = listed(dates).count(date => {
+    date - (leads.1 - 1) <= @last_day and not @event_dates.has(date)
+  })
+
+  if nights == 0 or leads.0 == leads.1 { return (exact, exact, exact) }
 
   estimate = (inside(@estimates, rest, leads) + (1 << (@fraction_bits - 1))) >> @fraction_bits
   (before, after) = (@margins[rest.0][..], @margins[rest.1][..])
   margin = before[leads.0] + before[leads.1] + after[leads.0] + after[leads.1]
-  most = min(i128(@per_night else @bookings) * (rest.1 - rest.0), @bookings)
+  most = min(i128(@per_night else @bookings) * nights, @bookings)
   (
     exact + Int((estimate - margin).clamp(0, most)),
     exact + Int(estimate.clamp(0, most)),
@@ -168,8 +174,15 @@ pub fn Model.total_booked(
   self,
   dates: (Int, Int),
   leads: (Int, Int),
-  days: (Int, Int),
+  asked: (Int, Int),
 ) -> (Int, Int, Int) {
+  rectangle = @total(dates, leads)
+  has_every_booking = listed(dates).all(date => listed(leads)
+    .all(lead => { date - lead > @last_day or asked.0 <= date - lead < asked.1 }))
+
+  if has_every_booking { return rectangle }
+  days = (asked.0, min(asked.1, @last_day + 1))
+
   // There's a piece for each night that's cut, and one for those that aren't.
   var pieces = List<((Int, Int), (Int, Int))>(), uncut = List<Int>(), with_cells = List<Int>()
   for date in dates.0..dates.1 {
@@ -183,8 +196,6 @@ pub fn Model.total_booked(
     }
   }
 
-  rectangle = @total(dates, leads)
-  if uncut == listed(dates) { return rectangle }
   if not uncut.is_empty() { pieces.push((span_of(uncut), leads)) }
 
   var exact = 0, low = 0, high = 0, fraction = i128(0)
