@@ -47,6 +47,7 @@
 - A total that counts only cells after it is exactly 0, and that goes for rectangles too.
 - Once a span of booking days takes it in, moving the span's end later changes nothing. So a pace is flat from the next day on.
 - A night whose cells in a total are all after it isn't one of that total's nights, for the rooms. If the other nights are events, the total is exact.
+- Export the demo's hotel on each third day from 1100 to 1457, and ask about the next 30 dates. At 16,000 bytes, the errors' sizes add up to at most 1% of what's on the books, 5% of last week's pickup and 20% of yesterday's. At 4,000 bytes, those are 3%, 25% and 40%.
 - It's saved with the synopsis, and takes 4 bytes of the budget.
 
 ### Rooms

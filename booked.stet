@@ -75,7 +75,7 @@ pub fn Synopsis.total_booked(self, dates: Span, leads: Span, days: Span) -> Tota
     }
   }
 
-  if is_uncut { rectangle } else { @total_in(cells).narrowed(0, rectangle.high) }
+  if is_uncut { rectangle } else { @total_in(@with_image(cells)).narrowed(0, rectangle.high) }
 }
 
 fn Synopsis.before_today(self, days: Span) -> Span {
@@ -114,7 +114,8 @@ fn Synopsis.total_in(self, cells: Region) -> Total {
     }
   }
 
-  bounds.narrowed(tally.low, tally.high).plus(tally.exact)
+  estimate = @ordinary.bounds(add_fractions(tally.fraction, @spilled_from(cells)), 0).estimate
+  Total { ..bounds, estimate }.narrowed(tally.low, tally.high).plus(tally.exact)
 }
 
 // For each day, the bookings for these stay dates and lead times that were made before it. Days may

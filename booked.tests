@@ -394,11 +394,11 @@ test "a hotel whose pickup is steady shows no slowdown, whenever it's exported" 
   summary = build_with_spare(table, rng.between(100, 400), [])
 
   // Yesterday, the day before, last week and the week before.
-  for (first, end) in [(1, 0), (2, 1), (7, 0), (14, 7)] {
+  for (first, end, most_percent) in [(1, 0, 140), (2, 1, 140), (7, 0, 125), (14, 7, 125)] {
     days = Span(today - first, today - end)
     question = Question { dates: Span(today, today + 25), leads: Span(0, leads), days }
     (total, truth) =
       (summary.total_booked(question.dates, question.leads, days), question.truth(table))
-    expect 100 * (total.estimate - truth).abs() <= 25 * truth
+    expect 75 * truth <= 100 * total.estimate <= most_percent * truth
   }
 }

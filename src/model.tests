@@ -181,13 +181,16 @@ pub fn Model.total_booked(
     .all(lead => { date - lead > @last_day or asked.0 <= date - lead < asked.1 }))
 
   if has_every_booking { return rectangle }
-  days = (asked.0, min(asked.1, @last_day + 1))
+
+  // Days that take in the last one go on for as long after it, on the nights that they had.
+  today = @last_day + 1
+  days = (asked.0, if asked.1 < today { asked.1 } else { 2 * today - asked.0 })
 
   // There's a piece for each night that's cut, and one for those that aren't.
   var pieces = List<((Int, Int), (Int, Int))>(), uncut = List<Int>(), with_cells = List<Int>()
   for date in dates.0..dates.1 {
     counted = listed(leads).filter(lead => days.0 <= date - lead < days.1)
-    if counted.is_empty() { continue }
+    if counted.all(lead => date - lead >= today) { continue }
     with_cells.push(date)
     if span_of(counted) == leads {
       uncut.push(date)
@@ -207,14 +210,36 @@ pub fn Model.total_booked(
     high += @total(nights, window).2
   }
 
-  estimate = exact + Int((fraction + (1 << (@fraction_bits - 1))) >> @fraction_bits)
+  middle = exact + @rounded(fraction)
+  if days.1 < today { fraction += @mirrored(with_cells, leads, days) }
+  estimate = exact + @rounded(fraction)
   if not @day_limits.is_empty() {
     margin = Int(@edge_margin(with_cells, leads, days.0) + @edge_margin(with_cells, leads, days.1))
-    (low, high) = (max(low, estimate - margin), min(high, estimate + margin))
+    (low, high) = (max(low, middle - margin), min(high, middle + margin))
   }
 
   high = min(high, min(rectangle.2, exact + @bookings))
   (low, estimate.clamp(low, high), high)
+}
+
+fn Model.rounded(self, fraction: i128) -> Int {
+  Int((fraction + (1 << (@fraction_bits - 1))) >> @fraction_bits)
+}
+
+// What the terms give some nights as long after the last booking day as these days are before it.
+// Runs of the nights go by their middle one.
+fn Model.mirrored(self, nights: [Int], leads: (Int, Int), days: (Int, Int)) -> i128 {
+  windows = nights.map(date => {
+    (date, listed(leads).filter(lead => days.0 <= 2 * @last_day + 1 - (date - lead) < days.1))
+  })
+
+  var sum = i128(0)
+  for run in windows.filter(night => not night.1.is_empty()).chunks(@last_day + 1 - days.1) {
+    rows = (@row_of(run[0].0), @row_of(run[0].0 + run.size))
+    sum += inside(@estimates, rows, span_of(run[run.size / 2].1))
+  }
+
+  sum
 }
 
 fn Model.row_of(self, date: Int) -> Int { date - @event_dates.count(event => event < date) }

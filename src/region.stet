@@ -37,6 +37,13 @@ pub fn booking_days(dates: Span, leads: Span) -> Span {
   Span(dates.start - leads.end + 1, dates.end - leads.start)
 }
 
+// The same dates and lead times, with booking days that go on until a later one.
+pub fn Region.until(self, day: Int) -> Region {
+  proved require day >= @days.end
+
+  Region { ..self, days: Span(@days.start, min(day, @dates.end - @leads.start)) }
+}
+
 // The lead times of its cells on one of its dates.
 pub fn Region.leads_on(self, date: Int) -> Span {
   overlap(@leads, Span(date - @days.end + 1, date - @days.start + 1))
