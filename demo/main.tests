@@ -96,6 +96,26 @@ test "a hotel that's exported on day 1460 has nothing from then on, and no slowd
   }
 }
 
+fn check_last_night(length: Size, budget: Int, leads: Span, truth: Int, most_off: Int) {
+  table = Table { dates: length, leads: hotel.leads, counts: hotel.bookings(length, 1) }
+  built = synopsis.build(table, budget, hotel.festivals(length))
+  for summary in [built, synopsis.from_bytes(built.to_bytes())] {
+    night = summary.total(Span(length - 1, length), leads)
+    expect night.low <= truth <= night.high
+    expect (night.estimate - truth).abs() <= most_off
+  }
+}
+
+test "the last night is estimated within 110, near the smallest budget" {
+  (length, budget, truth) = each((1825, 1600, 109), (1827, 1600, 64), (2191, 2500, 63))
+  check_last_night(length, budget, Span(0, hotel.leads), truth, 110)
+}
+
+test "the last night's late bookings are estimated within 40" {
+  (length, truth) = each((1825, 30), (1827, 27), (2191, 21))
+  check_last_night(length, each(4000, 8000), Span(0, 7), truth, 40)
+}
+
 // The hotel at 4,000 bytes, as it was saved in the second and third formats. The last was exported
 // on day 1460. No later version can make these again.
 const old_no_rooms: [u8] = embed "saved/no_rooms.hbs"
