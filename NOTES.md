@@ -26,6 +26,7 @@
 - A larger budget usually gives tighter bounds, but not for each rectangle, or for every table. Estimates are rounded and trimmed one by one, so those of two parts may not add up to that of the whole.
 - Both the saved synopsis and the packed data in memory have to fit the budget. The second has indexes too, so a hotel's saved bytes are 10 to 20% fewer than it's charged for.
 - The "most useful" terms are those that would add the most squared error to rectangles whose edges are equally likely to fall anywhere, with extra weight for rectangles that cover all dates or all lead times.
+- The last nights and the last lead times are estimated about as well as the others, at any budget. Bytes from before the last booking day was saved keep their old estimates, which can be far too high there.
 - An event keeps its count at each lead time, and not just its date's total.
 - Building's memory has no limit, and isn't counted in the budget. The best terms are always kept, even if millions nearly tie and all have to be held.
 - Saved bytes are trusted. Forged ones can't crash the loader, but they can give wrong totals.

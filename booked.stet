@@ -114,8 +114,8 @@ fn Synopsis.total_in(self, cells: Region) -> Total {
     }
   }
 
-  estimate = @ordinary.bounds(add_fractions(tally.fraction, @spilled_from(cells)), 0).estimate
-  Total { ..bounds, estimate }.narrowed(tally.low, tally.high).plus(tally.exact)
+  guess = add_fractions(tally.guess, @spilled_from(cells))
+  @ordinary.with_estimate(bounds, guess).narrowed(tally.low, tally.high).plus(tally.exact)
 }
 
 // For each day, the bookings for these stay dates and lead times that were made before it. Days may
@@ -244,7 +244,14 @@ type Fraction = i128 where -(1 << 126) <= it <= 1 << 126
 inline fn add_fractions(a: Fraction, b: Fraction) -> Fraction { a + b }
 
 // What some rectangles add up to. `exact` is for their events, and the rest for the other dates.
-data Tally { exact: Bookings = 0, low: Bookings = 0, high: Bookings = 0, fraction: Fraction = 0 }
+// The bounds are measured from `fraction`, and the estimate that's given comes from `guess`.
+data Tally {
+  exact: Bookings = 0,
+  low: Bookings = 0,
+  high: Bookings = 0,
+  fraction: Fraction = 0,
+  guess: Fraction = 0,
+}
 
 // Takes each night that the booking days cut by itself, and the dates between them all at once.
 simd fn Synopsis.add_up(self, cells: Region) -> Tally {
@@ -255,6 +262,7 @@ simd fn Synopsis.add_up(self, cells: Region) -> Tally {
     if @stands_for(table) { result.is_of(self, table, cells, cells.dates.end) }
   }
 
+  asked = @ordinary_rows(cells.dates)
   var tally = Tally {}, date = cells.dates.start
   while date < cells.dates.end {
     // The tally bounds the cells so far, and is off by just the errors along their two edges.
@@ -268,7 +276,7 @@ simd fn Synopsis.add_up(self, cells: Region) -> Tally {
 
     spec earlier = tally
     (run, window) = (cells.run_from(date), cells.leads_on(date))
-    tally.add(self, run, window)
+    tally.add(self, run, window, asked)
     prove every table: Table {
       if @stands_for(table) { tally.is_of(self, table, cells, run.end) }
     } by {
@@ -281,8 +289,9 @@ simd fn Synopsis.add_up(self, cells: Region) -> Tally {
   tally
 }
 
-inline fn Tally.add(edit self, summary: Synopsis, dates: Span, leads: Span) {
+inline fn Tally.add(edit self, summary: Synopsis, dates: Span, leads: Span, asked: Span) {
   proved require summary.has(dates, leads), leads.start < leads.end
+  proved require 0 <= asked.start <= summary.rows_before(dates.start)
   proved require @exact <= summary.exact_before(dates.start)
   claim @exact <= summary.exact_before(dates.end)
   claim if summary.are_events(dates) { @high == old @high }
@@ -306,6 +315,7 @@ inline fn Tally.add(edit self, summary: Synopsis, dates: Span, leads: Span) {
   @low = min(@low + bounds.low, ordinary.bookings)
   @high = min(@high + bounds.high, ordinary.bookings)
   @fraction = add_fractions(@fraction, fraction)
+  @guess = add_fractions(@guess, ordinary.guess(fraction, rest, leads, asked))
 }
 
 // The most that the estimate of some cells can be off by. They're what was booked from their first

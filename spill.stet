@@ -4,6 +4,64 @@
 
 part of synopsis
 
+// A span that reaches the end of a side takes in all that spilled into the padding. That suits a
+// long span, but most of it didn't come from a short one.
+inline fn is_short_tail(side: Axis, span: Span) -> Bool {
+  (span.start > 0) & (span.end == side.size) & (8 * (span.end - 1 - span.start) < side.size)
+}
+
+// Where a piece of a span ends on the padded side. A short tail only takes in its own image, in a
+// mirror at its last position.
+fn padded_end(side: Axis, piece: Span, span: Span) -> Int {
+  if piece.end < side.size { return piece.end }
+  if not is_short_tail(side, span) { return side.padded() }
+  min(2 * side.size - 1 - span.start, side.padded())
+}
+
+// The estimate to give for a rectangle, whose terms add up to `fraction`. It's all or part of a
+// total over the dates that were `asked`.
+inline fn Ordinary.guess(
+  self,
+  fraction: Fraction,
+  dates: Span,
+  leads: Span,
+  asked: Span,
+) -> Fraction {
+  proved require @has_piece(dates, leads, asked)
+
+  is_last = (dates.end == asked.end) & is_short_tail(@shape.dates, asked)
+
+  // Bytes in the older formats keep the estimates that they had.
+  if not (is_last | is_short_tail(@shape.leads, leads)) or @last_day is none { return fraction }
+  @tail_estimate(fraction, dates, leads, asked)
+}
+
+simd fn Ordinary.tail_estimate(
+  self,
+  fraction: Fraction,
+  dates: Span,
+  leads: Span,
+  asked: Span,
+) -> Fraction {
+  proved require @has_piece(dates, leads, asked)
+
+  padded = Shape { dates: @shape.dates.with_padding(), leads: @shape.leads.with_padding() }
+  rows = Span(dates.start, padded_end(@shape.dates, dates, asked))
+  window = Span(leads.start, padded_end(@shape.leads, leads, leads))
+  mirrored = @terms.estimate(padded, rows, window)
+  if asked.start == 0 or asked.start < @shape.dates.size - 1 { return mirrored }
+
+  // The last night has no image by itself, though it may have lost nearly all its bookings. So it
+  // takes what it needs of the padding to be like the night before.
+  night_before = @terms.estimate(padded, Span(dates.start - 1, dates.start), window)
+  night_before.clamp(min(mirrored, fraction), max(mirrored, fraction))
+}
+
+spec fn Ordinary.has_piece(self, dates: Span, leads: Span, asked: Span) -> Bool {
+  0 <= asked.start <= dates.start < dates.end <= @shape.dates.size
+    and 0 <= leads.start < leads.end <= @shape.leads.size
+}
+
 // What spills past the last booking day comes from about as far before it. So some days' *image*,
 // in a mirror at the end of that day, has about what they lost.
 fn Synopsis.image_of(self, days: Span) -> Span {
@@ -23,6 +81,7 @@ simd fn Synopsis.spilled_from(self, cells: Region) -> Fraction {
   gap = @today() - cells.days.end
   if gap <= 0 { return 0 }
   image = Region.trimmed(cells.dates, cells.leads, @image_of(cells.days)) else return 0
+  asked = @ordinary_rows(image.dates)
 
   // Only large blocks spill far, so the wider the gap, the more nights can share one rectangle.
   var spilled: Fraction = 0
@@ -30,7 +89,8 @@ simd fn Synopsis.spilled_from(self, cells: Region) -> Fraction {
     run = Span(start, min(start + gap, image.dates.end))
     (rows, window) = (@ordinary_rows(run), image.leads_on((run.start + run.end) / 2))
     if rows.start == rows.end { continue }
-    spilled = add_fractions(spilled, @ordinary.terms.estimate(@ordinary.shape, rows, window))
+    fraction = @ordinary.terms.estimate(@ordinary.shape, rows, window)
+    spilled = add_fractions(spilled, @ordinary.guess(fraction, rows, window, asked))
   }
 
   spilled

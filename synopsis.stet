@@ -363,8 +363,17 @@ inline fn Ordinary.total(self, dates: Span, open: Span, leads: Span) -> Total {
     (dates.end - dates.start == @shape.dates.size) & (leads.end - leads.start == @shape.leads.size)
   if is_whole { return exactly(@bookings) }
 
-  bounds = @bounds(@terms.estimate(@shape, dates, leads), @limits.margin(@shape, dates, leads))
-  @capped(bounds, open)
+  fraction = @terms.estimate(@shape, dates, leads)
+  bounds = @bounds(fraction, @limits.margin(@shape, dates, leads))
+  guess = @guess(fraction, dates, leads, dates)
+  @capped(if guess == fraction { bounds } else { @with_estimate(bounds, guess) }, open)
+}
+
+// Moves a total's estimate as near to another as its bounds allow.
+fn Ordinary.with_estimate(self, total: Total, fraction: Fraction) -> Total {
+  proved require total.is_ordered()
+
+  Total { ..total, estimate: @bounds(fraction, 0).estimate.clamp(total.low, total.high) }
 }
 
 // Brings a total down to what its dates have room for.

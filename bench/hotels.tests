@@ -17,18 +17,18 @@ test "hotels of the chain are saved and answered as they always were, apart from
   expect Int(crc.crc32(0, first_format)) == saved_checksum
 
   first_format.put_le32(u32(saved_checksum))
-  for bytes in [saved, first_format] {
-    expect checksum_of_answers(bytes, number) == answers_checksum
-  }
-}
-
-fn checksum_of_answers(saved: [u8], number: Int) -> Int {
-  summary = synopsis.from_bytes(saved)
+  (summary, first) = (synopsis.from_bytes(saved), synopsis.from_bytes(first_format))
   var rng = random.new(number), checksum = u32(0)
   for _ in 0..3000 {
     question = Question(edit rng)
-    checksum = crc.crc32(checksum, summary.total(question.dates, question.leads).text())
+    total = summary.total(question.dates, question.leads)
+    at_first = first.total(question.dates, question.leads)
+    checksum = crc.crc32(checksum, at_first.text())
+
+    // Only the estimates for the last nights have changed.
+    expect (total.low, total.high) == (at_first.low, at_first.high)
+    if question.dates.end < dates { expect total == at_first }
   }
 
-  checksum
+  expect Int(checksum) == answers_checksum
 }

@@ -24,6 +24,9 @@ pub fn Axis.new(size: Length) -> Axis { Axis { size, levels: (max(size, 2) - 1).
 // The size with the padding, which is also the number of nodes.
 pub fn Axis.padded(self) -> Length { 1 << @levels }
 
+// The same nodes, for spans that end inside the padding.
+pub fn Axis.with_padding(self) -> Axis { Axis { size: @padded(), levels: @levels } }
+
 // How many blocks of a node's size the padded axis has.
 pub spec fn blocks_like(node: Int) -> Int {
   claim result >= 1

@@ -22,6 +22,7 @@ pub type Model {
   // These are for each corner, with a row for each edge of the dates.
   exact: List<List<i128>>,
   estimates: List<List<i128>>,
+  padded_estimates: List<List<i128>>,
   margins: List<List<i128>>,
 }
 
@@ -143,6 +144,7 @@ pub fn build(
     day_limits: day_codes.map(code => i128(code) << day_shift),
     exact: corners(event_rows, leads),
     estimates,
+    padded_estimates: whole,
     margins,
   }
 }
@@ -158,15 +160,32 @@ pub fn Model.total(self, dates: (Int, Int), leads: (Int, Int)) -> (Int, Int, Int
 
   if nights == 0 or leads.0 == leads.1 { return (exact, exact, exact) }
 
-  estimate = (inside(@estimates, rest, leads) + (1 << (@fraction_bits - 1))) >> @fraction_bits
+  middle = @rounded(inside(@estimates, rest, leads))
   (before, after) = (@margins[rest.0][..], @margins[rest.1][..])
   margin = before[leads.0] + before[leads.1] + after[leads.0] + after[leads.1]
   most = min(i128(@per_night else @bookings) * nights, @bookings)
-  (
-    exact + Int((estimate - margin).clamp(0, most)),
-    exact + Int(estimate.clamp(0, most)),
-    exact + Int((estimate + margin).clamp(0, most)),
-  )
+  (low, high) = (Int((middle - margin).clamp(0, most)), Int((middle + margin).clamp(0, most)))
+  estimate = @rounded(@guess(rest, leads, rest.0)).clamp(low, high)
+  (exact + low, exact + estimate, exact + high)
+}
+
+// What's estimated for some rows, in a total that begins at `first_row`.
+fn Model.guess(self, rows: (Int, Int), leads: (Int, Int), first_row: Int) -> i128 {
+  if rows.0 == rows.1 { return 0 }
+  size = @row_of(@dates)
+  window = (leads.0, with_some_padding(leads, @leads))
+  own = inside(@padded_estimates, (rows.0, with_some_padding((first_row, rows.1), size)), window)
+  if not (0 < first_row == size - 1) { return own }
+  night_before = inside(@padded_estimates, (size - 2, size - 1), window)
+  [own, night_before, inside(@estimates, rows, leads)].sorted()[1]
+}
+
+// A span at the end of a side takes in the padding. But if it's only the last eighth or so, it
+// takes one position of that for each of its own but the last.
+fn with_some_padding(span: (Int, Int), size: Int) -> Int {
+  if span.1 < size { return span.1 }
+  (others, padding) = (size - span.0 - 1, (1 << levels(size)) - size)
+  size + if span.0 > 0 and 8 * others < size { min(others, padding) } else { padding }
 }
 
 // The same, for the cells of a rectangle that were booked on some days.
@@ -201,18 +220,19 @@ pub fn Model.total_booked(
 
   if not uncut.is_empty() { pieces.push((span_of(uncut), leads)) }
 
-  var exact = 0, low = 0, high = 0, fraction = i128(0)
+  var exact = 0, low = 0, high = 0, fraction = i128(0), guess = i128(0)
   for (nights, window) in pieces {
     rows = (@row_of(nights.0), @row_of(nights.1))
     exact += Int(inside(@exact, (nights.0 - rows.0, nights.1 - rows.1), window))
     fraction += inside(@estimates, rows, window)
+    guess += @guess(rows, window, @row_of(with_cells[0]))
     low += @total(nights, window).0
     high += @total(nights, window).2
   }
 
   middle = exact + @rounded(fraction)
-  if days.1 < today { fraction += @mirrored(with_cells, leads, days) }
-  estimate = exact + @rounded(fraction)
+  if days.1 < today { guess += @mirrored(with_cells, leads, days) }
+  estimate = exact + @rounded(guess)
   if not @day_limits.is_empty() {
     margin = Int(@edge_margin(with_cells, leads, days.0) + @edge_margin(with_cells, leads, days.1))
     (low, high) = (max(low, middle - margin), min(high, middle + margin))
@@ -234,9 +254,10 @@ fn Model.mirrored(self, nights: [Int], leads: (Int, Int), days: (Int, Int)) -> i
   })
 
   var sum = i128(0)
-  for run in windows.filter(night => not night.1.is_empty()).chunks(@last_day + 1 - days.1) {
+  with_cells = windows.filter(night => not night.1.is_empty())
+  for run in with_cells.chunks(@last_day + 1 - days.1) {
     rows = (@row_of(run[0].0), @row_of(run[0].0 + run.size))
-    sum += inside(@estimates, rows, span_of(run[run.size / 2].1))
+    sum += @guess(rows, span_of(run[run.size / 2].1), @row_of(with_cells[0].0))
   }
 
   sum
