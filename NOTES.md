@@ -1,7 +1,7 @@
 # Notes
 
 ## Open questions
-- **What should a hotel get if a night has more bookings than its rooms?** A high of at most the rooms times the nights would then be below the true total, against rules 1, 3, 4 and 6. Those rules win: the table is accepted, and its highs give way as "Rooms" says below. Sixteen bytes can't say which nights were overbooked, so one such ordinary night raises the limit for all of them. The other choice is to refuse the table.
+None.
 
 ## Rules that must always hold
 1. The true total of any rectangle lies within the bounds that I'm given.
@@ -11,7 +11,7 @@
 5. A synopsis never takes more bytes than my budget.
 6. The true total by booking day lies within the bounds, the lower bound is never negative, and the estimate lies within the bounds. That goes for each point of a pace too.
 7. Along a pace, the low, the estimate and the high never fall.
-8. A synopsis that's saved and loaded has the same rooms, and gives the same answers.
+8. A synopsis that's saved and loaded has the same rooms and limit, and gives the same answers.
 9. Bytes that an earlier version saved still load, with the same size, rooms and answers.
 10. What's booked after the table's last booking day is exactly 0. Bytes from before that day was saved don't know it, and keep their answers by rule 9.
 
@@ -57,4 +57,5 @@
 - An event adds just its exact count to a high, whether that's under the rooms or over them. Each ordinary night adds at most the rooms, or the fullest ordinary night's bookings if those are more.
 - An estimate that would be above the high comes down to it.
 - A synopsis says how many rooms it was given, even if it's overbooked, or that it was given none. Bytes that were saved before there were rooms have none.
+- An overbooked table is accepted, since hotels overbook on purpose. A synopsis says the limit that it uses for an ordinary night, even if an earlier version saved it. With no rooms, it has none.
 - The rooms are saved with the synopsis and come out of its budget. They add at most 16 bytes to the smallest budget.

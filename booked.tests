@@ -312,6 +312,7 @@ test "small tables keep every rule with any rooms, even too few" (
   for rooms in plain.rooms_to_try(table.counts, table.leads) {
     summary = build_with_spare(table, spare, marked, rooms)
     (complete, per_night) = (build(table, 10_000, marked, rooms), max(rooms, fullest))
+    expect summary.night_limit() == per_night
     for _ in 0..20 {
       question = any_question(edit rng, summary)
       Question { dates, leads, days } = question

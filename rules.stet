@@ -331,6 +331,23 @@ pub proof fn rooms_limit_pace(
   }
 }
 
+// A synopsis says its limit for an ordinary night just if it has rooms. That's the least number
+// that's no less than the rooms or any such night's bookings.
+pub proof fn says_its_limit(table: Table, budget: Int, event_dates: [Int], rooms: Int?) {
+  claim if build(table, budget, event_dates, rooms) returns summary {
+    if summary.night_limit() is some(limit) {
+      rooms is some(count)
+        and count <= limit
+        and (every date in 0..table.dates { event_dates.has(date) or table.night(date) <= limit })
+        and (limit == count or any date in 0..table.dates {
+          not event_dates.has(date) and table.night(date) == limit
+        })
+    } else {
+      rooms is none
+    }
+  }
+}
+
 spec fn Total.fits_nights(self, most: Int, dates: Span, leads: Span, days: Span) -> Bool {
   opaque
 

@@ -156,7 +156,8 @@ spec fn is_allowed(table: Table, event_dates: [Int], rooms: Int?) -> Bool {
 // exactly. Those may be in any order, and may repeat.
 //
 // With `rooms`, no total's high is more than that many bookings for each of its nights. If the
-// table has a night with more, the highs rise above that to keep the true totals within them.
+// table has a night with more, the highs rise above that to keep the true totals within them, and
+// `night_limit` says how far.
 pub fn build(table: Table, budget: Int, event_dates: [Int] = [], rooms: Int? = none) -> Synopsis
     fails Refused {
   // The budget is kept, and is only refused for a larger one.
@@ -286,6 +287,10 @@ pub fn Synopsis.event_dates(self) -> List<Int> { @events.dates.map(date => Int(d
 
 // The rooms that it was given, if any.
 pub fn Synopsis.rooms(self) -> Int? { @ordinary.capacity?.rooms }
+
+// The most that an ordinary night adds to a high, if it was given rooms. That's the rooms, or the
+// fullest ordinary night's bookings if those are more.
+pub fn Synopsis.night_limit(self) -> Int? { @ordinary.capacity?.per_night }
 
 // How much of the budget was used. Neither the packed data in memory nor `to_bytes` takes more.
 pub fn Synopsis.byte_size(self) -> Int { fixed_size + @events.byte_size() + @ordinary.byte_size() }

@@ -76,6 +76,23 @@ test "with 300 rooms, no night's high is above 300, even in 4,000 bytes" {
   expect night.low <= 237 <= night.high
 }
 
+test "a synopsis says the limit that it uses for an ordinary night" {
+  (rooms, more_events, group, limit) = each<(Int?, List<Int>, u32, Int?)>(
+    (250, [], 0, 253),
+    (250, [522], 0, 250),  // The event on date 1296 has 264.
+    (300, [], 0, 300),
+    (300, [], 400, 492),
+    (none, [], 0, none),
+  )
+  var counts = hotel.bookings(dates, 1)
+  counts[1000 * hotel.leads + 30] += group
+  table = Table { dates, leads: hotel.leads, counts }
+  built = synopsis.build(table, 4_000, hotel.festivals(dates) + more_events, rooms)
+  for summary in [built, synopsis.from_bytes(built.to_bytes())] {
+    expect summary.rooms() == rooms and summary.night_limit() == limit
+  }
+}
+
 test "a hotel that's exported on day 1460 has nothing from then on, and no slowdown before it" {
   counts = hotel.exported_on(1460, hotel.bookings(dates, 1))
   built =
@@ -154,4 +171,10 @@ test "a night that an older version saved keeps its answer" {
   (saved, answer) =
     each((old_no_rooms, "about 237 (27 to 447)"), (old_300_rooms, "about 167 (0 to 300)"))
   expect synopsis.from_bytes(saved).total(Span(215, 216), Span(0, hotel.leads)).text() == answer
+}
+
+test "a hotel that an older version saved says its limit" {
+  expect synopsis.from_bytes(old_no_rooms).night_limit() is none
+  expect synopsis.from_bytes(old_300_rooms).night_limit() == 300
+  expect synopsis.from_bytes(old_exported).night_limit() == 253
 }

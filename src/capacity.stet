@@ -15,7 +15,8 @@ pub data Capacity { rooms: Rooms, per_night: Rooms }
 
 // Whether it holds each of these rows, and is above the rooms only as far as one of them is.
 pub spec fn Capacity.is_of(self, rows: [[u32]], width: Int) -> Bool {
-  (every row in rows { running(row, width) <= @per_night })
+  @rooms <= @per_night
+    and (every row in rows { running(row, width) <= @per_night })
     and (@per_night == @rooms or any row in rows { running(row, width) == @per_night })
 }
 
