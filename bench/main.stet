@@ -76,14 +76,41 @@ fn scan_booked(table: Table, stays: Span, days: Span) -> Int {
   sum
 }
 
-// Asks what every run of 30 dates booked in so many days before its first.
-fn measure_booked(table: Table, summary: Synopsis, title: Str, days: Int) {
+// Asks what every run of 30 dates booked in so many days, which end `ahead` days before its first.
+fn measure_booked(table: Table, summary: Synopsis, title: Str, days: Int, ahead: Int = 0) {
   measure(
     title,
-    List.filled_by(dates - 29, first => (Span(first, first + 30), Span(first - days, first))),
+    List.filled_by(
+      dates - 29,
+      first => (Span(first, first + 30), Span(first - ahead - days, first - ahead)),
+    ),
     ((stays, booked)) => summary.total_booked(stays, summary.all_leads(), booked),
     ((stays, booked)) => scan_booked(table, stays, booked),
   )
+}
+
+// Exports the table on 120 days, and asks what the next 30 dates booked in the days up to each.
+fn measure_exports(table: Table, budget: Int, rooms: Int?) {
+  exports = List.filled_by(120, at => {
+    today = 1100 + 3 * at
+    counts = hotel.exported_on(today, copy table.counts)
+    (today, synopsis.build(Table { ..table, counts }, budget, hotel.festivals(dates), rooms))
+  })
+
+  for (title, days) in [("on the books", hotel.leads), ("last week", 7), ("yesterday", 1)] {
+    measure(
+      "exported, {title}",
+      exports,
+      ((today, summary)) => {
+        summary.total_booked(
+          Span(today, today + 30),
+          summary.all_leads(),
+          Span(today - days, today),
+        )
+      },
+      ((today, _)) => scan_booked(table, Span(today, today + 30), Span(today - days, today)),
+    )
+  }
 }
 
 // Times a month's pace on each day, from 90 days before it to its end.
@@ -122,6 +149,9 @@ fn main() {
 
     measure_booked(table, summary, "30 days, on the books", hotel.leads)
     measure_booked(table, summary, "30 days, week's pickup", 7)
+    measure_booked(table, summary, "the same, 30 days ahead", 7, 30)
+    measure_booked(table, summary, "the same, 90 days ahead", 7, 90)
+    measure_exports(table, budget, rooms)
     time_pace(summary)
   }
 }

@@ -12,4 +12,7 @@ fn main() {
   }
 
   large.try_table(1 << 14, 1 << 14, 0, 20_000, 1_000_000, Int.max_value())
+  large.try_exported(1 << 14, 1 << 14, 100_000_000, 5_000)
+  large.try_exported(max_cells, 1, 100_000_000, 5_000)
+  large.try_exported(1, max_cells, 100_000_000, 2 - max_cells)
 }

@@ -24,12 +24,14 @@ fn any_span(edit rng: random.Rng, size: Int) -> Span {
 
 type Pattern = noisy | sparse | checkered | weekly | block | late | falling
 
-fn any_counts(edit rng: random.Rng, dates: Int, leads: Int) -> List<u32> {
+// Nothing is booked from `today` on.
+fn any_counts(edit rng: random.Rng, dates: Int, leads: Int, today: Int) -> List<u32> {
   pattern = Pattern.all[rng.below(Pattern.all.size)]
   most = (1 << rng.between(1, if rng.chance(0.7) { 6 } else { 32 })) - 1
   (first_date, first_lead) = (any_edge(edit rng, dates), any_edge(edit rng, leads))
   List.filled_by(dates * leads, at => {
     (date, lead) = (at / leads, at % leads)
+    if date - lead >= today { return 0 }
     u32(match pattern {
       :noisy => rng.below(most + 1)
       :sparse => Int(rng.chance(0.02)) * most
@@ -61,21 +63,22 @@ fn least_budget(table: Table, marked: [Int]) -> Int {
   panic("nothing fits in no bytes")
 }
 
-fn try_table(seed: Int) {
+fn try_table(seed: Int, is_finished: Bool) {
   var rng = random.new(seed)
   leads = any_side(edit rng, 11)
   dates = any_side(edit rng, cell_bits - leads.bit_width())
-  table = Table { dates, leads, counts: any_counts(edit rng, dates, leads) }
+  today = if is_finished { dates } else { rng.between(-leads, dates) }
+  table = Table { dates, leads, counts: any_counts(edit rng, dates, leads, today) }
   marked = List.filled_by(min(rng.below(1 << rng.below(7)), dates), _ => rng.below(dates))
   budget = least_budget(table, marked) + rng.below(1 + ((4 * table.counts.size) >> rng.below(6)))
 
-  try_build(table, budget, marked, none, edit rng, seed)
+  try_build(table, today, budget, marked, none, edit rng, seed)
   if rng.chance(0.5) { return }
 
   // Half of these hotels are just full on their fullest night, and most of the others overbooked.
   fullest = max(fullest_night(table), 1)
   rooms = if rng.chance(0.5) { fullest } else { rng.between(1, fullest + 1) }
-  try_build(table, budget + 16, marked, rooms, edit rng, seed)
+  try_build(table, today, budget + 16, marked, rooms, edit rng, seed)
 }
 
 fn fullest_night(table: Table) -> Int {
@@ -84,6 +87,7 @@ fn fullest_night(table: Table) -> Int {
 
 fn try_build(
   table: Table,
+  today: Int,
   budget: Int,
   marked: [Int],
   rooms: Int?,
@@ -98,6 +102,10 @@ fn try_build(
     if summary.rooms() != rooms { panic("table {seed} has lost its rooms") }
     try_totals(summary, table, marked, per_night, seed)
     for _ in 0..3 { try_booking_days(summary, table, per_night, edit rng, seed) }
+
+    dates = any_span(edit rng, table.dates)
+    future = summary.total_booked(dates, summary.all_leads(), Span(today, Int.max_value()))
+    if future.high > 0 { panic("table {seed}: {future} is booked after its last day") }
   }
 }
 
@@ -165,5 +173,6 @@ fn try_booking_days(
 
 fn main() {
   tables = if Env.args() is [count] { count.to_int() else panic("pass a number") } else { 10_000 }
-  for seed in 0..tables { try_table(seed) }
+  for seed in 0..tables { try_table(seed, true) }
+  for seed in tables..tables + tables / 2 { try_table(seed, false) }
 }

@@ -103,12 +103,36 @@ fn try_the_most_bookings() {
   panic("one booking too many was accepted")
 }
 
+// Each cell has the same count, if it was booked before `today`.
+pub fn try_exported(dates: Size, leads: Size, count: u32, today: Int) {
+  counts =
+    List.filled_by(dates * leads, at => if at / leads - at % leads < today { count } else { 0 })
+  start = Clock.monotonic()
+  saved = synopsis.build(Table { dates, leads, counts }, 2_000).to_bytes()
+  Console.print("{dates} by {leads}, exported on day {today}, in {Clock.monotonic() - start}")
+
+  summary = synopsis.from_bytes(saved)
+  (any_date, any_lead) = (summary.all_dates(), summary.all_leads())
+  bookings = counts.sum(cell => Int(cell))
+  for (days, truth) in [(Span(Int.min_value(), today), bookings), (Span(today, dates), 0)] {
+    total = summary.total_booked(any_date, any_lead, days)
+    if not total.is_exact() or total.low != truth { panic("{total} should be exactly {truth}") }
+  }
+
+  for day in [today - 1, today - 2] {
+    truth = Int(count) * max(min(day + leads, dates) - max(day, 0), 0)
+    total = summary.total_booked(any_date, any_lead, Span(day, day + 1))
+    if not (total.low <= truth <= total.high) { panic("on day {day}, {truth} isn't {total}") }
+  }
+}
+
 fn main() {
   try_the_most_bookings()
   try_table(4095, 2047, 65_000, 65_535, 100_000)
   try_table(1 << 14, 1 << 14, 0, 20_000, 1_000_000)  // The most cells that are allowed.
   try_table(300_000, 1, 0, 65_535, 10_000)
   try_table(1, 300_000, 0, 65_535, 10_000)
+  try_exported(4095, 2047, u32.max_value(), 1000)
   for rooms in [1, Int.max_value()] {
     try_table(4095, 2047, 65_000, 65_535, 100_000, rooms)
     try_table(300_000, 1, 0, 65_535, 10_000, rooms)
