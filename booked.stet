@@ -49,33 +49,32 @@ pub fn Synopsis.total_booked(self, dates: Span, leads: Span, days: Span) -> Tota
   past = @before_today(days)
   cells = Region.trimmed(dates, leads, past) else {
     prove every table: Table {
-      if @stands_for(table) { table.total_booked(dates, leads, past) == 0 }
+      if @stands_for(table) { table.total_booked(dates, leads, days) == 0 }
     } by {
+      same_before_today(self, table, dates, leads, days, past)
       region.counts_nothing(table.counts, @events.leads, dates.start, dates.end, leads, past)
     }
 
     return exactly(0)
   }
 
+  wider = @with_image(cells)
   is_uncut = cells.days == @before_today(region.booking_days(dates, leads))
   prove every table: Table {
     if @stands_for(table) {
       truth = table.total_booked(dates, leads, days)
-      truth == table.total_booked(cells.dates, leads, cells.days)
+      truth == table.total_booked(wider.dates, leads, wider.days)
         and truth <= rectangle.high
         and (not is_uncut or rectangle.low <= truth)
     }
   } by {
     if @stands_for(table) {
       answer_holds(self, table, rectangle, dates, leads)
-      region.trimming_loses_nothing(table.counts, table.leads, cells, dates, dates.end, past)
-      if is_uncut {
-        region.run_is_rectangle(table.counts, table.leads, cells, dates, dates.end, leads)
-      }
+      cells_have_all(self, table, cells, dates, days)
     }
   }
 
-  if is_uncut { rectangle } else { @total_in(@with_image(cells)).narrowed(0, rectangle.high) }
+  if is_uncut { rectangle } else { @total_in(wider).narrowed(0, rectangle.high) }
 }
 
 fn Synopsis.before_today(self, days: Span) -> Span {
@@ -129,6 +128,10 @@ pub fn Synopsis.pace(self, dates: Span, leads: Span, days: [Int]) -> List<Total>
   }
 
   claim if succeeds {
+    every at in 1..days.size { days[at - 1] < @today() or result[at] == result[at - 1] }
+  }
+
+  claim if succeeds {
     every table: Table {
       if @stands_for(table) { hold(result, table.pace(dates, leads, days).totals) }
     }
@@ -176,6 +179,7 @@ pub fn Synopsis.pace(self, dates: Span, leads: Span, days: [Int]) -> List<Total>
 
   var points = days.map(day => @total_booked(dates, leads, days_before(day)))
   spec alone = points
+  prove every at in 1..days.size { days[at - 1] < @today() or alone[at] == alone[at - 1] }
   tighten(edit points)
   prove every table: Table {
     if @stands_for(table) {
@@ -213,17 +217,35 @@ fn tighten(edit points: [Total]) {
   proved require every point in points { point.is_ordered() }
   claim never_fall(points) and every point in points { point.is_ordered() }
   claim every at, point in points { point.high <= (old points)[at].high }
+  claim every at in 1..points.size {
+    (old points)[at] != (old points)[at - 1] or points[at] == points[at - 1]
+  }
+
   claim every truths: Truths { still_hold(points, old points, truths.totals) }
 
   for at in reverse 1..points.size {
     invariant every k in max(at, 1)..points.size { points[k - 1].high <= points[k].high }
+    invariant every k, point in points { point == (old points)[k].narrowed(0, point.high) }
+    invariant every k in max(at, 1)..points.size {
+      (old points)[k] != (old points)[k - 1] or points[k] == points[k - 1]
+    }
 
     points[at - 1] = points[at - 1].narrowed(0, points[at].high)
   }
 
+  spec lowered = points
   for at in 1..points.size {
     // The highs no longer fall, so nothing is raised above its own.
     invariant every point in points { point.is_ordered() }
+    invariant every k, point in points {
+      point.low >= lowered[k].low
+        and point.estimate >= lowered[k].estimate
+        and (k < at or point == lowered[k])
+    }
+
+    invariant every k in 1..min(at, points.size) {
+      lowered[k] != lowered[k - 1] or points[k] == points[k - 1]
+    }
 
     points[at].low = max(points[at].low, points[at - 1].low)
     points[at].estimate = max(points[at].estimate, points[at - 1].estimate)
@@ -276,6 +298,8 @@ simd fn Synopsis.add_up(self, cells: Region) -> Tally {
 
     spec earlier = tally
     (run, window) = (cells.run_from(date), cells.leads_on(date))
+    proof split.events_between(@events.dates, cells.dates.start, run.start)
+    proof split.events_between(@events.dates, run.end, cells.dates.end)
     tally.add(self, run, window, asked)
     prove every table: Table {
       if @stands_for(table) { tally.is_of(self, table, cells, run.end) }
@@ -292,6 +316,7 @@ simd fn Synopsis.add_up(self, cells: Region) -> Tally {
 inline fn Tally.add(edit self, summary: Synopsis, dates: Span, leads: Span, asked: Span) {
   proved require summary.has(dates, leads), leads.start < leads.end
   proved require 0 <= asked.start <= summary.rows_before(dates.start)
+  proved require summary.rows_before(dates.end) <= asked.end <= summary.ordinary.shape.dates.size
   proved require @exact <= summary.exact_before(dates.start)
   claim @exact <= summary.exact_before(dates.end)
   claim if summary.are_events(dates) { @high == old @high }

@@ -48,6 +48,9 @@ pub proof fn whole_total_is_exact(table: Table, budget: Int, event_dates: [Int],
 
   if build(table, budget, event_dates, rooms) returns summary {
     splits_bookings(table.counts, table.dates, table.leads, summary.events.dates)
+    open_dates_have_all(summary, table, dates, leads)
+    totals.whole_rows(table.counts, table.leads, 0, table.dates)
+    totals.running_is_sum(table.counts, 0, table.counts.size)
   }
 }
 
@@ -69,9 +72,7 @@ pub proof fn events_are_exact(
   if build(table, budget, event_dates, rooms) returns summary
       and summary.total(dates, leads) returns _ {
     split.events_between(summary.events.dates, dates.start, dates.end)
-    split.adds_up(
-      table.counts, table.leads, summary.events.dates, table.dates, dates.start, dates.end, leads,
-    )
+    open_dates_have_all(summary, table, dates, leads)
   }
 }
 
@@ -140,14 +141,14 @@ pub proof fn booked_events_are_exact(summary: Synopsis, dates: Span, leads: Span
 
   if summary.has(dates, leads)
       and days.start <= days.end
-      and Region.trimmed(dates, leads, days) is some(cells) {
+      and Region.trimmed(dates, leads, summary.before_today(days)) is some(cells) {
     prove every date in cells.dates.start..cells.dates.end {
       split.is_event(summary.events.dates, date)
     } by {
       prove is_booked_on(days, date, cells.leads_on(date).start)
     }
 
-    split.events_between(summary.events.dates, dates.start, dates.end)
+    split.events_between(summary.events.dates, cells.dates.start, cells.dates.end)
   }
 }
 
@@ -173,13 +174,23 @@ pub proof fn future_rectangle_is_empty(
   last: Int,
 ) {
   require table.has_nothing_after(last)
-  require every date in dates.start..dates.end {
-    every lead in leads.start..leads.end { date - lead > last }
-  }
+  require dates.start - (leads.end - 1) > last  // That's its earliest cell's day.
 
   claim if build(table, budget, event_dates, rooms) returns summary
       and summary.total(dates, leads) returns total {
     total == exactly(0)
+  }
+
+  if build(table, budget, event_dates, rooms) returns summary and summary.has(dates, leads) {
+    knows_last_day(summary, table, last)
+    open_dates_have_all(summary, table, dates, leads)
+    totals.no_leads_of(
+      summary.events.counts,
+      table.leads,
+      split.events_before(summary.events.dates, dates.start),
+      split.events_before(summary.events.dates, summary.open_dates(dates, leads).end),
+      leads.start,
+    )
   }
 }
 
@@ -204,6 +215,14 @@ pub proof fn future_days_are_empty(
   claim if build(table, budget, event_dates, rooms) returns summary
       and summary.total_booked(dates, leads, days) returns total {
     total == exactly(0)
+  }
+
+  if build(table, budget, event_dates, rooms) returns summary
+      and summary.has(dates, leads)
+      and days.start <= days.end
+      and Region.trimmed(dates, leads, summary.before_today(days)) is some(cells) {
+    knows_last_day(summary, table, last)
+    prove is_booked_on(days, cells.dates.start, cells.leads_on(cells.dates.start).start)
   }
 }
 
@@ -239,10 +258,16 @@ pub proof fn future_pace_is_flat(
   at: Int,
   last: Int,
 ) {
-  require table.has_nothing_after(last), 1 <= at < days.size, last < days[at - 1]
+  require table.has_nothing_after(last)
+  require last >= -table.leads  // No cell's day is earlier.
+  require 1 <= at < days.size, last < days[at - 1]
   claim if build(table, budget, event_dates, rooms) returns summary
       and summary.pace(dates, leads, days) returns points {
     points[at] == points[at - 1]
+  }
+
+  if build(table, budget, event_dates, rooms) returns summary {
+    knows_last_day(summary, table, last)
   }
 }
 
@@ -275,7 +300,7 @@ pub proof fn rooms_limit_total(
         summary.events.counts,
         table.leads,
         split.events_before(summary.events.dates, dates.start),
-        split.events_before(summary.events.dates, dates.end),
+        split.events_before(summary.events.dates, summary.open_dates(dates, leads).end),
         leads.start,
       )
     }
@@ -345,6 +370,11 @@ pub proof fn says_its_limit(table: Table, budget: Int, event_dates: [Int], rooms
     } else {
       rooms is none
     }
+  }
+
+  if build(table, budget, event_dates, rooms) returns summary
+      and summary.night_limit() is some(limit) {
+    rows_are_nights(table, summary.events.dates, table.dates, limit)
   }
 }
 
@@ -481,12 +511,11 @@ proof fn answer_holds(summary: Synopsis, table: Table, total: Total, dates: Span
     dates.start - split.events_before(special, dates.start),
     dates.end - split.events_before(special, dates.end),
   )
-  split.events_between(special, dates.start, dates.end)
-  split.events_between(special, dates.end, table.dates)
-  split.adds_up(table.counts, table.leads, special, table.dates, dates.start, dates.end, leads)
+  open_dates_have_all(summary, table, dates, leads)
   totals.part_of_table(rows, table.leads, rows.size, rest.start, rest.end, leads)
   if summary.ordinary.capacity is some(limit) {
-    capacity.holds_rectangle(limit, rows, table.leads, rest.start, rest.end, leads)
+    end = summary.rows_before(summary.open_dates(dates, leads).end)
+    capacity.holds_rectangle(limit, rows, table.leads, rest.start, end, leads)
   }
 
   if leads.start == leads.end {
@@ -495,6 +524,10 @@ proof fn answer_holds(summary: Synopsis, table: Table, total: Total, dates: Span
     limits.covers_rectangle(
       summary.ordinary.limits, summary.ordinary.shape, rows, terms, rest, leads,
     )
+    open = summary.open_dates(dates, leads)
+    truth = rows_total(rows, rest.start, rest.end, leads)
+    prove summary.ordinary.has_room(truth, Span(rest.start, summary.rows_before(open.end)))
+    prove total.low <= summary.exact_in(open, leads) + truth <= total.high
   }
 }
 

@@ -3,7 +3,7 @@
 
 pub module
 
-part booked, spill, rules, src/proofs/booked, src/proofs/rooms
+part booked, spill, rules, src/proofs/booked, src/proofs/last_day, src/proofs/rooms
 
 import crc
 import cursor

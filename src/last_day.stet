@@ -16,11 +16,22 @@ pub simd fn find(counts: [u32], dates: Length, leads: Length) -> Day {
   var last: Day = -leads
   if leads == 0 { return last }
   for date in reverse 0..dates {
+    // It's the last booking day of the dates that are done.
+    invariant every done in date..dates {
+      every lead in 0..leads {
+        done - lead <= last or count_at(counts, leads, done, lead) == 0
+      }
+    }
+
+    invariant last == -leads or not is_empty_after(counts, leads, dates, last - 1)
+
     if date <= last { break }
     later = counts.chunk(date, leads).first_items(date - last)
+    prove every lead, count in later { count == count_at(counts, leads, date, lead) }
 
     // Most of these are all zero, and a sum sees that more quickly than a search.
     if events.sum_of(later) > 0 and later.find_where(count => count > 0) is some(lead) {
+      prove count_at(counts, leads, date, lead) > 0
       last = date - lead
     }
   }

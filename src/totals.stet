@@ -196,3 +196,114 @@ pub proof fn more_days(
 
   if top < bottom { more_days(counts, width, top, bottom - 1, leads, days, more) }
 }
+
+// Two spans of days have the same bookings if they only differ after the last booking day.
+pub proof fn same_until_last_day(
+  counts: [u32],
+  width: Length,
+  dates: Length,
+  last: Int,
+  stays: Span,
+  leads: Span,
+  days: Span,
+  other: Span,
+) {
+  require is_empty_after(counts, width, dates, last), stays.is_within(dates), leads.is_within(width)
+  require agree_until(last, days, other)
+  decreases stays.end
+  claim booked_of(counts, width, stays.start, stays.end, leads, days)
+    == booked_of(counts, width, stays.start, stays.end, leads, other)
+
+  if stays.start < stays.end {
+    date = stays.end - 1
+    same_until_last_day(counts, width, dates, last, Span(stays.start, date), leads, days, other)
+    night_ends_by(counts, width, dates, last, date, leads.start, leads.end, days, other)
+  }
+}
+
+spec fn agree_until(last: Int, days: Span, other: Span) -> Bool {
+  min(days.start, last + 1) == min(other.start, last + 1)
+    and min(days.end, last + 1) == min(other.end, last + 1)
+}
+
+proof fn night_ends_by(
+  counts: [u32],
+  width: Length,
+  dates: Length,
+  last: Int,
+  date: Int,
+  start: Int,
+  end: Int,
+  days: Span,
+  other: Span,
+) {
+  require is_empty_after(counts, width, dates, last), 0 <= date < dates, 0 <= start <= end <= width
+  require agree_until(last, days, other)
+  decreases end
+  claim booked_on(counts, width, date, start, end, days)
+    == booked_on(counts, width, date, start, end, other)
+  claim if date - (end - 1) > last {
+    running(counts, date * width + end) == running(counts, date * width + start)
+  }
+
+  if start < end {
+    night_ends_by(counts, width, dates, last, date, start, end - 1, days, other)
+    prove date - (end - 1) <= last or count_at(counts, width, date, end - 1) == 0
+  }
+}
+
+// The dates from `middle` on add nothing to a rectangle, if all their cells are after the last day.
+pub proof fn ends_by_last_day(
+  counts: [u32],
+  width: Length,
+  dates: Length,
+  last: Int,
+  top: Int,
+  middle: Int,
+  bottom: Int,
+  leads: Span,
+) {
+  require is_empty_after(counts, width, dates, last), leads.is_within(width)
+  require 0 <= top <= middle <= bottom <= dates, middle == bottom or middle - (leads.end - 1) > last
+  decreases bottom
+  claim total_of(counts, width, top, bottom, leads) == total_of(counts, width, top, middle, leads)
+
+  if middle < bottom {
+    ends_by_last_day(counts, width, dates, last, top, middle, bottom - 1, leads)
+    night_ends_by(
+      counts,
+      width,
+      dates,
+      last,
+      bottom - 1,
+      leads.start,
+      leads.end,
+      Span(0, 0),
+      Span(0, 0),
+    )
+  }
+}
+
+// More dates never have fewer bookings.
+pub proof fn more_dates(
+  counts: [u32],
+  width: Length,
+  top: Int,
+  middle: Int,
+  bottom: Int,
+  leads: Span,
+) {
+  require top <= middle <= bottom, leads.is_within(width)
+  decreases bottom - middle
+  claim total_of(counts, width, top, middle, leads) <= total_of(counts, width, top, bottom, leads)
+
+  if middle < bottom { more_dates(counts, width, top, middle, bottom - 1, leads) }
+}
+
+pub proof fn more_rows(rows: [[u32]], top: Int, middle: Int, bottom: Int, leads: Span) {
+  require 0 <= top <= middle <= bottom <= rows.size, leads.start <= leads.end
+  decreases bottom - middle
+  claim rows_total(rows, top, middle, leads) <= rows_total(rows, top, bottom, leads)
+
+  if middle < bottom { more_rows(rows, top, middle, bottom - 1, leads) }
+}

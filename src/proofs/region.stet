@@ -118,6 +118,26 @@ pub proof fn counts_nothing(
   if top < bottom { counts_nothing(counts, width, top, bottom - 1, leads, days) }
 }
 
+pub proof fn counts_everything(
+  counts: [u32],
+  width: Length,
+  top: Int,
+  bottom: Int,
+  leads: Span,
+  days: Span,
+) {
+  require 0 <= top <= bottom, leads.is_within(width), days.start <= days.end
+  require days.start <= top - leads.end + 1, bottom - leads.start <= days.end
+  decreases bottom
+  claim booked_of(counts, width, top, bottom, leads, days)
+    == totals.total_of(counts, width, top, bottom, leads)
+
+  if top < bottom {
+    counts_everything(counts, width, top, bottom - 1, leads, days)
+    night_is_window(counts, width, bottom - 1, leads, leads.end, days)
+  }
+}
+
 // How far the terms are off for some nights, at all the lead times before a booking day's edge.
 pub spec fn edge_error(errors: Errors, day: Int, leads: Span, top: Int, bottom: Int) -> Int {
   decreases bottom - top

@@ -42,6 +42,37 @@ proof fn limits_rows(table: Table, special: [u32], dates: Int, most: Int) {
   }
 }
 
+// The ordinary rows have the bookings of the nights that aren't events.
+proof fn rows_are_nights(table: Table, special: [u32], dates: Int, most: Int) {
+  spec rows = split.ordinary_rows_of(table.counts, table.leads, special, dates)
+
+  require 0 <= dates <= table.dates, 0 <= table.leads <= max_cells
+  require table.counts.size == table.dates * table.leads
+  decreases dates
+
+  claim if every row in rows { totals.running(row, table.leads) <= most } {
+    every date in 0..dates { split.is_event(special, date) or table.night(date) <= most }
+  }
+
+  claim if any row in rows { totals.running(row, table.leads) == most } {
+    any date in 0..dates {
+      not split.is_event(special, date) and table.night(date) == most
+    }
+  }
+
+  if dates > 0 {
+    rows_are_nights(table, special, dates - 1, most)
+    totals.running_in_part(
+      table.counts,
+      (dates - 1) * table.leads,
+      dates * table.leads,
+      table.leads,
+    )
+    prove split.is_event(special, dates - 1)
+      or table.night(dates - 1) == totals.running(rows[rows.size - 1], table.leads)
+  }
+}
+
 proof fn limits_events(summary: Synopsis, table: Table, start: Int, end: Int, most: Int) {
   spec special = summary.events.dates
 
@@ -85,34 +116,39 @@ proof fn limits_rectangle(
   leads: Span,
   most: Int,
 ) {
+  spec open = summary.open_dates(dates, leads)
+
   require summary.is_limited_to(table, most), summary.has(dates, leads)
   require summary.is_answer(total, dates, leads)
-  claim total.high <= most * (dates.end - dates.start)
+
+  claim total.high <= most * (open.end - open.start)
 
   (special, rows) = (summary.events.dates, summary.errors(table).rows)
   (first, last) =
-    (split.events_before(special, dates.start), split.events_before(special, dates.end))
-  split.events_between(special, dates.start, dates.end)
+    (split.events_before(special, dates.start), split.events_before(special, open.end))
+  split.events_between(special, dates.start, open.end)
+  open_dates_have_all(summary, table, dates, leads)
   totals.part_of_rows(summary.events.counts, table.leads, first, last, leads)
 
   // The whole table's total isn't capped, but it has room too.
   if summary.ordinary.capacity is some(limit) {
-    capacity.holds_rectangle(limit, rows, table.leads, 0, rows.size, Span(0, table.leads))
+    capacity.holds_rectangle(limit, rows, table.leads, 0, open.end - last, Span(0, table.leads))
   }
 
-  limits_high(summary, table, total.high, dates, most)
+  limits_high(summary, table, total.high, open, most)
 }
 
 // Each of a region's dates is one of its question's nights.
 proof fn counts_nights(cells: Region, dates: Span, end: Int, days: Span) {
-  require cells.is_trim_of(dates, cells.leads, days), dates.start <= end <= dates.end
+  require days.start <= cells.days.start, cells.days.end <= days.end
+  require dates.start <= cells.dates.start, dates.start <= end <= dates.end
   decreases end - dates.start
   claim nights_of(dates.start, end, cells.leads, days)
     >= min(end, cells.dates.end) - cells.dates.start
 
   if dates.start < end { counts_nights(cells, dates, end - 1, days) }
   if cells.dates.start < end <= cells.dates.end {
-    prove is_booked_on(days, end - 1, region.edge_of(days.end, end - 1, cells.leads))
+    prove is_booked_on(days, end - 1, region.edge_of(cells.days.end, end - 1, cells.leads))
   }
 }
 
@@ -130,9 +166,9 @@ proof fn limits_booked(
   claim total.high <= most * nights_of(dates.start, dates.end, leads, days)
 
   if summary.total(dates, leads) returns rectangle
-      and Region.trimmed(dates, leads, days) is some(cells) {
+      and Region.trimmed(dates, leads, summary.before_today(days)) is some(cells) {
     counts_nights(cells, dates, dates.end, days)
-    if cells.days == region.booking_days(dates, leads) {
+    if cells.days == summary.before_today(region.booking_days(dates, leads)) {
       limits_rectangle(summary, table, rectangle, dates, leads, most)
     } else {
       limits_high(summary, table, total.high, cells.dates, most)

@@ -1,0 +1,88 @@
+// Why leaving out what's after the last booking day changes no true total.
+
+part of synopsis
+
+// Whether `build` made it of this table.
+spec fn Synopsis.is_built_from(self, table: Table) -> Bool {
+  0 <= table.dates and table.counts.size == table.dates * table.leads and @summarizes(table)
+}
+
+// A rectangle's bookings are all on its open dates, both the events' and the others'.
+proof fn open_dates_have_all(summary: Synopsis, table: Table, dates: Span, leads: Span) {
+  spec open = summary.open_dates(dates, leads)
+  spec (rows, top) = (summary.errors(table).rows, summary.rows_before(dates.start))
+  spec rest = rows_total(rows, top, summary.rows_before(open.end), leads)
+
+  require summary.is_built_from(table), summary.has(dates, leads)
+
+  claim table.total(dates, leads) == summary.exact_in(open, leads) + rest
+  claim rest == rows_total(rows, top, summary.rows_before(dates.end), leads)
+  claim 0 <= top <= summary.rows_before(open.end) <= summary.rows_before(dates.end) <= rows.size
+
+  (special, last) = (summary.events.dates, summary.today() - 1)
+  split.events_between(special, dates.start, open.end)
+  split.events_between(special, open.end, dates.end)
+  split.events_between(special, dates.end, table.dates)
+  totals.ends_by_last_day(
+    table.counts, table.leads, table.dates, last, dates.start, open.end, dates.end, leads,
+  )
+  split.adds_up(table.counts, table.leads, special, table.dates, dates.start, dates.end, leads)
+  split.adds_up(table.counts, table.leads, special, table.dates, dates.start, open.end, leads)
+  totals.more_rows(rows, top, summary.rows_before(open.end), summary.rows_before(dates.end), leads)
+  totals.more_dates(
+    summary.events.counts,
+    table.leads,
+    split.events_before(special, dates.start),
+    split.events_before(special, open.end),
+    split.events_before(special, dates.end),
+    leads,
+  )
+}
+
+proof fn same_before_today(
+  summary: Synopsis,
+  table: Table,
+  dates: Span,
+  leads: Span,
+  days: Span,
+  other: Span,
+) {
+  require summary.is_built_from(table), summary.has(dates, leads)
+  require summary.before_today(days) == summary.before_today(other)
+  claim table.total_booked(dates, leads, days) == table.total_booked(dates, leads, other)
+
+  last = summary.today() - 1
+  totals.same_until_last_day(
+    table.counts, table.leads, table.dates, last, dates, leads, days, other,
+  )
+}
+
+// A question's true total is that of its cells before today and their image.
+proof fn cells_have_all(summary: Synopsis, table: Table, cells: Region, dates: Span, days: Span) {
+  spec (leads, wider) = (cells.leads, summary.with_image(cells))
+  spec truth = table.total_booked(dates, leads, days)
+  spec all_days = region.booking_days(dates, leads)
+
+  require summary.is_built_from(table), summary.has(dates, leads), days.start <= days.end
+  require Region.trimmed(dates, leads, summary.before_today(days)) == cells
+
+  claim truth == table.total_booked(wider.dates, leads, wider.days)
+  claim truth <= table.total(dates, leads)
+  claim if cells.days == summary.before_today(all_days) { truth == table.total(dates, leads) }
+
+  past = summary.before_today(days)
+  same_before_today(summary, table, dates, leads, days, past)
+  region.trimming_loses_nothing(table.counts, table.leads, cells, dates, dates.end, past)
+  same_before_today(summary, table, cells.dates, leads, cells.days, wider.days)
+  if cells.days == summary.before_today(all_days) {
+    more = Span(days.start, max(days.end, all_days.end))
+    same_before_today(summary, table, dates, leads, days, more)
+    region.counts_everything(table.counts, table.leads, dates.start, dates.end, leads, more)
+  }
+}
+
+// No day is taken for the last one if the table has nothing after an earlier one.
+proof fn knows_last_day(summary: Synopsis, table: Table, last: Int) {
+  require summary.is_built_from(table), table.has_nothing_after(last)
+  claim summary.today() <= max(last, -table.leads) + 1
+}
