@@ -179,7 +179,6 @@ pub fn Synopsis.pace(self, dates: Span, leads: Span, days: [Int]) -> List<Total>
 
   var points = days.map(day => @total_booked(dates, leads, days_before(day)))
   spec alone = points
-  prove every at in 1..days.size { days[at - 1] < @today() or alone[at] == alone[at - 1] }
   tighten(edit points)
   prove every table: Table {
     if @stands_for(table) {
@@ -187,10 +186,7 @@ pub fn Synopsis.pace(self, dates: Span, leads: Span, days: [Int]) -> List<Total>
         and every at, point in points { alone[at].low <= point.low }
     }
   } by {
-    if @stands_for(table) {
-      pace_never_falls(table, dates, leads, days)
-      prove hold(alone, table.pace(dates, leads, days).totals)
-    }
+    if @stands_for(table) { pace_never_falls(table, dates, leads, days) }
   }
 
   prove every table: Table {
@@ -298,7 +294,6 @@ simd fn Synopsis.add_up(self, cells: Region) -> Tally {
 
     spec earlier = tally
     (run, window) = (cells.run_from(date), cells.leads_on(date))
-    proof split.events_between(@events.dates, cells.dates.start, run.start)
     proof split.events_between(@events.dates, run.end, cells.dates.end)
     tally.add(self, run, window, asked)
     prove every table: Table {

@@ -180,18 +180,6 @@ pub proof fn future_rectangle_is_empty(
       and summary.total(dates, leads) returns total {
     total == exactly(0)
   }
-
-  if build(table, budget, event_dates, rooms) returns summary and summary.has(dates, leads) {
-    knows_last_day(summary, table, last)
-    open_dates_have_all(summary, table, dates, leads)
-    totals.no_leads_of(
-      summary.events.counts,
-      table.leads,
-      split.events_before(summary.events.dates, dates.start),
-      split.events_before(summary.events.dates, summary.open_dates(dates, leads).end),
-      leads.start,
-    )
-  }
 }
 
 // So is one by booking day.
@@ -221,7 +209,6 @@ pub proof fn future_days_are_empty(
       and summary.has(dates, leads)
       and days.start <= days.end
       and Region.trimmed(dates, leads, summary.before_today(days)) is some(cells) {
-    knows_last_day(summary, table, last)
     prove is_booked_on(days, cells.dates.start, cells.leads_on(cells.dates.start).start)
   }
 }
@@ -264,10 +251,6 @@ pub proof fn future_pace_is_flat(
   claim if build(table, budget, event_dates, rooms) returns summary
       and summary.pace(dates, leads, days) returns points {
     points[at] == points[at - 1]
-  }
-
-  if build(table, budget, event_dates, rooms) returns summary {
-    knows_last_day(summary, table, last)
   }
 }
 

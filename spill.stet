@@ -89,7 +89,6 @@ simd fn Synopsis.spilled_from(self, cells: Region) -> Fraction {
     run = Span(start, min(start + gap, image.dates.end))
     (rows, window) = (@ordinary_rows(run), image.leads_on((run.start + run.end) / 2))
     if rows.start == rows.end { continue }
-    proof split.events_between(@events.dates, image.dates.start, run.start)
     proof split.events_between(@events.dates, run.end, image.dates.end)
     fraction = @ordinary.terms.estimate(@ordinary.shape, rows, window)
     spilled = add_fractions(spilled, @ordinary.guess(fraction, rows, window, asked))

@@ -16,13 +16,14 @@ pub simd fn find(counts: [u32], dates: Length, leads: Length) -> Day {
   var last: Day = -leads
   if leads == 0 { return last }
   for date in reverse 0..dates {
-    // It's the last booking day of the dates that are done.
+    // The dates that are done have nothing after it.
     invariant every done in date..dates {
       every lead in 0..leads {
         done - lead <= last or count_at(counts, leads, done, lead) == 0
       }
     }
 
+    // It only ever moves to a day that has a booking.
     invariant last == -leads or not is_empty_after(counts, leads, dates, last - 1)
 
     if date <= last { break }
@@ -31,7 +32,6 @@ pub simd fn find(counts: [u32], dates: Length, leads: Length) -> Day {
 
     // Most of these are all zero, and a sum sees that more quickly than a search.
     if events.sum_of(later) > 0 and later.find_where(count => count > 0) is some(lead) {
-      prove count_at(counts, leads, date, lead) > 0
       last = date - lead
     }
   }
@@ -39,7 +39,7 @@ pub simd fn find(counts: [u32], dates: Length, leads: Length) -> Day {
   last
 }
 
-// Whether nothing is booked after a day, and it's the earliest such day that's worth naming.
+// Whether nothing is booked after a day, and either something is booked on it or nothing ever is.
 pub spec fn is_last(day: Int, counts: [u32], dates: Int, leads: Int) -> Bool {
   is_empty_after(counts, leads, dates, day)
     and (day == -leads or not is_empty_after(counts, leads, dates, day - 1))

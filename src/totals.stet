@@ -248,7 +248,6 @@ proof fn night_ends_by(
 
   if start < end {
     night_ends_by(counts, width, dates, last, date, start, end - 1, days, other)
-    prove date - (end - 1) <= last or count_at(counts, width, date, end - 1) == 0
   }
 }
 

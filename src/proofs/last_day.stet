@@ -80,9 +80,3 @@ proof fn cells_have_all(summary: Synopsis, table: Table, cells: Region, dates: S
     region.counts_everything(table.counts, table.leads, dates.start, dates.end, leads, more)
   }
 }
-
-// No day is taken for the last one if the table has nothing after an earlier one.
-proof fn knows_last_day(summary: Synopsis, table: Table, last: Int) {
-  require summary.is_built_from(table), table.has_nothing_after(last)
-  claim summary.today() <= max(last, -table.leads) + 1
-}

@@ -68,8 +68,6 @@ proof fn rows_are_nights(table: Table, special: [u32], dates: Int, most: Int) {
       dates * table.leads,
       table.leads,
     )
-    prove split.is_event(special, dates - 1)
-      or table.night(dates - 1) == totals.running(rows[rows.size - 1], table.leads)
   }
 }
 
@@ -126,7 +124,6 @@ proof fn limits_rectangle(
   (special, rows) = (summary.events.dates, summary.errors(table).rows)
   (first, last) =
     (split.events_before(special, dates.start), split.events_before(special, open.end))
-  split.events_between(special, dates.start, open.end)
   open_dates_have_all(summary, table, dates, leads)
   totals.part_of_rows(summary.events.counts, table.leads, first, last, leads)
 
