@@ -1,7 +1,7 @@
 # Notes
 
 ## Open questions
-None.
+- **Is a table's last lead time often "this many days or more"?** It had the last night's fault, and is estimated in the same new way. At small budgets its errors are then several times smaller, but up to about twice as large if it holds many more bookings than the lead time before it.
 
 ## Rules that must always hold
 1. The true total of any rectangle lies within the bounds that I'm given.

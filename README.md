@@ -15,16 +15,16 @@ fn main() {
   summary = synopsis.build(table, 600, [200, 201])
 
   // A span leaves out its end, so this is January, booked 0 to 6 days ahead.
-  Console.print("{summary.total(Span(0, 31), Span(0, 7))}")  // about 1172 (1166 to 1178)
+  Console.print("{summary.total(Span(0, 31), Span(0, 7))}")  // about 1172 (1163 to 1181)
   Console.print("{summary.total(Span(200, 202), Span(0, 7))}")  // exactly 79
 
   // A booking day is a stay date minus a lead time. This is July's pickup in the week before it.
   (july, any_lead) = (Span(181, 212), summary.all_leads())
-  Console.print("{summary.total_booked(july, any_lead, Span(174, 181))}")  // about 854 (668 to 1040)
+  Console.print("{summary.total_booked(july, any_lead, Span(174, 181))}")  // about 854 (569 to 1139)
 
   // What was on the books for July on 1 June, and on 1 July.
   for point in summary.pace(july, any_lead, [151, 181]) {
-    Console.print("{point}")  // about 390 (208 to 572), and then about 2983 (2831 to 3135)
+    Console.print("{point}")  // about 390 (136 to 648), and then about 2985 (2770 to 3200)
   }
 
   // Give it the hotel's rooms, and no high is more than that many for each night.
@@ -43,14 +43,17 @@ fn main() {
 | `total_booked(dates, leads, days)` | The same, for just the cells that were booked on those days, which may be any whole numbers. It checks the dates and lead times as `total` does, and then fails with `BackwardDays` if the days are backward. |
 | `pace(dates, leads, days)` | Returns a `Total` for each day in a list, of what was booked before it. The lows, estimates and highs never fall. It fails with `BackwardDays` if a day is earlier than the one before it. |
 | `all_dates()`, `all_leads()`, `event_dates()`, `rooms()` | Say what it was built from. `rooms()` is none if it was given none. |
+| `night_limit()` | Says the most that an ordinary night adds to a high: the rooms, or the fullest ordinary night's bookings if those are more. It's none if there are no rooms. |
 | `byte_size()` | Says how much of the budget it used. |
 | `to_bytes()`, `from_bytes(bytes)` | Save it and load it. Bytes that were damaged by accident are refused. Forged ones may load, and then their bounds mean nothing. |
 
-Bytes that were saved before there were totals by booking day still load, and keep their size and their rectangles' answers. They answer by booking day too, with bounds as wide as adding up nights. Versions from before then can't read what a new build saves.
+A table may have stays still to come. Its *last booking day* is the latest on which it has a booking, for any date, event or not, and `build` finds that by itself. A total that counts only cells after that day is exactly 0. Once a span of booking days takes in that day, moving its end later changes nothing, so a pace is flat from the next day on. **One stray booking on a later day moves the last booking day.** The days in between are then estimated like any others, and the latest real pickup can come out far too low.
 
-With rooms, a total's high is at most the rooms times its nights, which are the stay dates on which it counts a cell. An estimate that would be higher comes down to the high. The rooms take 16 bytes of the budget, and are saved in a format that versions from before rooms can't read. A build with no rooms saves the same bytes as it did before, and older bytes load as having none.
+Bytes that an earlier version saved still load, and keep their size, their rooms and their answers. So they don't know their last booking day, and their last night's estimate can be far too high: build them again to mend those. Bytes from before there were totals by booking day give those too, with bounds as wide as adding up nights. Earlier versions can't read what a new build saves.
 
-**If a night has more bookings than the rooms, the true total comes first,** and a high may be above that limit. The table is accepted, and `rooms()` is still what you gave. An overbooked event keeps its exact count, and affects no other night. But if an ordinary night is overbooked, the fullest one's bookings take the place of the rooms for all the ordinary nights. Mark such nights as events to keep the limit for the rest.
+With rooms, a total's high is at most the rooms times its nights, which are the stay dates on which it counts a cell. An estimate that would be higher comes down to the high. The rooms take 16 bytes of the budget.
+
+**If a night has more bookings than the rooms, the true total comes first,** and a high may be above that limit. The table is accepted, and `rooms()` is still what you gave. An overbooked event keeps its exact count, and affects no other night. But if an ordinary night is overbooked, the fullest one's bookings take the place of the rooms for all the ordinary nights, and `night_limit()` is then above `rooms()`. Mark such nights as events to keep the limit for the rest.
 
 A table may have up to 2^28 cells, and fewer than 2^55 bookings. For a longer example, build the demo with `stet build demo/main.stet -o tmp/demo`, and run tmp/demo.
 
@@ -60,6 +63,7 @@ A table may have up to 2^28 cells, and fewer than 2^55 bookings. For a longer ex
 - **The best terms** are saved as a tree with no pointers (src/tree.stet). In memory they're held as *bands*, where one vector reads several at once (src/bands.stet), unless those would be larger than the tree or the table or its terms too large for them. In either form, a query reads only the terms whose blocks its edges cut, in place.
 - **Limits** on what was dropped are measured against the real table (src/sweep.stet, with src/narrow_sweep.stet and src/wide_sweep.stet), for zones of dates and lead times (src/limits.stet).
 - **A booking day** is a diagonal of the table. The same sweep measures the errors along each one (src/diagonal_sweep.stet), and their limits take a hundredth of the budget (src/diagonals.stet). A query estimates each night that its days cut, and the dates between them as one rectangle (src/region.stet). It then takes the tighter of the nights' own bounds and those along its edges (booked.stet).
+- **The last booking day** takes 4 bytes (src/last_day.stet). Dropped terms spill some bookings past it, and some into the padding that makes each side a power of two. A span of booking days gets back the estimate of its mirror image beyond that day, and a short span at the end of a side takes only about its own length of the padding (spill.stet).
 - **The rooms** are set against the fullest ordinary night, and the greater caps the ordinary part of each rectangle, and of each piece of a total by booking day (src/capacity.stet).
 
 ## What to expect
@@ -83,7 +87,21 @@ These are by booking day, for every run of 30 dates at all lead times. The last 
 | 64,000 | 0.2%, ±0.8% | 6 µs | 1.6%, ±12% | 7 µs | 0.6 ms |
 | 336,000 | exact | 6 µs | exact | 7 µs | 0.6 ms |
 
-Such a total costs about one query in a window for each night that its booking days cut, and a pace costs one total for each day.
+**A week's pickup is much less sure further from the stay.** The ±38% at 16,000 bytes is for the week just before it. For the weeks that end 30 and 90 days before, that's ±132% and ±309%, and nine lows in ten are 0. Their mean errors are 5.8% and 12%.
+
+Those are all for finished stays. These are for the same hotel exported on each third day from 1100 to 1457, with nothing booked from that day on. Each table is asked about its next 30 dates, at all lead times.
+
+| Bytes | On the books | Last week's pickup | Yesterday's pickup |
+|-:|-|-|-|
+| 4,000 | 0.7%, ±4.2% | 12%, ±236% | 18%, ±1,170% |
+| 16,000 | 0.02%, ±0.1% | 2.6%, ±98% | 8.5%, ±461% |
+| 64,000 | under 0.01% | 0.8%, ±9.3% | 7.6%, ±155% |
+
+The latest pickup still leans low in a narrow window, or for stays that are over. At 16,000 bytes, last week's is about 6% low at lead times 7 to 29, and 6% low for the last 30 dates. At 4,000 bytes, those are 22% and 27%.
+
+No budget is too small for the last night to be estimated about as well as the others. On this hotel, at budgets from the smallest up to 17,000 bytes, its error was never more than a tenth above the worst other night's. In a few thousand bytes, the last nights' estimates lean low.
+
+A total by booking day costs about one query in a window for each night that its booking days cut, or up to two if they end just short of the last booking day. A pace costs one total for each day. A rectangle in the last eighth of the dates or lead times, which reaches their end, costs two queries, and the last night three.
 
 Rooms add about 0.1 ms to a hotel's build, and a few percent to a question. Pass bench/main.stet a number of rooms to time that.
 
@@ -99,6 +117,8 @@ These hold for a synopsis that `build` returned, with any rooms or none. **For o
 - **The whole table's total is exact.**
 - **Events are exact,** for any rectangle whose dates were all marked. `event_dates()` lists just those dates.
 - **If no night is overbooked, no high is more than the rooms times its nights,** for all three questions. If any night is, even an event, the proved limit for each night is the fullest night's bookings. `rooms()` gives what `build` was given.
+- **`night_limit()` is the rooms, or the fullest ordinary night's bookings if those are more,** and is none just if there are no rooms.
+- **A total that counts only cells after the last booking day is exactly 0,** for rectangles and by booking day. Once some booking days take in that day, moving their end later changes nothing, and a pace is flat from the next day on.
 - **The budget is kept:** `byte_size()` is at most the budget, and `to_bytes()` is no longer than that.
 
 These hold for any synopsis, built or loaded.
@@ -136,8 +156,10 @@ Some sums in vectors may wrap on the way, and are only used for tables whose ans
 
 ## What's only tested
 - **Bands give their tree's estimates, and don't panic.** That's tried on random trees of every depth, on every span of up to 1,024 lead times, and on both sides of each limit where bands give way to a tree (src/bands.tests).
-- **A saved synopsis reads back the same,** with its rooms, and so keeps the rules above. Damaged bytes are refused.
-- **A build with no rooms gives the bytes and answers that it did before there were rooms,** and bytes from then load as having none.
+- **A saved synopsis reads back the same,** with its rooms, its limit and its last booking day, and so keeps the rules above. Damaged bytes are refused.
+- **Bytes that earlier versions saved keep their size, their rooms and their answers,** and say their limit.
+- **An exported table shows no false slowdown,** on 120 exports of the demo's hotel (test/exported.stet) and on drawn tables with a steady pickup.
+- **The last nights and lead times are estimated about as well as the others.** On drawn tables, the last one's error is at most three times the worst of the others', and the last few's five times.
 - An overbooked event raises no other night's limit. Rooms add 16 bytes to the smallest budget, and are checked after the table and the events.
 - Bytes in the first format keep their size and their answers, are saved as they were, and keep the rules by booking day.
 - A budget that holds every term makes every answer exact. A day that's repeated in a pace repeats its answer.
@@ -146,4 +168,4 @@ Some sums in vectors may wrap on the way, and are only used for tables whose ans
 - A table with no cells is quick to build, however long its one side is.
 - The transform is exact, the best terms are chosen, and the bounds are tight enough to use on the demo's hotel.
 - The saved bytes and the answers are those of a plain model of the whole package (src/model.tests).
-- All the rules are also tried on every rectangle of small generated tables, and in an optimized build, on random rectangles of 10,000 drawn tables and of large ones, up to both limits (test/ and slow/). Random booking days and paces are tried on each of those kinds of table, and so are rooms, both enough and too few.
+- All the rules are also tried on every rectangle of small generated tables, and in an optimized build, on random rectangles of 15,000 drawn tables and of large ones, up to both limits (test/ and slow/). Random booking days and paces are tried on each of those kinds of table, and so are rooms, both enough and too few, and tables with stays still to come.

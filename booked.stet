@@ -16,7 +16,8 @@ pub BackwardDays is Shown {
 }
 
 // The bookings for these stay dates that were made at these lead times, and on these days. The days
-// are numbered like the dates, and may be anywhere outside the table.
+// are numbered like the dates, and may be anywhere outside the table. Those after its last booking
+// day add nothing.
 pub fn Synopsis.total_booked(self, dates: Span, leads: Span, days: Span) -> Total
     fails OutsideTable | BackwardDays {
   claim succeeds == (@has(dates, leads) and days.start <= days.end)
