@@ -1,19 +1,14 @@
 # Notes
 
-## Open questions
-- **Is a table's last lead time often "this many days or more"?** It had the last night's fault, and is estimated in the same new way. At small budgets its errors are then several times smaller, but up to about twice as large if it holds many more bookings than the lead time before it.
-
 ## Rules that must always hold
-1. The true total of any rectangle lies within the bounds that I'm given.
-2. The lower bound is never negative, and the estimate lies within the bounds.
-3. The whole table's total is exact.
-4. A date that I marked as an event keeps its exact counts, or my budget is refused as too small.
-5. A synopsis never takes more bytes than my budget.
-6. The true total by booking day lies within the bounds, the lower bound is never negative, and the estimate lies within the bounds. That goes for each point of a pace too.
-7. Along a pace, the low, the estimate and the high never fall.
-8. A synopsis that's saved and loaded has the same rooms and limit, and gives the same answers.
-9. Bytes that an earlier version saved still load, with the same size, rooms and answers.
-10. What's booked after the table's last booking day is exactly 0. Bytes from before that day was saved don't know it, and keep their answers by rule 9.
+1. Any total's true value lies within its bounds, its low is never negative, and its estimate lies within its bounds. That goes for rectangles, totals by booking day and each point of a pace.
+2. The whole table's total is exact.
+3. A date that I marked as an event keeps its exact count at each lead time, or my budget is refused as too small.
+4. A synopsis never takes more bytes than my budget, either saved or as packed data in memory.
+5. Along a pace, the low, the estimate and the high never fall.
+6. What's booked after the table's last booking day is exactly 0, apart from rule 8.
+7. A synopsis that's saved and loaded has the same rooms and limit, and gives the same answers.
+8. Bytes that an earlier version saved still load, with the same size, rooms and answers, and are saved again as they were. They gain nothing that their format lacks, such as the last booking day.
 
 ## Other rules
 - Dates and lead times are numbered from 0. Matching them to a calendar is the caller's job.
@@ -24,10 +19,9 @@
 - Even with no events, a budget is refused if it can't hold the header, the total and one set of limits, which take 100 to 200 bytes for a real hotel.
 - A budget that holds every term makes every answer exact, and the rest of it isn't used.
 - A larger budget usually gives tighter bounds, but not for each rectangle, or for every table. Estimates are rounded and trimmed one by one, so those of two parts may not add up to that of the whole.
-- Both the saved synopsis and the packed data in memory have to fit the budget. The second has indexes too, so a hotel's saved bytes are 10 to 20% fewer than it's charged for.
+- The packed data in memory has indexes too, so a hotel's saved bytes are 10 to 20% fewer than it's charged for.
 - The "most useful" terms are those that would add the most squared error to rectangles whose edges are equally likely to fall anywhere, with extra weight for rectangles that cover all dates or all lead times.
-- The last nights and the last lead times are estimated about as well as the others, at any budget. Bytes from before the last booking day was saved keep their old estimates, which can be far too high there.
-- An event keeps its count at each lead time, and not just its date's total.
+- The last nights and the last lead times are estimated about as well as the others, at any budget.
 - Building's memory has no limit, and isn't counted in the budget. The best terms are always kept, even if millions nearly tie and all have to be held.
 - Saved bytes are trusted. Forged ones can't crash the loader, but they can give wrong totals.
 
@@ -40,12 +34,10 @@
 - A pace gives the total booked before each of its days, with bounds at least as tight as if that were asked alone. A day may repeat, and then so does its answer, but one that's earlier than the day before it fails.
 - For the demo's hotel at 16,000 bytes, over every run of 30 dates at all lead times, half the bounds' summed widths are at most 4% of what was booked before the run, and 40% of what was booked in the seven days before it.
 - What's stored for these bounds comes out of the budget, with no setting, and adds at most 64 bytes to the smallest budget.
-- Bytes that were saved before there were totals by booking day still load, give the same rectangles and size, and can be saved again within it. Their bounds by booking day may be as wide as adding up nights. Saving one again doesn't narrow them.
 - Neither question rebuilds the table. Its time may go with the dates that the booking days cut through, but not with ordinary dates that are wholly counted or left out.
 
 ### The last booking day
 - It's the latest day on which the table has a booking, for any date, event or not. A table with no bookings has none, and all its totals are exactly 0.
-- A total that counts only cells after it is exactly 0, and that goes for rectangles too.
 - Once a span of booking days takes it in, moving the span's end later changes nothing. So a pace is flat from the next day on.
 - A night whose cells in a total are all after it isn't one of that total's nights, for the rooms. If the other nights are events, the total is exact.
 - Export the demo's hotel on each third day from 1100 to 1457, and ask about the next 30 dates. At 16,000 bytes, the errors' sizes add up to at most 1% of what's on the books, 5% of last week's pickup and 20% of yesterday's. At 4,000 bytes, those are 3%, 25% and 40%.
@@ -56,6 +48,6 @@
 - If no night has more bookings than the rooms, a total's high is at most the rooms times its nights. Those are the stay dates on which it counts at least one cell, even an empty one. That goes for rectangles, totals by booking day and each point of a pace.
 - An event adds just its exact count to a high, whether that's under the rooms or over them. Each ordinary night adds at most the rooms, or the fullest ordinary night's bookings if those are more.
 - An estimate that would be above the high comes down to it.
-- A synopsis says how many rooms it was given, even if it's overbooked, or that it was given none. Bytes that were saved before there were rooms have none.
+- A synopsis says how many rooms it was given, even if it's overbooked, or that it was given none.
 - An overbooked table is accepted, since hotels overbook on purpose. A synopsis says the limit that it uses for an ordinary night, even if an earlier version saved it. With no rooms, it has none.
 - The rooms are saved with the synopsis and come out of its budget. They add at most 16 bytes to the smallest budget.

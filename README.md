@@ -99,7 +99,7 @@ Those are all for finished stays. These are for the same hotel exported on each 
 
 The latest pickup still leans low in a narrow window, or for stays that are over. At 16,000 bytes, last week's is about 6% low at lead times 7 to 29, and 6% low for the last 30 dates. At 4,000 bytes, those are 22% and 27%.
 
-No budget is too small for the last night to be estimated about as well as the others. On this hotel, at budgets from the smallest up to 17,000 bytes, its error was never more than a tenth above the worst other night's. In a few thousand bytes, the last nights' estimates lean low.
+No budget is too small for the last night to be estimated about as well as the others. On this hotel, at budgets from the smallest up to 17,000 bytes, its error was never more than a tenth above the worst other night's. In a few thousand bytes, the last nights' estimates lean low. The last lead time's error can be larger where it means "this many days or more".
 
 A total by booking day costs about one query in a window for each night that its booking days cut, or up to two if they end just short of the last booking day. A pace costs one total for each day. A rectangle in the last eighth of the dates or lead times, which reaches their end, costs two queries, and the last night three.
 
