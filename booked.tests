@@ -1,19 +1,12 @@
 import random
 import ./src/first_format
 import ./src/plain { Pattern, Sample }
-
-const any_day = Span(Int.min_value(), Int.max_value())
+import ./support/spans { span_between }
+import ./support/tables { any_day, build_with_spare, fullest_night, rooms_to_try, true_total }
 
 const counts_a = List.filled_by(4 * 3, at => u32(at + 1))
 const counts_b = List.filled_by(64 * 8, at => u32((7 * (at / 8) + 3 * (at % 8)) % 11))
 const counts_c = List.filled_by(64 * 8, at => u32(if at % 8 == at / 8 % 8 { 20 } else { 0 }))
-
-// Builds with so many bytes more than the smallest budget.
-fn build_with_spare(table: Table, spare: Int, marked: [Int], rooms: Int? = none) -> Synopsis {
-  build(table, 0, marked, rooms) catch :budget_too_small(needed) {
-    build(table, needed + spare, marked, rooms)
-  }
-}
 
 // A new build or an old one, either as it is or once it has been saved and loaded.
 fn each_version(take built: Synopsis, saved: first_format.Saved) -> Synopsis {
@@ -75,15 +68,6 @@ test "cells that are all on events are exact, even among ordinary dates" {
   expect summary.total_booked(Span(0, 64), Span(3, 4), Span(17, 19)) == exactly(8)
 }
 
-// A span between two edges, which may be empty.
-fn span_between(edit rng: random.Rng, first: Int, last: Int) -> Span {
-  (one, other) = (rng.between(first, last), rng.between(first, last))
-  Span(
-    if rng.chance(0.3) { first } else { min(one, other) },
-    if rng.chance(0.3) { last } else { max(one, other) },
-  )
-}
-
 data Question { dates: Span, leads: Span, days: Span }
 
 fn any_question(edit rng: random.Rng, summary: Synopsis) -> Question {
@@ -105,9 +89,7 @@ fn Question.cells(self) -> List<(Int, Int)> {
   cells
 }
 
-fn Question.truth(self, table: Table) -> Int {
-  @cells().sum(((date, lead)) => Int(table.counts[date * table.leads + lead]))
-}
+fn Question.truth(self, table: Table) -> Int { true_total(table, @dates, @leads, @days) }
 
 // Checks the rules in NOTES.md on one question, against a total that's counted cell by cell.
 fn check_question(summary: Synopsis, table: Table, question: Question) {
@@ -272,8 +254,7 @@ test "an estimate that would be above the high comes down to it, and nothing els
   always_full = List.filled_by(50 * 7, at => u32(if at % 7 == at / 7 / 3 % 7 { 20 } else { 0 }))
   for counts in Pattern.all.map(pattern => plain.make_counts(50, 7, pattern, 1)) + [always_full] {
     table = Table { dates: 50, leads: 7, counts }
-    fullest = table.counts.chunks(7).map(night => night.sum(count => Int(count))).max() else 0
-    rooms = max(fullest, 1)
+    rooms = max(fullest_night(table), 1)
     (summary, no_rooms) = (build_with_spare(table, 0, [], rooms), build_with_spare(table, 0, []))
     for date in 0..50 {
       for leads in plain.spans(7) {
@@ -303,13 +284,9 @@ test "small tables keep every rule with any rooms, even too few" (
 ) {
   table = Table { dates: sample.dates, leads: sample.leads, counts: sample.counts() }
   marked = picks.map(pick => Int(pick) % 16).filter(date => date < sample.dates)
-  var rng = random.new(sample.seed), fullest = 0
-  for date in 0..table.dates {
-    night = Question { dates: Span(date, date + 1), leads: Span(0, table.leads), days: any_day }
-    if not marked.has(date) { fullest = max(fullest, night.truth(table)) }
-  }
-
-  for rooms in plain.rooms_to_try(table.counts, table.leads) {
+  var rng = random.new(sample.seed)
+  fullest = fullest_night(table, left_out: marked)
+  for rooms in rooms_to_try(table) {
     summary = build_with_spare(table, spare, marked, rooms)
     (complete, per_night) = (build(table, 10_000, marked, rooms), max(rooms, fullest))
     expect summary.night_limit() == per_night
@@ -359,7 +336,7 @@ test "a table that's exported on any day keeps every rule, and has nothing after
   table = Table { dates: sample.dates, leads: sample.leads, counts }
   marked = picks.map(pick => Int(pick) % 16).filter(date => date < sample.dates)
   last = plain.last_booking_day(counts, table.leads) else -99
-  fullest = max(plain.fullest_night(counts, table.leads), 1)
+  fullest = max(fullest_night(table), 1)
   for rooms in [none, some(fullest)] {
     summary = build_with_spare(table, spare / 4, marked, rooms)
     expect from_bytes(summary.to_bytes()) == summary

@@ -1,12 +1,12 @@
 import random
 import ./src/plain
+import ./support/tables { any_day, build_with_spare, true_total }
 
 // Questions about a span of nights, and then about one of lead times.
 type Asking = all_leads | late_leads | weeks_pickup | all_dates | months_pickup
 
 // The size of the error in the answer.
 fn Asking.error(self, summary: Synopsis, table: Table, span: Span) -> Int {
-  any_day = Span(-table.leads, table.dates)
   (dates, leads, days) = match self {
     :all_leads => (span, summary.all_leads(), any_day)
     :late_leads => (span, Span(0, 7), any_day)
@@ -15,14 +15,7 @@ fn Asking.error(self, summary: Synopsis, table: Table, span: Span) -> Int {
     :months_pickup => (summary.all_dates(), span, Span(5 - span.end, 35 - span.end))
   }
 
-  var truth = 0
-  for date in dates.start..dates.end {
-    for lead in leads.start..leads.end {
-      if days.start <= date - lead < days.end { truth += table.counts[date * table.leads + lead] }
-    }
-  }
-
-  (summary.total_booked(dates, leads, days).estimate - truth).abs()
+  (summary.total_booked(dates, leads, days).estimate - true_total(table, dates, leads, days)).abs()
 }
 
 test "the last few nights and lead times are estimated about as well as the others" (seed: u16) {
@@ -32,9 +25,7 @@ test "the last few nights and lead times are estimated about as well as the othe
   table = Table { dates, leads, counts: plain.make_counts(dates, leads, :late, seed) }
   marked = [0, dates - 3, dates - 1][..rng.below(4)].sorted()
   spare = rng.below(1 << rng.below(11))
-  summary = build(table, 0, marked) catch :budget_too_small(needed) {
-    build(table, needed + spare, marked)
-  }
+  summary = build_with_spare(table, spare, marked)
 
   ordinary_end = dates - Int(marked.has(dates - 1))
   few = rng.between(1, 4)

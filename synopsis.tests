@@ -3,11 +3,8 @@ import ./src/first_format
 import ./src/model
 import ./src/plain { Pattern, Sample }
 import ./src/second_format
-
-fn least_budget(table: Table, marked: [Int], rooms: Int? = none) -> Int {
-  _ = build(table, 0, marked, rooms) catch :budget_too_small(needed) { return needed }
-  panic("nothing fits in no bytes")
-}
+import ./support/spans { any_span }
+import ./support/tables { build_with_spare, fullest_night, least_budget, rooms_to_try, true_total }
 
 const counts_b = List.filled_by(64 * 8, at => u32((7 * (at / 8) + 3 * (at % 8)) % 11))
 
@@ -19,8 +16,8 @@ fn dates_from(picks: [u8], sample: Sample) -> List<Int> {
 }
 
 // Checks the rules in NOTES.md on one rectangle, against a total that's counted cell by cell.
-fn check_rectangle(summary: Synopsis, cells: [Int], dates: Span, leads: Span) {
-  truth = plain.total(cells, summary.all_leads().end, dates, leads)
+fn check_rectangle(summary: Synopsis, table: Table, dates: Span, leads: Span) {
+  truth = true_total(table, dates, leads)
   total = summary.total(dates, leads)
   expect 0 <= total.low <= truth <= total.high
   if dates == summary.all_dates() and leads == summary.all_leads() {
@@ -40,34 +37,26 @@ test "every rectangle of a small table keeps the rules" (
   summary = build(table, budget, marked)
   expect summary.byte_size() <= budget
 
-  cells = counts.map(count => Int(count))
   for dates in plain.spans(sample.dates) + [Span(0, 0)] {
     for leads in plain.spans(sample.leads) + [Span(sample.leads, sample.leads)] {
-      check_rectangle(summary, cells, dates, leads)
+      check_rectangle(summary, table, dates, leads)
     }
   }
-}
-
-fn any_span(edit rng: random.Rng, size: Int) -> Span {
-  if size == 0 { return Span(0, 0) }
-  start = if rng.chance(0.2) { 0 } else { rng.below(size) }
-  Span(start, if rng.chance(0.2) { size } else { start + 1 + rng.below(size - start) })
 }
 
 test "larger and thinner tables keep the rules" {
   (dates, leads) = each((1, 300), (300, 1), (65, 33), (64, 32), (100, 21))
   counts = plain.make_counts(dates, leads, each(Pattern.all), 1)
   table = Table { dates, leads, counts }
-  cells = counts.map(count => Int(count))
   marked = [dates / 2, 0, dates - 1][..each(0, 3)].sorted()
   var rng = random.new(2)
   for spare in [0, 100, 500, 2000] {
     budget = least_budget(table, marked) + spare
     summary = build(table, budget, marked)
     expect summary.byte_size() <= budget
-    check_rectangle(summary, cells, Span(0, dates), Span(0, leads))
+    check_rectangle(summary, table, Span(0, dates), Span(0, leads))
     for _ in 0..200 {
-      check_rectangle(summary, cells, any_span(edit rng, dates), any_span(edit rng, leads))
+      check_rectangle(summary, table, any_span(edit rng, dates), any_span(edit rng, leads))
     }
   }
 }
@@ -120,7 +109,7 @@ test "small tables agree with the plain model" (sample: Sample, picks: List<u8>,
 
 test "tables with rooms agree with the plain model" (sample: Sample, picks: List<u8>, budget: u16) {
   table = Table { dates: sample.dates, leads: sample.leads, counts: sample.counts() }
-  for rooms in plain.rooms_to_try(table.counts, table.leads) {
+  for rooms in rooms_to_try(table) {
     check_against_model(table, budget % 700, dates_from(picks, sample), 50, rooms)
   }
 }
@@ -143,7 +132,7 @@ test "exported tables agree with the plain model" (pattern: Pattern, seed: u16) 
   counts = plain.exported_on(rng.between(-leads, dates), finished, leads)
   table = Table { dates, leads, counts }
   marked = List.filled_by(rng.below(4), _ => rng.below(dates))
-  rooms = if rng.chance(0.5) { some(max(plain.fullest_night(counts, leads), 1)) } else { none }
+  rooms = if rng.chance(0.5) { some(max(fullest_night(table), 1)) } else { none }
   budget = least_budget(table, marked, rooms) + rng.below(300)
   check_against_model(table, budget, marked, 100, rooms)
 }
@@ -214,14 +203,13 @@ test "events keep exact counts in the smallest budget" (sample: Sample, picks: L
   marked = dates_from(picks, sample)
   counts = sample.counts()
   table = Table { dates: sample.dates, leads: sample.leads, counts }
-  summary = build(table, least_budget(table, marked), marked)
+  summary = build_with_spare(table, 0, marked)
   expect summary.event_dates() == Set.of(marked).keys().sorted()
 
-  cells = counts.map(count => Int(count))
   for dates in plain.spans(sample.dates) {
     if any date in dates.start..dates.end { not marked.has(date) } { continue }
     for leads in plain.spans(sample.leads) {
-      expect summary.total(dates, leads) == exactly(plain.total(cells, sample.leads, dates, leads))
+      expect summary.total(dates, leads) == exactly(true_total(table, dates, leads))
     }
   }
 }
@@ -278,7 +266,7 @@ test "a night's high is at most the rooms, and the whole table stays exact" {
 }
 
 test "with rooms, events stay exact, and a loaded synopsis gives the same answers" {
-  summary = build(table_b(), least_budget(table_b(), [20, 21], 50), [20, 21], 50)
+  summary = build_with_spare(table_b(), 0, [20, 21], 50)
   expect summary.total(Span(20, 22), Span(0, 8)) == exactly(77)
   night = summary.total(Span(10, 11), Span(0, 8))
   expect night.low <= 39 <= night.high <= 50
@@ -305,7 +293,7 @@ test "an overbooked event is exact, and raises no other night's high" {
   var counts = copy counts_b
   counts[20 * 8] += 100
   table = Table { dates: 64, leads: 8, counts }
-  summary = build(table, least_budget(table, [20], 50), [20], 50)
+  summary = build_with_spare(table, 0, [20], 50)
   expect summary.total(Span(20, 21), Span(0, 8)) == exactly(138)
   expect summary.total(Span(10, 11), Span(0, 8)).high == 50
   expect summary.total(Span(20, 22), Span(0, 8)).high <= 138 + 50
@@ -362,7 +350,7 @@ test "limits of every scale are saved" {
   count = u32.max_value() >> each(0..32)
   counts = List.filled_by(30_000, date => u32(date / 300 % 2) * count)
   table = Table { dates: counts.size, leads: 1, counts }
-  summary = build(table, least_budget(table, []))
+  summary = build_with_spare(table, 0)
   total = summary.total(Span(0, 15_000), Span(0, 1))
   expect total.high - total.estimate > 128 * Int(count)
   expect from_bytes(summary.to_bytes()) == summary
@@ -387,7 +375,7 @@ fn saved_sample() -> List<u8> {
   (dates, spare) = each((6, 900), (20, 0))
   table = Table { dates, leads: 3, counts: plain.make_counts(dates, 3, :noisy, 1) }
   rooms = each(none, some(20))
-  build(table, least_budget(table, [1, 4], rooms) + spare, [1, 4], rooms).to_bytes()
+  build_with_spare(table, spare, [1, 4], rooms).to_bytes()
 }
 
 fn with_checksum(body: [u8]) -> List<u8> { concat([body, crc.crc32(0, body).le_bytes()]) }

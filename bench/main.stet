@@ -4,6 +4,7 @@
 import random
 import synopsis { Span, Synopsis, Table, Total }
 import /demo/hotel
+import /support/tables { true_total }
 
 const dates = 5 * 365
 const builds = 50
@@ -65,17 +66,6 @@ fn measure<Area, E>(
   ])
 }
 
-fn scan_booked(table: Table, stays: Span, days: Span) -> Int {
-  var sum = 0
-  for date in stays.start..stays.end {
-    for lead in max(date - days.end + 1, 0)..min(date - days.start + 1, table.leads) {
-      sum += table.counts[date * table.leads + lead]
-    }
-  }
-
-  sum
-}
-
 // Asks what every run of 30 dates booked in so many days, which end `ahead` days before its first.
 fn measure_booked(table: Table, summary: Synopsis, title: Str, days: Int, ahead: Int = 0) {
   measure(
@@ -85,7 +75,7 @@ fn measure_booked(table: Table, summary: Synopsis, title: Str, days: Int, ahead:
       first => (Span(first, first + 30), Span(first - ahead - days, first - ahead)),
     ),
     ((stays, booked)) => summary.total_booked(stays, summary.all_leads(), booked),
-    ((stays, booked)) => scan_booked(table, stays, booked),
+    ((stays, booked)) => true_total(table, stays, summary.all_leads(), booked),
   )
 }
 
@@ -108,7 +98,9 @@ fn measure_exports(table: Table, budget: Int, rooms: Int?) {
           Span(today - days, today),
         )
       },
-      ((today, _)) => scan_booked(table, Span(today, today + 30), Span(today - days, today)),
+      ((today, summary)) => {
+        true_total(table, Span(today, today + 30), summary.all_leads(), Span(today - days, today))
+      },
     )
   }
 }

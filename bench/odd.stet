@@ -3,6 +3,7 @@
 import crc
 import random
 import synopsis { Span, Table }
+import /support/spans { any_span }
 
 data Case { name: Setting, dates: Size, leads: Size, most: Int, budget: Int, events: Size = 0 }
 
@@ -20,11 +21,6 @@ const cases = [
 ]
 
 const questions = 10_000
-
-fn any_span(edit rng: random.Rng, size: Int) -> Span {
-  start = rng.below(size)
-  Span(start, start + 1 + rng.below(size - start))
-}
 
 fn time(case: Case) {
   Case { name, dates, leads, most, budget, events } = case
@@ -45,7 +41,7 @@ fn time(case: Case) {
 
   var checksum = Int(crc.crc32(0, saved[..saved.size - 4]))
   for _ in 0..questions {
-    total = summary.total(any_span(edit rng, dates), any_span(edit rng, leads))
+    total = summary.total(any_span(edit rng, dates, :even), any_span(edit rng, leads, :even))
     checksum = checksum *% 31 +% (total.low + 3 * total.estimate + 5 * total.high)
   }
 

@@ -2,11 +2,10 @@
 // truth.
 
 import synopsis { Span, Table }
+import /support/tables { any_day, true_total }
 import ./hotel
 
 const dates = 5 * 365
-
-const any_day = Span(Int.min_value(), Int.max_value())
 
 data Question { title: Str, dates: Span, leads: Span, days: Span = any_day }
 
@@ -40,19 +39,6 @@ fn questions() -> List<Question> {
   ]
 }
 
-fn true_total(table: Table, question: Question) -> Int {
-  var sum = 0
-  for date in question.dates.start..question.dates.end {
-    for lead in question.leads.start..question.leads.end {
-      if question.days.start <= date - lead < question.days.end {
-        sum += table.counts[date * table.leads + lead]
-      }
-    }
-  }
-
-  sum
-}
-
 fn main() {
   counts = hotel.bookings(dates, 1)
   table = Table { dates, leads: hotel.leads, counts }
@@ -69,9 +55,8 @@ fn main() {
 
     for question in questions() {
       answer = summary.total_booked(question.dates, question.leads, question.days).text()
-      Console.print(
-        "  {question.title.pad_end(35)}{answer.pad_end(31)}truly {true_total(table, question)}"
-      )
+      truth = true_total(table, question.dates, question.leads, question.days)
+      Console.print("  {question.title.pad_end(35)}{answer.pad_end(31)}truly {truth}")
     }
   }
 }

@@ -8,9 +8,9 @@ test "five years of a hotel in 16,000 bytes give tight answers for each month" {
   summary = synopsis.build(table, 16_000, hotel.festivals(dates))
   for start in 0..dates - 30 by 30 {
     for (leads, width_percent) in [(summary.all_leads(), 1), (Span(0, 30), 20)] {
-      question = Question { title: "A month", dates: Span(start, start + 30), leads }
-      truth = true_total(table, question)
-      total = summary.total(question.dates, leads)
+      month = Span(start, start + 30)
+      truth = true_total(table, month, leads)
+      total = summary.total(month, leads)
       expect total.low <= truth <= total.high
       expect 100 * (total.high - total.low) <= width_percent * truth
       expect 100 * (total.estimate - truth).abs() <= 3 * truth
@@ -32,7 +32,7 @@ test "a month's bounds are within 4% for what's on the books, and 40% for a week
     var widths = 0, truths = 0
     for start in 0..=dates - 30 {
       (run, days) = (Span(start, start + 30), Span(start - days_back, start))
-      truth = true_total(table, Question { title: "A month", dates: run, leads, days })
+      truth = true_total(table, run, leads, days)
       total = summary.total_booked(run, leads, days)
       expect total.low <= truth <= total.high
       widths += total.high - total.low
@@ -51,10 +51,10 @@ test "a month in one window is at most a tenth wider than before there were diag
   var widths = 0, truths = 0
   for start in 0..=dates - 30 by 5 {
     for leads in [Span(0, 7), Span(7, 30), Span(30, 90), Span(90, hotel.leads)] {
-      question = Question { title: "A month", dates: Span(start, start + 30), leads }
-      total = summary.total(question.dates, leads)
+      month = Span(start, start + 30)
+      total = summary.total(month, leads)
       widths += total.high - total.low
-      truths += true_total(table, question)
+      truths += true_total(table, month, leads)
     }
   }
 
@@ -66,9 +66,9 @@ test "with 300 rooms, no night's high is above 300, even in 4,000 bytes" {
   summary = synopsis.build(table, 4_000, hotel.festivals(dates), rooms: 300)
   for date in 0..dates {
     for leads in [summary.all_leads(), Span(7, 30)] {
-      question = Question { title: "A night", dates: Span(date, date + 1), leads }
-      total = summary.total(question.dates, leads)
-      expect total.low <= true_total(table, question) <= total.high <= 300
+      night = Span(date, date + 1)
+      total = summary.total(night, leads)
+      expect total.low <= true_total(table, night, leads) <= total.high <= 300
     }
   }
 

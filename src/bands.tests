@@ -1,4 +1,5 @@
 import random
+import /support/spans { any_span }
 import ./axis { Axis }
 import ./plain { Pattern, Sample }
 import ./ranking { Ranking }
@@ -21,14 +22,6 @@ test "an estimate is what the table rebuilt from the same terms would give" (sam
   }
 }
 
-fn any_span(edit rng: random.Rng, size: Int) -> Span {
-  start = if rng.chance(0.2) { 0 } else { rng.below(size) }
-  Span(
-    start,
-    if rng.chance(0.2) { size } else { min(size, start + 1 + rng.below(2 << rng.below(16))) },
-  )
-}
-
 test "bands of every depth give their tree's estimates" {
   (dates, leads) = each((40, 32), (33, 33), (70, 100), (64, 512), (9, 1024), (65_536, 1))
   shape = Shape { dates: Axis(dates), leads: Axis(leads) }
@@ -41,7 +34,7 @@ test "bands of every depth give their tree's estimates" {
   plain_tree = Tree.pack(terms)
   var rng = random.new(budget)
   for _ in 0..300 {
-    (by_date, by_lead) = (any_span(edit rng, dates), any_span(edit rng, leads))
+    (by_date, by_lead) = (any_span(edit rng, dates, :short), any_span(edit rng, leads, :short))
     expect packed.estimate(shape, by_date, by_lead) == plain_tree.estimate(shape, by_date, by_lead)
   }
 }
@@ -97,7 +90,7 @@ fn check_packing(shape: Shape, terms: Kept, should_fit: Bool) {
   var rng = random.new(1)
   for question in 0..400 {
     var (dates, leads) =
-      (any_span(edit rng, shape.dates.size), any_span(edit rng, shape.leads.size))
+      (any_span(edit rng, shape.dates.size, :short), any_span(edit rng, shape.leads.size, :short))
 
     // The last terms of all are at the far end of both axes.
     if question % 2 == 0 { dates = mirrored(dates, shape.dates, edit rng) }

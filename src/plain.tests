@@ -41,16 +41,6 @@ pub fn last_booking_day(counts: [u32], leads: Int) -> Int? {
   booked.map(at => at / leads - at % leads).max()
 }
 
-pub fn fullest_night(counts: [u32], leads: Int) -> Int {
-  counts.chunks(max(leads, 1)).map(night => night.sum(count => Int(count))).max() else 0
-}
-
-// Rooms that hold the fullest night with some to spare, or only just, and rooms that don't.
-pub fn rooms_to_try(counts: [u32], leads: Int) -> List<Int> {
-  fullest = fullest_night(counts, leads)
-  [Int.max_value(), fullest + 2, fullest, fullest - 1, 1].filter(rooms => rooms >= 1)
-}
-
 pub fn rows_of(shape: Shape, counts: [u32]) -> List<[u32]> {
   var rows = List<[u32]>()
   for date in 0..shape.dates.size {

@@ -4,6 +4,8 @@
 
 import random
 import synopsis { Span, Synopsis, Table, Total }
+import /support/spans { any_edge, span_between }
+import /support/tables { fullest_night, least_budget }
 
 const cell_bits = 16
 
@@ -13,22 +15,13 @@ fn any_side(edit rng: random.Rng, most_bits: Int) -> Int {
   if rng.chance(0.4) { power + rng.between(-1, 1) } else { 1 + rng.below(power) }
 }
 
-fn any_edge(edit rng: random.Rng, size: Int) -> Int {
-  if rng.chance(0.3) { rng.below(2) * size } else { rng.below(size + 1) }
-}
-
-fn any_span(edit rng: random.Rng, size: Int) -> Span {
-  (one, other) = (any_edge(edit rng, size), any_edge(edit rng, size))
-  Span(min(one, other), max(one, other))
-}
-
 type Pattern = noisy | sparse | checkered | weekly | block | late | falling
 
 // Nothing is booked from `today` on.
 fn any_counts(edit rng: random.Rng, dates: Int, leads: Int, today: Int) -> List<u32> {
   pattern = Pattern.all[rng.below(Pattern.all.size)]
   most = (1 << rng.between(1, if rng.chance(0.7) { 6 } else { 32 })) - 1
-  (first_date, first_lead) = (any_edge(edit rng, dates), any_edge(edit rng, leads))
+  (first_date, first_lead) = (any_edge(edit rng, 0, dates), any_edge(edit rng, 0, leads))
   List.filled_by(dates * leads, at => {
     (date, lead) = (at / leads, at % leads)
     if date - lead >= today { return 0 }
@@ -58,11 +51,6 @@ fn corner_totals(table: Table) -> List<List<Int>> {
   totals
 }
 
-fn least_budget(table: Table, marked: [Int]) -> Int {
-  _ = synopsis.build(table, 0, marked) catch :budget_too_small(needed) { return needed }
-  panic("nothing fits in no bytes")
-}
-
 fn try_table(seed: Int, is_finished: Bool) {
   var rng = random.new(seed)
   leads = any_side(edit rng, 11)
@@ -79,10 +67,6 @@ fn try_table(seed: Int, is_finished: Bool) {
   fullest = max(fullest_night(table), 1)
   rooms = if rng.chance(0.5) { fullest } else { rng.between(1, fullest + 1) }
   try_build(table, today, budget + 16, marked, rooms, edit rng, seed)
-}
-
-fn fullest_night(table: Table) -> Int {
-  table.counts.chunks(max(table.leads, 1)).map(night => night.sum(count => Int(count))).max() else 0
 }
 
 fn try_build(
@@ -103,7 +87,7 @@ fn try_build(
     try_totals(summary, table, marked, per_night, seed)
     for _ in 0..3 { try_booking_days(summary, table, per_night, edit rng, seed) }
 
-    dates = any_span(edit rng, table.dates)
+    dates = span_between(edit rng, 0, table.dates)
     future = summary.total_booked(dates, summary.all_leads(), Span(today, Int.max_value()))
     if future.high > 0 { panic("table {seed}: {future} is booked after its last day") }
   }
@@ -119,9 +103,9 @@ fn try_totals(summary: Synopsis, table: Table, marked: [Int], per_night: Int?, s
   var rng = random.new(seed)
   corners = corner_totals(table)
   spans = marked.map(date => Span(date, date + 1))
-    + List.filled_by(200, _ => any_span(edit rng, table.dates))
+    + List.filled_by(200, _ => span_between(edit rng, 0, table.dates))
   for dates in spans {
-    leads = any_span(edit rng, table.leads)
+    leads = span_between(edit rng, 0, table.leads)
     (before, after) = (corners[dates.start][..], corners[dates.end][..])
     truth = after[leads.end] - after[leads.start] - before[leads.end] + before[leads.start]
     total = summary.total(dates, leads)
@@ -143,7 +127,7 @@ fn try_booking_days(
   edit rng: random.Rng,
   seed: Int,
 ) {
-  (dates, leads) = (any_span(edit rng, table.dates), any_span(edit rng, table.leads))
+  (dates, leads) = (span_between(edit rng, 0, table.dates), span_between(edit rng, 0, table.leads))
 
   // What was booked before each day, from `first` on.
   first = dates.start - leads.end

@@ -3,6 +3,7 @@
 
 import synopsis { Span, Table }
 import /demo/hotel
+import /support/tables { true_total }
 
 const dates = 5 * 365
 
@@ -19,17 +20,6 @@ const goals = [
   Goal { budget: 4_000, days: 1, booked: 9_279, percent: 40 },
 ]
 
-fn true_total(table: Table, stays: Span, days: Span) -> Int {
-  var sum = 0
-  for date in stays.start..stays.end {
-    for lead, count in table.counts.chunk(date, table.leads) {
-      if days.start <= date - lead < days.end { sum += count }
-    }
-  }
-
-  sum
-}
-
 fn try_goal(goal: Goal, finished: [u32]) {
   var errors = 0, truths = 0
   for today in 1100..=1457 by 3 {
@@ -38,7 +28,7 @@ fn try_goal(goal: Goal, finished: [u32]) {
     summary = synopsis.build(table, goal.budget, hotel.festivals(dates))
     (month, days) = (Span(today, today + 30), Span(today - goal.days, today))
     total = summary.total_booked(month, summary.all_leads(), days)
-    truth = true_total(table, month, days)
+    truth = true_total(table, month, summary.all_leads(), days)
     if not (total.low <= truth <= total.high) { panic("on day {today}, {truth} isn't {total}") }
     errors += (total.estimate - truth).abs()
     truths += truth

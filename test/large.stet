@@ -2,6 +2,7 @@
 
 import random
 import synopsis { Span, Table }
+import /support/spans { any_span }
 
 // Each count is a date's factor times a lead time's, so any true total is quick to work out.
 pub fn try_table(
@@ -30,11 +31,11 @@ pub fn try_table(
   // Each is a rectangle, and whether it has to be exact.
   var cases: List<(Span, Span, Bool)> = [(Span(0, dates), Span(0, leads), true)]
   for date in event_dates {
-    cases.push((Span(date, date + 1), any_span(edit rng, leads), true))
+    cases.push((Span(date, date + 1), any_span(edit rng, leads, :even), true))
   }
 
   for _ in 0..50 {
-    cases.push((any_span(edit rng, dates), any_span(edit rng, leads), false))
+    cases.push((any_span(edit rng, dates, :even), any_span(edit rng, leads, :even), false))
   }
 
   fullest = Int(by_date.max() else 0) * sum_in(by_lead, Span(0, leads))
@@ -79,11 +80,6 @@ fn booked_before(by_date: [u16], by_lead: [u16], day: Int) -> Int {
 
 fn sum_in(factors: [u16], span: Span) -> Int {
   factors[span.start..span.end].sum(factor => Int(factor))
-}
-
-fn any_span(edit rng: random.Rng, size: Int) -> Span {
-  start = rng.below(size)
-  Span(start, start + 1 + rng.below(size - start))
 }
 
 fn try_the_most_bookings() {
