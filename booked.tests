@@ -1,12 +1,11 @@
 import random
 import ./src/first_format
 import ./src/plain { Pattern, Sample }
+import ./support/examples {
+  dates_from, exported_on, filled, one_to_twelve, sold_out_table, uneven_table,
+}
 import ./support/spans { span_between }
 import ./support/tables { any_day, build_with_spare, fullest_night, rooms_to_try, true_total }
-
-const counts_a = List.filled_by(4 * 3, at => u32(at + 1))
-const counts_b = List.filled_by(64 * 8, at => u32((7 * (at / 8) + 3 * (at % 8)) % 11))
-const counts_c = List.filled_by(64 * 8, at => u32(if at % 8 == at / 8 % 8 { 20 } else { 0 }))
 
 // A new build or an old one, either as it is or once it has been saved and loaded.
 fn each_version(take built: Synopsis, saved: first_format.Saved) -> Synopsis {
@@ -14,28 +13,28 @@ fn each_version(take built: Synopsis, saved: first_format.Saved) -> Synopsis {
   if each(true, false) { summary } else { from_bytes(summary.to_bytes()) }
 }
 
-fn each_a() -> Synopsis {
-  each_version(build(Table { dates: 4, leads: 3, counts: counts_a }, 10_000), first_format.exact_a)
+fn each_one_to_twelve() -> Synopsis {
+  each_version(build(one_to_twelve(), 10_000), first_format.exact_a)
 }
 
-fn each_b() -> Synopsis {
-  built = build_with_spare(Table { dates: 64, leads: 8, counts: counts_b }, 0, [20, 21])
+fn each_uneven() -> Synopsis {
+  built = build_with_spare(uneven_table(), 0, [20, 21])
   each_version(built, first_format.smallest_b)
 }
 
 test "the smallest budget is at most 64 bytes more than in the first format" {
-  expect each_b().byte_size() <= first_format.smallest_b.byte_size + 64
+  expect each_uneven().byte_size() <= first_format.smallest_b.byte_size + 64
 }
 
 test "totals by booking day, worked by hand" {
-  summary = each_a()
+  summary = each_one_to_twelve()
   expect summary.total_booked(Span(0, 4), Span(0, 3), Span(-2, 0)) == exactly(11)
   expect summary.total_booked(Span(0, 4), Span(0, 3), Span(0, 2)) == exactly(39)
   expect summary.total_booked(Span(1, 4), Span(1, 3), Span(0, 2)) == exactly(34)
 }
 
 test "backward booking days are refused, after the dates and the lead times" {
-  (summary, days) = (each_a(), Span(2, 1))
+  (summary, days) = (each_one_to_twelve(), Span(2, 1))
   expect summary.total_booked(
     Span(0, each(0, 4)),
     Span(0, 3),
@@ -51,7 +50,7 @@ test "backward booking days are refused, after the dates and the lead times" {
 }
 
 test "booking days that cut nothing give the rectangle, and those that leave nothing give 0" {
-  summary = each_b()
+  summary = each_uneven()
   expect summary.total_booked(Span(0, 64), Span(0, 8), any_day) == exactly(2563)
   expect summary.total_booked(Span(8, 16), Span(2, 5), Span(4, 14))
     == summary.total(Span(8, 16), Span(2, 5))
@@ -63,7 +62,7 @@ test "booking days that cut nothing give the rectangle, and those that leave not
 }
 
 test "cells that are all on events are exact, even among ordinary dates" {
-  summary = each_b()
+  summary = each_uneven()
   expect summary.total_booked(Span(20, 64), Span(0, 2), Span(0, 21)) == exactly(15)
   expect summary.total_booked(Span(0, 64), Span(3, 4), Span(17, 19)) == exactly(8)
 }
@@ -107,8 +106,8 @@ fn check_question(summary: Synopsis, table: Table, question: Question) {
 }
 
 test "small tables keep the rules by booking day" (sample: Sample, picks: List<u8>, spare: u8) {
-  table = Table { dates: sample.dates, leads: sample.leads, counts: sample.counts() }
-  marked = picks.map(pick => Int(pick) % 16).filter(date => date < sample.dates)
+  table = filled(sample).table()
+  marked = dates_from(picks, sample)
   (summary, complete) = (build_with_spare(table, spare, marked), build(table, 10_000, marked))
   var rng = random.new(sample.seed)
   for _ in 0..200 {
@@ -131,7 +130,7 @@ test "larger and thinner tables keep the rules by booking day" {
 
 test "bytes in the first format keep the rules by booking day" {
   summary = from_bytes(each(first_format.smallest_b, first_format.larger_b).bytes())
-  table = Table { dates: 64, leads: 8, counts: counts_b }
+  table = uneven_table()
   var rng = random.new(1)
   for _ in 0..5000 {
     check_question(summary, table, any_question(edit rng, summary))
@@ -139,7 +138,7 @@ test "bytes in the first format keep the rules by booking day" {
 }
 
 test "nights that are all cut have bounds no wider than their own, added up" {
-  summary = each_b()
+  summary = each_uneven()
   var rng = random.new(1)
   for _ in 0..500 {
     (dates, day) = (span_between(edit rng, 0, 64), rng.between(-8, 64))
@@ -168,7 +167,7 @@ test "no question pays for the dates that are wholly counted or left out" {
 }
 
 test "a pace, worked by hand" {
-  summary = each_a()
+  summary = each_one_to_twelve()
   expect summary.pace(Span(2, 4), Span(0, 3), [0, 1, 2, 2, 3, 4, 99])
     == [0, 9, 29, 29, 47, 57, 57].map(exactly)
   expect summary.pace(Span(2, 4), Span(0, 3), [any_day.start, any_day.end]) == [0, 57].map(exactly)
@@ -176,7 +175,7 @@ test "a pace, worked by hand" {
 }
 
 test "a pace that goes back is refused, after the dates and the lead times" {
-  summary = each_a()
+  summary = each_one_to_twelve()
   expect summary.pace(Span(0, each(0, 4)), Span(0, 3), [1, 3, 2]) fails BackwardDays.pace_days(3, 2)
   days = [1, 3, 2][..each(0, 3)]
   expect summary.pace(Span(2, 4), Span(0, 4), days) fails OutsideTable.leads(_)
@@ -201,14 +200,8 @@ fn check_pace(summary: Synopsis, table: Table, dates: Span, leads: Span, days: [
 }
 
 test "a pace through some events begins at 0, and never falls" {
-  (summary, days) = (each_b(), List.filled_by(24, at => 9 + at))
-  check_pace(
-    summary,
-    Table { dates: 64, leads: 8, counts: counts_b },
-    Span(16, 32),
-    Span(0, 8),
-    days,
-  )
+  (summary, days) = (each_uneven(), List.filled_by(24, at => 9 + at))
+  check_pace(summary, uneven_table(), Span(16, 32), Span(0, 8), days)
   points = summary.pace(Span(16, 32), Span(0, 8), days)
   expect points[0] == exactly(0)
   for (day, truth) in [(16, 131), (24, 448), (32, 631)] {
@@ -217,8 +210,8 @@ test "a pace through some events begins at 0, and never falls" {
 }
 
 test "every pace of a small table keeps the rules" (sample: Sample, picks: List<u8>, spare: u8) {
-  table = Table { dates: sample.dates, leads: sample.leads, counts: sample.counts() }
-  marked = picks.map(pick => Int(pick) % 16).filter(date => date < sample.dates)
+  table = filled(sample).table()
+  marked = dates_from(picks, sample)
   summary = build_with_spare(table, spare, marked)
   var rng = random.new(sample.seed)
   for _ in 0..30 {
@@ -229,13 +222,13 @@ test "every pace of a small table keeps the rules" (sample: Sample, picks: List<
 }
 
 // A hotel of 20 rooms that's full every night, as it was built or once it has been loaded.
-fn each_c() -> Synopsis {
-  built = build_with_spare(Table { dates: 64, leads: 8, counts: counts_c }, 0, [], 20)
+fn each_sold_out() -> Synopsis {
+  built = build_with_spare(sold_out_table(), 0, [], 20)
   if each(true, false) { built } else { from_bytes(built.to_bytes()) }
 }
 
 test "the rooms count only for nights that have a cell in the total" {
-  summary = each_c()
+  summary = each_sold_out()
   expect summary.total(Span(10, 11), Span(2, 5)).high == 20
   two_nights = summary.total_booked(Span(0, 64), Span(3, 4), Span(7, 9))
   expect two_nights.low <= 20 <= two_nights.high <= 40
@@ -244,7 +237,7 @@ test "the rooms count only for nights that have a cell in the total" {
 }
 
 test "each point of a pace is limited by its own nights" {
-  points = each_c().pace(Span(8, 16), Span(0, 8), [1, 2, 3, 4, 16])
+  points = each_sold_out().pace(Span(8, 16), Span(0, 8), [1, 2, 3, 4, 16])
   for at, most in [0, 20, 40, 60] { expect points[at].low == 0 and points[at].high <= most }
   expect points[4].high == 160
 }
@@ -282,8 +275,8 @@ test "small tables keep every rule with any rooms, even too few" (
   picks: List<u8>,
   spare: u8,
 ) {
-  table = Table { dates: sample.dates, leads: sample.leads, counts: sample.counts() }
-  marked = picks.map(pick => Int(pick) % 16).filter(date => date < sample.dates)
+  table = filled(sample).table()
+  marked = dates_from(picks, sample)
   var rng = random.new(sample.seed)
   fullest = fullest_night(table, left_out: marked)
   for rooms in rooms_to_try(table) {
@@ -311,14 +304,14 @@ test "small tables keep every rule with any rooms, even too few" (
 }
 
 test "an exported table is exact on both sides of its last booking day, which an event can move" {
-  var counts = plain.exported_on(40, counts_b, 8)
+  var exported = exported_on(40, uneven_table())
   (dates, leads) = (Span(0, 64), Span(0, 8))
-  summary = build_with_spare(Table { dates: 64, leads: 8, counts }, 0, [])
+  summary = build_with_spare(exported.table(), 0, [])
   expect summary.total_booked(dates, leads, Span(40, any_day.end)) == exactly(0)
   expect summary.total_booked(dates, leads, Span(any_day.start, 40)) == exactly(1748)
 
-  counts[50 * 8 + 2] = 5
-  with_event = build_with_spare(Table { dates: 64, leads: 8, counts }, 0, [50])
+  exported.counts[50 * 8 + 2] = 5
+  with_event = build_with_spare(exported.table(), 0, [50])
   last_day = with_event.total_booked(dates, leads, Span(48, 49))
   expect last_day.low <= 5 <= last_day.high
   expect with_event.total_booked(dates, leads, Span(49, any_day.end)) == exactly(0)
@@ -332,10 +325,9 @@ test "a table that's exported on any day keeps every rule, and has nothing after
 ) {
   var rng = random.new(sample.seed)
   today = rng.between(-sample.leads, sample.dates)
-  counts = plain.exported_on(today, sample.counts(), sample.leads)
-  table = Table { dates: sample.dates, leads: sample.leads, counts }
-  marked = picks.map(pick => Int(pick) % 16).filter(date => date < sample.dates)
-  last = plain.last_booking_day(counts, table.leads) else -99
+  table = exported_on(today, filled(sample).table()).table()
+  marked = dates_from(picks, sample)
+  last = plain.last_booking_day(table.counts, table.leads) else -99
   fullest = max(fullest_night(table), 1)
   for rooms in [none, some(fullest)] {
     summary = build_with_spare(table, spare / 4, marked, rooms)
@@ -367,8 +359,7 @@ test "a hotel whose pickup is steady shows no slowdown, whenever it's exported" 
   (dates, leads) = (rng.between(100, 200), rng.between(40, 64))
   finished = List.filled_by(dates * leads, _ => u32(rng.between(8, 12)))
   today = rng.between(20, dates - leads)
-  counts = plain.exported_on(today, finished, leads)
-  table = Table { dates, leads, counts }
+  table = exported_on(today, Table { dates, leads, counts: finished }).table()
   summary = build_with_spare(table, rng.between(100, 400), [])
 
   // Yesterday, the day before, last week and the week before.

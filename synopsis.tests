@@ -3,17 +3,9 @@ import ./src/first_format
 import ./src/model
 import ./src/plain { Pattern, Sample }
 import ./src/second_format
+import ./support/examples { dates_from, exported_on, filled, uneven_table }
 import ./support/spans { any_span }
 import ./support/tables { build_with_spare, fullest_night, least_budget, rooms_to_try, true_total }
-
-const counts_b = List.filled_by(64 * 8, at => u32((7 * (at / 8) + 3 * (at % 8)) % 11))
-
-fn table_b() -> Table { Table { dates: 64, leads: 8, counts: counts_b } }
-
-// Event dates for a sample, in no order and with repeats.
-fn dates_from(picks: [u8], sample: Sample) -> List<Int> {
-  picks.map(pick => Int(pick) % 16).filter(date => date < sample.dates)
-}
 
 // Checks the rules in NOTES.md on one rectangle, against a total that's counted cell by cell.
 fn check_rectangle(summary: Synopsis, table: Table, dates: Span, leads: Span) {
@@ -31,8 +23,7 @@ test "every rectangle of a small table keeps the rules" (
   spare: u8,
 ) {
   marked = dates_from(picks, sample)
-  counts = sample.counts()
-  table = Table { dates: sample.dates, leads: sample.leads, counts }
+  table = filled(sample).table()
   budget = least_budget(table, marked) + spare
   summary = build(table, budget, marked)
   expect summary.byte_size() <= budget
@@ -103,12 +94,12 @@ fn check_against_model(
 }
 
 test "small tables agree with the plain model" (sample: Sample, picks: List<u8>, budget: u16) {
-  table = Table { dates: sample.dates, leads: sample.leads, counts: sample.counts() }
+  table = filled(sample).table()
   check_against_model(table, budget % 700, dates_from(picks, sample), 50)
 }
 
 test "tables with rooms agree with the plain model" (sample: Sample, picks: List<u8>, budget: u16) {
-  table = Table { dates: sample.dates, leads: sample.leads, counts: sample.counts() }
+  table = filled(sample).table()
   for rooms in rooms_to_try(table) {
     check_against_model(table, budget % 700, dates_from(picks, sample), 50, rooms)
   }
@@ -128,9 +119,8 @@ test "tables of any shape agree with the plain model" (pattern: Pattern, seed: u
 test "exported tables agree with the plain model" (pattern: Pattern, seed: u16) {
   var rng = random.new(seed)
   (dates, leads) = (rng.between(1, 70), rng.between(1, 30))
-  finished = plain.make_counts(dates, leads, pattern, seed)
-  counts = plain.exported_on(rng.between(-leads, dates), finished, leads)
-  table = Table { dates, leads, counts }
+  finished = Table { dates, leads, counts: plain.make_counts(dates, leads, pattern, seed) }
+  table = exported_on(rng.between(-leads, dates), finished).table()
   marked = List.filled_by(rng.below(4), _ => rng.below(dates))
   rooms = if rng.chance(0.5) { some(max(fullest_night(table), 1)) } else { none }
   budget = least_budget(table, marked, rooms) + rng.below(300)
@@ -180,10 +170,10 @@ test "no call pays for the length of a table that has no cells" (
 }
 
 test "with room for every term, every count is exact" (sample: Sample) {
-  counts = sample.counts()
-  summary = build(Table { dates: sample.dates, leads: sample.leads, counts }, Int.max_value())
+  table = filled(sample).table()
+  summary = build(table, Int.max_value())
   expect summary.byte_size() < 2000
-  for at, count in counts {
+  for at, count in table.counts {
     (date, lead) = (at / sample.leads, at % sample.leads)
     expect summary.total(Span(date, date + 1), Span(lead, lead + 1)) == exactly(count)
   }
@@ -191,8 +181,7 @@ test "with room for every term, every count is exact" (sample: Sample) {
 
 test "a refusal names the smallest budget that works" (sample: Sample, picks: List<u8>) {
   marked = dates_from(picks, sample)
-  counts = sample.counts()
-  table = Table { dates: sample.dates, leads: sample.leads, counts }
+  table = filled(sample).table()
   needed = least_budget(table, marked)
   expect build(table, needed, marked).byte_size() == needed
   expect build(table, needed - 1, marked) fails :budget_too_small(_)
@@ -201,8 +190,7 @@ test "a refusal names the smallest budget that works" (sample: Sample, picks: Li
 
 test "events keep exact counts in the smallest budget" (sample: Sample, picks: List<u8>) {
   marked = dates_from(picks, sample)
-  counts = sample.counts()
-  table = Table { dates: sample.dates, leads: sample.leads, counts }
+  table = filled(sample).table()
   summary = build_with_spare(table, 0, marked)
   expect summary.event_dates() == Set.of(marked).keys().sorted()
 
@@ -228,11 +216,11 @@ test "an event outside the table is refused" {
 }
 
 test "rooms below 1 are refused, after the table and the events, and before the budget" {
-  expect build(table_b(), each(0, 999), rooms: 0) fails :too_few_rooms(0)
-  expect build(table_b(), 0, rooms: -3) fails :too_few_rooms(-3)
-  expect build(table_b(), 0, rooms: 1) fails :budget_too_small(_)
-  expect build(table_b(), 0, [64], each(0, -3)) fails :no_such_date(64)
-  expect build(Table { ..table_b(), dates: 63 }, 0, rooms: 0) fails :wrong_shape
+  expect build(uneven_table(), each(0, 999), rooms: 0) fails :too_few_rooms(0)
+  expect build(uneven_table(), 0, rooms: -3) fails :too_few_rooms(-3)
+  expect build(uneven_table(), 0, rooms: 1) fails :budget_too_small(_)
+  expect build(uneven_table(), 0, [64], each(0, -3)) fails :no_such_date(64)
+  expect build(Table { ..uneven_table(), dates: 63 }, 0, rooms: 0) fails :wrong_shape
   expect Refused.too_few_rooms(-3).text() == "a hotel can't have -3 rooms: it needs at least 1"
 }
 
@@ -243,7 +231,7 @@ test "rooms take 16 bytes of the budget, and are saved" (
   rooms: Rooms,
 ) {
   marked = dates_from(picks, sample)
-  table = Table { dates: sample.dates, leads: sample.leads, counts: sample.counts() }
+  table = filled(sample).table()
   needed = least_budget(table, marked, rooms)
   expect needed == least_budget(table, marked) + 16
   expect build(table, needed, marked, rooms).byte_size() == needed
@@ -256,8 +244,8 @@ test "rooms take 16 bytes of the budget, and are saved" (
 }
 
 test "a night's high is at most the rooms, and the whole table stays exact" {
-  budget = least_budget(table_b(), [], 50)
-  summary = build(table_b(), budget, rooms: 50)
+  budget = least_budget(uneven_table(), [], 50)
+  summary = build(uneven_table(), budget, rooms: 50)
   expect budget <= 172 and summary.rooms() == 50
   expect summary.total(Span(10, 11), Span(0, 8)).text() == "about 39 (21 to 50)"
   window = summary.total(Span(10, 11), Span(2, 5))
@@ -266,7 +254,7 @@ test "a night's high is at most the rooms, and the whole table stays exact" {
 }
 
 test "with rooms, events stay exact, and a loaded synopsis gives the same answers" {
-  summary = build_with_spare(table_b(), 0, [20, 21], 50)
+  summary = build_with_spare(uneven_table(), 0, [20, 21], 50)
   expect summary.total(Span(20, 22), Span(0, 8)) == exactly(77)
   night = summary.total(Span(10, 11), Span(0, 8))
   expect night.low <= 39 <= night.high <= 50
@@ -281,7 +269,7 @@ test "with rooms, events stay exact, and a loaded synopsis gives the same answer
 }
 
 test "an overbooked night stays within its bounds, which rise only to the fullest night" {
-  built = build(table_b(), 172, rooms: 40)
+  built = build(uneven_table(), 172, rooms: 40)
   for summary in [built, from_bytes(built.to_bytes())] {
     expect summary.rooms() == 40
     expect summary.total(Span(6, 7), Span(0, 8)).high == 46         // That's just what it has.
@@ -290,9 +278,9 @@ test "an overbooked night stays within its bounds, which rise only to the fulles
 }
 
 test "an overbooked event is exact, and raises no other night's high" {
-  var counts = copy counts_b
+  var counts = copy uneven_table().counts
   counts[20 * 8] += 100
-  table = Table { dates: 64, leads: 8, counts }
+  table = Table { ..uneven_table(), counts }
   summary = build_with_spare(table, 0, [20], 50)
   expect summary.total(Span(20, 21), Span(0, 8)) == exactly(138)
   expect summary.total(Span(10, 11), Span(0, 8)).high == 50
@@ -300,7 +288,7 @@ test "an overbooked event is exact, and raises no other night's high" {
 }
 
 test "a hotel may have the greatest whole number of rooms" {
-  built = build(table_b(), 10_000, rooms: Int.max_value())
+  built = build(uneven_table(), 10_000, rooms: Int.max_value())
   for summary in [built, from_bytes(built.to_bytes())] {
     expect summary.rooms() == Int.max_value()
     expect summary.total(Span(8, 11), Span(0, 8)) == exactly(114)
@@ -337,8 +325,7 @@ test "a saved synopsis fits the budget, and reads back the same" (
   spare: u8,
 ) {
   marked = dates_from(picks, sample)
-  counts = sample.counts()
-  table = Table { dates: sample.dates, leads: sample.leads, counts }
+  table = filled(sample).table()
   budget = least_budget(table, marked) + spare
   summary = build(table, budget, marked)
   expect summary.to_bytes().size <= budget
@@ -422,7 +409,7 @@ fn in_second_format(saved: [u8]) -> List<u8> {
 }
 
 test "a build with no rooms saves what the second format did, and 4 bytes for its last day" {
-  table = table_b()
+  table = uneven_table()
   expect least_budget(table, []) == 156
   expect build(table, 156).rooms() is none
   expect build(table, 156).total(Span(10, 11), Span(0, 8)).text() == "about 39 (21 to 57)"

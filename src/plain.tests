@@ -31,11 +31,6 @@ pub fn make_counts(dates: Int, leads: Int, pattern: Pattern, seed: Int) -> List<
   }))
 }
 
-// Sets to 0 each cell that was booked on this day or later.
-pub fn exported_on(day: Int, counts: [u32], leads: Int) -> List<u32> {
-  List.filled_by(counts.size, at => if at / leads - at % leads < day { counts[at] } else { 0 })
-}
-
 pub fn last_booking_day(counts: [u32], leads: Int) -> Int? {
   booked = List.filled_by(counts.size, at => at).filter(at => counts[at] > 0)
   booked.map(at => at / leads - at % leads).max()
