@@ -2,15 +2,14 @@ import random
 import ./src/first_format
 import ./src/plain { Pattern, Sample }
 import ./support/examples {
-  dates_from, exported_on, filled, one_to_twelve, sold_out_table, uneven_table,
+  built_or_loaded, dates_from, exported_on, filled, one_to_twelve, sold_out_table, uneven_table,
 }
 import ./support/spans { span_between }
 import ./support/tables { any_day, build_with_spare, fullest_night, rooms_to_try, true_total }
 
 // A new build or an old one, either as it is or once it has been saved and loaded.
 fn each_version(take built: Synopsis, saved: first_format.Saved) -> Synopsis {
-  summary = if each(true, false) { built } else { from_bytes(saved.bytes()) }
-  if each(true, false) { summary } else { from_bytes(summary.to_bytes()) }
+  built_or_loaded(if each(true, false) { built } else { from_bytes(saved.bytes()) })
 }
 
 fn each_one_to_twelve() -> Synopsis {
@@ -221,10 +220,9 @@ test "every pace of a small table keeps the rules" (sample: Sample, picks: List<
   }
 }
 
-// A hotel of 20 rooms that's full every night, as it was built or once it has been loaded.
+// A hotel of 20 rooms that's full every night.
 fn each_sold_out() -> Synopsis {
-  built = build_with_spare(sold_out_table(), 0, [], 20)
-  if each(true, false) { built } else { from_bytes(built.to_bytes()) }
+  built_or_loaded(build_with_spare(sold_out_table(), 0, rooms: 20))
 }
 
 test "the rooms count only for nights that have a cell in the total" {
@@ -370,4 +368,27 @@ test "a hotel whose pickup is steady shows no slowdown, whenever it's exported" 
       (summary.total_booked(question.dates, question.leads, days), question.truth(table))
     expect 75 * truth <= 100 * total.estimate <= most_percent * truth
   }
+}
+
+test "a table with no bookings gives exactly 0, whatever is asked" {
+  empty = Table { dates: 5, leads: 3, counts: List.filled(15, u32(0)) }
+  summary = built_or_loaded(build_with_spare(empty, 0, [2], 10))
+  (dates, leads) = (summary.all_dates(), summary.all_leads())
+  expect summary.total(dates, leads) == exactly(0)
+  expect summary.total(Span(3, 4), Span(1, 2)) == exactly(0)
+  expect summary.total_booked(dates, leads, Span(-1, 2)) == exactly(0)
+  expect summary.pace(dates, leads, [-9, 0, 9]) == [0, 0, 0].map(exactly)
+  expect summary.rooms() == 10 and summary.night_limit() == 10
+}
+
+test "the last booking day may be before the first date" {
+  summary = built_or_loaded(build(exported_on(0, one_to_twelve()).table(), 10_000))
+  expect summary.pace(Span(0, 4), Span(0, 3), [-2, -1, 0, 1, 99]) == [0, 3, 11, 11, 11].map(exactly)
+  expect summary.total(Span(2, 4), Span(0, 3)) == exactly(0)
+}
+
+test "a total is exact if only events have a cell by the last booking day" {
+  summary = built_or_loaded(build_with_spare(exported_on(40, uneven_table()).table(), 0, [45, 46]))
+  expect summary.total(Span(45, 64), Span(0, 8)) == exactly(11)
+  expect summary.total_booked(Span(45, 64), Span(0, 8), Span(39, 99)) == exactly(5)
 }

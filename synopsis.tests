@@ -3,7 +3,9 @@ import ./src/first_format
 import ./src/model
 import ./src/plain { Pattern, Sample }
 import ./src/second_format
-import ./support/examples { dates_from, exported_on, filled, uneven_table }
+import ./support/examples {
+  built_or_loaded, dates_from, exported_on, filled, one_to_twelve, uneven_table,
+}
 import ./support/spans { any_span }
 import ./support/tables { build_with_spare, fullest_night, least_budget, rooms_to_try, true_total }
 
@@ -453,4 +455,47 @@ test "a failure says what's wrong" {
     == "the budget is too small: at least 412 bytes are needed"
   expect OutsideTable.leads(Span(9, 2)).text() == "9..2 isn't a span of the table's lead times"
   expect Unreadable.damaged.text() == "the saved synopsis is damaged"
+}
+
+test "if every date is an event, the night's limit is the rooms, and limits nothing" {
+  summary = built_or_loaded(build_with_spare(one_to_twelve(), 0, [0, 1, 2, 3], 5))
+  expect summary.night_limit() == 5
+  expect summary.total(Span(3, 4), Span(0, 3)) == exactly(33)
+  expect summary.total_booked(Span(0, 4), Span(0, 3), Span(0, 2)) == exactly(39)
+}
+
+test "another format's digit is damage, and any other digit is an unknown format" {
+  var body = build_with_spare(uneven_table(), 0, rooms: each(none, some(50))).to_bytes()
+  body.truncate(body.size - 4)
+  for digit in "123".bytes {
+    body[signature.size] = digit
+    expect from_bytes(with_checksum(body)) fails :damaged
+  }
+
+  for digit in "05".bytes {
+    body[signature.size] = digit
+    expect from_bytes(with_checksum(body)) fails :unknown_format
+  }
+}
+
+test "bytes that end early are only called damaged once they've named a format" {
+  expect from_bytes("") fails :unknown_format
+  expect from_bytes("HBS") fails :unknown_format
+  expect from_bytes("HBS4") fails :damaged
+  expect Unreadable.unknown_format.text()
+    == "these bytes aren't a synopsis that this version can read"
+}
+
+// Why a build with no budget and no rooms is refused.
+fn first_refusal(table: Table, marked: [Int]) -> Text {
+  _ = build(table, 0, marked, 0) catch refusal { return refusal.text() }
+  panic("nothing fits in no bytes")
+}
+
+test "a build with several faults is refused for the first" {
+  expect first_refusal(Table { dates: -1, leads: Int.max_value(), counts: [] }, [9])
+    == "the table doesn't have one count for each date and lead time"
+  expect first_refusal(Table { dates: 268_435_457, leads: 0, counts: [] }, [9])
+    == "the table has more than 268435456 cells, dates or lead times"
+  expect first_refusal(one_to_twelve(), [1, 9, -1]) == "the event on date 9 is outside the table"
 }

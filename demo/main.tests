@@ -1,5 +1,6 @@
 import crc
 import synopsis { Synopsis }
+import /support/examples { built_or_loaded }
 
 // Bounds from zero to the table's total would keep every rule, and be of no use.
 test "five years of a hotel in 16,000 bytes give tight answers for each month" {
@@ -131,6 +132,26 @@ test "the last night is estimated within 110, near the smallest budget" {
 test "the last night's late bookings are estimated within 40" {
   (length, truth) = each((1825, 30), (1827, 27), (2191, 21))
   check_last_night(length, each(4000, 8000), Span(0, 7), truth, 40)
+}
+
+test "the last date may be an event, and the night before is then the last ordinary one" {
+  table = Table { dates, leads: hotel.leads, counts: hotel.bookings(dates, 1) }
+  summary = built_or_loaded(synopsis.build(table, 4_000, hotel.festivals(dates) + [1824]))
+  expect summary.total(Span(1824, 1825), Span(0, 7)).text() == "exactly 30"
+  expect true_total(table, Span(1823, 1824), Span(0, 7)) == 31
+  expect summary.total(Span(1823, 1824), Span(0, 7)).text() == "about 23 (0 to 403)"
+  expect summary.total(Span(1823, 1825), Span(0, 7)).text() == "about 53 (30 to 433)"
+}
+
+test "the last lead time may hold all that was booked 90 days ahead or more" {
+  counts = hotel.bookings(dates, 1)
+  rows = counts.chunks(hotel.leads).map(row => row[..90] + [u32(row[90..].sum())])
+  table = Table { dates, leads: 91, counts: rows.flatten() }
+  summary = built_or_loaded(synopsis.build(table, 16_000, hotel.festivals(dates)))
+  (july, earliest) = (Span(546, 577), Span(90, 91))
+  expect summary.total(summary.all_dates(), earliest).text() == "exactly 25493"
+  expect true_total(table, july, earliest) == 833
+  expect summary.total(july, earliest).text() == "about 838 (822 to 864)"
 }
 
 // The hotel at 4,000 bytes, as it was saved in the second and third formats. The last was exported

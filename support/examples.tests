@@ -1,6 +1,6 @@
 // The tables that several files of tests use.
 
-import synopsis { Table }
+import synopsis { Synopsis, Table }
 import /src/plain { Sample }
 
 // A `Table` only borrows its counts, so a function that makes one returns this.
@@ -38,3 +38,8 @@ pub fn uneven_table() -> Table { Table { dates: 64, leads: 8, counts: uneven_cou
 
 // Each night has 20 bookings, all at one lead time.
 pub fn sold_out_table() -> Table { Table { dates: 64, leads: 8, counts: sold_out_counts } }
+
+// Runs the test on a synopsis as it is, and again once it has been saved and loaded.
+pub fn built_or_loaded(take summary: Synopsis) -> Synopsis {
+  if each(true, false) { summary } else { synopsis.from_bytes(summary.to_bytes()) }
+}
