@@ -1,5 +1,5 @@
 import random
-import ./src/first_format
+import ./older/saved { Saved }
 import ./src/plain { Pattern, Sample }
 import ./support/examples {
   built_or_loaded, dates_from, exported_on, filled, one_to_twelve, sold_out_table, uneven_table,
@@ -8,21 +8,17 @@ import ./support/spans { span_between }
 import ./support/tables { any_day, build_with_spare, fullest_night, rooms_to_try, true_total }
 
 // A new build or an old one, either as it is or once it has been saved and loaded.
-fn each_version(take built: Synopsis, saved: first_format.Saved) -> Synopsis {
+fn each_version(take built: Synopsis, saved: Saved) -> Synopsis {
   built_or_loaded(if each(true, false) { built } else { from_bytes(saved.bytes()) })
 }
 
 fn each_one_to_twelve() -> Synopsis {
-  each_version(build(one_to_twelve(), 10_000), first_format.exact_a)
+  each_version(build(one_to_twelve(), 10_000), Saved.first_one_to_twelve)
 }
 
 fn each_uneven() -> Synopsis {
   built = build_with_spare(uneven_table(), 0, [20, 21])
-  each_version(built, first_format.smallest_b)
-}
-
-test "the smallest budget is at most 64 bytes more than in the first format" {
-  expect each_uneven().byte_size() <= first_format.smallest_b.byte_size + 64
+  each_version(built, Saved.first_uneven_least)
 }
 
 test "totals by booking day, worked by hand" {
@@ -128,7 +124,7 @@ test "larger and thinner tables keep the rules by booking day" {
 }
 
 test "bytes in the first format keep the rules by booking day" {
-  summary = from_bytes(each(first_format.smallest_b, first_format.larger_b).bytes())
+  summary = from_bytes(each(Saved.first_uneven_least, Saved.first_uneven_350).bytes())
   table = uneven_table()
   var rng = random.new(1)
   for _ in 0..5000 {

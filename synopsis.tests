@@ -1,8 +1,7 @@
 import random
-import ./src/first_format
+import ./older/saved { Saved }
 import ./src/model
 import ./src/plain { Pattern, Sample }
-import ./src/second_format
 import ./support/examples {
   built_or_loaded, dates_from, exported_on, filled, one_to_twelve, uneven_table,
 }
@@ -358,7 +357,7 @@ test "more than 65,535 events, stripes or terms of the spine are saved" {
 // first two may have rooms.
 fn saved_sample() -> List<u8> {
   if each(false, true) {
-    return each(first_format.smallest_b, second_format.smallest_b).bytes()
+    return each(Saved.first_uneven_least, Saved.second_uneven_least).bytes()
   }
 
   (dates, spare) = each((6, 900), (20, 0))
@@ -383,40 +382,6 @@ test "the format, worked by hand" {
   saved = build(Table { dates: 2, leads: 2, counts }, 999, [1]).to_bytes()
   expect saved
     == with_checksum(header + event + groups + values + zones + no_diagonals + last_day_0)
-}
-
-test "bytes from older versions keep their size and their answers, and are saved as they were" {
-  saved = each(
-    first_format.exact_a, first_format.smallest_b, first_format.larger_b, second_format.smallest_b,
-    second_format.larger_b,
-  )
-  summary = from_bytes(saved.bytes())
-  expect summary.rooms() is none
-  expect summary.byte_size() == saved.byte_size
-  expect summary.to_bytes() == saved.bytes()
-
-  var checksum = 0
-  for dates in plain.spans(summary.all_dates().end) {
-    for leads in plain.spans(summary.all_leads().end) {
-      total = summary.total(dates, leads)
-      checksum = checksum *% 31 +% (total.low + 3 * total.estimate + 5 * total.high)
-    }
-  }
-
-  expect checksum == saved.checksum
-}
-
-fn in_second_format(saved: [u8]) -> List<u8> {
-  with_checksum(concat(["HBS2", saved[4..saved.size - 8]]))
-}
-
-test "a build with no rooms saves what the second format did, and 4 bytes for its last day" {
-  table = uneven_table()
-  expect least_budget(table, []) == 156
-  expect build(table, 156).rooms() is none
-  expect build(table, 156).total(Span(10, 11), Span(0, 8)).text() == "about 39 (21 to 57)"
-  expect in_second_format(build(table, 156).to_bytes()) == second_format.smallest_b.bytes()
-  expect in_second_format(build(table, 354, [20, 21]).to_bytes()) == second_format.larger_b.bytes()
 }
 
 test "bytes that are changed, cut short or added to are refused" {

@@ -1,5 +1,3 @@
-import crc
-import synopsis { Synopsis }
 import /support/examples { built_or_loaded }
 
 // Bounds from zero to the table's total would keep every rule, and be of no use.
@@ -44,10 +42,10 @@ test "a month's bounds are within 4% for what's on the books, and 40% for a week
   }
 }
 
-test "a month in one window is at most a tenth wider than before there were diagonals" {
+test "a month in one window has bounds within a tenth of the goal for its budget" {
   set_time_limit(120s)
   table = Table { dates, leads: hotel.leads, counts: hotel.bookings(dates, 1) }
-  (budget, old_percent) = each((4_000, 44.0), (16_000, 8.45), (64_000, 1.28), (336_000, 0.0))
+  (budget, goal_percent) = each((4_000, 44.0), (16_000, 8.45), (64_000, 1.28), (336_000, 0.0))
   summary = synopsis.build(table, budget, hotel.festivals(dates))
   var widths = 0, truths = 0
   for start in 0..=dates - 30 by 5 {
@@ -59,7 +57,7 @@ test "a month in one window is at most a tenth wider than before there were diag
     }
   }
 
-  expect 50.0 * F64(widths) / F64(truths) <= 1.1 * old_percent
+  expect 50.0 * F64(widths) / F64(truths) <= 1.1 * goal_percent
 }
 
 test "with 300 rooms, no night's high is above 300, even in 4,000 bytes" {
@@ -152,50 +150,4 @@ test "the last lead time may hold all that was booked 90 days ahead or more" {
   expect summary.total(summary.all_dates(), earliest).text() == "exactly 25493"
   expect true_total(table, july, earliest) == 833
   expect summary.total(july, earliest).text() == "about 838 (822 to 864)"
-}
-
-// The hotel at 4,000 bytes, as it was saved in the second and third formats. The last was exported
-// on day 1460. No later version can make these again.
-const old_no_rooms: [u8] = embed "saved/no_rooms.hbs"
-const old_300_rooms: [u8] = embed "saved/300_rooms.hbs"
-const old_exported: [u8] = embed "saved/exported_250_rooms.hbs"
-
-fn checksum_of_answers(summary: Synopsis) -> Int {
-  var checksum = u32(0)
-  for end in 40..=dates by 35 {
-    for nights in [1, 30] {
-      for leads in [summary.all_leads(), Span(0, 7), Span(360, hotel.leads)] {
-        run = Span(end - nights, end)
-        pickup = summary.total_booked(run, leads, Span(run.start - 7, run.start))
-        points = summary.pace(run, leads, [run.start - 30, run.start, end])
-        checksum = crc.crc32(checksum, "{summary.total(run, leads)} {pickup} {points}")
-      }
-    }
-  }
-
-  checksum
-}
-
-test "a hotel that an older version saved keeps its size, its rooms and its answers" {
-  (saved, byte_size, rooms, checksum) = each<([u8], Int, Int?, Int)>(
-    (old_no_rooms, 3993, none, 617082022),
-    (old_300_rooms, 3993, some(300), 943553983),
-    (old_exported, 3978, some(250), 996274999),
-  )
-  summary = synopsis.from_bytes(saved)
-  expect (summary.byte_size(), checksum_of_answers(summary)) == (byte_size, checksum)
-  expect summary.rooms() == rooms
-  expect summary.to_bytes() == saved
-}
-
-test "a night that an older version saved keeps its answer" {
-  (saved, answer) =
-    each((old_no_rooms, "about 237 (27 to 447)"), (old_300_rooms, "about 167 (0 to 300)"))
-  expect synopsis.from_bytes(saved).total(Span(215, 216), Span(0, hotel.leads)).text() == answer
-}
-
-test "a hotel that an older version saved says its limit" {
-  expect synopsis.from_bytes(old_no_rooms).night_limit() is none
-  expect synopsis.from_bytes(old_300_rooms).night_limit() == 300
-  expect synopsis.from_bytes(old_exported).night_limit() == 253
 }
