@@ -249,19 +249,6 @@ fn tighten(edit points: [Total]) {
   }
 }
 
-// Combines two sets of bounds on one total. They always overlap, unless the synopsis was forged.
-fn Total.narrowed(self, other_low: Int, other_high: Int) -> Total {
-  high = min(@high, other_high)
-  low = min(max(@low, other_low), high)
-  Total { low, estimate: @estimate.clamp(low, high), high }
-}
-
-// An estimate, with the shape's binary places.
-type Fraction = i128 where -(1 << 126) <= it <= 1 << 126
-
-// No table has enough cells for this guard to fail, even if its terms were forged.
-inline fn add_fractions(a: Fraction, b: Fraction) -> Fraction { a + b }
-
 // What some rectangles add up to. `exact` is for their events, and the rest for the other dates.
 // The bounds are measured from `fraction`, and the estimate that's given comes from `guess`.
 data Tally {
@@ -452,16 +439,4 @@ fn Synopsis.diagonal_margin(self, dates: Span, day: Int) -> i128? {
 
   // It's off by the difference of two of the diagonal's errors, and there's none where that begins.
   if dates.start == max(day, 0) { limit } else { 2 * limit }
-}
-
-// The dates of a span that aren't events, as the ordinary table numbers them.
-fn Synopsis.ordinary_rows(self, dates: Span) -> Span {
-  require dates.is_within(@all_dates().end)
-  claim result.start == @rows_before(dates.start) and result.end == @rows_before(dates.end)
-  claim result.is_within(@ordinary.shape.dates.size)
-  claim never panics
-
-  rows = @events.rows_in(dates)
-  proof splits_dates(self, dates, rows)
-  Span(dates.start - rows.start, dates.end - rows.end)
 }
