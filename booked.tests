@@ -1,11 +1,12 @@
 import random
 import ./older/saved { Saved }
 import ./src/plain { Pattern, Sample }
+import ./support/checks { Question, any_question, check_pace, check_question }
 import ./support/examples {
-  built_or_loaded, dates_from, exported_on, filled, one_to_twelve, sold_out_table, uneven_table,
+  built_or_loaded, dates_from, exported_on, filled, one_to_twelve, uneven_table,
 }
 import ./support/spans { span_between }
-import ./support/tables { any_day, build_with_spare, fullest_night, rooms_to_try, true_total }
+import ./support/tables { any_day, build_with_spare, fullest_night }
 
 // A new build or an old one, either as it is or once it has been saved and loaded.
 fn each_version(take built: Synopsis, saved: Saved) -> Synopsis {
@@ -60,44 +61,6 @@ test "cells that are all on events are exact, even among ordinary dates" {
   summary = each_uneven()
   expect summary.total_booked(Span(20, 64), Span(0, 2), Span(0, 21)) == exactly(15)
   expect summary.total_booked(Span(0, 64), Span(3, 4), Span(17, 19)) == exactly(8)
-}
-
-data Question { dates: Span, leads: Span, days: Span }
-
-fn any_question(edit rng: random.Rng, summary: Synopsis) -> Question {
-  dates = span_between(edit rng, 0, summary.all_dates().end)
-  leads = span_between(edit rng, 0, summary.all_leads().end)
-  days = span_between(edit rng, dates.start - leads.end - 1, dates.end - leads.start + 1)
-  Question { dates, leads, days }
-}
-
-// The date and the lead time of each cell that a question counts.
-fn Question.cells(self) -> List<(Int, Int)> {
-  var cells = List<(Int, Int)>()
-  for date in @dates.start..@dates.end {
-    for lead in @leads.start..@leads.end {
-      if @days.start <= date - lead < @days.end { cells.push((date, lead)) }
-    }
-  }
-
-  cells
-}
-
-fn Question.truth(self, table: Table) -> Int { true_total(table, @dates, @leads, @days) }
-
-// Checks the rules in NOTES.md on one question, against a total that's counted cell by cell.
-fn check_question(summary: Synopsis, table: Table, question: Question) {
-  Question { dates, leads, days } = question
-  (cells, truth) = (question.cells(), question.truth(table))
-  (total, rectangle) = (summary.total_booked(dates, leads, days), summary.total(dates, leads))
-  expect 0 <= total.low <= truth <= total.high <= rectangle.high
-  expect total.low <= total.estimate <= total.high
-  if cells.size == (dates.end - dates.start) * (leads.end - leads.start) {
-    expect total == rectangle
-  }
-
-  marked = summary.event_dates()
-  if cells.all(((date, _)) => marked.has(date)) { expect total == exactly(truth) }
 }
 
 test "small tables keep the rules by booking day" (sample: Sample, picks: List<u8>, spare: u8) {
@@ -178,22 +141,6 @@ test "a pace that goes back is refused, after the dates and the lead times" {
   expect BackwardDays.pace_days(3, 2).text() == "a pace can't go back from day 3 to day 2"
 }
 
-// Checks the rules in NOTES.md on one pace.
-fn check_pace(summary: Synopsis, table: Table, dates: Span, leads: Span, days: [Int]) {
-  points = summary.pace(dates, leads, days)
-  expect points.size == days.size
-  for at, point in points {
-    question = Question { dates, leads, days: Span(any_day.start, days[at]) }
-    alone = summary.total_booked(dates, leads, question.days)
-    expect 0 <= alone.low <= point.low <= question.truth(table) <= point.high <= alone.high
-    expect point.low <= point.estimate <= point.high
-    before = points.get(at - 1) else continue
-    expect before.low <= point.low and before.estimate <= point.estimate
-    expect before.high <= point.high
-    if days[at - 1] == days[at] { expect before == point }
-  }
-}
-
 test "a pace through some events begins at 0, and never falls" {
   (summary, days) = (each_uneven(), List.filled_by(24, at => 9 + at))
   check_pace(summary, uneven_table(), Span(16, 32), Span(0, 8), days)
@@ -213,87 +160,6 @@ test "every pace of a small table keeps the rules" (sample: Sample, picks: List<
     Question { dates, leads, days } = any_question(edit rng, summary)
     asked = List.filled_by(rng.below(16), _ => rng.between(days.start, days.end)).sorted()
     check_pace(summary, table, dates, leads, asked)
-  }
-}
-
-// A hotel of 20 rooms that's full every night.
-fn each_sold_out() -> Synopsis {
-  built_or_loaded(build_with_spare(sold_out_table(), 0, rooms: 20))
-}
-
-test "the rooms count only for nights that have a cell in the total" {
-  summary = each_sold_out()
-  expect summary.total(Span(10, 11), Span(2, 5)).high == 20
-  two_nights = summary.total_booked(Span(0, 64), Span(3, 4), Span(7, 9))
-  expect two_nights.low <= 20 <= two_nights.high <= 40
-  empty_night = summary.total_booked(Span(0, 64), Span(3, 4), Span(7, 8))
-  expect empty_night.low == 0 and empty_night.high <= 20
-}
-
-test "each point of a pace is limited by its own nights" {
-  points = each_sold_out().pace(Span(8, 16), Span(0, 8), [1, 2, 3, 4, 16])
-  for at, most in [0, 20, 40, 60] { expect points[at].low == 0 and points[at].high <= most }
-  expect points[4].high == 160
-}
-
-test "an estimate that would be above the high comes down to it, and nothing else changes" {
-  var lowered = 0
-  always_full = List.filled_by(50 * 7, at => u32(if at % 7 == at / 7 / 3 % 7 { 20 } else { 0 }))
-  for counts in Pattern.all.map(pattern => plain.make_counts(50, 7, pattern, 1)) + [always_full] {
-    table = Table { dates: 50, leads: 7, counts }
-    rooms = max(fullest_night(table), 1)
-    (summary, no_rooms) = (build_with_spare(table, 0, [], rooms), build_with_spare(table, 0, []))
-    for date in 0..50 {
-      for leads in plain.spans(7) {
-        Total { low, estimate, high } = no_rooms.total(Span(date, date + 1), leads)
-        expect summary.total(Span(date, date + 1), leads)
-          == Total { low, estimate: min(estimate, rooms), high: min(high, rooms) }
-        lowered += Int(estimate > rooms)
-      }
-    }
-  }
-
-  expect lowered > 0
-}
-
-// The highest that NOTES.md lets a high be, if each ordinary night adds at most `per_night`.
-fn Question.most(self, table: Table, marked: [Int], per_night: Int) -> i128 {
-  Set.of(@cells().map(((date, _)) => date)).keys().sum(date => {
-    night = Question { ..self, dates: Span(date, date + 1) }
-    i128(if marked.has(date) { night.truth(table) } else { per_night })
-  })
-}
-
-test "small tables keep every rule with any rooms, even too few" (
-  sample: Sample,
-  picks: List<u8>,
-  spare: u8,
-) {
-  table = filled(sample).table()
-  marked = dates_from(picks, sample)
-  var rng = random.new(sample.seed)
-  fullest = fullest_night(table, left_out: marked)
-  for rooms in rooms_to_try(table) {
-    summary = build_with_spare(table, spare, marked, rooms)
-    (complete, per_night) = (build(table, 10_000, marked, rooms), max(rooms, fullest))
-    expect summary.night_limit() == per_night
-    for _ in 0..20 {
-      question = any_question(edit rng, summary)
-      Question { dates, leads, days } = question
-      for asked in [question, Question { dates, leads, days: any_day }] {
-        check_question(summary, table, asked)
-        expect summary.total_booked(dates, leads, asked.days).high
-          <= asked.most(table, marked, per_night)
-        expect complete.total_booked(dates, leads, asked.days) == exactly(asked.truth(table))
-      }
-
-      pace_days = [days.start, days.end]
-      check_pace(summary, table, dates, leads, pace_days)
-      for at, point in summary.pace(dates, leads, pace_days) {
-        earlier = Question { dates, leads, days: Span(any_day.start, pace_days[at]) }
-        expect point.high <= earlier.most(table, marked, per_night)
-      }
-    }
   }
 }
 

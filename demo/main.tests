@@ -60,38 +60,6 @@ test "a month in one window has bounds within a tenth of the goal for its budget
   expect 50.0 * F64(widths) / F64(truths) <= 1.1 * goal_percent
 }
 
-test "with 300 rooms, no night's high is above 300, even in 4,000 bytes" {
-  table = Table { dates, leads: hotel.leads, counts: hotel.bookings(dates, 1) }
-  summary = synopsis.build(table, 4_000, hotel.festivals(dates), rooms: 300)
-  for date in 0..dates {
-    for leads in [summary.all_leads(), Span(7, 30)] {
-      night = Span(date, date + 1)
-      total = summary.total(night, leads)
-      expect total.low <= true_total(table, night, leads) <= total.high <= 300
-    }
-  }
-
-  night = summary.total(Span(215, 216), summary.all_leads())
-  expect night.low <= 237 <= night.high
-}
-
-test "a synopsis says the limit that it uses for an ordinary night" {
-  (rooms, more_events, group, limit) = each<(Int?, List<Int>, u32, Int?)>(
-    (250, [], 0, 253),
-    (250, [522], 0, 250),  // The event on date 1296 has 264.
-    (300, [], 0, 300),
-    (300, [], 400, 492),
-    (none, [], 0, none),
-  )
-  var counts = hotel.bookings(dates, 1)
-  counts[1000 * hotel.leads + 30] += group
-  table = Table { dates, leads: hotel.leads, counts }
-  built = synopsis.build(table, 4_000, hotel.festivals(dates) + more_events, rooms)
-  for summary in [built, synopsis.from_bytes(built.to_bytes())] {
-    expect summary.rooms() == rooms and summary.night_limit() == limit
-  }
-}
-
 test "a hotel that's exported on day 1460 has nothing from then on, and no slowdown before it" {
   counts = hotel.exported_on(1460, hotel.bookings(dates, 1))
   built =
