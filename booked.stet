@@ -323,7 +323,7 @@ inline fn Tally.add(edit self, summary: Synopsis, dates: Span, leads: Span, aske
   @low = min(@low + bounds.low, ordinary.bookings)
   @high = min(@high + bounds.high, ordinary.bookings)
   @fraction = add_fractions(@fraction, fraction)
-  @guess = add_fractions(@guess, ordinary.guess(fraction, rest, leads, asked))
+  @guess = add_fractions(@guess, ordinary.guess(fraction, rest, leads, asked, summary.format))
 }
 
 // The most that the estimate of some cells can be off by. They're what was booked from their first

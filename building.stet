@@ -76,17 +76,11 @@ pub fn build(table: Table, budget: Int, event_dates: [Int] = [], rooms: Int? = n
   proof splits_bookings(table.counts, dates, leads, special)
   exact = Events.pack(special, leads, event_counts)
   shape = Shape { dates: Axis(dates - special.size), leads: Axis(leads) }
-  ordinary = reduce(
-    shape,
-    rows,
-    special,
-    bookings - sum_of(event_counts),
-    last_day.find(table.counts, dates, leads),
-    room_count,
-    budget,
-    fixed_size + exact.byte_size(),
-  )
-  Synopsis { events: exact, ordinary }
+  last = last_day.find(table.counts, dates, leads)
+  spent = format.fixed_size + exact.byte_size() + last_day.byte_size
+  ordinary =
+    reduce(shape, rows, special, bookings - sum_of(event_counts), room_count, budget, spent)
+  Synopsis { events: exact, ordinary, last_day: last, format: format.newest }
 }
 
 fn checked_sides(table: Table) -> (Length, Length) fails Refused {
@@ -104,7 +98,6 @@ fn reduce(
   rows: [[u32]],
   event_dates: [u32],
   bookings: Bookings,
-  last: Day,
   rooms: Rooms?,
   budget: Int,
   spent: Int,
@@ -119,12 +112,12 @@ fn reduce(
     result.shape == shape and result.bookings == bookings and result.summarizes(rows, event_dates)
   }
 
-  claim if succeeds { result.last_day == last and result.capacity?.rooms == rooms }
+  claim if succeeds { result.capacity?.rooms == rooms }
   claim if fails problem { problem is :budget_too_small(needed) and needed > budget }
 
   ranked = Ranking(Shortlist(shape, rows, bookings, budget), budget)
   least_limits = limits.size_with(shape, 1) + diagonals.size_with(1)
-  taken = spent + last_day.byte_size + capacity.size_if(rooms is not none)
+  taken = spent + capacity.size_if(rooms is not none)
   needed = taken + ranked.least_size() + least_limits
   if budget < needed { fail :budget_too_small(needed) }
 
@@ -151,7 +144,6 @@ fn reduce(
     terms: packed,
     limits: margins,
     diagonals: Diagonals(worst_by_day, proof_only(diagonal_sweep.errors_of(source))),
-    last_day: last,
     capacity: rooms.map(count => Capacity.measure(count, rows)),
     kept: proof_only(chosen),
   }

@@ -46,7 +46,7 @@ pub simd fn Synopsis.total(self, dates: Span, leads: Span) -> Total fails Outsid
   exact: Bookings = @events.total(rows, leads)
   nights = Span(open.start - rows.start, open.end - rows.end)
   rest = if open.end == dates.end { nights } else { @ordinary_rows(dates) }
-  @ordinary.total(rest, nights, leads).plus(exact)
+  @ordinary.total(rest, nights, leads, @format).plus(exact)
 }
 
 inline fn Synopsis.check_spans(self, dates: Span, leads: Span) fails OutsideTable {
@@ -60,7 +60,7 @@ inline fn Synopsis.open_dates(self, dates: Span, leads: Span) -> Span {
 }
 
 // Only the `open` dates have any bookings, but the terms may have spread some over the others.
-inline fn Ordinary.total(self, dates: Span, open: Span, leads: Span) -> Total {
+inline fn Ordinary.total(self, dates: Span, open: Span, leads: Span, saved_as: Format) -> Total {
   proved require dates.is_within(@shape.dates.size), leads.is_within(@shape.leads.size)
   proved require dates.start == open.start <= open.end <= dates.end
   claim @is_answer(result.low, result.high, dates, open, leads)
@@ -75,6 +75,6 @@ inline fn Ordinary.total(self, dates: Span, open: Span, leads: Span) -> Total {
 
   fraction = @terms.estimate(@shape, dates, leads)
   bounds = @bounds(fraction, @limits.margin(@shape, dates, leads))
-  guess = @guess(fraction, dates, leads, dates)
+  guess = @guess(fraction, dates, leads, dates, saved_as)
   @capped(if guess == fraction { bounds } else { @with_estimate(bounds, guess) }, open)
 }

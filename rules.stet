@@ -414,8 +414,7 @@ spec fn Synopsis.summarizes(self, table: Table) -> Bool {
     and @events.dates.size + rows.size == table.dates
     and @ordinary.shape.dates.size == rows.size
     and @ordinary.summarizes(rows, @events.dates)
-    and @ordinary.last_day is some(day)
-    and last_day.is_last(day, table.counts, table.dates, table.leads)
+    and last_day.is_last(@last_day, table.counts, table.dates, table.leads)
     and @ordinary.bookings == rows_total(rows, 0, rows.size, Span(0, @events.leads))
 }
 

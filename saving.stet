@@ -1,15 +1,7 @@
 // Saves a synopsis as bytes, and loads one that this version or an earlier one saved.
+// src/format.stet says what each format has.
 
 part of synopsis
-
-// A saved synopsis begins with this, and then its format's version as a digit. The second format
-// adds the diagonals, and the third the rooms. A build saves the fourth, which adds the last
-// booking day, and only has rooms if there are any.
-const signature = "HBS"
-
-// The fields that every saved synopsis has: 20 bytes of header, 9 for the events, 8 for the tree, 5
-// for the limits and 4 of checksum.
-const fixed_size = 46
 
 pub type Unreadable = unknown_format | damaged
 
@@ -22,12 +14,11 @@ pub Unreadable is Shown {
   }
 }
 
-// Returns the signature, the shape, the events, the tree, the limits, the diagonals, the last
-// booking day, any rooms, and a CRC-32 of them all.
+// The bytes to save, which `from_bytes` loads.
 pub fn Synopsis.to_bytes(self) -> List<u8> {
   claim result.size <= @byte_size()
 
-  var out = concat([signature, [@ordinary.version()]])
+  var out = concat([format.signature, [@format.digit]])
   out.put_le32(u32(@ordinary.shape.dates.size))
   out.put_le32(u32(@ordinary.shape.leads.size))
   out.put_le64(u64(@ordinary.bookings))
@@ -35,17 +26,11 @@ pub fn Synopsis.to_bytes(self) -> List<u8> {
   @ordinary.terms.write(@ordinary.shape, edit out)
   @ordinary.limits.write(edit out)
   if @ordinary.diagonals is some(by_day) { by_day.write(edit out) }
-  if @ordinary.last_day is some(day) { last_day.write(day, edit out) }
+  if @format.has_last_day { last_day.write(@last_day, edit out) }
   if @ordinary.capacity is some(limit) { limit.write(edit out) }
   out.put_le32(crc.crc32(0, out))
   out.shrink_to_fit()  // A caller may hold hundreds of these.
   out
-}
-
-fn Ordinary.version(self) -> u8 {
-  if @last_day is not none { return '4' }
-  if @capacity is not none { return '3' }
-  if @diagonals is none { '1' } else { '2' }
 }
 
 // Reads what `to_bytes` wrote. The checksum catches accidents, and not forgery.
@@ -54,15 +39,17 @@ pub fn from_bytes(bytes: [u8]) -> Synopsis fails Unreadable {
   claim never panics
   claim terminates
 
-  version = bytes.get(signature.size) else fail :unknown_format
-  if not (bytes.starts_with(signature) and version is '1'..='4') { fail :unknown_format }
+  saved_as = format.named_by(bytes) else fail :unknown_format
   end = bytes.size - 4
-  if bytes.size < fixed_size or bytes.le32(end) != crc.crc32(0, bytes[..end]) { fail :damaged }
-  parsed = read_parts(bytes[signature.size + 1..end], version) catch _ { fail :damaged }
+  if bytes.size < format.fixed_size or bytes.le32(end) != crc.crc32(0, bytes[..end]) {
+    fail :damaged
+  }
+
+  parsed = read_parts(bytes[format.signature.size + 1..end], saved_as) catch _ { fail :damaged }
   parsed else fail :damaged
 }
 
-fn read_parts(bytes: [u8], version: u8) -> Synopsis? fails cursor.Error {
+fn read_parts(bytes: [u8], saved_as: Format) -> Synopsis? fails cursor.Error {
   var input = cursor.new(bytes)
   dates = try Length.of(input.le32())
   leads = try Length.of(input.le32())
@@ -75,9 +62,15 @@ fn read_parts(bytes: [u8], version: u8) -> Synopsis? fails cursor.Error {
   shape = Shape { dates: Axis(dates), leads: Axis(leads) }
   packed = try Terms.read(edit input, shape)
   margins = try Limits.read(edit input, shape)
-  by_day = if version >= '2' { some(try Diagonals.read(edit input)) } else { none }
-  last = if version == '4' { some(try last_day.read(edit input)) } else { none }
-  has_rooms = version == '3' or (version == '4' and not input.is_at_end())
+  by_day = if saved_as.has_diagonals { some(try Diagonals.read(edit input)) } else { none }
+  last_date = dates + exact.dates.size - 1
+  last: Day = if saved_as.has_last_day { try last_day.read(edit input) } else { last_date }
+  has_rooms = match saved_as.rooms {
+    :absent => false
+    :present => true
+    :optional => not input.is_at_end()
+  }
+
   limit = if has_rooms { some(try Capacity.read(edit input)) } else { none }
   if not input.is_at_end() { return none }
   Synopsis {
@@ -88,9 +81,10 @@ fn read_parts(bytes: [u8], version: u8) -> Synopsis? fails cursor.Error {
       terms: packed,
       limits: margins,
       diagonals: by_day,
-      last_day: last,
       capacity: limit,
       kept: proof_only(none),
     },
+    last_day: last,
+    format: saved_as,
   }
 }

@@ -77,7 +77,7 @@ test "bytes that are changed, cut short or added to are refused" {
   expect from_bytes("HBS5") fails :unknown_format
   expect from_bytes(saved + [0]) fails :damaged
   expect from_bytes(with_checksum(saved)) fails :damaged
-  for at in signature.size + 1..saved.size {
+  for at in format.signature.size + 1..saved.size {
     var changed = copy saved
     changed[at] ^= 1
     expect from_bytes(changed) fails :damaged
@@ -89,12 +89,12 @@ test "another format's digit is damage, and any other digit is an unknown format
   var body = build_with_spare(uneven_table(), 0, rooms: each(none, some(50))).to_bytes()
   body.truncate(body.size - 4)
   for digit in "123".bytes {
-    body[signature.size] = digit
+    body[format.signature.size] = digit
     expect from_bytes(with_checksum(body)) fails :damaged
   }
 
   for digit in "05".bytes {
-    body[signature.size] = digit
+    body[format.signature.size] = digit
     expect from_bytes(with_checksum(body)) fails :unknown_format
   }
 }

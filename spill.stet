@@ -26,13 +26,15 @@ inline fn Ordinary.guess(
   dates: Span,
   leads: Span,
   asked: Span,
+  saved_as: Format,
 ) -> Fraction {
   proved require @has_piece(dates, leads, asked)
 
   is_last = (dates.end == asked.end) & is_short_tail(@shape.dates, asked)
+  if not (is_last | is_short_tail(@shape.leads, leads)) or not saved_as.trims_padding {
+    return fraction
+  }
 
-  // Bytes in the older formats keep the estimates that they had.
-  if not (is_last | is_short_tail(@shape.leads, leads)) or @last_day is none { return fraction }
   @tail_estimate(fraction, dates, leads, asked)
 }
 
@@ -91,7 +93,7 @@ simd fn Synopsis.spilled_from(self, cells: Region) -> Fraction {
     if rows.start == rows.end { continue }
     proof split.events_between(@events.dates, run.end, image.dates.end)
     fraction = @ordinary.terms.estimate(@ordinary.shape, rows, window)
-    spilled = add_fractions(spilled, @ordinary.guess(fraction, rows, window, asked))
+    spilled = add_fractions(spilled, @ordinary.guess(fraction, rows, window, asked, @format))
   }
 
   spilled

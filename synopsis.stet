@@ -14,6 +14,7 @@ import ./src/capacity { Capacity, Rooms }
 import ./src/diagonal_sweep { Errors }
 import ./src/diagonals { Diagonals }
 import ./src/events { Events }
+import ./src/format { Format }
 import ./src/haar { Shape }
 import ./src/kept { Kept }
 import ./src/last_day { Day }
@@ -45,8 +46,7 @@ type Ordinary {
   bookings: Bookings,
   terms: Terms,
   limits: Limits,
-  diagonals: Diagonals?,   // None if it was saved in the first format.
-  last_day: Day?,          // That of the whole table. None if it was saved before the fourth.
+  diagonals: Diagonals?,   // None if its format doesn't have them.
   capacity: Capacity?,     // None if it was given no rooms.
   kept: ProofOnly<Kept?>,  // What `build` packed into `terms`.
 }
@@ -59,12 +59,16 @@ Ordinary is Equal {
       and @terms == other.terms
       and @limits == other.limits
       and @diagonals == other.diagonals
-      and @last_day == other.last_day
       and @capacity == other.capacity
   }
 }
 
-pub type Synopsis { events: Events, ordinary: Ordinary }
+pub type Synopsis {
+  events: Events,
+  ordinary: Ordinary,
+  last_day: Day,  // The last booking day. If its format doesn't have that, it's the last date.
+  format: Format,
+}
   claim totals.running(@events.counts, @events.counts.size) + @ordinary.bookings <= max_bookings
   claim @events.leads == @ordinary.shape.leads.size
     and @events.fits_among(@ordinary.shape.dates.size)
@@ -77,20 +81,22 @@ pub fn Synopsis.all_leads(self) -> Span { Span(0, @ordinary.shape.leads.size) }
 pub fn Synopsis.event_dates(self) -> List<Int> { @events.dates.map(date => Int(date)) }
 
 // How much of the budget was used. Neither the packed data in memory nor `to_bytes` takes more.
-pub fn Synopsis.byte_size(self) -> Int { fixed_size + @events.byte_size() + @ordinary.byte_size() }
+pub fn Synopsis.byte_size(self) -> Int {
+  format.fixed_size
+    + @events.byte_size()
+    + @ordinary.byte_size()
+    + if @format.has_last_day { last_day.byte_size } else { 0 }
+}
 
 fn Ordinary.byte_size(self) -> Int {
   @terms.byte_size()
     + @limits.byte_size()
     + (@diagonals?.byte_size() else 0)
-    + (if @last_day is none { 0 } else { last_day.byte_size })
     + capacity.size_if(@capacity is not none)
 }
 
-// Nothing was booked from this day on. Older formats only know that of the table's end.
-inline fn Synopsis.today(self) -> Int {
-  if @ordinary.last_day is some(day) { day + 1 } else { @all_dates().end }
-}
+// Nothing was booked from this day on.
+inline fn Synopsis.today(self) -> Int { @last_day + 1 }
 
 // The dates of a span that aren't events, as the ordinary table numbers them.
 fn Synopsis.ordinary_rows(self, dates: Span) -> Span {
