@@ -268,7 +268,7 @@ simd fn Synopsis.add_up(self, cells: Region) -> Tally {
     if @stands_for(table) { result.is_of(self, table, cells, cells.dates.end) }
   }
 
-  asked = @ordinary_rows(cells.dates)
+  asked_rows = @ordinary_rows(cells.dates)
   var tally = Tally {}, date = cells.dates.start
   while date < cells.dates.end {
     // The tally bounds the cells so far, and is off by just the errors along their two edges.
@@ -283,7 +283,7 @@ simd fn Synopsis.add_up(self, cells: Region) -> Tally {
     spec earlier = tally
     (run, window) = (cells.run_from(date), cells.leads_on(date))
     proof split.events_between(@events.dates, run.end, cells.dates.end)
-    tally.add(self, run, window, asked)
+    tally.add(self, run, window, asked_rows)
     prove every table: Table {
       if @stands_for(table) { tally.is_of(self, table, cells, run.end) }
     } by {
@@ -296,34 +296,35 @@ simd fn Synopsis.add_up(self, cells: Region) -> Tally {
   tally
 }
 
-inline fn Tally.add(edit self, summary: Synopsis, dates: Span, leads: Span, asked: Span) {
+inline fn Tally.add(edit self, summary: Synopsis, dates: Span, leads: Span, asked_rows: Span) {
   proved require summary.has(dates, leads), leads.start < leads.end
-  proved require 0 <= asked.start <= summary.rows_before(dates.start)
-  proved require summary.rows_before(dates.end) <= asked.end <= summary.ordinary.shape.dates.size
+  proved require 0 <= asked_rows.start <= summary.rows_before(dates.start)
+  proved require summary.rows_before(dates.end)
+    <= asked_rows.end
+    <= summary.ordinary.shape.dates.size
   proved require @exact <= summary.exact_before(dates.start)
   claim @exact <= summary.exact_before(dates.end)
   claim if summary.are_events(dates) { @high == old @high }
   claim summary.has_room(@exact + @high - (old @exact) - (old @high), dates)
   claim @follows(old self, summary, dates, summary.ordinary_rows(dates), leads)
 
-  rows = summary.events.rows_in(dates)
+  places = summary.places_of(dates)
   spec (counts, width) = (summary.events.counts, summary.events.leads)
-  proof splits_dates(summary, dates, rows)
-  proof totals.part_of_rows(counts, width, rows.start, rows.end, leads)
-  proof totals.running_grows(counts, rows.end * width, counts.size)
-  @exact += summary.events.total(rows, leads)
+  proof totals.part_of_rows(counts, width, places.events.start, places.events.end, leads)
+  proof totals.running_grows(counts, places.events.end * width, counts.size)
+  @exact += summary.events.total(places.events, leads)
 
-  (ordinary, rest) = (summary.ordinary, Span(dates.start - rows.start, dates.end - rows.end))
-  if rest.start == rest.end { return }
-  fraction = ordinary.terms.estimate(ordinary.shape, rest, leads)
-  margin = ordinary.limits.margin(ordinary.shape, rest, leads)
-  bounds = ordinary.capped(ordinary.bounds(fraction, margin), rest)
+  (ordinary, rows) = (summary.ordinary, places.rows)
+  if rows.start == rows.end { return }
+  fraction = ordinary.terms.estimate(ordinary.shape, rows, leads)
+  margin = ordinary.limits.margin(ordinary.shape, rows, leads)
+  bounds = ordinary.capped(ordinary.bounds(fraction, margin), rows)
 
   // No part of the table has more bookings than all of it.
   @low = min(@low + bounds.low, ordinary.bookings)
   @high = min(@high + bounds.high, ordinary.bookings)
   @fraction = add_fractions(@fraction, fraction)
-  @guess = add_fractions(@guess, ordinary.guess(fraction, rest, leads, asked, summary.format))
+  @guess = add_fractions(@guess, ordinary.guess(fraction, rows, leads, asked_rows, summary.format))
 }
 
 // The most that the estimate of some cells can be off by. They're what was booked from their first
@@ -395,9 +396,9 @@ fn Synopsis.straight_margin(self, dates: Span, edge: Int) -> i128 {
     }
   }
 
-  rest = @ordinary_rows(dates)
-  if rest.start == rest.end or edge == 0 { return 0 }
-  @ordinary.limits.margin(@ordinary.shape, rest, Span(0, edge))
+  rows = @ordinary_rows(dates)
+  if rows.start == rows.end or edge == 0 { return 0 }
+  @ordinary.limits.margin(@ordinary.shape, rows, Span(0, edge))
 }
 
 fn Synopsis.diagonal_margin(self, dates: Span, day: Int) -> i128? {
@@ -414,17 +415,17 @@ fn Synopsis.diagonal_margin(self, dates: Span, day: Int) -> i128? {
     }
   }
 
-  rest = @ordinary_rows(dates)
+  rows = @ordinary_rows(dates)
   prove every table: Table {
-    rest.start != rest.end
+    rows.start != rows.end
       or @errors(table).diagonal(day, dates.end) == @errors(table).diagonal(day, dates.start)
   } by {
-    if rest.start == rest.end {
-      diagonal_sweep.skips_events(@errors(table), day, rest.start, dates.start, dates.end)
+    if rows.start == rows.end {
+      diagonal_sweep.skips_events(@errors(table), day, rows.start, dates.start, dates.end)
     }
   }
 
-  if rest.start == rest.end { return 0 }
+  if rows.start == rows.end { return 0 }
   days = diagonal_sweep.day_count(@ordinary.shape, @events.dates.size)
   limit = try @ordinary.diagonals?.limit(@all_dates().end - day, days)
   prove every table: Table {

@@ -39,14 +39,15 @@ pub simd fn Synopsis.total(self, dates: Span, leads: Span) -> Total fails Outsid
 
   @check_spans(dates, leads)
   open = @open_dates(dates, leads)
-  rows = @events.rows_in(open)
-  proof splits_dates(self, open, rows)
-  proof totals.part_of_rows(@events.counts, @events.leads, rows.start, rows.end, leads)
-  proof totals.running_grows(@events.counts, rows.end * @events.leads, @events.counts.size)
-  exact: Bookings = @events.total(rows, leads)
-  nights = Span(open.start - rows.start, open.end - rows.end)
-  rest = if open.end == dates.end { nights } else { @ordinary_rows(dates) }
-  @ordinary.total(rest, nights, leads, @format).plus(exact)
+  places = @places_of(open)
+  spec (counts, width) = (@events.counts, @events.leads)
+  proof totals.part_of_rows(counts, width, places.events.start, places.events.end, leads)
+  proof totals.running_grows(counts, places.events.end * width, counts.size)
+  exact: Bookings = @events.total(places.events, leads)
+
+  // Most questions have only open dates, and are spared a second search of the events.
+  rows = if open.end == dates.end { places.rows } else { @ordinary_rows(dates) }
+  @ordinary.total(rows, places.rows, leads, @format).plus(exact)
 }
 
 inline fn Synopsis.check_spans(self, dates: Span, leads: Span) fails OutsideTable {
@@ -59,22 +60,28 @@ inline fn Synopsis.open_dates(self, dates: Span, leads: Span) -> Span {
   Span(dates.start, max(dates.start, min(dates.end, @today() + leads.end - 1)))
 }
 
-// Only the `open` dates have any bookings, but the terms may have spread some over the others.
-inline fn Ordinary.total(self, dates: Span, open: Span, leads: Span, saved_as: Format) -> Total {
-  proved require dates.is_within(@shape.dates.size), leads.is_within(@shape.leads.size)
-  proved require dates.start == open.start <= open.end <= dates.end
-  claim @is_answer(result.low, result.high, dates, open, leads)
+// Only the `open_rows` have any bookings, but the terms may have spread some over the others.
+inline fn Ordinary.total(
+  self,
+  rows: Span,
+  open_rows: Span,
+  leads: Span,
+  saved_as: Format,
+) -> Total {
+  proved require rows.is_within(@shape.dates.size), leads.is_within(@shape.leads.size)
+  proved require rows.start == open_rows.start <= open_rows.end <= rows.end
+  claim @is_answer(result.low, result.high, rows, open_rows, leads)
   claim 0 <= result.low <= result.estimate <= result.high <= @bookings
 
-  if (open.start == open.end) | (leads.start == leads.end) { return exactly(0) }
+  if (open_rows.start == open_rows.end) | (leads.start == leads.end) { return exactly(0) }
 
   // The terms would give this too, but then it would rest on all of their arithmetic.
   is_whole =
-    (dates.end - dates.start == @shape.dates.size) & (leads.end - leads.start == @shape.leads.size)
+    (rows.end - rows.start == @shape.dates.size) & (leads.end - leads.start == @shape.leads.size)
   if is_whole { return exactly(@bookings) }
 
-  fraction = @terms.estimate(@shape, dates, leads)
-  bounds = @bounds(fraction, @limits.margin(@shape, dates, leads))
-  guess = @guess(fraction, dates, leads, dates, saved_as)
-  @capped(if guess == fraction { bounds } else { @with_estimate(bounds, guess) }, open)
+  fraction = @terms.estimate(@shape, rows, leads)
+  bounds = @bounds(fraction, @limits.margin(@shape, rows, leads))
+  guess = @guess(fraction, rows, leads, rows, saved_as)
+  @capped(if guess == fraction { bounds } else { @with_estimate(bounds, guess) }, open_rows)
 }

@@ -9,15 +9,15 @@ pub fn Synopsis.rooms(self) -> Int? { @ordinary.capacity?.rooms }
 // fullest ordinary night's bookings if those are more.
 pub fn Synopsis.night_limit(self) -> Int? { @ordinary.capacity?.per_night }
 
-// Brings a total down to what its dates have room for.
-inline fn Ordinary.capped(self, total: Total, dates: Span) -> Total {
-  proved require total.is_ordered(), dates.is_within(@shape.dates.size)
+// Brings a total down to what its rows have room for.
+inline fn Ordinary.capped(self, total: Total, rows: Span) -> Total {
+  proved require total.is_ordered(), rows.is_within(@shape.dates.size)
   claim result.is_ordered() and result.low <= total.low and result.high <= total.high
-  claim @has_room(result.high, dates)
+  claim @has_room(result.high, rows)
   claim every truth in 0..=total.high {
-    if @has_room(truth, dates) { truth <= result.high }
+    if @has_room(truth, rows) { truth <= result.high }
   }
 
   limit = @capacity else return total
-  total.narrowed(0, Int(min(limit.most_in(dates), total.high)))
+  total.narrowed(0, Int(min(limit.most_in(rows), total.high)))
 }

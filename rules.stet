@@ -430,10 +430,10 @@ spec fn Ordinary.summarizes(self, rows: [[u32]], event_dates: [u32]) -> Bool {
     }
 }
 
-// Whether some of its dates could have so many bookings.
-spec fn Ordinary.has_room(self, bookings: Int, dates: Span) -> Bool {
+// Whether some of its rows could have so many bookings.
+spec fn Ordinary.has_room(self, bookings: Int, rows: Span) -> Bool {
   limit = @capacity else return true
-  bookings <= limit.per_night * (dates.end - dates.start)
+  bookings <= limit.per_night * (rows.end - rows.start)
 }
 
 spec fn Ordinary.is_searched_right(self) -> Bool {
@@ -462,20 +462,21 @@ spec fn Ordinary.is_answer(
   self,
   low: Int,
   high: Int,
-  dates: Span,
-  open: Span,
+  rows: Span,
+  open_rows: Span,
   leads: Span,
 ) -> Bool {
-  if open.start == open.end or leads.start == leads.end { return low == 0 == high }
-  if dates == Span(0, @shape.dates.size) and leads == Span(0, @shape.leads.size) {
+  if open_rows.start == open_rows.end or leads.start == leads.end { return low == 0 == high }
+  if rows == Span(0, @shape.dates.size) and leads == Span(0, @shape.leads.size) {
     return low == @bookings == high
   }
 
-  if not @has_room(high, open) { return false }
+  if not @has_room(high, open_rows) { return false }
   terms = @kept else return true
-  (estimate, margin) = (terms.estimate(@shape, dates, leads), @limits.around(@shape, dates, leads))
+  (estimate, margin) = (terms.estimate(@shape, rows, leads), @limits.around(@shape, rows, leads))
   not @is_searched_right() or every truth in 0..=@bookings {
-    if (truth * @shape.one() - estimate).abs() <= margin * @shape.one() and @has_room(truth, open) {
+    if (truth * @shape.one() - estimate).abs() <= margin * @shape.one()
+        and @has_room(truth, open_rows) {
       low <= truth <= high
     }
   }

@@ -19,48 +19,48 @@ fn padded_end(side: Axis, piece: Span, span: Span) -> Int {
 }
 
 // The estimate to give for a rectangle, whose terms add up to `fraction`. It's all or part of a
-// total over the dates that were `asked`.
+// total over the `asked_rows`.
 inline fn Ordinary.guess(
   self,
   fraction: Fraction,
-  dates: Span,
+  rows: Span,
   leads: Span,
-  asked: Span,
+  asked_rows: Span,
   saved_as: Format,
 ) -> Fraction {
-  proved require @has_piece(dates, leads, asked)
+  proved require @has_piece(rows, leads, asked_rows)
 
-  is_last = (dates.end == asked.end) & is_short_tail(@shape.dates, asked)
+  is_last = (rows.end == asked_rows.end) & is_short_tail(@shape.dates, asked_rows)
   if not (is_last | is_short_tail(@shape.leads, leads)) or not saved_as.trims_padding {
     return fraction
   }
 
-  @tail_estimate(fraction, dates, leads, asked)
+  @tail_estimate(fraction, rows, leads, asked_rows)
 }
 
 simd fn Ordinary.tail_estimate(
   self,
   fraction: Fraction,
-  dates: Span,
+  rows: Span,
   leads: Span,
-  asked: Span,
+  asked_rows: Span,
 ) -> Fraction {
-  proved require @has_piece(dates, leads, asked)
+  proved require @has_piece(rows, leads, asked_rows)
 
   padded = Shape { dates: @shape.dates.with_padding(), leads: @shape.leads.with_padding() }
-  rows = Span(dates.start, padded_end(@shape.dates, dates, asked))
-  window = Span(leads.start, padded_end(@shape.leads, leads, leads))
-  mirrored = @terms.estimate(padded, rows, window)
-  if asked.start == 0 or asked.start < @shape.dates.size - 1 { return mirrored }
+  padded_rows = Span(rows.start, padded_end(@shape.dates, rows, asked_rows))
+  padded_leads = Span(leads.start, padded_end(@shape.leads, leads, leads))
+  mirrored = @terms.estimate(padded, padded_rows, padded_leads)
+  if asked_rows.start == 0 or asked_rows.start < @shape.dates.size - 1 { return mirrored }
 
   // The last night has no image by itself, though it may have lost nearly all its bookings. So it
   // takes what it needs of the padding to be like the night before.
-  night_before = @terms.estimate(padded, Span(dates.start - 1, dates.start), window)
+  night_before = @terms.estimate(padded, Span(rows.start - 1, rows.start), padded_leads)
   night_before.clamp(min(mirrored, fraction), max(mirrored, fraction))
 }
 
-spec fn Ordinary.has_piece(self, dates: Span, leads: Span, asked: Span) -> Bool {
-  0 <= asked.start <= dates.start < dates.end <= asked.end <= @shape.dates.size
+spec fn Ordinary.has_piece(self, rows: Span, leads: Span, asked_rows: Span) -> Bool {
+  0 <= asked_rows.start <= rows.start < rows.end <= asked_rows.end <= @shape.dates.size
     and 0 <= leads.start < leads.end <= @shape.leads.size
 }
 

@@ -40,7 +40,8 @@ pub type Span = axis.Span
 // The bookings for a stay date that were made `lead` days ahead are `counts[date * leads + lead]`.
 pub data Table { dates: Int, leads: Int, counts: [u32] }
 
-// The dates that aren't events, numbered again from 0 as a table of their own.
+// The dates that aren't events, as a table of their own. They're numbered again from 0, and then
+// called *rows*. So a span of `dates` is always the caller's, and a span of `rows` is this table's.
 type Ordinary {
   shape: Shape,
   bookings: Bookings,
@@ -98,14 +99,29 @@ fn Ordinary.byte_size(self) -> Int {
 // Nothing was booked from this day on.
 inline fn Synopsis.today(self) -> Int { @last_day + 1 }
 
-// The dates of a span that aren't events, as the ordinary table numbers them.
+// Where a span of dates is kept: its events' positions among the events, and its other dates' rows.
+data Places { events: Span, rows: Span }
+
+inline fn Synopsis.places_of(self, dates: Span) -> Places {
+  proved require dates.is_within(@all_dates().end)
+  claim result.events.start == split.events_before(@events.dates, dates.start)
+    and result.events.end == split.events_before(@events.dates, dates.end)
+  claim result.rows.start == @rows_before(dates.start)
+    and result.rows.end == @rows_before(dates.end)
+  claim result.events.is_within(@events.dates.size)
+    and result.rows.is_within(@ordinary.shape.dates.size)
+  claim if @are_events(dates) { result.rows.start == result.rows.end }
+
+  positions = @events.positions_in(dates)
+  proof splits_dates(self, dates, positions)
+  Places { events: positions, rows: Span(dates.start - positions.start, dates.end - positions.end) }
+}
+
 fn Synopsis.ordinary_rows(self, dates: Span) -> Span {
   require dates.is_within(@all_dates().end)
   claim result.start == @rows_before(dates.start) and result.end == @rows_before(dates.end)
   claim result.is_within(@ordinary.shape.dates.size)
   claim never panics
 
-  rows = @events.rows_in(dates)
-  proof splits_dates(self, dates, rows)
-  Span(dates.start - rows.start, dates.end - rows.end)
+  @places_of(dates).rows
 }

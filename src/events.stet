@@ -156,7 +156,7 @@ pub fn Events.byte_size(self) -> Int {
 }
 
 // The positions in `@dates` of the events that fall in a span of the table's dates.
-pub inline fn Events.rows_in(self, dates: Span) -> Span {
+pub inline fn Events.positions_in(self, dates: Span) -> Span {
   require dates.is_within(axis.max_cells)
   claim is_split(@dates, result.start, dates.start) and is_split(@dates, result.end, dates.end)
 

@@ -79,21 +79,21 @@ spec fn Tally.follows(
   earlier: Tally,
   summary: Synopsis,
   dates: Span,
-  rest: Span,
+  rows: Span,
   leads: Span,
 ) -> Bool {
   ordinary = summary.ordinary
   fraction: Int = @fraction - earlier.fraction
   if @exact != earlier.exact + summary.exact_in(dates, leads) { return false }
-  if rest.start == rest.end {
+  if rows.start == rows.end {
     return @low == earlier.low and @high == earlier.high and fraction == 0
   }
 
-  margin = ordinary.limits.around(ordinary.shape, rest, leads)
+  margin = ordinary.limits.around(ordinary.shape, rows, leads)
   terms = ordinary.kept else return true
-  (not ordinary.is_searched_right() or fraction == terms.estimate(ordinary.shape, rest, leads))
+  (not ordinary.is_searched_right() or fraction == terms.estimate(ordinary.shape, rows, leads))
     and every truth in 0..=ordinary.bookings {
-      if ordinary.shape.is_near(truth, fraction, margin) and ordinary.has_room(truth, rest) {
+      if ordinary.shape.is_near(truth, fraction, margin) and ordinary.has_room(truth, rows) {
         @low <= earlier.low + truth and @high >= min(earlier.high + truth, ordinary.bookings)
       }
     }
@@ -108,13 +108,13 @@ proof fn tallies_run(
   run: Span,
   window: Span,
 ) {
-  spec rest = summary.ordinary_rows(run)
+  spec rows = summary.ordinary_rows(run)
 
   require summary.has(cells.dates, cells.leads),
     cells.has_run(run, window),
     summary.stands_for(table)
   require earlier.is_of(summary, table, cells, run.start),
-    tally.follows(earlier, summary, run, rest, window)
+    tally.follows(earlier, summary, run, rows, window)
 
   claim tally.is_of(summary, table, cells, run.end)
 
@@ -123,22 +123,22 @@ proof fn tallies_run(
   split.adds_up(
     table.counts, table.leads, errors.event_dates, table.dates, run.start, run.end, window,
   )
-  totals.adds_rows(errors.rows, table.leads, rest.start, rest.end, window)
-  totals.adds_rows(errors.rows, table.leads, rest.end, errors.rows.size, window)
+  totals.adds_rows(errors.rows, table.leads, rows.start, rows.end, window)
+  totals.adds_rows(errors.rows, table.leads, rows.end, errors.rows.size, window)
   region.goes_straight(errors, cells.days.start, cells.leads, top, run.start, run.end, window.end)
   region.goes_straight(errors, cells.days.end, cells.leads, top, run.start, run.end, window.start)
-  totals.from_corners(errors.rows, rest.start, rest.end, window)
-  if rest.start < rest.end {
+  totals.from_corners(errors.rows, rows.start, rows.end, window)
+  if rows.start < rows.end {
     limits.covers_rectangle(
-      summary.ordinary.limits, errors.shape, errors.rows, errors.terms, rest, window,
+      summary.ordinary.limits, errors.shape, errors.rows, errors.terms, rows, window,
     )
   }
 
   if summary.ordinary.capacity is some(limit) {
-    capacity.holds_rectangle(limit, errors.rows, table.leads, rest.start, rest.end, window)
+    capacity.holds_rectangle(limit, errors.rows, table.leads, rows.start, rows.end, window)
   }
 
-  (truth, one) = (rows_total(errors.rows, rest.start, rest.end, window), errors.shape.one())
+  (truth, one) = (rows_total(errors.rows, rows.start, rows.end, window), errors.shape.one())
   prove 0 <= truth <= summary.rest_before(table, run.end) - summary.rest_before(table, run.start)
   prove summary.rest_before(table, run.end) <= summary.ordinary.bookings
   prove truth <= summary.ordinary.bookings
@@ -148,36 +148,39 @@ proof fn tallies_run(
       + truth
   prove summary.ordinary.is_searched_right()
   prove summary.ordinary.kept is some(terms) and identical(terms, errors.terms)
-  prove tally.fraction - earlier.fraction == errors.terms.estimate(errors.shape, rest, window)
-  prove truth * one - errors.terms.estimate(errors.shape, rest, window)
+  prove tally.fraction - earlier.fraction == errors.terms.estimate(errors.shape, rows, window)
+  prove truth * one - errors.terms.estimate(errors.shape, rows, window)
     == errors.corner(run.end, window.end)
       - errors.corner(run.start, window.end)
       - (errors.corner(run.end, window.start) - errors.corner(run.start, window.start))
   prove truth * one - (tally.fraction - earlier.fraction)
     == cells.error(errors, run.end) - cells.error(errors, run.start)
-  prove rest.start == rest.end
+  prove rows.start == rows.end
     or errors.shape.is_near(
       truth,
       tally.fraction - earlier.fraction,
-      summary.ordinary.limits.around(errors.shape, rest, window),
+      summary.ordinary.limits.around(errors.shape, rows, window),
     )
   prove tally.low <= earlier.low + truth
   prove tally.high >= min(earlier.high + truth, summary.ordinary.bookings)
 }
 
 // A span of the table's dates has a span of the events, and one of the ordinary dates.
-proof fn splits_dates(summary: Synopsis, dates: Span, rows: Span) {
+proof fn splits_dates(summary: Synopsis, dates: Span, positions: Span) {
   spec special = summary.events.dates
 
   require dates.is_within(summary.all_dates().end)
-  require events.is_split(special, rows.start, dates.start),
-    events.is_split(special, rows.end, dates.end)
+  require events.is_split(special, positions.start, dates.start),
+    events.is_split(special, positions.end, dates.end)
 
-  claim rows.start == split.events_before(special, dates.start)
-    and rows.end == split.events_before(special, dates.end)
-  claim rows.start <= rows.end
-    and 0 <= dates.start - rows.start <= dates.end - rows.end <= summary.ordinary.shape.dates.size
-  claim if summary.are_events(dates) { rows.end - rows.start == dates.end - dates.start }
+  claim positions.start == split.events_before(special, dates.start)
+    and positions.end == split.events_before(special, dates.end)
+  claim positions.start <= positions.end
+    and 0
+      <= dates.start - positions.start
+      <= dates.end - positions.end
+      <= summary.ordinary.shape.dates.size
+  claim if summary.are_events(dates) { positions.end - positions.start == dates.end - dates.start }
 
   split.events_between(special, dates.start, dates.end)
   split.counts_events(special, special.size, summary.all_dates().end)
