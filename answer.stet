@@ -1,4 +1,9 @@
-// The answer to any question, and how it's rounded from what the terms add up to.
+// The answer to any question. The events' part of it is exact, and the rest takes three steps.
+//
+// 1. The *center* is what the kept terms add up to in the cells that were asked about. The limits
+//    were measured against that sum, so the bounds are a margin on each side of the center.
+// 2. The center is *adjusted* for the bookings that dropped terms moved, as spill.stet describes.
+// 3. That's rounded and brought within the bounds, and is then the `estimate` that a caller sees.
 
 part of synopsis
 
@@ -26,48 +31,49 @@ fn Total.narrowed(self, other_low: Int, other_high: Int) -> Total {
   Total { low, estimate: @estimate.clamp(low, high), high }
 }
 
-// An estimate, with the shape's binary places.
+// A number of bookings that hasn't been rounded, with the shape's `fraction_bits` binary places.
 type Fraction = i128 where -(1 << 126) <= it <= 1 << 126
 
 // No table has enough cells for this guard to fail, even if its terms were forged.
 inline fn add_fractions(a: Fraction, b: Fraction) -> Fraction { a + b }
 
-// Rounds an estimate that has the shape's binary places, and is off by at most `margin` bookings.
-inline fn Ordinary.bounds(self, fraction: i128, margin: i128) -> Total {
-  proved require -(1 << 126) <= fraction <= 1 << 126, 0 <= margin <= 1 << 126
+// The bounds around a center that's off by at most `margin` bookings. Until `with_estimate` moves
+// it, their estimate is the center.
+inline fn Ordinary.bounds(self, center: i128, margin: i128) -> Total {
+  proved require -(1 << 126) <= center <= 1 << 126, 0 <= margin <= 1 << 126
   claim 0 <= result.low <= result.estimate <= result.high <= @bookings
   claim every truth in 0..=@bookings {
-    if @shape.is_near(truth, fraction, margin) { result.low <= truth <= result.high }
+    if @shape.is_near(truth, center, margin) { result.low <= truth <= result.high }
   }
 
   claim never panics
 
-  // The true total and the margin are whole, so the rounded estimate is within the margin too.
+  // The true total and the margin are whole, so the rounded center is within the margin too.
   places = @shape.fraction_bits()
-  estimate = (fraction + (1 << (places - 1))) >> places
-  prove -(1 << 126) <= estimate <= 1 << 126 by { cases places }
-  proof rounds_within(fraction, places, margin, @bookings)
-  bounded(estimate, margin, @bookings)
+  rounded = (center + (1 << (places - 1))) >> places
+  prove -(1 << 126) <= rounded <= 1 << 126 by { cases places }
+  proof rounds_within(center, places, margin, @bookings)
+  bounded(rounded, margin, @bookings)
 }
 
 // No count is negative, so no rectangle has fewer bookings than none, or more than the table.
-fn bounded(estimate: i128, margin: i128, bookings: Bookings) -> Total {
+fn bounded(center: i128, margin: i128, bookings: Bookings) -> Total {
   require margin >= 0
   claim 0 <= result.low <= result.estimate <= result.high <= bookings
   claim every truth in 0..=bookings {
-    (result.low <= truth <= result.high) or not (estimate - margin <= truth <= estimate + margin)
+    (result.low <= truth <= result.high) or not (center - margin <= truth <= center + margin)
   }
 
   Total {
-    low: Int((estimate - margin).clamp(0, bookings)),
-    estimate: Int(estimate.clamp(0, bookings)),
-    high: Int((estimate + margin).clamp(0, bookings)),
+    low: Int((center - margin).clamp(0, bookings)),
+    estimate: Int(center.clamp(0, bookings)),
+    high: Int((center + margin).clamp(0, bookings)),
   }
 }
 
-// Moves a total's estimate as near to another as its bounds allow.
-fn Ordinary.with_estimate(self, total: Total, fraction: Fraction) -> Total {
+// Moves a total's estimate as near to an adjusted center as its bounds allow.
+fn Ordinary.with_estimate(self, total: Total, adjusted: Fraction) -> Total {
   proved require total.is_ordered()
 
-  Total { ..total, estimate: @bounds(fraction, 0).estimate.clamp(total.low, total.high) }
+  Total { ..total, estimate: @bounds(adjusted, 0).estimate.clamp(total.low, total.high) }
 }

@@ -47,12 +47,12 @@ pub fn Synopsis.total_booked(self, dates: Span, leads: Span, days: Span) -> Tota
 
   rectangle = @total(dates, leads)
   if days.end < days.start { fail BackwardDays.booking_days(days) }
-  past = @before_today(days)
+  past = @up_to_last_day(days)
   cells = Region.trimmed(dates, leads, past) else {
     prove every table: Table {
       if @stands_for(table) { table.total_booked(dates, leads, days) == 0 }
     } by {
-      same_before_today(self, table, dates, leads, days, past)
+      later_days_add_nothing(self, table, dates, leads, days, past)
       region.counts_nothing(table.counts, @events.leads, dates.start, dates.end, leads, past)
     }
 
@@ -60,7 +60,7 @@ pub fn Synopsis.total_booked(self, dates: Span, leads: Span, days: Span) -> Tota
   }
 
   wider = @with_image(cells)
-  is_uncut = cells.days == @before_today(region.booking_days(dates, leads))
+  is_uncut = cells.days == @up_to_last_day(region.booking_days(dates, leads))
   prove every table: Table {
     if @stands_for(table) {
       truth = table.total_booked(dates, leads, days)
@@ -78,8 +78,8 @@ pub fn Synopsis.total_booked(self, dates: Span, leads: Span, days: Span) -> Tota
   if is_uncut { rectangle } else { @total_in(wider).narrowed(0, rectangle.high) }
 }
 
-fn Synopsis.before_today(self, days: Span) -> Span {
-  Span(min(days.start, @today()), min(days.end, @today()))
+fn Synopsis.up_to_last_day(self, days: Span) -> Span {
+  Span(min(days.start, @bookings_end()), min(days.end, @bookings_end()))
 }
 
 // Bounds a region both by its nights and by its edges.
@@ -97,9 +97,9 @@ fn Synopsis.total_in(self, cells: Region) -> Total {
   tally = @add_up(cells)
   most = @margin_along(cells)
   bounds = if most is some(margin) {
-    @ordinary.bounds(tally.fraction, margin)
+    @ordinary.bounds(tally.center, margin)
   } else {
-    Total { ..@ordinary.bounds(tally.fraction, 0), low: 0, high: @ordinary.bookings }
+    Total { ..@ordinary.bounds(tally.center, 0), low: 0, high: @ordinary.bookings }
   }
 
   prove every table: Table {
@@ -110,12 +110,12 @@ fn Synopsis.total_in(self, cells: Region) -> Total {
   } by {
     if @stands_for(table) {
       truth = table.total_booked(cells.dates, cells.leads, cells.days) - tally.exact
-      if most is some(margin) { prove @ordinary.shape.is_near(truth, tally.fraction, margin) }
+      if most is some(margin) { prove @ordinary.shape.is_near(truth, tally.center, margin) }
     }
   }
 
-  guess = add_fractions(tally.guess, @spilled_from(cells))
-  @ordinary.with_estimate(bounds, guess).narrowed(tally.low, tally.high).plus(tally.exact)
+  adjusted = add_fractions(tally.adjusted, @spilled_from(cells))
+  @ordinary.with_estimate(bounds, adjusted).narrowed(tally.low, tally.high).plus(tally.exact)
 }
 
 // For each day, the bookings for these stay dates and lead times that were made before it. Days may
@@ -129,7 +129,9 @@ pub fn Synopsis.pace(self, dates: Span, leads: Span, days: [Int]) -> List<Total>
   }
 
   claim if succeeds {
-    every at in 1..days.size { days[at - 1] < @today() or result[at] == result[at - 1] }
+    every at in 1..days.size {
+      days[at - 1] < @bookings_end() or result[at] == result[at - 1]
+    }
   }
 
   claim if succeeds {
@@ -250,13 +252,12 @@ fn tighten(edit points: [Total]) {
 }
 
 // What some rectangles add up to. `exact` is for their events, and the rest for the other dates.
-// The bounds are measured from `fraction`, and the estimate that's given comes from `guess`.
 data Tally {
   exact: Bookings = 0,
   low: Bookings = 0,
   high: Bookings = 0,
-  fraction: Fraction = 0,
-  guess: Fraction = 0,
+  center: Fraction = 0,
+  adjusted: Fraction = 0,
 }
 
 // Takes each night that the booking days cut by itself, and the dates between them all at once.
@@ -316,15 +317,16 @@ inline fn Tally.add(edit self, summary: Synopsis, dates: Span, leads: Span, aske
 
   (ordinary, rows) = (summary.ordinary, places.rows)
   if rows.start == rows.end { return }
-  fraction = ordinary.terms.estimate(ordinary.shape, rows, leads)
+  center = ordinary.terms.sum_in(ordinary.shape, rows, leads)
   margin = ordinary.limits.margin(ordinary.shape, rows, leads)
-  bounds = ordinary.capped(ordinary.bounds(fraction, margin), rows)
+  bounds = ordinary.capped(ordinary.bounds(center, margin), rows)
 
   // No part of the table has more bookings than all of it.
   @low = min(@low + bounds.low, ordinary.bookings)
   @high = min(@high + bounds.high, ordinary.bookings)
-  @fraction = add_fractions(@fraction, fraction)
-  @guess = add_fractions(@guess, ordinary.guess(fraction, rows, leads, asked_rows, summary.format))
+  @center = add_fractions(@center, center)
+  @adjusted =
+    add_fractions(@adjusted, ordinary.trim_padding(center, rows, leads, asked_rows, summary.format))
 }
 
 // The most that the estimate of some cells can be off by. They're what was booked from their first

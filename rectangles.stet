@@ -55,9 +55,9 @@ inline fn Synopsis.check_spans(self, dates: Span, leads: Span) fails OutsideTabl
   if not leads.is_within(@all_leads().end) { fail :leads(leads) }
 }
 
-// The dates of a rectangle that have a cell from before today. The later ones have no bookings.
+// The dates of a rectangle that have a cell by the last booking day. The later ones are empty.
 inline fn Synopsis.open_dates(self, dates: Span, leads: Span) -> Span {
-  Span(dates.start, max(dates.start, min(dates.end, @today() + leads.end - 1)))
+  Span(dates.start, max(dates.start, min(dates.end, @bookings_end() + leads.end - 1)))
 }
 
 // Only the `open_rows` have any bookings, but the terms may have spread some over the others.
@@ -80,8 +80,8 @@ inline fn Ordinary.total(
     (rows.end - rows.start == @shape.dates.size) & (leads.end - leads.start == @shape.leads.size)
   if is_whole { return exactly(@bookings) }
 
-  fraction = @terms.estimate(@shape, rows, leads)
-  bounds = @bounds(fraction, @limits.margin(@shape, rows, leads))
-  guess = @guess(fraction, rows, leads, rows, saved_as)
-  @capped(if guess == fraction { bounds } else { @with_estimate(bounds, guess) }, open_rows)
+  center = @terms.sum_in(@shape, rows, leads)
+  bounds = @bounds(center, @limits.margin(@shape, rows, leads))
+  adjusted = @trim_padding(center, rows, leads, rows, saved_as)
+  @capped(if adjusted == center { bounds } else { @with_estimate(bounds, adjusted) }, open_rows)
 }

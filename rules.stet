@@ -141,7 +141,7 @@ pub proof fn booked_events_are_exact(summary: Synopsis, dates: Span, leads: Span
 
   if summary.has(dates, leads)
       and days.start <= days.end
-      and Region.trimmed(dates, leads, summary.before_today(days)) is some(cells) {
+      and Region.trimmed(dates, leads, summary.up_to_last_day(days)) is some(cells) {
     prove every date in cells.dates.start..cells.dates.end {
       split.is_event(summary.events.dates, date)
     } by {
@@ -208,7 +208,7 @@ pub proof fn future_days_are_empty(
   if build(table, budget, event_dates, rooms) returns summary
       and summary.has(dates, leads)
       and days.start <= days.end
-      and Region.trimmed(dates, leads, summary.before_today(days)) is some(cells) {
+      and Region.trimmed(dates, leads, summary.up_to_last_day(days)) is some(cells) {
     prove is_booked_on(days, cells.dates.start, cells.leads_on(cells.dates.start).start)
   }
 }
@@ -447,7 +447,7 @@ spec fn Synopsis.has_events(self, event_dates: [Int]) -> Bool {
 
 // What `total` makes of a synopsis: the events' part exactly, and bounds for the rest.
 spec fn Synopsis.is_answer(self, total: Total, dates: Span, leads: Span) -> Bool {
-  open = Span(dates.start, max(dates.start, min(dates.end, @today() + leads.end - 1)))
+  open = Span(dates.start, max(dates.start, min(dates.end, @bookings_end() + leads.end - 1)))
   exact = @exact_in(open, leads)
   @ordinary.is_answer(
     total.low - exact,
@@ -514,13 +514,13 @@ proof fn answer_holds(summary: Synopsis, table: Table, total: Total, dates: Span
   }
 }
 
-proof fn rounds_within(fraction: Int, places: Int, margin: Int, bookings: Int) {
-  spec estimate = (fraction + (1 << (places - 1))) >> places
+proof fn rounds_within(center: Int, places: Int, margin: Int, bookings: Int) {
+  spec estimate = (center + (1 << (places - 1))) >> places
 
   require 1 <= places <= 56
 
   claim every truth in 0..=bookings {
-    if (truth * (1 << places) - fraction).abs() <= margin * (1 << places) {
+    if (truth * (1 << places) - center).abs() <= margin * (1 << places) {
       estimate - margin <= truth <= estimate + margin
     }
   }

@@ -18,11 +18,11 @@ fn padded_end(side: Axis, piece: Span, span: Span) -> Int {
   min(2 * side.size - 1 - span.start, side.padded())
 }
 
-// The estimate to give for a rectangle, whose terms add up to `fraction`. It's all or part of a
+// The estimate to give for a rectangle, whose terms add up to `center`. It's all or part of a
 // total over the `asked_rows`.
-inline fn Ordinary.guess(
+inline fn Ordinary.trim_padding(
   self,
-  fraction: Fraction,
+  center: Fraction,
   rows: Span,
   leads: Span,
   asked_rows: Span,
@@ -32,15 +32,15 @@ inline fn Ordinary.guess(
 
   is_last = (rows.end == asked_rows.end) & is_short_tail(@shape.dates, asked_rows)
   if not (is_last | is_short_tail(@shape.leads, leads)) or not saved_as.trims_padding {
-    return fraction
+    return center
   }
 
-  @tail_estimate(fraction, rows, leads, asked_rows)
+  @tail_sum(center, rows, leads, asked_rows)
 }
 
-simd fn Ordinary.tail_estimate(
+simd fn Ordinary.tail_sum(
   self,
-  fraction: Fraction,
+  center: Fraction,
   rows: Span,
   leads: Span,
   asked_rows: Span,
@@ -50,13 +50,13 @@ simd fn Ordinary.tail_estimate(
   padded = Shape { dates: @shape.dates.with_padding(), leads: @shape.leads.with_padding() }
   padded_rows = Span(rows.start, padded_end(@shape.dates, rows, asked_rows))
   padded_leads = Span(leads.start, padded_end(@shape.leads, leads, leads))
-  mirrored = @terms.estimate(padded, padded_rows, padded_leads)
+  mirrored = @terms.sum_in(padded, padded_rows, padded_leads)
   if asked_rows.start == 0 or asked_rows.start < @shape.dates.size - 1 { return mirrored }
 
   // The last night has no image by itself, though it may have lost nearly all its bookings. So it
   // takes what it needs of the padding to be like the night before.
-  night_before = @terms.estimate(padded, Span(rows.start - 1, rows.start), padded_leads)
-  night_before.clamp(min(mirrored, fraction), max(mirrored, fraction))
+  night_before = @terms.sum_in(padded, Span(rows.start - 1, rows.start), padded_leads)
+  night_before.clamp(min(mirrored, center), max(mirrored, center))
 }
 
 spec fn Ordinary.has_piece(self, rows: Span, leads: Span, asked_rows: Span) -> Bool {
@@ -67,20 +67,20 @@ spec fn Ordinary.has_piece(self, rows: Span, leads: Span, asked_rows: Span) -> B
 // What spills past the last booking day comes from about as far before it. So some days' *image*,
 // in a mirror at the end of that day, has about what they lost.
 fn Synopsis.image_of(self, days: Span) -> Span {
-  Span(2 * @today() - days.end, 2 * @today() - days.start)
+  Span(2 * @bookings_end() - days.end, 2 * @bookings_end() - days.start)
 }
 
 // Cells that reach the last booking day are next to their image, so one pass adds up both. The
 // image truly has no bookings, so bounds on both are bounds on the cells.
 fn Synopsis.with_image(self, cells: Region) -> Region {
-  if cells.days.end == @today() { cells.until(@image_of(cells.days).end) } else { cells }
+  if cells.days.end == @bookings_end() { cells.until(@image_of(cells.days).end) } else { cells }
 }
 
 // The estimate of the image of some cells that stop short of the last booking day.
 simd fn Synopsis.spilled_from(self, cells: Region) -> Fraction {
   proved require @has(cells.dates, cells.leads)
 
-  gap = @today() - cells.days.end
+  gap = @bookings_end() - cells.days.end
   if gap <= 0 { return 0 }
   image = Region.trimmed(cells.dates, cells.leads, @image_of(cells.days)) else return 0
   asked = @ordinary_rows(image.dates)
@@ -92,8 +92,8 @@ simd fn Synopsis.spilled_from(self, cells: Region) -> Fraction {
     (rows, window) = (@ordinary_rows(run), image.leads_on((run.start + run.end) / 2))
     if rows.start == rows.end { continue }
     proof split.events_between(@events.dates, run.end, image.dates.end)
-    fraction = @ordinary.terms.estimate(@ordinary.shape, rows, window)
-    spilled = add_fractions(spilled, @ordinary.guess(fraction, rows, window, asked, @format))
+    center = @ordinary.terms.sum_in(@ordinary.shape, rows, window)
+    spilled = add_fractions(spilled, @ordinary.trim_padding(center, rows, window, asked, @format))
   }
 
   spilled

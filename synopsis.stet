@@ -96,8 +96,8 @@ fn Ordinary.byte_size(self) -> Int {
     + capacity.size_if(@capacity is not none)
 }
 
-// Nothing was booked from this day on.
-inline fn Synopsis.today(self) -> Int { @last_day + 1 }
+// The day after the last booking day. Nothing was booked from then on.
+inline fn Synopsis.bookings_end(self) -> Int { @last_day + 1 }
 
 // Where a span of dates is kept: its events' positions among the events, and its other dates' rows.
 data Places { events: Span, rows: Span }

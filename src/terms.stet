@@ -54,7 +54,7 @@ pub spec fn Terms.is_safe(self) -> Bool {
 }
 
 // What the kept terms add up to in a rectangle, with the shape's `fraction_bits` binary places.
-pub inline fn Terms.estimate(self, shape: Shape, dates: Span, leads: Span) -> i128 {
+pub inline fn Terms.sum_in(self, shape: Shape, dates: Span, leads: Span) -> i128 {
   proved require @is_safe(),
     0 <= dates.start < dates.end <= shape.dates.size,
     0 <= leads.start < leads.end <= shape.leads.size

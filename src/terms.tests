@@ -32,6 +32,6 @@ test "a forged tree that loads is saved and answered as it stands" (at: u16, bit
   expect forged.starts_with(saved)
   for start in 0..39 {
     (dates, leads) = (Span(start, start + 20), Span(start, 100 - start % 2 * 55))
-    expect loaded.estimate(shape, dates, leads) == expected.estimate(shape, dates, leads)
+    expect loaded.sum_in(shape, dates, leads) == expected.estimate(shape, dates, leads)
   }
 }

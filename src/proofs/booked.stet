@@ -70,7 +70,7 @@ spec fn Tally.is_of(self, summary: Synopsis, table: Table, cells: Region, end: I
     booked_of(table.counts, table.leads, cells.dates.start, end, cells.leads, cells.days) - @exact
   @low <= rest <= min(@high, summary.rest_before(table, end))
     and rest <= summary.ordinary.bookings
-    and rest * summary.ordinary.shape.one() - @fraction == cells.error(summary.errors(table), end)
+    and rest * summary.ordinary.shape.one() - @center == cells.error(summary.errors(table), end)
 }
 
 // Whether it's an earlier tally with a rectangle added.
@@ -83,17 +83,17 @@ spec fn Tally.follows(
   leads: Span,
 ) -> Bool {
   ordinary = summary.ordinary
-  fraction: Int = @fraction - earlier.fraction
+  center: Int = @center - earlier.center
   if @exact != earlier.exact + summary.exact_in(dates, leads) { return false }
   if rows.start == rows.end {
-    return @low == earlier.low and @high == earlier.high and fraction == 0
+    return @low == earlier.low and @high == earlier.high and center == 0
   }
 
   margin = ordinary.limits.around(ordinary.shape, rows, leads)
   terms = ordinary.kept else return true
-  (not ordinary.is_searched_right() or fraction == terms.estimate(ordinary.shape, rows, leads))
+  (not ordinary.is_searched_right() or center == terms.estimate(ordinary.shape, rows, leads))
     and every truth in 0..=ordinary.bookings {
-      if ordinary.shape.is_near(truth, fraction, margin) and ordinary.has_room(truth, rows) {
+      if ordinary.shape.is_near(truth, center, margin) and ordinary.has_room(truth, rows) {
         @low <= earlier.low + truth and @high >= min(earlier.high + truth, ordinary.bookings)
       }
     }
@@ -148,17 +148,17 @@ proof fn tallies_run(
       + truth
   prove summary.ordinary.is_searched_right()
   prove summary.ordinary.kept is some(terms) and identical(terms, errors.terms)
-  prove tally.fraction - earlier.fraction == errors.terms.estimate(errors.shape, rows, window)
+  prove tally.center - earlier.center == errors.terms.estimate(errors.shape, rows, window)
   prove truth * one - errors.terms.estimate(errors.shape, rows, window)
     == errors.corner(run.end, window.end)
       - errors.corner(run.start, window.end)
       - (errors.corner(run.end, window.start) - errors.corner(run.start, window.start))
-  prove truth * one - (tally.fraction - earlier.fraction)
+  prove truth * one - (tally.center - earlier.center)
     == cells.error(errors, run.end) - cells.error(errors, run.start)
   prove rows.start == rows.end
     or errors.shape.is_near(
       truth,
-      tally.fraction - earlier.fraction,
+      tally.center - earlier.center,
       summary.ordinary.limits.around(errors.shape, rows, window),
     )
   prove tally.low <= earlier.low + truth

@@ -19,7 +19,7 @@ proof fn open_dates_have_all(summary: Synopsis, table: Table, dates: Span, leads
   claim rest == rows_total(rows, top, summary.rows_before(dates.end), leads)
   claim 0 <= top <= summary.rows_before(open.end) <= summary.rows_before(dates.end) <= rows.size
 
-  (special, last) = (summary.events.dates, summary.today() - 1)
+  (special, last) = (summary.events.dates, summary.last_day)
   split.events_between(special, dates.start, open.end)
   split.events_between(special, open.end, dates.end)
   split.events_between(special, dates.end, table.dates)
@@ -39,7 +39,7 @@ proof fn open_dates_have_all(summary: Synopsis, table: Table, dates: Span, leads
   )
 }
 
-proof fn same_before_today(
+proof fn later_days_add_nothing(
   summary: Synopsis,
   table: Table,
   dates: Span,
@@ -48,35 +48,35 @@ proof fn same_before_today(
   other: Span,
 ) {
   require summary.is_built_from(table), summary.has(dates, leads)
-  require summary.before_today(days) == summary.before_today(other)
+  require summary.up_to_last_day(days) == summary.up_to_last_day(other)
   claim table.total_booked(dates, leads, days) == table.total_booked(dates, leads, other)
 
-  last = summary.today() - 1
+  last = summary.last_day
   totals.same_until_last_day(
     table.counts, table.leads, table.dates, last, dates, leads, days, other,
   )
 }
 
-// A question's true total is that of its cells before today and their image.
+// A question's true total is that of its cells up to the last booking day, and their image.
 proof fn cells_have_all(summary: Synopsis, table: Table, cells: Region, dates: Span, days: Span) {
   spec (leads, wider) = (cells.leads, summary.with_image(cells))
   spec truth = table.total_booked(dates, leads, days)
   spec all_days = region.booking_days(dates, leads)
 
   require summary.is_built_from(table), summary.has(dates, leads), days.start <= days.end
-  require Region.trimmed(dates, leads, summary.before_today(days)) == cells
+  require Region.trimmed(dates, leads, summary.up_to_last_day(days)) == cells
 
   claim truth == table.total_booked(wider.dates, leads, wider.days)
   claim truth <= table.total(dates, leads)
-  claim if cells.days == summary.before_today(all_days) { truth == table.total(dates, leads) }
+  claim if cells.days == summary.up_to_last_day(all_days) { truth == table.total(dates, leads) }
 
-  past = summary.before_today(days)
-  same_before_today(summary, table, dates, leads, days, past)
+  past = summary.up_to_last_day(days)
+  later_days_add_nothing(summary, table, dates, leads, days, past)
   region.trimming_loses_nothing(table.counts, table.leads, cells, dates, dates.end, past)
-  same_before_today(summary, table, cells.dates, leads, cells.days, wider.days)
-  if cells.days == summary.before_today(all_days) {
+  later_days_add_nothing(summary, table, cells.dates, leads, cells.days, wider.days)
+  if cells.days == summary.up_to_last_day(all_days) {
     more = Span(days.start, max(days.end, all_days.end))
-    same_before_today(summary, table, dates, leads, days, more)
+    later_days_add_nothing(summary, table, dates, leads, days, more)
     region.counts_everything(table.counts, table.leads, dates.start, dates.end, leads, more)
   }
 }

@@ -163,9 +163,9 @@ proof fn limits_booked(
   claim total.high <= most * nights_of(dates.start, dates.end, leads, days)
 
   if summary.total(dates, leads) returns rectangle
-      and Region.trimmed(dates, leads, summary.before_today(days)) is some(cells) {
+      and Region.trimmed(dates, leads, summary.up_to_last_day(days)) is some(cells) {
     counts_nights(cells, dates, dates.end, days)
-    if cells.days == summary.before_today(region.booking_days(dates, leads)) {
+    if cells.days == summary.up_to_last_day(region.booking_days(dates, leads)) {
       limits_rectangle(summary, table, rectangle, dates, leads, most)
     } else {
       limits_high(summary, table, total.high, cells.dates, most)
