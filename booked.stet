@@ -59,12 +59,11 @@ pub fn Synopsis.total_booked(self, dates: Span, leads: Span, days: Span) -> Tota
     return exactly(0)
   }
 
-  wider = @with_image(cells)
   is_uncut = cells.days == @up_to_last_day(region.booking_days(dates, leads))
   prove every table: Table {
     if @stands_for(table) {
       truth = table.total_booked(dates, leads, days)
-      truth == table.total_booked(wider.dates, leads, wider.days)
+      truth == table.total_booked(cells.dates, leads, cells.days)
         and truth <= rectangle.high
         and (not is_uncut or rectangle.low <= truth)
     }
@@ -75,7 +74,7 @@ pub fn Synopsis.total_booked(self, dates: Span, leads: Span, days: Span) -> Tota
     }
   }
 
-  if is_uncut { rectangle } else { @total_in(wider).narrowed(0, rectangle.high) }
+  if is_uncut { rectangle } else { @total_in(cells).narrowed(0, rectangle.high) }
 }
 
 fn Synopsis.up_to_last_day(self, days: Span) -> Span {
@@ -84,7 +83,7 @@ fn Synopsis.up_to_last_day(self, days: Span) -> Span {
 
 // Bounds a region both by its nights and by its edges.
 fn Synopsis.total_in(self, cells: Region) -> Total {
-  proved require @has(cells.dates, cells.leads)
+  proved require @has(cells.dates, cells.leads), cells.days.end <= @bookings_end()
   claim result.is_ordered() and @has_room(result.high, cells.dates)
   claim if @are_events(cells.dates) { result.low == result.high }
   claim every table: Table {
@@ -93,9 +92,11 @@ fn Synopsis.total_in(self, cells: Region) -> Total {
     }
   }
 
+  (counted, spilled) = @with_image(cells)
+
   // The nights' own bounds may be the tighter ones, if few are cut or there are no diagonals.
-  tally = @add_up(cells)
-  most = @margin_along(cells)
+  tally = @add_up(counted)
+  most = @margin_along(counted)
   bounds = if most is some(margin) {
     @ordinary.bounds(tally.center, margin)
   } else {
@@ -104,17 +105,28 @@ fn Synopsis.total_in(self, cells: Region) -> Total {
 
   prove every table: Table {
     if @stands_for(table) {
-      truth = table.total_booked(cells.dates, cells.leads, cells.days) - tally.exact
+      truth = table.total_booked(counted.dates, counted.leads, counted.days) - tally.exact
       bounds.low <= truth <= bounds.high
     }
   } by {
     if @stands_for(table) {
-      truth = table.total_booked(cells.dates, cells.leads, cells.days) - tally.exact
+      truth = table.total_booked(counted.dates, counted.leads, counted.days) - tally.exact
       if most is some(margin) { prove @ordinary.shape.is_near(truth, tally.center, margin) }
     }
   }
 
-  adjusted = add_fractions(tally.adjusted, @spilled_from(cells))
+  prove every table: Table {
+    if @stands_for(table) {
+      table.total_booked(cells.dates, cells.leads, cells.days)
+        == table.total_booked(counted.dates, counted.leads, counted.days)
+    }
+  } by {
+    if @stands_for(table) {
+      later_days_add_nothing(self, table, cells.dates, cells.leads, cells.days, counted.days)
+    }
+  }
+
+  adjusted = add_fractions(tally.adjusted, spilled)
   @ordinary.with_estimate(bounds, adjusted).narrowed(tally.low, tally.high).plus(tally.exact)
 }
 

@@ -1,6 +1,7 @@
-// A dropped term evens out its block, so some bookings *spill* into cells that can't have any. This
-// gives them back to the cells that they most likely came from. It only moves an estimate within
-// its bounds.
+// A dropped term evens out its block, so some bookings *spill* into cells that can't have any.
+// Those are in the padding that makes each side a power of two, which `trim_padding` deals with, or
+// past the last booking day, which `with_image` does. Both give the bookings to the cells that they
+// most likely came from.
 
 part of synopsis
 
@@ -64,37 +65,44 @@ spec fn Ordinary.has_piece(self, rows: Span, leads: Span, asked_rows: Span) -> B
     and 0 <= leads.start < leads.end <= @shape.leads.size
 }
 
-// What spills past the last booking day comes from about as far before it. So some days' *image*,
-// in a mirror at the end of that day, has about what they lost.
-fn Synopsis.image_of(self, days: Span) -> Span {
-  Span(2 * @bookings_end() - days.end, 2 * @bookings_end() - days.start)
+// Gives some cells back what spilled from them past the last booking day. That comes from about as
+// far before the day, so their *image*, in a mirror at its end, has about what they lost.
+//
+// Returns the region to add up in their place, and what to add to its adjusted center. Just one of
+// those two has the image.
+fn Synopsis.with_image(self, cells: Region) -> (Region, Fraction) {
+  proved require @has(cells.dates, cells.leads), cells.days.end <= @bookings_end()
+
+  // The image truly has no bookings, so bounds on the region are bounds on the cells.
+  claim result.0.dates == cells.dates and result.0.leads == cells.leads
+  claim @up_to_last_day(result.0.days) == cells.days
+
+  mirror = @bookings_end()
+  image_days = Span(2 * mirror - cells.days.end, 2 * mirror - cells.days.start)
+  gap = mirror - cells.days.end
+
+  // Cells that reach the mirror are next to their image, so one pass adds up both.
+  if gap == 0 { return (cells.until(image_days.end), 0) }
+  image = Region.trimmed(cells.dates, cells.leads, image_days) else return (cells, 0)
+  (cells, @image_sum(image, gap))
 }
 
-// Cells that reach the last booking day are next to their image, so one pass adds up both. The
-// image truly has no bookings, so bounds on both are bounds on the cells.
-fn Synopsis.with_image(self, cells: Region) -> Region {
-  if cells.days.end == @bookings_end() { cells.until(@image_of(cells.days).end) } else { cells }
-}
+// About what the terms add up to in an image that's `gap` days beyond the mirror.
+simd fn Synopsis.image_sum(self, image: Region, gap: Int) -> Fraction {
+  proved require @has(image.dates, image.leads), 0 < gap <= 2 * max_cells
 
-// The estimate of the image of some cells that stop short of the last booking day.
-simd fn Synopsis.spilled_from(self, cells: Region) -> Fraction {
-  proved require @has(cells.dates, cells.leads)
-
-  gap = @bookings_end() - cells.days.end
-  if gap <= 0 { return 0 }
-  image = Region.trimmed(cells.dates, cells.leads, @image_of(cells.days)) else return 0
-  asked = @ordinary_rows(image.dates)
+  asked_rows = @ordinary_rows(image.dates)
 
   // Only large blocks spill far, so the wider the gap, the more nights can share one rectangle.
-  var spilled: Fraction = 0
+  var sum: Fraction = 0
   for start in image.dates.start..image.dates.end by gap {
     run = Span(start, min(start + gap, image.dates.end))
     (rows, window) = (@ordinary_rows(run), image.leads_on((run.start + run.end) / 2))
     if rows.start == rows.end { continue }
     proof split.events_between(@events.dates, run.end, image.dates.end)
     center = @ordinary.terms.sum_in(@ordinary.shape, rows, window)
-    spilled = add_fractions(spilled, @ordinary.trim_padding(center, rows, window, asked, @format))
+    sum = add_fractions(sum, @ordinary.trim_padding(center, rows, window, asked_rows, @format))
   }
 
-  spilled
+  sum
 }

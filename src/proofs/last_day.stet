@@ -57,23 +57,22 @@ proof fn later_days_add_nothing(
   )
 }
 
-// A question's true total is that of its cells up to the last booking day, and their image.
+// A question's true total is that of its cells up to the last booking day.
 proof fn cells_have_all(summary: Synopsis, table: Table, cells: Region, dates: Span, days: Span) {
-  spec (leads, wider) = (cells.leads, summary.with_image(cells))
+  spec leads = cells.leads
   spec truth = table.total_booked(dates, leads, days)
   spec all_days = region.booking_days(dates, leads)
 
   require summary.is_built_from(table), summary.has(dates, leads), days.start <= days.end
   require Region.trimmed(dates, leads, summary.up_to_last_day(days)) == cells
 
-  claim truth == table.total_booked(wider.dates, leads, wider.days)
+  claim truth == table.total_booked(cells.dates, leads, cells.days)
   claim truth <= table.total(dates, leads)
   claim if cells.days == summary.up_to_last_day(all_days) { truth == table.total(dates, leads) }
 
   past = summary.up_to_last_day(days)
   later_days_add_nothing(summary, table, dates, leads, days, past)
   region.trimming_loses_nothing(table.counts, table.leads, cells, dates, dates.end, past)
-  later_days_add_nothing(summary, table, cells.dates, leads, cells.days, wider.days)
   if cells.days == summary.up_to_last_day(all_days) {
     more = Span(days.start, max(days.end, all_days.end))
     later_days_add_nothing(summary, table, dates, leads, days, more)
