@@ -44,8 +44,12 @@ spec fn is_allowed(table: Table, event_dates: [Int], rooms: Int?) -> Bool {
 // With `rooms`, no total's high is more than that many bookings for each of its nights. If the
 // table has a night with more, the highs rise above that to keep the true totals within them, and
 // `night_limit` says how far.
-pub fn build(table: Table, budget: Int, event_dates: [Int] = [], rooms: Int? = none) -> Synopsis
-    fails Refused {
+pub simd fn build(
+  table: Table,
+  budget: Int,
+  event_dates: [Int] = [],
+  rooms: Int? = none,
+) -> Synopsis fails Refused {
   // The budget is kept, and is only refused for a larger one.
   claim if succeeds { result.byte_size() <= budget }
   claim if fails :budget_too_small(needed) { needed > budget }
@@ -147,11 +151,4 @@ fn reduce(
     capacity: rooms.map(count => Capacity.measure(count, rows)),
     kept: proof_only(chosen),
   }
-}
-
-simd fn sum_of(counts: [u32]) -> Int {
-  require counts.size <= max_cells
-  claim result == counts.sum()
-
-  events.sum_of(counts)
 }

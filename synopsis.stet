@@ -11,6 +11,7 @@ import cursor
 import ./src/axis { Axis, Length }
 import ./src/bands
 import ./src/capacity { Capacity, Rooms }
+import ./src/cell_counts { sum_of }
 import ./src/diagonal_sweep { Errors }
 import ./src/diagonals { Diagonals }
 import ./src/events { Events }

@@ -5,7 +5,7 @@
 
 import cursor { Cursor }
 import ./axis { Length, Span }
-import ./events
+import ./cell_counts { sum_of }
 import ./totals { rows_total, running }
 
 pub type Rooms = Int where it >= 1
@@ -29,7 +29,7 @@ pub simd fn Capacity.measure(rooms: Rooms, rows: [[u32]]) -> Capacity {
   var per_night = rooms
   for row in rows {
     proof totals.running_is_sum(row, 0, row.size)
-    per_night = max(per_night, events.sum_of(row))
+    per_night = max(per_night, sum_of(row))
   }
 
   Capacity { rooms, per_night }

@@ -11,6 +11,7 @@ import cursor { Cursor }
 import masks
 import cursor/low_bits { bit_at, number_at }
 import ./axis { Length, Span }
+import ./cell_counts { sum_of }
 import ./ones
 import ./totals { running, total_of }
 
@@ -72,15 +73,6 @@ pub simd fn Events.pack(take dates: List<u32>, leads: Length, counts: [u32]) -> 
     highs: high_parts(counts, low_width, total),
     counts: proof_only(counts),
   }
-}
-
-pub inline fn sum_of(counts: [u32]) -> Int {
-  require counts.size <= axis.max_cells
-  claim result == counts.sum()
-
-  var sum = 0
-  for count in counts { sum += count }
-  sum
 }
 
 inline fn low_parts(counts: [u32], low_width: LowWidth) -> List<u8> {

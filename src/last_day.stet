@@ -3,7 +3,7 @@
 
 import cursor { Cursor }
 import ./axis { Length, max_cells }
-import ./events
+import ./cell_counts { sum_of }
 import ./totals { count_at, is_empty_after }
 
 pub type Day = Int where -max_cells <= it < max_cells
@@ -31,7 +31,7 @@ pub simd fn find(counts: [u32], dates: Length, leads: Length) -> Day {
     prove every lead, count in later { count == count_at(counts, leads, date, lead) }
 
     // Most of these are all zero, and a sum sees that more quickly than a search.
-    if events.sum_of(later) > 0 and later.find_where(count => count > 0) is some(lead) {
+    if sum_of(later) > 0 and later.find_where(count => count > 0) is some(lead) {
       last = date - lead
     }
   }
