@@ -5,10 +5,18 @@
 
 part of synopsis
 
-// A span that reaches the end of a side takes in all that spilled into the padding. That suits a
-// long span, but most of it didn't come from a short one.
+// A *tail* is a span that reaches the end of a side, and its center takes in all that spilled into
+// the padding. That suits a long tail, but most of it didn't come from a short one.
+//
+// A tail is short if so many of its length fit in the side. That's a rule of thumb: on the demo's
+// hotel, trimming halves the error for the last hundredth of the dates, but would add over half to
+// it for the last sixth. Saved synopses' answers depend on it, so changing it takes a new format.
+const short_tails_per_side = 8
+
 inline fn is_short_tail(side: Axis, span: Span) -> Bool {
-  (span.start > 0) & (span.end == side.size) & (8 * (span.end - 1 - span.start) < side.size)
+  // The last position isn't counted, so that by itself it's short on any side.
+  is_short = short_tails_per_side * (span.end - 1 - span.start) < side.size
+  (span.start > 0) & (span.end == side.size) & is_short
 }
 
 // Where a piece of a span ends on the padded side. A short tail only takes in its own image, in a

@@ -56,8 +56,15 @@ fn scan_until_done<N: Count + Number>(shape: Shape, rows: [[u32]], budget: Int) 
 type Outlook = hopeful | safe
 
 // How many bytes of terms should reach the floor, once so many of the dates have been scanned.
+//
+// A hopeful goal is those dates' share of the budget, and an eighth of the budget more, in case the
+// early dates have more than their share of the best terms. More than that would list more terms
+// for nothing, and less would more often need a second scan.
 fn Outlook.goal(self, budget: Int, done: Int, dates: Int) -> Int {
+  // From seven eighths of the dates on, that's the whole budget.
   if self is :safe or 8 * done >= 7 * dates { return max(budget, 0) }
+
+  // It's counted in 64ths, and divided first, since a budget may be the greatest Int.
   max(budget, 0) / 64 * (8 + 64 * done / dates)
 }
 
@@ -150,6 +157,8 @@ fn scan<N: Count + Number>(
   var waiting = List.filled_by(shape.dates.levels, _ => Block<N>.new(size))
   var latest = Block<N>.new(size)
   for date in 0..max(rows.size, 1) {
+    // A table may not be in the cache, so this asks for a row while two others are worked on. A
+    // cache line has 16 counts. After 1,024, or one page, the processor can read ahead by itself.
     if rows.get(date + 2) is some(later) {
       for lead in 0..min(later.size, 1024) by 16 { later.prefetch(lead) }
     }
@@ -174,6 +183,9 @@ fn scan<N: Count + Number>(
       weigher.list(waiting[height], edit latest, height, edit tally, edit terms)
     }
 
+    // A floor that's a little late only lists a few more terms, so its cost is shared among 8
+    // dates. But a row of over 1,024 terms could list many, and next to its own work that cost is
+    // nothing.
     if date % 8 == 7 or size > 1024 { tally.raise_floor(outlook.goal(budget, date + 1, rows.size)) }
   }
 
