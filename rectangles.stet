@@ -23,7 +23,9 @@ pub simd fn Synopsis.total(self, dates: Span, leads: Span) -> Total fails Outsid
   claim never allocates
   claim terminates
 
-  // Only the search of bands isn't proved to be safe, even for a synopsis that was forged.
+  // Only the search of bands isn't proved to be safe, even for a synopsis that was forged. Stet
+  // needs each of its functions named: `except` can't take a module or a shared list, and doesn't
+  // cover what a function calls. So `total_booked` and `pace` repeat these ten.
   claim never panics except [
     bands.Bands.estimate,
     bands.Bands.parts,

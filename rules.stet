@@ -1,16 +1,12 @@
-// The rules that must always hold, as claims about what `build` and then `total` return.
+// What the package promises of its answers. In each rule, the promise is its `require` and `claim`
+// lines, and any lines after those only lead the prover to the lemmas in src/proofs/.
+//
+// definitions.stet has the words that they use. Promises about a single call, such as keeping the
+// budget, are at the top of its function.
 
 part of synopsis
 
-// The true total of a rectangle, added up cell by cell.
-spec fn Table.total(self, dates: Span, leads: Span) -> Int {
-  total_of(@counts, @leads, dates.start, dates.end, leads)
-}
-
-// The true total of a rectangle's cells that were booked on some days.
-spec fn Table.total_booked(self, dates: Span, leads: Span, days: Span) -> Int {
-  booked_of(@counts, @leads, dates.start, dates.end, leads, days)
-}
+// --- Rectangles ---
 
 // The true total of any rectangle lies within the bounds.
 // - If the terms are held as bands, this supposes that a search of them gives the terms' plain sum.
@@ -54,27 +50,14 @@ pub proof fn whole_total_is_exact(table: Table, budget: Int, event_dates: [Int],
   }
 }
 
-// Dates that were marked as events keep exact counts, one by one or together, at any lead times.
-pub proof fn events_are_exact(
-  table: Table,
-  budget: Int,
-  event_dates: [Int],
-  rooms: Int?,
-  dates: Span,
-  leads: Span,
-) {
-  require every date in dates.start..dates.end { event_dates.has(date) }
-  claim if build(table, budget, event_dates, rooms) returns summary
-      and summary.total(dates, leads) returns total {
-    total.low == table.total(dates, leads) == total.high
-  }
-
-  if build(table, budget, event_dates, rooms) returns summary
-      and summary.total(dates, leads) returns _ {
-    split.events_between(summary.events.dates, dates.start, dates.end)
-    open_dates_have_all(summary, table, dates, leads)
+// A total says that it's exact just when its bounds leave no other answer than its estimate.
+pub proof fn exact_means_certain(summary: Synopsis, dates: Span, leads: Span) {
+  claim if summary.total(dates, leads) returns total {
+    total.is_exact() == (total.low == total.estimate == total.high)
   }
 }
+
+// --- Booking days ---
 
 // The true total by booking day lies within the bounds. This supposes the same of bands.
 pub proof fn booked_bounds_hold(
@@ -129,6 +112,30 @@ pub proof fn days_only_cut(summary: Synopsis, dates: Span, leads: Span, days: Sp
   if summary.has(dates, leads) and days.start <= days.end { has_cells(dates, leads, days) }
 }
 
+// --- Events ---
+
+// Dates that were marked as events keep exact counts, one by one or together, at any lead times.
+pub proof fn events_are_exact(
+  table: Table,
+  budget: Int,
+  event_dates: [Int],
+  rooms: Int?,
+  dates: Span,
+  leads: Span,
+) {
+  require every date in dates.start..dates.end { event_dates.has(date) }
+  claim if build(table, budget, event_dates, rooms) returns summary
+      and summary.total(dates, leads) returns total {
+    total.low == table.total(dates, leads) == total.high
+  }
+
+  if build(table, budget, event_dates, rooms) returns summary
+      and summary.total(dates, leads) returns _ {
+    split.events_between(summary.events.dates, dates.start, dates.end)
+    open_dates_have_all(summary, table, dates, leads)
+  }
+}
+
 // A total by booking day is exact if every cell that it counts is on an event.
 pub proof fn booked_events_are_exact(summary: Synopsis, dates: Span, leads: Span, days: Span) {
   require every date in dates.start..dates.end {
@@ -152,15 +159,20 @@ pub proof fn booked_events_are_exact(summary: Synopsis, dates: Span, leads: Span
   }
 }
 
-spec fn is_booked_on(days: Span, date: Int, lead: Int) -> Bool {
-  days.start <= date - lead < days.end
-}
-
-spec fn every_cell_is(counted: Bool, dates: Span, leads: Span, days: Span) -> Bool {
-  every date in dates.start..dates.end {
-    every lead in leads.start..leads.end { is_booked_on(days, date, lead) == counted }
+// The dates that a synopsis lists as events are just those that were marked.
+pub proof fn lists_its_events(
+  table: Table,
+  budget: Int,
+  event_dates: [Int],
+  rooms: Int?,
+  date: Int,
+) {
+  claim if build(table, budget, event_dates, rooms) returns summary {
+    summary.event_dates().has(date) == event_dates.has(date)
   }
 }
+
+// --- The last booking day ---
 
 // A total is exactly 0 if it counts only cells after the table's last booking day. In these four,
 // `last` is that day, or any later one.
@@ -254,9 +266,7 @@ pub proof fn future_pace_is_flat(
   }
 }
 
-spec fn Table.has_nothing_after(self, day: Int) -> Bool {
-  totals.is_empty_after(@counts, @leads, @dates, day)
-}
+// --- Rooms ---
 
 // A rectangle's high is at most the rooms times its nights. In these three, `most` is the rooms, or
 // any larger number that no night's bookings exceed.
@@ -359,191 +369,4 @@ pub proof fn says_its_limit(table: Table, budget: Int, event_dates: [Int], rooms
       and summary.night_limit() is some(limit) {
     rows_are_nights(table, summary.events.dates, table.dates, limit)
   }
-}
-
-spec fn Total.fits_nights(self, most: Int, dates: Span, leads: Span, days: Span) -> Bool {
-  opaque
-
-  @high <= most * nights_of(dates.start, dates.end, leads, days)
-}
-
-// A night's true total, at all lead times.
-spec fn Table.night(self, date: Int) -> Int {
-  total_of(@counts, @leads, date, date + 1, Span(0, @leads))
-}
-
-spec fn Table.has_no_night_over(self, most: Int) -> Bool {
-  every date in 0..@dates { @night(date) <= most }
-}
-
-// How many of the dates from `start` up to `end` have a cell that was booked on these days.
-spec fn nights_of(start: Int, end: Int, leads: Span, days: Span) -> Int {
-  decreases end - start
-  claim result >= 0
-
-  if end <= start { return 0 }
-  has_cell = any lead in leads.start..leads.end { is_booked_on(days, end - 1, lead) }
-  nights_of(start, end - 1, leads, days) + Int(has_cell)
-}
-
-// A total says that it's exact just when its bounds leave no other answer than its estimate.
-pub proof fn exact_means_certain(summary: Synopsis, dates: Span, leads: Span) {
-  claim if summary.total(dates, leads) returns total {
-    total.is_exact() == (total.low == total.estimate == total.high)
-  }
-}
-
-// The dates that a synopsis lists as events are just those that were marked.
-pub proof fn lists_its_events(
-  table: Table,
-  budget: Int,
-  event_dates: [Int],
-  rooms: Int?,
-  date: Int,
-) {
-  claim if build(table, budget, event_dates, rooms) returns summary {
-    summary.event_dates().has(date) == event_dates.has(date)
-  }
-}
-
-// What `build` makes of a table.
-spec fn Synopsis.summarizes(self, table: Table) -> Bool {
-  rows = split.ordinary_rows_of(table.counts, table.leads, @events.dates, table.dates)
-  @events.counts == split.event_counts_of(table.counts, table.leads, @events.dates, table.dates)
-    and @events.leads == table.leads
-    and @events.dates.size + rows.size == table.dates
-    and @ordinary.shape.dates.size == rows.size
-    and @ordinary.summarizes(rows, @events.dates)
-    and last_day.is_last(@last_day, table.counts, table.dates, table.leads)
-    and @ordinary.bookings == rows_total(rows, 0, rows.size, Span(0, @events.leads))
-}
-
-spec fn Ordinary.summarizes(self, rows: [[u32]], event_dates: [u32]) -> Bool {
-  terms = @kept else return false
-  @limits.cover(@shape, rows, terms)
-    and (@terms is :bands(_) or @terms.give(@shape, terms))
-    and (@capacity?.is_of(rows, @shape.leads.size) else true)
-    and if @diagonals is some(by_day) {
-      by_day.cover(Errors { shape: @shape, rows, terms, event_dates })
-    } else {
-      true
-    }
-}
-
-// Whether some of its rows could have so many bookings.
-spec fn Ordinary.has_room(self, bookings: Int, rows: Span) -> Bool {
-  limit = @capacity else return true
-  bookings <= limit.per_night * (rows.end - rows.start)
-}
-
-spec fn Ordinary.is_searched_right(self) -> Bool {
-  @kept is some(terms) and @terms.give(@shape, terms)
-}
-
-spec fn Synopsis.has_events(self, event_dates: [Int]) -> Bool {
-  (every date in event_dates { split.is_event(@events.dates, date) })
-    and every date in @events.dates { event_dates.has(date) }
-}
-
-// What `total` makes of a synopsis: the events' part exactly, and bounds for the rest.
-spec fn Synopsis.is_answer(self, total: Total, dates: Span, leads: Span) -> Bool {
-  open = Span(dates.start, max(dates.start, min(dates.end, @bookings_end() + leads.end - 1)))
-  exact = @exact_in(open, leads)
-  @ordinary.is_answer(
-    total.low - exact,
-    total.high - exact,
-    Span(@rows_before(dates.start), @rows_before(dates.end)),
-    Span(@rows_before(open.start), @rows_before(open.end)),
-    leads,
-  )
-}
-
-spec fn Ordinary.is_answer(
-  self,
-  low: Int,
-  high: Int,
-  rows: Span,
-  open_rows: Span,
-  leads: Span,
-) -> Bool {
-  if open_rows.start == open_rows.end or leads.start == leads.end { return low == 0 == high }
-  if rows == Span(0, @shape.dates.size) and leads == Span(0, @shape.leads.size) {
-    return low == @bookings == high
-  }
-
-  if not @has_room(high, open_rows) { return false }
-  terms = @kept else return true
-  (estimate, margin) = (terms.estimate(@shape, rows, leads), @limits.around(@shape, rows, leads))
-  not @is_searched_right() or every truth in 0..=@bookings {
-    if (truth * @shape.one() - estimate).abs() <= margin * @shape.one()
-        and @has_room(truth, open_rows) {
-      low <= truth <= high
-    }
-  }
-}
-
-proof fn answer_holds(summary: Synopsis, table: Table, total: Total, dates: Span, leads: Span) {
-  require summary.stands_for(table),
-    summary.has(dates, leads),
-    summary.is_answer(total, dates, leads)
-  claim total.low <= table.total(dates, leads) <= total.high
-
-  special = summary.events.dates
-  rows = split.ordinary_rows_of(table.counts, table.leads, special, table.dates)
-  rest = Span(
-    dates.start - split.events_before(special, dates.start),
-    dates.end - split.events_before(special, dates.end),
-  )
-  open_dates_have_all(summary, table, dates, leads)
-  totals.part_of_table(rows, table.leads, rows.size, rest.start, rest.end, leads)
-  if summary.ordinary.capacity is some(limit) {
-    end = summary.rows_before(summary.open_dates(dates, leads).end)
-    capacity.holds_rectangle(limit, rows, table.leads, rest.start, end, leads)
-  }
-
-  if leads.start == leads.end {
-    totals.no_leads(rows, rest.start, rest.end, leads.start)
-  } else if rest.start < rest.end and summary.ordinary.kept is some(terms) {
-    limits.covers_rectangle(
-      summary.ordinary.limits, summary.ordinary.shape, rows, terms, rest, leads,
-    )
-    open = summary.open_dates(dates, leads)
-    truth = rows_total(rows, rest.start, rest.end, leads)
-    prove summary.ordinary.has_room(truth, Span(rest.start, summary.rows_before(open.end)))
-    prove total.low <= summary.exact_in(open, leads) + truth <= total.high
-  }
-}
-
-proof fn rounds_within(center: Int, places: Int, margin: Int, bookings: Int) {
-  spec estimate = (center + (1 << (places - 1))) >> places
-
-  require 1 <= places <= 56
-
-  claim every truth in 0..=bookings {
-    if (truth * (1 << places) - center).abs() <= margin * (1 << places) {
-      estimate - margin <= truth <= estimate + margin
-    }
-  }
-}
-
-// The table's bookings are those of its events and those of its ordinary dates.
-proof fn splits_bookings(counts: [u32], dates: Length, leads: Length, special: [u32]) {
-  spec event_counts = split.event_counts_of(counts, leads, special, dates)
-  spec rows = split.ordinary_rows_of(counts, leads, special, dates)
-
-  require counts.size == dates * leads,
-    events.is_rising(special),
-    every date in special { date < dates }
-
-  claim split.events_before(special, dates) == special.size
-  claim event_counts.sum() == total_of(event_counts, leads, 0, special.size, Span(0, leads))
-  claim counts.sum() == event_counts.sum() + rows_total(rows, 0, rows.size, Span(0, leads))
-  claim leads > 0 or rows_total(rows, 0, rows.size, Span(0, leads)) == 0
-
-  split.counts_events(special, special.size, dates)
-  split.event_counts_size(counts, leads, special, dates)
-  split.adds_up(counts, leads, special, dates, 0, dates, Span(0, leads))
-  totals.whole_rows(counts, leads, 0, dates)
-  totals.running_is_sum(counts, 0, counts.size)
-  totals.running_is_sum(event_counts, 0, event_counts.size)
 }

@@ -3,8 +3,9 @@
 
 pub module
 
-part answer, building, rectangles, booked, spill, rooms, saving, rules
-part src/proofs/booked, src/proofs/last_day, src/proofs/rooms
+part answer, building, rectangles, booked, spill, rooms, saving, rules, definitions
+part src/proofs/building, src/proofs/rectangles, src/proofs/booked
+part src/proofs/last_day, src/proofs/rooms
 
 import crc
 import cursor

@@ -2,16 +2,6 @@
 
 part of synopsis
 
-// Whether `build` made it of this table, and a search of its terms gives their plain sum.
-spec fn Synopsis.stands_for(self, table: Table) -> Bool {
-  opaque
-
-  0 <= table.dates
-    and table.counts.size == table.dates * table.leads
-    and @summarizes(table)
-    and @ordinary.is_searched_right()
-}
-
 spec fn Synopsis.errors(self, table: Table) -> Errors {
   Errors {
     shape: @ordinary.shape,
@@ -24,11 +14,6 @@ spec fn Synopsis.errors(self, table: Table) -> Errors {
 // Whether an error is no more than a margin, if this is the table that it stands for.
 spec fn Synopsis.is_within(self, table: Table, error: Int, margin: Int) -> Bool {
   not @stands_for(table) or error.abs() <= margin * @ordinary.shape.one()
-}
-
-spec fn Synopsis.has(self, dates: Span, leads: Span) -> Bool {
-  0 <= dates.start <= dates.end <= @all_dates().end
-    and 0 <= leads.start <= leads.end <= @all_leads().end
 }
 
 spec fn Synopsis.are_events(self, dates: Span) -> Bool {
@@ -185,16 +170,6 @@ proof fn splits_dates(summary: Synopsis, dates: Span, positions: Span) {
   split.events_between(special, dates.start, dates.end)
   split.counts_events(special, special.size, summary.all_dates().end)
   split.events_between(special, dates.end, summary.all_dates().end)
-}
-
-spec fn Total.is_ordered(self) -> Bool { 0 <= @low <= @estimate <= @high }
-
-spec fn never_fall(points: [Total]) -> Bool {
-  every at in 1..points.size {
-    points[at - 1].low <= points[at].low
-      and points[at - 1].estimate <= points[at].estimate
-      and points[at - 1].high <= points[at].high
-  }
 }
 
 spec fn hold(points: [Total], truths: [Int]) -> Bool {

@@ -2,11 +2,6 @@
 
 part of synopsis
 
-// Whether `build` made it of this table.
-spec fn Synopsis.is_built_from(self, table: Table) -> Bool {
-  0 <= table.dates and table.counts.size == table.dates * table.leads and @summarizes(table)
-}
-
 // A rectangle's bookings are all on its open dates, both the events' and the others'.
 proof fn open_dates_have_all(summary: Synopsis, table: Table, dates: Span, leads: Span) {
   spec open = summary.open_dates(dates, leads)

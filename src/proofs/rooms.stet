@@ -2,6 +2,12 @@
 
 part of synopsis
 
+// Whether some of its rows could have so many bookings.
+spec fn Ordinary.has_room(self, bookings: Int, rows: Span) -> Bool {
+  limit = @capacity else return true
+  bookings <= limit.per_night * (rows.end - rows.start)
+}
+
 // Whether a high is at most its events' bookings, and the room that its other dates have.
 spec fn Synopsis.has_room(self, high: Int, dates: Span) -> Bool {
   @ordinary.has_room(
@@ -14,9 +20,7 @@ spec fn Synopsis.has_room(self, high: Int, dates: Span) -> Bool {
 spec fn Synopsis.is_limited_to(self, table: Table, most: Int) -> Bool {
   opaque
 
-  0 <= table.dates
-    and table.counts.size == table.dates * table.leads
-    and @summarizes(table)
+  @is_built_from(table)
     and table.has_no_night_over(most)
     and @ordinary.capacity is some(limit)
     and limit.rooms <= most
