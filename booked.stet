@@ -341,7 +341,7 @@ inline fn Tally.add(edit self, summary: Synopsis, dates: Span, leads: Span, aske
     add_fractions(@adjusted, ordinary.trim_padding(center, rows, leads, asked_rows, summary.format))
 }
 
-// The most that the estimate of some cells can be off by. They're what was booked from their first
+// The most that the center of some cells can be off by. They're what was booked from their first
 // day on, less what was booked from the day after their last.
 fn Synopsis.margin_along(self, cells: Region) -> i128? {
   proved require @has(cells.dates, cells.leads)

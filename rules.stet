@@ -1,8 +1,8 @@
 // What the package promises of its answers. In each rule, the promise is its `require` and `claim`
 // lines, and any lines after those only lead the prover to the lemmas in src/proofs/.
 //
-// definitions.stet has the words that they use. Promises about a single call, such as keeping the
-// budget, are at the top of its function.
+// definitions.stet has the words that they use. The public functions make other promises
+// themselves, such as that `build` keeps the budget.
 
 part of synopsis
 

@@ -27,8 +27,7 @@ fn padded_end(side: Axis, piece: Span, span: Span) -> Int {
   min(2 * side.size - 1 - span.start, side.padded())
 }
 
-// The estimate to give for a rectangle, whose terms add up to `center`. It's all or part of a
-// total over the `asked_rows`.
+// Adjusts the center of a rectangle, which is all or part of a total over the `asked_rows`.
 inline fn Ordinary.trim_padding(
   self,
   center: Fraction,

@@ -1,5 +1,18 @@
 // Reduces a hotel's bookings, by stay date and lead time, to a few Haar terms that give the total
 // of any rectangle, with bounds that are certain.
+//
+// A build (building.stet) takes these steps, whose files are in src/.
+// 1. The events are taken out of the table, and stored exactly (split, events).
+// 2. The other dates go through an exact Haar transform, whose *terms* are sums and differences
+//    over ever larger blocks (haar). Those that might fit are listed and ranked (shortlist,
+//    ranking).
+// 3. The best are saved as a tree. Most hotels' are held in memory as *bands*, which vectors search
+//    more quickly (terms, tree, bands). A question reads only the terms whose blocks its edges cut.
+// 4. *Limits* on what was dropped are measured against the table, at its corners (sweep, limits)
+//    and along each booking day, which is a *diagonal* of it (diagonal_sweep, diagonals).
+//
+// answer.stet says how those make an answer, rectangles.stet and booked.stet have the questions,
+// and rules.stet has what's promised of them.
 
 pub module
 
