@@ -44,12 +44,8 @@ spec fn is_allowed(table: Table, event_dates: [Int], rooms: Int?) -> Bool {
 // With `rooms`, no total's high is more than that many bookings for each of its nights. If the
 // table has a night with more, the highs rise above that to keep the true totals within them, and
 // `night_limit` says how far.
-pub simd fn build(
-  table: Table,
-  budget: Int,
-  event_dates: [Int] = [],
-  rooms: Int? = none,
-) -> Synopsis fails Refused {
+pub fn build(table: Table, budget: Int, event_dates: [Int] = [], rooms: Int? = none) -> Synopsis
+    fails Refused {
   // The budget is kept, and is only refused for a larger one.
   claim if succeeds { result.byte_size() <= budget }
   claim if fails :budget_too_small(needed) { needed > budget }
@@ -64,7 +60,7 @@ pub simd fn build(
   claim if succeeds { result.summarizes(table) and result.has_events(event_dates) }
 
   (dates, leads) = checked_sides(table)
-  bookings = Bookings.of(sum_of(table.counts)) else fail :too_many_bookings
+  bookings = Bookings.of(bookings_in(table)) else fail :too_many_bookings
   if event_dates.first_where(date => date < 0 or date >= dates) is some(date) {
     fail :no_such_date(date)
   }
@@ -82,8 +78,8 @@ pub simd fn build(
   shape = Shape { dates: Axis(dates - special.size), leads: Axis(leads) }
   last = last_day.find(table.counts, dates, leads)
   spent = format.fixed_size + exact.byte_size() + last_day.byte_size
-  ordinary =
-    reduce(shape, rows, special, bookings - sum_of(event_counts), room_count, budget, spent)
+  on_events = exact.total(Span(0, special.size), Span(0, leads))
+  ordinary = reduce(shape, rows, special, bookings - on_events, room_count, budget, spent)
   Synopsis { events: exact, ordinary, last_day: last, format: format.newest }
 }
 
@@ -94,6 +90,14 @@ fn checked_sides(table: Table) -> (Length, Length) fails Refused {
   if dates * leads > max_cells { fail :too_many_cells }
   if dates * leads != table.counts.size { fail :wrong_shape }
   (dates, leads)
+}
+
+// This is a pass over every cell, so it needs vectors, which `build` itself isn't compiled for.
+simd fn bookings_in(table: Table) -> Int {
+  require table.counts.size <= max_cells
+  claim result == table.counts.sum()
+
+  sum_of(table.counts)
 }
 
 // Fits the ordinary dates into what's left of a budget, of which `spent` bytes are gone.
