@@ -65,7 +65,7 @@ These figures come from bench/main.stet, for five years of that hotel: 1,825 dat
 
 At 336,000 bytes, every answer is exact. Below that, the bounds are about as many bookings wide for a small question as for a large one, so they say little about one night unless it's an event.
 
-At 16,000 bytes, a build takes about 2 ms, a total under a microsecond, and a month's total by booking day about 6 µs.
+At 16,000 bytes, a build takes 2 to 6 ms, a total under a microsecond, and a month's total by booking day 5 to 15 µs.
 
 ## What to watch for
 - **Overbooking raises the highs.** A table with a night over its rooms is accepted, and the bounds still hold. But if that night isn't an event, the fullest such night's bookings take the place of the rooms for all of them. `night_limit()` says which number is used. Mark overbooked nights as events to keep the limit for the rest.
